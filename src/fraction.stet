@@ -1,0 +1,134 @@
+// Exact fractions that are 0 or more. Each layer of holding companies multiplies denominators, so
+// they soon outgrow any fixed width.
+import big { Nat }
+
+// Always in lowest terms, so `==` compares values.
+pub type Fraction { numerator: Nat, denominator: Nat } where not denominator.is_zero()
+
+Fraction is Equal
+
+pub spec fn Fraction.top(self) -> Int { @numerator.value() }
+
+pub spec fn Fraction.bottom(self) -> Int {
+  claim result > 0
+
+  @denominator.value()
+}
+
+// Whether this is the number top/bottom.
+pub spec fn Fraction.equals(self, top: Int, bottom: Int) -> Bool {
+  @top() * bottom == top * @bottom()
+}
+
+pub spec fn is_less(a: Fraction, b: Fraction) -> Bool {
+  a.top() * b.bottom() < b.top() * a.bottom()
+}
+
+pub fn Fraction.zero() -> Fraction {
+  claim result.top() == 0 and result.bottom() == 1
+
+  Fraction { numerator: Nat.from_u64(0), denominator: Nat.from_u64(1) }
+}
+
+pub fn Fraction.ratio(part: Int, whole: Int) -> Fraction {
+  require part >= 0, whole > 0
+  claim result.equals(part, whole)
+
+  reduced(Nat.from_u64(u64(part)), Nat.from_u64(u64(whole)))
+}
+
+fn reduced(numerator: Nat, denominator: Nat) -> Fraction {
+  require not denominator.is_zero()
+  claim result.equals(numerator.value(), denominator.value())
+
+  divisor = numerator.gcd(denominator)
+  Fraction {
+    numerator: divide_exactly(numerator, divisor),
+    denominator: divide_exactly(denominator, divisor),
+  }
+}
+
+// The library's gcd isn't proved, so this checks what it returned.
+fn divide_exactly(number: Nat, divisor: Nat) -> Nat {
+  claim divisor.value() > 0 and result.value() * divisor.value() == number.value()
+
+  division = number.div_rem(divisor) else panic("a denominator's divisor isn't zero")
+  if not division.remainder.is_zero() { panic("a common divisor leaves no remainder") }
+  division.quotient
+}
+
+pub fn Fraction.is_zero(self) -> Bool {
+  claim result == (@top() == 0)
+
+  @numerator.is_zero()
+}
+
+pub fn Fraction.is_below(self, other: Fraction) -> Bool {
+  claim result == is_less(self, other)
+
+  @numerator.mul(other.denominator).compare(other.numerator.mul(@denominator)) < 0
+}
+
+pub fn Fraction.plus(self, other: Fraction) -> Fraction {
+  claim result.equals(@top() * other.bottom() + other.top() * @bottom(), @bottom() * other.bottom())
+
+  reduced(
+    @numerator.mul(other.denominator).add(other.numerator.mul(@denominator)),
+    @denominator.mul(other.denominator),
+  )
+}
+
+pub fn Fraction.times(self, other: Fraction) -> Fraction {
+  claim result.equals(@top() * other.top(), @bottom() * other.bottom())
+
+  reduced(@numerator.mul(other.numerator), @denominator.mul(other.denominator))
+}
+
+pub fn Fraction.divided_by(self, other: Fraction) -> Fraction {
+  require not other.is_zero()
+  claim result.equals(@top() * other.bottom(), @bottom() * other.top())
+
+  reduced(@numerator.mul(other.denominator), @denominator.mul(other.numerator))
+}
+
+pub fn sum(fractions: [Fraction]) -> Fraction {
+  var total = Fraction.zero()
+  for fraction in fractions { total = total.plus(fraction) }
+  total
+}
+
+// Prints "49%" or "12.5%". If two places aren't enough it prints "66.66...%", and never rounds up,
+// so that a stake just below a threshold doesn't appear to meet it.
+pub fn Fraction.percent(self) -> Text {
+  division = @numerator.mul(Nat.from_u64(10_000)).div_rem(@denominator)
+    else panic("a denominator isn't zero")
+  digits = division.quotient.decimal().pad_start(3, '0')
+  number = "{digits[..digits.size - 2]}.{digits[digits.size - 2..]}"
+  if not division.remainder.is_zero() { return "{number}...%" }
+  if number.strip_suffix(".00") is some(whole) { return "{whole}%" }
+  "{number.trim_suffix("0")}%"
+}
+
+pub Fraction is Shown {
+  fn text(self) -> Text { "{@numerator}/{@denominator}" }
+}
+
+pub Fraction is FromText {
+  misfit = `must be a percentage such as "49%" or a fraction such as "2/3"`
+
+  // A bare number isn't read, since 0.5 could mean a half or half a percent.
+  fn read(text: Str) -> Fraction? {
+    if text.strip_suffix("%") is some(number) { return read_percentage(number) }
+    (top, bottom) = text.cut('/')
+    denominator = try Nat.parse_decimal(try bottom)
+    if denominator.is_zero() { return none }
+    reduced(try Nat.parse_decimal(top), denominator)
+  }
+}
+
+fn read_percentage(number: Str) -> Fraction? {
+  (whole, after_point) = number.cut('.')
+  places = after_point else ""
+  digits = try Nat.parse_decimal("{whole}{places}")
+  reduced(digits, Nat.from_u64(10).pow(places.size).mul(Nat.from_u64(100)))
+}
