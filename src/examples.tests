@@ -1,0 +1,13 @@
+// Short ways for tests to write their facts.
+import time { Date }
+import ./facts { Company, Sale, Shares }
+
+pub fn day(text: Str) -> Date { Date.read(text) else panic("a test's dates are valid") }
+
+pub fn company(name: Str, shares: [(Text, Shares)]) -> Company {
+  Company { name, shares: Map.of_pairs(shares) }
+}
+
+pub fn sale(date: Str, name: Str, seller: Str, buyer: Str, shares: Shares) -> Sale {
+  Sale { date: day(date), company: name, seller, buyer, shares }
+}

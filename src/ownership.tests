@@ -1,0 +1,98 @@
+import ./examples { company, sale }
+import ./facts { Shares }
+
+const people: List<Text> = ["Ann", "Ben", "Cy"]
+
+fn shown(ownership: Ownership, name: Str) -> Text {
+  ownership.stakes_in(name).map((owner, stake) => "{owner} {stake}").sorted().join(", ")
+}
+
+test "stakes multiply along a chain, and add up across chains" {
+  ownership = Ownership.new(people, [
+    company("Mill", [("Holdings", 2), ("Ann", 1)]),
+    company("Holdings", [("Trust", 1), ("Ann", 1)]),
+    company("Trust", [("Ben", 6), ("Cy", 1)]),
+  ])
+  expect shown(ownership, "Mill") == "Ann 2/3, Ben 2/7, Cy 1/21"
+}
+
+test "a sale of a holding company reaches all that it holds" {
+  var ownership = Ownership.new(people, [
+    company("Holdings", [("Ann", 4)]),
+    company("Mill", [("Holdings", 1), ("Ben", 1)]),
+    company("Shop", [("Ann", 1)]),
+  ])
+  expect ownership.record(sale("2020-05-01", "Holdings", "Ann", "Cy", 1)).keys()
+    == ["Holdings", "Mill"]
+  expect shown(ownership, "Mill") == "Ann 3/8, Ben 1/2, Cy 1/8"
+}
+
+test "companies may hold each other" {
+  ownership = Ownership.new(people, [
+    company("Mill", [("Ann", 1), ("Shop", 1)]),
+    company("Shop", [("Ben", 1), ("Mill", 1)]),
+  ])
+  expect shown(ownership, "Mill") == "Ann 2/3, Ben 1/3"
+}
+
+test "shares that a company buys back count for its other holders" {
+  var ownership = Ownership.new(people, [company("Mill", [("Ann", 5), ("Ben", 3), ("Cy", 2)])])
+  _ = ownership.record(sale("2020-05-01", "Mill", "Ann", "Mill", 5))
+  expect shown(ownership, "Mill") == "Ben 3/5, Cy 2/5"
+}
+
+test "a circle that nobody owns is refused" {
+  var ownership =
+    Ownership.new(people, [company("Mill", [("Shop", 1)]), company("Shop", [("Ann", 1)])])
+  expect ownership.record(sale("2020-05-01", "Shop", "Ann", "Mill", 1)) fails :no_final_owner(_)
+  expect Ownership.new(people, [company("Mill", [("Mill", 1)])]) fails :no_final_owner("Mill")
+}
+
+test "every name is listed, and only once" {
+  mill = company("Mill", [("Ann", 1)])
+  expect Ownership.new(people, [mill, mill]) fails :repeated_name("Mill")
+  expect Ownership.new(["Ann", "Mill"], [mill]) fails :repeated_name("Mill")
+  expect Ownership.new(["ann"], [mill]) fails :unknown_holder("Ann")
+
+  var ownership = Ownership.new(people, [mill])
+  expect ownership.record(sale("2020-05-01", "Mill", "Ann", "Di", 1)) fails :unknown_holder("Di")
+  expect ownership.record(sale("2020-05-01", "Ben", "Ann", "Cy", 1)) fails :unknown_company("Ben")
+}
+
+const firms: List<Text> = ["W", "X", "Y", "Z"]
+const everyone: List<Text> = people + firms
+
+type Firm = Int where 0 <= it < 4
+type Holder = Int where 0 <= it < 7
+type Few = Shares where it <= 5
+
+// The stakes are the one solution of these equations, so this needs no second way to solve them.
+test "a stake in a company is the sum of the stakes through its holders" (
+  deals: List<(Firm, Holder, Holder, Few)>,
+) {
+  // Only Cy's share is never for sale, so that every circle has a final owner.
+  opening: List<(Text, Shares)> = [("Ann", 9), ("Ben", 7), ("Cy", 1), ("W", 3), ("Y", 2)]
+  var ownership = Ownership.new(people, firms.map(name => company(name, opening)))
+  for (firm, seller, buyer, shares) in deals {
+    deal = sale("2020-05-01", firms[firm], everyone[seller], everyone[buyer], shares)
+    held = ownership.registers[deal.company].held_by(deal.seller)
+    if deal.seller == "Cy" or seller == buyer or held < shares { continue }
+    _ = ownership.record(deal)
+
+    for name in firms {
+      expect fraction.sum(ownership.stakes_in(name).values()) == Fraction.ratio(1, 1)
+      for owner in people {
+        part = firms.map(
+          holder => direct(ownership, name, holder)
+            .times(stake_of(ownership.stakes_in(holder), owner))
+        )
+        expect stake_of(ownership.stakes_in(name), owner)
+          == direct(ownership, name, owner).plus(fraction.sum(part))
+      }
+    }
+  }
+}
+
+fn direct(ownership: Ownership, name: Str, holder: Str) -> Fraction {
+  Fraction.ratio(ownership.registers[name].held_by(holder), 22)
+}

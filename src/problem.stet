@@ -1,0 +1,28 @@
+// The reasons why a case can't be assessed.
+import ./facts { Sale }
+
+pub type Problem =
+  | repeated_name(Text)
+  | unknown_company(Text)
+  | unknown_holder(Text)
+  | no_shares(company: Text)
+  | too_many_shares(company: Text)
+  | no_final_owner(company: Text)
+  | sale_to_self(Sale)
+  | oversold(Sale, held: Int)
+
+pub Problem is Shown {
+  fn text(self) -> Text {
+    match self {
+      :repeated_name(name) => "{name} is listed twice among the final owners and companies"
+      :unknown_company(name) => "{name} isn't a listed company"
+      :unknown_holder(name) => "{name} isn't a listed final owner or company"
+      :no_shares(company) => "{company} has no shares"
+      :too_many_shares(company) => "{company} has too many shares to count"
+      :no_final_owner(company) =>
+        "{company} is held only by a circle of companies with no final owner"
+      :sale_to_self(sale) => "{sale} has the same seller and buyer"
+      :oversold(sale, held) => "{sale} is more than the {held} that the seller then holds"
+    }
+  }
+}
