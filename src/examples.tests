@@ -1,6 +1,8 @@
 // Short ways for tests to write their facts.
 import time { Date }
 import ./facts { Company, Sale, Shares }
+import ./fraction { Fraction }
+import ./ownership { Stakes }
 
 pub fn day(text: Str) -> Date { Date.read(text) else panic("a test's dates are valid") }
 
@@ -10,4 +12,10 @@ pub fn company(name: Str, shares: [(Text, Shares)]) -> Company {
 
 pub fn sale(date: Str, name: Str, seller: Str, buyer: Str, shares: Shares) -> Sale {
   Sale { date: day(date), company: name, seller, buyer, shares }
+}
+
+pub fn percent(number: Int) -> Fraction { Fraction.ratio(number, 100) }
+
+pub fn stakes(percentages: [(Text, Int)]) -> Stakes {
+  Map.of(percentages, ((owner, number)) => (owner, percent(number)))
 }

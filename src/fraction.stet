@@ -91,9 +91,30 @@ pub fn Fraction.divided_by(self, other: Fraction) -> Fraction {
   reduced(@numerator.mul(other.denominator), @denominator.mul(other.numerator))
 }
 
+// The sum as it's done at school, over the product of all the denominators.
+pub spec fn sum_top(fractions: [Fraction]) -> Int {
+  last = fractions.last() else return 0
+  rest = fractions[..fractions.size - 1]
+  sum_top(rest) * last.bottom() + last.top() * sum_bottom(rest)
+}
+
+pub spec fn sum_bottom(fractions: [Fraction]) -> Int {
+  claim result > 0
+
+  last = fractions.last() else return 1
+  sum_bottom(fractions[..fractions.size - 1]) * last.bottom()
+}
+
 pub fn sum(fractions: [Fraction]) -> Fraction {
+  claim result.equals(sum_top(fractions), sum_bottom(fractions))
+
   var total = Fraction.zero()
-  for fraction in fractions { total = total.plus(fraction) }
+  for at, fraction in fractions {
+    invariant total.equals(sum_top(fractions[..at]), sum_bottom(fractions[..at]))
+
+    total = total.plus(fraction)
+  }
+
   total
 }
 

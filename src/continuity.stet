@@ -1,0 +1,64 @@
+// The continuity test: how much of a company has stayed with the same final owners.
+import ./facts { Sale }
+import ./fraction { Fraction, is_less }
+import ./ownership { Stakes }
+
+pub type Continuity {
+  pub readonly threshold: Fraction,
+  pub readonly opening: Stakes,
+  pub readonly lowest: Stakes,  // The least that each opening owner has held since.
+  pub readonly kept: Fraction,
+  pub readonly broken_by: Sale? = none,
+}
+  // It's broken exactly when the lowest stakes add up to less than the threshold.
+  claim @kept == fraction.sum(@lowest.values())
+  claim (@broken_by is not none) == is_less(@kept, @threshold)
+
+pub fn Continuity.new(threshold: Fraction, opening: Stakes) -> Continuity {
+  claim result.threshold == threshold and result.broken_by is none
+  claim identical(result.lowest, opening)
+
+  kept = fraction.sum(opening.values())
+  if kept.is_below(threshold) {
+    panic("the stakes add up to one, which no threshold is above")
+  }
+
+  Continuity { threshold, opening, lowest: opening, kept }
+}
+
+// Takes note of the final owners' stakes just after a sale.
+pub fn Continuity.follow(edit self, sale: Sale, now: Stakes) {
+  claim @threshold == old @threshold
+
+  // No sale mends a break.
+  claim if old @broken_by is not none { identical(self, old self) }
+
+  // Until then, each lowest stake follows its owner down, but never back up. Newcomers don't count.
+  claim if old @broken_by is none { are_lowest(@lowest, old @lowest, now) }
+
+  if @broken_by is not none { return }
+  lower(edit @lowest, now)
+  @kept = fraction.sum(@lowest.values())
+  if @kept.is_below(@threshold) { @broken_by = sale }
+}
+
+// Whether `lowest` has the same owners as `before`, each with the lesser of their two stakes.
+pub spec fn are_lowest(lowest: Stakes, before: Stakes, now: Stakes) -> Bool {
+  lowest.keys() == before.keys() and every owner, was in before {
+    lowest.get(owner) is some(low) and match now.get(owner) {
+      some(stake) => low == if is_less(stake, was) { stake } else { was }
+      none => low.top() == 0
+    }
+  }
+}
+
+fn lower(edit lowest: Stakes, now: Stakes) {
+  claim are_lowest(lowest, old lowest, now)
+
+  for owner, edit low in lowest {
+    match now.get(owner) {
+      some(stake) => if stake.is_below(low) { low = stake }
+      none => low = Fraction.zero()
+    }
+  }
+}
