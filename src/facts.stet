@@ -1,6 +1,8 @@
 // What a tax officer supplies.
 import time { Date }
 
+pub type Dollars = Decimal(2)
+pub type Amount = Dollars where it >= 0
 pub type Shares = Int where it >= 1
 
 // Each holder is a final owner or a company. `shares` says who held what before the first sale.

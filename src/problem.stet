@@ -10,6 +10,7 @@ pub type Problem =
   | no_final_owner(company: Text)
   | sale_to_self(Sale)
   | oversold(Sale, held: Int)
+  | too_much_loss(company: Text)
 
 pub Problem is Shown {
   fn text(self) -> Text {
@@ -23,6 +24,7 @@ pub Problem is Shown {
         "{company} is held only by a circle of companies with no final owner"
       :sale_to_self(sale) => "{sale} has the same seller and buyer"
       :oversold(sale, held) => "{sale} is more than the {held} that the seller then holds"
+      :too_much_loss(company) => "{company}'s losses are too large to add up"
     }
   }
 }

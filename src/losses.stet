@@ -1,0 +1,151 @@
+// Losses, and the profits that they're deducted from. The two share a module so that
+// `Losses.deduct_from`, which moves the same amount on both sides, is the only way to spend one.
+import time { Year }
+import ./continuity { Continuity }
+import ./facts { Amount, Dollars, Sale }
+import ./ownership { Stakes }
+import ./problem { Problem }
+
+// Part of a loss that `company` deducted from its profit of `year`.
+pub data Use { company: Text, year: Year, amount: Amount }
+
+pub type Loss {
+  pub readonly year: Year,
+  pub readonly amount: Amount,
+  pub readonly used: Amount = 0,
+  pub readonly uses: List<Use> = [],
+  pub readonly continuity: Continuity,  // It's followed until nothing is available.
+}
+  // All that any companies deduct comes to no more than the loss.
+  claim @used == @uses.sum(use => use.amount) and @used <= @amount
+
+  // Whatever is done to a loss, what was forfeited stays forfeited.
+  claim every method {
+    if old @continuity.broken_by is not none { @forfeited() == (old self).forfeited() }
+  }
+
+pub fn Loss.forfeited(self) -> Amount {
+  if @continuity.broken_by is none { 0 } else { @amount - @used }
+}
+
+pub fn Loss.available(self) -> Amount {
+  claim @used + @forfeited() + result == @amount
+  claim if @continuity.broken_by is not none { result == 0 }
+
+  if @continuity.broken_by is none { @amount - @used } else { 0 }
+}
+
+// What can be set against a profit of `year`, if losses from before `since` are ruled out.
+fn Loss.usable(self, since: Int, year: Year) -> Amount {
+  claim if result > 0 { @year <= year and @continuity.broken_by is none }
+
+  if since <= @year <= year { @available() } else { 0 }
+}
+
+fn Loss.spend(edit self, use: Use) {
+  require use.amount <= @available()
+
+  @uses.push(use)
+  @used += use.amount
+}
+
+fn Loss.follow(edit self, sale: Sale, now: Stakes) {
+  if @available() > 0 { @continuity.follow(sale, now) }
+}
+
+pub type Profit {
+  pub readonly company: Text,
+  pub readonly year: Year,
+  pub readonly amount: Amount,
+  pub readonly deducted: Amount = 0,
+}
+  claim @deducted <= @amount
+
+pub fn Profit.new(company: Str, year: Year, amount: Amount) -> Profit {
+  Profit { company, year, amount }
+}
+
+pub fn Profit.taxable(self) -> Amount { @amount - @deducted }
+
+// One company's losses.
+pub type Losses { pub readonly company: Text, pub readonly by_year: List<Loss> = [] }
+  claim every later in 0..@by_year.size {
+    every earlier in 0..later { @by_year[earlier].year < @by_year[later].year }
+  }
+
+pub fn Losses.new(company: Str) -> Losses { Losses { company } }
+
+pub fn Losses.amount(self) -> Dollars { @by_year.sum(loss => loss.amount) }
+
+pub fn Losses.used(self) -> Dollars { @by_year.sum(loss => loss.used) }
+
+pub fn Losses.forfeited(self) -> Dollars { @by_year.sum(loss => loss.forfeited()) }
+
+pub fn Losses.available(self) -> Dollars { @by_year.sum(loss => loss.available()) }
+
+pub spec fn total_used(losses: [Loss]) -> Dollars { losses.sum(loss => loss.used) }
+
+pub fn Losses.add(edit self, year: Year, amount: Amount, continuity: Continuity) {
+  require @by_year.all(loss => loss.year < year)
+  claim total_used(@by_year) == total_used(old @by_year)
+
+  if @amount().checked_add(amount) is none { fail Problem.too_much_loss(@company) }
+  @by_year.push(Loss { year, amount, continuity })
+}
+
+// Takes note of the final owners' stakes in the company just after a sale.
+pub fn Losses.follow(edit self, sale: Sale, now: Stakes) {
+  claim total_used(@by_year) == total_used(old @by_year)
+
+  // No sale restores a forfeited loss.
+  claim @by_year.size == old @by_year.size
+  claim every at, was in old @by_year {
+    if was.forfeited() > 0 { @by_year[at].forfeited() == was.forfeited() }
+  }
+
+  for edit loss in @by_year { loss.follow(sale, now) }
+}
+
+// Deducts up to `limit` from a profit, out of the losses from the year `since` on, and returns how
+// much that came to.
+pub fn Losses.deduct_from(edit self, edit profit: Profit, limit: Amount, since: Int) -> Amount {
+  spec before = old @by_year
+  spec year = old profit.year
+  spec wanted = min(limit, (old profit).taxable())
+
+  // It deducts all that it may, and the losses give up just what the profit gains.
+  claim result == min(wanted, before.sum(loss => loss.usable(since, year)))
+  claim profit.deducted == old profit.deducted + result
+  claim total_used(@by_year) == total_used(before) + result
+
+  // Only what's usable is spent, and only once every older loss has nothing usable left.
+  claim @by_year.size == before.size
+  claim every at, loss in @by_year {
+    before[at].used <= loss.used <= before[at].used + before[at].usable(since, year)
+      and loss.forfeited() == before[at].forfeited()
+  }
+
+  claim every at, loss in @by_year {
+    every older in @by_year {
+      if older.year < loss.year and loss.used > before[at].used { older.usable(since, year) == 0 }
+    }
+  }
+
+  goal = min(limit, profit.taxable())
+  var left: Amount = goal
+  for at, edit loss in @by_year {
+    invariant every done in 0..at {
+      if left > 0 or any later in done + 1..at { @by_year[later].used > before[later].used } {
+        @by_year[done].usable(since, year) == 0
+      }
+    }
+
+    amount = min(left, loss.usable(since, profit.year))
+    if amount == 0 { continue }
+    loss.spend(Use { company: profit.company, year: profit.year, amount })
+    left -= amount
+  }
+
+  profit.deducted += goal - left
+  goal - left
+}
