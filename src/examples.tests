@@ -1,6 +1,6 @@
 // Short ways for tests to write their facts.
-import time { Date }
-import ./facts { Company, Sale, Shares }
+import time { Date, Year }
+import ./facts { Company, Income, Result, Sale, Shares }
 import ./fraction { Fraction }
 import ./ownership { Stakes }
 
@@ -8,6 +8,10 @@ pub fn day(text: Str) -> Date { Date.read(text) else panic("a test's dates are v
 
 pub fn company(name: Str, shares: [(Text, Shares)]) -> Company {
   Company { name, shares: Map.of_pairs(shares) }
+}
+
+pub fn income(name: Str, year: Year, amount: Income) -> Result {
+  Result { company: name, year, income: amount }
 }
 
 pub fn sale(date: Str, name: Str, seller: Str, buyer: Str, shares: Shares) -> Sale {

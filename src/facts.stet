@@ -1,12 +1,28 @@
 // What a tax officer supplies.
-import time { Date }
+import time { Date, Year }
+import ./fraction { Fraction }
 
 pub type Dollars = Decimal(2)
 pub type Amount = Dollars where it >= 0
 pub type Shares = Int where it >= 1
 
+// A profit, or if it's negative, a loss.
+pub type Income = Dollars where it.units > Int.min_value(), "is too large a loss"
+
+// The lists may be in any order, but sales on the same day happen in the order that they're listed.
+pub data Case {
+  threshold: Fraction,  // How much of the ownership has to stay the same.
+  final_owners: List<Text>,
+  companies: List<Company>,
+  results: List<Result> = [],
+  sales: List<Sale> = [],
+}
+
 // Each holder is a final owner or a company. `shares` says who held what before the first sale.
 pub data Company { name: Text, shares: Map<Text, Shares> }
+
+// A company's income for a calendar year, before any losses are deducted.
+pub data Result { company: Text, year: Year, income: Income }
 
 // A transfer of shares in `company`, whether it was paid for or not.
 pub data Sale { date: Date, company: Text, seller: Text, buyer: Text, shares: Shares }

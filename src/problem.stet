@@ -1,7 +1,10 @@
 // The reasons why a case can't be assessed.
+import time { Year }
 import ./facts { Sale }
 
 pub type Problem =
+  | threshold_too_high
+  | repeated_result(company: Text, year: Year)
   | repeated_name(Text)
   | unknown_company(Text)
   | unknown_holder(Text)
@@ -15,6 +18,8 @@ pub type Problem =
 pub Problem is Shown {
   fn text(self) -> Text {
     match self {
+      :threshold_too_high => "a threshold can't be above 100%"
+      :repeated_result(company, year) => "{company} has two results for {year}"
       :repeated_name(name) => "{name} is listed twice among the final owners and companies"
       :unknown_company(name) => "{name} isn't a listed company"
       :unknown_holder(name) => "{name} isn't a listed final owner or company"
