@@ -1,4 +1,5 @@
 // What a tax officer supplies.
+import json { Json }
 import time { Date, Year }
 import ./fraction { Fraction }
 
@@ -18,6 +19,8 @@ pub data Case {
   sales: List<Sale> = [],
 }
 
+pub Case is Json
+
 // Each holder is a final owner or a company. `shares` says who held what before the first sale.
 pub data Company { name: Text, shares: Map<Text, Shares> }
 
@@ -26,6 +29,8 @@ pub data Result { company: Text, year: Year, income: Income }
 
 // A transfer of shares in `company`, whether it was paid for or not.
 pub data Sale { date: Date, company: Text, seller: Text, buyer: Text, shares: Shares }
+
+pub Sale is Json
 
 pub Sale is Shown {
   fn text(self) -> Text {

@@ -1,0 +1,70 @@
+// These tests run the real command on a simulated machine.
+import server/scenarios { CommandResult, run_command, write_file }
+
+const example: Str = embed "../examples/mill.json"
+
+fn with_example(scene: fn()) {
+  scenarios.run(main, autostart: false, files: [("mill.json", example)], scene)
+}
+
+// Reports on the example with one piece of it replaced.
+fn report_with(piece: Str, replacement: Str) -> CommandResult {
+  write_file("changed.json", example.replace(piece, replacement))
+  run_command("report changed.json")
+}
+
+fn refusal(message: Str) -> CommandResult {
+  CommandResult { exit_code: 2, stderr: "losses: {message}\n" }
+}
+
+test "the report lists losses and profits by year" with scenarios {
+  expected = """
+    Continuity threshold: 49%
+
+    Losses of Mill
+    Year         Loss       Used  Forfeited  Available  Continuity
+    2021   100,000.00  30,000.00  70,000.00       0.00         46%
+    2023    50,000.00  12,000.50       0.00  37,999.50         76%
+    Total  150,000.00  42,000.50  70,000.00  37,999.50
+    The 2021 loss was forfeited by Ben's sale of 80 shares in Holdings to Di on 2024-03-15.
+
+    Profits of Mill
+    Year     Profit   Deducted  Taxable
+    2022  30,000.00  30,000.00     0.00
+    2025  12,000.50  12,000.50     0.00
+
+    Profits of Shop
+    Year     Profit  Deducted    Taxable
+    2022  25,000.00      0.00  25,000.00
+
+    """
+  with_example(() => {
+    expect run_command("report mill.json") == CommandResult { stdout: expected }
+  })
+}
+
+test "a case that can't be trusted gets a reason, and no figures" with scenarios {
+  with_example(() => {
+    expect run_command("report other.json") == refusal(`"other.json": no such file or folder`)
+    expect report_with("49%", "49")
+      == refusal(`"threshold": must be a percentage such as "49%" or a fraction such as "2/3"`)
+    expect report_with("12000.50", "1.005")
+      == refusal(`"results[3].income": must have at most 2 digits after the point`)
+    expect report_with("12000.50", "-92233720368547758.08")
+      == refusal(`"results[3].income": is too large a loss`)
+    expect report_with(`"Holdings": 90`, `"holdings": 90`)
+      == refusal("holdings isn't a listed final owner or company")
+    expect report_with(`"Ann": 200`, `"Ann": 99`) == refusal(
+      "Ann's sale of 100 shares in Holdings to Di on 2022-07-01 is more than the 99 that the seller then holds"
+    )
+
+    // To skip a misspelled list of sales would keep forfeited losses alive.
+    expect report_with(`"sales"`, `"sale"`).exit_code == 2
+  })
+}
+
+test "a name can't add a line to the report" with scenarios {
+  with_example(() => {
+    expect report_with(`"Mill"`, `"Mill\nTotal"`).stdout.lines().has("Losses of Mill\u{FFFD}Total")
+  })
+}

@@ -1,0 +1,61 @@
+// An assessment as text for people to read.
+import printf
+import unicode
+import ./assessment { Assessment }
+import ./facts { Dollars }
+import ./losses { Losses, Profit }
+
+// Every company's losses and profits, year by year.
+pub fn summary(assessment: Assessment) -> Text {
+  var text = line("Continuity threshold: {assessment.threshold.percent()}")
+  profits = assessment.ledger.profits.values().group_by(profit => profit.company)
+  for company, losses in assessment.ledger.losses {
+    if not losses.by_year.is_empty() { text += section("Losses of {company}", loss_table(losses)) }
+    if profits.get(company) is some(own) {
+      text += section("Profits of {company}", profit_table(own))
+    }
+  }
+
+  text
+}
+
+fn loss_table(losses: Losses) -> Text {
+  var rows: List<List<Text>> = [["Year", "Loss", "Used", "Forfeited", "Available", "Continuity"]]
+  var notes = ""
+  for loss in losses.by_year {
+    amounts = money_cells([loss.amount, loss.used, loss.forfeited(), loss.available()])
+    rows.push(["{loss.year}"] + amounts + [loss.continuity.kept.percent()])
+    if loss.continuity.broken_by is some(sale) {
+      notes += line("The {loss.year} loss was forfeited by {sale}.")
+    }
+  }
+
+  totals = money_cells([losses.amount(), losses.used(), losses.forfeited(), losses.available()])
+  rows.push(["Total"] + totals)
+  columns(rows) + notes
+}
+
+fn profit_table(profits: [Profit]) -> Text {
+  var rows: List<List<Text>> = [["Year", "Profit", "Deducted", "Taxable"]]
+  for profit in profits {
+    rows.push(["{profit.year}"] + money_cells([profit.amount, profit.deducted, profit.taxable()]))
+  }
+
+  columns(rows)
+}
+
+fn section(title: Str, body: Str) -> Text { "\n{line(title)}{body}" }
+
+// Names come from the case, so they mustn't be able to forge a line or drive the terminal.
+fn line(text: Str) -> Text { "{printf.replace_control_chars(text)}\n" }
+
+// The first `labels` columns are aligned left, and the figures after them right.
+fn columns(rows: [List<Text>], labels: Int = 1) -> Text {
+  alignments =
+    List<unicode.Align>.filled_by(rows[0].size, at => if at < labels { :left } else { :right })
+  unicode.format_table(rows, alignments)
+}
+
+fn money(amount: Dollars) -> Text { amount.text().with_commas() }
+
+fn money_cells(amounts: [Dollars]) -> List<Text> { amounts.map(money) }
