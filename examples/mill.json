@@ -1,5 +1,6 @@
 {
   "threshold": "49%",
+  "group_threshold": "66%",
   "final_owners": ["Ann", "Ben", "Cy", "Di"],
   "companies": [
     { "name": "Holdings", "shares": { "Ann": 200, "Ben": 100 } },
@@ -17,5 +18,8 @@
     { "date": "2022-07-01", "company": "Holdings", "seller": "Ann", "buyer": "Di", "shares": 100 },
     { "date": "2024-03-15", "company": "Holdings", "seller": "Ben", "buyer": "Di", "shares": 80 },
     { "date": "2024-09-01", "company": "Holdings", "seller": "Di", "buyer": "Ben", "shares": 80 }
+  ],
+  "group_transfers": [
+    { "year": 2022, "giver": "Mill", "taker": "Shop", "amount": 40000 }
   ]
 }

@@ -1,8 +1,9 @@
 // Works through a case in order of time, to find which losses are used, forfeited and available.
 import time { Date, Year }
 import ./continuity { Continuity }
-import ./facts { Case, Result, Sale }
+import ./facts { Amount, Case, GroupTransfer, Result, Sale }
 import ./fraction { Fraction }
+import ./groups { Groups }
 import ./ledger { Ledger }
 import ./ownership { Ownership }
 import ./problem { Problem }
@@ -11,7 +12,19 @@ import ./problem { Problem }
 pub type Assessment {
   pub readonly threshold: Fraction,
   pub readonly ownership: Ownership,
+  pub readonly groups: Groups,
   pub readonly ledger: Ledger,
+  pub readonly rulings: List<Ruling> = [],
+}
+
+// How much of a group transfer was allowed, and why if that wasn't all of it.
+pub data Ruling { transfer: GroupTransfer, allowed: Amount, shortfall: Shortfall? }
+
+pub table Shortfall | reason: Str {
+  not_a_group       | "they weren't a group all year"
+  no_more_profit    | "the taker has no more profit"
+  no_more_losses    | "the giver has no more losses available"
+  older_losses      | "the giver's other losses are older than the group"
 }
 
 pub fn assess(case: Case) -> Assessment fails Problem {
@@ -21,6 +34,7 @@ pub fn assess(case: Case) -> Assessment fails Problem {
   var assessment = Assessment {
     threshold: case.threshold,
     ownership,
+    groups: Groups.new(case.group_threshold else case.threshold, case.group_transfers, ownership),
     ledger: Ledger.new(case.companies),
   }
 
@@ -30,7 +44,8 @@ pub fn assess(case: Case) -> Assessment fails Problem {
 
 // A sale is checked later, against the register as it is on the day.
 fn check(case: Case, ownership: Ownership) {
-  if Fraction.ratio(1, 1).is_below(case.threshold) { fail Problem.threshold_too_high }
+  check_threshold(case.threshold)
+  if case.group_threshold is some(threshold) { check_threshold(threshold) }
 
   var reported = Set<(Text, Year)>()
   for result in case.results {
@@ -39,17 +54,28 @@ fn check(case: Case, ownership: Ownership) {
     if reported.has(key) { fail Problem.repeated_result(result.company, result.year) }
     reported.add(key)
   }
+
+  for GroupTransfer { year, giver, taker, .. } in case.group_transfers {
+    if not ownership.has_company(giver) { fail Problem.unknown_company(giver) }
+    if not ownership.has_company(taker) { fail Problem.unknown_company(taker) }
+    if giver == taker { fail Problem.transfer_to_self(giver, year) }
+  }
 }
 
-type Event = sale(Sale) | loss(Result) | profit(Result)
+fn check_threshold(threshold: Fraction) {
+  if Fraction.ratio(1, 1).is_below(threshold) { fail Problem.threshold_too_high }
+}
+
+type Event = sale(Sale) | loss(Result) | profit(Result) | group_transfer(GroupTransfer)
 
 // The date of an event, and its turn on that day. A sale takes effect as its day begins, so a buyer
-// on 1 January owns the whole year.
+// on 1 January owns the whole year. Companies use their own losses before any pass between them.
 fn Event.time(self) -> (Date, Int) {
   match self {
     :sale(sale) => (sale.date, 0)
     :loss(result) => (Date { year: result.year, month: 1, day: 1 }, 1)
     :profit(result) => (Date { year: result.year, month: 12, day: 31 }, 1)
+    :group_transfer(transfer) => (Date { year: transfer.year, month: 12, day: 31 }, 2)
   }
 }
 
@@ -59,14 +85,17 @@ fn timeline(case: Case) -> List<Event> {
     events.push(if result.income < 0 { :loss(result) } else { :profit(result) })
   }
 
+  for transfer in case.group_transfers { events.push(:group_transfer(transfer)) }
   events.sort_by(event => event.time())
   events
 }
 
 fn Assessment.apply(edit self, event: Event) {
   match event {
-    :sale(sale) => for company in @ownership.record(sale) {
-      @ledger.follow(company, sale, @ownership.stakes_in(company))
+    :sale(sale) => {
+      affected = @ownership.record(sale)
+      for company in affected { @ledger.follow(company, sale, @ownership.stakes_in(company)) }
+      @groups.follow(sale.date, affected, @ownership)
     }
     :loss(Result { company, year, income }) => {
       continuity = Continuity.new(@threshold, @ownership.stakes_in(company))
@@ -76,5 +105,23 @@ fn Assessment.apply(edit self, event: Event) {
       @ledger.add_profit(company, year, income)
       _ = @ledger.deduct(company, company, year, limit: income, since: 0)
     }
+    :group_transfer(transfer) => {
+      ruling = @pass_losses(transfer)
+      @rulings.push(ruling)
+    }
   }
+}
+
+fn Assessment.pass_losses(edit self, transfer: GroupTransfer) -> Ruling {
+  since = @groups.oldest_year(transfer)
+    else return Ruling { transfer, allowed: 0, shortfall: :not_a_group }
+  allowed = @ledger.deduct(transfer.giver, transfer.taker, transfer.year, transfer.amount, since)
+  shortfall = if allowed < transfer.amount { some(@what_ran_out(transfer)) } else { none }
+  Ruling { transfer, allowed, shortfall }
+}
+
+fn Assessment.what_ran_out(self, transfer: GroupTransfer) -> Shortfall {
+  profit = @ledger.profits.get((transfer.taker, transfer.year)) else return :no_more_profit
+  if profit.taxable() == 0 { return :no_more_profit }
+  if @ledger.losses[transfer.giver].available() == 0 { :no_more_losses } else { :older_losses }
 }

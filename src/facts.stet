@@ -10,13 +10,16 @@ pub type Shares = Int where it >= 1
 // A profit, or if it's negative, a loss.
 pub type Income = Dollars where it.units > Int.min_value(), "is too large a loss"
 
-// The lists may be in any order, but sales on the same day happen in the order that they're listed.
+// The lists may be in any order. But one day's sales, and one year's group transfers, happen in the
+// order that they're listed.
 pub data Case {
-  threshold: Fraction,  // How much of the ownership has to stay the same.
+  threshold: Fraction,                // How much of the ownership has to stay the same.
+  group_threshold: Fraction? = none,  // The common ownership of a group, if it's different.
   final_owners: List<Text>,
   companies: List<Company>,
   results: List<Result> = [],
   sales: List<Sale> = [],
+  group_transfers: List<GroupTransfer> = [],
 }
 
 pub Case is Json
@@ -37,3 +40,6 @@ pub Sale is Shown {
     "{@seller}'s sale of {@shares.with_noun("share", "shares")} in {@company} to {@buyer} on {@date}"
   }
 }
+
+// Asks to set up to `amount` of the giver's losses against the taker's profit of `year`.
+pub data GroupTransfer { year: Year, giver: Text, taker: Text, amount: Amount }

@@ -23,9 +23,9 @@ test "the report lists losses and profits by year" with scenarios {
 
     Losses of Mill
     Year         Loss       Used  Forfeited  Available  Continuity
-    2021   100,000.00  30,000.00  70,000.00       0.00         46%
+    2021   100,000.00  55,000.00  45,000.00       0.00         46%
     2023    50,000.00  12,000.50       0.00  37,999.50         76%
-    Total  150,000.00  42,000.50  70,000.00  37,999.50
+    Total  150,000.00  67,000.50  45,000.00  37,999.50
     The 2021 loss was forfeited by Ben's sale of 80 shares in Holdings to Di on 2024-03-15.
 
     Profits of Mill
@@ -34,8 +34,13 @@ test "the report lists losses and profits by year" with scenarios {
     2025  12,000.50  12,000.50     0.00
 
     Profits of Shop
-    Year     Profit  Deducted    Taxable
-    2022  25,000.00      0.00  25,000.00
+    Year     Profit   Deducted  Taxable
+    2022  25,000.00  25,000.00     0.00
+
+    Group transfers, at 66% common ownership
+    Year  Giver  Taker      Asked    Allowed
+    2022  Mill   Shop   40,000.00  25,000.00
+    In 2022, 15,000.00 from Mill to Shop was refused: the taker has no more profit.
 
     """
   with_example(() => {

@@ -13,6 +13,7 @@ pub type Problem =
   | no_final_owner(company: Text)
   | sale_to_self(Sale)
   | oversold(Sale, held: Int)
+  | transfer_to_self(company: Text, year: Year)
   | too_much_loss(company: Text)
 
 pub Problem is Shown {
@@ -29,6 +30,7 @@ pub Problem is Shown {
         "{company} is held only by a circle of companies with no final owner"
       :sale_to_self(sale) => "{sale} has the same seller and buyer"
       :oversold(sale, held) => "{sale} is more than the {held} that the seller then holds"
+      :transfer_to_self(company, year) => "{company} has a group transfer to itself in {year}"
       :too_much_loss(company) => "{company}'s losses are too large to add up"
     }
   }

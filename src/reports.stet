@@ -1,7 +1,7 @@
 // An assessment as text for people to read.
 import printf
 import unicode
-import ./assessment { Assessment }
+import ./assessment { Assessment, Ruling }
 import ./facts { Dollars }
 import ./losses { Losses, Profit }
 
@@ -14,6 +14,11 @@ pub fn summary(assessment: Assessment) -> Text {
     if profits.get(company) is some(own) {
       text += section("Profits of {company}", profit_table(own))
     }
+  }
+
+  if not assessment.rulings.is_empty() {
+    title = "Group transfers, at {assessment.groups.threshold.percent()} common ownership"
+    text += section(title, ruling_table(assessment.rulings))
   }
 
   text
@@ -42,6 +47,21 @@ fn profit_table(profits: [Profit]) -> Text {
   }
 
   columns(rows)
+}
+
+fn ruling_table(rulings: [Ruling]) -> Text {
+  var rows: List<List<Text>> = [["Year", "Giver", "Taker", "Asked", "Allowed"]]
+  var notes = ""
+  for Ruling { transfer, allowed, shortfall } in rulings {
+    labels: List<Text> = ["{transfer.year}", transfer.giver, transfer.taker]
+    rows.push(labels + money_cells([transfer.amount, allowed]))
+    if shortfall is some(why) {
+      refused = "{money(transfer.amount - allowed)} from {transfer.giver} to {transfer.taker}"
+      notes += line("In {transfer.year}, {refused} was refused: {why.reason}.")
+    }
+  }
+
+  columns(rows, labels: 3) + notes
 }
 
 fn section(title: Str, body: Str) -> Text { "\n{line(title)}{body}" }

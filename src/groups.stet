@@ -1,0 +1,54 @@
+// Which companies are closely enough owned to pass losses to each other, and since when.
+import time { Date }
+import ./facts { GroupTransfer }
+import ./fraction { Fraction }
+import ./ownership { Ownership, Stakes, stake_of }
+
+// Follows just the pairs of companies that a case's group transfers name.
+pub type Groups {
+  pub readonly threshold: Fraction,
+
+  // The earliest year since whose opening each pair has been a group without a gap.
+  since: Map<(Text, Text), Int?>,
+}
+
+pub fn Groups.new(threshold: Fraction, transfers: [GroupTransfer], ownership: Ownership) -> Groups {
+  var groups = Groups { threshold, since: Map() }
+  for transfer in transfers {
+    pair = (transfer.giver, transfer.taker)
+    groups.since[pair] = if are_grouped(pair, ownership, threshold) { 0 } else { none }
+  }
+
+  groups
+}
+
+// Takes note of the ownership just after a sale that affected these companies.
+pub fn Groups.follow(edit self, date: Date, affected: Set<Text>, ownership: Ownership) {
+  for pair, edit since in @since {
+    if not affected.has(pair.0) and not affected.has(pair.1) { continue }
+    if not are_grouped(pair, ownership, @threshold) {
+      since = none
+    } else if since is none {
+      since = if date.day_of_year() == 1 { date.year } else { date.year + 1 }
+    }
+  }
+}
+
+// The year of the oldest loss that a transfer may pass, asked at the end of the transfer's year.
+// It's none if the two weren't a group for the whole of that year.
+pub fn Groups.oldest_year(self, transfer: GroupTransfer) -> Int? {
+  since = try @since[(transfer.giver, transfer.taker)]
+  if since <= transfer.year { since } else { none }
+}
+
+fn are_grouped(pair: (Text, Text), ownership: Ownership, threshold: Fraction) -> Bool {
+  not common_ownership(ownership.stakes_in(pair.0), ownership.stakes_in(pair.1)).is_below(threshold)
+}
+
+// Each final owner's smaller stake in the two companies, added up.
+fn common_ownership(first: Stakes, second: Stakes) -> Fraction {
+  fraction.sum(first.map((owner, stake) => {
+    other = stake_of(second, owner)
+    if other.is_below(stake) { other } else { stake }
+  }))
+}
