@@ -3,14 +3,26 @@ import cli
 import io
 import json
 import system
+import time { Date }
 import ./assessment { assess }
-import ./facts { Case }
+import ./facts { Case, Sale, Shares }
 import ./problem { Problem }
+import ./proposal { destroys_any, preview }
 import ./reports
 
 // Decides which of a company's tax losses survive its changes of ownership.
 type Command =
   | report(case: cli.File)  // list the losses used, forfeited and available
+  // say whether a share sale would destroy any, and exit with 1 if so
+  | sale(case: cli.File, Proposed)
+
+data Proposed {
+  company: Text,  // whose shares would be sold
+  seller: Text,
+  buyer: Text,
+  shares: Shares,
+  date: Date,  // as in 2027-03-31
+}
 
 Command is cli.Cli
 
@@ -19,6 +31,12 @@ fn read_case(file: cli.File) -> Case { json.decode_strict<Case>(io.read(file.pat
 fn run(command: Command) -> u8 {
   match command {
     :report(file) => print(reports.summary(assess(read_case(file))))
+    :sale(file, Proposed { company, seller, buyer, shares, date }) => {
+      sale = Sale { date, company, seller, buyer, shares }
+      effects = preview(read_case(file), sale)
+      print(reports.verdict(sale, effects))
+      if destroys_any(effects) { return 1 }
+    }
   }
 
   0

@@ -73,3 +73,27 @@ test "a name can't add a line to the report" with scenarios {
     expect report_with(`"Mill"`, `"Mill\nTotal"`).stdout.lines().has("Losses of Mill\u{FFFD}Total")
   })
 }
+
+fn propose(seller: Str, shares: Int) -> CommandResult {
+  run_command(
+    "sale mill.json --company Holdings --seller {seller} --buyer Cy --shares {shares} --date 2026-02-01"
+  )
+}
+
+test "a proposed sale's exit code says whether it would destroy a loss" with scenarios {
+  harmful = """
+    Ann's sale of 91 shares in Holdings to Cy on 2026-02-01 would destroy losses.
+
+    Company  Year  Continuity  With the sale  Destroyed
+    Mill     2023         76%          48.7%  37,999.50
+
+    """
+  harmless = "Ben's sale of 80 shares in Holdings to Cy on 2026-02-01 would destroy none of the losses in this case.\n"
+  with_example(() => {
+    expect propose("Ann", 91) == CommandResult { exit_code: 1, stdout: harmful }
+    expect propose("Ann", 90).exit_code == 0
+    expect propose("Ben", 80) == CommandResult { stdout: harmless }
+    expect propose("Ann", 0).exit_code == 2
+    expect propose("Eve", 1) == refusal("Eve isn't a listed final owner or company")
+  })
+}

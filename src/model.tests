@@ -3,6 +3,7 @@
 import ./assessment { assess }
 import ./examples { company, income, percent, sale }
 import ./facts { Case, Dollars, GroupTransfer, Sale, Shares }
+import ./proposal { preview }
 
 // Three people, then three companies. A company is held only by those before it.
 const names: List<Text> = ["Ann", "Ben", "Cy", "Top", "Mid", "Low"]
@@ -179,3 +180,24 @@ fn assessed(case: Case) -> List<Text> {
 test "every loss and profit comes out as the model says" (world: World) {
   expect assessed(as_case(world)) == modeled(world)
 }
+
+test "a preview foretells what recording the sale forfeits" (world: World, last: Deal) {
+  // On the last day, so that the other deals pick the same sales with it as without it.
+  after = World { ..world, deals: world.deals + [Deal { ..last, day: 11 }] }
+  proposed = as_case(after).sales[world.deals.size]
+  foretold = preview(as_case(world), proposed)
+    .filter(effect => effect.destroyed() > 0)
+    .map(effect => "{effect.company} {effect.with_sale.year} {effect.destroyed()}")
+
+  var expected = List<Text>()
+  for at, line in modeled(after) {
+    [name, year, _, forfeited, _] = line.words().list() else continue
+    [_, _, _, before, _] = modeled(world)[at].words().list() else panic("both have the same losses")
+    extra = dollars(forfeited) - dollars(before)
+    if extra > 0 { expected.push("{name} {year} {extra}") }
+  }
+
+  expect foretold.sorted() == expected
+}
+
+fn dollars(text: Str) -> Dollars { Dollars.read(text) else panic("the model prints amounts") }

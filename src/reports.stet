@@ -2,8 +2,9 @@
 import printf
 import unicode
 import ./assessment { Assessment, Ruling }
-import ./facts { Dollars }
+import ./facts { Dollars, Sale }
 import ./losses { Losses, Profit }
+import ./proposal { Effect, destroys_any }
 
 // Every company's losses and profits, year by year.
 pub fn summary(assessment: Assessment) -> Text {
@@ -62,6 +63,26 @@ fn ruling_table(rulings: [Ruling]) -> Text {
   }
 
   columns(rows, labels: 3) + notes
+}
+
+// Whether a proposed sale would destroy any losses, and how near it would bring the others.
+pub fn verdict(sale: Sale, effects: [Effect]) -> Text {
+  outcome = if destroys_any(effects) { "losses" } else { "none of the losses in this case" }
+  headline = line("{sale} would destroy {outcome}.")
+  if effects.is_empty() { return headline }
+
+  var rows: List<List<Text>> = [["Company", "Year", "Continuity", "With the sale", "Destroyed"]]
+  for effect in effects {
+    rows.push([
+      effect.company,
+      "{effect.with_sale.year}",
+      effect.without_sale.continuity.kept.percent(),
+      effect.with_sale.continuity.kept.percent(),
+      money(effect.destroyed()),
+    ])
+  }
+
+  "{headline}\n{columns(rows, labels: 2)}"
 }
 
 fn section(title: Str, body: Str) -> Text { "\n{line(title)}{body}" }

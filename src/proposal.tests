@@ -1,0 +1,42 @@
+import ./examples { company, income, percent, sale }
+
+// Mill's 2020 loss has 60% continuity left, and its 2022 loss has all of it.
+fn mill() -> Case {
+  Case {
+    threshold: percent(49),
+    final_owners: ["Ann", "Ben", "Cy"],
+    companies: [company("Mill", [("Holdings", 100)]), company("Holdings", [("Ann", 100)])],
+    results: [income("Mill", 2020, -100), income("Mill", 2021, 30), income("Mill", 2022, -50)],
+    sales: [sale("2021-06-01", "Holdings", "Ann", "Ben", 40)],
+  }
+}
+
+// What would be destroyed of each loss that the sale affects.
+fn destroyed(date: Str, seller: Str, buyer: Str, shares: Int) -> List<(Int, Amount)> {
+  preview(mill(), sale(date, "Holdings", seller, buyer, shares))
+    .map(effect => (Int(effect.with_sale.year), effect.destroyed()))
+}
+
+test "one share more can destroy a subsidiary's loss" {
+  expect destroyed("2023-06-01", "Ann", "Cy", 11) == [(2020, 0), (2022, 0)]
+  expect destroyed("2023-06-01", "Ann", "Cy", 12) == [(2020, 70), (2022, 0)]
+  expect destroyed("2023-06-01", "Ann", "Cy", 52) == [(2020, 70), (2022, 50)]
+}
+
+test "a seller who came after a loss can't harm it" {
+  expect destroyed("2023-06-01", "Ben", "Cy", 40) == [(2022, 0)]
+}
+
+test "a sale in the past also destroys what has been used since" {
+  expect destroyed("2021-02-01", "Ann", "Cy", 12) == [(2020, 100)]
+}
+
+test "a loss that's already forfeited isn't blamed on the sale" {
+  case = Case { ..mill(), threshold: percent(61) }
+  expect not destroys_any(preview(case, sale("2023-06-01", "Holdings", "Ann", "Cy", 12)))
+}
+
+test "a sale that's impossible, or makes a later one so, is refused" {
+  expect destroyed("2023-06-01", "Ann", "Cy", 61) fails :oversold(_, 60)
+  expect destroyed("2020-06-01", "Ann", "Cy", 61) fails :oversold(_, 39)
+}
