@@ -12,8 +12,9 @@ import ./reports
 
 // Decides which of a company's tax losses survive its changes of ownership.
 type Command =
-  | report(case: cli.File)  // list the losses used, forfeited and available
+  | report(case: cli.File)                  // list the losses used, forfeited and available
   // say whether a share sale would destroy any, and exit with 1 if so
+  | explain(case: cli.File, company: Text)  // show a company's final owners and their lowest stakes
   | sale(case: cli.File, Proposed)
 
 data Proposed {
@@ -31,6 +32,7 @@ fn read_case(file: cli.File) -> Case { json.decode_strict<Case>(io.read(file.pat
 fn run(command: Command) -> u8 {
   match command {
     :report(file) => print(reports.summary(assess(read_case(file))))
+    :explain(file, company) => print(reports.working(assess(read_case(file)), company))
     :sale(file, Proposed { company, seller, buyer, shares, date }) => {
       sale = Sale { date, company, seller, buyer, shares }
       effects = preview(read_case(file), sale)

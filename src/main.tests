@@ -97,3 +97,39 @@ test "a proposed sale's exit code says whether it would destroy a loss" with sce
     expect propose("Eve", 1) == refusal("Eve isn't a listed final owner or company")
   })
 }
+
+test "the working shows each owner's lowest stake, and where each loss went" with scenarios {
+  expected = """
+    Final owners of Mill
+    Owner       Stake
+    Ann    3/10 = 30%
+    Ben    3/10 = 30%
+    Cy     1/10 = 10%
+    Di     3/10 = 30%
+
+    The 2021 loss of 100,000.00
+    Owner       Opening stake  Lowest stake
+    Ann             3/5 = 60%    3/10 = 30%
+    Ben            3/10 = 30%     3/50 = 6%
+    Cy             1/10 = 10%    1/10 = 10%
+    Continuity                  23/50 = 46%
+    30,000.00 was used by Mill in 2022.
+    25,000.00 was used by Shop in 2022.
+    45,000.00 was forfeited by Ben's sale of 80 shares in Holdings to Di on 2024-03-15.
+
+    The 2023 loss of 50,000.00
+    Owner       Opening stake  Lowest stake
+    Ann            3/10 = 30%    3/10 = 30%
+    Ben            3/10 = 30%     3/50 = 6%
+    Cy             1/10 = 10%    1/10 = 10%
+    Di             3/10 = 30%    3/10 = 30%
+    Continuity                  19/25 = 76%
+    12,000.50 was used by Mill in 2025.
+    37,999.50 is available.
+
+    """
+  with_example(() => {
+    expect run_command("explain mill.json Mill") == CommandResult { stdout: expected }
+    expect run_command("explain mill.json Ann") == refusal("Ann isn't a listed company")
+  })
+}

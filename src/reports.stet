@@ -3,7 +3,10 @@ import printf
 import unicode
 import ./assessment { Assessment, Ruling }
 import ./facts { Dollars, Sale }
-import ./losses { Losses, Profit }
+import ./fraction { Fraction }
+import ./losses { Loss, Losses, Profit }
+import ./ownership { Stakes }
+import ./problem { Problem }
 import ./proposal { Effect, destroys_any }
 
 // Every company's losses and profits, year by year.
@@ -65,6 +68,49 @@ fn ruling_table(rulings: [Ruling]) -> Text {
   columns(rows, labels: 3) + notes
 }
 
+// The working behind one company's figures, with every stake as an exact fraction.
+pub fn working(assessment: Assessment, company: Str) -> Text fails Problem {
+  losses = assessment.ledger.losses.get(company) else fail Problem.unknown_company(company)
+  var text =
+    line("Final owners of {company}") + owner_table(assessment.ownership.stakes_in(company))
+  for loss in losses.by_year {
+    text += section("The {loss.year} loss of {money(loss.amount)}", lowest_table(loss) + fate(loss))
+  }
+
+  text
+}
+
+fn owner_table(stakes: Stakes) -> Text {
+  var rows: List<List<Text>> = [["Owner", "Stake"]]
+  for owner in stakes.keys().sorted() { rows.push([owner, exact(stakes[owner])]) }
+  columns(rows)
+}
+
+fn lowest_table(loss: Loss) -> Text {
+  continuity = loss.continuity
+  var rows: List<List<Text>> = [["Owner", "Opening stake", "Lowest stake"]]
+  for owner in continuity.opening.keys().sorted() {
+    rows.push([owner, exact(continuity.opening[owner]), exact(continuity.lowest[owner])])
+  }
+
+  rows.push(["Continuity", "", exact(continuity.kept)])
+  columns(rows)
+}
+
+fn fate(loss: Loss) -> Text {
+  var text = ""
+  for use in loss.uses {
+    text += line("{money(use.amount)} was used by {use.company} in {use.year}.")
+  }
+
+  if loss.continuity.broken_by is some(sale) {
+    text += line("{money(loss.forfeited())} was forfeited by {sale}.")
+  }
+
+  if loss.available() > 0 { text += line("{money(loss.available())} is available.") }
+  text
+}
+
 // Whether a proposed sale would destroy any losses, and how near it would bring the others.
 pub fn verdict(sale: Sale, effects: [Effect]) -> Text {
   outcome = if destroys_any(effects) { "losses" } else { "none of the losses in this case" }
@@ -96,6 +142,8 @@ fn columns(rows: [List<Text>], labels: Int = 1) -> Text {
     List<unicode.Align>.filled_by(rows[0].size, at => if at < labels { :left } else { :right })
   unicode.format_table(rows, alignments)
 }
+
+fn exact(stake: Fraction) -> Text { "{stake} = {stake.percent()}" }
 
 fn money(amount: Dollars) -> Text { amount.text().with_commas() }
 
