@@ -37,7 +37,7 @@ pub fn Continuity.follow(edit self, sale: Sale, now: Stakes) {
   claim if old @broken_by is none { are_lowest(@lowest, old @lowest, now) }
 
   if @broken_by is not none { return }
-  lower(edit @lowest, now)
+  if not lower(edit @lowest, now) { return }
   @kept = fraction.sum(@lowest.values())
   if @kept.is_below(@threshold) { @broken_by = sale }
 }
@@ -52,13 +52,24 @@ pub spec fn are_lowest(lowest: Stakes, before: Stakes, now: Stakes) -> Bool {
   }
 }
 
-fn lower(edit lowest: Stakes, now: Stakes) {
+// Returns whether any stake fell. Adding them up is slow, and is needed only then.
+fn lower(edit lowest: Stakes, now: Stakes) -> Bool {
   claim are_lowest(lowest, old lowest, now)
+  claim result or identical(lowest, old lowest)
 
+  var has_fallen = false
   for owner, edit low in lowest {
     match now.get(owner) {
-      some(stake) => if stake.is_below(low) { low = stake }
-      none => low = Fraction.zero()
+      some(stake) => if stake != low and stake.is_below(low) {
+        low = stake
+        has_fallen = true
+      }
+      none => if not low.is_zero() {
+        low = Fraction.zero()
+        has_fallen = true
+      }
     }
   }
+
+  has_fallen
 }

@@ -86,7 +86,7 @@ pub fn Losses.available(self) -> Dollars { @by_year.sum(loss => loss.available()
 pub spec fn total_used(losses: [Loss]) -> Dollars { losses.sum(loss => loss.used) }
 
 pub fn Losses.add(edit self, year: Year, amount: Amount, continuity: Continuity) {
-  require @by_year.all(loss => loss.year < year)
+  require @by_year.is_empty() or @by_year[@by_year.size - 1].year < year
   claim total_used(@by_year) == total_used(old @by_year)
 
   if @amount().checked_add(amount) is none { fail Problem.too_much_loss(@company) }
