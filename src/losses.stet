@@ -1,8 +1,9 @@
 // Losses, and the profits that they're deducted from. The two share a module so that
 // `Losses.deduct_from`, which moves the same amount on both sides, is the only way to spend one.
 import time { Year }
-import ./continuity { Continuity }
+import ./continuity { Continuity, are_lowest }
 import ./facts { Amount, Dollars, Sale }
+import ./fraction { is_less }
 import ./ownership { Stakes }
 import ./problem { Problem }
 
@@ -25,19 +26,22 @@ pub type Loss {
   }
 
 pub fn Loss.forfeited(self) -> Amount {
+  claim if not is_less(@continuity.kept, @continuity.threshold) { result == 0 }
+
   if @continuity.broken_by is none { 0 } else { @amount - @used }
 }
 
 pub fn Loss.available(self) -> Amount {
   claim @used + @forfeited() + result == @amount
-  claim if @continuity.broken_by is not none { result == 0 }
+  claim if is_less(@continuity.kept, @continuity.threshold) { result == 0 }
 
   if @continuity.broken_by is none { @amount - @used } else { 0 }
 }
 
 // What can be set against a profit of `year`, if losses from before `since` are ruled out.
 fn Loss.usable(self, since: Int, year: Year) -> Amount {
-  claim if result > 0 { @year <= year and @continuity.broken_by is none }
+  claim if result > 0 { since <= @year <= year and @continuity.broken_by is none }
+  claim if since <= @year <= year { result == @available() }
 
   if since <= @year <= year { @available() } else { 0 }
 }
@@ -101,6 +105,13 @@ pub fn Losses.follow(edit self, sale: Sale, now: Stakes) {
   claim @by_year.size == old @by_year.size
   claim every at, was in old @by_year {
     if was.forfeited() > 0 { @by_year[at].forfeited() == was.forfeited() }
+  }
+
+  // Every loss that's still available follows its owners' stakes down.
+  claim every at, was in old @by_year {
+    if was.available() > 0 {
+      are_lowest(@by_year[at].continuity.lowest, was.continuity.lowest, now)
+    }
   }
 
   for edit loss in @by_year { loss.follow(sale, now) }
