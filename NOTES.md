@@ -25,3 +25,24 @@ SPEC.md leaves these open. Each says what the program does until the owner decid
    used, forfeited or available.
 6. No company deducts more than its profit.
 7. The answer about a proposed sale is what would happen if the sale were recorded.
+
+## Other rules
+- A sale takes effect as its day begins, so a buyer on 1 January owns that year's loss.
+- Sales on one day count one at a time, in the order listed. A sale that's undone the same day can
+  still forfeit a loss.
+- A loss must survive to the last day of the year whose profit it's set against. It's never carried
+  back, and it's always used as soon as its own company has a profit.
+- A forfeiture leaves the deductions of earlier years alone.
+- A year with no result counts as breaking even.
+- Every share counts equally, and a company's number of shares never changes.
+- Companies may hold each other, and shares that a company holds in itself count for its other
+  holders. A circle of companies with no final owner is refused.
+- A group transfer that asks too much is allowed in part, with the reason. The taker deducts it that
+  year, and can't keep it or pass it on.
+- A proposed sale may have any date, and follows that day's recorded sales. It destroys whatever
+  more is forfeited with it than without it. It's refused if it makes a later sale impossible.
+- A loss's continuity is shown as it was when the loss was forfeited or used up.
+- Percentages are printed rounded down, with "..." if they aren't exact.
+- Names must match exactly. An unlisted name, an unknown field, or a second result for the same
+  company and year makes the whole case an error.
+- A company's shares, and its losses in cents, must each add up to less than 2^63.
