@@ -201,3 +201,16 @@ test "a preview foretells what recording the sale forfeits" (world: World, last:
 }
 
 fn dollars(text: Str) -> Dollars { Dollars.read(text) else panic("the model prints amounts") }
+
+// Generated offers seldom fall just after two companies have become a group.
+test "it agrees when every company offers every other its losses each year" (world: World) {
+  var offers = List<Offer>()
+  for year in 0..4 {
+    for giver in 0..3 {
+      for taker in 0..3 { offers.push(Offer { year, giver, taker, amount: 1 }) }
+    }
+  }
+
+  busy = World { ..world, offers }
+  expect assessed(as_case(busy)) == modeled(busy)
+}
