@@ -12,9 +12,11 @@ import ./reports
 
 // Decides which of a company's tax losses survive its changes of ownership.
 type Command =
-  | report(case: cli.File)                  // list the losses used, forfeited and available
-  // say whether a share sale would destroy any, and exit with 1 if so
-  | explain(case: cli.File, company: Text)  // show a company's final owners and their lowest stakes
+  // list the losses used, forfeited and available
+  | report(case: cli.File)
+  // show a company's final owners and their lowest stakes
+  | explain(case: cli.File, company: Text)
+  // say whether a share sale would destroy a loss, and exit with 1 if so
   | sale(case: cli.File, Proposed)
 
 data Proposed {

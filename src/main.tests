@@ -133,3 +133,20 @@ test "the working shows each owner's lowest stake, and where each loss went" wit
     expect run_command("explain mill.json Ann") == refusal("Ann isn't a listed company")
   })
 }
+
+test "the help describes every command" with scenarios {
+  expected = """
+    usage: losses COMMAND
+    Decides which of a company's tax losses survive its changes of ownership.
+      report CASE           list the losses used, forfeited and available
+      explain CASE COMPANY  show a company's final owners and their lowest stakes
+      sale CASE             say whether a share sale would destroy a loss, and exit with 1 if so
+      -h, --help
+
+    """
+  with_example(() => {
+    expect run_command("--help") == CommandResult { stdout: expected }
+    expect run_command("sale --help").stdout.lines()[1]
+      == "say whether a share sale would destroy a loss, and exit with 1 if so"
+  })
+}
