@@ -2,14 +2,12 @@
 // state of ownership, looks back over them for each dollar, and counts in whole numbers.
 import ./assessment { assess }
 import ./examples { company, income, percent, sale }
-import ./facts { Case, Dollars, GroupTransfer, Sale, Shares }
+import ./facts { Case, Company, Dollars, GroupTransfer, Sale, Shares }
 import ./proposal { preview }
 
-// Three people, then three companies. A company is held only by those before it.
+// Three people, then three companies. Any of the six may hold any company.
 const names: List<Text> = ["Ann", "Ben", "Cy", "Top", "Mid", "Low"]
 const shares_each = 12
-const whole = shares_each * shares_each * shares_each
-const opening = [[8, 4, 0, 0, 0, 0], [0, 0, 1, 11, 0, 0], [1, 0, 0, 2, 9, 0]]
 const days: List<Text> = ["01-01", "06-15", "12-31"]
 
 type Firm = Int where 0 <= it < 3
@@ -18,11 +16,23 @@ type Day = Int where 0 <= it < 12    // Each year has three days.
 type Small = Int where 0 <= it <= 6
 type Threshold = none_needed | quarter | half | three_quarters | all_needed
 
-// Any numbers make a valid sale, since they choose among those that are possible on the day.
+// How many of each company's shares each of the six holds.
+type Holdings = [[Int; 6]; 3]
+
+type Opening = chain | pair | circle
+
+table opening_holdings(opening: Opening) -> Holdings {
+  :chain  => [[8, 4, 0, 0, 0, 0], [0, 0, 1, 11, 0, 0], [1, 0, 0, 2, 9, 0]]
+  :pair   => [[6, 3, 0, 0, 3, 0], [0, 0, 4, 8, 0, 0], [0, 1, 0, 0, 9, 2]]
+  :circle => [[5, 0, 0, 0, 0, 7], [0, 2, 0, 10, 0, 0], [0, 0, 0, 0, 12, 0]]
+}
+
+// These numbers choose among the day's holders, so that few sales are impossible.
 data Deal { day: Day, firm: Firm, seller: Small, buyer: Small, shares: Small }
 data Offer { year: Period, giver: Firm, taker: Firm, amount: Small }
 
 data World {
+  opening: Opening,
   threshold: Threshold,
   group_threshold: Threshold?,
   gains: [[Small; 4]; 3],  // Income is 3 less than this.
@@ -30,62 +40,134 @@ data World {
   offers: List<Offer>,
 }
 
-type Holdings = [[Int; 6]; 3]
+// The sale that a deal chose. Its seller and buyer are positions in `names`.
+data Trade { day: Day, firm: Firm, seller: Int, buyer: Int, shares: Shares }
 
-data History { states: List<(Int, Holdings)>, sales: List<Sale> }
+fn Trade.as_sale(self) -> Sale {
+  date = "{2020 + @day / 3}-{days[@day % 3]}"
+  sale(date, names[3 + @firm], names[@seller], names[@buyer], @shares)
+}
 
-fn history(deals: [Deal]) -> History {
-  var held: Holdings = opening
-  var past = History { states: [(-1, held)], sales: [] }
-  for deal in deals.sorted_by(deal => deal.day) {
-    everyone = List.filled_by(3 + deal.firm, at => at)
-    sellers = everyone.filter(holder => held[deal.firm][holder] > 0)
-    seller = sellers[deal.seller % sellers.size]
-    buyer = everyone.filter(holder => holder != seller)[deal.buyer % (everyone.size - 1)]
-    shares = min(deal.shares + 1, held[deal.firm][seller])
-    held[deal.firm][seller] -= shares
-    held[deal.firm][buyer] += shares
-    past.states.push((deal.day, held))
+fn Trade.applied_to(self, before: Holdings) -> Holdings {
+  var held = before
+  held[@firm][@seller] -= @shares
+  held[@firm][@buyer] += @shares
+  held
+}
 
-    date = "{2020 + deal.day / 3}-{days[deal.day % 3]}"
-    past.sales.push(sale(date, names[3 + deal.firm], names[seller], names[buyer], shares))
+// The state at each position is the one just before the trade at that position.
+data History { states: List<Holdings>, trades: List<Trade> = [] }
+
+fn History.trades_through(self, day: Int) -> Int { @trades.count(trade => trade.day <= day) }
+
+fn History.at_end_of(self, day: Int) -> Holdings { @states[@trades_through(day)] }
+
+fn History.choose(self, deal: Deal) -> Trade {
+  held = @at_end_of(deal.day)[deal.firm]
+  everyone = List.filled_by(6, at => at)
+  sellers = everyone.filter(holder => held[holder] > 0)
+  seller = sellers[deal.seller % sellers.size]
+  buyer = everyone.filter(holder => holder != seller)[deal.buyer % 5]
+  Trade {
+    day: deal.day,
+    firm: deal.firm,
+    seller,
+    buyer,
+    shares: min(deal.shares + 1, held[seller]),
+  }
+}
+
+// Leaves out a deal that would close a circle with no final owner.
+fn history(world: World) -> History {
+  var past = History { states: [opening_holdings(world.opening)] }
+  for deal in world.deals.sorted_by(deal => deal.day) {
+    trade = past.choose(deal)
+    held = trade.applied_to(past.at_end_of(deal.day))
+    if has_closed_circle(held) { continue }
+    past.states.push(held)
+    past.trades.push(trade)
   }
 
   past
 }
 
-// A person's stake in a company, out of `whole`.
-fn stake(held: Holdings, firm: Int, person: Int) -> Int {
-  var total = held[firm][person] * whole
-  for holder in 0..firm {
-    total += held[firm][3 + holder] * stake(held, holder, person)
+// A fraction that's never reduced.
+data Part { top: Int, bottom: Int } where bottom > 0
+
+fn Part.is_below(self, other: Part) -> Bool { @top * other.bottom < other.top * @bottom }
+
+fn least(parts: [Part]) -> Part {
+  var found = parts[0]
+  for part in parts {
+    if part.is_below(found) { found = part }
   }
 
-  total / shares_each
+  found
+}
+
+fn total(parts: [Part]) -> Part {
+  var top = 0, bottom = 1
+  for part in parts {
+    (top, bottom) = (top * part.bottom + part.top * bottom, bottom * part.bottom)
+  }
+
+  Part { top, bottom }
+}
+
+type Matrix = [[Int; 3]; 3]
+
+fn determinant(rows: Matrix) -> Int {
+  [0, 1, 2].sum(at => {
+    (next, last) = ((at + 1) % 3, (at + 2) % 3)
+    rows[0][at] * (rows[1][next] * rows[2][last] - rows[1][last] * rows[2][next])
+  })
+}
+
+// A person's stake in all of a company's shares, less their stake in those that companies hold, is
+// what they hold directly. These are the left sides of those three equations.
+fn equations(held: Holdings) -> Matrix {
+  var rows: Matrix = [[0; 3]; 3]
+  for firm in 0..3 {
+    rows[firm][firm] = shares_each
+    for holder in 0..3 { rows[firm][holder] -= held[firm][3 + holder] }
+  }
+
+  rows
+}
+
+fn has_closed_circle(held: Holdings) -> Bool { determinant(equations(held)) == 0 }
+
+// A person's stake in a company, by Cramer's rule.
+fn stake(held: Holdings, firm: Int, person: Int) -> Part {
+  var rows = equations(held)
+  for at in 0..3 { rows[at][firm] = held[at][person] }
+  Part { top: determinant(rows), bottom: determinant(equations(held)) }
 }
 
 // Every state from the opening of one year to the end of another.
 fn History.between(self, first: Int, last: Int) -> List<Holdings> {
-  start = @states.count(state => state.0 <= 3 * first) - 1
-  @states[start..].filter(state => state.0 <= 3 * last + 2).map(state => state.1)
+  @states[@trades_through(3 * first)..=@trades_through(3 * last + 2)]
 }
 
-fn meets(parts: Int, threshold: Threshold) -> Bool { parts * 4 >= whole * Int(threshold) }
+fn meets(part: Part, threshold: Threshold) -> Bool {
+  not part.is_below(Part { top: Int(threshold), bottom: 4 })
+}
 
 fn is_continuous(states: [Holdings], firm: Int, threshold: Threshold) -> Bool {
-  lowest = [0, 1, 2].map(person => states.map(held => stake(held, firm, person)).sorted()[0])
-  meets(lowest.sum(), threshold)
+  lowest = [0, 1, 2].map(person => least(states.map(held => stake(held, firm, person))))
+  meets(total(lowest), threshold)
 }
 
 fn is_group(states: [Holdings], a: Int, b: Int, threshold: Threshold) -> Bool {
   states.all(held => {
-    meets([0, 1, 2].sum(person => min(stake(held, a, person), stake(held, b, person))), threshold)
+    common = [0, 1, 2].map(person => least([stake(held, a, person), stake(held, b, person)]))
+    meets(total(common), threshold)
   })
 }
 
 // Each line is a loss with what was used, forfeited and available, or a profit with what's taxable.
 fn modeled(world: World) -> List<Text> {
-  past = history(world.deals)
+  past = history(world)
   group_threshold = world.group_threshold else world.threshold
   var left = world.gains.map(row => row.map(gain => Int(gain) - 3))
   for year in 0..4 {
@@ -130,22 +212,26 @@ fn modeled(world: World) -> List<Text> {
   lines.sorted()
 }
 
+fn as_company(held: Holdings, firm: Int) -> Company {
+  var holders = List<(Text, Shares)>()
+  for holder, shares in held[firm] {
+    if shares > 0 { holders.push((names[holder], shares)) }
+  }
+
+  company(names[3 + firm], holders)
+}
+
 fn as_case(world: World) -> Case {
   var case = Case {
     threshold: percent(25 * Int(world.threshold)),
     group_threshold: world.group_threshold.map(threshold => percent(25 * Int(threshold))),
     final_owners: names[..3],
     companies: [],
-    sales: history(world.deals).sales,
+    sales: history(world).trades.map(trade => trade.as_sale()),
   }
 
   for firm in reverse 0..3 {
-    var holders = List<(Text, Shares)>()
-    for holder, shares in opening[firm] {
-      if shares > 0 { holders.push((names[holder], shares)) }
-    }
-
-    case.companies.push(company(names[3 + firm], holders))
+    case.companies.push(as_company(opening_holdings(world.opening), firm))
     for year in reverse 0..4 {
       case.results.push(income(names[3 + firm], 2020 + year, Dollars(world.gains[firm][year] - 3)))
     }
@@ -184,7 +270,13 @@ test "every loss and profit comes out as the model says" (world: World) {
 test "a preview foretells what recording the sale forfeits" (world: World, last: Deal) {
   // On the last day, so that the other deals pick the same sales with it as without it.
   after = World { ..world, deals: world.deals + [Deal { ..last, day: 11 }] }
-  proposed = as_case(after).sales[world.deals.size]
+  trade = history(world).choose(Deal { ..last, day: 11 })
+  proposed = trade.as_sale()
+  if has_closed_circle(trade.applied_to(history(world).at_end_of(11))) {
+    expect preview(as_case(world), proposed) fails :no_final_owner(_)
+    return
+  }
+
   foretold = preview(as_case(world), proposed)
     .filter(effect => effect.destroyed() > 0)
     .map(effect => "{effect.company} {effect.with_sale.year} {effect.destroyed()}")
@@ -213,4 +305,22 @@ test "it agrees when every company offers every other its losses each year" (wor
 
   busy = World { ..world, offers }
   expect assessed(as_case(busy)) == modeled(busy)
+}
+
+test "three companies are refused just when a circle of them has no final owner" {
+  // Each is held by any choice of Ann and the three.
+  var held: Holdings = [[0; 6]; 3]
+  for firm in 0..3 {
+    choice = each(1..16)
+    holders = [0, 1, 2, 3].filter(bit => (choice >> bit) & 1 == 1).map(bit => [0, 3, 4, 5][bit])
+    for holder in holders { held[firm][holder] = shares_each / holders.size }
+  }
+
+  companies = List.filled_by(3, firm => as_company(held, firm))
+  case = Case { threshold: percent(50), final_owners: names[..3], companies }
+  if has_closed_circle(held) {
+    expect assess(case) fails :no_final_owner(_)
+  } else {
+    expect assess(case) succeeds
+  }
 }
