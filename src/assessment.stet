@@ -113,6 +113,7 @@ fn Assessment.apply(edit self, event: Event) {
 }
 
 fn Assessment.pass_losses(edit self, transfer: GroupTransfer) -> Ruling {
+  if transfer.amount == 0 { return Ruling { transfer, allowed: 0, shortfall: none } }
   since = @groups.oldest_year(transfer)
     else return Ruling { transfer, allowed: 0, shortfall: :not_a_group }
   allowed = @ledger.deduct(transfer.giver, transfer.taker, transfer.year, transfer.amount, since)

@@ -95,6 +95,10 @@ test "a group that's sold together stays a group, but its losses still need cont
     == [(0, :no_more_losses)]
 }
 
+test "a transfer that asks for nothing has nothing refused" {
+  expect rulings(group([], [from_mill(2020, each("Shop", "Farm"), 0)])) == [(0, none)]
+}
+
 test "a group transfer is between two listed companies" {
   expect assess(group([], [from_mill(2020, "Ann", 1)])) fails :unknown_company("Ann")
   expect assess(

@@ -1,8 +1,10 @@
 // Compares the library with a slow model that shares none of its code. The model keeps every past
 // state of ownership, looks back over them for each dollar, and counts in whole numbers.
-import ./assessment { assess }
+import ./assessment { Shortfall, assess }
 import ./examples { company, income, percent, sale }
 import ./facts { Case, Company, Dollars, GroupTransfer, Sale, Shares }
+import ./losses { Loss }
+import ./ownership { Stakes }
 import ./proposal { preview }
 
 // Three people, then three companies. Any of the six may hold any company.
@@ -91,10 +93,12 @@ fn history(world: World) -> History {
   past
 }
 
-// A fraction that's never reduced.
+// A fraction that's reduced only to be printed.
 data Part { top: Int, bottom: Int } where bottom > 0
 
 fn Part.is_below(self, other: Part) -> Bool { @top * other.bottom < other.top * @bottom }
+
+fn Part.printed(self) -> Text { "{@top / @top.gcd(@bottom)}/{@bottom / @top.gcd(@bottom)}" }
 
 fn least(parts: [Part]) -> Part {
   var found = parts[0]
@@ -153,9 +157,12 @@ fn meets(part: Part, threshold: Threshold) -> Bool {
   not part.is_below(Part { top: Int(threshold), bottom: 4 })
 }
 
+fn lowest_stakes(states: [Holdings], firm: Int) -> List<Part> {
+  [0, 1, 2].map(person => least(states.map(held => stake(held, firm, person))))
+}
+
 fn is_continuous(states: [Holdings], firm: Int, threshold: Threshold) -> Bool {
-  lowest = [0, 1, 2].map(person => least(states.map(held => stake(held, firm, person))))
-  meets(total(lowest), threshold)
+  meets(total(lowest_stakes(states, firm)), threshold)
 }
 
 fn is_group(states: [Holdings], a: Int, b: Int, threshold: Threshold) -> Bool {
@@ -165,51 +172,127 @@ fn is_group(states: [Holdings], a: Int, b: Int, threshold: Threshold) -> Bool {
   })
 }
 
-// Each line is a loss with what was used, forfeited and available, or a profit with what's taxable.
-fn modeled(world: World) -> List<Text> {
-  past = history(world)
-  group_threshold = world.group_threshold else world.threshold
-  var left = world.gains.map(row => row.map(gain => Int(gain) - 3))
+// All that an assessment says, in a form that the model can give too.
+data Outcome {
+  owners: Map<Text, Owners> = Map(),
+  losses: Map<(Text, Int), Fate> = Map(),
+  taxable: Map<(Text, Int), Dollars> = Map(),
+  rulings: List<(Dollars, Shortfall?)> = [],
+}
+
+type Owners = Map<Text, Text>
+
+data Fate {
+  uses: List<(Text, Int)>,  // The company and year that deducted each dollar.
+  forfeited: Dollars,
+  available: Dollars,
+  opening: Owners,
+  lowest: Owners,
+  continuity: Text,
+  blamed: Sale?,
+}
+
+fn owners(stakes: [Part]) -> Owners {
+  people = [0, 1, 2].filter(person => stakes[person].top > 0)
+  Map.of(people, person => (names[person], stakes[person].printed()))
+}
+
+// One dollar of the loss that the giver made in `arose`, set against the taker's profit of `year`.
+data Deduction { giver: Int, arose: Int, taker: Int, year: Int }
+
+data Model { world: World, past: History, deductions: List<Deduction> = [] }
+
+fn Model.uses_of(self, firm: Int, arose: Int) -> List<Deduction> {
+  @deductions.filter(dollar => dollar.giver == firm and dollar.arose == arose)
+}
+
+fn Model.unused(self, firm: Int, arose: Int) -> Int {
+  max(3 - @world.gains[firm][arose], 0) - @uses_of(firm, arose).size
+}
+
+fn Model.taxable(self, firm: Int, year: Int) -> Int {
+  deducted = @deductions.count(dollar => dollar.taker == firm and dollar.year == year)
+  max(@world.gains[firm][year] - 3, 0) - deducted
+}
+
+// The years of the giver's losses that are available for an offer, oldest first.
+fn Model.available_years(self, offer: Offer) -> List<Int> {
+  List.filled_by(offer.year + 1, at => at).filter(arose => {
+    @unused(offer.giver, arose) > 0
+      and is_continuous(@past.between(arose, offer.year), offer.giver, @world.threshold)
+  })
+}
+
+fn Model.is_group_since(self, offer: Offer, first: Int) -> Bool {
+  threshold = @world.group_threshold else @world.threshold
+  is_group(@past.between(first, offer.year), offer.giver, offer.taker, threshold)
+}
+
+// Returns how many dollars passed, and why the next one couldn't.
+fn Model.pass(edit self, offer: Offer) -> (Dollars, Shortfall?) {
+  Offer { year, giver, taker, amount } = offer
+  for passed in 0..amount {
+    if not @is_group_since(offer, year) { return (Dollars(passed), :not_a_group) }
+    if @taxable(taker, year) == 0 { return (Dollars(passed), :no_more_profit) }
+    years = @available_years(offer)
+    if years.is_empty() { return (Dollars(passed), :no_more_losses) }
+    at = years.find_where(arose => @is_group_since(offer, arose))
+      else return (Dollars(passed), :older_losses)
+    @deductions.push(Deduction { giver, arose: years[at], taker, year })
+  }
+
+  (Dollars(amount), none)
+}
+
+fn Model.fate(self, firm: Int, arose: Int) -> Fate {
+  uses = @uses_of(firm, arose)
+  unused = Dollars(@unused(firm, arose))
+
+  // Its continuity is followed until it's used up, or until the first state that breaks it.
+  var states = @past.between(arose, if unused == 0 { uses[uses.size - 1].year } else { 3 })
+  broken = List
+    .filled_by(states.size, at => at)
+    .find_where(at => not is_continuous(states[..=at], firm, @world.threshold))
+  if broken is some(at) { states.truncate(at + 1) }
+
+  Fate {
+    uses: uses.map(dollar => (names[3 + dollar.taker], 2020 + dollar.year)),
+    forfeited: if broken is none { 0 } else { unused },
+    available: if broken is none { unused } else { 0 },
+    opening: owners(lowest_stakes(states[..1], firm)),
+    lowest: owners(lowest_stakes(states, firm)),
+    continuity: total(lowest_stakes(states, firm)).printed(),
+    blamed: broken.map(at => @past.trades[@past.trades_through(3 * arose) + at - 1].as_sale()),
+  }
+}
+
+fn modeled(world: World) -> Outcome {
+  var model = Model { world, past: history(world) }, outcome = Outcome {}
   for year in 0..4 {
-    own = List.filled_by(3, firm => Offer { year, giver: firm, taker: firm, amount: 6 })
-    for Offer { giver, taker, amount, .. } in own
-        + world.offers.filter(offer => offer.year == year) {
-      for _ in 0..amount {
-        oldest = List.filled_by(year + 1, at => at).find_where(arose => {
-          states = past.between(arose, year)
-          left[giver][arose] < 0
-            and is_continuous(states, giver, world.threshold)
-            and is_group(states, giver, taker, group_threshold)
-        })
+    for firm in 0..3 {
+      _ = model.pass(Offer { year, giver: firm, taker: firm, amount: 6 })
+    }
 
-        if left[taker][year] > 0 and oldest is some(arose) {
-          left[giver][arose] += 1
-          left[taker][year] -= 1
-        }
+    for offer in world.offers {
+      if offer.year == year and offer.giver != offer.taker {
+        outcome.rulings.push(model.pass(offer))
       }
     }
   }
 
-  var lines = List<Text>()
   for firm, gains in world.gains {
+    outcome.owners[names[3 + firm]] = owners(lowest_stakes([model.past.at_end_of(11)], firm))
     for year, gain in gains {
-      label = "{names[3 + firm]} {2020 + year}"
-      rest = Dollars(left[firm][year].abs())
-      if gain >= 3 {
-        lines.push("{label} taxable {rest}")
+      key = (names[3 + firm], 2020 + year)
+      if gain < 3 {
+        outcome.losses[key] = model.fate(firm, year)
       } else {
-        forfeited = if is_continuous(past.between(year, 3), firm, world.threshold) {
-          0
-        } else {
-          rest
-        }
-
-        lines.push("{label} {Dollars(3 - gain) - rest} {forfeited} {rest - forfeited}")
+        outcome.taxable[key] = Dollars(model.taxable(firm, year))
       }
     }
   }
 
-  lines.sorted()
+  outcome
 }
 
 fn as_company(held: Holdings, firm: Int) -> Company {
@@ -250,17 +333,41 @@ fn as_case(world: World) -> Case {
   case
 }
 
-fn assessed(case: Case) -> List<Text> {
-  ledger = assess(case).ledger
-  var lines =
-    ledger.profits.map((_, profit) => "{profit.company} {profit.year} taxable {profit.taxable()}")
-  for name, losses in ledger.losses {
-    for loss in losses.by_year {
-      lines.push("{name} {loss.year} {loss.used} {loss.forfeited()} {loss.available()}")
-    }
+fn as_owners(stakes: Stakes) -> Owners {
+  Map.of(
+    stakes.keys().filter(owner => not stakes[owner].is_zero()),
+    owner => (owner, "{stakes[owner]}"),
+  )
+}
+
+fn as_fate(loss: Loss) -> Fate {
+  Fate {
+    uses: loss.uses.flat_map(
+      use => List.filled(use.amount.units / 100, (use.company, Int(use.year)))
+    ),
+    forfeited: loss.forfeited(),
+    available: loss.available(),
+    opening: as_owners(loss.continuity.opening),
+    lowest: as_owners(loss.continuity.lowest),
+    continuity: "{loss.continuity.kept}",
+    blamed: loss.continuity.broken_by,
+  }
+}
+
+fn assessed(case: Case) -> Outcome {
+  assessment = assess(case)
+  var outcome = Outcome {}
+  for name, losses in assessment.ledger.losses {
+    outcome.owners[name] = as_owners(assessment.ownership.stakes_in(name))
+    for loss in losses.by_year { outcome.losses[(name, loss.year)] = as_fate(loss) }
   }
 
-  lines.sorted()
+  for _, profit in assessment.ledger.profits {
+    outcome.taxable[(profit.company, profit.year)] = profit.taxable()
+  }
+
+  for ruling in assessment.rulings { outcome.rulings.push((ruling.allowed, ruling.shortfall)) }
+  outcome
 }
 
 test "every loss and profit comes out as the model says" (world: World) {
@@ -277,22 +384,21 @@ test "a preview foretells what recording the sale forfeits" (world: World, last:
     return
   }
 
-  foretold = preview(as_case(world), proposed)
-    .filter(effect => effect.destroyed() > 0)
-    .map(effect => "{effect.company} {effect.with_sale.year} {effect.destroyed()}")
+  harmed = preview(as_case(world), proposed).filter(effect => effect.destroyed() > 0)
+  foretold = Map.of(
+    harmed,
+    effect => ((effect.company, Int(effect.with_sale.year)), Dollars(effect.destroyed())),
+  )
 
-  var expected = List<Text>()
-  for at, line in modeled(after) {
-    [name, year, _, forfeited, _] = line.words().list() else continue
-    [_, _, _, before, _] = modeled(world)[at].words().list() else panic("both have the same losses")
-    extra = dollars(forfeited) - dollars(before)
-    if extra > 0 { expected.push("{name} {year} {extra}") }
+  var expected = Map<(Text, Int), Dollars>()
+  without_sale = modeled(world).losses
+  for key, fate in modeled(after).losses {
+    extra = fate.forfeited - without_sale[key].forfeited
+    if extra > 0 { expected[key] = extra }
   }
 
-  expect foretold.sorted() == expected
+  expect foretold == expected
 }
-
-fn dollars(text: Str) -> Dollars { Dollars.read(text) else panic("the model prints amounts") }
 
 // Generated offers seldom fall just after two companies have become a group.
 test "it agrees when every company offers every other its losses each year" (world: World) {
