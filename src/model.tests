@@ -266,8 +266,8 @@ fn Model.fate(self, firm: Int, arose: Int) -> Fate {
   }
 }
 
-fn modeled(world: World) -> Outcome {
-  var model = Model { world, past: history(world) }, outcome = Outcome {}
+fn modeled(world: World, past: History) -> Outcome {
+  var model = Model { world, past }, outcome = Outcome {}
   for year in 0..4 {
     for firm in 0..3 {
       _ = model.pass(Offer { year, giver: firm, taker: firm, amount: 6 })
@@ -371,33 +371,61 @@ fn assessed(case: Case) -> Outcome {
 }
 
 test "every loss and profit comes out as the model says" (world: World) {
-  expect assessed(as_case(world)) == modeled(world)
+  expect assessed(as_case(world)) == modeled(world, history(world))
 }
 
-test "a preview foretells what recording the sale forfeits" (world: World, last: Deal) {
-  // On the last day, so that the other deals pick the same sales with it as without it.
-  after = World { ..world, deals: world.deals + [Deal { ..last, day: 11 }] }
-  trade = history(world).choose(Deal { ..last, day: 11 })
-  proposed = trade.as_sale()
-  if has_closed_circle(trade.applied_to(history(world).at_end_of(11))) {
-    expect preview(as_case(world), proposed) fails :no_final_owner(_)
-    return
+// A loss's continuity without a sale and with it, and how much of it the sale destroys.
+type Change = (Text, Text, Dollars)
+
+fn changes(without_sale: Outcome, with_sale: Outcome) -> Map<(Text, Int), Change> {
+  var found = Map<(Text, Int), Change>()
+  for key, was in without_sale.losses {
+    now = with_sale.losses[key]
+    if now.continuity != was.continuity or now.forfeited != was.forfeited {
+      found[key] = (was.continuity, now.continuity, max(now.forfeited - was.forfeited, 0))
+    }
   }
 
-  harmed = preview(as_case(world), proposed).filter(effect => effect.destroyed() > 0)
-  foretold = Map.of(
-    harmed,
-    effect => ((effect.company, Int(effect.with_sale.year)), Dollars(effect.destroyed())),
-  )
+  found
+}
 
-  var expected = Map<(Text, Int), Dollars>()
-  without_sale = modeled(world).losses
-  for key, fate in modeled(after).losses {
-    extra = fate.forfeited - without_sale[key].forfeited
-    if extra > 0 { expected[key] = extra }
+fn foretold(case: Case, proposed: Sale) -> Map<(Text, Int), Change> {
+  var found = Map<(Text, Int), Change>()
+  for effect in preview(case, proposed) {
+    (was, now) = (effect.without_sale.continuity.kept, effect.with_sale.continuity.kept)
+    found[(effect.company, effect.with_sale.year)] = ("{was}", "{now}", effect.destroyed())
   }
 
-  expect foretold == expected
+  found
+}
+
+test "a preview foretells what recording the sale does, on any day" (world: World, deal: Deal) {
+  past = history(world)
+  proposed = past.choose(Deal { ..deal, day: each(0..12) })
+  turn = past.trades_through(proposed.day)
+  case = as_case(world)
+
+  // The later sales stay as they were recorded, so the new one may make them impossible.
+  var changed = History { states: past.states[..=turn], trades: past.trades[..turn] }
+  for trade in [proposed] + past.trades[turn..] {
+    held = trade.applied_to(changed.at_end_of(trade.day))
+    if held[trade.firm][trade.seller] < 0 {
+      impossible = trade.as_sale()
+      expect preview(case, proposed.as_sale()) fails :oversold(impossible, _)
+      return
+    }
+
+    if has_closed_circle(held) {
+      expect preview(case, proposed.as_sale()) fails :no_final_owner(_)
+      return
+    }
+
+    changed.states.push(held)
+    changed.trades.push(trade)
+  }
+
+  expect foretold(case, proposed.as_sale())
+    == changes(modeled(world, past), modeled(world, changed))
 }
 
 // Generated offers seldom fall just after two companies have become a group.
@@ -410,7 +438,7 @@ test "it agrees when every company offers every other its losses each year" (wor
   }
 
   busy = World { ..world, offers }
-  expect assessed(as_case(busy)) == modeled(busy)
+  expect assessed(as_case(busy)) == modeled(busy, history(busy))
 }
 
 test "three companies are refused just when a circle of them has no final owner" {

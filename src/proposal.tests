@@ -1,4 +1,5 @@
 import ./examples { company, income, percent, sale }
+import ./facts { GroupTransfer }
 
 // Mill's 2020 loss has 60% continuity left, and its 2022 loss has all of it.
 fn mill() -> Case {
@@ -29,6 +30,29 @@ test "a seller who came after a loss can't harm it" {
 
 test "a sale in the past also destroys what has been used since" {
   expect destroyed("2021-02-01", "Ann", "Cy", 12) == [(2020, 100)]
+}
+
+// Mill passes its loss to Shop in 2021 if it can, and is taken over in 2022.
+fn mill_and_shop(shop_owner: Str) -> Case {
+  Case {
+    ..mill(),
+    companies: [company("Mill", [("Ann", 100)]), company("Shop", [(shop_owner, 100)])],
+    results: [income("Mill", 2020, -100), income("Shop", 2021, 70)],
+    sales: [sale("2022-06-01", "Mill", "Ann", "Cy", 100)],
+    group_transfers: [GroupTransfer { year: 2021, giver: "Mill", taker: "Shop", amount: 70 }],
+  }
+}
+
+test "a sale in the past that ends a group leaves more for a later sale to forfeit" {
+  effects = preview(mill_and_shop("Ann"), sale("2021-06-01", "Shop", "Ann", "Ben", 100))
+  expect effects.map(effect => (effect.company, effect.destroyed())) == [("Mill", 70)]
+}
+
+test "a sale in the past that makes a group saves a loss, and destroys none" {
+  effects = preview(mill_and_shop("Ben"), sale("2019-06-01", "Shop", "Ben", "Ann", 100))
+  expect effects.map(effect => (effect.without_sale.forfeited(), effect.with_sale.forfeited()))
+    == [(100, 30)]
+  expect not destroys_any(effects)
 }
 
 test "a loss that's already forfeited isn't blamed on the sale" {
