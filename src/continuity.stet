@@ -16,7 +16,7 @@ pub type Continuity {
 
 pub fn Continuity.new(threshold: Fraction, opening: Stakes) -> Continuity {
   claim result.threshold == threshold and result.broken_by is none
-  claim identical(result.lowest, opening)
+  claim identical(result.opening, opening) and identical(result.lowest, opening)
 
   kept = fraction.sum(opening.values())
   if kept.is_below(threshold) {
@@ -34,12 +34,21 @@ pub fn Continuity.follow(edit self, sale: Sale, now: Stakes) {
   claim if old @broken_by is not none { identical(self, old self) }
 
   // Until then, each lowest stake follows its owner down, but never back up. Newcomers don't count.
-  claim if old @broken_by is none { are_lowest(@lowest, old @lowest, now) }
+  claim if old @broken_by is none { @has_followed(old self, sale, now) }
 
   if @broken_by is not none { return }
   if not lower(edit @lowest, now) { return }
   @kept = fraction.sum(@lowest.values())
   if @kept.is_below(@threshold) { @broken_by = sale }
+}
+
+// Whether this is `before` with its lowest stakes brought up to date, and any break blamed on
+// `sale`.
+pub spec fn Continuity.has_followed(self, before: Continuity, sale: Sale, now: Stakes) -> Bool {
+  are_lowest(@lowest, before.lowest, now)
+    and @threshold == before.threshold
+    and identical(@opening, before.opening)
+    and (@broken_by is none or @broken_by == sale)
 }
 
 // Whether `lowest` has the same owners as `before`, each with the lesser of their two stakes.

@@ -1,7 +1,7 @@
 // Losses, and the profits that they're deducted from. The two share a module so that
 // `Losses.deduct_from`, which moves the same amount on both sides, is the only way to spend one.
 import time { Year }
-import ./continuity { Continuity, are_lowest }
+import ./continuity { Continuity }
 import ./facts { Amount, Dollars, Sale }
 import ./fraction { is_less }
 import ./ownership { Stakes }
@@ -53,7 +53,18 @@ fn Loss.spend(edit self, use: Use) {
   @used += use.amount
 }
 
+// A sale moves the continuity of a loss that's still available, and changes nothing else.
+pub spec fn Loss.has_followed(self, before: Loss, sale: Sale, now: Stakes) -> Bool {
+  if before.available() == 0 { return identical(self, before) }
+  @year == before.year
+    and @amount == before.amount
+    and @uses == before.uses
+    and @continuity.has_followed(before.continuity, sale, now)
+}
+
 fn Loss.follow(edit self, sale: Sale, now: Stakes) {
+  claim @has_followed(old self, sale, now)
+
   if @available() > 0 { @continuity.follow(sale, now) }
 }
 
@@ -89,12 +100,41 @@ pub fn Losses.available(self) -> Dollars { @by_year.sum(loss => loss.available()
 
 pub spec fn total_used(losses: [Loss]) -> Dollars { losses.sum(loss => loss.used) }
 
+// Whether the earlier losses are just as they were, and are followed by this one, unused.
+pub spec fn Losses.have_gained(
+  self,
+  before: Losses,
+  year: Year,
+  amount: Dollars,
+  continuity: Continuity,
+) -> Bool {
+  count = before.by_year.size
+  if @by_year.size != count + 1 { return false }
+  added = @by_year[count]
+  identical(@by_year[..count], before.by_year)
+    and added.year == year
+    and added.amount == amount
+    and added.used == 0
+    and identical(added.continuity, continuity)
+}
+
 pub fn Losses.add(edit self, year: Year, amount: Amount, continuity: Continuity) {
   require @by_year.is_empty() or @by_year[@by_year.size - 1].year < year
   claim total_used(@by_year) == total_used(old @by_year)
+  claim fails == ((old @by_year).sum(loss => loss.amount) + amount > Dollars.units(Int.max_value()))
+  claim if succeeds {
+    @have_gained(old self, year, amount, continuity)
+  } else {
+    identical(self, old self)
+  }
 
   if @amount().checked_add(amount) is none { fail Problem.too_much_loss(@company) }
   @by_year.push(Loss { year, amount, continuity })
+}
+
+pub spec fn Losses.have_followed(self, before: Losses, sale: Sale, now: Stakes) -> Bool {
+  @by_year.size == before.by_year.size
+    and every at, was in before.by_year { @by_year[at].has_followed(was, sale, now) }
 }
 
 // Takes note of the final owners' stakes in the company just after a sale.
@@ -108,13 +148,28 @@ pub fn Losses.follow(edit self, sale: Sale, now: Stakes) {
   }
 
   // Every loss that's still available follows its owners' stakes down.
-  claim every at, was in old @by_year {
-    if was.available() > 0 {
-      are_lowest(@by_year[at].continuity.lowest, was.continuity.lowest, now)
-    }
-  }
+  claim @have_followed(old self, sale, now)
 
   for edit loss in @by_year { loss.follow(sale, now) }
+}
+
+pub spec fn Losses.usable(self, since: Int, year: Year) -> Dollars {
+  @by_year.sum(loss => loss.usable(since, year))
+}
+
+// Whether only what was usable has been spent, and only once every older loss had nothing usable
+// left. Spending changes no loss's year, amount or continuity.
+pub spec fn Losses.were_spent_in_order(self, before: Losses, since: Int, year: Year) -> Bool {
+  @by_year.size == before.by_year.size and every at, loss in @by_year {
+    was = before.by_year[at]
+    loss.year == was.year
+      and loss.amount == was.amount
+      and identical(loss.continuity, was.continuity)
+      and was.used <= loss.used <= was.used + was.usable(since, year)
+      and every older in @by_year {
+        if older.year < loss.year and loss.used > was.used { older.usable(since, year) == 0 }
+      }
+  }
 }
 
 // Deducts up to `limit` from a profit, out of the losses from the year `since` on, and returns how
@@ -129,18 +184,8 @@ pub fn Losses.deduct_from(edit self, edit profit: Profit, limit: Amount, since: 
   claim profit.deducted == old profit.deducted + result
   claim total_used(@by_year) == total_used(before) + result
 
-  // Only what's usable is spent, and only once every older loss has nothing usable left.
-  claim @by_year.size == before.size
-  claim every at, loss in @by_year {
-    before[at].used <= loss.used <= before[at].used + before[at].usable(since, year)
-      and loss.forfeited() == before[at].forfeited()
-  }
-
-  claim every at, loss in @by_year {
-    every older in @by_year {
-      if older.year < loss.year and loss.used > before[at].used { older.usable(since, year) == 0 }
-    }
-  }
+  claim @were_spent_in_order(old self, since, year)
+  claim every at, loss in @by_year { loss.forfeited() == before[at].forfeited() }
 
   goal = min(limit, profit.taxable())
   var left: Amount = goal
