@@ -13,7 +13,30 @@ pub type Ledger {
   claim @profits.values().sum(profit => profit.deducted)
     == @losses.values().sum(losses => total_used(losses.by_year))
 
+  // Each profit is filed under its own company and year.
+  claim every key, profit in @profits { key == (profit.company, profit.year) }
+
+// Whether every company but this one has just the losses that it had.
+pub spec fn Ledger.keeps_other_losses(self, before: Ledger, company: Text) -> Bool {
+  @losses.keys() == before.losses.keys() and every other: Text {
+    other == company or identical(@losses.get(other), before.losses.get(other))
+  }
+}
+
+// Whether every profit but this one is just as it was.
+pub spec fn Ledger.keeps_other_profits(self, before: Ledger, key: (Text, Year)) -> Bool {
+  every other: (Text, Year) {
+    other == key or @profits.get(other) == before.profits.get(other)
+  }
+}
+
 pub fn Ledger.new(companies: [Company]) -> Ledger {
+  claim every name: Text {
+    result.losses.has(name) == companies.any(company => company.name == name)
+  }
+
+  claim result.profits.is_empty() and every _, losses in result.losses { losses.by_year.is_empty() }
+
   var ledger = Ledger { losses: Map() }
   for company in companies { ledger.open_account(company.name) }
   ledger
@@ -32,16 +55,27 @@ pub fn Ledger.add_loss(
   amount: Amount,
   continuity: Continuity,
 ) {
+  claim if succeeds {
+    @losses[company].have_gained((old @losses)[company], year, amount, continuity)
+  }
+
+  claim @keeps_other_losses(old self, company) and identical(@profits, old @profits)
+
   @losses[company].add(year, amount, continuity)
 }
 
 pub fn Ledger.add_profit(edit self, company: Str, year: Year, amount: Amount) {
   require not @profits.has((Text(company), year))
+  claim @profits.get((company, year)) == Profit.new(company, year, amount)
+  claim @keeps_other_profits(old self, (company, year)) and identical(@losses, old @losses)
 
   @profits[(Text(company), year)] = Profit.new(company, year, amount)
 }
 
 pub fn Ledger.follow(edit self, company: Str, sale: Sale, now: Stakes) {
+  claim @losses[company].have_followed((old @losses)[company], sale, now)
+  claim @keeps_other_losses(old self, company) and identical(@profits, old @profits)
+
   @losses[company].follow(sale, now)
 }
 
@@ -55,6 +89,21 @@ pub fn Ledger.deduct(
   limit: Amount,
   since: Int,
 ) -> Amount {
+  spec key = (Text(taker), year)
+
+  claim @keeps_other_losses(old self, giver) and @keeps_other_profits(old self, key)
+  claim if not (old @profits).has(key) { result == 0 and identical(self, old self) }
+
+  // It deducts all that it may, oldest first, and the giver gives up just what the taker gains.
+  claim if (old @profits).get(key) is some(was) {
+    had = (old @losses)[giver]
+    result == min(min(limit, was.taxable()), had.usable(since, year))
+      and @losses[giver].were_spent_in_order(had, since, year)
+      and total_used(@losses[giver].by_year) == total_used(had.by_year) + result
+      and @profits[key].deducted == was.deducted + result
+      and @profits[key].amount == was.amount
+  }
+
   edit profit = @profits.get((Text(taker), year)) else return 0
   @losses[giver].deduct_from(edit profit, limit, since)
 }

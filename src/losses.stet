@@ -180,7 +180,7 @@ pub fn Losses.deduct_from(edit self, edit profit: Profit, limit: Amount, since: 
   spec wanted = min(limit, (old profit).taxable())
 
   // It deducts all that it may, and the losses give up just what the profit gains.
-  claim result == min(wanted, before.sum(loss => loss.usable(since, year)))
+  claim result == min(wanted, (old self).usable(since, year))
   claim profit.deducted == old profit.deducted + result
   claim total_used(@by_year) == total_used(before) + result
 
