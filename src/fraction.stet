@@ -1,6 +1,7 @@
 // Exact fractions that are 0 or more. Each layer of holding companies multiplies denominators, so
 // they soon outgrow any fixed width.
 import big { Nat }
+import ./rational { Rational }
 
 // Always in lowest terms, so `==` compares values.
 pub type Fraction { numerator: Nat, denominator: Nat } where not denominator.is_zero()
@@ -14,6 +15,8 @@ pub spec fn Fraction.bottom(self) -> Int {
 
   @denominator.value()
 }
+
+pub spec fn Fraction.value(self) -> Rational { rational.ratio(@top(), @bottom()) }
 
 // Whether this is the number top/bottom.
 pub spec fn Fraction.equals(self, top: Int, bottom: Int) -> Bool {
@@ -33,6 +36,7 @@ pub fn Fraction.zero() -> Fraction {
 pub fn Fraction.ratio(part: Int, whole: Int) -> Fraction {
   require part >= 0, whole > 0
   claim result.equals(part, whole)
+  claim result.value() == rational.ratio(part, whole)
 
   reduced(Nat.from_u64(u64(part)), Nat.from_u64(u64(whole)))
 }
@@ -40,6 +44,9 @@ pub fn Fraction.ratio(part: Int, whole: Int) -> Fraction {
 fn reduced(numerator: Nat, denominator: Nat) -> Fraction {
   require not denominator.is_zero()
   claim result.equals(numerator.value(), denominator.value())
+  claim result.value() == rational.ratio(numerator.value(), denominator.value()) by {
+    rational.equal_ratios(result.top(), result.bottom(), numerator.value(), denominator.value())
+  }
 
   divisor = numerator.gcd(denominator)
   Fraction {
@@ -59,6 +66,9 @@ fn divide_exactly(number: Nat, divisor: Nat) -> Nat {
 
 pub fn Fraction.is_zero(self) -> Bool {
   claim result == (@top() == 0)
+  claim result == (@value() == rational.zero()) by {
+    rational.equal_ratios(@top(), @bottom(), 0, 1)
+  }
 
   @numerator.is_zero()
 }
@@ -71,6 +81,9 @@ pub fn Fraction.is_below(self, other: Fraction) -> Bool {
 
 pub fn Fraction.plus(self, other: Fraction) -> Fraction {
   claim result.equals(@top() * other.bottom() + other.top() * @bottom(), @bottom() * other.bottom())
+  claim result.value() == @value().plus(other.value()) by {
+    rational.sum_of_ratios(@top(), @bottom(), other.top(), other.bottom())
+  }
 
   reduced(
     @numerator.mul(other.denominator).add(other.numerator.mul(@denominator)),
@@ -80,6 +93,9 @@ pub fn Fraction.plus(self, other: Fraction) -> Fraction {
 
 pub fn Fraction.times(self, other: Fraction) -> Fraction {
   claim result.equals(@top() * other.top(), @bottom() * other.bottom())
+  claim result.value() == @value().times(other.value()) by {
+    rational.product_of_ratios(@top(), @bottom(), other.top(), other.bottom())
+  }
 
   reduced(@numerator.mul(other.numerator), @denominator.mul(other.denominator))
 }
@@ -87,6 +103,11 @@ pub fn Fraction.times(self, other: Fraction) -> Fraction {
 pub fn Fraction.divided_by(self, other: Fraction) -> Fraction {
   require not other.is_zero()
   claim result.equals(@top() * other.bottom(), @bottom() * other.top())
+  claim other.value().times(result.value()) == @value() by {
+    (top, bottom) = (@top() * other.bottom(), @bottom() * other.top())
+    rational.product_of_ratios(other.top(), other.bottom(), top, bottom)
+    rational.equal_ratios(other.top() * top, other.bottom() * bottom, @top(), @bottom())
+  }
 
   reduced(@numerator.mul(other.denominator), @denominator.mul(other.numerator))
 }
@@ -105,12 +126,18 @@ pub spec fn sum_bottom(fractions: [Fraction]) -> Int {
   sum_bottom(fractions[..fractions.size - 1]) * last.bottom()
 }
 
+pub spec fn total_value(fractions: [Fraction]) -> Rational {
+  rational.total(fractions.map(fraction => fraction.value()))
+}
+
 pub fn sum(fractions: [Fraction]) -> Fraction {
   claim result.equals(sum_top(fractions), sum_bottom(fractions))
+  claim result.value() == total_value(fractions)
 
   var total = Fraction.zero()
   for at, fraction in fractions {
     invariant total.equals(sum_top(fractions[..at]), sum_bottom(fractions[..at]))
+    invariant total.value() == total_value(fractions[..at])
 
     total = total.plus(fraction)
   }

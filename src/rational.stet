@@ -1,0 +1,212 @@
+// Rational numbers that are 0 or more, for claims only. A Fraction's lowest terms rest on a gcd
+// that isn't proved. A Rational has just one form, so a proof can put equals in place of equals.
+
+pub spec data Terms { top: Int, bottom: Int }
+
+// Euclid's algorithm, by subtraction.
+spec fn lowest_terms(top: Int, bottom: Int) -> Terms {
+  opaque
+
+  decreases max(top + bottom, 0)
+  claim result.top >= 0 and result.bottom > 0
+  claim if top >= 0 and bottom > 0 { result.top * bottom == top * result.bottom }
+
+  if top <= 0 or bottom <= 0 { return Terms { top: 0, bottom: 1 } }
+  if top >= bottom {
+    rest = lowest_terms(top - bottom, bottom)
+    return Terms { top: rest.top + rest.bottom, bottom: rest.bottom }
+  }
+
+  rest = lowest_terms(top, bottom - top)
+  Terms { top: rest.top, bottom: rest.top + rest.bottom }
+}
+
+proof fn lowest_terms_are_unique(a: Int, b: Int, c: Int, d: Int) {
+  require a >= 0, b > 0, c >= 0, d > 0, a * d == c * b
+  decreases a + b
+  claim lowest_terms(a, b) == lowest_terms(c, d)
+
+  unfold lowest_terms(a, b)
+  unfold lowest_terms(c, d)
+  prove (a == 0) == (c == 0)
+  prove (a >= b) == (c >= d)
+  if a >= b { lowest_terms_are_unique(a - b, b, c - d, d) }
+  if 0 < a < b { lowest_terms_are_unique(a, b - a, c, d - c) }
+}
+
+pub spec type Rational { pub readonly top: Int, pub readonly bottom: Int }
+  claim @top >= 0 and @bottom > 0
+  claim lowest_terms(@top, @bottom) == Terms { top: @top, bottom: @bottom }
+
+pub spec fn ratio(top: Int, bottom: Int) -> Rational {
+  opaque
+
+  require top >= 0, bottom > 0
+  claim result.top * bottom == top * result.bottom
+
+  terms = lowest_terms(top, bottom)
+  lowest_terms_are_unique(terms.top, terms.bottom, top, bottom)
+  Rational { top: terms.top, bottom: terms.bottom }
+}
+
+pub proof fn equal_by_cross_product(a: Rational, b: Rational) {
+  require a.top * b.bottom == b.top * a.bottom
+  claim a == b
+
+  lowest_terms_are_unique(a.top, a.bottom, b.top, b.bottom)
+}
+
+pub proof fn equal_ratios(a: Int, b: Int, c: Int, d: Int) {
+  require a >= 0, b > 0, c >= 0, d > 0
+  claim (ratio(a, b) == ratio(c, d)) == (a * d == c * b)
+
+  if a * d == c * b { equal_by_cross_product(ratio(a, b), ratio(c, d)) }
+}
+
+pub spec fn zero() -> Rational { ratio(0, 1) }
+
+pub spec fn one() -> Rational { ratio(1, 1) }
+
+pub spec fn Rational.plus(self, other: Rational) -> Rational {
+  opaque
+  ratio(@top * other.bottom + other.top * @bottom, @bottom * other.bottom)
+}
+
+pub spec fn Rational.times(self, other: Rational) -> Rational {
+  opaque
+  ratio(@top * other.top, @bottom * other.bottom)
+}
+
+pub proof fn sum_of_ratios(a: Int, b: Int, c: Int, d: Int) {
+  require a >= 0, b > 0, c >= 0, d > 0
+  claim ratio(a, b).plus(ratio(c, d)) == ratio(a * d + c * b, b * d)
+
+  x = ratio(a, b)
+  y = ratio(c, d)
+  unfold x.plus(y)
+  equal_ratios(x.top * y.bottom + y.top * x.bottom, x.bottom * y.bottom, a * d + c * b, b * d)
+}
+
+pub proof fn product_of_ratios(a: Int, b: Int, c: Int, d: Int) {
+  require a >= 0, b > 0, c >= 0, d > 0
+  claim ratio(a, b).times(ratio(c, d)) == ratio(a * c, b * d)
+
+  x = ratio(a, b)
+  y = ratio(c, d)
+  unfold x.times(y)
+  equal_ratios(x.top * y.top, x.bottom * y.bottom, a * c, b * d)
+}
+
+proof fn is_a_ratio(a: Rational) {
+  claim a == ratio(a.top, a.bottom)
+
+  equal_by_cross_product(a, ratio(a.top, a.bottom))
+}
+
+pub proof fn zero_and_one(a: Rational) {
+  claim a.plus(zero()) == a and zero().plus(a) == a
+  claim a.times(one()) == a
+  claim a.times(zero()) == zero() and zero().times(a) == zero()
+
+  is_a_ratio(a)
+  commutes(a, zero())
+  sum_of_ratios(a.top, a.bottom, 0, 1)
+  product_of_ratios(a.top, a.bottom, 1, 1)
+  product_of_ratios(a.top, a.bottom, 0, 1)
+  equal_ratios(0, a.bottom, 0, 1)
+}
+
+pub proof fn commutes(a: Rational, b: Rational) {
+  claim a.plus(b) == b.plus(a) and a.times(b) == b.times(a)
+}
+
+pub proof fn plus_associates(a: Rational, b: Rational, c: Rational) {
+  claim a.plus(b).plus(c) == a.plus(b.plus(c))
+
+  is_a_ratio(a)
+  is_a_ratio(c)
+  unfold a.plus(b)
+  unfold b.plus(c)
+  sum_of_ratios(a.top * b.bottom + b.top * a.bottom, a.bottom * b.bottom, c.top, c.bottom)
+  sum_of_ratios(a.top, a.bottom, b.top * c.bottom + c.top * b.bottom, b.bottom * c.bottom)
+}
+
+pub proof fn times_associates(a: Rational, b: Rational, c: Rational) {
+  claim a.times(b).times(c) == a.times(b.times(c))
+
+  is_a_ratio(a)
+  is_a_ratio(c)
+  unfold a.times(b)
+  unfold b.times(c)
+  product_of_ratios(a.top * b.top, a.bottom * b.bottom, c.top, c.bottom)
+  product_of_ratios(a.top, a.bottom, b.top * c.top, b.bottom * c.bottom)
+}
+
+pub proof fn distributes(a: Rational, b: Rational, c: Rational) {
+  claim a.times(b.plus(c)) == a.times(b).plus(a.times(c))
+
+  top = b.top * c.bottom + c.top * b.bottom
+  bottom = b.bottom * c.bottom
+  is_a_ratio(a)
+  unfold b.plus(c)
+  unfold a.times(b)
+  unfold a.times(c)
+  product_of_ratios(a.top, a.bottom, top, bottom)
+  sum_of_ratios(a.top * b.top, a.bottom * b.bottom, a.top * c.top, a.bottom * c.bottom)
+  equal_ratios(a.top * top, a.bottom * bottom, a.top * top * a.bottom, a.bottom * bottom * a.bottom)
+}
+
+pub proof fn plus_cancels(a: Rational, b: Rational, c: Rational) {
+  claim (a.plus(c) == b.plus(c)) == (a == b)
+
+  unfold a.plus(c)
+  unfold b.plus(c)
+  equal_ratios(
+    a.top * c.bottom + c.top * a.bottom,
+    a.bottom * c.bottom,
+    b.top * c.bottom + c.top * b.bottom,
+    b.bottom * c.bottom,
+  )
+  if a.plus(c) == b.plus(c) { equal_by_cross_product(a, b) }
+}
+
+pub proof fn times_cancels(a: Rational, b: Rational, c: Rational) {
+  require a != zero()
+  claim (a.times(b) == a.times(c)) == (b == c)
+
+  is_a_ratio(a)
+  equal_ratios(a.top, a.bottom, 0, 1)
+  unfold a.times(b)
+  unfold a.times(c)
+  equal_ratios(a.top * b.top, a.bottom * b.bottom, a.top * c.top, a.bottom * c.bottom)
+  if a.times(b) == a.times(c) { equal_by_cross_product(b, c) }
+}
+
+pub spec fn total(numbers: [Rational]) -> Rational {
+  last = numbers.last() else return zero()
+  total(numbers[..numbers.size - 1]).plus(last)
+}
+
+pub proof fn plus_swaps(a: Rational, b: Rational, c: Rational) {
+  claim a.plus(b).plus(c) == a.plus(c).plus(b)
+
+  plus_associates(a, b, c)
+  plus_associates(a, c, b)
+  commutes(b, c)
+}
+
+pub proof fn total_with_item(numbers: [Rational], at: Int, item: Rational) {
+  require 0 <= at < numbers.size
+  claim total(numbers.with_item_at(at, item)).plus(numbers[at]) == total(numbers).plus(item)
+
+  end = numbers.size - 1
+  changed = numbers.with_item_at(at, item)
+  plus_swaps(total(numbers[..end]), numbers[end], item)
+  if at == end {
+    prove changed[..end] == numbers[..end]
+  } else {
+    prove changed[..end] == numbers[..end].with_item_at(at, item)
+    total_with_item(numbers[..end], at, item)
+    plus_swaps(total(changed[..end]), numbers[end], numbers[at])
+  }
+}
