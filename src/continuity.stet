@@ -1,7 +1,7 @@
 // The continuity test: how much of a company has stayed with the same final owners.
 import ./facts { Sale }
 import ./fraction { Fraction, is_less }
-import ./ownership { Stakes }
+import ./stakes { Stakes }
 
 pub type Continuity {
   pub readonly threshold: Fraction,

@@ -2,7 +2,7 @@
 import time { Date, Year }
 import ./facts { Company, Income, Result, Sale, Shares }
 import ./fraction { Fraction }
-import ./ownership { Stakes }
+import ./stakes { Stakes }
 
 pub fn day(text: Str) -> Date { Date.read(text) else panic("a test's dates are valid") }
 

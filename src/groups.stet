@@ -2,7 +2,8 @@
 import time { Date }
 import ./facts { GroupTransfer }
 import ./fraction { Fraction }
-import ./ownership { Ownership, Stakes, stake_of }
+import ./ownership { Ownership }
+import ./stakes { Stakes, stake_of }
 
 // Follows just the pairs of companies that a case's group transfers name.
 pub type Groups {

@@ -3,7 +3,7 @@ import time { Year }
 import ./continuity { Continuity }
 import ./facts { Amount, Company, Sale }
 import ./losses { Losses, Profit, total_used }
-import ./ownership { Stakes }
+import ./stakes { Stakes }
 
 pub type Ledger {
   pub readonly losses: Map<Text, Losses>,

@@ -4,7 +4,7 @@ import time { Year }
 import ./continuity { Continuity }
 import ./facts { Amount, Dollars, Sale }
 import ./fraction { is_less }
-import ./ownership { Stakes }
+import ./stakes { Stakes }
 import ./problem { Problem }
 
 // Part of a loss that `company` deducted from its profit of `year`.

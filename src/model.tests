@@ -4,7 +4,7 @@ import ./assessment { Shortfall, assess }
 import ./examples { company, income, percent, sale }
 import ./facts { Case, Company, Dollars, GroupTransfer, Sale, Shares }
 import ./losses { Loss }
-import ./ownership { Stakes }
+import ./stakes { Stakes }
 import ./proposal { preview }
 
 // Three people, then three companies. Any of the six may hold any company.

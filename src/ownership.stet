@@ -4,11 +4,7 @@ import ./facts { Company, Sale }
 import ./fraction { Fraction }
 import ./problem { Problem }
 import ./register { Register }
-
-// Each owner's part of a company. An owner with no part has no entry.
-pub type Stakes = Map<Text, Fraction>
-
-pub fn stake_of(stakes: Stakes, owner: Str) -> Fraction { stakes.get(owner) else Fraction.zero() }
+import ./stakes { Stakes, add_part_of, add_stake, drop_own_shares, replace_holder }
 
 pub type Ownership {
   final_owners: Set<Text>,
@@ -77,9 +73,7 @@ fn Ownership.look_through(edit self, companies: Set<Text>) {
   for at, company in companies.keys() {
     drop_own_shares(edit rows[at], company)
     holders = copy rows[at]
-    for edit row in rows {
-      if row.swap_remove(company) is some(part) { add_part_of(edit row, part, holders) }
-    }
+    for edit row in rows { replace_holder(edit row, company, holders) }
   }
 
   for at, company in companies.keys() { @stakes[company] = rows[at] }
@@ -97,21 +91,4 @@ fn Ownership.holders_among(self, company: Str, pending: Set<Text>) -> Stakes {
   }
 
   holders
-}
-
-// What a company holds of itself belongs to its other holders, in proportion.
-fn drop_own_shares(edit holders: Stakes, company: Str) {
-  if holders.swap_remove(company) is none { return }
-  outside = fraction.sum(holders.values())
-  if outside.is_zero() { fail Problem.no_final_owner(company) }
-  for _, edit stake in holders { stake = stake.divided_by(outside) }
-}
-
-// Credits a holding company's `part` to its own holders.
-fn add_part_of(edit stakes: Stakes, part: Fraction, holders: Stakes) {
-  for holder, stake in holders { add_stake(edit stakes, holder, part.times(stake)) }
-}
-
-fn add_stake(edit stakes: Stakes, holder: Str, stake: Fraction) {
-  stakes[holder] = if stakes.get(holder) is some(had) { had.plus(stake) } else { stake }
 }

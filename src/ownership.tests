@@ -1,5 +1,6 @@
 import ./examples { company, sale }
 import ./facts { Shares }
+import ./stakes { stake_of }
 
 const people: List<Text> = ["Ann", "Ben", "Cy"]
 

@@ -5,7 +5,7 @@ import ./assessment { Assessment, Ruling }
 import ./facts { Dollars, Sale }
 import ./fraction { Fraction }
 import ./losses { Loss, Losses, Profit }
-import ./ownership { Stakes }
+import ./stakes { Stakes }
 import ./problem { Problem }
 import ./proposal { Effect, destroys_any }
 

@@ -1,0 +1,150 @@
+// Who holds how much of one company, and the ways to restate that without changing what it means.
+part proofs/stakes
+
+import ./fraction { Fraction, total_value }
+import ./problem { Problem }
+import ./rational { Rational, total }
+
+// Each owner's part of a company. An owner with no part has no entry.
+pub type Stakes = Map<Text, Fraction>
+
+pub fn stake_of(stakes: Stakes, owner: Str) -> Fraction { stakes.get(owner) else Fraction.zero() }
+
+pub spec fn value_of(stakes: Stakes, owner: Text) -> Rational {
+  if stakes.get(owner) is some(stake) { stake.value() } else { rational.zero() }
+}
+
+pub spec fn add_up_to_one(stakes: Stakes) -> Bool { total_value(stakes.values()) == rational.one() }
+
+// Someone whose interest is traced through a company's holders. A final owner has all of
+// themselves, and their stake in each company. Everyone together has all of every holder.
+pub spec type Interest = everyone | owner(name: Text, stakes: Map<Text, Stakes>)
+
+pub spec fn Interest.in_holder(self, holder: Text) -> Rational {
+  :owner(name, stakes) = self else return rational.one()
+  if stakes.get(holder) is some(owners) { return value_of(owners, name) }
+  if holder == name { rational.one() } else { rational.zero() }
+}
+
+// Each holder's part times the interest in that holder, added up.
+pub spec fn Interest.through(self, holders: Stakes) -> Rational {
+  opaque
+  @through_entries(holders.entry_list())
+}
+
+type Entry = MapEntry<Text, Fraction>
+
+spec fn Interest.through_entries(self, entries: [Entry]) -> Rational {
+  total(entries.map(entry => @through_part(entry.key, entry.value.value())))
+}
+
+pub spec fn Interest.through_part(self, holder: Text, part: Rational) -> Rational {
+  part.times(@in_holder(holder))
+}
+
+pub fn add_stake(edit stakes: Stakes, holder: Str, stake: Fraction) {
+  claim every name: Text {
+    stakes.has(name) == ((old stakes).has(name) or name == holder)
+  }
+
+  claim every interest: Interest {
+    interest.through(stakes)
+      == interest.through(old stakes).plus(interest.through_part(holder, stake.value()))
+  } by {
+    through_after_adding(interest, old stakes, stakes, holder, stake.value())
+  }
+
+  stakes[holder] = if stakes.get(holder) is some(had) { had.plus(stake) } else { stake }
+}
+
+// Credits a holding company's `part` to its own holders.
+pub fn add_part_of(edit stakes: Stakes, part: Fraction, holders: Stakes) {
+  claim every name: Text {
+    stakes.has(name) == ((old stakes).has(name) or holders.has(name))
+  }
+
+  claim every interest: Interest {
+    interest.through(stakes)
+      == interest.through(old stakes).plus(part.value().times(interest.through(holders)))
+  }
+
+  spec entries = holders.entry_list()
+  spec var done = 0
+  proof adds_nothing(stakes, part.value())
+  for holder, stake in holders {
+    invariant done + _rest.size() == entries.size
+    invariant has_added(stakes, old stakes, part.value(), entries[..done])
+
+    spec before = stakes
+    add_stake(edit stakes, holder, part.times(stake))
+    spec done += 1
+    proof adds_one_more(stakes, before, old stakes, part.value(), entries[..done])
+  }
+
+  proof unfold has_added(stakes, old stakes, part.value(), entries)
+}
+
+// Replaces `company`, if it's among these holders, by its own holders.
+pub fn replace_holder(edit stakes: Stakes, company: Str, holders: Stakes) {
+  claim every name: Text {
+    if stakes.has(name) {
+      holders.has(name) or ((old stakes).has(name) and name != company)
+    }
+  }
+
+  claim if not (old stakes).has(company) { identical(stakes, old stakes) }
+  claim every interest: Interest {
+    if interest.through(holders) == interest.in_holder(company) {
+      interest.through(stakes) == interest.through(old stakes)
+    }
+  }
+
+  part = stakes.swap_remove(company) else return
+  prove every interest: Interest {
+    interest.through(old stakes)
+      == interest.through(stakes).plus(interest.through_part(company, part.value()))
+  } by {
+    through_after_removing(interest, old stakes, stakes, company)
+  }
+
+  add_part_of(edit stakes, part, holders)
+}
+
+// What a company holds of itself belongs to its other holders, in proportion.
+pub fn drop_own_shares(edit holders: Stakes, company: Str) {
+  claim every name: Text {
+    holders.has(name) == ((old holders).has(name) and name != company)
+  }
+
+  claim if succeeds and Interest.everyone.through(old holders) == rational.one() {
+    every interest: Interest {
+      (interest.through(holders) == interest.in_holder(company))
+        == (interest.through(old holders) == interest.in_holder(company))
+    }
+  }
+
+  if holders.swap_remove(company) is none { return }
+  spec others = holders
+  outside = fraction.sum(holders.values())
+  if outside.is_zero() { fail Problem.no_final_owner(company) }
+  for _, edit stake in holders { stake = stake.divided_by(outside) }
+
+  prove every interest: Interest {
+    if Interest.everyone.through(old holders) == rational.one() {
+      (interest.through(holders) == interest.in_holder(company))
+        == (interest.through(old holders) == interest.in_holder(company))
+    }
+  } by {
+    through_after_removing(:everyone, old holders, others, company)
+    through_after_removing(interest, old holders, others, company)
+    everyone_has_the_total(others)
+    through_scaled(interest, others.entry_list(), holders.entry_list(), outside.value())
+    rational.zero_and_one(value_of(old holders, company))
+    own_part_cancels(
+      value_of(old holders, company),
+      outside.value(),
+      interest.in_holder(company),
+      interest.through(holders),
+    )
+  }
+}
