@@ -1,5 +1,6 @@
 import ./examples { company, sale }
 import ./facts { Shares }
+import ./fraction { Fraction }
 import ./stakes { stake_of }
 
 const people: List<Text> = ["Ann", "Ben", "Cy"]
@@ -47,6 +48,13 @@ test "a circle that nobody owns is refused" {
     Ownership.new(people, [company("Mill", [("Shop", 1)]), company("Shop", [("Ann", 1)])])
   expect ownership.record(sale("2020-05-01", "Shop", "Ann", "Mill", 1)) fails :no_final_owner(_)
   expect Ownership.new(people, [company("Mill", [("Mill", 1)])]) fails :no_final_owner("Mill")
+}
+
+test "a sale that would close a circle leaves the shares where they were" {
+  var ownership = Ownership.new(people, [company("Mill", [("Ann", 1)])])
+  expect ownership.record(sale("2020-05-01", "Mill", "Ann", "Mill", 1)) fails :no_final_owner(_)
+  _ = ownership.record(sale("2020-05-01", "Mill", "Ann", "Ben", 1))
+  expect shown(ownership, "Mill") == "Ben 1/1"
 }
 
 test "every name is listed, and only once" {

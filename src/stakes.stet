@@ -84,19 +84,22 @@ pub fn add_part_of(edit stakes: Stakes, part: Fraction, holders: Stakes) {
   proof unfold has_added(stakes, old stakes, part.value(), entries)
 }
 
+// Whether `stakes` says what `before` did, of any interest that passes through `holders` to
+// `company`, with those holders in the company's place.
+pub spec fn has_replaced(stakes: Stakes, before: Stakes, company: Text, holders: Stakes) -> Bool {
+  opaque
+  (every name, _ in stakes { holders.has(name) or (before.has(name) and name != company) })
+    and every interest: Interest {
+      if not before.has(company) or interest.through(holders) == interest.in_holder(company) {
+        interest.through(stakes) == interest.through(before)
+      }
+    }
+}
+
 // Replaces `company`, if it's among these holders, by its own holders.
 pub fn replace_holder(edit stakes: Stakes, company: Str, holders: Stakes) {
-  claim every name: Text {
-    if stakes.has(name) {
-      holders.has(name) or ((old stakes).has(name) and name != company)
-    }
-  }
-
-  claim if not (old stakes).has(company) { identical(stakes, old stakes) }
-  claim every interest: Interest {
-    if interest.through(holders) == interest.in_holder(company) {
-      interest.through(stakes) == interest.through(old stakes)
-    }
+  claim has_replaced(stakes, old stakes, company, holders) by {
+    unfold has_replaced(stakes, old stakes, company, holders)
   }
 
   part = stakes.swap_remove(company) else return

@@ -1,0 +1,200 @@
+// Why the look-through is right. Each row is an equation, and no step changes which interests
+// balance them all. Everyone's balances the first rows, so the last ones add up to one. Each
+// owner's stakes balance the last rows, so they balance the first, which came from the registers.
+part of ownership
+
+proof fn restates_again(rows: [Stakes], before: [Stakes], start: [Stakes], companies: [Text]) {
+  require restates(rows, before, companies), restates(before, start, companies)
+  claim restates(rows, start, companies)
+  claim balances(:everyone, companies, rows) == balances(:everyone, companies, before)
+  claim every name: Text {
+    if has_holder(rows, name) { has_holder(before, name) }
+  }
+
+  unfold restates(rows, before, companies)
+  unfold restates(before, start, companies)
+  unfold restates(rows, start, companies)
+}
+
+proof fn own_row_restates(rows: [Stakes], before: [Stakes], companies: [Text], at: Int) {
+  require 0 <= at < companies.size, rows.size == companies.size, before.size == companies.size
+  require every other, row in rows { other == at or identical(row, before[other]) }
+  require every name, _ in rows[at] { before[at].has(name) }
+  require every interest: Interest {
+    (interest.through(rows[at]) == interest.in_holder(companies[at]))
+      == (interest.through(before[at]) == interest.in_holder(companies[at]))
+  }
+
+  claim restates(rows, before, companies)
+
+  prove every interest: Interest {
+    if balances(interest, companies, rows) { balances(interest, companies, before) }
+  }
+
+  prove every interest: Interest {
+    if balances(interest, companies, before) { balances(interest, companies, rows) }
+  }
+
+  unfold restates(rows, before, companies)
+}
+
+proof fn replacing_restates(rows: [Stakes], before: [Stakes], companies: [Text], at: Int) {
+  require 0 <= at < companies.size, rows.size == companies.size, before.size == companies.size
+  require not before[at].has(companies[at])
+  require every other, row in rows { has_replaced(row, before[other], companies[at], before[at]) }
+  claim restates(rows, before, companies) and not has_holder(rows, companies[at])
+
+  prove every other, row in rows {
+    every name, _ in row { name != companies[at] and has_holder(before, name) }
+  } by {
+    unfold has_replaced(row, before[other], companies[at], before[at])
+  }
+
+  prove every interest: Interest {
+    balances(interest, companies, rows) == balances(interest, companies, before)
+  } by {
+    unfold has_replaced(rows[at], before[at], companies[at], before[at])
+    prove interest.through(rows[at]) == interest.through(before[at])
+    if interest.through(before[at]) == interest.in_holder(companies[at]) {
+      prove every other, row in rows {
+        interest.through(row) == interest.through(before[other])
+      } by {
+        unfold has_replaced(row, before[other], companies[at], before[at])
+      }
+    }
+  }
+
+  unfold restates(rows, before, companies)
+}
+
+spec fn are_rows_for(
+  rows: [Stakes],
+  pending: Set<Text>,
+  registers: Registers,
+  stakes: Map<Text, Stakes>,
+) -> Bool {
+  rows.size == pending.size and every at, company in pending.keys() {
+    registers.get(company) is some(shares) and is_row_for(rows[at], shares, pending, stakes)
+  }
+}
+
+proof fn rows_start_whole(
+  pending: Set<Text>,
+  registers: Registers,
+  stakes: Map<Text, Stakes>,
+  rows: [Stakes],
+) {
+  require are_others_settled(pending, registers, stakes),
+    are_rows_for(rows, pending, registers, stakes)
+  claim balances(:everyone, pending.keys(), rows)
+  claim every name: Text {
+    if has_holder(rows, name) { pending.has(name) or not registers.has(name) }
+  }
+
+  prove every company, owners in stakes {
+    pending.has(company) or Interest.everyone.through(owners) == rational.one()
+  } by {
+    everyone_has_the_total(owners)
+  }
+
+  prove every name: Text {
+    if may_hold(name, pending, stakes) { pending.has(name) or not registers.has(name) }
+  }
+
+  prove every at, row in rows {
+    Interest.everyone.through(row) == rational.one()
+      and every name, _ in row { may_hold(name, pending, stakes) }
+  } by {
+    shares = registers[pending.keys()[at]]
+    unfold is_row_for(row, shares, pending, stakes)
+    everyone_holds_all(shares)
+  }
+}
+
+proof fn solution_is_looked_through(
+  pending: Set<Text>,
+  registers: Registers,
+  before: Map<Text, Stakes>,
+  stakes: Map<Text, Stakes>,
+  start: [Stakes],
+  rows: [Stakes],
+) {
+  require are_others_settled(pending, registers, before),
+    are_rows_for(start, pending, registers, before)
+  require rows.size == pending.size, restates(rows, start, pending.keys())
+  require every at, company in pending.keys() {
+    not has_holder(rows, company) and identical(stakes.get(company), some(rows[at]))
+  }
+
+  require every name: Text {
+    pending.has(name) or identical(stakes.get(name), before.get(name))
+  }
+
+  claim every name: Text { stakes.has(name) == registers.has(name) }
+  claim every company, _ in registers { is_looked_through(company, registers, stakes) }
+
+  companies = pending.keys()
+  prove every name: Text { stakes.has(name) == registers.has(name) }
+  rows_start_whole(pending, registers, before, start)
+  unfold restates(rows, start, companies)
+  prove every name: Text {
+    if has_holder(rows, name) { not registers.has(name) }
+  }
+
+  prove every row in rows {
+    every owner, _ in row { not stakes.has(owner) }
+  }
+
+  prove every company, owners in before {
+    pending.has(company) or every owner, _ in owners { not stakes.has(owner) }
+  }
+
+  prove balances(:everyone, companies, rows)
+
+  prove every at, company in companies { is_looked_through(company, registers, stakes) } by {
+    everyone_has_the_total(rows[at])
+    prove every owner: Text {
+      value_of(rows[at], owner) == registers[company].traced(:owner(owner, stakes))
+    } by {
+      interest = Interest.owner(owner, stakes)
+      prove every other, row in rows {
+        interest.through(row) == interest.in_holder(companies[other])
+      } by {
+        through_final_owners(row, owner, stakes)
+      }
+
+      prove balances(interest, companies, rows)
+      prove balances(interest, companies, start)
+      prove every settled, owners in before {
+        pending.has(settled) or interest.through(owners) == interest.in_holder(settled)
+      } by {
+        through_final_owners(owners, owner, stakes)
+      }
+
+      unfold is_row_for(start[at], registers[company], pending, before)
+    }
+  }
+
+  prove every company, shares in registers {
+    pending.has(company) or is_looked_through(company, registers, stakes)
+  } by {
+    prove every owner: Text {
+      shares.traced(:owner(owner, stakes)) == shares.traced(:owner(owner, before))
+    } by {
+      only_holders_matter(shares, :owner(owner, stakes), :owner(owner, before))
+    }
+  }
+}
+
+proof fn unaffected_are_settled(before: Ownership, registers: Registers, affected: Set<Text>) {
+  require every name in affected { registers.has(name) and before.registers.has(name) }
+  require every name: Text {
+    affected.has(name) or identical(registers.get(name), before.registers.get(name))
+  }
+
+  require every name, shares in registers {
+    affected.has(name) or every holder, _ in shares.holdings { not affected.has(holder) }
+  }
+
+  claim are_others_settled(affected, registers, before.stakes)
+}
