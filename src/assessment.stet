@@ -16,6 +16,7 @@ pub type Assessment {
   pub readonly ledger: Ledger,
   pub readonly rulings: List<Ruling> = [],
 }
+  claim @threshold.is_at_most_one()
 
 // How much of a group transfer was allowed, and why if that wasn't all of it.
 pub data Ruling { transfer: GroupTransfer, allowed: Amount, shortfall: Shortfall? }
@@ -63,6 +64,8 @@ fn check(case: Case, ownership: Ownership) {
 }
 
 fn check_threshold(threshold: Fraction) {
+  claim succeeds == threshold.is_at_most_one()
+
   if Fraction.ratio(1, 1).is_below(threshold) { fail Problem.threshold_too_high }
 }
 

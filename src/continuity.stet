@@ -1,7 +1,8 @@
 // The continuity test: how much of a company has stayed with the same final owners.
 import ./facts { Sale }
 import ./fraction { Fraction, is_less }
-import ./stakes { Stakes }
+import ./rational
+import ./stakes { Stakes, add_up_to_one }
 
 pub type Continuity {
   pub readonly threshold: Fraction,
@@ -15,14 +16,12 @@ pub type Continuity {
   claim (@broken_by is not none) == is_less(@kept, @threshold)
 
 pub fn Continuity.new(threshold: Fraction, opening: Stakes) -> Continuity {
+  proved require add_up_to_one(opening), threshold.is_at_most_one()
   claim result.threshold == threshold and result.broken_by is none
   claim identical(result.opening, opening) and identical(result.lowest, opening)
 
   kept = fraction.sum(opening.values())
-  if kept.is_below(threshold) {
-    panic("the stakes add up to one, which no threshold is above")
-  }
-
+  proof rational.equal_ratios(kept.top(), kept.bottom(), 1, 1)
   Continuity { threshold, opening, lowest: opening, kept }
 }
 

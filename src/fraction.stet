@@ -27,6 +27,8 @@ pub spec fn is_less(a: Fraction, b: Fraction) -> Bool {
   a.top() * b.bottom() < b.top() * a.bottom()
 }
 
+pub spec fn Fraction.is_at_most_one(self) -> Bool { @top() <= @bottom() }
+
 pub fn Fraction.zero() -> Fraction {
   claim result.top() == 0 and result.bottom() == 1
 

@@ -85,8 +85,10 @@ fn distinct_names(listed: [Text]) -> Set<Text> {
 
 pub fn Ownership.has_company(self, name: Str) -> Bool { @registers.has(name) }
 
-// The final owners' stakes in a company, which add up to one.
+// The final owners' stakes in a company.
 pub fn Ownership.stakes_in(self, company: Str) -> read Stakes {
+  claim add_up_to_one(result) and identical(@stakes.get(company), some(result))
+
   @stakes.get(company) else panic("the caller has checked the company's name")
 }
 
