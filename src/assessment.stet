@@ -5,6 +5,7 @@ import ./facts { Amount, Case, GroupTransfer, Result, Sale }
 import ./fraction { Fraction }
 import ./groups { Groups }
 import ./ledger { Ledger }
+import ./losses { following_updates, nothing_to_follow }
 import ./ownership { Ownership }
 import ./problem { Problem }
 
@@ -17,6 +18,9 @@ pub type Assessment {
   pub readonly rulings: List<Ruling> = [],
 }
   claim @threshold.is_at_most_one()
+
+  // No loss stays available on the strength of a stake that its owner no longer holds.
+  claim @ledger.is_up_to_date(@threshold, @ownership.stakes)
 
 // How much of a group transfer was allowed, and why if that wasn't all of it.
 pub data Ruling { transfer: GroupTransfer, allowed: Amount, shortfall: Shortfall? }
@@ -94,25 +98,85 @@ fn timeline(case: Case) -> List<Event> {
 }
 
 fn Assessment.apply(edit self, event: Event) {
+  // Every sale reaches every loss, in whichever company.
+  claim if succeeds and event is :sale(sale) { @has_recorded_sale(old self, sale) }
+
   match event {
-    :sale(sale) => {
-      affected = @ownership.record(sale)
-      for company in affected { @ledger.follow(company, sale, @ownership.stakes_in(company)) }
-      @groups.follow(sale.date, affected, @ownership)
-    }
-    :loss(Result { company, year, income }) => {
-      continuity = Continuity.new(@threshold, @ownership.stakes_in(company))
-      @ledger.add_loss(company, year, -income, continuity)
-    }
-    :profit(Result { company, year, income }) => {
-      @ledger.add_profit(company, year, income)
-      _ = @ledger.deduct(company, company, year, limit: income, since: 0)
-    }
+    :sale(sale) => @record_sale(sale)
+    :loss(Result { company, year, income }) => @record_loss(company, year, -income)
+    :profit(Result { company, year, income }) => @record_profit(company, year, income)
     :group_transfer(transfer) => {
       ruling = @pass_losses(transfer)
       @rulings.push(ruling)
     }
   }
+}
+
+spec fn Assessment.has_recorded_sale(self, before: Assessment, sale: Sale) -> Bool {
+  @ownership.has_recorded(before.ownership, sale)
+    and @ledger.has_followed(before.ledger, sale, @ownership.stakes)
+}
+
+fn Assessment.record_sale(edit self, sale: Sale) {
+  claim if succeeds { @has_recorded_sale(old self, sale) }
+
+  affected = @ownership.record(sale)
+  follow_in(edit @ledger, affected.keys(), sale, @ownership)
+  prove every company, losses in @ledger.losses {
+    (old @ledger).losses.get(company) is some(had)
+      and @ownership.stakes.get(company) is some(now)
+      and losses.have_followed(had, sale, now)
+      and losses.are_up_to_date(@threshold, now)
+  } by {
+    had = (old @ledger).losses[company]
+    then = (old @ownership).stakes[company]
+    if not affected.has(company) { nothing_to_follow(had, @threshold, sale, then) }
+    following_updates(losses, had, @threshold, sale, then, @ownership.stakes[company])
+  }
+
+  @groups.follow(sale.date, affected, @ownership)
+}
+
+fn follow_in(edit ledger: Ledger, companies: [Text], sale: Sale, ownership: Ownership) {
+  proved require every later in 0..companies.size { not companies[..later].has(companies[later]) }
+  claim has_followed_in(ledger, old ledger, companies, sale, ownership)
+
+  for at, company in companies {
+    invariant has_followed_in(ledger, old ledger, companies[..at], sale, ownership)
+
+    ledger.follow(company, sale, ownership.stakes_in(company))
+  }
+}
+
+spec fn has_followed_in(
+  ledger: Ledger,
+  before: Ledger,
+  companies: [Text],
+  sale: Sale,
+  ownership: Ownership,
+) -> Bool {
+  identical(ledger.profits, before.profits)
+    and ledger.losses.keys() == before.losses.keys()
+    and every company: Text {
+      if companies.has(company) {
+        ledger.losses.get(company) is some(losses)
+          and before.losses.get(company) is some(had)
+          and ownership.stakes.get(company) is some(now)
+          and losses.have_followed(had, sale, now)
+      } else {
+        identical(ledger.losses.get(company), before.losses.get(company))
+      }
+    }
+}
+
+fn Assessment.record_loss(edit self, company: Str, year: Year, amount: Amount) {
+  continuity = Continuity.new(@threshold, @ownership.stakes_in(company))
+  @ledger.add_loss(company, year, amount, continuity)
+}
+
+fn Assessment.record_profit(edit self, company: Str, year: Year, amount: Amount) {
+  @ledger.add_profit(company, year, amount)
+  _ = @ledger.deduct(company, company, year, limit: amount, since: 0)
 }
 
 fn Assessment.pass_losses(edit self, transfer: GroupTransfer) -> Ruling {

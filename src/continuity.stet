@@ -50,6 +50,13 @@ pub spec fn Continuity.has_followed(self, before: Continuity, sale: Sale, now: S
     and (@broken_by is none or @broken_by == sale)
 }
 
+// Whether each owner still holds at least their lowest stake.
+pub spec fn Continuity.is_within(self, now: Stakes) -> Bool {
+  every owner, low in @lowest {
+    if now.get(owner) is some(stake) { not is_less(stake, low) } else { low.top() == 0 }
+  }
+}
+
 // Whether `lowest` has the same owners as `before`, each with the lesser of their two stakes.
 pub spec fn are_lowest(lowest: Stakes, before: Stakes, now: Stakes) -> Bool {
   lowest.keys() == before.keys() and every owner, was in before {

@@ -2,6 +2,7 @@
 import time { Year }
 import ./continuity { Continuity }
 import ./facts { Amount, Company, Sale }
+import ./fraction { Fraction }
 import ./losses { Losses, Profit, total_used }
 import ./stakes { Stakes }
 
@@ -57,6 +58,8 @@ pub fn Ledger.add_loss(
 ) {
   claim if succeeds {
     @losses[company].have_gained((old @losses)[company], year, amount, continuity)
+  } else {
+    identical(@losses.get(company), (old @losses).get(company))
   }
 
   claim @keeps_other_losses(old self, company) and identical(@profits, old @profits)
@@ -77,6 +80,28 @@ pub fn Ledger.follow(edit self, company: Str, sale: Sale, now: Stakes) {
   claim @keeps_other_losses(old self, company) and identical(@profits, old @profits)
 
   @losses[company].follow(sale, now)
+}
+
+pub spec fn Ledger.is_up_to_date(self, threshold: Fraction, stakes: Map<Text, Stakes>) -> Bool {
+  every company, losses in @losses {
+    stakes.get(company) is some(now) and losses.are_up_to_date(threshold, now)
+  }
+}
+
+// Whether every loss of every company has followed the sale, to these stakes.
+pub spec fn Ledger.has_followed(
+  self,
+  before: Ledger,
+  sale: Sale,
+  stakes: Map<Text, Stakes>,
+) -> Bool {
+  identical(@profits, before.profits)
+    and @losses.keys() == before.losses.keys()
+    and every company, losses in @losses {
+      before.losses.get(company) is some(had)
+        and stakes.get(company) is some(now)
+        and losses.have_followed(had, sale, now)
+    }
 }
 
 // Sets up to `limit` of the giver's losses, from the year `since` on, against the taker's profit of

@@ -1,9 +1,11 @@
 // Losses, and the profits that they're deducted from. The two share a module so that
 // `Losses.deduct_from`, which moves the same amount on both sides, is the only way to spend one.
+part proofs/losses
+
 import time { Year }
 import ./continuity { Continuity }
 import ./facts { Amount, Dollars, Sale }
-import ./fraction { is_less }
+import ./fraction { Fraction, is_less }
 import ./stakes { Stakes }
 import ./problem { Problem }
 
@@ -99,6 +101,15 @@ pub fn Losses.forfeited(self) -> Dollars { @by_year.sum(loss => loss.forfeited()
 pub fn Losses.available(self) -> Dollars { @by_year.sum(loss => loss.available()) }
 
 pub spec fn total_used(losses: [Loss]) -> Dollars { losses.sum(loss => loss.used) }
+
+// Whether every loss is held to this threshold, and none that's available counts on more than an
+// owner holds now.
+pub spec fn Losses.are_up_to_date(self, threshold: Fraction, now: Stakes) -> Bool {
+  every loss in @by_year {
+    loss.continuity.threshold == threshold
+      and (loss.available() == 0 or loss.continuity.is_within(now))
+  }
+}
 
 // Whether the earlier losses are just as they were, and are followed by this one, unused.
 pub spec fn Losses.have_gained(

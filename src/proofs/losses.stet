@@ -1,0 +1,35 @@
+// What each kind of change to a company's losses preserves.
+part of losses
+
+pub proof fn following_updates(
+  losses: Losses,
+  before: Losses,
+  threshold: Fraction,
+  sale: Sale,
+  then: Stakes,
+  now: Stakes,
+) {
+  require before.are_up_to_date(threshold, then), losses.have_followed(before, sale, now)
+  claim losses.are_up_to_date(threshold, now)
+}
+
+// So a sale can skip the companies whose stakes it leaves alone.
+pub proof fn nothing_to_follow(losses: Losses, threshold: Fraction, sale: Sale, now: Stakes) {
+  require losses.are_up_to_date(threshold, now)
+  claim losses.have_followed(losses, sale, now)
+}
+
+pub proof fn spending_stays_up_to_date(
+  losses: Losses,
+  before: Losses,
+  since: Int,
+  year: Year,
+  threshold: Fraction,
+  now: Stakes,
+) {
+  about losses.were_spent_in_order(before, since, year), before.are_up_to_date(threshold, now)
+  claim if losses.were_spent_in_order(before, since, year)
+      and before.are_up_to_date(threshold, now) {
+    losses.are_up_to_date(threshold, now)
+  }
+}
