@@ -1,7 +1,7 @@
 // Works through a case in order of time, to find which losses are used, forfeited and available.
 import time { Date, Year }
 import ./continuity { Continuity }
-import ./facts { Amount, Case, GroupTransfer, Result, Sale }
+import ./facts { Amount, Case, Dollars, GroupTransfer, Result, Sale }
 import ./fraction { Fraction }
 import ./groups { Groups }
 import ./ledger { Ledger }
@@ -98,8 +98,7 @@ fn timeline(case: Case) -> List<Event> {
 }
 
 fn Assessment.apply(edit self, event: Event) {
-  // Every sale reaches every loss, in whichever company.
-  claim if succeeds and event is :sale(sale) { @has_recorded_sale(old self, sale) }
+  claim if succeeds { @has_applied(old self, event) }
 
   match event {
     :sale(sale) => @record_sale(sale)
@@ -112,6 +111,17 @@ fn Assessment.apply(edit self, event: Event) {
   }
 }
 
+spec fn Assessment.has_applied(self, before: Assessment, event: Event) -> Bool {
+  @threshold == before.threshold and match event {
+    :sale(sale) => @has_recorded_sale(before, sale)
+    :loss(Result { company, year, income }) => @has_recorded_loss(before, company, year, -income)
+    :profit(Result { company, year, income }) => @has_recorded_profit(before, company, year, income)
+    :group_transfer(transfer) =>
+      @rulings.last() is some(ruling) and @has_passed_losses(before, transfer, ruling)
+  }
+}
+
+// The shares have moved, and every loss in every company has followed its owners' new stakes.
 spec fn Assessment.has_recorded_sale(self, before: Assessment, sale: Sale) -> Bool {
   @ownership.has_recorded(before.ownership, sale)
     and @ledger.has_followed(before.ledger, sale, @ownership.stakes)
@@ -169,17 +179,81 @@ spec fn has_followed_in(
     }
 }
 
+// The loss is there in full, and is measured from its company's stakes at this moment.
+spec fn Assessment.has_recorded_loss(
+  self,
+  before: Assessment,
+  company: Text,
+  year: Year,
+  amount: Dollars,
+) -> Bool {
+  had = before.ledger.losses.get(company) else return false
+  losses = @ledger.losses.get(company) else return false
+  now = @ownership.stakes.get(company) else return false
+  added = losses.by_year.last() else return false
+  losses.have_gained(had, year, amount, added.continuity)
+    and added.available() == amount
+    and identical(added.continuity.opening, now)
+    and identical(added.continuity.lowest, now)
+    and @ledger.keeps_other_losses(before.ledger, company)
+    and identical(@ledger.profits, before.ledger.profits)
+    and identical(@ownership, before.ownership)
+}
+
 fn Assessment.record_loss(edit self, company: Str, year: Year, amount: Amount) {
+  claim if succeeds { @has_recorded_loss(old self, company, year, amount) }
+
   continuity = Continuity.new(@threshold, @ownership.stakes_in(company))
   @ledger.add_loss(company, year, amount, continuity)
 }
 
+// The profit is there in full, and has taken all that it can of its company's own losses.
+spec fn Assessment.has_recorded_profit(
+  self,
+  before: Assessment,
+  company: Text,
+  year: Year,
+  amount: Dollars,
+) -> Bool {
+  had = before.ledger.losses.get(company) else return false
+  profit = @ledger.profits.get((company, year)) else return false
+  not before.ledger.profits.has((company, year))
+    and profit.amount == amount
+    and profit.deducted == min(amount, had.usable(0, year))
+    and @ledger.has_spent(before.ledger, company, year, 0, profit.deducted)
+    and @ledger.keeps_other_profits(before.ledger, (company, year))
+    and identical(@ownership, before.ownership)
+}
+
 fn Assessment.record_profit(edit self, company: Str, year: Year, amount: Amount) {
+  claim @has_recorded_profit(old self, company, year, amount)
+
   @ledger.add_profit(company, year, amount)
   _ = @ledger.deduct(company, company, year, limit: amount, since: 0)
 }
 
+// The ruling allows all that may pass, and just that has passed. Outside a group, that's nothing.
+spec fn Assessment.has_passed_losses(
+  self,
+  before: Assessment,
+  transfer: GroupTransfer,
+  ruling: Ruling,
+) -> Bool {
+  GroupTransfer { year, giver, taker, amount } = transfer
+  ruling.transfer == transfer
+    and identical(@ownership, before.ownership)
+    and if amount > 0 and before.groups.oldest_year(transfer) is some(since) {
+      ruling.allowed == min(amount, before.ledger.most_deductible(giver, taker, year, since))
+        and @ledger.has_deducted(before.ledger, giver, taker, year, since, ruling.allowed)
+    } else {
+      ruling.allowed == 0 and identical(@ledger, before.ledger)
+    }
+}
+
 fn Assessment.pass_losses(edit self, transfer: GroupTransfer) -> Ruling {
+  claim @has_passed_losses(old self, transfer, result)
+  claim (result.shortfall is none) == (result.allowed == transfer.amount)
+
   if transfer.amount == 0 { return Ruling { transfer, allowed: 0, shortfall: none } }
   since = @groups.oldest_year(transfer)
     else return Ruling { transfer, allowed: 0, shortfall: :not_a_group }

@@ -1,7 +1,7 @@
 // Every company's losses and profits.
 import time { Year }
 import ./continuity { Continuity }
-import ./facts { Amount, Company, Sale }
+import ./facts { Amount, Company, Dollars, Sale }
 import ./fraction { Fraction }
 import ./losses { Losses, Profit, total_used }
 import ./stakes { Stakes }
@@ -104,6 +104,52 @@ pub spec fn Ledger.has_followed(
     }
 }
 
+pub spec fn Ledger.most_deductible(
+  self,
+  giver: Text,
+  taker: Text,
+  year: Year,
+  since: Int,
+) -> Dollars {
+  profit = @profits.get((taker, year)) else return 0
+  losses = @losses.get(giver) else return 0
+  min(profit.taxable(), losses.usable(since, year))
+}
+
+// Whether the giver gave up `amount`, oldest first, the taker deducted just that, and nothing else
+// changed.
+pub spec fn Ledger.has_deducted(
+  self,
+  before: Ledger,
+  giver: Text,
+  taker: Text,
+  year: Year,
+  since: Int,
+  amount: Dollars,
+) -> Bool {
+  was = before.profits.get((taker, year)) else return amount == 0 and identical(self, before)
+  profit = @profits.get((taker, year)) else return false
+  @has_spent(before, giver, year, since, amount)
+    and profit.amount == was.amount
+    and profit.deducted == was.deducted + amount
+    and @keeps_other_profits(before, (taker, year))
+}
+
+pub spec fn Ledger.has_spent(
+  self,
+  before: Ledger,
+  giver: Text,
+  year: Year,
+  since: Int,
+  amount: Dollars,
+) -> Bool {
+  had = before.losses.get(giver) else return false
+  losses = @losses.get(giver) else return false
+  losses.were_spent_in_order(had, since, year)
+    and total_used(losses.by_year) == total_used(had.by_year) + amount
+    and @keeps_other_losses(before, giver)
+}
+
 // Sets up to `limit` of the giver's losses, from the year `since` on, against the taker's profit of
 // `year`. Returns how much that came to. A company that uses its own losses is both.
 pub fn Ledger.deduct(
@@ -114,20 +160,10 @@ pub fn Ledger.deduct(
   limit: Amount,
   since: Int,
 ) -> Amount {
-  spec key = (Text(taker), year)
+  claim @has_deducted(old self, giver, taker, year, since, result)
 
-  claim @keeps_other_losses(old self, giver) and @keeps_other_profits(old self, key)
-  claim if not (old @profits).has(key) { result == 0 and identical(self, old self) }
-
-  // It deducts all that it may, oldest first, and the giver gives up just what the taker gains.
-  claim if (old @profits).get(key) is some(was) {
-    had = (old @losses)[giver]
-    result == min(min(limit, was.taxable()), had.usable(since, year))
-      and @losses[giver].were_spent_in_order(had, since, year)
-      and total_used(@losses[giver].by_year) == total_used(had.by_year) + result
-      and @profits[key].deducted == was.deducted + result
-      and @profits[key].amount == was.amount
-  }
+  // It deducts all that it may.
+  claim result == min(limit, (old self).most_deductible(giver, taker, year, since))
 
   edit profit = @profits.get((Text(taker), year)) else return 0
   @losses[giver].deduct_from(edit profit, limit, since)
