@@ -1,5 +1,5 @@
 // Works through a case in order of time, to find which losses are used, forfeited and available.
-import time { Date, Year }
+import time { Year }
 import ./continuity { Continuity }
 import ./facts { Amount, Case, Dollars, GroupTransfer, Result, Sale }
 import ./fraction { Fraction }
@@ -8,6 +8,7 @@ import ./ledger { Ledger }
 import ./losses { following_updates, nothing_to_follow }
 import ./ownership { Ownership }
 import ./problem { Problem }
+import ./timeline { Event, is_timeline_of, timeline }
 
 // How things stand after everything in a case.
 pub type Assessment {
@@ -16,6 +17,7 @@ pub type Assessment {
   pub readonly groups: Groups,
   pub readonly ledger: Ledger,
   pub readonly rulings: List<Ruling> = [],
+  applied: ProofOnly<List<Event>> = proof_only([]),
 }
   claim @threshold.is_at_most_one()
 
@@ -33,6 +35,9 @@ pub table Shortfall | reason: Str {
 }
 
 pub fn assess(case: Case) -> Assessment fails Problem {
+  // Each fact is applied once, in order of time.
+  claim if succeeds { is_timeline_of(result.applied, case) }
+
   ownership = Ownership.new(case.final_owners, case.companies)
   check(case, ownership)
 
@@ -43,7 +48,13 @@ pub fn assess(case: Case) -> Assessment fails Problem {
     ledger: Ledger.new(case.companies),
   }
 
-  for event in timeline(case) { assessment.apply(event) }
+  events = timeline(case)
+  for at, event in events {
+    invariant assessment.applied == events[..at]
+
+    assessment.apply(event)
+  }
+
   assessment
 }
 
@@ -73,32 +84,10 @@ fn check_threshold(threshold: Fraction) {
   if Fraction.ratio(1, 1).is_below(threshold) { fail Problem.threshold_too_high }
 }
 
-type Event = sale(Sale) | loss(Result) | profit(Result) | group_transfer(GroupTransfer)
-
-// The date of an event, and its turn on that day. A sale takes effect as its day begins, so a buyer
-// on 1 January owns the whole year. Companies use their own losses before any pass between them.
-fn Event.time(self) -> (Date, Int) {
-  match self {
-    :sale(sale) => (sale.date, 0)
-    :loss(result) => (Date { year: result.year, month: 1, day: 1 }, 1)
-    :profit(result) => (Date { year: result.year, month: 12, day: 31 }, 1)
-    :group_transfer(transfer) => (Date { year: transfer.year, month: 12, day: 31 }, 2)
-  }
-}
-
-fn timeline(case: Case) -> List<Event> {
-  var events = case.sales.map(sale => Event.sale(sale))
-  for result in case.results {
-    events.push(if result.income < 0 { :loss(result) } else { :profit(result) })
-  }
-
-  for transfer in case.group_transfers { events.push(:group_transfer(transfer)) }
-  events.sort_by(event => event.time())
-  events
-}
-
 fn Assessment.apply(edit self, event: Event) {
-  claim if succeeds { @has_applied(old self, event) }
+  claim if succeeds {
+    @has_applied(old self, event) and @applied == old @applied + [event]
+  }
 
   match event {
     :sale(sale) => @record_sale(sale)
@@ -109,6 +98,8 @@ fn Assessment.apply(edit self, event: Event) {
       @rulings.push(ruling)
     }
   }
+
+  @applied = proof_only(@applied + [event])
 }
 
 spec fn Assessment.has_applied(self, before: Assessment, event: Event) -> Bool {

@@ -1,0 +1,72 @@
+// Puts the facts of a case in the order that they take effect.
+import time { Date, Year }
+import ./facts { Case, GroupTransfer, Result, Sale }
+
+pub type Event = sale(Sale) | loss(Result) | profit(Result) | group_transfer(GroupTransfer)
+
+pub fn timeline(case: Case) -> List<Event> {
+  claim is_timeline_of(result, case)
+
+  var events = case.sales.map(sale => Event.sale(sale))
+  for result in case.results {
+    events.push(if result.income < 0 { :loss(result) } else { :profit(result) })
+  }
+
+  for transfer in case.group_transfers { events.push(:group_transfer(transfer)) }
+  prove events == listed_events(case)
+  events.sort_by(event => event.time())
+  events
+}
+
+// Each fact is there once, none is after one that it comes before, and the rest stay as listed.
+pub spec fn is_timeline_of(events: [Event], case: Case) -> Bool {
+  is_permutation(events, listed_events(case))
+    and events.sorted((first, second) => first.time() < second.time())
+    and keeps_ties(events, listed_events(case), (first, second) => first.time() < second.time())
+}
+
+pub spec fn listed_events(case: Case) -> [Event] {
+  case.sales.map(sale => Event.sale(sale))
+    + case.results.map(reported => event_for(reported))
+    + case.group_transfers.map(transfer => Event.group_transfer(transfer))
+}
+
+pub spec fn event_for(reported: Result) -> Event {
+  if reported.income < 0 { :loss(reported) } else { :profit(reported) }
+}
+
+// The date of an event, and its turn on that day.
+fn Event.time(self) -> (Date, Int) {
+  match self {
+    :sale(sale) => (sale.date, 0)
+    :loss(result) => (Date { year: result.year, month: 1, day: 1 }, 1)
+    :profit(result) => (Date { year: result.year, month: 12, day: 31 }, 1)
+    :group_transfer(transfer) => (Date { year: transfer.year, month: 12, day: 31 }, 2)
+  }
+}
+
+pub proof fn times_follow_the_rules(first: Event, second: Event) {
+  claim (first.time() < second.time()) == comes_before(first, second)
+}
+
+// A sale takes effect as its day begins, so a buyer on 1 January owns the whole year. Companies use
+// their own losses before any pass between them.
+spec fn comes_before(first: Event, second: Event) -> Bool {
+  if first.year() != second.year() { return first.year() < second.year() }
+  match (first, second) {
+    (:sale(sale), :sale(other)) => sale.date < other.date
+    (:sale(sale), :loss(_)) => sale.date.month == 1 and sale.date.day == 1
+    (:loss(_), :sale(sale)) => sale.date.month > 1 or sale.date.day > 1
+    (:sale(_) | :loss(_), :profit(_) | :group_transfer(_)) => true
+    (:profit(_), :group_transfer(_)) => true
+    else => false
+  }
+}
+
+spec fn Event.year(self) -> Year {
+  match self {
+    :sale(sale) => sale.date.year
+    :loss(reported) | :profit(reported) => reported.year
+    :group_transfer(transfer) => transfer.year
+  }
+}
