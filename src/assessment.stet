@@ -1,14 +1,19 @@
 // Works through a case in order of time, to find which losses are used, forfeited and available.
+part proofs/assessment
+
 import time { Year }
 import ./continuity { Continuity }
 import ./facts { Amount, Case, Dollars, GroupTransfer, Result, Sale }
 import ./fraction { Fraction }
 import ./groups { Groups }
 import ./ledger { Ledger }
-import ./losses { following_updates, nothing_to_follow }
+import ./losses {
+  following_carries_on, following_updates, losses_carried_on, nothing_to_follow,
+  spending_carries_on,
+}
 import ./ownership { Ownership }
 import ./problem { Problem }
-import ./timeline { Event, is_timeline_of, timeline }
+import ./timeline { Event, has_each_result, is_timeline_of, timeline }
 
 // How things stand after everything in a case.
 pub type Assessment {
@@ -38,6 +43,15 @@ pub fn assess(case: Case) -> Assessment fails Problem {
   // Each fact is applied once, in order of time.
   claim if succeeds { is_timeline_of(result.applied, case) }
 
+  // The answer has every loss and profit in the case at its full amount, and no others.
+  claim if succeeds {
+    every reported: Result {
+      result.ledger.has_result(reported) == case.results.has(reported)
+    }
+  }
+
+  claim if succeeds { result.threshold == case.threshold }
+
   ownership = Ownership.new(case.final_owners, case.companies)
   check(case, ownership)
 
@@ -49,8 +63,14 @@ pub fn assess(case: Case) -> Assessment fails Problem {
   }
 
   events = timeline(case)
+  proof has_each_result(events, case)
   for at, event in events {
     invariant assessment.applied == events[..at]
+    invariant assessment.threshold == case.threshold
+    invariant every reported: Result {
+      assessment.ledger.has_result(reported)
+        == any earlier in events[..at] { earlier.reports(reported) }
+    }
 
     assessment.apply(event)
   }
@@ -85,8 +105,23 @@ fn check_threshold(threshold: Fraction) {
 }
 
 fn Assessment.apply(edit self, event: Event) {
+  proved require event.has_right_sign()
   claim if succeeds {
     @has_applied(old self, event) and @applied == old @applied + [event]
+  }
+
+  // No event restores a forfeited loss, or drops a result, or adds any but its own.
+  claim if succeeds { @ledger.carries_on_from(old @ledger) } by {
+    every_loss_carries_on(self, old self, event)
+  }
+
+  claim if succeeds {
+    every reported: Result {
+      @ledger.has_result(reported)
+        == ((old @ledger).has_result(reported) or event.reports(reported))
+    }
+  } by {
+    every_result_is_kept(self, old self, event)
   }
 
   match event {

@@ -1,7 +1,7 @@
 // Every company's losses and profits.
 import time { Year }
 import ./continuity { Continuity }
-import ./facts { Amount, Company, Dollars, Sale }
+import ./facts { Amount, Company, Dollars, Result, Sale }
 import ./fraction { Fraction }
 import ./losses { Losses, Profit, total_used }
 import ./stakes { Stakes }
@@ -16,6 +16,22 @@ pub type Ledger {
 
   // Each profit is filed under its own company and year.
   claim every key, profit in @profits { key == (profit.company, profit.year) }
+
+// Whether this loss or profit is in the books, for its company and year and at its full amount.
+pub spec fn Ledger.has_result(self, reported: Result) -> Bool {
+  Result { company, year, income } = reported
+  if income < 0 {
+    return @losses.get(company) is some(losses) and losses.has_loss(year, -income)
+  }
+
+  @profits.get((company, year)) is some(profit) and profit.amount == income
+}
+
+pub spec fn Ledger.carries_on_from(self, before: Ledger) -> Bool {
+  every company, had in before.losses {
+    @losses.get(company) is some(losses) and losses.carry_on_from(had)
+  }
+}
 
 // Whether every company but this one has just the losses that it had.
 pub spec fn Ledger.keeps_other_losses(self, before: Ledger, company: Text) -> Bool {

@@ -102,6 +102,21 @@ pub fn Losses.available(self) -> Dollars { @by_year.sum(loss => loss.available()
 
 pub spec fn total_used(losses: [Loss]) -> Dollars { losses.sum(loss => loss.used) }
 
+pub spec fn Losses.has_loss(self, year: Year, amount: Dollars) -> Bool {
+  any loss in @by_year { loss.year == year and loss.amount == amount }
+}
+
+// Whether every earlier loss is still there in full, with nothing restored or made unused again.
+pub spec fn Losses.carry_on_from(self, before: Losses) -> Bool {
+  @by_year.size >= before.by_year.size and every at, was in before.by_year {
+    loss = @by_year[at]
+    loss.year == was.year
+      and loss.amount == was.amount
+      and loss.used >= was.used
+      and (was.forfeited() == 0 or loss.forfeited() == was.forfeited())
+  }
+}
+
 // Whether every loss is held to this threshold, and none that's available counts on more than an
 // owner holds now.
 pub spec fn Losses.are_up_to_date(self, threshold: Fraction, now: Stakes) -> Bool {

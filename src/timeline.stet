@@ -25,14 +25,40 @@ pub spec fn is_timeline_of(events: [Event], case: Case) -> Bool {
     and keeps_ties(events, listed_events(case), (first, second) => first.time() < second.time())
 }
 
-pub spec fn listed_events(case: Case) -> [Event] {
+spec fn listed_events(case: Case) -> [Event] {
   case.sales.map(sale => Event.sale(sale))
     + case.results.map(reported => event_for(reported))
     + case.group_transfers.map(transfer => Event.group_transfer(transfer))
 }
 
-pub spec fn event_for(reported: Result) -> Event {
+spec fn event_for(reported: Result) -> Event {
   if reported.income < 0 { :loss(reported) } else { :profit(reported) }
+}
+
+pub spec fn Event.reports(self, reported: Result) -> Bool { self == event_for(reported) }
+
+pub spec fn Event.has_right_sign(self) -> Bool {
+  match self {
+    :loss(reported) | :profit(reported) => @reports(reported)
+    :sale(_) | :group_transfer(_) => true
+  }
+}
+
+pub proof fn has_each_result(events: [Event], case: Case) {
+  require is_timeline_of(events, case)
+  claim every event in events { event.has_right_sign() }
+  claim every reported: Result {
+    case.results.has(reported) == any event in events { event.reports(reported) }
+  }
+
+  listed = listed_events(case)
+  prove every event in listed { event.has_right_sign() }
+  prove every at, reported in case.results { listed[case.sales.size + at] == event_for(reported) }
+  prove every reported: Result {
+    case.results.has(reported) == listed.has(event_for(reported))
+  }
+
+  prove every event: Event { events.has(event) == listed.has(event) }
 }
 
 // The date of an event, and its turn on that day.
