@@ -65,12 +65,20 @@ test "a case that can't be trusted gets a reason, and no figures" with scenarios
 
     // To skip a misspelled list of sales would keep forfeited losses alive.
     expect report_with(`"sales"`, `"sale"`).exit_code == 2
+
+    // To keep either of a holder's two entries would change everyone's stake.
+    repeated = report_with(`"Ann": 200`, `"Ann": 200, "Ann": 300`)
+    expect repeated.exit_code == 2 and repeated.stderr.contains("appears twice")
   })
 }
 
 test "a name can't add a line to the report" with scenarios {
   with_example(() => {
     expect report_with(`"Mill"`, `"Mill\nTotal"`).stdout.lines().has("Losses of Mill\u{FFFD}Total")
+
+    _ = report_with(`"Ann"`, `"Ann\nContinuity"`)
+    working = run_command("explain changed.json Mill").stdout
+    expect working.contains("Ann\u{FFFD}Continuity") and not working.contains("Ann\n")
   })
 }
 
