@@ -7,10 +7,7 @@ import ./facts { Amount, Case, Dollars, GroupTransfer, Result, Sale }
 import ./fraction { Fraction }
 import ./groups { Groups }
 import ./ledger { Ledger }
-import ./losses {
-  following_carries_on, following_updates, losses_carried_on, nothing_to_follow,
-  spending_carries_on,
-}
+import ./losses { following_carries_on, following_updates, nothing_to_follow }
 import ./ownership { Ownership }
 import ./problem { Problem }
 import ./timeline { Event, has_each_result, is_timeline_of, timeline }
@@ -66,7 +63,6 @@ pub fn assess(case: Case) -> Assessment fails Problem {
   proof has_each_result(events, case)
   for at, event in events {
     invariant assessment.applied == events[..at]
-    invariant assessment.threshold == case.threshold
     invariant every reported: Result {
       assessment.ledger.has_result(reported)
         == any earlier in events[..at] { earlier.reports(reported) }

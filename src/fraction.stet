@@ -68,9 +68,7 @@ fn divide_exactly(number: Nat, divisor: Nat) -> Nat {
 
 pub fn Fraction.is_zero(self) -> Bool {
   claim result == (@top() == 0)
-  claim result == (@value() == rational.zero()) by {
-    rational.equal_ratios(@top(), @bottom(), 0, 1)
-  }
+  claim result == (@value() == rational.zero())
 
   @numerator.is_zero()
 }

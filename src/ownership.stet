@@ -42,15 +42,9 @@ pub fn Ownership.new(final_owners: [Text], companies: [Company]) -> Ownership {
 
   listed = final_owners + companies.map(company => company.name)
   names = distinct_names(listed)
-  prove every at, company in companies { listed[final_owners.size + at] == company.name }
-  prove every later in 0..companies.size {
-    every earlier in 0..later { companies[earlier].name != companies[later].name }
-  }
 
   var registers = Registers()
-  for at, company in companies {
-    invariant every done in 0..at { has_opened(companies[done], registers) }
-
+  for company in companies {
     for holder, _ in company.shares {
       if not names.has(holder) { fail Problem.unknown_holder(holder) }
     }
@@ -237,15 +231,12 @@ fn eliminate(companies: [Text], edit rows: List<Stakes>) {
     every company in companies { not has_holder(rows, company) }
   }
 
-  proof unfold restates(rows, rows, companies)
   for at in 0..companies.size {
-    invariant rows.size == companies.size and balances(:everyone, companies, rows)
+    // The rows still say what they did at first, without naming the companies that are done.
     invariant restates(rows, old rows, companies)
-    invariant every done in 0..at { not has_holder(rows, companies[done]) }
+      and every done in 0..at { not has_holder(rows, companies[done]) }
 
-    spec before = rows
     eliminate_one(companies, at, edit rows)
-    proof restates_again(rows, before, old rows, companies)
   }
 }
 
@@ -260,16 +251,9 @@ fn eliminate_one(companies: [Text], at: Size, edit rows: List<Stakes>) {
   spec before = rows
   proof own_row_restates(before, old rows, companies, at)
   holders = copy rows[at]
-  for next, edit row in rows {
-    invariant every done in 0..next {
-      has_replaced(rows[done], before[done], companies[at], holders)
-    }
-
-    replace_holder(edit row, companies[at], holders)
-  }
+  for edit row in rows { replace_holder(edit row, companies[at], holders) }
 
   proof replacing_restates(rows, before, companies, at)
-  proof restates_again(rows, before, old rows, companies)
 }
 
 // Whether `row` is the register's holders, with each company that's settled replaced by its owners.

@@ -26,10 +26,6 @@ proof fn lowest_terms_are_unique(a: Int, b: Int, c: Int, d: Int) {
   decreases a + b
   claim lowest_terms(a, b) == lowest_terms(c, d)
 
-  unfold lowest_terms(a, b)
-  unfold lowest_terms(c, d)
-  prove (a == 0) == (c == 0)
-  prove (a >= b) == (c >= d)
   if a >= b { lowest_terms_are_unique(a - b, b, c - d, d) }
   if 0 < a < b { lowest_terms_are_unique(a, b - a, c, d - c) }
 }
@@ -83,7 +79,6 @@ pub proof fn sum_of_ratios(a: Int, b: Int, c: Int, d: Int) {
 
   x = ratio(a, b)
   y = ratio(c, d)
-  unfold x.plus(y)
   equal_ratios(x.top * y.bottom + y.top * x.bottom, x.bottom * y.bottom, a * d + c * b, b * d)
 }
 
@@ -93,15 +88,10 @@ pub proof fn product_of_ratios(a: Int, b: Int, c: Int, d: Int) {
 
   x = ratio(a, b)
   y = ratio(c, d)
-  unfold x.times(y)
   equal_ratios(x.top * y.top, x.bottom * y.bottom, a * c, b * d)
 }
 
-proof fn is_a_ratio(a: Rational) {
-  claim a == ratio(a.top, a.bottom)
-
-  equal_by_cross_product(a, ratio(a.top, a.bottom))
-}
+proof fn is_a_ratio(a: Rational) { claim a == ratio(a.top, a.bottom) }
 
 pub proof fn zero_and_one(a: Rational) {
   claim a.plus(zero()) == a and zero().plus(a) == a
@@ -109,9 +99,7 @@ pub proof fn zero_and_one(a: Rational) {
   claim a.times(zero()) == zero() and zero().times(a) == zero()
 
   is_a_ratio(a)
-  commutes(a, zero())
   sum_of_ratios(a.top, a.bottom, 0, 1)
-  product_of_ratios(a.top, a.bottom, 1, 1)
   product_of_ratios(a.top, a.bottom, 0, 1)
   equal_ratios(0, a.bottom, 0, 1)
 }
@@ -124,9 +112,6 @@ pub proof fn plus_associates(a: Rational, b: Rational, c: Rational) {
   claim a.plus(b).plus(c) == a.plus(b.plus(c))
 
   is_a_ratio(a)
-  is_a_ratio(c)
-  unfold a.plus(b)
-  unfold b.plus(c)
   sum_of_ratios(a.top * b.bottom + b.top * a.bottom, a.bottom * b.bottom, c.top, c.bottom)
   sum_of_ratios(a.top, a.bottom, b.top * c.bottom + c.top * b.bottom, b.bottom * c.bottom)
 }
@@ -135,9 +120,6 @@ pub proof fn times_associates(a: Rational, b: Rational, c: Rational) {
   claim a.times(b).times(c) == a.times(b.times(c))
 
   is_a_ratio(a)
-  is_a_ratio(c)
-  unfold a.times(b)
-  unfold b.times(c)
   product_of_ratios(a.top * b.top, a.bottom * b.bottom, c.top, c.bottom)
   product_of_ratios(a.top, a.bottom, b.top * c.top, b.bottom * c.bottom)
 }
@@ -148,9 +130,6 @@ pub proof fn distributes(a: Rational, b: Rational, c: Rational) {
   top = b.top * c.bottom + c.top * b.bottom
   bottom = b.bottom * c.bottom
   is_a_ratio(a)
-  unfold b.plus(c)
-  unfold a.times(b)
-  unfold a.times(c)
   product_of_ratios(a.top, a.bottom, top, bottom)
   sum_of_ratios(a.top * b.top, a.bottom * b.bottom, a.top * c.top, a.bottom * c.bottom)
   equal_ratios(a.top * top, a.bottom * bottom, a.top * top * a.bottom, a.bottom * bottom * a.bottom)
@@ -159,8 +138,6 @@ pub proof fn distributes(a: Rational, b: Rational, c: Rational) {
 pub proof fn plus_cancels(a: Rational, b: Rational, c: Rational) {
   claim (a.plus(c) == b.plus(c)) == (a == b)
 
-  unfold a.plus(c)
-  unfold b.plus(c)
   equal_ratios(
     a.top * c.bottom + c.top * a.bottom,
     a.bottom * c.bottom,
@@ -176,8 +153,6 @@ pub proof fn times_cancels(a: Rational, b: Rational, c: Rational) {
 
   is_a_ratio(a)
   equal_ratios(a.top, a.bottom, 0, 1)
-  unfold a.times(b)
-  unfold a.times(c)
   equal_ratios(a.top * b.top, a.bottom * b.bottom, a.top * c.top, a.bottom * c.bottom)
   if a.times(b) == a.times(c) { equal_by_cross_product(b, c) }
 }
@@ -192,7 +167,6 @@ pub proof fn plus_swaps(a: Rational, b: Rational, c: Rational) {
 
   plus_associates(a, b, c)
   plus_associates(a, c, b)
-  commutes(b, c)
 }
 
 pub proof fn total_with_item(numbers: [Rational], at: Int, item: Rational) {
@@ -202,10 +176,7 @@ pub proof fn total_with_item(numbers: [Rational], at: Int, item: Rational) {
   end = numbers.size - 1
   changed = numbers.with_item_at(at, item)
   plus_swaps(total(numbers[..end]), numbers[end], item)
-  if at == end {
-    prove changed[..end] == numbers[..end]
-  } else {
-    prove changed[..end] == numbers[..end].with_item_at(at, item)
+  if at < end {
     total_with_item(numbers[..end], at, item)
     plus_swaps(total(changed[..end]), numbers[end], numbers[at])
   }

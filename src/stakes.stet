@@ -72,7 +72,7 @@ pub fn add_part_of(edit stakes: Stakes, part: Fraction, holders: Stakes) {
   spec var done = 0
   proof adds_nothing(stakes, part.value())
   for holder, stake in holders {
-    invariant done + _rest.size() == entries.size
+    // The holders that are done have been credited, and no others.
     invariant has_added(stakes, old stakes, part.value(), entries[..done])
 
     spec before = stakes
@@ -80,8 +80,6 @@ pub fn add_part_of(edit stakes: Stakes, part: Fraction, holders: Stakes) {
     spec done += 1
     proof adds_one_more(stakes, before, old stakes, part.value(), entries[..done])
   }
-
-  proof unfold has_added(stakes, old stakes, part.value(), entries)
 }
 
 // Whether `stakes` says what `before` did, of any interest that passes through `holders` to
@@ -98,9 +96,7 @@ pub spec fn has_replaced(stakes: Stakes, before: Stakes, company: Text, holders:
 
 // Replaces `company`, if it's among these holders, by its own holders.
 pub fn replace_holder(edit stakes: Stakes, company: Str, holders: Stakes) {
-  claim has_replaced(stakes, old stakes, company, holders) by {
-    unfold has_replaced(stakes, old stakes, company, holders)
-  }
+  claim has_replaced(stakes, old stakes, company, holders)
 
   part = stakes.swap_remove(company) else return
   prove every interest: Interest {

@@ -50,15 +50,6 @@ pub proof fn has_each_result(events: [Event], case: Case) {
   claim every reported: Result {
     case.results.has(reported) == any event in events { event.reports(reported) }
   }
-
-  listed = listed_events(case)
-  prove every event in listed { event.has_right_sign() }
-  prove every at, reported in case.results { listed[case.sales.size + at] == event_for(reported) }
-  prove every reported: Result {
-    case.results.has(reported) == listed.has(event_for(reported))
-  }
-
-  prove every event: Event { events.has(event) == listed.has(event) }
 }
 
 // The date of an event, and its turn on that day.

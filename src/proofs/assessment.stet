@@ -16,11 +16,6 @@ proof fn company_carries_on(after: Assessment, before: Assessment, event: Event,
     if event is :sale(sale) {
       following_carries_on(losses, had, sale, after.ownership.stakes[company])
     }
-
-    if event is :profit(reported) { spending_carries_on(losses, had, 0, reported.year) }
-    if event is :group_transfer(transfer) and before.groups.oldest_year(transfer) is some(since) {
-      spending_carries_on(losses, had, since, transfer.year)
-    }
   }
 }
 
@@ -42,11 +37,5 @@ proof fn every_result_is_kept(after: Assessment, before: Assessment, event: Even
       == (before.ledger.has_result(reported) or event.reports(reported))
   } by {
     company_carries_on(after, before, event, reported.company)
-    if after.ledger.losses.get(reported.company) is some(losses)
-        and before.ledger.losses.get(reported.company) is some(had) {
-      losses_carried_on(losses, had, reported.year, -reported.income)
-    }
-
-    cases event
   }
 }

@@ -38,17 +38,3 @@ pub proof fn following_carries_on(losses: Losses, before: Losses, sale: Sale, no
   require losses.have_followed(before, sale, now)
   claim losses.carry_on_from(before) and losses.by_year.size == before.by_year.size
 }
-
-pub proof fn spending_carries_on(losses: Losses, before: Losses, since: Int, year: Year) {
-  require losses.were_spent_in_order(before, since, year)
-  claim losses.carry_on_from(before) and losses.by_year.size == before.by_year.size
-}
-
-pub proof fn losses_carried_on(losses: Losses, before: Losses, year: Year, amount: Dollars) {
-  require losses.carry_on_from(before), losses.by_year.size <= before.by_year.size + 1
-  claim losses.has_loss(year, amount)
-    == (before.has_loss(year, amount)
-      or (losses.by_year.get(before.by_year.size) is some(added)
-        and added.year == year
-        and added.amount == amount))
-}

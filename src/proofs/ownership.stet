@@ -3,19 +3,6 @@
 // owner's stakes balance the last rows, so they balance the first, which came from the registers.
 part of ownership
 
-proof fn restates_again(rows: [Stakes], before: [Stakes], start: [Stakes], companies: [Text]) {
-  require restates(rows, before, companies), restates(before, start, companies)
-  claim restates(rows, start, companies)
-  claim balances(:everyone, companies, rows) == balances(:everyone, companies, before)
-  claim every name: Text {
-    if has_holder(rows, name) { has_holder(before, name) }
-  }
-
-  unfold restates(rows, before, companies)
-  unfold restates(before, start, companies)
-  unfold restates(rows, start, companies)
-}
-
 proof fn own_row_restates(rows: [Stakes], before: [Stakes], companies: [Text], at: Int) {
   require 0 <= at < companies.size, rows.size == companies.size, before.size == companies.size
   require every other, row in rows { other == at or identical(row, before[other]) }
@@ -26,16 +13,6 @@ proof fn own_row_restates(rows: [Stakes], before: [Stakes], companies: [Text], a
   }
 
   claim restates(rows, before, companies)
-
-  prove every interest: Interest {
-    if balances(interest, companies, rows) { balances(interest, companies, before) }
-  }
-
-  prove every interest: Interest {
-    if balances(interest, companies, before) { balances(interest, companies, rows) }
-  }
-
-  unfold restates(rows, before, companies)
 }
 
 proof fn replacing_restates(rows: [Stakes], before: [Stakes], companies: [Text], at: Int) {
@@ -43,28 +20,6 @@ proof fn replacing_restates(rows: [Stakes], before: [Stakes], companies: [Text],
   require not before[at].has(companies[at])
   require every other, row in rows { has_replaced(row, before[other], companies[at], before[at]) }
   claim restates(rows, before, companies) and not has_holder(rows, companies[at])
-
-  prove every other, row in rows {
-    every name, _ in row { name != companies[at] and has_holder(before, name) }
-  } by {
-    unfold has_replaced(row, before[other], companies[at], before[at])
-  }
-
-  prove every interest: Interest {
-    balances(interest, companies, rows) == balances(interest, companies, before)
-  } by {
-    unfold has_replaced(rows[at], before[at], companies[at], before[at])
-    prove interest.through(rows[at]) == interest.through(before[at])
-    if interest.through(before[at]) == interest.in_holder(companies[at]) {
-      prove every other, row in rows {
-        interest.through(row) == interest.through(before[other])
-      } by {
-        unfold has_replaced(row, before[other], companies[at], before[at])
-      }
-    }
-  }
-
-  unfold restates(rows, before, companies)
 }
 
 spec fn are_rows_for(
@@ -106,7 +61,6 @@ proof fn rows_start_whole(
       and every name, _ in row { may_hold(name, pending, stakes) }
   } by {
     shares = registers[pending.keys()[at]]
-    unfold is_row_for(row, shares, pending, stakes)
     everyone_holds_all(shares)
   }
 }
@@ -136,7 +90,6 @@ proof fn solution_is_looked_through(
   companies = pending.keys()
   prove every name: Text { stakes.has(name) == registers.has(name) }
   rows_start_whole(pending, registers, before, start)
-  unfold restates(rows, start, companies)
   prove every name: Text {
     if has_holder(rows, name) { not registers.has(name) }
   }
@@ -148,8 +101,6 @@ proof fn solution_is_looked_through(
   prove every company, owners in before {
     pending.has(company) or every owner, _ in owners { not stakes.has(owner) }
   }
-
-  prove balances(:everyone, companies, rows)
 
   prove every at, company in companies { is_looked_through(company, registers, stakes) } by {
     everyone_has_the_total(rows[at])
@@ -163,12 +114,9 @@ proof fn solution_is_looked_through(
         through_final_owners(row, owner, stakes)
       }
 
-      prove balances(interest, companies, rows)
       prove balances(interest, companies, start)
       prove every settled, owners in before {
         pending.has(settled) or interest.through(owners) == interest.in_holder(settled)
-      } by {
-        through_final_owners(owners, owner, stakes)
       }
 
       unfold is_row_for(start[at], registers[company], pending, before)

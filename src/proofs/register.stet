@@ -3,7 +3,6 @@ part of register
 pub proof fn everyone_holds_all(register: Register) {
   claim register.traced(:everyone) == rational.one()
 
-  unfold register.traced(:everyone)
   first_parts_add_up(register, register.holdings.size)
   rational.equal_ratios(register.issued, register.issued, 1, 1)
 }
@@ -14,7 +13,6 @@ proof fn first_parts_add_up(register: Register, count: Int) {
     == rational.ratio(register.holdings.values()[..count].sum(), register.issued)
 
   issued = register.issued
-  rational.equal_ratios(0, issued, 0, 1)
   if count > 0 {
     first_parts_add_up(register, count - 1)
     earlier = register.holdings.values()[..count - 1].sum()

@@ -7,8 +7,6 @@ proof fn own_part_cancels(own: Rational, outside: Rational, x: Rational, y: Rati
 
   rational.distributes(x, outside, own)
   rational.zero_and_one(x)
-  rational.commutes(x, outside)
-  rational.commutes(x, own)
   rational.plus_cancels(outside.times(y), outside.times(x), own.times(x))
   rational.times_cancels(outside, y, x)
 }
@@ -50,11 +48,6 @@ proof fn adds_nothing(stakes: Stakes, part: Rational) {
 
   unfold has_added(stakes, stakes, part, [])
   rational.zero_and_one(part)
-  prove every interest: Interest {
-    interest.through(stakes) == interest.through(stakes).plus(rational.zero())
-  } by {
-    rational.zero_and_one(interest.through(stakes))
-  }
 }
 
 proof fn adds_one_more(
@@ -87,8 +80,6 @@ proof fn adds_one_more(
     rational.times_associates(part, last.value.value(), interest.in_holder(last.key))
     rational.plus_associates(interest.through(start), part.times(rest), part.times(added))
   }
-
-  unfold has_added(stakes, start, part, entries)
 }
 
 proof fn through_after_adding(
@@ -104,8 +95,6 @@ proof fn through_after_adding(
     == if before.get(holder) is some(had) { had.value().plus(added) } else { added }
   claim interest.through(now) == interest.through(before).plus(interest.through_part(holder, added))
 
-  unfold interest.through(now)
-  unfold interest.through(before)
   at = map_index(before.entry_list(), holder)
   if at < 0 {
     through_last(interest, now.entry_list())
@@ -115,7 +104,6 @@ proof fn through_after_adding(
     prove now.entry_list() == before.entry_list().with_item_at(at, now.entry_list()[at])
     through_with_item(interest, before.entry_list(), at, now.entry_list()[at])
     rational.distributes(weight, had, added)
-    rational.commutes(weight, had)
     rational.commutes(weight, added)
     rational.commutes(weight, had.plus(added))
     rational.plus_associates(interest.through(before), had.times(weight), added.times(weight))
@@ -135,13 +123,11 @@ proof fn through_after_removing(interest: Interest, before: Stakes, now: Stakes,
     == interest.through(now).plus(interest.through_part(holder, value_of(before, holder)))
 
   unfold interest.through(now)
-  unfold interest.through(before)
   entries = before.entry_list()
   at = map_index(entries, holder)
   last = entries[entries.size - 1]
   moved = interest.through_part(last.key, last.value.value())
   removed = interest.through_part(holder, value_of(before, holder))
-  prove now.entry_list() == entries.with_item_at(at, last)[..entries.size - 1]
   through_with_item(interest, entries, at, last)
   through_last(interest, entries.with_item_at(at, last))
   rational.plus_swaps(interest.through(now), moved, removed)
@@ -174,7 +160,6 @@ proof fn through_scaled(interest: Interest, scaled: [Entry], entries: [Entry], f
 pub proof fn everyone_has_the_total(stakes: Stakes) {
   claim Interest.everyone.through(stakes) == total_value(stakes.values())
 
-  unfold Interest.everyone.through(stakes)
   prove every entry in stakes.entry_list() {
     Interest.everyone.through_part(entry.key, entry.value.value()) == entry.value.value()
   } by {
@@ -191,7 +176,6 @@ pub proof fn through_final_owners(owners: Stakes, name: Text, stakes: Map<Text, 
   require every owner, _ in owners { not stakes.has(owner) }
   claim Interest.owner(name, stakes).through(owners) == value_of(owners, name)
 
-  unfold Interest.owner(name, stakes).through(owners)
   through_first_owners(owners, owners.size, name, stakes)
 }
 
