@@ -1,7 +1,59 @@
 // Why the look-through is right. Each row is an equation, and no step changes which interests
 // balance them all. Everyone's balances the first rows, so the last ones add up to one. Each
 // owner's stakes balance the last rows, so they balance the first, which came from the registers.
-part of ownership
+part of look_through
+
+// Whether the interest in each company is what passes through its row of holders.
+spec fn balances(interest: Interest, companies: [Text], rows: [Stakes]) -> Bool {
+  rows.size == companies.size
+    and every at, row in rows { interest.through(row) == interest.in_holder(companies[at]) }
+}
+
+// Whether the two say the same of every interest, and `rows` has no holder that `start` hasn't.
+spec fn restates(rows: [Stakes], start: [Stakes], companies: [Text]) -> Bool {
+  opaque
+  (every interest: Interest {
+    balances(interest, companies, rows) == balances(interest, companies, start)
+  })
+    and every name: Text {
+      if has_holder(rows, name) { has_holder(start, name) }
+    }
+}
+
+spec fn has_holder(rows: [Stakes], name: Text) -> Bool {
+  any row in rows { row.has(name) }
+}
+
+// Whether `row` is the register's holders, with each company that's settled replaced by its owners.
+spec fn is_row_for(
+  row: Stakes,
+  shares: Register,
+  pending: Set<Text>,
+  stakes: Map<Text, Stakes>,
+) -> Bool {
+  opaque
+  (every name, _ in row { may_hold(name, pending, stakes) }) and every interest: Interest {
+    if agrees_with_settled(interest, pending, stakes) {
+      interest.through(row) == shares.traced(interest)
+    }
+  }
+}
+
+spec fn may_hold(name: Text, pending: Set<Text>, stakes: Map<Text, Stakes>) -> Bool {
+  pending.has(name)
+    or not stakes.has(name)
+    or any company, owners in stakes { not pending.has(company) and owners.has(name) }
+}
+
+spec fn agrees_with_settled(
+  interest: Interest,
+  pending: Set<Text>,
+  stakes: Map<Text, Stakes>,
+) -> Bool {
+  every company, owners in stakes {
+    pending.has(company) or interest.through(owners) == interest.in_holder(company)
+  }
+}
 
 proof fn own_row_restates(rows: [Stakes], before: [Stakes], companies: [Text], at: Int) {
   require 0 <= at < companies.size, rows.size == companies.size, before.size == companies.size
@@ -132,17 +184,4 @@ proof fn solution_is_looked_through(
       only_holders_matter(shares, :owner(owner, stakes), :owner(owner, before))
     }
   }
-}
-
-proof fn unaffected_are_settled(before: Ownership, registers: Registers, affected: Set<Text>) {
-  require every name in affected { registers.has(name) and before.registers.has(name) }
-  require every name: Text {
-    affected.has(name) or identical(registers.get(name), before.registers.get(name))
-  }
-
-  require every name, shares in registers {
-    affected.has(name) or every holder, _ in shares.holdings { not affected.has(holder) }
-  }
-
-  claim are_others_settled(affected, registers, before.stakes)
 }
