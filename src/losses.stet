@@ -82,7 +82,11 @@ pub fn Profit.new(company: Str, year: Year, amount: Amount) -> Profit {
   Profit { company, year, amount }
 }
 
-pub fn Profit.taxable(self) -> Amount { @amount - @deducted }
+pub fn Profit.taxable(self) -> Amount {
+  claim @deducted + result == @amount
+
+  @amount - @deducted
+}
 
 // One company's losses.
 pub type Losses { pub readonly company: Text, pub readonly by_year: List<Loss> = [] }

@@ -23,7 +23,11 @@ pub fn Register.of(company: Company) -> Register {
   Register { holdings: company.shares, issued }
 }
 
-pub fn Register.held_by(self, holder: Str) -> Int { @holdings.get(holder) else 0 }
+pub fn Register.held_by(self, holder: Str) -> Int {
+  claim if @holdings.has(holder) { result == @holdings[holder] } else { result == 0 }
+
+  @holdings.get(holder) else 0
+}
 
 // Each holder's part of the company.
 pub fn Register.parts(self) -> List<(Text, Fraction)> {
