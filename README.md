@@ -56,24 +56,47 @@ pub fn is_harmless(case: Case, sale: Sale) -> Bool { not destroys_any(preview(ca
 
 ## What's proved, and what's tested
 
-Proved, for every call that returns:
-- Fractions are added, multiplied, divided and compared exactly. That reducing one leaves no
-  remainder is checked on every call.
-- A sale neither makes nor loses a share, and nobody sells more than they hold.
-- Given a company's stakes after a sale, each owner's lowest stake in each available loss follows
-  them down, and never up. What's unused of a loss is forfeited exactly when those lowest stakes add
-  up to less than the threshold.
-- No sale restores a forfeited loss, and nothing is deducted from one.
-- A deduction takes all that it may, and touches a loss only when the giver's older ones have
-  nothing usable left.
+The proofs are about the answers that `assess` and `preview` give. They don't show that a valid case
+gets an answer, or that the program never panics.
+
+Proved:
+- Fractions are added, multiplied, divided and compared exactly.
+- A sale moves just the shares that were sold, and nobody sells more than they hold.
+- At the start and after every sale, each company's stakes add up to one, and none belongs to a
+  company. An owner's stake is what they hold directly plus what they hold through each holding
+  company, even where companies hold each other or themselves.
+- Each fact in a case is applied once, in order of time. Within a year, that's the sales of 1 January,
+  the losses, the other sales, the profits and then the group transfers. Ties stay as listed.
+- The answer has every loss and profit in the case at its full amount, and no others. A loss starts
+  from its company's stakes as its year opens, and leaves the earlier losses as they were.
+- Every sale reaches every available loss in every company: each owner's lowest stake follows them
+  down, and never up. What's unused of a loss is forfeited exactly when those lowest stakes add up to
+  less than the case's threshold, and that sale is the one blamed.
+- Nothing that happens later restores a forfeited loss, and nothing is deducted from one.
+- A profit takes all that it can of its company's own losses. Given since when its two companies
+  have been a group, a group transfer passes all that it may, and no more. Either touches a loss only
+  when the giver's older ones have nothing usable left.
 - No dollar is deducted twice: a loss's uses never exceed it, and all companies' deductions equal
   all the losses used. Each dollar is used, forfeited or available. No deduction exceeds its profit.
+- A preview says that a sale destroys a loss exactly when recording it, whatever its date, would
+  forfeit more of one. It's refused exactly when the case is refused with the sale or without it.
 
-Only tested:
-- Looking through to the final owners, and which companies a sale affects.
-- The order of events, which companies are a group and since when, and the answer about a proposed
-  sale. These are compared with a slow, separate model on generated cases.
-- Reading a case, and printing the reports.
+Checked on every call: that reducing a fraction leaves no remainder.
+
+Only tested, against a slow, separate model:
+- Which companies are a group and since when, and which reason is given for cutting a transfer.
+- The company and year that are listed for each use of a loss.
+- Which losses a preview lists, and its amounts and percentages.
+- That `assess` starts from the case's own registers and group threshold, and lists every ruling.
+- That a valid case is accepted, and that a circle of companies is refused just when it has no final
+  owner.
+
+The model's cases are generated, with three owners, four years, and three companies that may hold
+each other and themselves. A proposed sale is tried on the first, a middle and the last day of each
+year. The stakes, amounts, continuity and blame that are proved above are compared too.
+
+Only tested, by examples: the other refusals, that fractions are in lowest terms, reading a case, and
+printing the reports, their totals and the help.
 
 Time grows with the sales, times the companies and owners that each affects. A case of 100 companies,
 50 owners and 25 years, with 500 sales of the top company, takes about 7 seconds.
