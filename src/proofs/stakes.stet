@@ -104,7 +104,6 @@ proof fn through_after_adding(
     prove now.entry_list() == before.entry_list().with_item_at(at, now.entry_list()[at])
     through_with_item(interest, before.entry_list(), at, now.entry_list()[at])
     rational.distributes(weight, had, added)
-    rational.commutes(weight, added)
     rational.commutes(weight, had.plus(added))
     rational.plus_associates(interest.through(before), had.times(weight), added.times(weight))
     rational.plus_swaps(interest.through(before), had.times(weight), added.times(weight))
