@@ -32,6 +32,13 @@ test "a sale in the past also destroys what has been used since" {
   expect destroyed("2021-02-01", "Ann", "Cy", 12) == [(2020, 100)]
 }
 
+test "a sale destroys a loss even if a later sale would have forfeited it" {
+  takeover = sale("2024-06-01", "Mill", "Holdings", "Cy", 100)
+  case = Case { ..mill(), sales: mill().sales + [takeover] }
+  effects = preview(case, sale("2023-06-01", "Holdings", "Ann", "Cy", 12))
+  expect effects.map(effect => (effect.with_sale.year, effect.destroyed())) == [(2020, 70)]
+}
+
 // Mill passes its loss to Shop in 2021 if it can, and is taken over in 2022.
 fn mill_and_shop(shop_owner: Str) -> Case {
   Case {
