@@ -64,6 +64,10 @@ fn History.trades_through(self, day: Int) -> Int { @trades.count(trade => trade.
 
 fn History.at_end_of(self, day: Int) -> Holdings { @states[@trades_through(day)] }
 
+fn History.first_trades(self, count: Int) -> History {
+  History { states: @states[..=count], trades: @trades[..count] }
+}
+
 fn History.choose(self, deal: Deal) -> Trade {
   held = @at_end_of(deal.day)[deal.firm]
   everyone = List.filled_by(6, at => at)
@@ -377,12 +381,19 @@ test "every loss and profit comes out as the model says" (world: World) {
 // A loss's continuity without a sale and with it, and how much of it the sale destroys.
 type Change = (Text, Text, Dollars)
 
-fn changes(without_sale: Outcome, with_sale: Outcome) -> Map<(Text, Int), Change> {
+// `changed` is `past` with one more trade, at `turn`. That destroys what's forfeited as it happens,
+// or if it's more, all the extra that's forfeited by the end.
+fn changes(world: World, past: History, changed: History, turn: Int) -> Map<(Text, Int), Change> {
+  just_before = modeled(world, changed.first_trades(turn))
+  just_after = modeled(world, changed.first_trades(turn + 1))
+  with_sale = modeled(world, changed)
+
   var found = Map<(Text, Int), Change>()
-  for key, was in without_sale.losses {
+  for key, was in modeled(world, past).losses {
     now = with_sale.losses[key]
-    if now.continuity != was.continuity or now.forfeited != was.forfeited {
-      found[key] = (was.continuity, now.continuity, max(now.forfeited - was.forfeited, 0))
+    at_once = just_after.losses[key].forfeited - just_before.losses[key].forfeited
+    if at_once > 0 or now.continuity != was.continuity or now.forfeited != was.forfeited {
+      found[key] = (was.continuity, now.continuity, max(now.forfeited - was.forfeited, at_once))
     }
   }
 
@@ -406,7 +417,7 @@ test "a preview foretells what recording the sale does, on any day" (world: Worl
   case = as_case(world)
 
   // The later sales stay as they were recorded, so the new one may make them impossible.
-  var changed = History { states: past.states[..=turn], trades: past.trades[..turn] }
+  var changed = past.first_trades(turn)
   for trade in [proposed] + past.trades[turn..] {
     held = trade.applied_to(changed.at_end_of(trade.day))
     if held[trade.firm][trade.seller] < 0 {
@@ -424,8 +435,7 @@ test "a preview foretells what recording the sale does, on any day" (world: Worl
     changed.trades.push(trade)
   }
 
-  expect foretold(case, proposed.as_sale())
-    == changes(modeled(world, past), modeled(world, changed))
+  expect foretold(case, proposed.as_sale()) == changes(world, past, changed, turn)
 }
 
 // Generated offers seldom fall just after two companies have become a group.

@@ -26,6 +26,18 @@ pub fn preview(case: Case, sale: Sale) -> List<Effect> fails Problem {
     )
   }
 
+  // A sale that's called harmless is never blamed for a forfeiture once it's recorded.
+  claim if succeeds and not destroys_any(result) {
+    every company, losses in assess(case).ledger.losses {
+      every at, was in losses.by_year {
+        if assess(after_recording(case, sale)).ledger.losses.get(company) is some(changed)
+            and changed.by_year.get(at) is some(now) {
+          forfeited_by(sale, now) == 0 or was.continuity.broken_by == sale
+        }
+      }
+    }
+  }
+
   compare(assess(case).ledger.losses, assess(after_recording(case, sale)).ledger.losses)
 }
 
@@ -34,6 +46,10 @@ fn after_recording(case: Case, sale: Sale) -> Case {
     and result.sales == case.sales + [sale]
 
   Case { ..case, sales: case.sales + [sale] }
+}
+
+spec fn forfeited_by(sale: Sale, loss: Loss) -> Amount {
+  if loss.continuity.broken_by == sale { loss.forfeited() } else { 0 }
 }
 
 spec fn forfeits_more(with_sale: Map<Text, Losses>, without_sale: Map<Text, Losses>) -> Bool {
