@@ -40,8 +40,9 @@ SPEC.md leaves these open. Each says what the program does until the owner decid
   holders. A circle of companies with no final owner is refused.
 - A group transfer that asks too much is allowed in part, with the reason. The taker deducts it that
   year, and can't keep it or pass it on.
-- A proposed sale may have any date, and follows that day's recorded sales. It destroys whatever
-  more is forfeited with it than without it. It's refused if it makes a later sale impossible.
+- A proposed sale may have any date, and follows that day's recorded sales. It destroys all that it
+  forfeits itself, even if a later sale would have. Of any other loss, it destroys whatever more is
+  forfeited with it than without it. It's refused if it makes a later sale impossible.
 - A loss's continuity is shown as it was when the loss was forfeited or used up.
 - Percentages are printed rounded down, with "..." if they aren't exact.
 - Names must match exactly. An unlisted name, an unknown field, or a second result for the same

@@ -79,7 +79,8 @@ Proved:
 - No dollar is deducted twice: a loss's uses never exceed it, and all companies' deductions equal
   all the losses used. Each dollar is used, forfeited or available. No deduction exceeds its profit.
 - A preview says that a sale destroys a loss exactly when recording it, whatever its date, would
-  forfeit more of one. It's refused exactly when the case is refused with the sale or without it.
+  get it the blame for a forfeiture, or leave more of a loss forfeited in the end. It's refused
+  exactly when the case is refused with the sale or without it.
 
 Checked on every call: that reducing a fraction leaves no remainder.
 

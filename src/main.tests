@@ -82,9 +82,9 @@ test "a name can't add a line to the report" with scenarios {
   })
 }
 
-fn propose(seller: Str, shares: Int) -> CommandResult {
+fn propose(seller: Str, shares: Int, date: Str = "2026-02-01") -> CommandResult {
   run_command(
-    "sale mill.json --company Holdings --seller {seller} --buyer Cy --shares {shares} --date 2026-02-01"
+    "sale mill.json --company Holdings --seller {seller} --buyer Cy --shares {shares} --date {date}"
   )
 }
 
@@ -103,6 +103,21 @@ test "a proposed sale's exit code says whether it would destroy a loss" with sce
     expect propose("Ben", 80) == CommandResult { stdout: harmless }
     expect propose("Ann", 0).exit_code == 2
     expect propose("Eve", 1) == refusal("Eve isn't a listed final owner or company")
+  })
+}
+
+test "a sale isn't cleared because a later one would forfeit the same loss" with scenarios {
+  expected = """
+    Ann's sale of 80 shares in Holdings to Cy on 2023-06-01 would destroy losses.
+
+    Company  Year  Continuity  With the sale  Destroyed
+    Mill     2021         46%            46%  45,000.00
+    Mill     2023         76%            52%       0.00
+    Without it, 45,000.00 of Mill's 2021 loss is forfeited by Ben's sale of 80 shares in Holdings to Di on 2024-03-15.
+
+    """
+  with_example(() => {
+    expect propose("Ann", 80, "2023-06-01") == CommandResult { exit_code: 1, stdout: expected }
   })
 }
 

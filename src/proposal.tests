@@ -67,6 +67,12 @@ test "a loss that's already forfeited isn't blamed on the sale" {
   expect not destroys_any(preview(case, sale("2023-06-01", "Holdings", "Ann", "Cy", 12)))
 }
 
+test "a sale isn't blamed for what a recorded one just like it did" {
+  (shares, is_fatal) = each((5, false), (6, true), (12, false))
+  twin = sale("2023-06-01", "Holdings", "Ann", "Cy", shares)
+  expect destroys_any(preview(Case { ..mill(), sales: mill().sales + [twin] }, twin)) == is_fatal
+}
+
 test "a sale that's impossible, or makes a later one so, is refused" {
   expect destroyed("2023-06-01", "Ann", "Cy", 61) fails :oversold(_, 60)
   expect destroyed("2020-06-01", "Ann", "Cy", 61) fails :oversold(_, 39)

@@ -118,6 +118,7 @@ pub fn verdict(sale: Sale, effects: [Effect]) -> Text {
   if effects.is_empty() { return headline }
 
   var rows: List<List<Text>> = [["Company", "Year", "Continuity", "With the sale", "Destroyed"]]
+  var notes = ""
   for effect in effects {
     rows.push([
       effect.company,
@@ -126,9 +127,15 @@ pub fn verdict(sale: Sale, effects: [Effect]) -> Text {
       effect.with_sale.continuity.kept.percent(),
       money(effect.destroyed()),
     ])
+    if effect.destroyed() > 0 and effect.without_sale.continuity.broken_by is some(later) {
+      loss = "{effect.company}'s {effect.without_sale.year} loss"
+      notes += line(
+        "Without it, {money(effect.without_sale.forfeited())} of {loss} is forfeited by {later}."
+      )
+    }
   }
 
-  "{headline}\n{columns(rows, labels: 2)}"
+  "{headline}\n{columns(rows, labels: 2)}{notes}"
 }
 
 fn section(title: Str, body: Str) -> Text { "\n{line(title)}{body}" }
