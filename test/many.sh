@@ -3,11 +3,37 @@
 # only what it touches, and minutes if any of them visits every company.
 set -eu
 
-awk 'BEGIN {
-  print "{ \"threshold\": \"49%\", \"final_owners\": [\"Ann\"], \"companies\": ["
-  for (i = 0; i < 100000; i++)
-    printf "%s{ \"name\": \"C%d\", \"shares\": { \"Ann\": 100 } }\n", i ? "," : "", i
-  print "] }"
-}' > many.json
+# $1 holds every company, and sells a share in each. They're in pairs, where the first loses 100 and
+# passes 60 to the second. Then Ann sells Top.
+write_case() {
+  awk -v holder="$1" -v count=100000 'BEGIN {
+    print "{ \"threshold\": \"49%\", \"final_owners\": [\"Ann\", \"Ben\"], \"companies\": ["
+    for (i = 0; i < count; i++)
+      printf "{ \"name\": \"C%d\", \"shares\": { \"%s\": 100 } },\n", i, holder
+    print "{ \"name\": \"Top\", \"shares\": { \"Ann\": 1 } }], \"results\": ["
+    for (i = 0; i < count; i++) {
+      printf "%s{ \"company\": \"C%d\", \"year\": 2020, ", i ? "," : "", i
+      printf "\"income\": %d }\n", i % 2 ? 60 : -100
+    }
+    print "], \"group_transfers\": ["
+    for (i = 0; i < count; i += 2) {
+      printf "%s{ \"year\": 2020, \"amount\": 60, ", i ? "," : ""
+      printf "\"giver\": \"C%d\", \"taker\": \"C%d\" }\n", i, i + 1
+    }
+    print "], \"sales\": ["
+    sale = "{ \"date\": \"%s\", \"company\": \"%s\", \"seller\": \"%s\", "
+    sale = sale "\"buyer\": \"Ben\", \"shares\": 1 }"
+    for (i = 0; i < count; i++) printf sale ",\n", "2020-06-01", "C" i, holder
+    printf sale "] }\n", "2021-06-01", "Top", "Ann"
+  }' > many.json
+}
 
-timeout 40 "$PROGRAM" report many.json > out || { echo "failed, or took over 40 seconds"; exit 1; }
+# With $1 as the holder, every loss's totals have to match $2.
+check() {
+  write_case "$1"
+  timeout 40 "$PROGRAM" report many.json > out || { echo "$1: failed, or took over 40 s"; exit 1; }
+  [ "$(grep -cE "^Total +$2\$" out)" = 50000 ] || { echo "$1: wrong totals: $(head out)"; exit 1; }
+}
+
+check Ann '100\.00 +60\.00 +0\.00 +40\.00'
+check Top '100\.00 +60\.00 +40\.00 +0\.00'
