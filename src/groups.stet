@@ -2,6 +2,7 @@
 import time { Date }
 import ./facts { GroupTransfer }
 import ./fraction { Fraction }
+import ./mentions { Mentions }
 import ./ownership { Ownership }
 import ./stakes { Stakes, stake_of }
 
@@ -11,13 +12,15 @@ pub type Groups {
 
   // The earliest year since whose opening each pair has been a group without a gap.
   since: Map<(Text, Text), Int?>,
+  pairs: Mentions<(Text, Text)>,
 }
 
 pub fn Groups.new(threshold: Fraction, transfers: [GroupTransfer], ownership: Ownership) -> Groups {
-  var groups = Groups { threshold, since: Map() }
+  var groups = Groups { threshold, since: Map(), pairs: Mentions.new() }
   for transfer in transfers {
     pair = (transfer.giver, transfer.taker)
     groups.since[pair] = if are_grouped(pair, ownership, threshold) { 0 } else { none }
+    groups.pairs.add([transfer.giver, transfer.taker], pair)
   }
 
   groups
@@ -25,8 +28,11 @@ pub fn Groups.new(threshold: Fraction, transfers: [GroupTransfer], ownership: Ow
 
 // Takes note of the ownership just after a sale that affected these companies.
 pub fn Groups.follow(edit self, date: Date, affected: Set<Text>, ownership: Ownership) {
-  for pair, edit since in @since {
-    if not affected.has(pair.0) and not affected.has(pair.1) { continue }
+  var touched = Set<(Text, Text)>()
+  for company in affected { touched.add_all(@pairs.of(company)) }
+
+  for pair in touched {
+    edit since = @since[pair]
     if not are_grouped(pair, ownership, @threshold) {
       since = none
     } else if since is none {

@@ -1,6 +1,7 @@
 // Looks through holding companies to the final owners.
 part proofs/look_through
 
+import ./mentions { Mentions }
 import ./rational
 import ./register { Register, everyone_holds_all, only_holders_matter, through_parts }
 import ./stakes {
@@ -61,7 +62,7 @@ pub fn update_stakes(pending: Set<Text>, registers: Registers, edit stakes: Map<
   var rows = companies.map(company => holders_among(registers[company], pending, stakes))
   spec start = rows
   proof rows_start_whole(pending, registers, stakes, start)
-  eliminate(companies, edit rows)
+  eliminate(pending, edit rows)
   for at, company in companies {
     invariant every done in 0..at { identical(stakes.get(companies[done]), some(rows[done])) }
     invariant every name: Text {
@@ -76,7 +77,9 @@ pub fn update_stakes(pending: Set<Text>, registers: Registers, edit stakes: Map<
 
 // Gauss-Jordan elimination: each company in turn is replaced by its own holders, wherever it's a
 // holder. Unlike following each chain, this gives an exact answer when companies hold each other.
-fn eliminate(companies: [Text], edit rows: List<Stakes>) {
+fn eliminate(pending: Set<Text>, edit rows: List<Stakes>) {
+  spec companies = pending.keys()
+
   proved require balances(:everyone, companies, rows)
   claim rows.size == companies.size
   claim if succeeds { restates(rows, old rows, companies) }
@@ -84,29 +87,76 @@ fn eliminate(companies: [Text], edit rows: List<Stakes>) {
     every company in companies { not has_holder(rows, company) }
   }
 
-  for at in 0..companies.size {
+  var index = index_of(pending, rows)
+  for at in 0..pending.size {
     // The rows still say what they did at first, without naming the companies that are done.
     invariant restates(rows, old rows, companies)
       and every done in 0..at { not has_holder(rows, companies[done]) }
+    invariant is_index_of(index, pending, rows)
 
-    eliminate_one(companies, at, edit rows)
+    eliminate_one(pending, at, edit rows, edit index)
   }
 }
 
-fn eliminate_one(companies: [Text], at: Size, edit rows: List<Stakes>) {
-  proved require at < companies.size, balances(:everyone, companies, rows)
-  claim rows.size == companies.size
+// The rows in which each pending company is a holder.
+fn index_of(pending: Set<Text>, rows: [Stakes]) -> Mentions<Int> {
+  claim is_index_of(result, pending, rows)
+
+  var index = Mentions<Int>.new()
+  for at, row in rows {
+    invariant is_index_of(index, pending, rows[..at])
+
+    index.add(row.keys().filter(name => pending.has(name)), at)
+  }
+
+  index
+}
+
+fn eliminate_one(pending: Set<Text>, at: Size, edit rows: List<Stakes>, edit index: Mentions<Int>) {
+  spec companies = pending.keys()
+
+  proved require at < companies.size,
+    balances(:everyone, companies, rows),
+    is_index_of(index, pending, rows)
+  claim rows.size == companies.size and is_index_of(index, pending, rows)
   claim if succeeds {
     restates(rows, old rows, companies) and not has_holder(rows, companies[at])
   }
 
-  drop_own_shares(edit rows[at], companies[at])
+  company = pending.key_at(at)
+  drop_own_shares(edit rows[at], company)
   spec before = rows
   proof own_row_restates(before, old rows, companies, at)
   holders = copy rows[at]
-  for edit row in rows { replace_holder(edit row, companies[at], holders) }
-
+  replace_everywhere(company, holders, pending, edit rows, edit index)
   proof replacing_restates(rows, before, companies, at)
+}
+
+fn replace_everywhere(
+  company: Text,
+  holders: Stakes,
+  pending: Set<Text>,
+  edit rows: List<Stakes>,
+  edit index: Mentions<Int>,
+) {
+  proved require pending.has(company), is_index_of(index, pending, rows)
+  claim rows.size == old rows.size and is_index_of(index, pending, rows)
+  claim every at, row in rows { has_replaced(row, (old rows)[at], company, holders) }
+
+  places = index.of(company).keys()
+  for done, place in places {
+    invariant rows.size == old rows.size and is_index_of(index, pending, rows)
+    invariant every at, row in rows {
+      if places[..done].has(at) {
+        has_replaced(row, (old rows)[at], company, holders)
+      } else {
+        identical(row, (old rows)[at])
+      }
+    }
+
+    replace_holder(edit rows[place], company, holders)
+    index.add(holders.keys().filter(name => pending.has(name)), place)
+  }
 }
 
 // A company's holders, with each holding company that isn't `pending` replaced by its final owners.

@@ -2,6 +2,7 @@
 import graph
 import ./facts { Company, Sale }
 import ./look_through { Registers, are_others_settled, is_looked_through, update_stakes }
+import ./mentions { Mentions }
 import ./problem { Problem }
 import ./register { Register }
 import ./stakes { Stakes, add_up_to_one }
@@ -10,10 +11,12 @@ pub type Ownership {
   final_owners: Set<Text>,
   pub readonly registers: Registers,
   pub readonly stakes: Map<Text, Stakes>,
+  holdings: Mentions<Text>,  // The companies that each holder has ever had shares in.
 }
   // Every company's stakes agree with the registers as they are now.
   claim every name: Text { @stakes.has(name) == @registers.has(name) }
   claim every company, _ in @registers { is_looked_through(company, @registers, @stakes) }
+  claim has_every_holding(@holdings, @registers)
 
 // Final owners have to be listed, or a misspelled holding company would be taken for one.
 pub fn Ownership.new(final_owners: [Text], companies: [Company]) -> Ownership {
@@ -35,7 +38,26 @@ pub fn Ownership.new(final_owners: [Text], companies: [Company]) -> Ownership {
 
   var stakes = Map<Text, Stakes>()
   update_stakes(Set.of(registers.keys()), registers, edit stakes)
-  Ownership { final_owners: Set.of(final_owners), registers, stakes }
+  Ownership {
+    final_owners: Set.of(final_owners),
+    registers,
+    stakes,
+    holdings: holdings_in(registers),
+  }
+}
+
+spec fn has_every_holding(holdings: Mentions<Text>, registers: Registers) -> Bool {
+  every name, shares in registers {
+    every holder, _ in shares.holdings { holdings.has(holder, name) }
+  }
+}
+
+fn holdings_in(registers: Registers) -> Mentions<Text> {
+  claim has_every_holding(result, registers)
+
+  var holdings = Mentions<Text>.new()
+  for name, shares in registers { holdings.add(shares.holdings.keys(), name) }
+  holdings
 }
 
 spec fn has_opened(company: Company, registers: Registers) -> Bool {
@@ -104,7 +126,8 @@ pub fn Ownership.record(edit self, sale: Sale) -> Set<Text> {
   edit sold = @registers.get(sale.company) else fail Problem.unknown_company(sale.company)
   unsold = copy sold
   sold.record(sale)
-  affected = companies_under(sale.company, @registers)
+  @holdings.add([sale.buyer], sale.company)
+  affected = companies_under(sale.company, @registers, @holdings)
   proof unaffected_are_settled(old self, @registers, affected)
   update_stakes(affected, @registers, edit @stakes) catch problem {
     @registers[sale.company] = unsold
@@ -115,22 +138,26 @@ pub fn Ownership.record(edit self, sale: Sale) -> Set<Text> {
 }
 
 // A company, and all that it holds at any depth.
-fn companies_under(company: Text, registers: Registers) -> Set<Text> {
+fn companies_under(company: Text, registers: Registers, holdings: Mentions<Text>) -> Set<Text> {
+  proved require has_every_holding(holdings, registers)
   claim result.has(company) and every name in result { name == company or registers.has(name) }
   claim every name, shares in registers {
     result.has(name) or every holder, _ in shares.holdings { not result.has(holder) }
   }
 
-  graph.reachable([company], holder => companies_held_by(holder, registers))
+  graph.reachable([company], holder => companies_held_by(holder, registers, holdings))
 }
 
-fn companies_held_by(holder: Str, registers: Registers) -> List<Text> {
+fn companies_held_by(holder: Str, registers: Registers, holdings: Mentions<Text>) -> List<Text> {
+  proved require has_every_holding(holdings, registers)
   claim every name in result { registers.has(name) }
   claim every name, shares in registers {
     if shares.holdings.has(holder) { result.has(name) }
   }
 
-  registers.filter_map((name, shares) => if shares.held_by(holder) > 0 { Text(name) } else { none })
+  holdings.of(holder)
+    .keys()
+    .filter(name => registers.get(name) is some(shares) and shares.holdings.has(holder))
 }
 
 proof fn unaffected_are_settled(before: Ownership, registers: Registers, affected: Set<Text>) {

@@ -24,6 +24,15 @@ spec fn has_holder(rows: [Stakes], name: Text) -> Bool {
   any row in rows { row.has(name) }
 }
 
+spec fn is_index_of(index: Mentions<Int>, pending: Set<Text>, rows: [Stakes]) -> Bool {
+  (every at, row in rows {
+    every name, _ in row { not pending.has(name) or index.has(name, at) }
+  })
+    and every name: Text, at: Int {
+      if index.has(name, at) { 0 <= at < rows.size }
+    }
+}
+
 // Whether `row` is the register's holders, with each company that's settled replaced by its owners.
 spec fn is_row_for(
   row: Stakes,

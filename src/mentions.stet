@@ -1,0 +1,34 @@
+// An index of the places where each name has been mentioned, so that a change needn't search them
+// all. It forgets nothing, so a place that it lists may no longer mention the name.
+pub type Mentions<Place: Key + Copy + Owned> { places: Map<Text, Set<Place>> }
+
+pub fn Mentions.new() -> Mentions<Place> {
+  claim every name: Text, place: Place { not result.has(name, place) }
+
+  Mentions { places: Map() }
+}
+
+pub spec fn Mentions.has(self, name: Text, place: Place) -> Bool {
+  @places.get(name) is some(places) and places.has(place)
+}
+
+pub fn Mentions.add(edit self, names: [Text], place: Place) {
+  claim every name: Text, other: Place {
+    @has(name, other) == ((old self).has(name, other) or (names.has(name) and other == place))
+  }
+
+  for at, added in names {
+    invariant every name: Text, other: Place {
+      @has(name, other)
+        == ((old self).has(name, other) or (names[..at].has(name) and other == place))
+    }
+
+    @places.get_or_insert(added, Set()).add(place)
+  }
+}
+
+pub fn Mentions.of(self, name: Str) -> Set<Place> {
+  claim every place: Place { result.has(place) == @has(name, place) }
+
+  @places.get(name) else Set()
+}
