@@ -1,0 +1,30 @@
+// Uses the library as another program does, by its name and with none of its private modules.
+import tax_losses { Case, Company, Dollars, Fraction, Result, Sale, assess, destroys_any, preview }
+import time { Date }
+
+fn mill() -> Case {
+  Case {
+    threshold: Fraction.ratio(49, 100),
+    final_owners: ["Ann", "Ben"],
+    companies: [Company { name: "Mill", shares: Map.of_pairs([("Ann", 100)]) }],
+    results: [Result { company: "Mill", year: 2020, income: -100 }],
+  }
+}
+
+fn to_ben(shares: Int) -> Sale {
+  date = Date { year: 2021, month: 6, day: 1 }
+  Sale { date, company: "Mill", seller: "Ann", buyer: "Ben", shares }
+}
+
+// These two are README.md's example.
+fn still_available(case: Case, company: Str) -> Dollars? {
+  assess(case).ledger.losses.get(company)?.available()
+}
+
+fn is_harmless(case: Case, sale: Sale) -> Bool { not destroys_any(preview(case, sale)) }
+
+test "another program can assess a case, preview a sale and tell why one is refused" {
+  expect still_available(mill(), "Mill") == Dollars(100)
+  expect is_harmless(mill(), to_ben(51)) and not is_harmless(mill(), to_ben(52))
+  expect is_harmless(mill(), to_ben(101)) fails :oversold(_, 100)
+}
