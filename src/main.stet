@@ -3,11 +3,8 @@ import cli
 import io
 import json
 import system
+import tax_losses { Case, Problem, Sale, Shares, assess, destroys_any, preview }
 import time { Date }
-import ./assessment { assess }
-import ./facts { Case, Sale, Shares }
-import ./problem { Problem }
-import ./proposal { destroys_any, preview }
 import ./reports
 
 // Decides which of a company's tax losses survive its changes of ownership.
