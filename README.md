@@ -39,13 +39,12 @@ left out.
 ## The library
 
 Build a `Case` ([src/facts.stet](src/facts.stet)), and pass it to `assess` or `preview`. Neither
-touches a file or a clock, and both fail with a `Problem` if the facts make no sense. From a module
-in src/:
+touches a file or a clock, and both fail with a `Problem` if the facts make no sense.
+[tax_losses.stet](tax_losses.stet) lists what a caller can use. In another project, run
+`stet add DIR tax/tax_losses`, where DIR is this folder, and then write:
 
 ```stet
-import ./assessment { assess }
-import ./facts { Case, Dollars, Sale }
-import ./proposal { destroys_any, preview }
+import tax/tax_losses { Case, Dollars, Sale, assess, destroys_any, preview }
 
 pub fn still_available(case: Case, company: Str) -> Dollars? {
   assess(case).ledger.losses.get(company)?.available()

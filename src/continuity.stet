@@ -15,7 +15,7 @@ pub type Continuity {
   claim @kept == fraction.sum(@lowest.values())
   claim (@broken_by is not none) == is_less(@kept, @threshold)
 
-pub fn Continuity.new(threshold: Fraction, opening: Stakes) -> Continuity {
+internal fn Continuity.new(threshold: Fraction, opening: Stakes) -> Continuity {
   proved require add_up_to_one(opening), threshold.is_at_most_one()
   claim result.threshold == threshold and result.broken_by is none
   claim identical(result.opening, opening) and identical(result.lowest, opening)
@@ -26,7 +26,7 @@ pub fn Continuity.new(threshold: Fraction, opening: Stakes) -> Continuity {
 }
 
 // Takes note of the final owners' stakes just after a sale.
-pub fn Continuity.follow(edit self, sale: Sale, now: Stakes) {
+internal fn Continuity.follow(edit self, sale: Sale, now: Stakes) {
   claim @threshold == old @threshold
 
   // No sale mends a break.

@@ -16,7 +16,7 @@ pub spec fn Fraction.bottom(self) -> Int {
   @denominator.value()
 }
 
-pub spec fn Fraction.value(self) -> Rational { rational.ratio(@top(), @bottom()) }
+internal spec fn Fraction.value(self) -> Rational { rational.ratio(@top(), @bottom()) }
 
 // Whether this is the number top/bottom.
 pub spec fn Fraction.equals(self, top: Int, bottom: Int) -> Bool {

@@ -15,7 +15,11 @@ pub type Groups {
   pairs: Mentions<(Text, Text)>,
 }
 
-pub fn Groups.new(threshold: Fraction, transfers: [GroupTransfer], ownership: Ownership) -> Groups {
+internal fn Groups.new(
+  threshold: Fraction,
+  transfers: [GroupTransfer],
+  ownership: Ownership,
+) -> Groups {
   var groups = Groups { threshold, since: Map(), pairs: Mentions.new() }
   for transfer in transfers {
     pair = (transfer.giver, transfer.taker)
@@ -27,7 +31,7 @@ pub fn Groups.new(threshold: Fraction, transfers: [GroupTransfer], ownership: Ow
 }
 
 // Takes note of the ownership just after a sale that affected these companies.
-pub fn Groups.follow(edit self, date: Date, affected: Set<Text>, ownership: Ownership) {
+internal fn Groups.follow(edit self, date: Date, affected: Set<Text>, ownership: Ownership) {
   var touched = Set<(Text, Text)>()
   for company in affected { touched.add_all(@pairs.of(company)) }
 
@@ -43,7 +47,7 @@ pub fn Groups.follow(edit self, date: Date, affected: Set<Text>, ownership: Owne
 
 // The year of the oldest loss that a transfer may pass, asked at the end of the transfer's year.
 // It's none if the two weren't a group for the whole of that year.
-pub fn Groups.oldest_year(self, transfer: GroupTransfer) -> Int? {
+internal fn Groups.oldest_year(self, transfer: GroupTransfer) -> Int? {
   since = try @since[(transfer.giver, transfer.taker)]
   if since <= transfer.year { since } else { none }
 }

@@ -47,7 +47,7 @@ pub spec fn Ledger.keeps_other_profits(self, before: Ledger, key: (Text, Year)) 
   }
 }
 
-pub fn Ledger.new(companies: [Company]) -> Ledger {
+internal fn Ledger.new(companies: [Company]) -> Ledger {
   claim every name: Text {
     result.losses.has(name) == companies.any(company => company.name == name)
   }
@@ -65,7 +65,7 @@ fn Ledger.open_account(edit self, company: Str) {
   @losses[company] = Losses.new(company)
 }
 
-pub fn Ledger.add_loss(
+internal fn Ledger.add_loss(
   edit self,
   company: Str,
   year: Year,
@@ -83,7 +83,7 @@ pub fn Ledger.add_loss(
   @losses[company].add(year, amount, continuity)
 }
 
-pub fn Ledger.add_profit(edit self, company: Str, year: Year, amount: Amount) {
+internal fn Ledger.add_profit(edit self, company: Str, year: Year, amount: Amount) {
   require not @profits.has((Text(company), year))
   claim @profits.get((company, year)) == Profit.new(company, year, amount)
   claim @keeps_other_profits(old self, (company, year)) and identical(@losses, old @losses)
@@ -91,7 +91,7 @@ pub fn Ledger.add_profit(edit self, company: Str, year: Year, amount: Amount) {
   @profits[(Text(company), year)] = Profit.new(company, year, amount)
 }
 
-pub fn Ledger.follow(edit self, company: Str, sale: Sale, now: Stakes) {
+internal fn Ledger.follow(edit self, company: Str, sale: Sale, now: Stakes) {
   claim @losses[company].have_followed((old @losses)[company], sale, now)
   claim @keeps_other_losses(old self, company) and identical(@profits, old @profits)
 
@@ -168,7 +168,7 @@ pub spec fn Ledger.has_spent(
 
 // Sets up to `limit` of the giver's losses, from the year `since` on, against the taker's profit of
 // `year`. Returns how much that came to. A company that uses its own losses is both.
-pub fn Ledger.deduct(
+internal fn Ledger.deduct(
   edit self,
   giver: Str,
   taker: Str,

@@ -78,7 +78,7 @@ pub type Profit {
 }
   claim @deducted <= @amount
 
-pub fn Profit.new(company: Str, year: Year, amount: Amount) -> Profit {
+internal fn Profit.new(company: Str, year: Year, amount: Amount) -> Profit {
   Profit { company, year, amount }
 }
 
@@ -94,7 +94,7 @@ pub type Losses { pub readonly company: Text, pub readonly by_year: List<Loss> =
     every earlier in 0..later { @by_year[earlier].year < @by_year[later].year }
   }
 
-pub fn Losses.new(company: Str) -> Losses { Losses { company } }
+internal fn Losses.new(company: Str) -> Losses { Losses { company } }
 
 pub fn Losses.amount(self) -> Dollars { @by_year.sum(loss => loss.amount) }
 
@@ -148,7 +148,7 @@ pub spec fn Losses.have_gained(
     and identical(added.continuity, continuity)
 }
 
-pub fn Losses.add(edit self, year: Year, amount: Amount, continuity: Continuity) {
+internal fn Losses.add(edit self, year: Year, amount: Amount, continuity: Continuity) {
   require @by_year.is_empty() or @by_year[@by_year.size - 1].year < year
   claim total_used(@by_year) == total_used(old @by_year)
   claim fails == ((old @by_year).sum(loss => loss.amount) + amount > Dollars.units(Int.max_value()))
@@ -168,7 +168,7 @@ pub spec fn Losses.have_followed(self, before: Losses, sale: Sale, now: Stakes) 
 }
 
 // Takes note of the final owners' stakes in the company just after a sale.
-pub fn Losses.follow(edit self, sale: Sale, now: Stakes) {
+internal fn Losses.follow(edit self, sale: Sale, now: Stakes) {
   claim total_used(@by_year) == total_used(old @by_year)
 
   // No sale restores a forfeited loss.
@@ -204,7 +204,12 @@ pub spec fn Losses.were_spent_in_order(self, before: Losses, since: Int, year: Y
 
 // Deducts up to `limit` from a profit, out of the losses from the year `since` on, and returns how
 // much that came to.
-pub fn Losses.deduct_from(edit self, edit profit: Profit, limit: Amount, since: Int) -> Amount {
+internal fn Losses.deduct_from(
+  edit self,
+  edit profit: Profit,
+  limit: Amount,
+  since: Int,
+) -> Amount {
   spec before = old @by_year
   spec year = old profit.year
   spec wanted = min(limit, (old profit).taxable())

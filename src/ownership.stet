@@ -19,7 +19,7 @@ pub type Ownership {
   claim has_every_holding(@holdings, @registers)
 
 // Final owners have to be listed, or a misspelled holding company would be taken for one.
-pub fn Ownership.new(final_owners: [Text], companies: [Company]) -> Ownership {
+internal fn Ownership.new(final_owners: [Text], companies: [Company]) -> Ownership {
   claim if succeeds {
     every company in companies { has_opened(company, result.registers) }
   }
@@ -83,7 +83,7 @@ fn distinct_names(listed: [Text]) -> Set<Text> {
 pub fn Ownership.has_company(self, name: Str) -> Bool { @registers.has(name) }
 
 // The final owners' stakes in a company.
-pub fn Ownership.stakes_in(self, company: Str) -> read Stakes {
+internal fn Ownership.stakes_in(self, company: Str) -> read Stakes {
   claim add_up_to_one(result) and identical(@stakes.get(company), some(result))
 
   @stakes.get(company) else panic("the caller has checked the company's name")
@@ -100,7 +100,7 @@ pub spec fn Ownership.has_recorded(self, before: Ownership, sale: Sale) -> Bool 
 
 // Returns the companies whose final owners may have changed: the one that was sold, and all that it
 // holds at any depth.
-pub fn Ownership.record(edit self, sale: Sale) -> Set<Text> {
+internal fn Ownership.record(edit self, sale: Sale) -> Set<Text> {
   claim if succeeds { @has_recorded(old self, sale) }
   claim if fails {
     identical(@stakes, old @stakes)

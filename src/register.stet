@@ -11,7 +11,7 @@ pub type Register { pub readonly holdings: Map<Text, Shares>, issued: Int }
   // A sale never makes or loses a share.
   claim @issued >= 1 and @issued == @holdings.values().sum()
 
-pub fn Register.of(company: Company) -> Register {
+internal fn Register.of(company: Company) -> Register {
   claim if succeeds { identical(result.holdings, company.shares) }
 
   var issued = 0
@@ -30,7 +30,7 @@ pub fn Register.held_by(self, holder: Str) -> Int {
 }
 
 // Each holder's part of the company.
-pub fn Register.parts(self) -> List<(Text, Fraction)> {
+internal fn Register.parts(self) -> List<(Text, Fraction)> {
   claim every (holder, _) in result { @holdings.has(holder) }
   claim every interest: Interest { through_parts(interest, result) == @traced(interest) } by {
     unfold @traced(interest)
@@ -46,7 +46,7 @@ pub spec fn through_parts(interest: Interest, parts: [(Text, Fraction)]) -> Rati
 }
 
 // Each holder's part of the shares, times the interest in that holder, added up.
-pub spec fn Register.traced(self, interest: Interest) -> Rational {
+internal spec fn Register.traced(self, interest: Interest) -> Rational {
   opaque
   rational.total(@traced_by_holder(interest))
 }
@@ -65,7 +65,7 @@ pub spec fn Register.has_recorded(self, before: Register, sale: Sale) -> Bool {
     }
 }
 
-pub fn Register.record(edit self, sale: Sale) {
+internal fn Register.record(edit self, sale: Sale) {
   claim fails == (sale.seller == sale.buyer or (old self).held_by(sale.seller) < sale.shares)
   claim @issued == old @issued
   claim if succeeds { @has_recorded(old self, sale) } else { identical(self, old self) }
