@@ -28,7 +28,7 @@ pub type Loss {
   }
 
 pub fn Loss.forfeited(self) -> Amount {
-  claim if not is_less(@continuity.kept, @continuity.threshold) { result == 0 }
+  claim result == if is_less(@continuity.kept, @continuity.threshold) { @amount - @used } else { 0 }
 
   if @continuity.broken_by is none { 0 } else { @amount - @used }
 }

@@ -10,6 +10,11 @@ pub data Effect { sale: Sale, company: Text, without_sale: Loss, with_sale: Loss
 // All that the sale itself forfeits, even if a later one would have. Otherwise, how much more ends
 // up forfeited with it. One that's dated in the past can also lead to less, which destroys nothing.
 pub fn Effect.destroyed(self) -> Amount {
+  spec by_the_sale = forfeited_by(@sale, @with_sale) - forfeited_by(@sale, @without_sale)
+  spec in_all = @with_sale.forfeited() - @without_sale.forfeited()
+
+  claim result == max(max(by_the_sale, in_all), 0)
+
   // If it's blamed both ways, the blame is on a recorded sale that's just like it.
   if @with_sale.continuity.broken_by == @sale and @without_sale.continuity.broken_by != @sale {
     return @with_sale.forfeited()
