@@ -3,7 +3,7 @@ part proofs/assessment
 
 import time { Year }
 import ./continuity { Continuity }
-import ./facts { Amount, Case, Dollars, GroupTransfer, Result, Sale }
+import ./facts { Amount, Case, Company, Dollars, GroupTransfer, Result, Sale }
 import ./fraction { Fraction }
 import ./groups { Groups }
 import ./ledger { Ledger }
@@ -49,6 +49,9 @@ pub fn assess(case: Case) -> Assessment fails Problem {
 
   claim if succeeds { result.threshold == case.threshold }
 
+  // Everyone ends with the shares that they opened with, plus those bought, less those sold.
+  claim if succeeds { result.accounts_for_shares(case.companies) }
+
   ownership = Ownership.new(case.final_owners, case.companies)
   check(case, ownership)
 
@@ -63,15 +66,36 @@ pub fn assess(case: Case) -> Assessment fails Problem {
   proof has_each_result(events, case)
   for at, event in events {
     invariant assessment.applied == events[..at]
+    invariant assessment.accounts_for_shares(case.companies)
     invariant every reported: Result {
       assessment.ledger.has_result(reported)
         == any earlier in events[..at] { earlier.reports(reported) }
     }
 
+    spec before = assessment
     assessment.apply(event)
+    proof shares_stay_accounted_for(assessment, before, event, case.companies)
   }
 
   assessment
+}
+
+spec fn Assessment.accounts_for_shares(self, companies: [Company]) -> Bool {
+  every company in companies {
+    @ownership.registers.get(company.name) is some(shares) and every holder: Text {
+      shares.held_by(holder)
+        == (company.shares.get(holder) else 0)
+          + @applied.sum(event => shares_gained(event, company.name, holder))
+    }
+  }
+}
+
+spec fn shares_gained(event: Event, company: Text, holder: Text) -> Int {
+  match event {
+    :sale(sale) if sale.company == company and sale.buyer == holder => sale.shares
+    :sale(sale) if sale.company == company and sale.seller == holder => -sale.shares
+    else => 0
+  }
 }
 
 // A sale is checked later, against the register as it is on the day.

@@ -39,3 +39,14 @@ proof fn every_result_is_kept(after: Assessment, before: Assessment, event: Even
     company_carries_on(after, before, event, reported.company)
   }
 }
+
+proof fn shares_stay_accounted_for(
+  after: Assessment,
+  before: Assessment,
+  event: Event,
+  companies: [Company],
+) {
+  require after.has_applied(before, event), after.applied == before.applied + [event]
+  require before.accounts_for_shares(companies)
+  claim after.accounts_for_shares(companies)
+}
