@@ -72,6 +72,27 @@ test "a case that can't be trusted gets a reason, and no figures" with scenarios
   })
 }
 
+test "facts that make no sense are refused with the name that's at fault" with scenarios {
+  most = Int.max_value()
+  with_example(() => {
+    expect report_with("66%", "101%") == refusal("a threshold can't be above 100%")
+    expect report_with("2023", "2021") == refusal("Mill has two results for 2021")
+    expect report_with(`"Di"`, `"Shop"`)
+      == refusal("Shop is listed twice among the final owners and companies")
+    expect report_with(`"Holdings": 100`, "") == refusal("Shop has no shares")
+    expect report_with(": 200", ": {most}") == refusal("Holdings has too many shares to count")
+    expect report_with(`"Holdings": 100`, `"Shop": 100`)
+      == refusal("Shop is held only by a circle of companies with no final owner")
+    expect report_with(`"seller": "Ann"`, `"seller": "Di"`) == refusal(
+      "Di's sale of 100 shares in Holdings to Di on 2022-07-01 has the same seller and buyer"
+    )
+    expect report_with(`"taker": "Shop"`, `"taker": "Mill"`)
+      == refusal("Mill has a group transfer to itself in 2022")
+    expect report_with("-100000", "-{most / 100}")
+      == refusal("Mill's losses are too large to add up")
+  })
+}
+
 test "a name can't add a line to the report" with scenarios {
   with_example(() => {
     expect report_with(`"Mill"`, `"Mill\nTotal"`).stdout.lines().has("Losses of Mill\u{FFFD}Total")
