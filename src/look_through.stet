@@ -130,6 +130,7 @@ fn eliminate_one(pending: Set<Text>, at: Size, edit rows: List<Stakes>, edit ind
   holders = copy rows[at]
   replace_everywhere(company, holders, pending, edit rows, edit index)
   proof replacing_restates(rows, before, companies, at)
+  index.forget(company)
 }
 
 fn replace_everywhere(

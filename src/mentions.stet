@@ -1,5 +1,5 @@
 // An index of the places where each name has been mentioned, so that a change needn't search them
-// all. It forgets nothing, so a place that it lists may no longer mention the name.
+// all. A place that it lists may no longer mention the name.
 pub type Mentions<Place: Key + Copy + Owned> { places: Map<Text, Set<Place>> }
 
 pub fn Mentions.new() -> Mentions<Place> {
@@ -25,6 +25,14 @@ pub fn Mentions.add(edit self, names: [Text], place: Place) {
 
     @places.get_or_insert(added, Set()).add(place)
   }
+}
+
+pub fn Mentions.forget(edit self, name: Str) {
+  claim every other: Text, place: Place {
+    @has(other, place) == ((old self).has(other, place) and other != name)
+  }
+
+  _ = @places.swap_remove(name)
 }
 
 pub fn Mentions.of(self, name: Str) -> Set<Place> {
