@@ -8,13 +8,19 @@ SPEC.md leaves these open. Each says what the program does until the owner decid
    seller lost. No result is split between the parts of a year.
 2. **Is exactly the threshold enough?** Yes. A loss is forfeited only below it.
 3. **What is a group transfer?** One company's losses set against another's profit. Moving shares
-   within a group is an ordinary share transfer, which changes no final owner's stake.
+   within a group is an ordinary share transfer, which matters only if a final owner's stake falls.
 4. **Which companies are a group?** Two whose common ownership (each final owner's smaller stake in
    the two, added up) met the group threshold at every moment from the opening of the loss's year to
    the end of the profit's year. That threshold is the continuity threshold, unless one is given.
 5. **Does "oldest first" reach across companies?** No. A company spends its own losses on its own
    profit first. Group transfers follow in the order listed, each from its giver's oldest usable loss.
+   So a newer loss can be spent while another company's older one waits, and is later forfeited. The
+   alternative is to pool all the losses offered to a taker with its own, and spend them by age.
 6. **What is a tax year?** The calendar year, for every company. Losses never expire with age.
+7. **Are one day's sales a single deal?** No. They count one at a time, in the order listed, so a
+   day that ends with the same stakes as it began can forfeit a loss. If four equal owners move their
+   shares into a holding company that they also own equally, continuity falls to 62.5%. The
+   alternative is to look at the stakes only after the day's last sale.
 
 ## Rules that must always hold
 1. A loss survives only while its final owners' lowest stakes since it arose add up to the threshold.
@@ -29,8 +35,6 @@ SPEC.md leaves these open. Each says what the program does until the owner decid
 
 ## Other rules
 - A sale takes effect as its day begins, so a buyer on 1 January owns that year's loss.
-- Sales on one day count one at a time, in the order listed. A sale that's undone the same day can
-  still forfeit a loss.
 - A loss must survive to the last day of the year whose profit it's set against. It's never carried
   back, and it's always used as soon as its own company has a profit.
 - A forfeiture leaves the deductions of earlier years alone.

@@ -55,12 +55,13 @@ pub fn is_harmless(case: Case, sale: Sale) -> Bool { not destroys_any(preview(ca
 
 ## What's proved, and what's tested
 
-The proofs are about the answers that `assess` and `preview` give. They don't show that a valid case
-gets an answer, or that the program never panics.
+The proofs are about the answers that `assess` and `preview` give, and about each step that `assess`
+takes. They don't show that a valid case gets an answer, or that the program never panics.
 
 Proved:
 - Fractions are added, multiplied, divided and compared exactly.
-- A sale moves just the shares that were sold, and nobody sells more than they hold.
+- A sale moves just the shares that were sold, and nobody sells more than they hold. Everyone ends
+  with the shares that the case gave them, plus those that they bought, less those that they sold.
 - At the start and after every sale, each company's stakes add up to one, and none belongs to a
   company. An owner's stake is what they hold directly plus what they hold through each holding
   company, even where companies hold each other or themselves.
@@ -77,17 +78,18 @@ Proved:
   when the giver's older ones have nothing usable left.
 - No dollar is deducted twice: a loss's uses never exceed it, and all companies' deductions equal
   all the losses used. Each dollar is used, forfeited or available. No deduction exceeds its profit.
-- A preview says that a sale destroys a loss exactly when recording it, whatever its date, would
-  get it the blame for a forfeiture, or leave more of a loss forfeited in the end. It's refused
-  exactly when the case is refused with the sale or without it.
+- A preview says that a sale destroys a loss exactly when, once recorded, it would forfeit one itself
+  or leave more of one forfeited in the end. The amount destroyed is the larger of those two. A
+  preview is refused exactly when the case is refused with the sale or without it.
 
 Checked on every call: that reducing a fraction leaves no remainder.
 
 Only tested, against a slow, separate model:
 - Which companies are a group and since when, and which reason is given for cutting a transfer.
 - The company and year that are listed for each use of a loss.
-- Which losses a preview lists, and its amounts and percentages.
-- That `assess` starts from the case's own registers and group threshold, and lists every ruling.
+- Which losses a preview lists, and that it shows each one's own figures.
+- That `assess` uses the case's own group threshold, lists every ruling, and spends or forfeits
+  nothing outside the steps for the case's facts.
 - That a valid case is accepted, and that a circle of companies is refused just when it has no final
   owner.
 
@@ -99,4 +101,6 @@ Only tested, by examples: the other refusals, that fractions are in lowest terms
 printing the reports, their totals and the help.
 
 Time grows with the sales, times the companies and owners that each affects. A case of 100 companies,
-50 owners and 25 years, with 500 sales of the top company, takes about 7 seconds.
+50 owners and 25 years, with 500 sales of the top company, takes about 7 seconds. One of 100,000
+companies, with a sale in each, takes about 2. Very long chains and webs of cross-holdings cost more:
+10 sales in a web of 40 companies take about 3 seconds, and in one of 80, nearly a minute.
