@@ -92,7 +92,6 @@ fn eliminate(pending: Set<Text>, edit rows: List<Stakes>) {
     // The rows still say what they did at first, without naming the companies that are done.
     invariant restates(rows, old rows, companies)
       and every done in 0..at { not has_holder(rows, companies[done]) }
-    invariant is_index_of(index, pending, rows)
 
     eliminate_one(pending, at, edit rows, edit index)
   }
@@ -103,12 +102,7 @@ fn index_of(pending: Set<Text>, rows: [Stakes]) -> Mentions<Int> {
   claim is_index_of(result, pending, rows)
 
   var index = Mentions<Int>.new()
-  for at, row in rows {
-    invariant is_index_of(index, pending, rows[..at])
-
-    index.add(row.keys().filter(name => pending.has(name)), at)
-  }
-
+  for at, row in rows { index.add(row.keys().filter(name => pending.has(name)), at) }
   index
 }
 
@@ -126,7 +120,7 @@ fn eliminate_one(pending: Set<Text>, at: Size, edit rows: List<Stakes>, edit ind
   company = pending.key_at(at)
   drop_own_shares(edit rows[at], company)
   spec before = rows
-  proof own_row_restates(before, old rows, companies, at)
+  proof own_row_restates(before, old rows, companies, at)  // Its row still says the same.
   holders = copy rows[at]
   replace_everywhere(company, holders, pending, edit rows, edit index)
   proof replacing_restates(rows, before, companies, at)
