@@ -1,26 +1,7 @@
 # Notes
 
 ## Open questions
-SPEC.md leaves these open. Each says what the program does until the owner decides.
-
-1. **When does a loss arise?** As its year opens, so a change of owners during the year can forfeit
-   the whole of that year's loss. Counting from the year's end would let a buyer deduct what the
-   seller lost. No result is split between the parts of a year.
-2. **Is exactly the threshold enough?** Yes. A loss is forfeited only below it.
-3. **What is a group transfer?** One company's losses set against another's profit. Moving shares
-   within a group is an ordinary share transfer, which matters only if a final owner's stake falls.
-4. **Which companies are a group?** Two whose common ownership (each final owner's smaller stake in
-   the two, added up) met the group threshold at every moment from the opening of the loss's year to
-   the end of the profit's year. That threshold is the continuity threshold, unless one is given.
-5. **Does "oldest first" reach across companies?** No. A company spends its own losses on its own
-   profit first. Group transfers follow in the order listed, each from its giver's oldest usable loss.
-   So a newer loss can be spent while another company's older one waits, and is later forfeited. The
-   alternative is to pool all the losses offered to a taker with its own, and spend them by age.
-6. **What is a tax year?** The calendar year, for every company. Losses never expire with age.
-7. **Are one day's sales a single deal?** No. They count one at a time, in the order listed, so a
-   day that ends with the same stakes as it began can forfeit a loss. If four equal owners move their
-   shares into a holding company that they also own equally, continuity falls to 62.5%. The
-   alternative is to look at the stakes only after the day's last sale.
+None.
 
 ## Rules that must always hold
 1. A loss survives only while its final owners' lowest stakes since it arose add up to the threshold.
@@ -32,9 +13,26 @@ SPEC.md leaves these open. Each says what the program does until the owner decid
    used, forfeited or available.
 6. No company deducts more than its profit.
 7. The answer about a proposed sale is what would happen if the sale were recorded.
+8. Two companies are a group only if their common ownership (each final owner's smaller stake in the
+   two, added up) met the group threshold at every moment from the opening of the loss's year to the
+   end of the profit's year.
+9. A deal that leaves every final owner's stake in every company as it was forfeits no loss and
+   breaks no group.
+10. Swapping two sales of one deal in the list changes no figure.
 
 ## Other rules
+- The tax year is the calendar year, for every company. Losses never expire with age.
+- A loss arises as its year opens, so a change of owners during the year can forfeit all of it. No
+  result is split between the parts of a year.
+- Exactly the threshold is enough. A loss is forfeited only below it.
 - A sale takes effect as its day begins, so a buyer on 1 January owns that year's loss.
+- Sales with exactly the same `deal` name are one deal, in one company or several. A deal may have
+  just one sale. Sales with no `deal` count one at a time, in the order listed, even on one day.
+- A deal happens at one moment, where its first sale is listed among that day's sales. Lowest stakes,
+  forfeitures, groups and circles are judged before it and after it, and never partway through.
+- Each seller must hold, just before a deal, all the shares that they sell in it, and its sales must
+  all have one date. Otherwise the case is an error that names the deal. An empty name is an error.
+- A forfeiture is blamed on the whole deal, and shows the continuity after all of it.
 - A loss must survive to the last day of the year whose profit it's set against. It's never carried
   back, and it's always used as soon as its own company has a profit.
 - A forfeiture leaves the deductions of earlier years alone.
@@ -42,11 +40,16 @@ SPEC.md leaves these open. Each says what the program does until the owner decid
 - Every share counts equally, and a company's number of shares never changes.
 - Companies may hold each other, and shares that a company holds in itself count for its other
   holders. A circle of companies with no final owner is refused.
+- A group transfer sets one company's losses against another's profit. Moving shares within a group
+  is an ordinary sale, which matters only if a final owner's stake falls.
+- "Oldest first" doesn't reach across companies. A company spends its own losses on its own profit
+  first. Group transfers follow in the order listed, each from its giver's oldest usable loss.
 - A group transfer that asks too much is allowed in part, with the reason. The taker deducts it that
   year, and can't keep it or pass it on.
-- A proposed sale may have any date, and follows that day's recorded sales. It destroys all that it
-  forfeits itself, even if a later sale would have. Of any other loss, it destroys whatever more is
-  forfeited with it than without it. It's refused if it makes a later sale impossible.
+- A proposed sale may have any date, and stands alone, after that day's sales and deals. It destroys
+  all that it forfeits itself, even if a later sale or deal would have. Of any other loss, it destroys
+  whatever more is forfeited with it than without it. It's refused if it names a deal, or makes a
+  later sale or deal impossible.
 - A loss's continuity is shown as it was when the loss was forfeited or used up.
 - Percentages are printed rounded down, with "..." if they aren't exact.
 - Names must match exactly. An unlisted name, an unknown field, or a second result for the same
