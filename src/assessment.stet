@@ -169,14 +169,14 @@ spec fn Assessment.has_applied(self, before: Assessment, event: Event) -> Bool {
 
 // The shares have moved, and every loss in every company has followed its owners' new stakes.
 spec fn Assessment.has_recorded_sale(self, before: Assessment, sale: Sale) -> Bool {
-  @ownership.has_recorded(before.ownership, sale)
+  @ownership.has_recorded(before.ownership, [sale])
     and @ledger.has_followed(before.ledger, sale, @ownership.stakes)
 }
 
 fn Assessment.record_sale(edit self, sale: Sale) {
   claim if succeeds { @has_recorded_sale(old self, sale) }
 
-  affected = @ownership.record(sale)
+  affected = @ownership.record([sale])
   follow_in(edit @ledger, affected.keys(), sale, @ownership)
   prove every company, losses in @ledger.losses {
     (old @ledger).losses.get(company) is some(had)

@@ -89,19 +89,27 @@ internal fn Ownership.stakes_in(self, company: Str) -> read Stakes {
   @stakes.get(company) else panic("the caller has checked the company's name")
 }
 
-// Whether the sale is in its company's register, and the other registers are as they were.
-pub spec fn Ownership.has_recorded(self, before: Ownership, sale: Sale) -> Bool {
-  sold = @registers.get(sale.company) else return false
-  was = before.registers.get(sale.company) else return false
-  sold.has_recorded(was, sale) and every other: Text {
-    other == sale.company or identical(@registers.get(other), before.registers.get(other))
+// Whether the sales are in their companies' registers, and the other registers are as they were.
+pub spec fn Ownership.has_recorded(self, before: Ownership, sales: [Sale]) -> Bool {
+  every company: Text {
+    if sales.any(sale => sale.company == company) {
+      @registers.get(company) is some(sold)
+        and before.registers.get(company) is some(was)
+        and sold.has_recorded(was, sales_in(company, sales))
+    } else {
+      identical(@registers.get(company), before.registers.get(company))
+    }
   }
 }
 
-// Returns the companies whose final owners may have changed: the one that was sold, and all that it
-// holds at any depth.
-internal fn Ownership.record(edit self, sale: Sale) -> Set<Text> {
-  claim if succeeds { @has_recorded(old self, sale) }
+pub spec fn sales_in(company: Text, sales: [Sale]) -> [Sale] {
+  sales.filter(sale => sale.company == company)
+}
+
+// Records sales that happen at one moment. Returns the companies whose final owners may have
+// changed: those that were sold, and all that they hold at any depth.
+internal fn Ownership.record(edit self, sales: [Sale]) -> Set<Text> {
+  claim if succeeds { @has_recorded(old self, sales) }
   claim if fails {
     identical(@stakes, old @stakes)
       and every name: Text { identical(@registers.get(name), (old @registers).get(name)) }
@@ -117,35 +125,53 @@ internal fn Ownership.record(edit self, sale: Sale) -> Set<Text> {
     }
   }
 
-  for holder in [sale.seller, sale.buyer] {
-    if not @final_owners.has(holder) and not @has_company(holder) {
-      fail Problem.unknown_holder(holder)
+  for sale in sales {
+    for holder in [sale.seller, sale.buyer] {
+      if not @final_owners.has(holder) and not @has_company(holder) {
+        fail Problem.unknown_holder(holder)
+      }
     }
   }
 
-  edit sold = @registers.get(sale.company) else fail Problem.unknown_company(sale.company)
-  unsold = copy sold
-  sold.record(sale)
-  @holdings.add([sale.buyer], sale.company)
-  affected = companies_under(sale.company, @registers, @holdings)
+  var sold = registers_after(sales, @registers)
+  for sale in sales { @holdings.add([sale.buyer], sale.company) }
+  exchange(edit @registers, edit sold)
+  affected = companies_under(sold.keys(), @registers, @holdings)
   proof unaffected_are_settled(old self, @registers, affected)
   update_stakes(affected, @registers, edit @stakes) catch problem {
-    @registers[sale.company] = unsold
+    exchange(edit @registers, edit sold)
     fail problem
   }
 
   affected
 }
 
-// A company, and all that it holds at any depth.
-fn companies_under(company: Text, registers: Registers, holdings: Mentions<Text>) -> Set<Text> {
+// The new register of each company whose shares are sold.
+fn registers_after(sales: [Sale], registers: Registers) -> Registers {
+  var sold = Registers()
+  for company, own in sales.group_by(sale => sale.company) {
+    shares = registers.get(company) else fail Problem.unknown_company(company)
+    sold[company] = shares.after(own)
+  }
+
+  sold
+}
+
+// Swaps each of `others` with its company's register, so that a second call undoes the first.
+fn exchange(edit registers: Registers, edit others: Registers) {
+  for company, edit other in others { swap(edit registers[company], edit other) }
+}
+
+// Some companies, and all that they hold at any depth.
+fn companies_under(tops: [Text], registers: Registers, holdings: Mentions<Text>) -> Set<Text> {
   proved require has_every_holding(holdings, registers)
-  claim result.has(company) and every name in result { name == company or registers.has(name) }
+  claim every name in tops { result.has(name) }
+  claim every name in result { tops.has(name) or registers.has(name) }
   claim every name, shares in registers {
     result.has(name) or every holder, _ in shares.holdings { not result.has(holder) }
   }
 
-  graph.reachable([company], holder => companies_held_by(holder, registers, holdings))
+  graph.reachable(tops, holder => companies_held_by(holder, registers, holdings))
 }
 
 fn companies_held_by(holder: Str, registers: Registers, holdings: Mentions<Text>) -> List<Text> {

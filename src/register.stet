@@ -56,30 +56,45 @@ spec fn Register.traced_by_holder(self, interest: Interest) -> [Rational] {
     .map(held => interest.through_part(held.key, rational.ratio(held.value, @issued)))
 }
 
-// Whether just the shares that were sold have moved, from the seller to the buyer.
-pub spec fn Register.has_recorded(self, before: Register, sale: Sale) -> Bool {
-  @held_by(sale.seller) == before.held_by(sale.seller) - sale.shares
-    and @held_by(sale.buyer) == before.held_by(sale.buyer) + sale.shares
-    and every other: Text {
-      other == sale.seller or other == sale.buyer or @held_by(other) == before.held_by(other)
-    }
+pub spec fn sold_by(holder: Text, sales: [Sale]) -> Int {
+  sales.sum(sale => if sale.seller == holder { Int(sale.shares) } else { 0 })
 }
 
-internal fn Register.record(edit self, sale: Sale) {
-  claim fails == (sale.seller == sale.buyer or (old self).held_by(sale.seller) < sale.shares)
-  claim @issued == old @issued
-  claim if succeeds { @has_recorded(old self, sale) } else { identical(self, old self) }
+pub spec fn bought_by(holder: Text, sales: [Sale]) -> Int {
+  sales.sum(sale => if sale.buyer == holder { Int(sale.shares) } else { 0 })
+}
 
-  if sale.seller == sale.buyer { fail Problem.sale_to_self(sale) }
-  held = @held_by(sale.seller)
-  if held < sale.shares { fail Problem.oversold(sale, held) }
+// Whether each seller already held all that they sold, and just those shares have moved.
+pub spec fn Register.has_recorded(self, before: Register, sales: [Sale]) -> Bool {
+  every holder: Text {
+    unsold = before.held_by(holder) - sold_by(holder, sales)
+    unsold >= 0 and @held_by(holder) == unsold + bought_by(holder, sales)
+  }
+}
 
-  bought = @held_by(sale.buyer) + sale.shares
-  if held == sale.shares {
-    _ = @holdings.swap_remove(sale.seller)
-  } else {
-    @holdings[sale.seller] = held - sale.shares
+// The register after some sales of its shares that all happen at one moment.
+internal fn Register.after(self, sales: [Sale]) -> Register {
+  claim fails == any sale in sales {
+    sale.seller == sale.buyer or @held_by(sale.seller) < sold_by(sale.seller, sales)
   }
 
-  @holdings[sale.buyer] = bought
+  claim if succeeds {
+    result.issued == @issued and result.has_recorded(self, sales)
+  }
+
+  // Every seller goes before any buyer, so that nobody can sell shares that they're only now
+  // buying.
+  var holdings = copy @holdings
+  for sale in sales {
+    if sale.seller == sale.buyer { fail Problem.sale_to_self(sale) }
+    unsold = (holdings.get(sale.seller) else 0) - sale.shares
+    if unsold < 0 { fail Problem.oversold(sale, @held_by(sale.seller)) }
+    if unsold == 0 { _ = holdings.swap_remove(sale.seller) } else { holdings[sale.seller] = unsold }
+  }
+
+  for sale in sales {
+    holdings[sale.buyer] = (holdings.get(sale.buyer) else 0) + sale.shares
+  }
+
+  Register { holdings, issued: @issued }
 }
