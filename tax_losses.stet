@@ -37,6 +37,7 @@ pub type Loss = losses.Loss
 pub type Use = losses.Use
 pub type Profit = losses.Profit
 pub type Continuity = continuity.Continuity
+pub type Cause = facts.Cause
 pub type Ownership = ownership.Ownership
 pub type Register = register.Register
 pub type Stakes = stakes.Stakes

@@ -3,14 +3,16 @@ part proofs/assessment
 
 import time { Year }
 import ./continuity { Continuity }
-import ./facts { Amount, Case, Company, Dollars, GroupTransfer, Result, Sale }
+import ./facts { Amount, Case, Cause, Company, Dollars, GroupTransfer, Result }
 import ./fraction { Fraction }
 import ./groups { Groups }
 import ./ledger { Ledger }
 import ./losses { following_carries_on, following_updates, nothing_to_follow }
-import ./ownership { Ownership }
+import ./ownership { Ownership, sales_in }
 import ./problem { Problem }
+import ./register { bought_by, sold_by }
 import ./timeline { Event, has_each_result, is_timeline_of, timeline }
+import ./transactions { Transaction, check_deals }
 
 // How things stand after everything in a case.
 pub type Assessment {
@@ -91,17 +93,16 @@ spec fn Assessment.accounts_for_shares(self, companies: [Company]) -> Bool {
 }
 
 spec fn shares_gained(event: Event, company: Text, holder: Text) -> Int {
-  match event {
-    :sale(sale) if sale.company == company and sale.buyer == holder => sale.shares
-    :sale(sale) if sale.company == company and sale.seller == holder => -sale.shares
-    else => 0
-  }
+  :sales(transaction) = event else return 0
+  sales = sales_in(company, transaction.sales)
+  bought_by(holder, sales) - sold_by(holder, sales)
 }
 
-// A sale is checked later, against the register as it is on the day.
+// The rest of a sale is checked later, against the register as it is on the day.
 fn check(case: Case, ownership: Ownership) {
   check_threshold(case.threshold)
   if case.group_threshold is some(threshold) { check_threshold(threshold) }
+  check_deals(case.sales)
 
   var reported = Set<(Text, Year)>()
   for result in case.results {
@@ -145,7 +146,7 @@ fn Assessment.apply(edit self, event: Event) {
   }
 
   match event {
-    :sale(sale) => @record_sale(sale)
+    :sales(transaction) => @record_sales(transaction)
     :loss(Result { company, year, income }) => @record_loss(company, year, -income)
     :profit(Result { company, year, income }) => @record_profit(company, year, income)
     :group_transfer(transfer) => {
@@ -159,7 +160,7 @@ fn Assessment.apply(edit self, event: Event) {
 
 spec fn Assessment.has_applied(self, before: Assessment, event: Event) -> Bool {
   @threshold == before.threshold and match event {
-    :sale(sale) => @has_recorded_sale(before, sale)
+    :sales(transaction) => @has_recorded_sales(before, transaction)
     :loss(Result { company, year, income }) => @has_recorded_loss(before, company, year, -income)
     :profit(Result { company, year, income }) => @has_recorded_profit(before, company, year, income)
     :group_transfer(transfer) =>
@@ -168,39 +169,40 @@ spec fn Assessment.has_applied(self, before: Assessment, event: Event) -> Bool {
 }
 
 // The shares have moved, and every loss in every company has followed its owners' new stakes.
-spec fn Assessment.has_recorded_sale(self, before: Assessment, sale: Sale) -> Bool {
-  @ownership.has_recorded(before.ownership, [sale])
-    and @ledger.has_followed(before.ledger, sale, @ownership.stakes)
+spec fn Assessment.has_recorded_sales(self, before: Assessment, transaction: Transaction) -> Bool {
+  @ownership.has_recorded(before.ownership, transaction.sales)
+    and @ledger.has_followed(before.ledger, transaction.cause, @ownership.stakes)
 }
 
-fn Assessment.record_sale(edit self, sale: Sale) {
-  claim if succeeds { @has_recorded_sale(old self, sale) }
+fn Assessment.record_sales(edit self, transaction: Transaction) {
+  claim if succeeds { @has_recorded_sales(old self, transaction) }
 
-  affected = @ownership.record([sale])
-  follow_in(edit @ledger, affected.keys(), sale, @ownership)
+  cause = transaction.cause
+  affected = @ownership.record(transaction.sales)
+  follow_in(edit @ledger, affected.keys(), cause, @ownership)
   prove every company, losses in @ledger.losses {
     (old @ledger).losses.get(company) is some(had)
       and @ownership.stakes.get(company) is some(now)
-      and losses.have_followed(had, sale, now)
+      and losses.have_followed(had, cause, now)
       and losses.are_up_to_date(@threshold, now)
   } by {
     had = (old @ledger).losses[company]
     then = (old @ownership).stakes[company]
-    if not affected.has(company) { nothing_to_follow(had, @threshold, sale, then) }
-    following_updates(losses, had, @threshold, sale, then, @ownership.stakes[company])
+    if not affected.has(company) { nothing_to_follow(had, @threshold, cause, then) }
+    following_updates(losses, had, @threshold, cause, then, @ownership.stakes[company])
   }
 
-  @groups.follow(sale.date, affected, @ownership)
+  @groups.follow(transaction.date(), affected, @ownership)
 }
 
-fn follow_in(edit ledger: Ledger, companies: [Text], sale: Sale, ownership: Ownership) {
+fn follow_in(edit ledger: Ledger, companies: [Text], cause: Cause, ownership: Ownership) {
   proved require every later in 0..companies.size { not companies[..later].has(companies[later]) }
-  claim has_followed_in(ledger, old ledger, companies, sale, ownership)
+  claim has_followed_in(ledger, old ledger, companies, cause, ownership)
 
   for at, company in companies {
-    invariant has_followed_in(ledger, old ledger, companies[..at], sale, ownership)
+    invariant has_followed_in(ledger, old ledger, companies[..at], cause, ownership)
 
-    ledger.follow(company, sale, ownership.stakes_in(company))
+    ledger.follow(company, cause, ownership.stakes_in(company))
   }
 }
 
@@ -208,7 +210,7 @@ spec fn has_followed_in(
   ledger: Ledger,
   before: Ledger,
   companies: [Text],
-  sale: Sale,
+  cause: Cause,
   ownership: Ownership,
 ) -> Bool {
   identical(ledger.profits, before.profits)
@@ -218,7 +220,7 @@ spec fn has_followed_in(
         ledger.losses.get(company) is some(losses)
           and before.losses.get(company) is some(had)
           and ownership.stakes.get(company) is some(now)
-          and losses.have_followed(had, sale, now)
+          and losses.have_followed(had, cause, now)
       } else {
         identical(ledger.losses.get(company), before.losses.get(company))
       }

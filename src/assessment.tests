@@ -1,5 +1,5 @@
 import ./examples { company, income, percent, sale }
-import ./facts { Dollars }
+import ./facts { Dollars, Sale }
 
 // Ann owns Mill through Holdings, and owns Newco.
 fn mill(results: [(Year, Dollars)], sales: [Sale]) -> Case {

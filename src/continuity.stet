@@ -1,5 +1,5 @@
 // The continuity test: how much of a company has stayed with the same final owners.
-import ./facts { Sale }
+import ./facts { Cause }
 import ./fraction { Fraction, is_less }
 import ./rational
 import ./stakes { Stakes, add_up_to_one }
@@ -9,7 +9,7 @@ pub type Continuity {
   pub readonly opening: Stakes,
   pub readonly lowest: Stakes,  // The least that each opening owner has held since.
   pub readonly kept: Fraction,
-  pub readonly broken_by: Sale? = none,
+  pub readonly broken_by: Cause? = none,
 }
   // It's broken exactly when the lowest stakes add up to less than the threshold.
   claim @kept == fraction.sum(@lowest.values())
@@ -25,29 +25,29 @@ internal fn Continuity.new(threshold: Fraction, opening: Stakes) -> Continuity {
   Continuity { threshold, opening, lowest: opening, kept }
 }
 
-// Takes note of the final owners' stakes just after a sale.
-internal fn Continuity.follow(edit self, sale: Sale, now: Stakes) {
+// Takes note of the final owners' stakes just after a sale or a deal.
+internal fn Continuity.follow(edit self, cause: Cause, now: Stakes) {
   claim @threshold == old @threshold
 
   // No sale mends a break.
   claim if old @broken_by is not none { identical(self, old self) }
 
   // Until then, each lowest stake follows its owner down, but never back up. Newcomers don't count.
-  claim if old @broken_by is none { @has_followed(old self, sale, now) }
+  claim if old @broken_by is none { @has_followed(old self, cause, now) }
 
   if @broken_by is not none { return }
   if not lower(edit @lowest, now) { return }
   @kept = fraction.sum(@lowest.values())
-  if @kept.is_below(@threshold) { @broken_by = sale }
+  if @kept.is_below(@threshold) { @broken_by = cause }
 }
 
 // Whether this is `before` with its lowest stakes brought up to date, and any break blamed on
-// `sale`.
-pub spec fn Continuity.has_followed(self, before: Continuity, sale: Sale, now: Stakes) -> Bool {
+// `cause`.
+pub spec fn Continuity.has_followed(self, before: Continuity, cause: Cause, now: Stakes) -> Bool {
   are_lowest(@lowest, before.lowest, now)
     and @threshold == before.threshold
     and identical(@opening, before.opening)
-    and (@broken_by is none or @broken_by == sale)
+    and (@broken_by is none or @broken_by == cause)
 }
 
 // Whether each owner still holds at least their lowest stake.

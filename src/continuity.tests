@@ -1,7 +1,7 @@
 import ./examples { percent, sale, stakes }
 
-const first: Sale = sale("2020-05-01", "Mill", "Ann", "Ben", 1)
-const second: Sale = sale("2021-05-01", "Mill", "Ben", "Ann", 1)
+const first: Cause = :sale(sale("2020-05-01", "Mill", "Ann", "Ben", 1))
+const second: Cause = :sale(sale("2021-05-01", "Mill", "Ben", "Ann", 1))
 
 test "exactly the threshold is enough, and the least bit less isn't" {
   var continuity = Continuity.new(percent(49), stakes([("Ann", 100)]))

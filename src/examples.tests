@@ -18,6 +18,8 @@ pub fn sale(date: Str, name: Str, seller: Str, buyer: Str, shares: Shares) -> Sa
   Sale { date: day(date), company: name, seller, buyer, shares }
 }
 
+pub fn deal(name: Str, sales: [Sale]) -> List<Sale> { sales.map(one => Sale { ..one, deal: name }) }
+
 pub fn percent(number: Int) -> Fraction { Fraction.ratio(number, 100) }
 
 pub fn stakes(percentages: [(Text, Int)]) -> Stakes {

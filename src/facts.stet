@@ -11,7 +11,7 @@ pub type Shares = Int where it >= 1
 pub type Income = Dollars where it.units > Int.min_value(), "is too large a loss"
 
 // The lists may be in any order. But one day's sales, and one year's group transfers, happen in the
-// order that they're listed.
+// order that they're listed. A whole deal happens where its first sale is.
 pub data Case {
   threshold: Fraction,                // How much of the ownership has to stay the same.
   group_threshold: Fraction? = none,  // The common ownership of a group, if it's different.
@@ -31,13 +31,32 @@ pub data Company { name: Text, shares: Map<Text, Shares> }
 pub data Result { company: Text, year: Year, income: Income }
 
 // A transfer of shares in `company`, whether it was paid for or not.
-pub data Sale { date: Date, company: Text, seller: Text, buyer: Text, shares: Shares }
+pub data Sale {
+  date: Date,
+  company: Text,
+  seller: Text,
+  buyer: Text,
+  shares: Shares,
+  deal: Text? = none,  // Sales that name the same deal happen at one moment.
+}
 
 pub Sale is Json
 
 pub Sale is Shown {
   fn text(self) -> Text {
     "{@seller}'s sale of {@shares.with_noun("share", "shares")} in {@company} to {@buyer} on {@date}"
+  }
+}
+
+// What a change of ownership is put down to: a whole deal, or a sale that isn't in one.
+pub type Cause = sale(Sale) | deal(name: Text, date: Date)
+
+pub Cause is Shown {
+  fn text(self) -> Text {
+    match self {
+      :sale(sale) => "{sale}"
+      :deal(name, date) => "the deal {name} on {date}"
+    }
   }
 }
 

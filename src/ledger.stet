@@ -1,7 +1,7 @@
 // Every company's losses and profits.
 import time { Year }
 import ./continuity { Continuity }
-import ./facts { Amount, Company, Dollars, Result, Sale }
+import ./facts { Amount, Cause, Company, Dollars, Result }
 import ./fraction { Fraction }
 import ./losses { Losses, Profit, total_used }
 import ./stakes { Stakes }
@@ -91,11 +91,11 @@ internal fn Ledger.add_profit(edit self, company: Str, year: Year, amount: Amoun
   @profits[(Text(company), year)] = Profit.new(company, year, amount)
 }
 
-internal fn Ledger.follow(edit self, company: Str, sale: Sale, now: Stakes) {
-  claim @losses[company].have_followed((old @losses)[company], sale, now)
+internal fn Ledger.follow(edit self, company: Str, cause: Cause, now: Stakes) {
+  claim @losses[company].have_followed((old @losses)[company], cause, now)
   claim @keeps_other_losses(old self, company) and identical(@profits, old @profits)
 
-  @losses[company].follow(sale, now)
+  @losses[company].follow(cause, now)
 }
 
 pub spec fn Ledger.is_up_to_date(self, threshold: Fraction, stakes: Map<Text, Stakes>) -> Bool {
@@ -104,11 +104,11 @@ pub spec fn Ledger.is_up_to_date(self, threshold: Fraction, stakes: Map<Text, St
   }
 }
 
-// Whether every loss of every company has followed the sale, to these stakes.
+// Whether every loss of every company has followed the sale or deal, to these stakes.
 pub spec fn Ledger.has_followed(
   self,
   before: Ledger,
-  sale: Sale,
+  cause: Cause,
   stakes: Map<Text, Stakes>,
 ) -> Bool {
   identical(@profits, before.profits)
@@ -116,7 +116,7 @@ pub spec fn Ledger.has_followed(
     and every company, losses in @losses {
       before.losses.get(company) is some(had)
         and stakes.get(company) is some(now)
-        and losses.have_followed(had, sale, now)
+        and losses.have_followed(had, cause, now)
     }
 }
 

@@ -4,7 +4,7 @@ part proofs/losses
 
 import time { Year }
 import ./continuity { Continuity }
-import ./facts { Amount, Dollars, Sale }
+import ./facts { Amount, Cause, Dollars }
 import ./fraction { Fraction, is_less }
 import ./stakes { Stakes }
 import ./problem { Problem }
@@ -55,19 +55,19 @@ fn Loss.spend(edit self, use: Use) {
   @used += use.amount
 }
 
-// A sale moves the continuity of a loss that's still available, and changes nothing else.
-pub spec fn Loss.has_followed(self, before: Loss, sale: Sale, now: Stakes) -> Bool {
+// A sale or a deal moves the continuity of a loss that's still available, and changes nothing else.
+pub spec fn Loss.has_followed(self, before: Loss, cause: Cause, now: Stakes) -> Bool {
   if before.available() == 0 { return identical(self, before) }
   @year == before.year
     and @amount == before.amount
     and @uses == before.uses
-    and @continuity.has_followed(before.continuity, sale, now)
+    and @continuity.has_followed(before.continuity, cause, now)
 }
 
-fn Loss.follow(edit self, sale: Sale, now: Stakes) {
-  claim @has_followed(old self, sale, now)
+fn Loss.follow(edit self, cause: Cause, now: Stakes) {
+  claim @has_followed(old self, cause, now)
 
-  if @available() > 0 { @continuity.follow(sale, now) }
+  if @available() > 0 { @continuity.follow(cause, now) }
 }
 
 pub type Profit {
@@ -162,13 +162,13 @@ internal fn Losses.add(edit self, year: Year, amount: Amount, continuity: Contin
   @by_year.push(Loss { year, amount, continuity })
 }
 
-pub spec fn Losses.have_followed(self, before: Losses, sale: Sale, now: Stakes) -> Bool {
+pub spec fn Losses.have_followed(self, before: Losses, cause: Cause, now: Stakes) -> Bool {
   @by_year.size == before.by_year.size
-    and every at, was in before.by_year { @by_year[at].has_followed(was, sale, now) }
+    and every at, was in before.by_year { @by_year[at].has_followed(was, cause, now) }
 }
 
-// Takes note of the final owners' stakes in the company just after a sale.
-internal fn Losses.follow(edit self, sale: Sale, now: Stakes) {
+// Takes note of the final owners' stakes in the company just after a sale or a deal.
+internal fn Losses.follow(edit self, cause: Cause, now: Stakes) {
   claim total_used(@by_year) == total_used(old @by_year)
 
   // No sale restores a forfeited loss.
@@ -178,9 +178,9 @@ internal fn Losses.follow(edit self, sale: Sale, now: Stakes) {
   }
 
   // Every loss that's still available follows its owners' stakes down.
-  claim @have_followed(old self, sale, now)
+  claim @have_followed(old self, cause, now)
 
-  for edit loss in @by_year { loss.follow(sale, now) }
+  for edit loss in @by_year { loss.follow(cause, now) }
 }
 
 pub spec fn Losses.usable(self, since: Int, year: Year) -> Dollars {

@@ -2,7 +2,7 @@
 // state of ownership, looks back over them for each dollar, and counts in whole numbers.
 import ./assessment { Shortfall, assess }
 import ./examples { company, income, percent, sale }
-import ./facts { Case, Company, Dollars, GroupTransfer, Sale, Shares }
+import ./facts { Case, Cause, Company, Dollars, GroupTransfer, Sale, Shares }
 import ./losses { Loss }
 import ./stakes { Stakes }
 import ./proposal { preview }
@@ -193,7 +193,7 @@ data Fate {
   opening: Owners,
   lowest: Owners,
   continuity: Text,
-  blamed: Sale?,
+  blamed: Cause?,
 }
 
 fn owners(stakes: [Part]) -> Owners {
@@ -266,7 +266,9 @@ fn Model.fate(self, firm: Int, arose: Int) -> Fate {
     opening: owners(lowest_stakes(states[..1], firm)),
     lowest: owners(lowest_stakes(states, firm)),
     continuity: total(lowest_stakes(states, firm)).printed(),
-    blamed: broken.map(at => @past.trades[@past.trades_through(3 * arose) + at - 1].as_sale()),
+    blamed: broken.map(
+      at => Cause.sale(@past.trades[@past.trades_through(3 * arose) + at - 1].as_sale())
+    ),
   }
 }
 

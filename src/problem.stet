@@ -1,5 +1,5 @@
 // The reasons why a case can't be assessed.
-import time { Year }
+import time { Date, Year }
 import ./facts { Sale }
 
 pub type Problem =
@@ -13,6 +13,8 @@ pub type Problem =
   | no_final_owner(company: Text)
   | sale_to_self(Sale)
   | oversold(Sale, held: Int)
+  | unnamed_deal(Sale)
+  | deal_on_two_dates(deal: Text, first: Date, other: Date)
   | transfer_to_self(company: Text, year: Year)
   | too_much_loss(company: Text)
 
@@ -28,8 +30,15 @@ pub Problem is Shown {
       :too_many_shares(company) => "{company} has too many shares to count"
       :no_final_owner(company) =>
         "{company} is held only by a circle of companies with no final owner"
+      :sale_to_self(sale) if sale.deal is some(deal) =>
+        "in the deal {deal}, {sale} has the same seller and buyer"
       :sale_to_self(sale) => "{sale} has the same seller and buyer"
+      :oversold(Sale { deal: some(deal), seller, company, .. }, held) =>
+        "in the deal {deal}, {seller} sells more shares in {company} than the {held} held before it"
       :oversold(sale, held) => "{sale} is more than the {held} that the seller then holds"
+      :unnamed_deal(sale) => "{sale} is in a deal with an empty name"
+      :deal_on_two_dates(deal, first, other) =>
+        "the deal {deal} has sales on both {first} and {other}"
       :transfer_to_self(company, year) => "{company} has a group transfer to itself in {year}"
       :too_much_loss(company) => "{company}'s losses are too large to add up"
     }

@@ -1,6 +1,6 @@
 // What difference a share sale would make to the losses in a case.
 import ./assessment { assess }
-import ./facts { Amount, Case, Sale }
+import ./facts { Amount, Case, Cause, Sale }
 import ./losses { Loss, Losses }
 import ./problem { Problem }
 
@@ -16,7 +16,8 @@ pub fn Effect.destroyed(self) -> Amount {
   claim result == max(max(by_the_sale, in_all), 0)
 
   // If it's blamed both ways, the blame is on a recorded sale that's just like it.
-  if @with_sale.continuity.broken_by == @sale and @without_sale.continuity.broken_by != @sale {
+  itself = Cause.sale(@sale)
+  if @with_sale.continuity.broken_by == itself and @without_sale.continuity.broken_by != itself {
     return @with_sale.forfeited()
   }
 
@@ -44,7 +45,7 @@ pub fn preview(case: Case, sale: Sale) -> List<Effect> fails Problem {
       every at, was in losses.by_year {
         if assess(after_recording(case, sale)).ledger.losses.get(company) is some(changed)
             and changed.by_year.get(at) is some(now) {
-          forfeited_by(sale, now) == 0 or was.continuity.broken_by == sale
+          forfeited_by(sale, now) == 0 or was.continuity.broken_by == Cause.sale(sale)
         }
       }
     }
@@ -61,7 +62,7 @@ fn after_recording(case: Case, sale: Sale) -> Case {
 }
 
 spec fn forfeited_by(sale: Sale, loss: Loss) -> Amount {
-  if loss.continuity.broken_by == sale { loss.forfeited() } else { 0 }
+  if loss.continuity.broken_by == Cause.sale(sale) { loss.forfeited() } else { 0 }
 }
 
 spec fn forfeits_more(

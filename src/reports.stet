@@ -34,8 +34,8 @@ fn loss_table(losses: Losses) -> Text {
   for loss in losses.by_year {
     amounts = money_cells([loss.amount, loss.used, loss.forfeited(), loss.available()])
     rows.push(["{loss.year}"] + amounts + [loss.continuity.kept.percent()])
-    if loss.continuity.broken_by is some(sale) {
-      notes += line("The {loss.year} loss was forfeited by {sale}.")
+    if loss.continuity.broken_by is some(cause) {
+      notes += line("The {loss.year} loss was forfeited by {cause}.")
     }
   }
 
@@ -103,8 +103,8 @@ fn fate(loss: Loss) -> Text {
     text += line("{money(use.amount)} was used by {use.company} in {use.year}.")
   }
 
-  if loss.continuity.broken_by is some(sale) {
-    text += line("{money(loss.forfeited())} was forfeited by {sale}.")
+  if loss.continuity.broken_by is some(cause) {
+    text += line("{money(loss.forfeited())} was forfeited by {cause}.")
   }
 
   if loss.available() > 0 { text += line("{money(loss.available())} is available.") }

@@ -1,13 +1,14 @@
 // Puts the facts of a case in the order that they take effect.
 import time { Date, Year }
-import ./facts { Case, GroupTransfer, Result, Sale }
+import ./facts { Case, GroupTransfer, Result }
+import ./transactions { Transaction, listed_transactions, transactions }
 
-pub type Event = sale(Sale) | loss(Result) | profit(Result) | group_transfer(GroupTransfer)
+pub type Event = sales(Transaction) | loss(Result) | profit(Result) | group_transfer(GroupTransfer)
 
 pub fn timeline(case: Case) -> List<Event> {
   claim is_timeline_of(result, case)
 
-  var events = case.sales.map(sale => Event.sale(sale))
+  var events = transactions(case.sales).map(transaction => Event.sales(transaction))
   for result in case.results {
     events.push(if result.income < 0 { :loss(result) } else { :profit(result) })
   }
@@ -26,7 +27,7 @@ pub spec fn is_timeline_of(events: [Event], case: Case) -> Bool {
 }
 
 spec fn listed_events(case: Case) -> [Event] {
-  case.sales.map(sale => Event.sale(sale))
+  listed_transactions(case.sales, case.sales.size).map(transaction => Event.sales(transaction))
     + case.results.map(reported => event_for(reported))
     + case.group_transfers.map(transfer => Event.group_transfer(transfer))
 }
@@ -40,7 +41,7 @@ pub spec fn Event.reports(self, reported: Result) -> Bool { self == event_for(re
 pub spec fn Event.has_right_sign(self) -> Bool {
   match self {
     :loss(reported) | :profit(reported) => @reports(reported)
-    :sale(_) | :group_transfer(_) => true
+    :sales(_) | :group_transfer(_) => true
   }
 }
 
@@ -55,7 +56,7 @@ pub proof fn has_each_result(events: [Event], case: Case) {
 // The date of an event, and its turn on that day.
 fn Event.time(self) -> (Date, Int) {
   match self {
-    :sale(sale) => (sale.date, 0)
+    :sales(sold) => (sold.date(), 0)
     :loss(result) => (Date { year: result.year, month: 1, day: 1 }, 1)
     :profit(result) => (Date { year: result.year, month: 12, day: 31 }, 1)
     :group_transfer(transfer) => (Date { year: transfer.year, month: 12, day: 31 }, 2)
@@ -71,10 +72,10 @@ pub proof fn times_follow_the_rules(first: Event, second: Event) {
 spec fn comes_before(first: Event, second: Event) -> Bool {
   if first.year() != second.year() { return first.year() < second.year() }
   match (first, second) {
-    (:sale(sale), :sale(other)) => sale.date < other.date
-    (:sale(sale), :loss(_)) => sale.date.month == 1 and sale.date.day == 1
-    (:loss(_), :sale(sale)) => sale.date.month > 1 or sale.date.day > 1
-    (:sale(_) | :loss(_), :profit(_) | :group_transfer(_)) => true
+    (:sales(sold), :sales(other)) => sold.date() < other.date()
+    (:sales(sold), :loss(_)) => sold.date().month == 1 and sold.date().day == 1
+    (:loss(_), :sales(sold)) => sold.date().month > 1 or sold.date().day > 1
+    (:sales(_) | :loss(_), :profit(_) | :group_transfer(_)) => true
     (:profit(_), :group_transfer(_)) => true
     else => false
   }
@@ -82,7 +83,7 @@ spec fn comes_before(first: Event, second: Event) -> Bool {
 
 spec fn Event.year(self) -> Year {
   match self {
-    :sale(sale) => sale.date.year
+    :sales(sold) => sold.date().year
     :loss(reported) | :profit(reported) => reported.year
     :group_transfer(transfer) => transfer.year
   }

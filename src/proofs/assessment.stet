@@ -13,8 +13,8 @@ proof fn company_carries_on(after: Assessment, before: Assessment, event: Event,
   if after.ledger.losses.get(company) is some(losses)
       and before.ledger.losses.get(company) is some(had)
       and not identical(losses, had) {
-    if event is :sale(sale) {
-      following_carries_on(losses, had, sale, after.ownership.stakes[company])
+    if event is :sales(transaction) {
+      following_carries_on(losses, had, transaction.cause, after.ownership.stakes[company])
     }
   }
 }

@@ -5,18 +5,18 @@ pub proof fn following_updates(
   losses: Losses,
   before: Losses,
   threshold: Fraction,
-  sale: Sale,
+  cause: Cause,
   then: Stakes,
   now: Stakes,
 ) {
-  require before.are_up_to_date(threshold, then), losses.have_followed(before, sale, now)
+  require before.are_up_to_date(threshold, then), losses.have_followed(before, cause, now)
   claim losses.are_up_to_date(threshold, now)
 }
 
 // So a sale can skip the companies whose stakes it leaves alone.
-pub proof fn nothing_to_follow(losses: Losses, threshold: Fraction, sale: Sale, now: Stakes) {
+pub proof fn nothing_to_follow(losses: Losses, threshold: Fraction, cause: Cause, now: Stakes) {
   require losses.are_up_to_date(threshold, now)
-  claim losses.have_followed(losses, sale, now)
+  claim losses.have_followed(losses, cause, now)
 }
 
 pub proof fn spending_stays_up_to_date(
@@ -34,7 +34,7 @@ pub proof fn spending_stays_up_to_date(
   }
 }
 
-pub proof fn following_carries_on(losses: Losses, before: Losses, sale: Sale, now: Stakes) {
-  require losses.have_followed(before, sale, now)
+pub proof fn following_carries_on(losses: Losses, before: Losses, cause: Cause, now: Stakes) {
+  require losses.have_followed(before, cause, now)
   claim losses.carry_on_from(before) and losses.by_year.size == before.by_year.size
 }

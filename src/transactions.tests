@@ -1,0 +1,106 @@
+import ./assessment { assess }
+import ./examples { company, day, deal, income, percent, sale }
+import ./facts { Case, Company, Dollars, GroupTransfer, Shares }
+
+const owners: List<Text> = ["Ann", "Ben", "Cy", "Di"]
+
+// Mill loses 100,000 in 2021.
+fn mill(companies: [Company], sales: [Sale]) -> Case {
+  Case {
+    threshold: percent(49),
+    final_owners: owners,
+    companies,
+    results: [income("Mill", 2021, -100_000)],
+    sales,
+  }
+}
+
+fn held_by(holder: Str, name: Str) -> Company { company(name, [(holder, 100)]) }
+
+fn sold(name: Str, seller: Str, buyer: Str, shares: Shares) -> Sale {
+  sale("2022-07-01", name, seller, buyer, shares)
+}
+
+fn unmarked(case: Case) -> Case {
+  Case { ..case, sales: case.sales.map(one => Sale { ..one, deal: none }) }
+}
+
+// What's used, forfeited and available of Mill's loss, and its continuity.
+fn figures(case: Case) -> (Dollars, Dollars, Dollars, Text) {
+  loss = assess(case).ledger.losses["Mill"].by_year[0]
+  (loss.used, loss.forfeited(), loss.available(), loss.continuity.kept.percent())
+}
+
+fn blamed(case: Case) -> Cause? {
+  assess(case).ledger.losses["Mill"].by_year[0].continuity.broken_by
+}
+
+test "owners who move their shares into their own holding company in one deal forfeit nothing" {
+  quarters = owners.map(owner => (owner, Shares(25)))
+  var case = mill(
+    [company("Mill", quarters), company("Holdings", quarters)],
+    deal("Reorg", owners.map(owner => sold("Mill", owner, "Holdings", 25))),
+  )
+  case.threshold = percent(66)
+  case.results.push(income("Mill", 2023, 60_000))
+  expect figures(case) == (60_000, 0, 40_000, "100%")
+  expect figures(unmarked(case)) == (0, 100_000, 0, "62.5%")
+}
+
+test "two companies that are sold alike in one deal stay a group" {
+  var case = mill([held_by("Ann", "Mill"), held_by("Ann", "Shop")], deal("Both", [
+    sold("Mill", "Ann", "Ben", 40),
+    sold("Shop", "Ann", "Ben", 40),
+  ]))
+  case.group_threshold = percent(66)
+  case.results.push(income("Shop", 2022, 60_000))
+  case.group_transfers = [
+    GroupTransfer { year: 2022, giver: "Mill", taker: "Shop", amount: 60_000 },
+  ]
+  expect assess(case).rulings[0].allowed == 60_000
+  expect figures(case) == (60_000, 0, 40_000, "60%")
+  expect assess(unmarked(case)).rulings[0].allowed == 0
+}
+
+// Ann sells 30 in the deal Split, buys 60, and sells 30 in the deal that's named.
+fn split(name: Str) -> Case {
+  part = [sold("Mill", "Ann", "Ben", 30)]
+  back = sold("Mill", "Ben", "Ann", 60)
+  mill([held_by("Ann", "Mill")], deal("Split", part) + [back] + deal(name, part))
+}
+
+test "a whole deal happens where its first sale is listed" {
+  expect figures(split("Split")) == (0, 100_000, 0, "40%")
+  expect blamed(split("Split")) == Cause.deal("Split", day("2022-07-01"))
+}
+
+test "names that differ at all are different deals" {
+  expect assess(split(each("split", "Split ", " "))) fails :oversold(_, 30)
+}
+
+test "a deal may have just one sale" {
+  case = mill([held_by("Ann", "Mill")], deal("Alone", [sold("Mill", "Ann", "Ben", 52)]))
+  expect blamed(case) == Cause.deal("Alone", day("2022-07-01"))
+}
+
+test "a circle with no final owner is refused after a deal, but not partway through it" {
+  sales = deal("Flip", [sold("Mill", "Ann", "Shop", 100), sold("Shop", "Mill", "Ann", 100)])
+  case = mill([held_by("Ann", "Mill"), held_by("Mill", "Shop")], sales)
+  expect figures(case) == (0, 0, 100_000, "100%")
+  expect assess(unmarked(case)) fails :no_final_owner(_)
+  expect assess(Case { ..case, sales: sales[..1] }) fails :no_final_owner(_)
+}
+
+fn loop_with(second: Sale) -> Case {
+  mill([held_by("Ann", "Mill")], deal("Loop", [sold("Mill", "Ann", "Ben", 60), second]))
+}
+
+test "a deal has a name and one date, and sells only what was held before it" {
+  expect assess(loop_with(sold("Mill", "Ben", "Ann", 60))) fails :oversold(_, 0)
+  expect assess(loop_with(sold("Mill", "Ann", "Cy", 60))) fails :oversold(_, 100)
+  expect assess(loop_with(sold("Mill", "Ann", "Cy", 40))) succeeds
+
+  late = sale("2022-07-02", "Mill", "Ann", "Cy", 10)
+  expect assess(loop_with(late)) fails :deal_on_two_dates("Loop", _, _)
+  expect assess(mill([held_by("Ann", "Mill")], deal("", [late]))) fails :unnamed_deal(_)
+}
