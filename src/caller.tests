@@ -1,5 +1,7 @@
 // Uses the library as another program does, by its name and with none of its private modules.
-import tax_losses { Case, Company, Dollars, Fraction, Result, Sale, assess, destroys_any, preview }
+import tax_losses {
+  Case, Cause, Company, Dollars, Fraction, Result, Sale, assess, destroys_any, preview,
+}
 import time { Date }
 
 fn mill() -> Case {
@@ -27,4 +29,10 @@ test "another program can assess a case, preview a sale and tell why one is refu
   expect still_available(mill(), "Mill") == Dollars(100)
   expect is_harmless(mill(), to_ben(51)) and not is_harmless(mill(), to_ben(52))
   expect is_harmless(mill(), to_ben(101)) fails :oversold(_, 100)
+}
+
+test "another program can record a deal, and tell that it forfeited a loss" {
+  part = Sale { ..to_ben(30), deal: "Takeover" }
+  loss = assess(Case { ..mill(), sales: [part, part] }).ledger.losses["Mill"].by_year[0]
+  expect loss.continuity.broken_by == Cause.deal("Takeover", part.date)
 }

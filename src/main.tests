@@ -1,5 +1,6 @@
 // These tests run the real command on a simulated machine.
 import server/scenarios { CommandResult, run_command, write_file }
+import ./examples { company, deal, income, percent, sale }
 
 const example: Str = embed "../examples/mill.json"
 
@@ -175,6 +176,89 @@ test "the working shows each owner's lowest stake, and where each loss went" wit
   with_example(() => {
     expect run_command("explain mill.json Mill") == CommandResult { stdout: expected }
     expect run_command("explain mill.json Ann") == refusal("Ann isn't a listed company")
+  })
+}
+
+// Ann and Ben each sell all their shares to Di, in one deal.
+const takeover: Str = embed "../examples/takeover.json"
+
+fn with_takeover(scene: fn()) {
+  scenarios.run(main, autostart: false, files: [("takeover.json", takeover)], scene)
+}
+
+test "every command blames a whole deal, and shows the continuity after it" with scenarios {
+  report = """
+    Continuity threshold: 75%
+
+    Losses of Mill
+    Year         Loss  Used   Forfeited  Available  Continuity
+    2021   100,000.00  0.00  100,000.00       0.00         40%
+    Total  100,000.00  0.00  100,000.00       0.00
+    The 2021 loss was forfeited by the deal Takeover on 2022-07-01.
+
+    """
+  verdict = """
+    Cy's sale of 40 shares in Mill to Di on 2022-06-01 would destroy losses.
+
+    Company  Year  Continuity  With the sale   Destroyed
+    Mill     2021         40%            60%  100,000.00
+    Without it, 100,000.00 of Mill's 2021 loss is forfeited by the deal Takeover on 2022-07-01.
+
+    """
+  proposal = "sale takeover.json --company Mill --seller Cy --buyer Di --shares 40 --date"
+  with_takeover(() => {
+    expect run_command("report takeover.json") == CommandResult { stdout: report }
+    expect run_command("explain takeover.json Mill").stdout
+      .ends_with("2/5 = 40%\n100,000.00 was forfeited by the deal Takeover on 2022-07-01.\n")
+    expect run_command("{proposal} 2022-06-01") == CommandResult { exit_code: 1, stdout: verdict }
+
+    // On the deal's own day, the sale comes after it, and finds nothing left to destroy.
+    expect run_command("{proposal} 2022-07-01").exit_code == 0
+  })
+}
+
+// Reports on a case where Ann holds all of Mill, and in one deal sells 60 to Ben, beside this sale.
+fn report_deal(
+  name: Str,
+  seller: Str,
+  buyer: Str,
+  shares: Int,
+  date: Str = "2022-07-01",
+) -> CommandResult {
+  sales = [sale("2022-07-01", "Mill", "Ann", "Ben", 60), sale(date, "Mill", seller, buyer, shares)]
+  case = Case {
+    threshold: percent(49),
+    final_owners: ["Ann", "Ben", "Cy", "Di"],
+    companies: [company("Mill", [("Ann", 100)])],
+    results: [income("Mill", 2021, -100_000)],
+    sales: deal(name, sales),
+  }
+
+  write_file("deal.json", json.encode(case))
+  run_command("report deal.json")
+}
+
+test "a deal that's impossible is refused by its name" with scenarios {
+  with_example(() => {
+    expect report_deal("Loop", "Ben", "Ann", 60)
+      == refusal("in the deal Loop, Ben sells more shares in Mill than the 0 held before it")
+    expect report_deal("Loop", "Ann", "Cy", 60)
+      == refusal("in the deal Loop, Ann sells more shares in Mill than the 100 held before it")
+    expect report_deal("Loop", "Ann", "Cy", 10, "2022-07-02")
+      == refusal("the deal Loop has sales on both 2022-07-01 and 2022-07-02")
+    expect report_deal("Loop", "Ann", "Ann", 1) == refusal(
+      "in the deal Loop, Ann's sale of 1 share in Mill to Ann on 2022-07-01 has the same seller and buyer"
+    )
+    expect report_deal("", "Ann", "Cy", 10) == refusal(
+      "Ann's sale of 60 shares in Mill to Ben on 2022-07-01 is in a deal with an empty name"
+    )
+  })
+}
+
+test "a deal's name can't add a line to a report or an error" with scenarios {
+  with_example(() => {
+    expect report_deal("A\nTotal", "Ann", "Cy", 10).stdout.contains("the deal A\u{FFFD}Total on")
+    expect report_deal("A\nTotal", "Ann", "Cy", 60).stderr.lines().size == 1
   })
 }
 
