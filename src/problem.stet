@@ -15,6 +15,7 @@ pub type Problem =
   | oversold(Sale, held: Int)
   | unnamed_deal(Sale)
   | deal_on_two_dates(deal: Text, first: Date, other: Date)
+  | proposed_in_deal(deal: Text)
   | transfer_to_self(company: Text, year: Year)
   | too_much_loss(company: Text)
 
@@ -39,6 +40,7 @@ pub Problem is Shown {
       :unnamed_deal(sale) => "{sale} is in a deal with an empty name"
       :deal_on_two_dates(deal, first, other) =>
         "the deal {deal} has sales on both {first} and {other}"
+      :proposed_in_deal(deal) => "a proposed sale stands alone, so it can't be in the deal {deal}"
       :transfer_to_self(company, year) => "{company} has a group transfer to itself in {year}"
       :too_much_loss(company) => "{company}'s losses are too large to add up"
     }

@@ -25,12 +25,15 @@ pub fn Effect.destroyed(self) -> Amount {
 }
 
 // Lists each loss, in any company, that the sale would destroy, or whose continuity or forfeited
-// amount it would change. The sale may have any date, and comes after the case's own sales of that
-// day.
+// amount it would change. The sale may have any date, and comes after the case's own sales and
+// deals of that day.
 pub fn preview(case: Case, sale: Sale) -> List<Effect> fails Problem {
-  // It succeeds just when the case can be assessed both ways, and reports harm just when recording
-  // the sale would forfeit more of some loss, in all or by that sale.
-  claim succeeds == (assess(case) succeeds and assess(after_recording(case, sale)) succeeds)
+  // It succeeds just when the sale names no deal and the case can be assessed both ways. It reports
+  // harm just when recording the sale would forfeit more of some loss, in all or by that sale.
+  claim succeeds
+    == (sale.deal is none
+      and assess(case) succeeds
+      and assess(after_recording(case, sale)) succeeds)
   claim if succeeds {
     destroys_any(result) == forfeits_more(
       sale,
@@ -51,6 +54,7 @@ pub fn preview(case: Case, sale: Sale) -> List<Effect> fails Problem {
     }
   }
 
+  if sale.deal is some(deal) { fail Problem.proposed_in_deal(deal) }
   compare(sale, assess(case).ledger.losses, assess(after_recording(case, sale)).ledger.losses)
 }
 

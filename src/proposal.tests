@@ -1,4 +1,4 @@
-import ./examples { company, income, percent, sale }
+import ./examples { company, deal, income, percent, sale }
 import ./facts { GroupTransfer }
 
 // Mill's 2020 loss has 60% continuity left, and its 2022 loss has all of it.
@@ -76,4 +76,15 @@ test "a sale isn't blamed for what a recorded one just like it did" {
 test "a sale that's impossible, or makes a later one so, is refused" {
   expect destroyed("2023-06-01", "Ann", "Cy", 61) fails :oversold(_, 60)
   expect destroyed("2020-06-01", "Ann", "Cy", 61) fails :oversold(_, 39)
+}
+
+test "a proposed sale can't name a deal, or make a later one impossible" {
+  part = sale("2024-06-01", "Holdings", "Ann", "Cy", 30)
+  case = Case { ..mill(), sales: deal("Exit", [part, part, part]) }
+  expect preview(case, sale("2023-06-01", "Holdings", "Ann", "Ben", 11)) fails :oversold(_, 89)
+
+  name = Text(each("Exit", "Other", ""))
+  expect preview(case, Sale { ..part, shares: 1, deal: name }) fails :proposed_in_deal(name)
+  expect "{Problem.proposed_in_deal(name)}"
+    == "a proposed sale stands alone, so it can't be in the deal {name}"
 }
