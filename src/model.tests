@@ -30,7 +30,10 @@ table opening_holdings(opening: Opening) -> Holdings {
 }
 
 // These numbers choose among the day's holders, so that few sales are impossible.
-data Deal { day: Day, firm: Firm, seller: Small, buyer: Small, shares: Small }
+data Pick { firm: Firm, seller: Small, buyer: Small, shares: Small }
+
+// A sale by itself, or the first sale of a deal and the rest of them.
+data Plan { day: Day, first: Pick, rest_of_deal: List<Pick>? }
 data Offer { year: Period, giver: Firm, taker: Firm, amount: Small }
 
 data World {
@@ -38,63 +41,101 @@ data World {
   threshold: Threshold,
   group_threshold: Threshold?,
   gains: [[Small; 4]; 3],  // Income is 3 less than this.
-  deals: List<Deal>,
+  plans: List<Plan>,
   offers: List<Offer>,
 }
 
-// The sale that a deal chose. Its seller and buyer are positions in `names`.
-data Trade { day: Day, firm: Firm, seller: Int, buyer: Int, shares: Shares }
+// The sale that a pick chose. Its seller and buyer are positions in `names`.
+data Trade { firm: Firm, seller: Int, buyer: Int, shares: Shares }
 
-fn Trade.as_sale(self) -> Sale {
+// The trades of one moment.
+data Step { day: Day, deal: Text? = none, trades: List<Trade> = [] }
+
+fn Step.as_sales(self) -> List<Sale> {
   date = "{2020 + @day / 3}-{days[@day % 3]}"
-  sale(date, names[3 + @firm], names[@seller], names[@buyer], @shares)
+  @trades.map(trade => Sale {
+    ..sale(date, names[3 + trade.firm], names[trade.seller], names[trade.buyer], trade.shares),
+    deal: @deal,
+  })
 }
 
-fn Trade.applied_to(self, before: Holdings) -> Holdings {
+fn Step.as_cause(self) -> Cause {
+  first = @as_sales()[0]
+  if @deal is some(name) { :deal(name, first.date) } else { :sale(first) }
+}
+
+fn Step.applied_to(self, before: Holdings) -> Holdings {
   var held = before
-  held[@firm][@seller] -= @shares
-  held[@firm][@buyer] += @shares
+  for Trade { firm, seller, buyer, shares } in @trades {
+    held[firm][seller] -= shares
+    held[firm][buyer] += shares
+  }
+
   held
 }
 
-// The state at each position is the one just before the trade at that position.
-data History { states: List<Holdings>, trades: List<Trade> = [] }
-
-fn History.trades_through(self, day: Int) -> Int { @trades.count(trade => trade.day <= day) }
-
-fn History.at_end_of(self, day: Int) -> Holdings { @states[@trades_through(day)] }
-
-fn History.first_trades(self, count: Int) -> History {
-  History { states: @states[..=count], trades: @trades[..count] }
+fn left_to_sell(before: Holdings, trades: [Trade], firm: Int, seller: Int) -> Int {
+  own = trades.filter(trade => trade.firm == firm and trade.seller == seller)
+  before[firm][seller] - own.sum(trade => Int(trade.shares))
 }
 
-fn History.choose(self, deal: Deal) -> Trade {
-  held = @at_end_of(deal.day)[deal.firm]
-  everyone = List.filled_by(6, at => at)
-  sellers = everyone.filter(holder => held[holder] > 0)
-  seller = sellers[deal.seller % sellers.size]
-  buyer = everyone.filter(holder => holder != seller)[deal.buyer % 5]
-  Trade {
-    day: deal.day,
-    firm: deal.firm,
-    seller,
-    buyer,
-    shares: min(deal.shares + 1, held[seller]),
+// The first sale that takes its seller past what they held before the step.
+fn Step.oversold(self, before: Holdings) -> Sale? {
+  for at, trade in @trades {
+    if left_to_sell(before, @trades[..=at], trade.firm, trade.seller) < 0 { return @as_sales()[at] }
   }
+
+  none
 }
 
-// Leaves out a deal that would close a circle with no final owner.
+// The state at each position is the one just before the step at that position.
+data History { states: List<Holdings>, steps: List<Step> = [] }
+
+fn History.steps_through(self, day: Int) -> Int { @steps.count(step => step.day <= day) }
+
+fn History.at_end_of(self, day: Int) -> Holdings { @states[@steps_through(day)] }
+
+fn History.first_steps(self, count: Int) -> History {
+  History { states: @states[..=count], steps: @steps[..count] }
+}
+
+// Leaves out a pick whose seller has nothing left to sell.
+fn History.choose(self, day: Day, picks: [Pick]) -> Step {
+  held = @at_end_of(day)
+  everyone = List.filled_by(6, at => at)
+  var step = Step { day }
+  for pick in picks {
+    sellers = everyone.filter(holder => held[pick.firm][holder] > 0)
+    seller = sellers[pick.seller % sellers.size]
+    buyer = everyone.filter(holder => holder != seller)[pick.buyer % 5]
+    shares = min(pick.shares + 1, left_to_sell(held, step.trades, pick.firm, seller))
+    if shares > 0 {
+      step.trades.push(Trade { firm: pick.firm, seller, buyer, shares })
+    }
+  }
+
+  step
+}
+
+// Leaves out a plan that would end in a circle with no final owner.
 fn history(world: World) -> History {
   var past = History { states: [opening_holdings(world.opening)] }
-  for deal in world.deals.sorted_by(deal => deal.day) {
-    trade = past.choose(deal)
-    held = trade.applied_to(past.at_end_of(deal.day))
+  for at, plan in world.plans.sorted_by(plan => plan.day) {
+    var step = past.choose(plan.day, [plan.first] + (plan.rest_of_deal else []))
+    if plan.rest_of_deal is not none { step.deal = "Deal {at}" }
+    held = step.applied_to(past.at_end_of(plan.day))
     if has_closed_circle(held) { continue }
     past.states.push(held)
-    past.trades.push(trade)
+    past.steps.push(step)
   }
 
   past
+}
+
+// Only a deal's first sale is listed in its turn. The rest follow all the other steps.
+fn History.as_sales(self) -> List<Sale> {
+  steps = @steps.map(step => step.as_sales())
+  steps.map(sales => sales[0]) + steps.flat_map(sales => copy sales[1..])
 }
 
 // A fraction that's reduced only to be printed.
@@ -154,7 +195,7 @@ fn stake(held: Holdings, firm: Int, person: Int) -> Part {
 
 // Every state from the opening of one year to the end of another.
 fn History.between(self, first: Int, last: Int) -> List<Holdings> {
-  @states[@trades_through(3 * first)..=@trades_through(3 * last + 2)]
+  @states[@steps_through(3 * first)..=@steps_through(3 * last + 2)]
 }
 
 fn meets(part: Part, threshold: Threshold) -> Bool {
@@ -266,9 +307,7 @@ fn Model.fate(self, firm: Int, arose: Int) -> Fate {
     opening: owners(lowest_stakes(states[..1], firm)),
     lowest: owners(lowest_stakes(states, firm)),
     continuity: total(lowest_stakes(states, firm)).printed(),
-    blamed: broken.map(
-      at => Cause.sale(@past.trades[@past.trades_through(3 * arose) + at - 1].as_sale())
-    ),
+    blamed: broken.map(at => @past.steps[@past.steps_through(3 * arose) + at - 1].as_cause()),
   }
 }
 
@@ -316,7 +355,7 @@ fn as_case(world: World) -> Case {
     group_threshold: world.group_threshold.map(threshold => percent(25 * Int(threshold))),
     final_owners: names[..3],
     companies: [],
-    sales: history(world).trades.map(trade => trade.as_sale()),
+    sales: history(world).as_sales(),
   }
 
   for firm in reverse 0..3 {
@@ -383,11 +422,11 @@ test "every loss and profit comes out as the model says" (world: World) {
 // A loss's continuity without a sale and with it, and how much of it the sale destroys.
 type Change = (Text, Text, Dollars)
 
-// `changed` is `past` with one more trade, at `turn`. That destroys what's forfeited as it happens,
+// `changed` is `past` with one more step, at `turn`. That destroys what's forfeited as it happens,
 // or if it's more, all the extra that's forfeited by the end.
 fn changes(world: World, past: History, changed: History, turn: Int) -> Map<(Text, Int), Change> {
-  just_before = modeled(world, changed.first_trades(turn))
-  just_after = modeled(world, changed.first_trades(turn + 1))
+  just_before = modeled(world, changed.first_steps(turn))
+  just_after = modeled(world, changed.first_steps(turn + 1))
   with_sale = modeled(world, changed)
 
   var found = Map<(Text, Int), Change>()
@@ -412,32 +451,43 @@ fn foretold(case: Case, proposed: Sale) -> Map<(Text, Int), Change> {
   found
 }
 
-test "a preview foretells what recording the sale does, on any day" (world: World, deal: Deal) {
+test "a preview foretells what recording the sale does, on any day" (world: World, pick: Pick) {
   past = history(world)
-  proposed = past.choose(Deal { ..deal, day: each(0..12) })
-  turn = past.trades_through(proposed.day)
+  added = past.choose(each(0..12), [pick])
+  proposed = added.as_sales()[0]
+  turn = past.steps_through(added.day)
   case = as_case(world)
 
   // The later sales stay as they were recorded, so the new one may make them impossible.
-  var changed = past.first_trades(turn)
-  for trade in [proposed] + past.trades[turn..] {
-    held = trade.applied_to(changed.at_end_of(trade.day))
-    if held[trade.firm][trade.seller] < 0 {
-      impossible = trade.as_sale()
-      expect preview(case, proposed.as_sale()) fails :oversold(impossible, _)
+  var changed = past.first_steps(turn)
+  for step in [added] + past.steps[turn..] {
+    before = changed.at_end_of(step.day)
+    if step.oversold(before) is some(impossible) {
+      expect preview(case, proposed) fails :oversold(impossible, _)
       return
     }
 
+    held = step.applied_to(before)
     if has_closed_circle(held) {
-      expect preview(case, proposed.as_sale()) fails :no_final_owner(_)
+      expect preview(case, proposed) fails :no_final_owner(_)
       return
     }
 
     changed.states.push(held)
-    changed.trades.push(trade)
+    changed.steps.push(step)
   }
 
-  expect foretold(case, proposed.as_sale()) == changes(world, past, changed, turn)
+  expect foretold(case, proposed) == changes(world, past, changed, turn)
+}
+
+test "swapping two sales of one deal changes nothing" (world: World, first: Size, second: Size) {
+  case = as_case(world)
+  in_deals = List.filled_by(case.sales.size, at => at).filter(at => case.sales[at].deal is not none)
+  for _, places in in_deals.group_by(at => case.sales[at].deal) {
+    var sales = case.sales
+    sales.swap(places[first % places.size], places[second % places.size])
+    expect assessed(Case { ..case, sales }) == assessed(case)
+  }
 }
 
 // Generated offers seldom fall just after two companies have become a group.

@@ -47,16 +47,33 @@ test "owners who move their shares into their own holding company in one deal fo
   expect figures(unmarked(case)) == (0, 100_000, 0, "62.5%")
 }
 
+// Shop earns 60,000 in 2022, and asks for as much of Mill's loss.
+fn with_transfer(case: Case) -> Case {
+  Case {
+    ..case,
+    group_threshold: percent(66),
+    results: case.results + [income("Shop", 2022, 60_000)],
+    group_transfers: [GroupTransfer { year: 2022, giver: "Mill", taker: "Shop", amount: 60_000 }],
+  }
+}
+
+test "a deal that changes nobody's stake does no harm, even at a threshold of 100%" {
+  halves: List<(Text, Shares)> = [("Ann", 50), ("Ben", 50)]
+  var case = with_transfer(
+    mill(
+      [company("Mill", halves), company("Shop", halves), company("Holdings", halves)],
+      deal("Reorg", [sold("Mill", "Ann", "Holdings", 50), sold("Mill", "Ben", "Holdings", 50)]),
+    )
+  )
+  case.threshold = percent(100)
+  case.group_threshold = percent(100)
+  expect figures(case) == (60_000, 0, 40_000, "100%")
+  expect assess(unmarked(case)).rulings[0].shortfall == :not_a_group
+}
+
 test "two companies that are sold alike in one deal stay a group" {
-  var case = mill([held_by("Ann", "Mill"), held_by("Ann", "Shop")], deal("Both", [
-    sold("Mill", "Ann", "Ben", 40),
-    sold("Shop", "Ann", "Ben", 40),
-  ]))
-  case.group_threshold = percent(66)
-  case.results.push(income("Shop", 2022, 60_000))
-  case.group_transfers = [
-    GroupTransfer { year: 2022, giver: "Mill", taker: "Shop", amount: 60_000 },
-  ]
+  sales = deal("Both", [sold("Mill", "Ann", "Ben", 40), sold("Shop", "Ann", "Ben", 40)])
+  case = with_transfer(mill([held_by("Ann", "Mill"), held_by("Ann", "Shop")], sales))
   expect assess(case).rulings[0].allowed == 60_000
   expect figures(case) == (60_000, 0, 40_000, "60%")
   expect assess(unmarked(case)).rulings[0].allowed == 0
