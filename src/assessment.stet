@@ -94,7 +94,7 @@ spec fn Assessment.accounts_for_shares(self, companies: [Company]) -> Bool {
 
 spec fn shares_gained(event: Event, company: Text, holder: Text) -> Int {
   :sales(transaction) = event else return 0
-  sales = sales_in(company, transaction.sales)
+  sales = sales_in(company, transaction.sales())
   bought_by(holder, sales) - sold_by(holder, sales)
 }
 
@@ -170,15 +170,15 @@ spec fn Assessment.has_applied(self, before: Assessment, event: Event) -> Bool {
 
 // The shares have moved, and every loss in every company has followed its owners' new stakes.
 spec fn Assessment.has_recorded_sales(self, before: Assessment, transaction: Transaction) -> Bool {
-  @ownership.has_recorded(before.ownership, transaction.sales)
-    and @ledger.has_followed(before.ledger, transaction.cause, @ownership.stakes)
+  @ownership.has_recorded(before.ownership, transaction.sales())
+    and @ledger.has_followed(before.ledger, transaction.cause(), @ownership.stakes)
 }
 
 fn Assessment.record_sales(edit self, transaction: Transaction) {
   claim if succeeds { @has_recorded_sales(old self, transaction) }
 
-  cause = transaction.cause
-  affected = @ownership.record(transaction.sales)
+  cause = transaction.cause()
+  affected = @ownership.record(transaction.sales())
   follow_in(edit @ledger, affected.keys(), cause, @ownership)
   prove every company, losses in @ledger.losses {
     (old @ledger).losses.get(company) is some(had)

@@ -4,12 +4,26 @@ import ./facts { Cause, Sale }
 import ./problem { Problem }
 
 // A whole deal, or one sale that isn't in a deal. Ownership is never judged partway through one.
-pub data Transaction { cause: Cause, sales: List<Sale> }
+pub type Transaction = sale(Sale) | deal(name: Text, date: Date, sales: List<Sale>)
 
 pub fn Transaction.date(self) -> Date {
-  match @cause {
+  match self {
     :sale(sale) => sale.date
-    :deal(_, date) => date
+    :deal(_, date, _) => date
+  }
+}
+
+pub fn Transaction.sales(self) -> List<Sale> {
+  match self {
+    :sale(sale) => [sale]
+    :deal(_, _, sales) => sales
+  }
+}
+
+pub fn Transaction.cause(self) -> Cause {
+  match self {
+    :sale(sale) => :sale(sale)
+    :deal(name, date, _) => :deal(name, date)
   }
 }
 
@@ -36,9 +50,9 @@ pub fn transactions(sales: [Sale]) -> List<Transaction> {
   var listed = List<Transaction>()
   for sale in sales {
     match sale.deal {
-      none => listed.push(Transaction { cause: :sale(sale), sales: [sale] })
+      none => listed.push(:sale(sale))
       some(name) => if waiting.swap_remove(sale.deal) is some(whole) {
-        listed.push(Transaction { cause: :deal(name, sale.date), sales: whole })
+        listed.push(:deal(name, sale.date, whole))
       }
     }
   }
@@ -51,8 +65,8 @@ pub fn transactions(sales: [Sale]) -> List<Transaction> {
 pub spec fn listed_transactions(sales: [Sale], count: Int) -> [Transaction] {
   sale = sales.get(count - 1) else return []
   earlier = listed_transactions(sales, count - 1)
-  name = sale.deal else return earlier + [Transaction { cause: :sale(sale), sales: [sale] }]
+  name = sale.deal else return earlier + [Transaction.sale(sale)]
   if sales[..count - 1].any(other => other.deal == name) { return earlier }
   whole = sales.filter(other => other.deal == name)
-  earlier + [Transaction { cause: :deal(name, sale.date), sales: whole }]
+  earlier + [Transaction.deal(name, sale.date, whole)]
 }

@@ -14,7 +14,7 @@ proof fn company_carries_on(after: Assessment, before: Assessment, event: Event,
       and before.ledger.losses.get(company) is some(had)
       and not identical(losses, had) {
     if event is :sales(transaction) {
-      following_carries_on(losses, had, transaction.cause, after.ownership.stakes[company])
+      following_carries_on(losses, had, transaction.cause(), after.ownership.stakes[company])
     }
   }
 }
