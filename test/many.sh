@@ -4,9 +4,9 @@
 set -eu
 
 # $1 holds every company, and sells a share in each. They're in pairs, where the first loses 100 and
-# passes 60 to the second. Then Ann sells Top.
+# passes 60 to the second. Then Ann sells Top. The sales before hers are in any deal $2.
 write_case() {
-  awk -v holder="$1" -v count=100000 'BEGIN {
+  awk -v holder="$1" -v deal="$2" -v count=100000 'BEGIN {
     print "{ \"threshold\": \"49%\", \"final_owners\": [\"Ann\", \"Ben\"], \"companies\": ["
     for (i = 0; i < count; i++)
       printf "{ \"name\": \"C%d\", \"shares\": { \"%s\": 100 } },\n", i, holder
@@ -21,19 +21,21 @@ write_case() {
       printf "\"giver\": \"C%d\", \"taker\": \"C%d\" }\n", i, i + 1
     }
     print "], \"sales\": ["
-    sale = "{ \"date\": \"%s\", \"company\": \"%s\", \"seller\": \"%s\", "
+    sale = "{ %s\"date\": \"%s\", \"company\": \"%s\", \"seller\": \"%s\", "
     sale = sale "\"buyer\": \"Ben\", \"shares\": 1 }"
-    for (i = 0; i < count; i++) printf sale ",\n", "2020-06-01", "C" i, holder
-    printf sale "] }\n", "2021-06-01", "Top", "Ann"
+    named = deal ? "\"deal\": \"" deal "\", " : ""
+    for (i = 0; i < count; i++) printf sale ",\n", named, "2020-06-01", "C" i, holder
+    printf sale "] }\n", "", "2021-06-01", "Top", "Ann"
   }' > many.json
 }
 
-# With $1 as the holder, every loss's totals have to match $2.
+# With $1 as the holder and any $3 as the deal, every loss's totals have to match $2.
 check() {
-  write_case "$1"
+  write_case "$1" "${3-}"
   timeout 40 "$PROGRAM" report many.json > out || { echo "$1: failed, or took over 40 s"; exit 1; }
   [ "$(grep -cE "^Total +$2\$" out)" = 50000 ] || { echo "$1: wrong totals: $(head out)"; exit 1; }
 }
 
 check Ann '100\.00 +60\.00 +0\.00 +40\.00'
 check Top '100\.00 +60\.00 +40\.00 +0\.00'
+check Top '100\.00 +60\.00 +40\.00 +0\.00' Spread
