@@ -12,7 +12,7 @@ import ./ownership { Ownership, sales_in }
 import ./problem { Problem }
 import ./register { bought_by, sold_by }
 import ./timeline { Event, has_each_result, is_timeline_of, timeline }
-import ./transactions { Transaction, check_deals }
+import ./transactions { Transaction, are_deals_valid, check_deals }
 
 // How things stand after everything in a case.
 pub type Assessment {
@@ -50,6 +50,7 @@ pub fn assess(case: Case) -> Assessment fails Problem {
   }
 
   claim if succeeds { result.threshold == case.threshold }
+  claim if succeeds { are_deals_valid(case.sales) }
 
   // Everyone ends with the shares that they opened with, plus those bought, less those sold.
   claim if succeeds { result.accounts_for_shares(case.companies) }

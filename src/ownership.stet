@@ -4,7 +4,7 @@ import ./facts { Company, Sale }
 import ./look_through { Registers, are_others_settled, is_looked_through, update_stakes }
 import ./mentions { Mentions }
 import ./problem { Problem }
-import ./register { Register }
+import ./register { Register, new_holders_are_buyers }
 import ./stakes { Stakes, add_up_to_one }
 
 pub type Ownership {
@@ -134,8 +134,16 @@ internal fn Ownership.record(edit self, sales: [Sale]) -> Set<Text> {
   }
 
   var sold = registers_after(sales, @registers)
-  for sale in sales { @holdings.add([sale.buyer], sale.company) }
+  note_buyers(edit @holdings, sales)
   exchange(edit @registers, edit sold)
+  prove every name, shares in @registers {
+    every holder, _ in shares.holdings { @holdings.has(holder, name) }
+  } by {
+    if sold.has(name) {
+      new_holders_are_buyers(shares, (old @registers)[name], sales_in(name, sales))
+    }
+  }
+
   affected = companies_under(sold.keys(), @registers, @holdings)
   proof unaffected_are_settled(old self, @registers, affected)
   update_stakes(affected, @registers, edit @stakes) catch problem {
@@ -148,6 +156,18 @@ internal fn Ownership.record(edit self, sales: [Sale]) -> Set<Text> {
 
 // The new register of each company whose shares are sold.
 fn registers_after(sales: [Sale], registers: Registers) -> Registers {
+  claim if succeeds {
+    every company: Text {
+      result.has(company) == sales.any(sale => sale.company == company)
+    }
+  }
+
+  claim if succeeds {
+    every company, shares in result {
+      registers.get(company) is some(was) and shares.has_recorded(was, sales_in(company, sales))
+    }
+  }
+
   var sold = Registers()
   for company, own in sales.group_by(sale => sale.company) {
     shares = registers.get(company) else fail Problem.unknown_company(company)
@@ -157,8 +177,27 @@ fn registers_after(sales: [Sale], registers: Registers) -> Registers {
   sold
 }
 
+fn note_buyers(edit holdings: Mentions<Text>, sales: [Sale]) {
+  claim every sale in sales { holdings.has(sale.buyer, sale.company) }
+  claim every holder: Text, company: Text {
+    if (old holdings).has(holder, company) { holdings.has(holder, company) }
+  }
+
+  for sale in sales { holdings.add([sale.buyer], sale.company) }
+}
+
 // Swaps each of `others` with its company's register, so that a second call undoes the first.
 fn exchange(edit registers: Registers, edit others: Registers) {
+  claim others.keys() == (old others).keys()
+  claim every name: Text {
+    if others.has(name) {
+      identical(registers.get(name), (old others).get(name))
+        and identical(others.get(name), (old registers).get(name))
+    } else {
+      identical(registers.get(name), (old registers).get(name))
+    }
+  }
+
   for company, edit other in others { swap(edit registers[company], edit other) }
 }
 

@@ -85,14 +85,27 @@ internal fn Register.after(self, sales: [Sale]) -> Register {
   // Every seller goes before any buyer, so that nobody can sell shares that they're only now
   // buying.
   var holdings = copy @holdings
-  for sale in sales {
+  for at, sale in sales {
+    invariant every earlier in sales[..at] { earlier.seller != earlier.buyer }
+    invariant holdings.values().sum() == @issued - sales[..at].sum(earlier => Int(earlier.shares))
+    invariant every holder: Text {
+      (holdings.get(holder) else 0) == @held_by(holder) - sold_by(holder, sales[..at])
+    }
+
+    prove sold_by(sale.seller, sales[..at]) + sale.shares <= sold_by(sale.seller, sales)
     if sale.seller == sale.buyer { fail Problem.sale_to_self(sale) }
     unsold = (holdings.get(sale.seller) else 0) - sale.shares
     if unsold < 0 { fail Problem.oversold(sale, @held_by(sale.seller)) }
     if unsold == 0 { _ = holdings.swap_remove(sale.seller) } else { holdings[sale.seller] = unsold }
   }
 
-  for sale in sales {
+  for at, sale in sales {
+    invariant holdings.values().sum() == @issued - sales[at..].sum(later => Int(later.shares))
+    invariant every holder: Text {
+      (holdings.get(holder) else 0)
+        == @held_by(holder) - sold_by(holder, sales) + bought_by(holder, sales[..at])
+    }
+
     holdings[sale.buyer] = (holdings.get(sale.buyer) else 0) + sale.shares
   }
 

@@ -1,4 +1,6 @@
 // Gathers a case's sales into those that happen at one moment.
+part proofs/transactions
+
 import time { Date }
 import ./facts { Cause, Sale }
 import ./problem { Problem }
@@ -27,15 +29,28 @@ pub fn Transaction.cause(self) -> Cause {
   }
 }
 
-pub fn check_deals(sales: [Sale]) fails Problem {
-  claim succeeds == every sale in sales {
+// Whether every deal has a name, and just one date.
+pub spec fn are_deals_valid(sales: [Sale]) -> Bool {
+  every sale in sales {
     if sale.deal is some(name) {
       name != "" and every other in sales { other.deal != name or other.date == sale.date }
     }
   }
+}
+
+pub fn check_deals(sales: [Sale]) fails Problem {
+  claim succeeds == are_deals_valid(sales)
 
   var dates = Map<Text, Date>()
-  for sale in sales {
+  for at, sale in sales {
+    invariant every earlier in sales[..at] {
+      if earlier.deal is some(deal) { deal != "" and dates.get(deal) == earlier.date }
+    }
+
+    invariant every deal, date in dates {
+      any other in sales { other.deal == deal and other.date == date }
+    }
+
     name = sale.deal else continue
     if name.is_empty() { fail Problem.unnamed_deal(sale) }
     first = copy dates.get_or_insert(name, sale.date)
@@ -47,8 +62,20 @@ pub fn transactions(sales: [Sale]) -> List<Transaction> {
   claim result == listed_transactions(sales, sales.size)
 
   var waiting = sales.filter(sale => sale.deal is not none).group_by(sale => sale.deal)
+  prove every deal, whole in waiting { whole == sales.filter(other => other.deal == deal) } by {
+    prove whole[0].deal == deal and deal is not none
+    lone_sales_are_in_no_deal(sales, deal)
+  }
+
   var listed = List<Transaction>()
-  for sale in sales {
+  for at, sale in sales {
+    invariant listed == listed_transactions(sales, at)
+    invariant every deal, whole in waiting { whole == sales.filter(other => other.deal == deal) }
+    invariant every other in sales {
+      other.deal is none
+        or waiting.has(other.deal) != sales[..at].any(earlier => earlier.deal == other.deal)
+    }
+
     match sale.deal {
       none => listed.push(:sale(sale))
       some(name) => if waiting.swap_remove(sale.deal) is some(whole) {
@@ -69,4 +96,13 @@ pub spec fn listed_transactions(sales: [Sale], count: Int) -> [Transaction] {
   if sales[..count - 1].any(other => other.deal == name) { return earlier }
   whole = sales.filter(other => other.deal == name)
   earlier + [Transaction.deal(name, sale.date, whole)]
+}
+
+// No sale is dropped or repeated, even where several are just alike.
+pub proof fn each_sale_happens_once(sales: List<Sale>, sale: Sale) {
+  claim listed_transactions(sales, sales.size)
+      .sum(transaction => transaction.sales().count_of(sale))
+    == sales.count_of(sale)
+
+  counts_so_far(sales, sales.size, sale)
 }

@@ -34,3 +34,10 @@ pub proof fn only_holders_matter(register: Register, first: Interest, second: In
   unfold register.traced(second)
   prove register.traced_by_holder(first) == register.traced_by_holder(second)
 }
+
+pub proof fn new_holders_are_buyers(register: Register, before: Register, sales: [Sale]) {
+  require register.has_recorded(before, sales)
+  claim every holder, _ in register.holdings {
+    before.holdings.has(holder) or any sale in sales { sale.buyer == holder }
+  }
+}
