@@ -6,12 +6,13 @@ import ./continuity { Continuity }
 import ./facts { Amount, Case, Cause, Company, Dollars, GroupTransfer, Result }
 import ./fraction { Fraction }
 import ./groups { Groups }
+import ./history { Period }
 import ./ledger { Ledger }
 import ./losses { following_carries_on, following_updates, nothing_to_follow }
 import ./ownership { Ownership, sales_in }
 import ./problem { Problem }
 import ./register { bought_by, sold_by }
-import ./timeline { Event, has_each_result, is_timeline_of, timeline }
+import ./timeline { Event, dates_never_go_back, has_each_result, is_timeline_of, timeline }
 import ./transactions { Transaction, are_deals_valid, check_deals }
 
 // How things stand after everything in a case.
@@ -27,6 +28,8 @@ pub type Assessment {
 
   // No loss stays available on the strength of a stake that its owner no longer holds.
   claim @ledger.is_up_to_date(@threshold, @ownership.stakes)
+
+  claim @groups.history.last() is some(now) and identical(now.ownership.stakes, @ownership.stakes)
 
 // How much of a group transfer was allowed, and why if that wasn't all of it.
 pub data Ruling { transfer: GroupTransfer, allowed: Amount, shortfall: Shortfall? }
@@ -50,6 +53,10 @@ pub fn assess(case: Case) -> Assessment fails Problem {
   }
 
   claim if succeeds { result.threshold == case.threshold }
+  claim if succeeds {
+    result.groups.threshold == (case.group_threshold else case.threshold)
+  }
+
   claim if succeeds { are_deals_valid(case.sales) }
 
   // Everyone ends with the shares that they opened with, plus those bought, less those sold.
@@ -67,8 +74,11 @@ pub fn assess(case: Case) -> Assessment fails Problem {
 
   events = timeline(case)
   proof has_each_result(events, case)
+  proof dates_never_go_back(events, case)
   for at, event in events {
     invariant assessment.applied == events[..at]
+    invariant assessment.groups.threshold == (case.group_threshold else case.threshold)
+    invariant if events.get(at) is some(next) { assessment.groups.has_nothing_after(next.date()) }
     invariant assessment.accounts_for_shares(case.companies)
     invariant every reported: Result {
       assessment.ledger.has_result(reported)
@@ -127,7 +137,7 @@ fn check_threshold(threshold: Fraction) {
 }
 
 fn Assessment.apply(edit self, event: Event) {
-  proved require event.has_right_sign()
+  proved require event.has_right_sign(), @groups.has_nothing_after(event.date())
   claim if succeeds {
     @has_applied(old self, event) and @applied == old @applied + [event]
   }
@@ -160,22 +170,31 @@ fn Assessment.apply(edit self, event: Event) {
 }
 
 spec fn Assessment.has_applied(self, before: Assessment, event: Event) -> Bool {
-  @threshold == before.threshold and match event {
-    :sales(transaction) => @has_recorded_sales(before, transaction)
-    :loss(Result { company, year, income }) => @has_recorded_loss(before, company, year, -income)
-    :profit(Result { company, year, income }) => @has_recorded_profit(before, company, year, income)
-    :group_transfer(transfer) =>
-      @rulings.last() is some(ruling) and @has_passed_losses(before, transfer, ruling)
-  }
+  @threshold == before.threshold
+    and (event is :sales(_) or identical(@groups, before.groups))
+    and match event {
+      :sales(transaction) => @has_recorded_sales(before, transaction)
+      :loss(Result { company, year, income }) => @has_recorded_loss(before, company, year, -income)
+      :profit(Result { company, year, income }) =>
+        @has_recorded_profit(before, company, year, income)
+      :group_transfer(transfer) =>
+        @rulings.last() is some(ruling) and @has_passed_losses(before, transfer, ruling)
+    }
 }
 
 // The shares have moved, and every loss in every company has followed its owners' new stakes.
 spec fn Assessment.has_recorded_sales(self, before: Assessment, transaction: Transaction) -> Bool {
   @ownership.has_recorded(before.ownership, transaction.sales())
     and @ledger.has_followed(before.ledger, transaction.cause(), @ownership.stakes)
+    and @groups.threshold == before.groups.threshold
+    and identical(
+      @groups.history,
+      before.groups.history + [Period { start: transaction.date(), ownership: @ownership }],
+    )
 }
 
 fn Assessment.record_sales(edit self, transaction: Transaction) {
+  proved require @groups.has_nothing_after(transaction.date())
   claim if succeeds { @has_recorded_sales(old self, transaction) }
 
   cause = transaction.cause()
@@ -291,6 +310,7 @@ spec fn Assessment.has_passed_losses(
   GroupTransfer { year, giver, taker, amount } = transfer
   ruling.transfer == transfer
     and identical(@ownership, before.ownership)
+    and (amount == 0 or before.groups.is_oldest_year(before.groups.oldest_year(transfer), transfer))
     and if amount > 0 and before.groups.oldest_year(transfer) is some(since) {
       ruling.allowed == min(amount, before.ledger.most_deductible(giver, taker, year, since))
         and @ledger.has_deducted(before.ledger, giver, taker, year, since, ruling.allowed)
@@ -300,6 +320,7 @@ spec fn Assessment.has_passed_losses(
 }
 
 fn Assessment.pass_losses(edit self, transfer: GroupTransfer) -> Ruling {
+  proved require @groups.has_nothing_after(Event.group_transfer(transfer).date())
   claim @has_passed_losses(old self, transfer, result)
   claim (result.shortfall is none) == (result.allowed == transfer.amount)
 

@@ -75,6 +75,9 @@ pub fn Fraction.is_zero(self) -> Bool {
 
 pub fn Fraction.is_below(self, other: Fraction) -> Bool {
   claim result == is_less(self, other)
+  claim result == @value().is_below(other.value()) by {
+    rational.order_of_ratios(@top(), @bottom(), other.top(), other.bottom())
+  }
 
   @numerator.mul(other.denominator).compare(other.numerator.mul(@denominator)) < 0
 }

@@ -1,10 +1,12 @@
 // Which companies are closely enough owned to pass losses to each other, and since when.
-import time { Date }
+import time { Date, Year }
 import ./facts { GroupTransfer }
 import ./fraction { Fraction }
+import ./history { Period, common_value, is_group, one_more_period, were_a_group }
 import ./mentions { Mentions }
 import ./ownership { Ownership }
-import ./stakes { Stakes, stake_of }
+import ./rational
+import ./stakes { Stakes, stake_of, value_of }
 
 // Follows just the pairs of companies that a case's group transfers name.
 pub type Groups {
@@ -13,6 +15,26 @@ pub type Groups {
   // The earliest year since whose opening each pair has been a group without a gap.
   since: Map<(Text, Text), Int?>,
   pairs: Mentions<(Text, Text)>,
+  internal readonly history: ProofOnly<List<Period>>,
+}
+  claim every pair, since in @since { is_since(since, @history, pair, @threshold) }
+  claim every pair, _ in @since { @pairs.has(pair.0, pair) and @pairs.has(pair.1, pair) }
+
+// Whether the pair has been a group ever since each year from `since` on opened, and no earlier
+// one.
+spec fn is_since(since: Int?, history: [Period], pair: (Text, Text), threshold: Fraction) -> Bool {
+  now = history.last() else return false
+  (since is not none) == is_group(pair, now.ownership.stakes, threshold) and every year: Year {
+    (since is some(oldest) and oldest <= year) == were_a_group(history, pair, threshold, year, 9999)
+  }
+}
+
+pub spec fn Groups.were_a_group(self, pair: (Text, Text), first: Year, last: Year) -> Bool {
+  were_a_group(@history, pair, @threshold, first, last)
+}
+
+pub spec fn Groups.has_nothing_after(self, date: Date) -> Bool {
+  every period in @history { period.start <= date }
 }
 
 internal fn Groups.new(
@@ -20,7 +42,17 @@ internal fn Groups.new(
   transfers: [GroupTransfer],
   ownership: Ownership,
 ) -> Groups {
-  var groups = Groups { threshold, since: Map(), pairs: Mentions.new() }
+  spec opening = Period { start: Date { year: 0, month: 1, day: 1 }, ownership }
+
+  claim result.threshold == threshold and identical(result.history, [opening])
+
+  var groups = Groups {
+    threshold,
+    since: Map(),
+    pairs: Mentions.new(),
+    history: proof_only([opening]),
+  }
+
   for transfer in transfers {
     pair = (transfer.giver, transfer.taker)
     groups.since[pair] = if are_grouped(pair, ownership, threshold) { 0 } else { none }
@@ -32,34 +64,87 @@ internal fn Groups.new(
 
 // Takes note of the ownership just after a sale that affected these companies.
 internal fn Groups.follow(edit self, date: Date, affected: Set<Text>, ownership: Ownership) {
-  var touched = Set<(Text, Text)>()
-  for company in affected { touched.add_all(@pairs.of(company)) }
+  spec period = Period { start: date, ownership }
 
+  proved require @has_nothing_after(date)
+  proved require @history.last() is some(before) and every company: Text {
+    affected.has(company)
+      or identical(ownership.stakes.get(company), before.ownership.stakes.get(company))
+  }
+
+  claim @threshold == old @threshold and identical(@history, old @history + [period])
+
+  prove every pair: (Text, Text), year: Year {
+    were_a_group(@history + [period], pair, @threshold, year, 9999)
+      == (is_group(pair, ownership.stakes, @threshold)
+        and (@were_a_group(pair, year, 9999) or date <= Date { year, month: 1, day: 1 }))
+  } by {
+    one_more_period(@history, period, pair, @threshold, year, 9999)
+  }
+
+  prove (date.day_of_year() == 1) == (date.month == 1 and date.day == 1)
+  @history = proof_only(@history + [period])
+  touched = @pairs.of_any(affected.keys())
   for pair in touched {
+    invariant @since.keys() == (old @since).keys()
+    invariant every other, year in @since {
+      if _rest.has(other) {
+        year == (old @since)[other]
+      } else {
+        is_since(year, @history, other, @threshold)
+      }
+    }
+
     edit since = @since[pair]
     if not are_grouped(pair, ownership, @threshold) {
       since = none
     } else if since is none {
       since = if date.day_of_year() == 1 { date.year } else { date.year + 1 }
     }
+
+    prove is_since((old @since)[pair], old @history, pair, @threshold)
+    prove is_since(since, @history, pair, @threshold)
   }
 }
 
 // The year of the oldest loss that a transfer may pass, asked at the end of the transfer's year.
 // It's none if the two weren't a group for the whole of that year.
 internal fn Groups.oldest_year(self, transfer: GroupTransfer) -> Int? {
+  claim if @has_nothing_after(Date { year: transfer.year, month: 12, day: 31 }) {
+    @is_oldest_year(result, transfer)
+  }
+
   since = try @since[(transfer.giver, transfer.taker)]
   if since <= transfer.year { since } else { none }
 }
 
+// Whether the losses from `oldest` on are just those for which the transfer's companies were a
+// group.
+pub spec fn Groups.is_oldest_year(self, oldest: Int?, transfer: GroupTransfer) -> Bool {
+  GroupTransfer { year, giver, taker, .. } = transfer
+  (oldest is not none) == @were_a_group((giver, taker), year, year) and every arose: Year {
+    if arose <= year {
+      (oldest is some(since) and since <= arose) == @were_a_group((giver, taker), arose, year)
+    }
+  }
+}
+
 fn are_grouped(pair: (Text, Text), ownership: Ownership, threshold: Fraction) -> Bool {
+  claim result == is_group(pair, ownership.stakes, threshold)
+
   not common_ownership(ownership.stakes_in(pair.0), ownership.stakes_in(pair.1)).is_below(threshold)
 }
 
 // Each final owner's smaller stake in the two companies, added up.
 fn common_ownership(first: Stakes, second: Stakes) -> Fraction {
-  fraction.sum(first.map((owner, stake) => {
+  claim result.value() == common_value(first, second)
+
+  smaller = first.map((owner, stake) => {
     other = stake_of(second, owner)
     if other.is_below(stake) { other } else { stake }
-  }))
+  })
+
+  prove smaller.map(stake => stake.value())
+    == first.keys().map(owner => rational.smaller(value_of(first, owner), value_of(second, owner)))
+  fraction.sum(smaller)
 }

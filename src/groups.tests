@@ -74,6 +74,18 @@ test "a company that joins can take only the losses that arose since" {
     == [(allowed, :older_losses)]
 }
 
+test "a company that's bought during a loss's year can't take that loss" {
+  var case = group(
+    [income("Mill", 2021, -100_000), income("Shop", 2022, 60_000)],
+    [from_mill(2022, "Shop", 60_000)],
+    [sale("2021-07-01", "Shop", "Ben", "Ann", 100)],
+  )
+  case.companies = [company("Mill", [("Ann", 100)]), company("Shop", [("Ben", 100)])]
+  ruling = assess(case).rulings[0]
+  expect ruling.allowed == 0
+  expect ruling.shortfall?.reason == "the giver's other losses are older than the group"
+}
+
 test "exactly the group threshold is enough" {
   expect rulings(offer([sale("2022-12-31", "Shop", "Holdings", "Ben", 34)])) == [(100, none)]
 

@@ -40,3 +40,20 @@ pub fn Mentions.of(self, name: Str) -> Set<Place> {
 
   @places.get(name) else Set()
 }
+
+pub fn Mentions.of_any(self, names: [Text]) -> Set<Place> {
+  claim every place: Place {
+    result.has(place) == any name in names { @has(name, place) }
+  }
+
+  var found = Set<Place>()
+  for at, name in names {
+    invariant every place: Place {
+      found.has(place) == any done in names[..at] { @has(done, place) }
+    }
+
+    found.add_all(@of(name))
+  }
+
+  found
+}

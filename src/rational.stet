@@ -73,6 +73,25 @@ pub spec fn Rational.times(self, other: Rational) -> Rational {
   ratio(@top * other.top, @bottom * other.bottom)
 }
 
+pub spec fn Rational.is_below(self, other: Rational) -> Bool {
+  opaque
+  @top * other.bottom < other.top * @bottom
+}
+
+pub spec fn smaller(a: Rational, b: Rational) -> Rational {
+  if b.is_below(a) { b } else { a }
+}
+
+pub proof fn order_of_ratios(a: Int, b: Int, c: Int, d: Int) {
+  require a >= 0, b > 0, c >= 0, d > 0
+  claim ratio(a, b).is_below(ratio(c, d)) == (a * d < c * b)
+
+  x = ratio(a, b)
+  y = ratio(c, d)
+  unfold x.is_below(y)
+  prove (x.top * y.bottom - y.top * x.bottom) * (b * d) == (a * d - c * b) * (x.bottom * y.bottom)
+}
+
 pub proof fn sum_of_ratios(a: Int, b: Int, c: Int, d: Int) {
   require a >= 0, b > 0, c >= 0, d > 0
   claim ratio(a, b).plus(ratio(c, d)) == ratio(a * d + c * b, b * d)

@@ -63,6 +63,13 @@ fn Event.time(self) -> (Date, Int) {
   }
 }
 
+pub spec fn Event.date(self) -> Date { @time().0 }
+
+pub proof fn dates_never_go_back(events: [Event], case: Case) {
+  require is_timeline_of(events, case)
+  claim every at in 1..events.size { events[at - 1].date() <= events[at].date() }
+}
+
 pub proof fn times_follow_the_rules(first: Event, second: Event) {
   claim (first.time() < second.time()) == comes_before(first, second)
 }

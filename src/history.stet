@@ -1,0 +1,64 @@
+// Every state that the ownership has been in, and who was a group in each. It's for claims only.
+import time { Date, Year }
+import ./fraction { Fraction }
+import ./ownership { Ownership }
+import ./rational { Rational }
+import ./stakes { Stakes, value_of }
+
+// The ownership from one sale or deal until the next, which may be on the same day.
+pub spec data Period { start: Date, ownership: Ownership }
+
+// Whether two companies' common ownership met the threshold at every moment from the opening of the
+// year `first` to the end of the year `last`. A year opens after the sales of its 1 January.
+pub spec fn were_a_group(
+  history: [Period],
+  pair: (Text, Text),
+  threshold: Fraction,
+  first: Year,
+  last: Year,
+) -> Bool {
+  opaque
+  every at, period in history {
+    was_over = history.get(at + 1) is some(next)
+      and next.start <= Date { year: first, month: 1, day: 1 }
+    was_over or period.start.year > last or is_group(pair, period.ownership.stakes, threshold)
+  }
+}
+
+pub spec fn is_group(pair: (Text, Text), stakes: Map<Text, Stakes>, threshold: Fraction) -> Bool {
+  first = stakes.get(pair.0) else return false
+  second = stakes.get(pair.1) else return false
+  not common_value(first, second).is_below(threshold.value())
+}
+
+// Each final owner's smaller stake in the two companies, added up.
+pub spec fn common_value(first: Stakes, second: Stakes) -> Rational {
+  opaque
+  rational.total(
+    first.keys().map(owner => rational.smaller(value_of(first, owner), value_of(second, owner)))
+  )
+}
+
+pub proof fn one_more_period(
+  history: [Period],
+  added: Period,
+  pair: (Text, Text),
+  threshold: Fraction,
+  first: Year,
+  last: Year,
+) {
+  require first <= last, every period in history { period.start <= added.start }
+
+  spec before = were_a_group(history, pair, threshold, first, last)
+  spec now = is_group(pair, added.ownership.stakes, threshold)
+
+  claim were_a_group(history + [added], pair, threshold, first, last)
+    == if added.start.year > last {
+      before
+    } else {
+      now and (before or added.start <= Date { year: first, month: 1, day: 1 })
+    }
+
+  unfold were_a_group(history, pair, threshold, first, last)
+  unfold were_a_group(history + [added], pair, threshold, first, last)
+}
