@@ -1,14 +1,14 @@
 // Works through a case in order of time, to find which losses are used, forfeited and available.
 part proofs/assessment
 
-import time { Year }
+import time { Date, Year }
 import ./continuity { Continuity }
 import ./facts { Amount, Case, Cause, Company, Dollars, GroupTransfer, Result }
 import ./fraction { Fraction }
 import ./groups { Groups }
-import ./history { Period }
+import ./history { Period, one_more_period }
 import ./ledger { Ledger }
-import ./losses { following_carries_on, following_updates, nothing_to_follow }
+import ./losses { Loss, following_carries_on, following_updates, nothing_to_follow }
 import ./ownership { Ownership, sales_in }
 import ./problem { Problem }
 import ./register { bought_by, sold_by }
@@ -60,7 +60,15 @@ pub fn assess(case: Case) -> Assessment fails Problem {
   claim if succeeds { are_deals_valid(case.sales) }
 
   // Everyone ends with the shares that they opened with, plus those bought, less those sold.
-  claim if succeeds { result.accounts_for_shares(case.companies) }
+  claim if succeeds {
+    accounts_for_shares(result.ownership, case.companies, result.applied)
+  }
+
+  // Groups are judged on the ownership as it was at the start, and after each sale or whole deal.
+  claim if succeeds { result.has_true_history(case.companies) }
+
+  // No company deducts another's loss unless the two were a group all the way through.
+  claim if succeeds { result.keeps_losses_in_groups(9999) }
 
   ownership = Ownership.new(case.final_owners, case.companies)
   check(case, ownership)
@@ -79,7 +87,9 @@ pub fn assess(case: Case) -> Assessment fails Problem {
     invariant assessment.applied == events[..at]
     invariant assessment.groups.threshold == (case.group_threshold else case.threshold)
     invariant if events.get(at) is some(next) { assessment.groups.has_nothing_after(next.date()) }
-    invariant assessment.accounts_for_shares(case.companies)
+    invariant accounts_for_shares(assessment.ownership, case.companies, assessment.applied)
+    invariant assessment.has_true_history(case.companies)
+    invariant assessment.keeps_losses_in_groups(events.get(at)?.last_closed_year() else 9999)
     invariant every reported: Result {
       assessment.ledger.has_result(reported)
         == any earlier in events[..at] { earlier.reports(reported) }
@@ -88,17 +98,53 @@ pub fn assess(case: Case) -> Assessment fails Problem {
     spec before = assessment
     assessment.apply(event)
     proof shares_stay_accounted_for(assessment, before, event, case.companies)
+    proof history_stays_true(assessment, before, event, case.companies)
+    proof losses_stay_in_groups(
+      assessment,
+      before,
+      event,
+      events.get(at + 1)?.last_closed_year() else 9999,
+    )
   }
 
   assessment
 }
 
-spec fn Assessment.accounts_for_shares(self, companies: [Company]) -> Bool {
+// Whether the history has the opening ownership, and then that after each sale or deal, on its
+// date.
+spec fn Assessment.has_true_history(self, companies: [Company]) -> Bool {
+  opaque
+  sold = @applied.filter(event => event is :sales(_))
+  @groups.history.size == sold.size + 1 and every at, period in @groups.history {
+    period.start == (sold.get(at - 1)?.date() else Date { year: 0, month: 1, day: 1 })
+      and accounts_for_shares(period.ownership, companies, sold[..at])
+  }
+}
+
+spec fn Assessment.keeps_losses_in_groups(self, last: Int) -> Bool {
+  opaque
+  every giver, losses in @ledger.losses {
+    every loss in losses.by_year { is_kept_in_group(loss, giver, @groups, last) }
+  }
+}
+
+// Whether each other company that used the loss did so in a year up to `last`, and was a group with
+// the giver from the opening of the loss's year to the end of that one.
+spec fn is_kept_in_group(loss: Loss, giver: Text, groups: Groups, last: Int) -> Bool {
+  every use in loss.uses {
+    use.company == giver
+      or (loss.year <= use.year <= last
+        and groups.were_a_group((giver, use.company), loss.year, use.year))
+  }
+}
+
+spec fn accounts_for_shares(ownership: Ownership, companies: [Company], events: [Event]) -> Bool {
+  opaque
   every company in companies {
-    @ownership.registers.get(company.name) is some(shares) and every holder: Text {
+    ownership.registers.get(company.name) is some(shares) and every holder: Text {
       shares.held_by(holder)
         == (company.shares.get(holder) else 0)
-          + @applied.sum(event => shares_gained(event, company.name, holder))
+          + events.sum(event => shares_gained(event, company.name, holder))
     }
   }
 }
@@ -288,7 +334,7 @@ spec fn Assessment.has_recorded_profit(
   not before.ledger.profits.has((company, year))
     and profit.amount == amount
     and profit.deducted == min(amount, had.usable(0, year))
-    and @ledger.has_spent(before.ledger, company, year, 0, profit.deducted)
+    and @ledger.has_spent(before.ledger, company, company, year, 0, profit.deducted)
     and @ledger.keeps_other_profits(before.ledger, (company, year))
     and identical(@ownership, before.ownership)
 }
@@ -323,6 +369,9 @@ fn Assessment.pass_losses(edit self, transfer: GroupTransfer) -> Ruling {
   proved require @groups.has_nothing_after(Event.group_transfer(transfer).date())
   claim @has_passed_losses(old self, transfer, result)
   claim (result.shortfall is none) == (result.allowed == transfer.amount)
+  claim (result.shortfall == :not_a_group)
+    == (transfer.amount > 0
+      and not @groups.were_a_group((transfer.giver, transfer.taker), transfer.year, transfer.year))
 
   if transfer.amount == 0 { return Ruling { transfer, allowed: 0, shortfall: none } }
   since = @groups.oldest_year(transfer)

@@ -145,7 +145,7 @@ pub spec fn Ledger.has_deducted(
 ) -> Bool {
   was = before.profits.get((taker, year)) else return amount == 0 and identical(self, before)
   profit = @profits.get((taker, year)) else return false
-  @has_spent(before, giver, year, since, amount)
+  @has_spent(before, giver, taker, year, since, amount)
     and profit.amount == was.amount
     and profit.deducted == was.deducted + amount
     and @keeps_other_profits(before, (taker, year))
@@ -155,13 +155,14 @@ pub spec fn Ledger.has_spent(
   self,
   before: Ledger,
   giver: Text,
+  taker: Text,
   year: Year,
   since: Int,
   amount: Dollars,
 ) -> Bool {
   had = before.losses.get(giver) else return false
   losses = @losses.get(giver) else return false
-  losses.were_spent_in_order(had, since, year)
+  losses.were_spent_in_order(had, taker, since, year)
     and total_used(losses.by_year) == total_used(had.by_year) + amount
     and @keeps_other_losses(before, giver)
 }

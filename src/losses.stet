@@ -145,6 +145,7 @@ pub spec fn Losses.have_gained(
     and added.year == year
     and added.amount == amount
     and added.used == 0
+    and added.uses.is_empty()
     and identical(added.continuity, continuity)
 }
 
@@ -189,17 +190,30 @@ pub spec fn Losses.usable(self, since: Int, year: Year) -> Dollars {
 
 // Whether only what was usable has been spent, and only once every older loss had nothing usable
 // left. Spending changes no loss's year, amount or continuity.
-pub spec fn Losses.were_spent_in_order(self, before: Losses, since: Int, year: Year) -> Bool {
+pub spec fn Losses.were_spent_in_order(
+  self,
+  before: Losses,
+  taker: Text,
+  since: Int,
+  year: Year,
+) -> Bool {
   @by_year.size == before.by_year.size and every at, loss in @by_year {
     was = before.by_year[at]
     loss.year == was.year
       and loss.amount == was.amount
       and identical(loss.continuity, was.continuity)
       and was.used <= loss.used <= was.used + was.usable(since, year)
+      and loss.has_uses_of(was, taker, year)
       and every older in @by_year {
         if older.year < loss.year and loss.used > was.used { older.usable(since, year) == 0 }
       }
   }
+}
+
+// Whether it lists the same uses as `before`, and then anything more that's used as the taker's.
+pub spec fn Loss.has_uses_of(self, before: Loss, taker: Text, year: Year) -> Bool {
+  if @used <= before.used { return @uses == before.uses }
+  @uses == before.uses + [Use { company: taker, year, amount: @used - before.used }]
 }
 
 // Deducts up to `limit` from a profit, out of the losses from the year `since` on, and returns how
@@ -219,7 +233,7 @@ internal fn Losses.deduct_from(
   claim profit.deducted == old profit.deducted + result
   claim total_used(@by_year) == total_used(before) + result
 
-  claim @were_spent_in_order(old self, since, year)
+  claim @were_spent_in_order(old self, old profit.company, since, year)
   claim every at, loss in @by_year { loss.forfeited() == before[at].forfeited() }
 
   goal = min(limit, profit.taxable())

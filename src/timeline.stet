@@ -65,9 +65,17 @@ fn Event.time(self) -> (Date, Int) {
 
 pub spec fn Event.date(self) -> Date { @time().0 }
 
+// The latest year that has nothing but group transfers left to come, when this event happens.
+pub spec fn Event.last_closed_year(self) -> Int {
+  if self is :group_transfer(_) { @year() } else { @year() - 1 }
+}
+
 pub proof fn dates_never_go_back(events: [Event], case: Case) {
   require is_timeline_of(events, case)
   claim every at in 1..events.size { events[at - 1].date() <= events[at].date() }
+  claim every at in 1..events.size {
+    events[at - 1].last_closed_year() <= events[at].last_closed_year()
+  }
 }
 
 pub proof fn times_follow_the_rules(first: Event, second: Event) {

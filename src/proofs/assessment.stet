@@ -47,6 +47,118 @@ proof fn shares_stay_accounted_for(
   companies: [Company],
 ) {
   require after.has_applied(before, event), after.applied == before.applied + [event]
-  require before.accounts_for_shares(companies)
-  claim after.accounts_for_shares(companies)
+  require accounts_for_shares(before.ownership, companies, before.applied)
+  claim accounts_for_shares(after.ownership, companies, after.applied)
+}
+
+proof fn only_sales_move_shares(events: [Event], company: Text, holder: Text) {
+  claim events
+      .filter(event => event is :sales(_))
+      .sum(event => shares_gained(event, company, holder))
+    == events.sum(event => shares_gained(event, company, holder))
+}
+
+proof fn history_stays_true(
+  after: Assessment,
+  before: Assessment,
+  event: Event,
+  companies: [Company],
+) {
+  require after.has_applied(before, event), after.applied == before.applied + [event]
+  require before.has_true_history(companies),
+    accounts_for_shares(after.ownership, companies, after.applied)
+  claim after.has_true_history(companies)
+
+  sold = after.applied.filter(applied => applied is :sales(_))
+  prove every company: Text, holder: Text {
+    sold.sum(applied => shares_gained(applied, company, holder))
+      == after.applied.sum(applied => shares_gained(applied, company, holder))
+  } by {
+    only_sales_move_shares(after.applied, company, holder)
+  }
+
+  prove accounts_for_shares(after.ownership, companies, sold)
+  unfold before.has_true_history(companies)
+  unfold after.has_true_history(companies)
+}
+
+proof fn losses_stay_in_groups(after: Assessment, before: Assessment, event: Event, last: Int) {
+  require after.has_applied(before, event), before.groups.has_nothing_after(event.date())
+  require before.keeps_losses_in_groups(event.last_closed_year()), event.last_closed_year() <= last
+  claim after.keeps_losses_in_groups(last)
+
+  unfold before.keeps_losses_in_groups(event.last_closed_year())
+  prove every giver, losses in after.ledger.losses {
+    every at, loss in losses.by_year { is_kept_in_group(loss, giver, after.groups, last) }
+  } by {
+    new_uses_are_in_group(after, before, event, giver, at)
+    if event is :sales(_) {
+      period = Period { start: event.date(), ownership: after.ownership }
+      closed_years_stay_closed(loss, giver, after.groups, before.groups, period)
+    }
+  }
+}
+
+proof fn new_uses_are_in_group(
+  after: Assessment,
+  before: Assessment,
+  event: Event,
+  giver: Text,
+  at: Int,
+) {
+  require after.has_applied(before, event)
+  require if before.ledger.losses.get(giver) is some(had) and had.by_year.get(at) is some(was) {
+    is_kept_in_group(was, giver, before.groups, event.last_closed_year())
+  }
+
+  claim if after.ledger.losses.get(giver) is some(losses) and losses.by_year.get(at) is some(loss) {
+    is_kept_in_group(loss, giver, before.groups, event.last_closed_year())
+  }
+
+  company_carries_on(after, before, event, giver)
+  if after.ledger.losses.get(giver) is some(losses) and losses.by_year.get(at) is some(loss) {
+    had = before.ledger.losses[giver]
+    if had.by_year.get(at) is some(was) and loss.uses != was.uses {
+      match event {
+        :profit(reported) => prove reported.company == giver and loss.has_uses_of(was, giver, reported.year)
+        :group_transfer(transfer) => {
+          prove transfer.giver == giver and loss.has_uses_of(was, transfer.taker, transfer.year)
+          prove loss.year <= transfer.year
+            and before.groups.were_a_group((giver, transfer.taker), loss.year, transfer.year)
+        }
+        :sales(_) | :loss(_) => prove false
+      }
+    } else if at >= had.by_year.size {
+      prove loss.uses.is_empty()
+    }
+  }
+}
+
+// A sale can't change who was a group in the years before its own.
+proof fn closed_years_stay_closed(
+  loss: Loss,
+  giver: Text,
+  groups: Groups,
+  before: Groups,
+  period: Period,
+) {
+  require groups.threshold == before.threshold, identical(groups.history, before.history + [period])
+  require before.has_nothing_after(period.start)
+  require is_kept_in_group(loss, giver, before, period.start.year - 1)
+  claim is_kept_in_group(loss, giver, groups, period.start.year - 1)
+
+  prove every use in loss.uses {
+    if use.company != giver {
+      groups.were_a_group((giver, use.company), loss.year, use.year)
+    }
+  } by {
+    one_more_period(
+      before.history,
+      period,
+      (giver, use.company),
+      before.threshold,
+      loss.year,
+      use.year,
+    )
+  }
 }

@@ -22,13 +22,15 @@ pub proof fn nothing_to_follow(losses: Losses, threshold: Fraction, cause: Cause
 pub proof fn spending_stays_up_to_date(
   losses: Losses,
   before: Losses,
+  taker: Text,
   since: Int,
   year: Year,
   threshold: Fraction,
   now: Stakes,
 ) {
-  about losses.were_spent_in_order(before, since, year), before.are_up_to_date(threshold, now)
-  claim if losses.were_spent_in_order(before, since, year)
+  about losses.were_spent_in_order(before, taker, since, year),
+    before.are_up_to_date(threshold, now)
+  claim if losses.were_spent_in_order(before, taker, since, year)
       and before.are_up_to_date(threshold, now) {
     losses.are_up_to_date(threshold, now)
   }
