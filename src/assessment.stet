@@ -2,16 +2,17 @@
 part proofs/assessment
 
 import time { Date, Year }
-import ./continuity { Continuity }
+import ./continuity { Continuity, same_stakes_break_nothing }
 import ./facts { Amount, Case, Cause, Company, Dollars, GroupTransfer, Result }
 import ./fraction { Fraction }
 import ./groups { Groups }
-import ./history { Period, one_more_period }
+import ./history { Period, one_more_period, same_stakes_keep_a_group }
 import ./ledger { Ledger }
 import ./losses { Loss, following_carries_on, following_updates, nothing_to_follow }
 import ./ownership { Ownership, sales_in }
 import ./problem { Problem }
 import ./register { bought_by, sold_by }
+import ./stakes { are_all_alike }
 import ./timeline { Event, dates_never_go_back, has_each_result, is_timeline_of, timeline }
 import ./transactions { Transaction, are_deals_valid, check_deals }
 
@@ -239,9 +240,32 @@ spec fn Assessment.has_recorded_sales(self, before: Assessment, transaction: Tra
     )
 }
 
+spec fn Assessment.is_unharmed_since(self, before: Assessment) -> Bool {
+  opaque
+  (every company, losses in @ledger.losses {
+    every at, loss in losses.by_year {
+      before.ledger.losses.get(company) is some(had)
+        and had.by_year.get(at) is some(was)
+        and loss.forfeited() == was.forfeited()
+    }
+  })
+    and every pair: (Text, Text), first: Year, last: Year {
+      if first <= last and before.groups.were_a_group(pair, first, last) {
+        @groups.were_a_group(pair, first, last)
+      }
+    }
+}
+
 fn Assessment.record_sales(edit self, transaction: Transaction) {
   proved require @groups.has_nothing_after(transaction.date())
   claim if succeeds { @has_recorded_sales(old self, transaction) }
+
+  // A deal that leaves every stake as it was forfeits no loss and breaks no group.
+  claim if succeeds and are_all_alike(@ownership.stakes, (old @ownership).stakes) {
+    @is_unharmed_since(old self)
+  } by {
+    same_stakes_do_no_harm(self, old self, transaction)
+  }
 
   cause = transaction.cause()
   affected = @ownership.record(transaction.sales())

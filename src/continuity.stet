@@ -2,7 +2,7 @@
 import ./facts { Cause }
 import ./fraction { Fraction, is_less }
 import ./rational
-import ./stakes { Stakes, add_up_to_one }
+import ./stakes { Stakes, add_up_to_one, are_alike, value_of }
 
 pub type Continuity {
   pub readonly threshold: Fraction,
@@ -13,6 +13,7 @@ pub type Continuity {
 }
   // It's broken exactly when the lowest stakes add up to less than the threshold.
   claim @kept == fraction.sum(@lowest.values())
+  claim @kept.value() == fraction.total_value(@lowest.values())
   claim (@broken_by is not none) == is_less(@kept, @threshold)
 
 internal fn Continuity.new(threshold: Fraction, opening: Stakes) -> Continuity {
@@ -87,4 +88,34 @@ fn lower(edit lowest: Stakes, now: Stakes) -> Bool {
   }
 
   has_fallen
+}
+
+pub proof fn same_stakes_break_nothing(
+  after: Continuity,
+  before: Continuity,
+  then: Stakes,
+  now: Stakes,
+) {
+  require before.broken_by is none, before.is_within(then), are_alike(now, then)
+  require after.threshold == before.threshold, are_lowest(after.lowest, before.lowest, now)
+  claim after.broken_by is none
+
+  prove every owner, was in before.lowest { after.lowest[owner].value() == was.value() } by {
+    prove value_of(now, owner) == value_of(then, owner)
+    fraction.order_of_values(stakes.stake_of(now, owner), was)
+    fraction.order_of_values(stakes.stake_of(then, owner), was)
+    rational.equal_ratios(
+      after.lowest[owner].top(),
+      after.lowest[owner].bottom(),
+      was.top(),
+      was.bottom(),
+    )
+  }
+
+  prove after.lowest.values().map(low => low.value())
+    == before.lowest.values().map(low => low.value())
+  prove after.kept.value() == before.kept.value()
+
+  fraction.order_of_values(after.kept, after.threshold)
+  fraction.order_of_values(before.kept, before.threshold)
 }

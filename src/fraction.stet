@@ -27,6 +27,12 @@ pub spec fn is_less(a: Fraction, b: Fraction) -> Bool {
   a.top() * b.bottom() < b.top() * a.bottom()
 }
 
+internal proof fn order_of_values(a: Fraction, b: Fraction) {
+  claim is_less(a, b) == a.value().is_below(b.value())
+
+  rational.order_of_ratios(a.top(), a.bottom(), b.top(), b.bottom())
+}
+
 pub spec fn Fraction.is_at_most_one(self) -> Bool { @top() <= @bottom() }
 
 pub fn Fraction.zero() -> Fraction {
@@ -75,9 +81,7 @@ pub fn Fraction.is_zero(self) -> Bool {
 
 pub fn Fraction.is_below(self, other: Fraction) -> Bool {
   claim result == is_less(self, other)
-  claim result == @value().is_below(other.value()) by {
-    rational.order_of_ratios(@top(), @bottom(), other.top(), other.bottom())
-  }
+  claim result == @value().is_below(other.value()) by { order_of_values(self, other) }
 
   @numerator.mul(other.denominator).compare(other.numerator.mul(@denominator)) < 0
 }

@@ -2,11 +2,10 @@
 import time { Date, Year }
 import ./facts { GroupTransfer }
 import ./fraction { Fraction }
-import ./history { Period, common_value, is_group, one_more_period, were_a_group }
+import ./history { Period, common_value, is_group, one_more_period, smaller_stakes, were_a_group }
 import ./mentions { Mentions }
 import ./ownership { Ownership }
-import ./rational
-import ./stakes { Stakes, stake_of, value_of }
+import ./stakes { Stakes, stake_of }
 
 // Follows just the pairs of companies that a case's group transfers name.
 pub type Groups {
@@ -144,7 +143,6 @@ fn common_ownership(first: Stakes, second: Stakes) -> Fraction {
     if other.is_below(stake) { other } else { stake }
   })
 
-  prove smaller.map(stake => stake.value())
-    == first.keys().map(owner => rational.smaller(value_of(first, owner), value_of(second, owner)))
+  prove smaller.map(stake => stake.value()) == smaller_stakes(first.keys(), first, second)
   fraction.sum(smaller)
 }

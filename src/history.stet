@@ -1,9 +1,11 @@
 // Every state that the ownership has been in, and who was a group in each. It's for claims only.
+part proofs/history
+
 import time { Date, Year }
 import ./fraction { Fraction }
 import ./ownership { Ownership }
 import ./rational { Rational }
-import ./stakes { Stakes, value_of }
+import ./stakes { Stakes, are_alike, are_all_alike, value_of }
 
 // The ownership from one sale or deal until the next, which may be on the same day.
 pub spec data Period { start: Date, ownership: Ownership }
@@ -34,31 +36,9 @@ pub spec fn is_group(pair: (Text, Text), stakes: Map<Text, Stakes>, threshold: F
 // Each final owner's smaller stake in the two companies, added up.
 pub spec fn common_value(first: Stakes, second: Stakes) -> Rational {
   opaque
-  rational.total(
-    first.keys().map(owner => rational.smaller(value_of(first, owner), value_of(second, owner)))
-  )
+  rational.total(smaller_stakes(first.keys(), first, second))
 }
 
-pub proof fn one_more_period(
-  history: [Period],
-  added: Period,
-  pair: (Text, Text),
-  threshold: Fraction,
-  first: Year,
-  last: Year,
-) {
-  require first <= last, every period in history { period.start <= added.start }
-
-  spec before = were_a_group(history, pair, threshold, first, last)
-  spec now = is_group(pair, added.ownership.stakes, threshold)
-
-  claim were_a_group(history + [added], pair, threshold, first, last)
-    == if added.start.year > last {
-      before
-    } else {
-      now and (before or added.start <= Date { year: first, month: 1, day: 1 })
-    }
-
-  unfold were_a_group(history, pair, threshold, first, last)
-  unfold were_a_group(history + [added], pair, threshold, first, last)
+pub spec fn smaller_stakes(owners: [Text], first: Stakes, second: Stakes) -> [Rational] {
+  owners.map(owner => rational.smaller(value_of(first, owner), value_of(second, owner)))
 }

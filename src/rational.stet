@@ -200,3 +200,15 @@ pub proof fn total_with_item(numbers: [Rational], at: Int, item: Rational) {
     plus_swaps(total(changed[..end]), numbers[end], numbers[at])
   }
 }
+
+pub proof fn total_without(numbers: [Rational], at: Int) {
+  require 0 <= at < numbers.size
+  claim total(numbers) == total(numbers.without(at)).plus(numbers[at])
+
+  end = numbers.size - 1
+  if at < end {
+    total_without(numbers[..end], at)
+    prove numbers.without(at)[..end - 1] == numbers[..end].without(at)
+    plus_swaps(total(numbers[..end].without(at)), numbers[at], numbers[end])
+  }
+}

@@ -14,6 +14,15 @@ pub spec fn value_of(stakes: Stakes, owner: Text) -> Rational {
   if stakes.get(owner) is some(stake) { stake.value() } else { rational.zero() }
 }
 
+// Whether every owner has the same stake in both, in whatever order they're listed.
+pub spec fn are_alike(first: Stakes, second: Stakes) -> Bool {
+  every owner: Text { value_of(first, owner) == value_of(second, owner) }
+}
+
+pub spec fn are_all_alike(now: Map<Text, Stakes>, before: Map<Text, Stakes>) -> Bool {
+  every company, was in before { now.get(company) is some(stakes) and are_alike(stakes, was) }
+}
+
 pub spec fn add_up_to_one(stakes: Stakes) -> Bool { total_value(stakes.values()) == rational.one() }
 
 // Someone whose interest is traced through a company's holders. A final owner has all of

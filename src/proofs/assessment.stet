@@ -162,3 +162,34 @@ proof fn closed_years_stay_closed(
     )
   }
 }
+
+proof fn same_stakes_do_no_harm(after: Assessment, before: Assessment, transaction: Transaction) {
+  require after.has_recorded_sales(before, transaction),
+    before.groups.has_nothing_after(transaction.date())
+  require are_all_alike(after.ownership.stakes, before.ownership.stakes)
+  claim after.is_unharmed_since(before)
+
+  prove every company, losses in after.ledger.losses {
+    every at, loss in losses.by_year {
+      loss.forfeited() == before.ledger.losses[company].by_year[at].forfeited()
+    }
+  } by {
+    was = before.ledger.losses[company].by_year[at]
+    (then, now) = (before.ownership.stakes[company], after.ownership.stakes[company])
+    if was.available() > 0 {
+      same_stakes_break_nothing(loss.continuity, was.continuity, then, now)
+    }
+  }
+
+  groups = before.groups
+  prove every pair: (Text, Text), first: Year, last: Year {
+    if first <= last and groups.were_a_group(pair, first, last) {
+      after.groups.were_a_group(pair, first, last)
+    }
+  } by {
+    period = Period { start: transaction.date(), ownership: after.ownership }
+    same_stakes_keep_a_group(groups.history, period, pair, groups.threshold, first, last)
+  }
+
+  unfold after.is_unharmed_since(before)
+}
