@@ -6,7 +6,7 @@ import ./continuity { Continuity, same_stakes_break_nothing }
 import ./facts { Amount, Case, Cause, Company, Dollars, GroupTransfer, Result }
 import ./fraction { Fraction }
 import ./groups { Groups }
-import ./history { Period, one_more_period, same_stakes_keep_a_group }
+import ./history { Period, same_stakes_keep_a_group }
 import ./ledger { Ledger }
 import ./losses { Loss, following_carries_on, following_updates, nothing_to_follow }
 import ./ownership { Ownership, sales_in }
@@ -270,18 +270,7 @@ fn Assessment.record_sales(edit self, transaction: Transaction) {
   cause = transaction.cause()
   affected = @ownership.record(transaction.sales())
   follow_in(edit @ledger, affected.keys(), cause, @ownership)
-  prove every company, losses in @ledger.losses {
-    (old @ledger).losses.get(company) is some(had)
-      and @ownership.stakes.get(company) is some(now)
-      and losses.have_followed(had, cause, now)
-      and losses.are_up_to_date(@threshold, now)
-  } by {
-    had = (old @ledger).losses[company]
-    then = (old @ownership).stakes[company]
-    if not affected.has(company) { nothing_to_follow(had, @threshold, cause, then) }
-    following_updates(losses, had, @threshold, cause, then, @ownership.stakes[company])
-  }
-
+  proof every_loss_has_followed(@ledger, old self, affected.keys(), cause, @ownership)
   @groups.follow(transaction.date(), affected, @ownership)
 }
 

@@ -114,7 +114,6 @@ pub proof fn same_stakes_break_nothing(
 
   prove after.lowest.values().map(low => low.value())
     == before.lowest.values().map(low => low.value())
-  prove after.kept.value() == before.kept.value()
 
   fraction.order_of_values(after.kept, after.threshold)
   fraction.order_of_values(before.kept, before.threshold)

@@ -19,8 +19,7 @@ pub type Groups {
   claim every pair, since in @since { is_since(since, @history, pair, @threshold) }
   claim every pair, _ in @since { @pairs.has(pair.0, pair) and @pairs.has(pair.1, pair) }
 
-// Whether the pair has been a group ever since each year from `since` on opened, and no earlier
-// one.
+// Whether `since` is the earliest year from whose opening the pair has been a group until now.
 spec fn is_since(since: Int?, history: [Period], pair: (Text, Text), threshold: Fraction) -> Bool {
   now = history.last() else return false
   (since is not none) == is_group(pair, now.ownership.stakes, threshold) and every year: Year {
@@ -61,7 +60,7 @@ internal fn Groups.new(
   groups
 }
 
-// Takes note of the ownership just after a sale that affected these companies.
+// Takes note of the ownership just after a sale or a deal that affected these companies.
 internal fn Groups.follow(edit self, date: Date, affected: Set<Text>, ownership: Ownership) {
   spec period = Period { start: date, ownership }
 
@@ -117,8 +116,7 @@ internal fn Groups.oldest_year(self, transfer: GroupTransfer) -> Int? {
   if since <= transfer.year { since } else { none }
 }
 
-// Whether the losses from `oldest` on are just those for which the transfer's companies were a
-// group.
+// Whether the transfer's companies count as a group for just the losses from `oldest` on.
 pub spec fn Groups.is_oldest_year(self, oldest: Int?, transfer: GroupTransfer) -> Bool {
   GroupTransfer { year, giver, taker, .. } = transfer
   (oldest is not none) == @were_a_group((giver, taker), year, year) and every arose: Year {

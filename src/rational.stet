@@ -85,11 +85,6 @@ pub spec fn smaller(a: Rational, b: Rational) -> Rational {
 pub proof fn order_of_ratios(a: Int, b: Int, c: Int, d: Int) {
   require a >= 0, b > 0, c >= 0, d > 0
   claim ratio(a, b).is_below(ratio(c, d)) == (a * d < c * b)
-
-  x = ratio(a, b)
-  y = ratio(c, d)
-  unfold x.is_below(y)
-  prove (x.top * y.bottom - y.top * x.bottom) * (b * d) == (a * d - c * b) * (x.bottom * y.bottom)
 }
 
 pub proof fn sum_of_ratios(a: Int, b: Int, c: Int, d: Int) {
@@ -208,7 +203,6 @@ pub proof fn total_without(numbers: [Rational], at: Int) {
   end = numbers.size - 1
   if at < end {
     total_without(numbers[..end], at)
-    prove numbers.without(at)[..end - 1] == numbers[..end].without(at)
     plus_swaps(total(numbers[..end].without(at)), numbers[at], numbers[end])
   }
 }

@@ -1,6 +1,35 @@
 // What follows from the exact effect of each kind of event.
 part of assessment
 
+proof fn every_loss_has_followed(
+  ledger: Ledger,
+  before: Assessment,
+  affected: [Text],
+  cause: Cause,
+  ownership: Ownership,
+) {
+  require has_followed_in(ledger, before.ledger, affected, cause, ownership)
+  require every company: Text {
+    affected.has(company)
+      or identical(ownership.stakes.get(company), before.ownership.stakes.get(company))
+  }
+
+  claim ledger.has_followed(before.ledger, cause, ownership.stakes)
+  claim ledger.is_up_to_date(before.threshold, ownership.stakes)
+
+  prove every company, losses in ledger.losses {
+    before.ledger.losses.get(company) is some(had)
+      and ownership.stakes.get(company) is some(now)
+      and losses.have_followed(had, cause, now)
+      and losses.are_up_to_date(before.threshold, now)
+  } by {
+    had = before.ledger.losses[company]
+    then = before.ownership.stakes[company]
+    if not affected.has(company) { nothing_to_follow(had, before.threshold, cause, then) }
+    following_updates(losses, had, before.threshold, cause, then, ownership.stakes[company])
+  }
+}
+
 proof fn company_carries_on(after: Assessment, before: Assessment, event: Event, company: Text) {
   require after.has_applied(before, event)
   claim after.ledger.losses.has(company) == before.ledger.losses.has(company)
@@ -79,7 +108,6 @@ proof fn history_stays_true(
 
   prove accounts_for_shares(after.ownership, companies, sold)
   unfold before.has_true_history(companies)
-  unfold after.has_true_history(companies)
 }
 
 proof fn losses_stay_in_groups(after: Assessment, before: Assessment, event: Event, last: Int) {
@@ -87,7 +115,6 @@ proof fn losses_stay_in_groups(after: Assessment, before: Assessment, event: Eve
   require before.keeps_losses_in_groups(event.last_closed_year()), event.last_closed_year() <= last
   claim after.keeps_losses_in_groups(last)
 
-  unfold before.keeps_losses_in_groups(event.last_closed_year())
   prove every giver, losses in after.ledger.losses {
     every at, loss in losses.by_year { is_kept_in_group(loss, giver, after.groups, last) }
   } by {
@@ -128,8 +155,6 @@ proof fn new_uses_are_in_group(
         }
         :sales(_) | :loss(_) => prove false
       }
-    } else if at >= had.by_year.size {
-      prove loss.uses.is_empty()
     }
   }
 }
@@ -146,21 +171,6 @@ proof fn closed_years_stay_closed(
   require before.has_nothing_after(period.start)
   require is_kept_in_group(loss, giver, before, period.start.year - 1)
   claim is_kept_in_group(loss, giver, groups, period.start.year - 1)
-
-  prove every use in loss.uses {
-    if use.company != giver {
-      groups.were_a_group((giver, use.company), loss.year, use.year)
-    }
-  } by {
-    one_more_period(
-      before.history,
-      period,
-      (giver, use.company),
-      before.threshold,
-      loss.year,
-      use.year,
-    )
-  }
 }
 
 proof fn same_stakes_do_no_harm(after: Assessment, before: Assessment, transaction: Transaction) {
@@ -190,6 +200,4 @@ proof fn same_stakes_do_no_harm(after: Assessment, before: Assessment, transacti
     period = Period { start: transaction.date(), ownership: after.ownership }
     same_stakes_keep_a_group(groups.history, period, pair, groups.threshold, first, last)
   }
-
-  unfold after.is_unharmed_since(before)
 }

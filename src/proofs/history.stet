@@ -20,9 +20,6 @@ pub proof fn one_more_period(
     } else {
       now and (before or added.start <= Date { year: first, month: 1, day: 1 })
     }
-
-  unfold were_a_group(history, pair, threshold, first, last)
-  unfold were_a_group(history + [added], pair, threshold, first, last)
 }
 
 pub proof fn same_stakes_keep_a_group(
@@ -43,7 +40,6 @@ pub proof fn same_stakes_keep_a_group(
   unfold were_a_group(history, pair, threshold, first, last)
   (now, then) = (added.ownership.stakes, history[history.size - 1].ownership.stakes)
   if added.start.year <= last {
-    prove is_group(pair, then, threshold)
     same_common_value(now[pair.0], now[pair.1], then[pair.0], then[pair.1])
   }
 }
@@ -52,10 +48,9 @@ proof fn same_common_value(first: Stakes, second: Stakes, old_first: Stakes, old
   require are_alike(first, old_first), are_alike(second, old_second)
   claim common_value(first, second) == common_value(old_first, old_second)
 
-  unfold common_value(first, second)
-  unfold common_value(old_first, old_second)
   prove smaller_stakes(old_first.keys(), first, second)
     == smaller_stakes(old_first.keys(), old_first, old_second)
+
   any_order_of_owners(first.keys(), old_first.keys(), first, second)
 }
 
