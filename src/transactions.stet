@@ -61,6 +61,7 @@ pub fn check_deals(sales: [Sale]) fails Problem {
 pub fn transactions(sales: [Sale]) -> List<Transaction> {
   claim result == listed_transactions(sales, sales.size)
 
+  // The deals whose first sale hasn't been reached yet.
   var waiting = sales.filter(sale => sale.deal is not none).group_by(sale => sale.deal)
   prove every deal, whole in waiting { whole == sales.filter(other => other.deal == deal) } by {
     prove whole[0].deal == deal and deal is not none
@@ -105,4 +106,18 @@ pub proof fn each_sale_happens_once(sales: List<Sale>, sale: Sale) {
     == sales.count_of(sale)
 
   counts_so_far(sales, sales.size, sale)
+}
+
+// Each sale happens on its own date, and its deal, if it has one, takes the blame in its place.
+pub proof fn dates_and_causes_are_right(sales: List<Sale>, count: Int) {
+  require are_deals_valid(sales)
+  claim every transaction in listed_transactions(sales, count) {
+    every sale in transaction.sales() {
+      transaction.date() == sale.date
+        and transaction.cause() == match sale.deal {
+          some(name) => Cause.deal(name, sale.date)
+          none => Cause.sale(sale)
+        }
+    }
+  }
 }
