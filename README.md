@@ -3,7 +3,7 @@
 A library, and a command that drives it, for deciding whether a company may still deduct its tax
 losses. It looks through holding companies to the final owners, and follows each owner's lowest
 stake since each loss arose. Once those stakes add up to less than the continuity threshold, what's
-left of the loss is forfeited. [NOTES.md](NOTES.md) has the finer rules, and the open questions.
+left of the loss is forfeited. [NOTES.md](NOTES.md) has the finer rules.
 
 ## The command
 
@@ -32,9 +32,32 @@ left out.
 | `final_owners` | The names of the holders who aren't looked through |
 | `companies` | Each one's `name`, and the `shares` of each holder before the first sale |
 | `results` | A `company`'s `income` in a `year`, in dollars and cents. A loss is negative |
-| `sales` | On a `date`, a `seller` passes `shares` in a `company` to a `buyer` |
+| `sales` | On a `date`, a `seller` passes `shares` in a `company` to a `buyer`, perhaps as part of a `deal` |
 | `group_transfers` | In a `year`, up to an `amount` of a `giver`'s losses is set against a `taker`'s profit |
 | `group_threshold` | The common ownership that makes two companies a group, if it isn't `threshold` |
+
+### Deals
+
+Give sales that were completed together the same `deal` name, as in
+[examples/takeover.json](examples/takeover.json):
+
+```json
+"sales": [
+  { "deal": "Takeover", "date": "2022-07-01", "company": "Mill", "seller": "Ann", "buyer": "Di", "shares": 30 },
+  { "deal": "Takeover", "date": "2022-07-01", "company": "Mill", "seller": "Ben", "buyer": "Di", "shares": 30 }
+]
+```
+
+A deal may span companies. It happens at one moment, where its first sale is listed, and nothing is
+judged partway through it. Its sales must have one date, and each seller must hold beforehand all
+that they sell in it. The reports blame it as a whole:
+
+    The 2021 loss was forfeited by the deal Takeover on 2022-07-01.
+
+**Sales with no `deal` count one at a time, even on one day.** If four equal owners move their shares
+into their own holding company in four unmarked sales, continuity falls to 62.5%, which can forfeit
+a loss. As one deal, it stays at 100%. A proposed sale always stands alone, after its day's sales and
+deals.
 
 ## The library
 
@@ -53,6 +76,9 @@ pub fn still_available(case: Case, company: Str) -> Dollars? {
 pub fn is_harmless(case: Case, sale: Sale) -> Bool { not destroys_any(preview(case, sale)) }
 ```
 
+A forfeited loss's `continuity.broken_by` is a `Cause`: either `:deal(name, date)`, or `:sale(sale)`
+for a sale in no deal. `preview` refuses a sale that names a deal.
+
 ## What's proved, and what's tested
 
 The proofs are about the answers that `assess` and `preview` give, and about each step that `assess`
@@ -60,42 +86,54 @@ takes. They don't show that a valid case gets an answer, or that the program nev
 
 Proved:
 - Fractions are added, multiplied, divided and compared exactly.
-- A sale moves just the shares that were sold, and nobody sells more than they hold. Everyone ends
-  with the shares that the case gave them, plus those that they bought, less those that they sold.
-- At the start and after every sale, each company's stakes add up to one, and none belongs to a
-  company. An owner's stake is what they hold directly plus what they hold through each holding
+- A sale or a deal moves just the shares that were sold, and nobody sells more in it than they held
+  just before it. Everyone ends with the shares that the case gave them, plus those that they bought,
+  less those that they sold.
+- A deal is one step, where its first sale is listed, and has every sale with its name. No sale is
+  dropped or repeated. A case is refused if a deal has two dates or an empty name.
+- At the start and after every sale or deal, each company's stakes add up to one, and none belongs to
+  a company. An owner's stake is what they hold directly plus what they hold through each holding
   company, even where companies hold each other or themselves.
 - Each fact in a case is applied once, in order of time. Within a year, that's the sales of 1 January,
   the losses, the other sales, the profits and then the group transfers. Ties stay as listed.
 - The answer has every loss and profit in the case at its full amount, and no others. A loss starts
   from its company's stakes as its year opens, and leaves the earlier losses as they were.
-- Every sale reaches every available loss in every company: each owner's lowest stake follows them
-  down, and never up. What's unused of a loss is forfeited exactly when those lowest stakes add up to
-  less than the case's threshold, and that sale is the one blamed.
+- Every sale or whole deal reaches every available loss in every company: each owner's lowest stake
+  follows them down, and never up. What's unused of a loss is forfeited exactly when those lowest
+  stakes add up to less than the case's threshold, and that sale or deal is the one blamed.
+- A deal that leaves every final owner's stake in every company as it was forfeits no loss and breaks
+  no group.
 - Nothing that happens later restores a forfeited loss, and nothing is deducted from one.
-- A profit takes all that it can of its company's own losses. Given since when its two companies
-  have been a group, a group transfer passes all that it may, and no more. Either touches a loss only
-  when the giver's older ones have nothing usable left.
+- Two companies count as a group exactly when their common ownership (each final owner's smaller stake
+  in the two, added up) met the case's own group threshold at every moment from the opening of the
+  loss's year to the end of the profit's year. Each use of a loss is listed with the company and year
+  that deducted it, and the answer lists none by another company unless the two were such a group.
+- A profit takes all that it can of its company's own losses. A group transfer passes all that the
+  group allows, and no more. Either touches a loss only when the giver's older ones have nothing
+  usable left.
 - No dollar is deducted twice: a loss's uses never exceed it, and all companies' deductions equal
   all the losses used. Each dollar is used, forfeited or available. No deduction exceeds its profit.
 - A preview says that a sale destroys a loss exactly when, once recorded, it would forfeit one itself
   or leave more of one forfeited in the end. The amount destroyed is the larger of those two. A
-  preview is refused exactly when the case is refused with the sale or without it.
+  preview is refused exactly when its sale names a deal, or the case is refused with the sale or
+  without it.
 
 Checked on every call: that reducing a fraction leaves no remainder.
 
 Only tested, against a slow, separate model:
-- Which companies are a group and since when, and which reason is given for cutting a transfer.
-- The company and year that are listed for each use of a loss.
+- Which reason is given for cutting a transfer between companies that were a group all year.
 - Which losses a preview lists, and that it shows each one's own figures.
-- That `assess` uses the case's own group threshold, lists every ruling, and spends or forfeits
-  nothing outside the steps for the case's facts.
+- That `assess` lists every ruling, and spends or forfeits nothing outside the steps for the case's
+  facts.
 - That a valid case is accepted, and that a circle of companies is refused just when it has no final
-  owner.
+  owner at the start, or after a sale or a whole deal.
 
 The model's cases are generated, with three owners, four years, and three companies that may hold
-each other and themselves. A proposed sale is tried on the first, a middle and the last day of each
-year. The stakes, amounts, continuity and blame that are proved above are compared too.
+each other and themselves. They mix deals with single sales. A proposed sale is tried on the first, a
+middle and the last day of each year. The stakes, amounts, groups, continuity and blame that are
+proved above are compared too.
+
+Only tested, on such cases: that swapping two sales of a deal changes no figure.
 
 Only tested, by examples: the other refusals, that fractions are in lowest terms, reading a case, and
 printing the reports, their totals and the help.
