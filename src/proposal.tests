@@ -88,3 +88,13 @@ test "a proposed sale can't name a deal, or make a later one impossible" {
   expect "{Problem.proposed_in_deal(name)}"
     == "a proposed sale stands alone, so it can't be in the deal {name}"
 }
+
+test "a sale that closes a circle, or leaves a later deal to close it, is refused" {
+  half = sale("2024-06-01", "Holdings", "Ann", "Mill", 50)
+  case = Case { ..mill(), sales: deal("Buyback", [half]) }
+  expect assess(case) succeeds
+  expect preview(
+    case,
+    sale("2023-06-01", "Holdings", "Ann", "Mill", each(50, 100)),
+  ) fails :no_final_owner(_)
+}
