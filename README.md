@@ -121,7 +121,7 @@ Proved:
 Checked on every call: that reducing a fraction leaves no remainder.
 
 Only tested, against a slow, separate model:
-- Which reason is given for cutting a transfer between companies that were a group all year.
+- Which reason is given for cutting a group transfer.
 - Which losses a preview lists, and that it shows each one's own figures.
 - That `assess` lists every ruling, and spends or forfeits nothing outside the steps for the case's
   facts.
