@@ -1,7 +1,11 @@
 # Notes
 
 ## Open questions
-None.
+1. With `split_years`, should `sale` list a year if the sale only changes the continuity of an earlier
+   part, which is forfeited in the same amount either way? It doesn't: "today's grounds" are taken to
+   be the row's own figures, and that row would show no change.
+2. Does a sale forfeit a part of 0.00? It's taken not to, since that part isn't listed. The year is
+   still split, no sale is blamed, and "With the sale" is the continuity of the year's last part.
 
 ## Rules that must always hold
 1. A loss survives only while its final owners' lowest stakes since it arose add up to the threshold.
@@ -14,16 +18,20 @@ None.
 6. No company deducts more than its profit.
 7. The answer about a proposed sale is what would happen if the sale were recorded.
 8. Two companies are a group only if their common ownership (each final owner's smaller stake in the
-   two, added up) met the group threshold at every moment from the opening of the loss's year to the
-   end of the profit's year.
+   two, added up) met the group threshold at every moment from the opening of the loss, or of that
+   part of it, to the end of the profit's year, and for the whole of that year.
 9. A deal that leaves every final owner's stake in every company as it was forfeits no loss and
    breaks no group.
 10. Swapping two sales of one deal in the list changes no figure.
+11. A year's parts add up to its loss, to the cent, however large it is.
+12. No loss is deducted from profit that accrued on or after the day when its continuity fell below
+    the threshold.
+13. A case without `split_years` has no year split, and no loss used before a year's end.
 
 ## Other rules
 - The tax year is the calendar year, for every company. Losses never expire with age.
-- A loss arises as its year opens, so a change of owners during the year can forfeit all of it. No
-  result is split between the parts of a year.
+- A loss arises as its year opens. Without `split_years`, a change of owners during the year can
+  forfeit all of it.
 - Exactly the threshold is enough. A loss is forfeited only below it.
 - A sale takes effect as its day begins, so a buyer on 1 January owns that year's loss.
 - Sales with exactly the same `deal` name are one deal, in one company or several. A deal may have
@@ -33,8 +41,9 @@ None.
 - Each seller must hold, just before a deal, all the shares that they sell in it, and its sales must
   all have one date. Otherwise the case is an error that names the deal. An empty name is an error.
 - A forfeiture is blamed on the whole deal, and shows the continuity after all of it.
-- A loss must survive to the last day of the year whose profit it's set against. It's never carried
-  back, and it's always used as soon as its own company has a profit.
+- Without `split_years`, a loss must survive to the last day of the year whose profit it's set
+  against.
+- A loss is never carried back, and it's always used as soon as its own company has a profit.
 - A forfeiture leaves the deductions of earlier years alone.
 - A year with no result counts as breaking even.
 - Every share counts equally, and a company's number of shares never changes.
@@ -55,3 +64,27 @@ None.
 - Names must match exactly. An unlisted name, an unknown field, or a second result for the same
   company and year makes the whole case an error.
 - A company's shares, and its losses in cents, must each add up to less than 2^63.
+
+### With `split_years`
+Here a "sale" is a lone sale or a whole deal.
+- What has accrued before a date is the year's amount, without its sign, times the days before that
+  date, over the year's 365 or 366 days, rounded down to a cent.
+- A sale that takes a loss below the threshold in the loss's own year forfeits only the part accrued
+  before its date. The rest is a new loss, newer than any before it, and can be split again. It opens
+  on that date, from the stakes after all of that day's sales. Nothing else splits a loss.
+- Each part is what has accrued by its end, less the earlier parts. A part of 0.00 isn't listed, and
+  its days aren't added to another part's.
+- Losses that a sale is about to forfeit are first set, oldest first, against their own company's
+  profit accrued before its date, less what's already been deducted from that year's profit. One
+  that's used up in this way isn't forfeited, and shows its continuity just before the sale.
+- Surviving losses are used at the year's end, against all the profit that's left. Group transfers
+  happen then too, so they can't rescue a loss that was forfeited during the year.
+- `report` and `explain` treat each part as a loss, and name it by its first and last days. An unsplit
+  loss keeps its year, and a profit keeps one row.
+- `sale` has one row for each company and year. The amount destroyed is the larger of what the sale
+  itself forfeits of that year's loss, and how much more of it is forfeited in all.
+- Both of a row's continuities are those of the year's last part, but "With the sale" is that of the
+  part which the sale forfeits, if there is one. A row is listed if something is destroyed, or those
+  two differ, or the year's forfeited amount does.
+- In a year with something destroyed, a "Without it" line is given for each part that a sale on a
+  later day would otherwise forfeit.
