@@ -4,6 +4,7 @@ pub module
 
 import ./src/assessment
 import ./src/continuity
+import ./src/days
 import ./src/facts
 import ./src/fraction
 import ./src/groups
@@ -34,6 +35,7 @@ pub type Shortfall = assessment.Shortfall
 pub type Ledger = ledger.Ledger
 pub type Losses = losses.Losses
 pub type Loss = losses.Loss
+pub type Days = days.Days
 pub type Use = losses.Use
 pub type Profit = losses.Profit
 pub type Continuity = continuity.Continuity

@@ -3,6 +3,7 @@ part proofs/assessment
 
 import time { Date, Year }
 import ./continuity { Continuity, same_stakes_break_nothing }
+import ./days { earliest_date, first_day_of }
 import ./facts { Amount, Case, Cause, Company, Dollars, GroupTransfer, Result }
 import ./fraction { Fraction }
 import ./groups { Groups }
@@ -117,7 +118,7 @@ spec fn Assessment.has_true_history(self, companies: [Company]) -> Bool {
   opaque
   sold = @applied.filter(event => event is :sales(_))
   @groups.history.size == sold.size + 1 and every at, period in @groups.history {
-    period.start == (sold.get(at - 1)?.date() else Date { year: 0, month: 1, day: 1 })
+    period.start == (sold.get(at - 1)?.date() else earliest_date)
       and accounts_for_shares(period.ownership, companies, sold[..at])
   }
 }
@@ -130,12 +131,13 @@ spec fn Assessment.keeps_losses_in_groups(self, last: Int) -> Bool {
 }
 
 // Whether each other company that used the loss did so in a year up to `last`, and was a group with
-// the giver from the opening of the loss's year to the end of that one.
+// the giver for all of that year, and from the opening of the loss to the end of it.
 spec fn is_kept_in_group(loss: Loss, giver: Text, groups: Groups, last: Int) -> Bool {
   every use in loss.uses {
     use.company == giver
       or (loss.year <= use.year <= last
-        and groups.were_a_group((giver, use.company), loss.year, use.year))
+        and groups.were_a_group((giver, use.company), loss.days.first, use.year)
+        and groups.were_a_group((giver, use.company), first_day_of(use.year), use.year))
   }
 }
 
@@ -249,8 +251,8 @@ spec fn Assessment.is_unharmed_since(self, before: Assessment) -> Bool {
         and loss.forfeited() == was.forfeited()
     }
   })
-    and every pair: (Text, Text), first: Year, last: Year {
-      if first <= last and before.groups.were_a_group(pair, first, last) {
+    and every pair: (Text, Text), first: Date, last: Year {
+      if first.year <= last and before.groups.were_a_group(pair, first, last) {
         @groups.were_a_group(pair, first, last)
       }
     }
@@ -346,8 +348,8 @@ spec fn Assessment.has_recorded_profit(
   profit = @ledger.profits.get((company, year)) else return false
   not before.ledger.profits.has((company, year))
     and profit.amount == amount
-    and profit.deducted == min(amount, had.usable(0, year))
-    and @ledger.has_spent(before.ledger, company, company, year, 0, profit.deducted)
+    and profit.deducted == min(amount, had.usable(earliest_date, year))
+    and @ledger.has_spent(before.ledger, company, company, year, earliest_date, profit.deducted)
     and @ledger.keeps_other_profits(before.ledger, (company, year))
     and identical(@ownership, before.ownership)
 }
@@ -356,7 +358,7 @@ fn Assessment.record_profit(edit self, company: Str, year: Year, amount: Amount)
   claim @has_recorded_profit(old self, company, year, amount)
 
   @ledger.add_profit(company, year, amount)
-  _ = @ledger.deduct(company, company, year, limit: amount, since: 0)
+  _ = @ledger.deduct(company, company, year, limit: amount, since: earliest_date)
 }
 
 // The ruling allows all that may pass, and just that has passed. Outside a group, that's nothing.
@@ -369,8 +371,9 @@ spec fn Assessment.has_passed_losses(
   GroupTransfer { year, giver, taker, amount } = transfer
   ruling.transfer == transfer
     and identical(@ownership, before.ownership)
-    and (amount == 0 or before.groups.is_oldest_year(before.groups.oldest_year(transfer), transfer))
-    and if amount > 0 and before.groups.oldest_year(transfer) is some(since) {
+    and (amount == 0
+      or before.groups.is_oldest_opening(before.groups.oldest_opening(transfer), transfer))
+    and if amount > 0 and before.groups.oldest_opening(transfer) is some(since) {
       ruling.allowed == min(amount, before.ledger.most_deductible(giver, taker, year, since))
         and @ledger.has_deducted(before.ledger, giver, taker, year, since, ruling.allowed)
     } else {
@@ -384,10 +387,14 @@ fn Assessment.pass_losses(edit self, transfer: GroupTransfer) -> Ruling {
   claim (result.shortfall is none) == (result.allowed == transfer.amount)
   claim (result.shortfall == :not_a_group)
     == (transfer.amount > 0
-      and not @groups.were_a_group((transfer.giver, transfer.taker), transfer.year, transfer.year))
+      and not @groups.were_a_group(
+        (transfer.giver, transfer.taker),
+        first_day_of(transfer.year),
+        transfer.year,
+      ))
 
   if transfer.amount == 0 { return Ruling { transfer, allowed: 0, shortfall: none } }
-  since = @groups.oldest_year(transfer)
+  since = @groups.oldest_opening(transfer)
     else return Ruling { transfer, allowed: 0, shortfall: :not_a_group }
   allowed = @ledger.deduct(transfer.giver, transfer.taker, transfer.year, transfer.amount, since)
   shortfall = if allowed < transfer.amount { some(@what_ran_out(transfer)) } else { none }

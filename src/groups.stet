@@ -1,5 +1,6 @@
 // Which companies are closely enough owned to pass losses to each other, and since when.
 import time { Date, Year }
+import ./days { earliest_date, first_day_of }
 import ./facts { GroupTransfer }
 import ./fraction { Fraction }
 import ./history { Period, common_value, is_group, one_more_period, smaller_stakes, were_a_group }
@@ -11,23 +12,23 @@ import ./stakes { Stakes, stake_of }
 pub type Groups {
   pub readonly threshold: Fraction,
 
-  // The earliest year since whose opening each pair has been a group without a gap.
-  since: Map<(Text, Text), Int?>,
+  // The earliest day since whose opening each pair has been a group without a gap.
+  since: Map<(Text, Text), Date?>,
   pairs: Mentions<(Text, Text)>,
   internal readonly history: ProofOnly<List<Period>>,
 }
   claim every pair, since in @since { is_since(since, @history, pair, @threshold) }
   claim every pair, _ in @since { @pairs.has(pair.0, pair) and @pairs.has(pair.1, pair) }
 
-// Whether `since` is the earliest year from whose opening the pair has been a group until now.
-spec fn is_since(since: Int?, history: [Period], pair: (Text, Text), threshold: Fraction) -> Bool {
+// Whether `since` is the earliest day from whose opening the pair has been a group until now.
+spec fn is_since(since: Date?, history: [Period], pair: (Text, Text), threshold: Fraction) -> Bool {
   now = history.last() else return false
-  (since is not none) == is_group(pair, now.ownership.stakes, threshold) and every year: Year {
-    (since is some(oldest) and oldest <= year) == were_a_group(history, pair, threshold, year, 9999)
+  (since is not none) == is_group(pair, now.ownership.stakes, threshold) and every day: Date {
+    (since is some(oldest) and oldest <= day) == were_a_group(history, pair, threshold, day, 9999)
   }
 }
 
-pub spec fn Groups.were_a_group(self, pair: (Text, Text), first: Year, last: Year) -> Bool {
+pub spec fn Groups.were_a_group(self, pair: (Text, Text), first: Date, last: Year) -> Bool {
   were_a_group(@history, pair, @threshold, first, last)
 }
 
@@ -40,7 +41,7 @@ internal fn Groups.new(
   transfers: [GroupTransfer],
   ownership: Ownership,
 ) -> Groups {
-  spec opening = Period { start: Date { year: 0, month: 1, day: 1 }, ownership }
+  spec opening = Period { start: earliest_date, ownership }
 
   claim result.threshold == threshold and identical(result.history, [opening])
 
@@ -53,7 +54,7 @@ internal fn Groups.new(
 
   for transfer in transfers {
     pair = (transfer.giver, transfer.taker)
-    groups.since[pair] = if are_grouped(pair, ownership, threshold) { 0 } else { none }
+    groups.since[pair] = if are_grouped(pair, ownership, threshold) { earliest_date } else { none }
     groups.pairs.add([transfer.giver, transfer.taker], pair)
   }
 
@@ -72,24 +73,23 @@ internal fn Groups.follow(edit self, date: Date, affected: Set<Text>, ownership:
 
   claim @threshold == old @threshold and identical(@history, old @history + [period])
 
-  prove every pair: (Text, Text), year: Year {
-    were_a_group(@history + [period], pair, @threshold, year, 9999)
+  prove every pair: (Text, Text), day: Date {
+    were_a_group(@history + [period], pair, @threshold, day, 9999)
       == (is_group(pair, ownership.stakes, @threshold)
-        and (@were_a_group(pair, year, 9999) or date <= Date { year, month: 1, day: 1 }))
+        and (@were_a_group(pair, day, 9999) or date <= day))
   } by {
-    one_more_period(@history, period, pair, @threshold, year, 9999)
+    one_more_period(@history, period, pair, @threshold, day, 9999)
   }
 
-  prove (date.day_of_year() == 1) == (date.month == 1 and date.day == 1)
   @history = proof_only(@history + [period])
   touched = @pairs.of_any(affected.keys())
   for pair in touched {
     invariant @since.keys() == (old @since).keys()
-    invariant every other, year in @since {
+    invariant every other, day in @since {
       if _rest.has(other) {
-        year == (old @since)[other]
+        day == (old @since)[other]
       } else {
-        is_since(year, @history, other, @threshold)
+        is_since(day, @history, other, @threshold)
       }
     }
 
@@ -97,7 +97,7 @@ internal fn Groups.follow(edit self, date: Date, affected: Set<Text>, ownership:
     if not are_grouped(pair, ownership, @threshold) {
       since = none
     } else if since is none {
-      since = if date.day_of_year() == 1 { date.year } else { date.year + 1 }
+      since = date
     }
 
     prove is_since((old @since)[pair], old @history, pair, @threshold)
@@ -105,23 +105,25 @@ internal fn Groups.follow(edit self, date: Date, affected: Set<Text>, ownership:
   }
 }
 
-// The year of the oldest loss that a transfer may pass, asked at the end of the transfer's year.
+// The earliest that a loss may have opened for a transfer to pass it, asked at the year's end.
 // It's none if the two weren't a group for the whole of that year.
-internal fn Groups.oldest_year(self, transfer: GroupTransfer) -> Int? {
+internal fn Groups.oldest_opening(self, transfer: GroupTransfer) -> Date? {
   claim if @has_nothing_after(Date { year: transfer.year, month: 12, day: 31 }) {
-    @is_oldest_year(result, transfer)
+    @is_oldest_opening(result, transfer)
   }
 
   since = try @since[(transfer.giver, transfer.taker)]
-  if since <= transfer.year { since } else { none }
+  if since <= first_day_of(transfer.year) { since } else { none }
 }
 
-// Whether the transfer's companies count as a group for just the losses from `oldest` on.
-pub spec fn Groups.is_oldest_year(self, oldest: Int?, transfer: GroupTransfer) -> Bool {
+// Whether the transfer's companies count as a group for just the losses opened from `oldest` on.
+pub spec fn Groups.is_oldest_opening(self, oldest: Date?, transfer: GroupTransfer) -> Bool {
   GroupTransfer { year, giver, taker, .. } = transfer
-  (oldest is not none) == @were_a_group((giver, taker), year, year) and every arose: Year {
-    if arose <= year {
-      (oldest is some(since) and since <= arose) == @were_a_group((giver, taker), arose, year)
+  all_year = @were_a_group((giver, taker), first_day_of(year), year)
+  (oldest is not none) == all_year and every opening: Date {
+    if opening.year <= year {
+      (oldest is some(since) and since <= opening)
+        == (all_year and @were_a_group((giver, taker), opening, year))
     }
   }
 }

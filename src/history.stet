@@ -11,18 +11,17 @@ import ./stakes { Stakes, are_alike, are_all_alike, value_of }
 pub spec data Period { start: Date, ownership: Ownership }
 
 // Whether two companies' common ownership met the threshold at every moment from the opening of the
-// year `first` to the end of the year `last`. A year opens after the sales of its 1 January.
+// day `first` to the end of the year `last`. A day opens after all of its sales.
 pub spec fn were_a_group(
   history: [Period],
   pair: (Text, Text),
   threshold: Fraction,
-  first: Year,
+  first: Date,
   last: Year,
 ) -> Bool {
   opaque
   every at, period in history {
-    was_over = history.get(at + 1) is some(next)
-      and next.start <= Date { year: first, month: 1, day: 1 }
+    was_over = history.get(at + 1) is some(next) and next.start <= first
     was_over or period.start.year > last or is_group(pair, period.ownership.stakes, threshold)
   }
 }

@@ -1,5 +1,5 @@
 // Every company's losses and profits.
-import time { Year }
+import time { Date, Year }
 import ./continuity { Continuity }
 import ./facts { Amount, Cause, Company, Dollars, Result }
 import ./fraction { Fraction }
@@ -125,7 +125,7 @@ pub spec fn Ledger.most_deductible(
   giver: Text,
   taker: Text,
   year: Year,
-  since: Int,
+  since: Date,
 ) -> Dollars {
   profit = @profits.get((taker, year)) else return 0
   losses = @losses.get(giver) else return 0
@@ -140,7 +140,7 @@ pub spec fn Ledger.has_deducted(
   giver: Text,
   taker: Text,
   year: Year,
-  since: Int,
+  since: Date,
   amount: Dollars,
 ) -> Bool {
   was = before.profits.get((taker, year)) else return amount == 0 and identical(self, before)
@@ -157,7 +157,7 @@ pub spec fn Ledger.has_spent(
   giver: Text,
   taker: Text,
   year: Year,
-  since: Int,
+  since: Date,
   amount: Dollars,
 ) -> Bool {
   had = before.losses.get(giver) else return false
@@ -167,7 +167,7 @@ pub spec fn Ledger.has_spent(
     and @keeps_other_losses(before, giver)
 }
 
-// Sets up to `limit` of the giver's losses, from the year `since` on, against the taker's profit of
+// Sets up to `limit` of the giver's losses, opened from `since` on, against the taker's profit of
 // `year`. Returns how much that came to. A company that uses its own losses is both.
 internal fn Ledger.deduct(
   edit self,
@@ -175,7 +175,7 @@ internal fn Ledger.deduct(
   taker: Str,
   year: Year,
   limit: Amount,
-  since: Int,
+  since: Date,
 ) -> Amount {
   claim @has_deducted(old self, giver, taker, year, since, result)
 

@@ -2,8 +2,9 @@
 // `Losses.deduct_from`, which moves the same amount on both sides, is the only way to spend one.
 part proofs/losses
 
-import time { Year }
+import time { Date, Year }
 import ./continuity { Continuity }
+import ./days { Days }
 import ./facts { Amount, Cause, Dollars }
 import ./fraction { Fraction, is_less }
 import ./stakes { Stakes }
@@ -14,11 +15,14 @@ pub data Use { company: Text, year: Year, amount: Amount }
 
 pub type Loss {
   pub readonly year: Year,
+  pub readonly days: Days,
   pub readonly amount: Amount,
   pub readonly used: Amount = 0,
   pub readonly uses: List<Use> = [],
   pub readonly continuity: Continuity,  // It's followed until nothing is available.
 }
+  claim @days.first.year == @year and @days.last.year == @year
+
   // All that any companies deduct comes to no more than the loss.
   claim @used == @uses.sum(use => use.amount) and @used <= @amount
 
@@ -40,12 +44,15 @@ pub fn Loss.available(self) -> Amount {
   if @continuity.broken_by is none { @amount - @used } else { 0 }
 }
 
-// What can be set against a profit of `year`, if losses from before `since` are ruled out.
-fn Loss.usable(self, since: Int, year: Year) -> Amount {
-  claim if result > 0 { since <= @year <= year and @continuity.broken_by is none }
-  claim if since <= @year <= year { result == @available() }
+// What can be set against a profit of `year`, if losses that opened before `since` are ruled out.
+fn Loss.usable(self, since: Date, year: Year) -> Amount {
+  claim if result > 0 {
+    since <= @days.first and @year <= year and @continuity.broken_by is none
+  }
 
-  if since <= @year <= year { @available() } else { 0 }
+  claim if since <= @days.first and @year <= year { result == @available() }
+
+  if since <= @days.first and @year <= year { @available() } else { 0 }
 }
 
 fn Loss.spend(edit self, use: Use) {
@@ -58,7 +65,7 @@ fn Loss.spend(edit self, use: Use) {
 // A sale or a deal moves the continuity of a loss that's still available, and changes nothing else.
 pub spec fn Loss.has_followed(self, before: Loss, cause: Cause, now: Stakes) -> Bool {
   if before.available() == 0 { return identical(self, before) }
-  @year == before.year
+  @days == before.days
     and @amount == before.amount
     and @uses == before.uses
     and @continuity.has_followed(before.continuity, cause, now)
@@ -114,7 +121,7 @@ pub spec fn Losses.has_loss(self, year: Year, amount: Dollars) -> Bool {
 pub spec fn Losses.carry_on_from(self, before: Losses) -> Bool {
   @by_year.size >= before.by_year.size and every at, was in before.by_year {
     loss = @by_year[at]
-    loss.year == was.year
+    loss.days == was.days
       and loss.amount == was.amount
       and loss.used >= was.used
       and (was.forfeited() == 0 or loss.forfeited() == was.forfeited())
@@ -142,7 +149,7 @@ pub spec fn Losses.have_gained(
   if @by_year.size != count + 1 { return false }
   added = @by_year[count]
   identical(@by_year[..count], before.by_year)
-    and added.year == year
+    and added.days == Days.of_year(year)
     and added.amount == amount
     and added.used == 0
     and added.uses.is_empty()
@@ -160,7 +167,7 @@ internal fn Losses.add(edit self, year: Year, amount: Amount, continuity: Contin
   }
 
   if @amount().checked_add(amount) is none { fail Problem.too_much_loss(@company) }
-  @by_year.push(Loss { year, amount, continuity })
+  @by_year.push(Loss { year, days: Days.of_year(year), amount, continuity })
 }
 
 pub spec fn Losses.have_followed(self, before: Losses, cause: Cause, now: Stakes) -> Bool {
@@ -184,22 +191,22 @@ internal fn Losses.follow(edit self, cause: Cause, now: Stakes) {
   for edit loss in @by_year { loss.follow(cause, now) }
 }
 
-pub spec fn Losses.usable(self, since: Int, year: Year) -> Dollars {
+pub spec fn Losses.usable(self, since: Date, year: Year) -> Dollars {
   @by_year.sum(loss => loss.usable(since, year))
 }
 
 // Whether only what was usable has been spent, and only once every older loss had nothing usable
-// left. Spending changes no loss's year, amount or continuity.
+// left. Spending changes no loss's days, amount or continuity.
 pub spec fn Losses.were_spent_in_order(
   self,
   before: Losses,
   taker: Text,
-  since: Int,
+  since: Date,
   year: Year,
 ) -> Bool {
   @by_year.size == before.by_year.size and every at, loss in @by_year {
     was = before.by_year[at]
-    loss.year == was.year
+    loss.days == was.days
       and loss.amount == was.amount
       and identical(loss.continuity, was.continuity)
       and was.used <= loss.used <= was.used + was.usable(since, year)
@@ -216,13 +223,13 @@ pub spec fn Loss.has_uses_of(self, before: Loss, taker: Text, year: Year) -> Boo
   @uses == before.uses + [Use { company: taker, year, amount: @used - before.used }]
 }
 
-// Deducts up to `limit` from a profit, out of the losses from the year `since` on, and returns how
-// much that came to.
+// Deducts up to `limit` from a profit, out of the losses that opened from `since` on, and returns
+// how much that came to.
 internal fn Losses.deduct_from(
   edit self,
   edit profit: Profit,
   limit: Amount,
-  since: Int,
+  since: Date,
 ) -> Amount {
   spec before = old @by_year
   spec year = old profit.year

@@ -151,7 +151,7 @@ proof fn new_uses_are_in_group(
         :group_transfer(transfer) => {
           prove transfer.giver == giver and loss.has_uses_of(was, transfer.taker, transfer.year)
           prove loss.year <= transfer.year
-            and before.groups.were_a_group((giver, transfer.taker), loss.year, transfer.year)
+            and before.groups.were_a_group((giver, transfer.taker), loss.days.first, transfer.year)
         }
         :sales(_) | :loss(_) => prove false
       }
@@ -192,8 +192,8 @@ proof fn same_stakes_do_no_harm(after: Assessment, before: Assessment, transacti
   }
 
   groups = before.groups
-  prove every pair: (Text, Text), first: Year, last: Year {
-    if first <= last and groups.were_a_group(pair, first, last) {
+  prove every pair: (Text, Text), first: Date, last: Year {
+    if first.year <= last and groups.were_a_group(pair, first, last) {
       after.groups.were_a_group(pair, first, last)
     }
   } by {

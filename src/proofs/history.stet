@@ -6,20 +6,16 @@ pub proof fn one_more_period(
   added: Period,
   pair: (Text, Text),
   threshold: Fraction,
-  first: Year,
+  first: Date,
   last: Year,
 ) {
-  require first <= last, every period in history { period.start <= added.start }
+  require first.year <= last, every period in history { period.start <= added.start }
 
   spec before = were_a_group(history, pair, threshold, first, last)
   spec now = is_group(pair, added.ownership.stakes, threshold)
 
   claim were_a_group(history + [added], pair, threshold, first, last)
-    == if added.start.year > last {
-      before
-    } else {
-      now and (before or added.start <= Date { year: first, month: 1, day: 1 })
-    }
+    == if added.start.year > last { before } else { now and (before or added.start <= first) }
 }
 
 pub proof fn same_stakes_keep_a_group(
@@ -27,10 +23,10 @@ pub proof fn same_stakes_keep_a_group(
   added: Period,
   pair: (Text, Text),
   threshold: Fraction,
-  first: Year,
+  first: Date,
   last: Year,
 ) {
-  require first <= last, every period in history { period.start <= added.start }
+  require first.year <= last, every period in history { period.start <= added.start }
   require history.last() is some(before)
     and are_all_alike(added.ownership.stakes, before.ownership.stakes)
   require were_a_group(history, pair, threshold, first, last)

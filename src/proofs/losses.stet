@@ -23,7 +23,7 @@ pub proof fn spending_stays_up_to_date(
   losses: Losses,
   before: Losses,
   taker: Text,
-  since: Int,
+  since: Date,
   year: Year,
   threshold: Fraction,
   now: Stakes,
