@@ -51,6 +51,13 @@ pub Sale is Shown {
 // What a change of ownership is put down to: a whole deal, or a sale that isn't in one.
 pub type Cause = sale(Sale) | deal(name: Text, date: Date)
 
+pub fn Cause.date(self) -> Date {
+  match self {
+    :sale(sale) => sale.date
+    :deal(_, date) => date
+  }
+}
+
 pub Cause is Shown {
   fn text(self) -> Text {
     match self {

@@ -1,35 +1,42 @@
 // What difference a share sale would make to the losses in a case.
+import time { Year }
 import ./assessment { assess }
-import ./facts { Amount, Case, Cause, Sale }
+import ./facts { Amount, Case, Cause, Dollars, Sale }
 import ./losses { Loss, Losses }
 import ./problem { Problem }
 
-// One of a company's losses as it stands at the end of the case, without the sale and with it.
-pub data Effect { sale: Sale, company: Text, without_sale: Loss, with_sale: Loss }
+// One company's loss of one year as it stands at the end of the case, without the sale and with it.
+// A loss that isn't split is its own only part.
+pub data Effect {
+  sale: Sale,
+  company: Text,
+  without_sale: Loss,  // The last part.
+  with_sale: Loss,     // The part that the sale forfeits, or else the last.
+  parts_without_sale: List<Loss>,
+  parts_with_sale: List<Loss>,
+}
 
-// All that the sale itself forfeits, even if a later one would have. Otherwise, how much more ends
-// up forfeited with it. One that's dated in the past can also lead to less, which destroys nothing.
+// All that the sale itself forfeits, even if a later one would have, or if it's more, all the extra
+// that ends up forfeited. One that's dated in the past can also lead to less, which destroys
+// nothing.
 pub fn Effect.destroyed(self) -> Amount {
-  spec by_the_sale = forfeited_by(@sale, @with_sale) - forfeited_by(@sale, @without_sale)
-  spec in_all = @with_sale.forfeited() - @without_sale.forfeited()
+  spec by_the_sale =
+    forfeited_by(@sale, @parts_with_sale) - forfeited_by(@sale, @parts_without_sale)
+  spec in_all = total_forfeited(@parts_with_sale) - total_forfeited(@parts_without_sale)
 
   claim result == max(max(by_the_sale, in_all), 0)
 
-  // If it's blamed both ways, the blame is on a recorded sale that's just like it.
-  itself = Cause.sale(@sale)
-  if @with_sale.continuity.broken_by == itself and @without_sale.continuity.broken_by != itself {
-    return @with_sale.forfeited()
-  }
-
-  max(@with_sale.forfeited() - @without_sale.forfeited(), 0)
+  itself = blamed_amount(@sale, @parts_without_sale, @parts_with_sale)
+  max(max(itself, extra_forfeited(@parts_without_sale, @parts_with_sale)), 0)
 }
 
-// Lists each loss, in any company, that the sale would destroy, or whose continuity or forfeited
-// amount it would change. The sale may have any date, and comes after the case's own sales and
-// deals of that day.
+// Lists each year's loss, in any company, that the sale would destroy, or whose continuity or
+// forfeited amount it would change. The sale may have any date, and comes after the case's own
+// sales and deals of that day.
 pub fn preview(case: Case, sale: Sale) -> List<Effect> fails Problem {
   // It succeeds just when the sale names no deal and the case can be assessed both ways. It reports
-  // harm just when recording the sale would forfeit more of some loss, in all or by that sale.
+  // harm just when recording the sale would forfeit more of some year's loss, in all or by that
+  // sale.
   claim succeeds
     == (sale.deal is none
       and assess(case) succeeds
@@ -45,10 +52,10 @@ pub fn preview(case: Case, sale: Sale) -> List<Effect> fails Problem {
   // A sale that's called harmless is never blamed for a forfeiture once it's recorded.
   claim if succeeds and not destroys_any(result) {
     every company, losses in assess(case).ledger.losses {
-      every at, was in losses.by_year {
-        if assess(after_recording(case, sale)).ledger.losses.get(company) is some(changed)
-            and changed.by_year.get(at) is some(now) {
-          forfeited_by(sale, now) == 0 or was.continuity.broken_by == Cause.sale(sale)
+      every was in losses.by_year {
+        if assess(after_recording(case, sale)).ledger.losses.get(company) is some(changed) {
+          forfeited_by(sale, parts_in(was.year, changed.by_year))
+            <= forfeited_by(sale, parts_in(was.year, losses.by_year))
         }
       }
     }
@@ -65,8 +72,16 @@ fn after_recording(case: Case, sale: Sale) -> Case {
   Case { ..case, sales: case.sales + [sale] }
 }
 
-spec fn forfeited_by(sale: Sale, loss: Loss) -> Amount {
-  if loss.continuity.broken_by == Cause.sale(sale) { loss.forfeited() } else { 0 }
+spec fn parts_in(year: Year, losses: [Loss]) -> [Loss] { losses.filter(loss => loss.year == year) }
+
+spec fn total_forfeited(parts: [Loss]) -> Dollars { parts.sum(part => part.forfeited()) }
+
+spec fn forfeited_by(sale: Sale, parts: [Loss]) -> Dollars {
+  parts.sum(part => if part.continuity.broken_by == Cause.sale(sale) {
+    part.forfeited()
+  } else {
+    0
+  })
 }
 
 spec fn forfeits_more(
@@ -80,10 +95,14 @@ spec fn forfeits_more(
 }
 
 spec fn is_harmed(sale: Sale, with_sale: [Loss], without_sale: [Loss]) -> Bool {
-  any at, was in without_sale {
-    with_sale.get(at) is some(now)
-      and (now.forfeited() > was.forfeited() or forfeited_by(sale, now) > forfeited_by(sale, was))
+  any was in without_sale {
+    loses_more(sale, parts_in(was.year, with_sale), parts_in(was.year, without_sale))
   }
+}
+
+spec fn loses_more(sale: Sale, with_sale: [Loss], without_sale: [Loss]) -> Bool {
+  total_forfeited(with_sale) > total_forfeited(without_sale)
+    or forfeited_by(sale, with_sale) > forfeited_by(sale, without_sale)
 }
 
 fn compare(
@@ -107,21 +126,50 @@ fn compare(
   effects
 }
 
-// The results are the same with the sale and without it, so the losses are in the same places.
+// The results are the same with the sale and without it, so the same years have losses.
 fn effects_on(sale: Sale, company: Str, without_sale: [Loss], with_sale: [Loss]) -> List<Effect> {
   claim destroys_any(result) == is_harmed(sale, with_sale, without_sale)
 
+  changed = with_sale.group_by(loss => loss.year)
   var effects = List<Effect>()
-  for at, was in without_sale {
-    invariant destroys_any(effects) == is_harmed(sale, with_sale, without_sale[..at])
-
-    now = with_sale[at]
-    effect = Effect { sale, company, without_sale: was, with_sale: now }
-    differs = now.continuity.kept != was.continuity.kept or now.forfeited() != was.forfeited()
+  for year, parts in without_sale.group_by(loss => loss.year) {
+    effect = effect_on(sale, company, parts, changed[year])
+    differs = effect.with_sale.continuity.kept != effect.without_sale.continuity.kept
+      or extra_forfeited(parts, changed[year]) != 0
     if differs or effect.destroyed() > 0 { effects.push(effect) }
   }
 
   effects
+}
+
+fn effect_on(sale: Sale, company: Str, without_sale: [Loss], with_sale: [Loss]) -> Effect {
+  shown = if blamed_amount(sale, without_sale, with_sale) > 0 {
+    with_sale.find_where(part => is_blamed(sale, part)) else panic("the sale forfeits a part")
+  } else {
+    with_sale.size - 1
+  }
+
+  Effect {
+    sale,
+    company,
+    without_sale: without_sale[without_sale.size - 1],
+    with_sale: with_sale[shown],
+    parts_without_sale: without_sale,
+    parts_with_sale: with_sale,
+  }
+}
+
+// What the sale itself forfeits. If it's blamed both ways, the blame is on a recorded sale that's
+// just like it.
+fn blamed_amount(sale: Sale, without_sale: [Loss], with_sale: [Loss]) -> Dollars {
+  with_sale.sum(part => if is_blamed(sale, part) { part.forfeited() } else { 0 })
+    - without_sale.sum(part => if is_blamed(sale, part) { part.forfeited() } else { 0 })
+}
+
+fn is_blamed(sale: Sale, part: Loss) -> Bool { part.continuity.broken_by == Cause.sale(sale) }
+
+fn extra_forfeited(without_sale: [Loss], with_sale: [Loss]) -> Dollars {
+  with_sale.sum(part => part.forfeited()) - without_sale.sum(part => part.forfeited())
 }
 
 pub fn destroys_any(effects: [Effect]) -> Bool { effects.any(effect => effect.destroyed() > 0) }

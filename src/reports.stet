@@ -127,11 +127,12 @@ pub fn verdict(sale: Sale, effects: [Effect]) -> Text {
       effect.with_sale.continuity.kept.percent(),
       money(effect.destroyed()),
     ])
-    if effect.destroyed() > 0 and effect.without_sale.continuity.broken_by is some(later) {
-      loss = "{effect.company}'s {effect.without_sale.year} loss"
-      notes += line(
-        "Without it, {money(effect.without_sale.forfeited())} of {loss} is forfeited by {later}."
-      )
+    if effect.destroyed() == 0 { continue }
+    for part in effect.parts_without_sale {
+      if part.continuity.broken_by is some(later) and later.date() > sale.date {
+        loss = "{effect.company}'s {part.year} loss"
+        notes += line("Without it, {money(part.forfeited())} of {loss} is forfeited by {later}.")
+      }
     }
   }
 
