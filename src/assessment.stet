@@ -20,6 +20,7 @@ import ./transactions { Transaction, are_deals_valid, check_deals }
 // How things stand after everything in a case.
 pub type Assessment {
   pub readonly threshold: Fraction,
+  pub readonly split_years: Bool,
   pub readonly ownership: Ownership,
   pub readonly groups: Groups,
   pub readonly ledger: Ledger,
@@ -77,6 +78,7 @@ pub fn assess(case: Case) -> Assessment fails Problem {
 
   var assessment = Assessment {
     threshold: case.threshold,
+    split_years: case.split_years,
     ownership,
     groups: Groups.new(case.group_threshold else case.threshold, case.group_transfers, ownership),
     ledger: Ledger.new(case.companies),
@@ -271,9 +273,19 @@ fn Assessment.record_sales(edit self, transaction: Transaction) {
 
   cause = transaction.cause()
   affected = @ownership.record(transaction.sales())
+  if @split_years {
+    split_years_in(edit @ledger, affected.keys(), transaction.date(), @ownership)
+  }
+
   follow_in(edit @ledger, affected.keys(), cause, @ownership)
   proof every_loss_has_followed(@ledger, old self, affected.keys(), cause, @ownership)
   @groups.follow(transaction.date(), affected, @ownership)
+}
+
+fn split_years_in(edit ledger: Ledger, companies: [Text], date: Date, ownership: Ownership) {
+  for company in companies {
+    ledger.split_year(company, date, ownership.stakes_in(company))
+  }
 }
 
 fn follow_in(edit ledger: Ledger, companies: [Text], cause: Cause, ownership: Ownership) {

@@ -42,6 +42,13 @@ internal fn Continuity.follow(edit self, cause: Cause, now: Stakes) {
   if @kept.is_below(@threshold) { @broken_by = cause }
 }
 
+// Whether it would be below the threshold, once it had followed the owners to these stakes.
+internal fn Continuity.would_break(self, now: Stakes) -> Bool {
+  var lowest = @lowest
+  if not lower(edit lowest, now) { return @broken_by is not none }
+  fraction.sum(lowest.values()).is_below(@threshold)
+}
+
 // Whether this is `before` with its lowest stakes brought up to date, and any break blamed on
 // `cause`.
 pub spec fn Continuity.has_followed(self, before: Continuity, cause: Cause, now: Stakes) -> Bool {

@@ -1,6 +1,6 @@
 // Short ways for tests to write their facts.
 import time { Date, Year }
-import ./facts { Company, Income, Result, Sale, Shares }
+import ./facts { Case, Company, Income, Result, Sale, Shares }
 import ./fraction { Fraction }
 import ./stakes { Stakes }
 
@@ -24,4 +24,16 @@ pub fn percent(number: Int) -> Fraction { Fraction.ratio(number, 100) }
 
 pub fn stakes(percentages: [(Text, Int)]) -> Stakes {
   Map.of(percentages, ((owner, number)) => (owner, percent(number)))
+}
+
+// A case that splits years, where Ann starts with all 100 shares in Mill.
+pub fn split_mill(results: [(Year, Income)], sales: [Sale]) -> Case {
+  Case {
+    threshold: percent(49),
+    split_years: true,
+    final_owners: ["Ann", "Ben", "Cy"],
+    companies: [company("Mill", [("Ann", 100)])],
+    results: results.map(((year, amount)) => income("Mill", year, amount)),
+    sales,
+  }
 }

@@ -13,8 +13,9 @@ pub type Income = Dollars where it.units > Int.min_value(), "is too large a loss
 // The lists may be in any order. But one day's sales, and one year's group transfers, happen in the
 // order that they're listed. A whole deal happens where its first sale is.
 pub data Case {
-  threshold: Fraction,                // How much of the ownership has to stay the same.
+  threshold: Fraction,  // How much of the ownership has to stay the same.
   group_threshold: Fraction? = none,  // The common ownership of a group, if it's different.
+  split_years: Bool = false,  // Whether a sale that forfeits a loss splits its year's result.
   final_owners: List<Text>,
   companies: List<Company>,
   results: List<Result> = [],

@@ -91,6 +91,11 @@ internal fn Ledger.add_profit(edit self, company: Str, year: Year, amount: Amoun
   @profits[(Text(company), year)] = Profit.new(company, year, amount)
 }
 
+// Splits a company's result for the year, just before it follows a sale or a deal to these stakes.
+internal fn Ledger.split_year(edit self, company: Str, date: Date, now: Stakes) {
+  @losses[company].split(date, now)
+}
+
 internal fn Ledger.follow(edit self, company: Str, cause: Cause, now: Stakes) {
   claim @losses[company].have_followed((old @losses)[company], cause, now)
   claim @keeps_other_losses(old self, company) and identical(@profits, old @profits)

@@ -4,18 +4,20 @@ part proofs/losses
 
 import time { Date, Year }
 import ./continuity { Continuity }
-import ./days { Days }
+import ./days { Days, accrued_before, last_day_of }
 import ./facts { Amount, Cause, Dollars }
 import ./fraction { Fraction, is_less }
-import ./stakes { Stakes }
+import ./stakes { Stakes, add_up_to_one }
 import ./problem { Problem }
 
 // Part of a loss that `company` deducted from its profit of `year`.
 pub data Use { company: Text, year: Year, amount: Amount }
 
+// A year's loss, or if a sale has split the year, one part of it.
 pub type Loss {
   pub readonly year: Year,
   pub readonly days: Days,
+  pub readonly whole: Amount,  // The whole year's loss.
   pub readonly amount: Amount,
   pub readonly used: Amount = 0,
   pub readonly uses: List<Use> = [],
@@ -77,6 +79,32 @@ fn Loss.follow(edit self, cause: Cause, now: Stakes) {
   if @available() > 0 { @continuity.follow(cause, now) }
 }
 
+// Whether a sale or a deal that leaves these stakes would forfeit any of it.
+fn Loss.is_at_risk(self, now: Stakes) -> Bool { @available() > 0 and @continuity.would_break(now) }
+
+// The part that accrued before a date, unless that's nothing.
+fn Loss.part_before(self, date: Date) -> Loss? {
+  require @uses.is_empty(), @days.first <= date <= @days.last
+
+  amount = accrued_before(@whole, date) - accrued_before(@whole, @days.first)
+  if amount == 0 { return none }
+  last = date.plus_days(-1) else panic("something accrued before this date")
+  Loss { ..self, days: Days { first: @days.first, last }, amount }
+}
+
+// The rest, as a new loss that opens on that date from these stakes.
+fn Loss.part_from(self, date: Date, now: Stakes) -> Loss {
+  require @days.last == last_day_of(date.year)
+
+  Loss {
+    year: @year,
+    days: Days { first: date, last: @days.last },
+    whole: @whole,
+    amount: @whole - accrued_before(@whole, date),
+    continuity: Continuity.new(@continuity.threshold, now),
+  }
+}
+
 pub type Profit {
   pub readonly company: Text,
   pub readonly year: Year,
@@ -98,7 +126,7 @@ pub fn Profit.taxable(self) -> Amount {
 // One company's losses.
 pub type Losses { pub readonly company: Text, pub readonly by_year: List<Loss> = [] }
   claim every later in 0..@by_year.size {
-    every earlier in 0..later { @by_year[earlier].year < @by_year[later].year }
+    every earlier in 0..later { @by_year[earlier].days.last < @by_year[later].days.first }
   }
 
 internal fn Losses.new(company: Str) -> Losses { Losses { company } }
@@ -167,7 +195,20 @@ internal fn Losses.add(edit self, year: Year, amount: Amount, continuity: Contin
   }
 
   if @amount().checked_add(amount) is none { fail Problem.too_much_loss(@company) }
-  @by_year.push(Loss { year, days: Days.of_year(year), amount, continuity })
+  @by_year.push(Loss { year, days: Days.of_year(year), whole: amount, amount, continuity })
+}
+
+// Splits this year's loss, if a sale or a deal that leaves these stakes is about to forfeit it. A
+// part that opened earlier today has accrued nothing yet, so to split it just opens it afresh, and
+// that's how it comes to open from the stakes after all of the day's sales.
+internal fn Losses.split(edit self, date: Date, now: Stakes) {
+  loss = @by_year.last() else return
+  if loss.year != date.year or not (loss.days.first == date or loss.is_at_risk(now)) { return }
+
+  (accrued, rest) = (loss.part_before(date), loss.part_from(date, now))
+  _ = @by_year.pop()
+  if accrued is some(part) { @by_year.push(part) }
+  @by_year.push(rest)
 }
 
 pub spec fn Losses.have_followed(self, before: Losses, cause: Cause, now: Stakes) -> Bool {
@@ -212,7 +253,9 @@ pub spec fn Losses.were_spent_in_order(
       and was.used <= loss.used <= was.used + was.usable(since, year)
       and loss.has_uses_of(was, taker, year)
       and every older in @by_year {
-        if older.year < loss.year and loss.used > was.used { older.usable(since, year) == 0 }
+        if older.days.first < loss.days.first and loss.used > was.used {
+          older.usable(since, year) == 0
+        }
       }
   }
 }

@@ -1,6 +1,6 @@
 // These tests run the real command on a simulated machine.
 import server/scenarios { CommandResult, run_command, write_file }
-import ./examples { company, deal, income, percent, sale }
+import ./examples { company, deal, income, percent, sale, split_mill }
 
 const example: Str = embed "../examples/mill.json"
 
@@ -259,6 +259,88 @@ test "a deal's name can't add a line to a report or an error" with scenarios {
   with_example(() => {
     expect report_deal("A\nTotal", "Ann", "Cy", 10).stdout.contains("the deal A\u{FFFD}Total on")
     expect report_deal("A\nTotal", "Ann", "Cy", 60).stderr.lines().size == 1
+  })
+}
+
+// Mill loses 365,000 in 2021 and earns 100,000 in 2022. Ann sells all of it to Ben on 2021-07-01.
+const split: Str = embed "../examples/split.json"
+
+fn with_split(scene: fn()) {
+  scenarios.run(main, autostart: false, files: [("split.json", split)], scene)
+}
+
+test "each part of a split year is shown as a loss, by its days" with scenarios {
+  report = """
+    Continuity threshold: 49%
+
+    Losses of Mill
+    Year                            Loss        Used   Forfeited  Available  Continuity
+    2021-01-01 to 2021-06-30  181,000.00        0.00  181,000.00       0.00          0%
+    2021-07-01 to 2021-12-31  184,000.00  100,000.00        0.00  84,000.00        100%
+    Total                     365,000.00  100,000.00  181,000.00  84,000.00
+    The 2021-01-01 to 2021-06-30 loss was forfeited by Ann's sale of 100 shares in Mill to Ben on 2021-07-01.
+
+    Profits of Mill
+    Year      Profit    Deducted  Taxable
+    2022  100,000.00  100,000.00     0.00
+
+    """
+  working = """
+    Final owners of Mill
+    Owner       Stake
+    Ben    1/1 = 100%
+
+    The 2021-01-01 to 2021-06-30 loss of 181,000.00 (181 of 365 days)
+    Owner       Opening stake  Lowest stake
+    Ann            1/1 = 100%      0/1 = 0%
+    Continuity                     0/1 = 0%
+    181,000.00 was forfeited by Ann's sale of 100 shares in Mill to Ben on 2021-07-01.
+
+    The 2021-07-01 to 2021-12-31 loss of 184,000.00 (184 of 365 days)
+    Owner       Opening stake  Lowest stake
+    Ben            1/1 = 100%    1/1 = 100%
+    Continuity                   1/1 = 100%
+    100,000.00 was used by Mill in 2022.
+    84,000.00 is available.
+
+    """
+  with_split(() => {
+    expect run_command("report split.json") == CommandResult { stdout: report }
+    expect run_command("explain split.json Mill") == CommandResult { stdout: working }
+
+    write_file("whole.json", split.replace("true", "false"))
+    expect run_command("report whole.json").stdout.lines()[4]
+      == "2021   365,000.00  0.00  365,000.00       0.00          0%"
+  })
+}
+
+test "a proposed sale has one row for a year that's split" with scenarios {
+  sooner = """
+    Ann's sale of 30 shares in Mill to Cy on 2021-04-01 would destroy losses.
+
+    Company  Year  Continuity  With the sale  Destroyed
+    Mill     2021        100%            30%  90,000.00
+    Without it, 181,000.00 of Mill's 2021-01-01 to 2021-06-30 loss is forfeited by Ann's sale of 20 shares in Mill to Ben on 2021-07-01.
+
+    """
+  later = """
+    Ben's sale of 60 shares in Mill to Cy on 2023-01-01 would destroy losses.
+
+    Company  Year  Continuity  With the sale  Destroyed
+    Mill     2021        100%            40%  84,000.00
+
+    """
+  case = split_mill(
+    [(2021, -365_000)],
+    [sale("2021-02-01", "Mill", "Ann", "Ben", 40), sale("2021-07-01", "Mill", "Ann", "Ben", 20)],
+  )
+  to_cy = "--company Mill --buyer Cy"
+  with_split(() => {
+    write_file("two.json", json.encode(case))
+    expect run_command("sale two.json {to_cy} --seller Ann --shares 30 --date 2021-04-01")
+      == CommandResult { exit_code: 1, stdout: sooner }
+    expect run_command("sale split.json {to_cy} --seller Ben --shares 60 --date 2023-01-01")
+      == CommandResult { exit_code: 1, stdout: later }
   })
 }
 

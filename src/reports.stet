@@ -2,6 +2,7 @@
 import printf
 import unicode
 import ./assessment { Assessment, Ruling }
+import ./days { Days }
 import ./facts { Dollars, Sale }
 import ./fraction { Fraction }
 import ./losses { Loss, Losses, Profit }
@@ -33,9 +34,9 @@ fn loss_table(losses: Losses) -> Text {
   var notes = ""
   for loss in losses.by_year {
     amounts = money_cells([loss.amount, loss.used, loss.forfeited(), loss.available()])
-    rows.push(["{loss.year}"] + amounts + [loss.continuity.kept.percent()])
+    rows.push(["{loss.days}"] + amounts + [loss.continuity.kept.percent()])
     if loss.continuity.broken_by is some(cause) {
-      notes += line("The {loss.year} loss was forfeited by {cause}.")
+      notes += line("The {loss.days} loss was forfeited by {cause}.")
     }
   }
 
@@ -74,10 +75,16 @@ pub fn working(assessment: Assessment, company: Str) -> Text fails Problem {
   var text =
     line("Final owners of {company}") + owner_table(assessment.ownership.stakes_in(company))
   for loss in losses.by_year {
-    text += section("The {loss.year} loss of {money(loss.amount)}", lowest_table(loss) + fate(loss))
+    text += section(heading(loss), lowest_table(loss) + fate(loss))
   }
 
   text
+}
+
+fn heading(loss: Loss) -> Text {
+  title = "The {loss.days} loss of {money(loss.amount)}"
+  if loss.days.is_whole_year() { return title }
+  "{title} ({loss.days.count()} of {Days.of_year(loss.year).count()} days)"
 }
 
 fn owner_table(stakes: Stakes) -> Text {
@@ -130,7 +137,7 @@ pub fn verdict(sale: Sale, effects: [Effect]) -> Text {
     if effect.destroyed() == 0 { continue }
     for part in effect.parts_without_sale {
       if part.continuity.broken_by is some(later) and later.date() > sale.date {
-        loss = "{effect.company}'s {part.year} loss"
+        loss = "{effect.company}'s {part.days} loss"
         notes += line("Without it, {money(part.forfeited())} of {loss} is forfeited by {later}.")
       }
     }
