@@ -211,6 +211,7 @@ fn Assessment.apply(edit self, event: Event) {
     :sales(transaction) => @record_sales(transaction)
     :loss(Result { company, year, income }) => @record_loss(company, year, -income)
     :profit(Result { company, year, income }) => @record_profit(company, year, income)
+    :year_end(company, year) => @use_own_losses(company, year)
     :group_transfer(transfer) => {
       ruling = @pass_losses(transfer)
       @rulings.push(ruling)
@@ -228,6 +229,7 @@ spec fn Assessment.has_applied(self, before: Assessment, event: Event) -> Bool {
       :loss(Result { company, year, income }) => @has_recorded_loss(before, company, year, -income)
       :profit(Result { company, year, income }) =>
         @has_recorded_profit(before, company, year, income)
+      :year_end(company, year) => @has_used_own_losses(before, company, year)
       :group_transfer(transfer) =>
         @rulings.last() is some(ruling) and @has_passed_losses(before, transfer, ruling)
     }
@@ -348,7 +350,7 @@ fn Assessment.record_loss(edit self, company: Str, year: Year, amount: Amount) {
   @ledger.add_loss(company, year, amount, continuity)
 }
 
-// The profit is there in full, and has taken all that it can of its company's own losses.
+// The profit is there in full, with nothing deducted yet.
 spec fn Assessment.has_recorded_profit(
   self,
   before: Assessment,
@@ -356,12 +358,11 @@ spec fn Assessment.has_recorded_profit(
   year: Year,
   amount: Dollars,
 ) -> Bool {
-  had = before.ledger.losses.get(company) else return false
   profit = @ledger.profits.get((company, year)) else return false
   not before.ledger.profits.has((company, year))
     and profit.amount == amount
-    and profit.deducted == min(amount, had.usable(earliest_date, year))
-    and @ledger.has_spent(before.ledger, company, company, year, earliest_date, profit.deducted)
+    and profit.deducted == 0
+    and identical(@ledger.losses, before.ledger.losses)
     and @ledger.keeps_other_profits(before.ledger, (company, year))
     and identical(@ownership, before.ownership)
 }
@@ -370,7 +371,25 @@ fn Assessment.record_profit(edit self, company: Str, year: Year, amount: Amount)
   claim @has_recorded_profit(old self, company, year, amount)
 
   @ledger.add_profit(company, year, amount)
-  _ = @ledger.deduct(company, company, year, limit: amount, since: earliest_date)
+}
+
+// What was left of the profit has taken all that it can of its company's own losses.
+spec fn Assessment.has_used_own_losses(
+  self,
+  before: Assessment,
+  company: Text,
+  year: Year,
+) -> Bool {
+  amount = before.ledger.most_deductible(company, company, year, earliest_date)
+  @ledger.has_deducted(before.ledger, company, company, year, earliest_date, amount)
+    and identical(@ownership, before.ownership)
+}
+
+fn Assessment.use_own_losses(edit self, company: Str, year: Year) {
+  claim @has_used_own_losses(old self, company, year)
+
+  limit = @ledger.profits[(Text(company), year)].taxable()
+  _ = @ledger.deduct(company, company, year, limit, earliest_date)
 }
 
 // The ruling allows all that may pass, and just that has passed. Outside a group, that's nothing.

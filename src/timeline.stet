@@ -1,9 +1,17 @@
 // Puts the facts of a case in the order that they take effect.
 import time { Date, Year }
+import ./days { first_day_of, last_day_of }
 import ./facts { Case, GroupTransfer, Result }
 import ./transactions { Transaction, listed_transactions, transactions }
 
-pub type Event = sales(Transaction) | loss(Result) | profit(Result) | group_transfer(GroupTransfer)
+// A result is entered as its year opens. At the year's end, a profit takes its own company's
+// losses.
+pub type Event =
+  | sales(Transaction)
+  | loss(Result)
+  | profit(Result)
+  | year_end(company: Text, year: Year)
+  | group_transfer(GroupTransfer)
 
 pub fn timeline(case: Case) -> List<Event> {
   claim is_timeline_of(result, case)
@@ -11,6 +19,10 @@ pub fn timeline(case: Case) -> List<Event> {
   var events = transactions(case.sales).map(transaction => Event.sales(transaction))
   for result in case.results {
     events.push(if result.income < 0 { :loss(result) } else { :profit(result) })
+  }
+
+  for result in case.results {
+    if result.income >= 0 { events.push(:year_end(result.company, result.year)) }
   }
 
   for transfer in case.group_transfers { events.push(:group_transfer(transfer)) }
@@ -29,6 +41,9 @@ pub spec fn is_timeline_of(events: [Event], case: Case) -> Bool {
 spec fn listed_events(case: Case) -> [Event] {
   listed_transactions(case.sales, case.sales.size).map(transaction => Event.sales(transaction))
     + case.results.map(reported => event_for(reported))
+    + case.results
+      .filter(reported => reported.income >= 0)
+      .map(reported => Event.year_end(reported.company, reported.year))
     + case.group_transfers.map(transfer => Event.group_transfer(transfer))
 }
 
@@ -41,7 +56,7 @@ pub spec fn Event.reports(self, reported: Result) -> Bool { self == event_for(re
 pub spec fn Event.has_right_sign(self) -> Bool {
   match self {
     :loss(reported) | :profit(reported) => @reports(reported)
-    :sales(_) | :group_transfer(_) => true
+    :sales(_) | :year_end(_, _) | :group_transfer(_) => true
   }
 }
 
@@ -57,9 +72,9 @@ pub proof fn has_each_result(events: [Event], case: Case) {
 fn Event.time(self) -> (Date, Int) {
   match self {
     :sales(sold) => (sold.date(), 0)
-    :loss(result) => (Date { year: result.year, month: 1, day: 1 }, 1)
-    :profit(result) => (Date { year: result.year, month: 12, day: 31 }, 1)
-    :group_transfer(transfer) => (Date { year: transfer.year, month: 12, day: 31 }, 2)
+    :loss(result) | :profit(result) => (first_day_of(result.year), 1)
+    :year_end(_, year) => (last_day_of(year), 1)
+    :group_transfer(transfer) => (last_day_of(transfer.year), 2)
   }
 }
 
@@ -88,10 +103,10 @@ spec fn comes_before(first: Event, second: Event) -> Bool {
   if first.year() != second.year() { return first.year() < second.year() }
   match (first, second) {
     (:sales(sold), :sales(other)) => sold.date() < other.date()
-    (:sales(sold), :loss(_)) => sold.date().month == 1 and sold.date().day == 1
-    (:loss(_), :sales(sold)) => sold.date().month > 1 or sold.date().day > 1
-    (:sales(_) | :loss(_), :profit(_) | :group_transfer(_)) => true
-    (:profit(_), :group_transfer(_)) => true
+    (:sales(sold), :loss(_) | :profit(_)) => sold.date().month == 1 and sold.date().day == 1
+    (:loss(_) | :profit(_), :sales(sold)) => sold.date().month > 1 or sold.date().day > 1
+    (:sales(_) | :loss(_) | :profit(_), :year_end(_, _) | :group_transfer(_)) => true
+    (:year_end(_, _), :group_transfer(_)) => true
     else => false
   }
 }
@@ -100,6 +115,7 @@ spec fn Event.year(self) -> Year {
   match self {
     :sales(sold) => sold.date().year
     :loss(reported) | :profit(reported) => reported.year
+    :year_end(_, year) => year
     :group_transfer(transfer) => transfer.year
   }
 }

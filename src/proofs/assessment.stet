@@ -147,13 +147,13 @@ proof fn new_uses_are_in_group(
     had = before.ledger.losses[giver]
     if had.by_year.get(at) is some(was) and loss.uses != was.uses {
       match event {
-        :profit(reported) => prove reported.company == giver and loss.has_uses_of(was, giver, reported.year)
+        :year_end(company, year) => prove company == giver and loss.has_uses_of(was, giver, year)
         :group_transfer(transfer) => {
           prove transfer.giver == giver and loss.has_uses_of(was, transfer.taker, transfer.year)
           prove loss.year <= transfer.year
             and before.groups.were_a_group((giver, transfer.taker), loss.days.first, transfer.year)
         }
-        :sales(_) | :loss(_) => prove false
+        :sales(_) | :loss(_) | :profit(_) => prove false
       }
     }
   }
