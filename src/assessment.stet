@@ -380,8 +380,8 @@ spec fn Assessment.has_used_own_losses(
   company: Text,
   year: Year,
 ) -> Bool {
-  amount = before.ledger.most_deductible(company, company, year, earliest_date)
-  @ledger.has_deducted(before.ledger, company, company, year, earliest_date, amount)
+  amount = before.ledger.most_deductible(company, company, year, :opened_since(earliest_date))
+  @ledger.has_deducted(before.ledger, company, company, year, :opened_since(earliest_date), amount)
     and identical(@ownership, before.ownership)
 }
 
@@ -389,7 +389,7 @@ fn Assessment.use_own_losses(edit self, company: Str, year: Year) {
   claim @has_used_own_losses(old self, company, year)
 
   limit = @ledger.profits[(Text(company), year)].taxable()
-  _ = @ledger.deduct(company, company, year, limit, earliest_date)
+  _ = @ledger.deduct(company, company, year, limit, :opened_since(earliest_date))
 }
 
 // The ruling allows all that may pass, and just that has passed. Outside a group, that's nothing.
@@ -405,8 +405,16 @@ spec fn Assessment.has_passed_losses(
     and (amount == 0
       or before.groups.is_oldest_opening(before.groups.oldest_opening(transfer), transfer))
     and if amount > 0 and before.groups.oldest_opening(transfer) is some(since) {
-      ruling.allowed == min(amount, before.ledger.most_deductible(giver, taker, year, since))
-        and @ledger.has_deducted(before.ledger, giver, taker, year, since, ruling.allowed)
+      ruling.allowed
+          == min(amount, before.ledger.most_deductible(giver, taker, year, :opened_since(since)))
+        and @ledger.has_deducted(
+          before.ledger,
+          giver,
+          taker,
+          year,
+          :opened_since(since),
+          ruling.allowed,
+        )
     } else {
       ruling.allowed == 0 and identical(@ledger, before.ledger)
     }
@@ -427,7 +435,13 @@ fn Assessment.pass_losses(edit self, transfer: GroupTransfer) -> Ruling {
   if transfer.amount == 0 { return Ruling { transfer, allowed: 0, shortfall: none } }
   since = @groups.oldest_opening(transfer)
     else return Ruling { transfer, allowed: 0, shortfall: :not_a_group }
-  allowed = @ledger.deduct(transfer.giver, transfer.taker, transfer.year, transfer.amount, since)
+  allowed = @ledger.deduct(
+    transfer.giver,
+    transfer.taker,
+    transfer.year,
+    transfer.amount,
+    :opened_since(since),
+  )
   shortfall = if allowed < transfer.amount { some(@what_ran_out(transfer)) } else { none }
   Ruling { transfer, allowed, shortfall }
 }

@@ -1,6 +1,6 @@
 // Uses the library as another program does, by its name and with none of its private modules.
 import tax_losses {
-  Case, Cause, Company, Dollars, Fraction, Result, Sale, assess, destroys_any, preview,
+  Case, Cause, Company, Days, Dollars, Fraction, Result, Sale, assess, destroys_any, preview,
 }
 import time { Date }
 
@@ -35,4 +35,14 @@ test "another program can record a deal, and tell that it forfeited a loss" {
   part = Sale { ..to_ben(30), deal: "Takeover" }
   loss = assess(Case { ..mill(), sales: [part, part] }).ledger.losses["Mill"].by_year[0]
   expect loss.continuity.broken_by == Cause.deal("Takeover", part.date)
+}
+
+test "another program can split years, and tell a part's days and the date of a use" {
+  first = Sale { ..to_ben(100), date: Date { year: 2020, month: 7, day: 1 } }
+  back = Sale { ..to_ben(100), seller: "Ben", buyer: "Ann" }
+  var case = Case { ..mill(), split_years: true, sales: [first, back] }
+  case.results.push(Result { company: "Mill", year: 2021, income: 10 })
+  rest = assess(case).ledger.losses["Mill"].by_year[1]
+  expect rest.days == Days { first: first.date, last: Date { year: 2020, month: 12, day: 31 } }
+  expect rest.uses.map(use => use.before) == [back.date]
 }

@@ -1,9 +1,10 @@
 // Every company's losses and profits.
 import time { Date, Year }
 import ./continuity { Continuity }
+import ./days { accrued_before }
 import ./facts { Amount, Cause, Company, Dollars, Result }
 import ./fraction { Fraction }
-import ./losses { Losses, Profit, total_used }
+import ./losses { Losses, Profit, Source, total_used }
 import ./stakes { Stakes }
 
 pub type Ledger {
@@ -92,8 +93,14 @@ internal fn Ledger.add_profit(edit self, company: Str, year: Year, amount: Amoun
 }
 
 // Splits a company's result for the year, just before it follows a sale or a deal to these stakes.
+// The profit so far takes the losses that are at risk, and a loss is cut in two.
 internal fn Ledger.split_year(edit self, company: Str, date: Date, now: Stakes) {
-  @losses[company].split(date, now)
+  if @profits.get((Text(company), date.year)) is some(profit) {
+    limit = accrued_before(profit.amount, date) - profit.deducted
+    _ = @deduct(company, company, date.year, limit, :at_risk(date, now))
+  } else {
+    @losses[company].split(date, now)
+  }
 }
 
 internal fn Ledger.follow(edit self, company: Str, cause: Cause, now: Stakes) {
@@ -125,68 +132,68 @@ pub spec fn Ledger.has_followed(
     }
 }
 
-pub spec fn Ledger.most_deductible(
+internal spec fn Ledger.most_deductible(
   self,
   giver: Text,
   taker: Text,
   year: Year,
-  since: Date,
+  source: Source,
 ) -> Dollars {
   profit = @profits.get((taker, year)) else return 0
   losses = @losses.get(giver) else return 0
-  min(profit.taxable(), losses.usable(since, year))
+  min(profit.taxable(), losses.usable(source, year))
 }
 
 // Whether the giver gave up `amount`, oldest first, the taker deducted just that, and nothing else
 // changed.
-pub spec fn Ledger.has_deducted(
+internal spec fn Ledger.has_deducted(
   self,
   before: Ledger,
   giver: Text,
   taker: Text,
   year: Year,
-  since: Date,
+  source: Source,
   amount: Dollars,
 ) -> Bool {
   was = before.profits.get((taker, year)) else return amount == 0 and identical(self, before)
   profit = @profits.get((taker, year)) else return false
-  @has_spent(before, giver, taker, year, since, amount)
+  @has_spent(before, giver, taker, year, source, amount)
     and profit.amount == was.amount
     and profit.deducted == was.deducted + amount
     and @keeps_other_profits(before, (taker, year))
 }
 
-pub spec fn Ledger.has_spent(
+internal spec fn Ledger.has_spent(
   self,
   before: Ledger,
   giver: Text,
   taker: Text,
   year: Year,
-  since: Date,
+  source: Source,
   amount: Dollars,
 ) -> Bool {
   had = before.losses.get(giver) else return false
   losses = @losses.get(giver) else return false
-  losses.were_spent_in_order(had, taker, since, year)
+  losses.were_spent_in_order(had, taker, source, year)
     and total_used(losses.by_year) == total_used(had.by_year) + amount
     and @keeps_other_losses(before, giver)
 }
 
-// Sets up to `limit` of the giver's losses, opened from `since` on, against the taker's profit of
-// `year`. Returns how much that came to. A company that uses its own losses is both.
+// Sets up to `limit` of the giver's losses against the taker's profit of `year`. Returns how much
+// that came to. A company that uses its own losses is both.
 internal fn Ledger.deduct(
   edit self,
   giver: Str,
   taker: Str,
   year: Year,
   limit: Amount,
-  since: Date,
+  source: Source,
 ) -> Amount {
-  claim @has_deducted(old self, giver, taker, year, since, result)
+  claim @has_deducted(old self, giver, taker, year, source, result)
 
   // It deducts all that it may.
-  claim result == min(limit, (old self).most_deductible(giver, taker, year, since))
+  claim result == min(limit, (old self).most_deductible(giver, taker, year, source))
 
   edit profit = @profits.get((Text(taker), year)) else return 0
-  @losses[giver].deduct_from(edit profit, limit, since)
+  @losses[giver].deduct_from(edit profit, limit, source)
 }

@@ -11,7 +11,20 @@ import ./stakes { Stakes, add_up_to_one }
 import ./problem { Problem }
 
 // Part of a loss that `company` deducted from its profit of `year`.
-pub data Use { company: Text, year: Year, amount: Amount }
+pub data Use {
+  company: Text,
+  year: Year,
+  amount: Amount,
+  before: Date? = none,  // The date of the sale or deal that it came just before, if any.
+}
+
+// Which of a company's losses a deduction may draw on. At a year's end, it's those that opened from
+// some day on. Just before a sale or a deal, it's those that its new stakes would forfeit.
+internal type Source = opened_since(Date) | at_risk(date: Date, now: Stakes)
+
+internal fn Source.sale_date(self) -> Date? {
+  if self is :at_risk(date, _) { date } else { none }
+}
 
 // A year's loss, or if a sale has split the year, one part of it.
 pub type Loss {
@@ -46,15 +59,14 @@ pub fn Loss.available(self) -> Amount {
   if @continuity.broken_by is none { @amount - @used } else { 0 }
 }
 
-// What can be set against a profit of `year`, if losses that opened before `since` are ruled out.
-fn Loss.usable(self, since: Date, year: Year) -> Amount {
-  claim if result > 0 {
-    since <= @days.first and @year <= year and @continuity.broken_by is none
+// What can be set against a profit of `year`.
+fn Loss.usable(self, source: Source, year: Year) -> Amount {
+  is_allowed = match source {
+    :opened_since(since) => since <= @days.first
+    :at_risk(_, now) => @is_at_risk(now)
   }
 
-  claim if since <= @days.first and @year <= year { result == @available() }
-
-  if since <= @days.first and @year <= year { @available() } else { 0 }
+  if is_allowed and @year <= year { @available() } else { 0 }
 }
 
 fn Loss.spend(edit self, use: Use) {
@@ -232,17 +244,17 @@ internal fn Losses.follow(edit self, cause: Cause, now: Stakes) {
   for edit loss in @by_year { loss.follow(cause, now) }
 }
 
-pub spec fn Losses.usable(self, since: Date, year: Year) -> Dollars {
-  @by_year.sum(loss => loss.usable(since, year))
+internal spec fn Losses.usable(self, source: Source, year: Year) -> Dollars {
+  @by_year.sum(loss => loss.usable(source, year))
 }
 
 // Whether only what was usable has been spent, and only once every older loss had nothing usable
 // left. Spending changes no loss's days, amount or continuity.
-pub spec fn Losses.were_spent_in_order(
+internal spec fn Losses.were_spent_in_order(
   self,
   before: Losses,
   taker: Text,
-  since: Date,
+  source: Source,
   year: Year,
 ) -> Bool {
   @by_year.size == before.by_year.size and every at, loss in @by_year {
@@ -250,40 +262,39 @@ pub spec fn Losses.were_spent_in_order(
     loss.days == was.days
       and loss.amount == was.amount
       and identical(loss.continuity, was.continuity)
-      and was.used <= loss.used <= was.used + was.usable(since, year)
-      and loss.has_uses_of(was, taker, year)
+      and was.used <= loss.used <= was.used + was.usable(source, year)
+      and loss.has_uses_of(was, taker, year, source.sale_date())
       and every older in @by_year {
         if older.days.first < loss.days.first and loss.used > was.used {
-          older.usable(since, year) == 0
+          older.usable(source, year) == 0
         }
       }
   }
 }
 
 // Whether it lists the same uses as `before`, and then anything more that's used as the taker's.
-pub spec fn Loss.has_uses_of(self, before: Loss, taker: Text, year: Year) -> Bool {
+pub spec fn Loss.has_uses_of(self, before: Loss, taker: Text, year: Year, date: Date?) -> Bool {
   if @used <= before.used { return @uses == before.uses }
-  @uses == before.uses + [Use { company: taker, year, amount: @used - before.used }]
+  @uses == before.uses + [Use { company: taker, year, amount: @used - before.used, before: date }]
 }
 
-// Deducts up to `limit` from a profit, out of the losses that opened from `since` on, and returns
-// how much that came to.
+// Deducts up to `limit` from a profit, and returns how much that came to.
 internal fn Losses.deduct_from(
   edit self,
   edit profit: Profit,
   limit: Amount,
-  since: Date,
+  source: Source,
 ) -> Amount {
   spec before = old @by_year
   spec year = old profit.year
   spec wanted = min(limit, (old profit).taxable())
 
   // It deducts all that it may, and the losses give up just what the profit gains.
-  claim result == min(wanted, (old self).usable(since, year))
+  claim result == min(wanted, (old self).usable(source, year))
   claim profit.deducted == old profit.deducted + result
   claim total_used(@by_year) == total_used(before) + result
 
-  claim @were_spent_in_order(old self, old profit.company, since, year)
+  claim @were_spent_in_order(old self, old profit.company, source, year)
   claim every at, loss in @by_year { loss.forfeited() == before[at].forfeited() }
 
   goal = min(limit, profit.taxable())
@@ -291,13 +302,19 @@ internal fn Losses.deduct_from(
   for at, edit loss in @by_year {
     invariant every done in 0..at {
       if left > 0 or any later in done + 1..at { @by_year[later].used > before[later].used } {
-        @by_year[done].usable(since, year) == 0
+        @by_year[done].usable(source, year) == 0
       }
     }
 
-    amount = min(left, loss.usable(since, profit.year))
+    amount = min(left, loss.usable(source, profit.year))
     if amount == 0 { continue }
-    loss.spend(Use { company: profit.company, year: profit.year, amount })
+    loss.spend(Use {
+      company: profit.company,
+      year: profit.year,
+      amount,
+      before: source.sale_date(),
+    })
+
     left -= amount
   }
 

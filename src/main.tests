@@ -344,6 +344,57 @@ test "a proposed sale has one row for a year that's split" with scenarios {
   })
 }
 
+test "the working dates a use that was made just before a sale" with scenarios {
+  case =
+    split_mill([(2021, -400_000), (2022, 365_000)], [sale("2022-12-31", "Mill", "Ann", "Ben", 100)])
+  with_split(() => {
+    write_file("late.json", json.encode(case))
+    lines = run_command("explain late.json Mill").stdout.lines().map(line => Text(line))
+    expect lines.has("The 2021 loss of 400,000.00")
+    expect lines.has("364,000.00 was used by Mill in 2022, before 2022-12-31.")
+  })
+}
+
+test "a proposed sale destroys only what the profit before it doesn't use" with scenarios {
+  harmful = """
+    Ann's sale of 100 shares in Mill to Ben on 2022-04-10 would destroy losses.
+
+    Company  Year  Continuity  With the sale  Destroyed
+    Mill     2021        100%             0%   1,000.00
+
+    """
+  harmless = "Ann's sale of 100 shares in Mill to Ben on 2022-04-11 would destroy none of the losses in this case.\n"
+  proposal = "sale kept.json --company Mill --seller Ann --buyer Ben --shares 100 --date"
+  with_split(() => {
+    write_file("kept.json", json.encode(split_mill([(2021, -100_000), (2022, 365_000)], [])))
+    expect run_command("{proposal} 2022-04-10") == CommandResult { exit_code: 1, stdout: harmful }
+    expect run_command("{proposal} 2022-04-11") == CommandResult { stdout: harmless }
+  })
+}
+
+test "a proposed sale is compared with each later sale that forfeits a part" with scenarios {
+  expected = """
+    Ben's sale of 30 shares in Mill to Cy on 2021-04-01 would destroy losses.
+
+    Company  Year  Continuity  With the sale  Destroyed
+    Mill     2021         60%            70%      59.00
+    Without it, 150.00 of Mill's 2021-02-01 to 2021-06-30 loss is forfeited by the deal Exit on 2021-07-01.
+    Without it, 184.00 of Mill's 2021-07-01 to 2021-12-31 loss is forfeited by Ben's sale of 40 shares in Mill to Ann on 2022-01-01.
+
+    """
+  sales = [
+    sale("2021-02-01", "Mill", "Ann", "Ben", 100),
+    sale("2022-01-01", "Mill", "Ben", "Ann", 40),
+  ] + deal("Exit", [sale("2021-07-01", "Mill", "Ben", "Ann", 30)])
+  case = Case { ..split_mill([(2021, -365)], sales), threshold: percent(75) }
+  with_split(() => {
+    write_file("three.json", json.encode(case))
+    expect run_command(
+      "sale three.json --company Mill --seller Ben --buyer Cy --shares 30 --date 2021-04-01"
+    ) == CommandResult { exit_code: 1, stdout: expected }
+  })
+}
+
 test "the help describes every command" with scenarios {
   expected = """
     usage: losses COMMAND

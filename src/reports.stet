@@ -107,7 +107,8 @@ fn lowest_table(loss: Loss) -> Text {
 fn fate(loss: Loss) -> Text {
   var text = ""
   for use in loss.uses {
-    text += line("{money(use.amount)} was used by {use.company} in {use.year}.")
+    when = if use.before is some(date) { "{use.year}, before {date}" } else { "{use.year}" }
+    text += line("{money(use.amount)} was used by {use.company} in {when}.")
   }
 
   if loss.continuity.broken_by is some(cause) {

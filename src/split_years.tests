@@ -1,7 +1,8 @@
 // What `split_years` does to the year in which the owners change.
+import time { Year }
 import ./assessment { Shortfall, assess }
 import ./examples { company, deal, income, percent, sale, split_mill, stakes }
-import ./facts { Amount, Case, Cause, Dollars, GroupTransfer, Sale, Shares }
+import ./facts { Amount, Case, Cause, Dollars, GroupTransfer, Income, Sale, Shares }
 import ./losses { Loss }
 
 fn sold(date: Str, seller: Str, buyer: Str, shares: Shares) -> Sale {
@@ -76,6 +77,58 @@ test "the largest loss is split to the cent, in the first year and the last" {
   most = Dollars.units(Int.max_value())
   case = split_mill([(year, -most)], [sold("{year.zero_pad(4)}-12-31", "Ann", "Ben", 100)])
   expect losses(case).map(part => part.amount.units) == [accrued, most.units - accrued]
+}
+
+fn taxable(case: Case) -> Dollars { assess(case).ledger.profits[("Mill", 2022)].taxable() }
+
+fn taken_over(loss: Amount, date: Str) -> Case {
+  split_mill([(2021, -loss), (2022, 365_000)], [sold(date, "Ann", "Ben", 100)])
+}
+
+test "a loss that's about to be forfeited is first set against the profit so far" {
+  late = taken_over(400_000, "2022-12-31")
+  expect rows(late) == [("2021", 364_000, 36_000, 0, "0%")] and taxable(late) == 1_000
+
+  early = taken_over(400_000, "2022-01-01")
+  expect rows(early) == [("2021", 0, 400_000, 0, "0%")] and taxable(early) == 365_000
+  expect losses(early)[0].uses.is_empty()
+}
+
+test "a loss that's used up just before a sale isn't forfeited" {
+  case = taken_over(100_000, "2022-12-31")
+  expect rows(case) == [("2021", 100_000, 0, 0, "100%")] and taxable(case) == 265_000
+  expect blamed(case) == [none]
+}
+
+test "a second sale finds only the profit that's left, and a survivor waits for the year's end" {
+  results: List<(Year, Income)> = [(2020, -200_000), (2021, -200_000), (2022, 365_000)]
+  sales = [sold("2021-01-01", "Ann", "Ben", 40), sold("2022-04-01", "Ann", "Cy", 20)]
+  both = split_mill(results, sales + [sold("2022-10-01", "Ben", "Cy", 40)])
+  expect rows(both) == [("2020", 90_000, 110_000, 0, "40%"), ("2021", 183_000, 17_000, 0, "40%")]
+  expect taxable(both) == 92_000
+
+  one = split_mill(results, sales)
+  expect rows(one) == [("2020", 90_000, 110_000, 0, "40%"), ("2021", 200_000, 0, 0, "80%")]
+  expect taxable(one) == 75_000
+  expect losses(one).map(loss => loss.uses[0].before) == [sales[1].date, none]
+}
+
+test "one sale sets several losses against the profit, oldest first" {
+  case = split_mill(
+    [(2019, -50), (2020, -50), (2021, -50), (2022, 365)],
+    [sold("2022-03-02", "Ann", "Ben", 100)],
+  )
+  expect rows(case)
+    == [("2019", 50, 0, 0, "100%"), ("2020", 10, 40, 0, "0%"), ("2021", 0, 50, 0, "0%")]
+}
+
+test "a group transfer can't rescue a loss that's forfeited during its year" {
+  var case = split_mill([(2021, -100)], [sold("2022-12-31", "Ann", "Ben", 100)])
+  case.companies.push(company("Shop", [("Mill", 100)]))
+  case.results.push(income("Shop", 2022, 500))
+  case.group_transfers.push(GroupTransfer { year: 2022, giver: "Mill", taker: "Shop", amount: 100 })
+  expect rows(case) == [("2021", 0, 100, 0, "0%")]
+  expect assess(case).rulings[0].shortfall == :no_more_losses
 }
 
 // Mill's 2021 loss is split on 1 July, and it offers Shop all that Shop earns in 2021 and 2022.

@@ -147,9 +147,10 @@ proof fn new_uses_are_in_group(
     had = before.ledger.losses[giver]
     if had.by_year.get(at) is some(was) and loss.uses != was.uses {
       match event {
-        :year_end(company, year) => prove company == giver and loss.has_uses_of(was, giver, year)
+        :year_end(company, year) => prove company == giver and loss.has_uses_of(was, giver, year, none)
         :group_transfer(transfer) => {
-          prove transfer.giver == giver and loss.has_uses_of(was, transfer.taker, transfer.year)
+          prove transfer.giver == giver
+            and loss.has_uses_of(was, transfer.taker, transfer.year, none)
           prove loss.year <= transfer.year
             and before.groups.were_a_group((giver, transfer.taker), loss.days.first, transfer.year)
         }

@@ -23,14 +23,14 @@ pub proof fn spending_stays_up_to_date(
   losses: Losses,
   before: Losses,
   taker: Text,
-  since: Date,
+  source: Source,
   year: Year,
   threshold: Fraction,
   now: Stakes,
 ) {
-  about losses.were_spent_in_order(before, taker, since, year),
+  about losses.were_spent_in_order(before, taker, source, year),
     before.are_up_to_date(threshold, now)
-  claim if losses.were_spent_in_order(before, taker, since, year)
+  claim if losses.were_spent_in_order(before, taker, source, year)
       and before.are_up_to_date(threshold, now) {
     losses.are_up_to_date(threshold, now)
   }
