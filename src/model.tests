@@ -1,9 +1,9 @@
 // Compares the library with a slow model that shares none of its code. The model keeps every past
-// state of ownership, looks back over them for each dollar, and counts in whole numbers.
+// state of ownership, looks back over them for each cent, and counts in whole numbers.
 import ./assessment { Shortfall, assess }
 import ./examples { company, income, percent, sale }
 import ./facts { Case, Cause, Company, Dollars, GroupTransfer, Sale, Shares }
-import ./losses { Loss }
+import ./losses { Loss, Use }
 import ./stakes { Stakes }
 import ./proposal { preview }
 
@@ -11,6 +11,7 @@ import ./proposal { preview }
 const names: List<Text> = ["Ann", "Ben", "Cy", "Top", "Mid", "Low"]
 const shares_each = 12
 const days: List<Text> = ["01-01", "06-15", "12-31"]
+const incomes: List<Int> = [-9, -4, -1, 0, 1, 4, 9]  // In cents, so that rounding matters.
 
 type Firm = Int where 0 <= it < 3
 type Period = Int where 0 <= it < 4  // A year from 2020.
@@ -40,9 +41,20 @@ data World {
   opening: Opening,
   threshold: Threshold,
   group_threshold: Threshold?,
-  gains: [[Small; 4]; 3],  // Income is 3 less than this.
+  split_years: Bool,
+  gains: [[Small; 4]; 3],  // Positions in `incomes`.
   plans: List<Plan>,
   offers: List<Offer>,
+}
+
+fn World.income(self, firm: Int, year: Int) -> Int { incomes[@gains[firm][year]] }
+
+fn cents(count: Int) -> Dollars { Dollars.units(count) }
+
+fn date_of(day: Int) -> Text { "{2020 + day / 3}-{days[day % 3]}" }
+
+fn accrued(amount: Int, day: Int) -> Int {
+  if day < 3 { amount * [0, 166, 365][day] / 366 } else { amount * [0, 165, 364][day % 3] / 365 }
 }
 
 // The sale that a pick chose. Its seller and buyer are positions in `names`.
@@ -52,7 +64,7 @@ data Trade { firm: Firm, seller: Int, buyer: Int, shares: Shares }
 data Step { day: Day, deal: Text? = none, trades: List<Trade> = [] }
 
 fn Step.as_sales(self) -> List<Sale> {
-  date = "{2020 + @day / 3}-{days[@day % 3]}"
+  date = date_of(@day)
   @trades.map(trade => Sale {
     ..sale(date, names[3 + trade.firm], names[trade.seller], names[trade.buyer], trade.shares),
     deal: @deal,
@@ -193,9 +205,9 @@ fn stake(held: Holdings, firm: Int, person: Int) -> Part {
   Part { top: determinant(rows), bottom: determinant(equations(held)) }
 }
 
-// Every state from the opening of one year to the end of another.
+// Every state from after one day's sales to the end of a year.
 fn History.between(self, first: Int, last: Int) -> List<Holdings> {
-  @states[@steps_through(3 * first)..=@steps_through(3 * last + 2)]
+  @states[@steps_through(first)..=@steps_through(3 * last + 2)]
 }
 
 fn meets(part: Part, threshold: Threshold) -> Bool {
@@ -220,7 +232,7 @@ fn is_group(states: [Holdings], a: Int, b: Int, threshold: Threshold) -> Bool {
 // All that an assessment says, in a form that the model can give too.
 data Outcome {
   owners: Map<Text, Owners> = Map(),
-  losses: Map<(Text, Int), Fate> = Map(),
+  losses: Map<(Text, Int), List<Fate>> = Map(),
   taxable: Map<(Text, Int), Dollars> = Map(),
   rulings: List<(Dollars, Shortfall?)> = [],
 }
@@ -228,7 +240,8 @@ data Outcome {
 type Owners = Map<Text, Text>
 
 data Fate {
-  uses: List<(Text, Int)>,  // The company and year that deducted each dollar.
+  days: (Text, Text),
+  uses: List<(Text, Int, Text?)>,  // Who deducted each cent, in what year and before what date.
   forfeited: Dollars,
   available: Dollars,
   opening: Owners,
@@ -242,72 +255,139 @@ fn owners(stakes: [Part]) -> Owners {
   Map.of(people, person => (names[person], stakes[person].printed()))
 }
 
-// One dollar of the loss that the giver made in `arose`, set against the taker's profit of `year`.
-data Deduction { giver: Int, arose: Int, taker: Int, year: Int }
+// The position of the first step after a day that takes a company's continuity since then too low.
+fn History.fatal_step(self, firm: Int, opens: Int, threshold: Threshold) -> Int? {
+  start = @steps_through(opens)
+  for at in start..@steps.size {
+    if not is_continuous(@states[start..=at + 1], firm, threshold) { return at }
+  }
 
-data Model { world: World, past: History, deductions: List<Deduction> = [] }
-
-fn Model.uses_of(self, firm: Int, arose: Int) -> List<Deduction> {
-  @deductions.filter(dollar => dollar.giver == firm and dollar.arose == arose)
+  none
 }
 
-fn Model.unused(self, firm: Int, arose: Int) -> Int {
-  max(3 - @world.gains[firm][arose], 0) - @uses_of(firm, arose).size
+// A year's loss, or one part of it.
+data Piece { firm: Int, opens: Int, last_day: Text, amount: Int, fatal_step: Int? }
+
+fn pieces_of(world: World, past: History, firm: Int, year: Int) -> List<Piece> {
+  whole = -world.income(firm, year)
+  var pieces = List<Piece>(), opens = 3 * year
+  loop {
+    earlier = pieces.sum(piece => piece.amount)
+    fatal_step = past.fatal_step(firm, opens, world.threshold)
+    if world.split_years and fatal_step is some(at) and past.steps[at].day / 3 == year {
+      day = past.steps[at].day
+      last_day = "{2020 + year}-{if day % 3 == 1 { "06-14" } else { "12-30" }}"
+      pieces.push(Piece {
+        firm,
+        opens,
+        last_day,
+        amount: accrued(whole, day) - earlier,
+        fatal_step,
+      })
+
+      opens = day
+    } else {
+      last_day = date_of(3 * year + 2)
+      pieces.push(Piece { firm, opens, last_day, amount: whole - earlier, fatal_step })
+      return pieces.filter(piece => piece.amount > 0)
+    }
+  }
+}
+
+// One cent of a loss, set against the taker's profit of `year`: at its end, or just before a step.
+data Deduction { piece: Piece, taker: Int, year: Int, before: Int? = none }
+
+// Each company's pieces are oldest first.
+data Model {
+  world: World,
+  past: History,
+  pieces: List<Piece> = [],
+  deductions: List<Deduction> = [],
+}
+
+fn Model.uses_of(self, piece: Piece) -> List<Deduction> {
+  @deductions.filter(cent => cent.piece == piece)
+}
+
+fn Model.unused(self, piece: Piece) -> Int { piece.amount - @uses_of(piece).size }
+
+fn Model.deducted(self, firm: Int, year: Int) -> Int {
+  @deductions.count(cent => cent.taker == firm and cent.year == year)
 }
 
 fn Model.taxable(self, firm: Int, year: Int) -> Int {
-  deducted = @deductions.count(dollar => dollar.taker == firm and dollar.year == year)
-  max(@world.gains[firm][year] - 3, 0) - deducted
+  max(@world.income(firm, year), 0) - @deducted(firm, year)
 }
 
-// The years of the giver's losses that are available for an offer, oldest first.
-fn Model.available_years(self, offer: Offer) -> List<Int> {
-  List.filled_by(offer.year + 1, at => at).filter(arose => {
-    @unused(offer.giver, arose) > 0
-      and is_continuous(@past.between(arose, offer.year), offer.giver, @world.threshold)
+// The giver's losses that are available for an offer, oldest first.
+fn Model.available(self, offer: Offer) -> List<Piece> {
+  @pieces.filter(piece => {
+    piece.firm == offer.giver
+      and piece.opens / 3 <= offer.year
+      and @unused(piece) > 0
+      and is_continuous(@past.between(piece.opens, offer.year), offer.giver, @world.threshold)
   })
 }
 
-fn Model.is_group_since(self, offer: Offer, first: Int) -> Bool {
+fn Model.is_group_since(self, offer: Offer, day: Int) -> Bool {
   threshold = @world.group_threshold else @world.threshold
-  is_group(@past.between(first, offer.year), offer.giver, offer.taker, threshold)
+  is_group(@past.between(day, offer.year), offer.giver, offer.taker, threshold)
 }
 
-// Returns how many dollars passed, and why the next one couldn't.
+// Returns how much passed, and why the next cent couldn't.
 fn Model.pass(edit self, offer: Offer) -> (Dollars, Shortfall?) {
-  Offer { year, giver, taker, amount } = offer
+  Offer { year, taker, amount, .. } = offer
   for passed in 0..amount {
-    if not @is_group_since(offer, year) { return (Dollars(passed), :not_a_group) }
-    if @taxable(taker, year) == 0 { return (Dollars(passed), :no_more_profit) }
-    years = @available_years(offer)
-    if years.is_empty() { return (Dollars(passed), :no_more_losses) }
-    at = years.find_where(arose => @is_group_since(offer, arose))
-      else return (Dollars(passed), :older_losses)
-    @deductions.push(Deduction { giver, arose: years[at], taker, year })
+    if not @is_group_since(offer, 3 * year) { return (cents(passed), :not_a_group) }
+    if @taxable(taker, year) == 0 { return (cents(passed), :no_more_profit) }
+    pieces = @available(offer)
+    if pieces.is_empty() { return (cents(passed), :no_more_losses) }
+    at = pieces.find_where(piece => @is_group_since(offer, piece.opens))
+      else return (cents(passed), :older_losses)
+    @deductions.push(Deduction { piece: pieces[at], taker, year })
   }
 
-  (Dollars(amount), none)
+  (cents(amount), none)
 }
 
-fn Model.fate(self, firm: Int, arose: Int) -> Fate {
-  uses = @uses_of(firm, arose)
-  unused = Dollars(@unused(firm, arose))
+// Sets the losses that a step is about to forfeit against their own companies' profits so far.
+fn Model.use_before(edit self, at: Int) {
+  day = @past.steps[at].day
+  for piece in @pieces.filter(piece => piece.fatal_step == at) {
+    earned = accrued(@world.income(piece.firm, day / 3), day)
+    while @unused(piece) > 0 and @deducted(piece.firm, day / 3) < earned {
+      @deductions.push(Deduction { piece, taker: piece.firm, year: day / 3, before: at })
+    }
+  }
+}
+
+fn Model.fate(self, piece: Piece) -> Fate {
+  uses = @uses_of(piece)
+  unused = cents(@unused(piece))
 
   // Its continuity is followed until it's used up, or until the first state that breaks it.
-  var states = @past.between(arose, if unused == 0 { uses[uses.size - 1].year } else { 3 })
-  broken = List
-    .filled_by(states.size, at => at)
-    .find_where(at => not is_continuous(states[..=at], firm, @world.threshold))
-  if broken is some(at) { states.truncate(at + 1) }
+  broken = if unused == 0 { none } else { piece.fatal_step }
+  end = if broken is some(at) {
+    at + 1
+  } else if unused == 0 {
+    last = uses[uses.size - 1]
+    last.before else @past.steps_through(3 * last.year + 2)
+  } else {
+    @past.steps.size
+  }
 
+  states = @past.states[@past.steps_through(piece.opens)..=end]
   Fate {
-    uses: uses.map(dollar => (names[3 + dollar.taker], 2020 + dollar.year)),
+    days: (date_of(piece.opens), piece.last_day),
+    uses: uses.map(cent => {
+      (names[3 + cent.taker], 2020 + cent.year, cent.before.map(at => date_of(@past.steps[at].day)))
+    }),
     forfeited: if broken is none { 0 } else { unused },
     available: if broken is none { unused } else { 0 },
-    opening: owners(lowest_stakes(states[..1], firm)),
-    lowest: owners(lowest_stakes(states, firm)),
-    continuity: total(lowest_stakes(states, firm)).printed(),
-    blamed: broken.map(at => @past.steps[@past.steps_through(3 * arose) + at - 1].as_cause()),
+    opening: owners(lowest_stakes(states[..1], piece.firm)),
+    lowest: owners(lowest_stakes(states, piece.firm)),
+    continuity: total(lowest_stakes(states, piece.firm)).printed(),
+    blamed: broken.map(at => @past.steps[at].as_cause()),
   }
 }
 
@@ -315,7 +395,15 @@ fn modeled(world: World, past: History) -> Outcome {
   var model = Model { world, past }, outcome = Outcome {}
   for year in 0..4 {
     for firm in 0..3 {
-      _ = model.pass(Offer { year, giver: firm, taker: firm, amount: 6 })
+      if world.income(firm, year) < 0 { model.pieces.append(pieces_of(world, past, firm, year)) }
+    }
+
+    for at, step in past.steps {
+      if world.split_years and step.day / 3 == year { model.use_before(at) }
+    }
+
+    for firm in 0..3 {
+      while model.pass(Offer { year, giver: firm, taker: firm, amount: 6 }).1 is none {}
     }
 
     for offer in world.offers {
@@ -325,15 +413,16 @@ fn modeled(world: World, past: History) -> Outcome {
     }
   }
 
-  for firm, gains in world.gains {
+  for piece in model.pieces {
+    key = (names[3 + piece.firm], 2020 + piece.opens / 3)
+    outcome.losses.get_or_insert(key, []).push(model.fate(piece))
+  }
+
+  for firm in 0..3 {
     outcome.owners[names[3 + firm]] = owners(lowest_stakes([model.past.at_end_of(11)], firm))
-    for year, gain in gains {
-      key = (names[3 + firm], 2020 + year)
-      if gain < 3 {
-        outcome.losses[key] = model.fate(firm, year)
-      } else {
-        outcome.taxable[key] = Dollars(model.taxable(firm, year))
-      }
+    for year in 0..4 {
+      if world.income(firm, year) < 0 { continue }
+      outcome.taxable[(names[3 + firm], 2020 + year)] = cents(model.taxable(firm, year))
     }
   }
 
@@ -353,6 +442,7 @@ fn as_case(world: World) -> Case {
   var case = Case {
     threshold: percent(25 * Int(world.threshold)),
     group_threshold: world.group_threshold.map(threshold => percent(25 * Int(threshold))),
+    split_years: world.split_years,
     final_owners: names[..3],
     companies: [],
     sales: history(world).as_sales(),
@@ -361,7 +451,7 @@ fn as_case(world: World) -> Case {
   for firm in reverse 0..3 {
     case.companies.push(as_company(opening_holdings(world.opening), firm))
     for year in reverse 0..4 {
-      case.results.push(income(names[3 + firm], 2020 + year, Dollars(world.gains[firm][year] - 3)))
+      case.results.push(income(names[3 + firm], 2020 + year, cents(world.income(firm, year))))
     }
   }
 
@@ -371,7 +461,7 @@ fn as_case(world: World) -> Case {
       year: 2020 + year,
       giver: names[3 + giver],
       taker: names[3 + taker],
-      amount: Dollars(amount),
+      amount: cents(amount),
     })
   }
 
@@ -387,9 +477,10 @@ fn as_owners(stakes: Stakes) -> Owners {
 
 fn as_fate(loss: Loss) -> Fate {
   Fate {
-    uses: loss.uses.flat_map(
-      use => List.filled(use.amount.units / 100, (use.company, Int(use.year)))
-    ),
+    days: ("{loss.days.first}", "{loss.days.last}"),
+    uses: loss.uses.flat_map(use => {
+      List.filled(use.amount.units, (use.company, Int(use.year), use.before.map(date => "{date}")))
+    }),
     forfeited: loss.forfeited(),
     available: loss.available(),
     opening: as_owners(loss.continuity.opening),
@@ -404,7 +495,9 @@ fn assessed(case: Case) -> Outcome {
   var outcome = Outcome {}
   for name, losses in assessment.ledger.losses {
     outcome.owners[name] = as_owners(assessment.ownership.stakes_in(name))
-    for loss in losses.by_year { outcome.losses[(name, loss.year)] = as_fate(loss) }
+    for loss in losses.by_year {
+      outcome.losses.get_or_insert((name, loss.year), []).push(as_fate(loss))
+    }
   }
 
   for _, profit in assessment.ledger.profits {
@@ -422,6 +515,8 @@ test "every loss and profit comes out as the model says" (world: World) {
 // A loss's continuity without a sale and with it, and how much of it the sale destroys.
 type Change = (Text, Text, Dollars)
 
+fn forfeited(parts: [Fate]) -> Dollars { parts.sum(part => part.forfeited) }
+
 // `changed` is `past` with one more step, at `turn`. That destroys what's forfeited as it happens,
 // or if it's more, all the extra that's forfeited by the end.
 fn changes(world: World, past: History, changed: History, turn: Int) -> Map<(Text, Int), Change> {
@@ -432,9 +527,19 @@ fn changes(world: World, past: History, changed: History, turn: Int) -> Map<(Tex
   var found = Map<(Text, Int), Change>()
   for key, was in modeled(world, past).losses {
     now = with_sale.losses[key]
-    at_once = just_after.losses[key].forfeited - just_before.losses[key].forfeited
-    if at_once > 0 or now.continuity != was.continuity or now.forfeited != was.forfeited {
-      found[key] = (was.continuity, now.continuity, max(now.forfeited - was.forfeited, at_once))
+    at_once = forfeited(just_after.losses[key]) - forfeited(just_before.losses[key])
+    in_all = forfeited(now) - forfeited(was)
+
+    // A part that the step forfeits is the newest to be forfeited by then.
+    shown = if at_once > 0 {
+      just_after.losses[key].filter(part => part.forfeited > 0)
+    } else {
+      now
+    }
+
+    (before, after) = (was[was.size - 1].continuity, shown[shown.size - 1].continuity)
+    if at_once > 0 or after != before or in_all != 0 {
+      found[key] = (before, after, max(in_all, at_once))
     }
   }
 
@@ -501,6 +606,44 @@ test "it agrees when every company offers every other its losses each year" (wor
 
   busy = World { ..world, offers }
   expect assessed(as_case(busy)) == modeled(busy, history(busy))
+}
+
+// These two look at the library's answer alone, and not at how the model spends a loss.
+test "no loss is deducted from profit that accrued once its continuity had fallen" (world: World) {
+  past = history(world)
+  ledger = assess(as_case(World { ..world, split_years: true })).ledger
+  for day in 0..12 {
+    // The uses, in this day's year, of the losses that had fallen by then.
+    var uses = List<Use>()
+    for firm in 0..3 {
+      for loss in ledger.losses[names[3 + firm]].by_year {
+        opens =
+          List.filled_by(12, date_of).find("{loss.days.first}") else panic("it's a sale's day")
+        if past.fatal_step(firm, opens, world.threshold) is some(at) and past.steps[at].day <= day {
+          uses.append(loss.uses.filter(use => use.year == 2020 + day / 3))
+        }
+      }
+    }
+
+    for firm in 0..3 {
+      deducted = uses.filter(use => use.company == names[3 + firm]).sum(use => use.amount)
+      expect deducted <= cents(accrued(max(world.income(firm, day / 3), 0), day))
+    }
+  }
+}
+
+test "a loss that's used before a sale never goes ahead of an older one" (world: World) {
+  for _, losses in assess(as_case(World { ..world, split_years: true })).ledger.losses {
+    for at, loss in losses.by_year {
+      date = loss.uses.last()?.before else continue
+      for older in losses.by_year[..at] {
+        expect older.available() == 0
+        expect older.uses.all(
+          use => use.year < date.year or (use.before is some(day) and day <= date)
+        )
+      }
+    }
+  }
 }
 
 test "three companies are refused just when a circle of them has no final owner" {
