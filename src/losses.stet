@@ -136,7 +136,15 @@ pub fn Profit.taxable(self) -> Amount {
 }
 
 // One company's losses.
-pub type Losses { pub readonly company: Text, pub readonly by_year: List<Loss> = [] }
+pub type Losses {
+  pub readonly company: Text,
+  pub readonly by_year: List<Loss> = [],
+
+  // How many of the oldest are known to have nothing available. A year can have 366 parts, so it
+  // would be slow for every sale to visit them all.
+  pub readonly closed: Size = 0,
+}
+  claim @closed <= @by_year.size and every at in 0..@closed { @by_year[at].available() == 0 }
   claim every later in 0..@by_year.size {
     every earlier in 0..later { @by_year[earlier].days.last < @by_year[later].days.first }
   }
@@ -215,7 +223,8 @@ internal fn Losses.add(edit self, year: Year, amount: Amount, continuity: Contin
 // that's how it comes to open from the stakes after all of the day's sales.
 internal fn Losses.split(edit self, date: Date, now: Stakes) {
   loss = @by_year.last() else return
-  if loss.year != date.year or not (loss.days.first == date or loss.is_at_risk(now)) { return }
+  if loss.year != date.year or loss.available() == 0 { return }
+  if loss.days.first != date and not loss.is_at_risk(now) { return }
 
   (accrued, rest) = (loss.part_before(date), loss.part_from(date, now))
   _ = @by_year.pop()
@@ -241,7 +250,8 @@ internal fn Losses.follow(edit self, cause: Cause, now: Stakes) {
   // Every loss that's still available follows its owners' stakes down.
   claim @have_followed(old self, cause, now)
 
-  for edit loss in @by_year { loss.follow(cause, now) }
+  for at in @closed..@by_year.size { @by_year[at].follow(cause, now) }
+  while @closed < @by_year.size and @by_year[@closed].available() == 0 { @closed += 1 }
 }
 
 internal spec fn Losses.usable(self, source: Source, year: Year) -> Dollars {
@@ -299,13 +309,14 @@ internal fn Losses.deduct_from(
 
   goal = min(limit, profit.taxable())
   var left: Amount = goal
-  for at, edit loss in @by_year {
+  for at in @closed..@by_year.size {
     invariant every done in 0..at {
       if left > 0 or any later in done + 1..at { @by_year[later].used > before[later].used } {
         @by_year[done].usable(source, year) == 0
       }
     }
 
+    edit loss = @by_year[at]
     amount = min(left, loss.usable(source, profit.year))
     if amount == 0 { continue }
     loss.spend(Use {

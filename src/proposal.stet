@@ -130,19 +130,25 @@ fn compare(
 fn effects_on(sale: Sale, company: Str, without_sale: [Loss], with_sale: [Loss]) -> List<Effect> {
   claim destroys_any(result) == is_harmed(sale, with_sale, without_sale)
 
-  changed = with_sale.group_by(loss => loss.year)
+  var changed = with_sale.group_by(loss => loss.year)
   var effects = List<Effect>()
-  for year, parts in without_sale.group_by(loss => loss.year) {
-    effect = effect_on(sale, company, parts, changed[year])
+  for year, parts in take without_sale.group_by(loss => loss.year) {
+    others = changed.swap_remove(year) else panic("the same years have losses")
+    effect = effect_on(sale, company, parts, others)
     differs = effect.with_sale.continuity.kept != effect.without_sale.continuity.kept
-      or extra_forfeited(parts, changed[year]) != 0
+      or extra_forfeited(effect.parts_without_sale, effect.parts_with_sale) != 0
     if differs or effect.destroyed() > 0 { effects.push(effect) }
   }
 
   effects
 }
 
-fn effect_on(sale: Sale, company: Str, without_sale: [Loss], with_sale: [Loss]) -> Effect {
+fn effect_on(
+  sale: Sale,
+  company: Str,
+  take without_sale: List<Loss>,
+  take with_sale: List<Loss>,
+) -> Effect {
   shown = if blamed_amount(sale, without_sale, with_sale) > 0 {
     with_sale.find_where(part => is_blamed(sale, part)) else panic("the sale forfeits a part")
   } else {
