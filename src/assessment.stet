@@ -2,18 +2,21 @@
 part proofs/assessment
 
 import time { Date, Year }
-import ./continuity { Continuity, same_stakes_break_nothing }
+import ./continuity { Continuity }
 import ./days { earliest_date, first_day_of }
 import ./facts { Amount, Case, Cause, Company, Dollars, GroupTransfer, Result }
 import ./fraction { Fraction }
 import ./groups { Groups }
 import ./history { Period, same_stakes_keep_a_group }
 import ./ledger { Ledger }
-import ./losses { Loss, following_carries_on, following_updates, nothing_to_follow }
+import ./losses {
+  Loss, following_carries_on, following_updates, nothing_to_follow, readying_carries_on,
+  same_stakes_forfeit_nothing,
+}
 import ./ownership { Ownership, sales_in }
 import ./problem { Problem }
 import ./register { bought_by, sold_by }
-import ./stakes { are_all_alike }
+import ./stakes { Stakes, are_all_alike }
 import ./timeline { Event, dates_never_go_back, has_each_result, is_timeline_of, timeline }
 import ./transactions { Transaction, are_deals_valid, check_deals }
 
@@ -26,6 +29,9 @@ pub type Assessment {
   pub readonly ledger: Ledger,
   pub readonly rulings: List<Ruling> = [],
   applied: ProofOnly<List<Event>> = proof_only([]),
+
+  // The ledger once the latest sale or deal had split its years, and before it forfeited anything.
+  readied: ProofOnly<Ledger>,
 }
   claim @threshold.is_at_most_one()
 
@@ -55,7 +61,10 @@ pub fn assess(case: Case) -> Assessment fails Problem {
     }
   }
 
-  claim if succeeds { result.threshold == case.threshold }
+  claim if succeeds {
+    result.threshold == case.threshold and result.split_years == case.split_years
+  }
+
   claim if succeeds {
     result.groups.threshold == (case.group_threshold else case.threshold)
   }
@@ -76,12 +85,14 @@ pub fn assess(case: Case) -> Assessment fails Problem {
   ownership = Ownership.new(case.final_owners, case.companies)
   check(case, ownership)
 
+  ledger = Ledger.new(case.companies)
   var assessment = Assessment {
     threshold: case.threshold,
     split_years: case.split_years,
     ownership,
     groups: Groups.new(case.group_threshold else case.threshold, case.group_transfers, ownership),
-    ledger: Ledger.new(case.companies),
+    readied: proof_only(ledger),
+    ledger,
   }
 
   events = timeline(case)
@@ -223,6 +234,7 @@ fn Assessment.apply(edit self, event: Event) {
 
 spec fn Assessment.has_applied(self, before: Assessment, event: Event) -> Bool {
   @threshold == before.threshold
+    and @split_years == before.split_years
     and (event is :sales(_) or identical(@groups, before.groups))
     and match event {
       :sales(transaction) => @has_recorded_sales(before, transaction)
@@ -235,15 +247,36 @@ spec fn Assessment.has_applied(self, before: Assessment, event: Event) -> Bool {
     }
 }
 
-// The shares have moved, and every loss in every company has followed its owners' new stakes.
+// The shares have moved, the year is split if the case asks for that, and then every loss in every
+// company has followed its owners' new stakes.
 spec fn Assessment.has_recorded_sales(self, before: Assessment, transaction: Transaction) -> Bool {
   @ownership.has_recorded(before.ownership, transaction.sales())
-    and @ledger.has_followed(before.ledger, transaction.cause(), @ownership.stakes)
+    and @has_readied(before, transaction.date())
+    and @ledger.has_followed(@readied, transaction.cause(), @ownership.stakes)
     and @groups.threshold == before.groups.threshold
     and identical(
       @groups.history,
       before.groups.history + [Period { start: transaction.date(), ownership: @ownership }],
     )
+}
+
+// A company whose stakes are just as they were needn't be visited.
+spec fn Assessment.has_readied(self, before: Assessment, date: Date) -> Bool {
+  opaque
+  if not before.split_years { return identical(@readied, before.ledger) }
+  @readied.losses.keys() == before.ledger.losses.keys()
+    and (every key: (Text, Year) {
+      (before.ledger.losses.has(key.0) and key.1 == date.year)
+        or @readied.profits.get(key) == before.ledger.profits.get(key)
+    })
+    and every company, had in before.ledger.losses {
+      @ownership.stakes.get(company) is some(now)
+        and (@readied.has_split_year(before.ledger, company, date, now)
+          or (identical(before.ownership.stakes.get(company), some(now))
+            and identical(@readied.losses.get(company), some(had))
+            and @readied.profits.get((company, date.year))
+              == before.ledger.profits.get((company, date.year))))
+    }
 }
 
 spec fn Assessment.is_unharmed_since(self, before: Assessment) -> Bool {
@@ -279,15 +312,50 @@ fn Assessment.record_sales(edit self, transaction: Transaction) {
     split_years_in(edit @ledger, affected.keys(), transaction.date(), @ownership)
   }
 
+  @readied = proof_only(@ledger)
   follow_in(edit @ledger, affected.keys(), cause, @ownership)
-  proof every_loss_has_followed(@ledger, old self, affected.keys(), cause, @ownership)
+  proof every_loss_has_followed(
+    @ledger,
+    @readied,
+    old self,
+    affected.keys(),
+    transaction,
+    @ownership,
+  )
   @groups.follow(transaction.date(), affected, @ownership)
 }
 
 fn split_years_in(edit ledger: Ledger, companies: [Text], date: Date, ownership: Ownership) {
-  for company in companies {
+  proved require every later in 0..companies.size { not companies[..later].has(companies[later]) }
+  claim has_split_in(ledger, old ledger, companies, date, ownership)
+
+  for at, company in companies {
+    invariant has_split_in(ledger, old ledger, companies[..at], date, ownership)
+
     ledger.split_year(company, date, ownership.stakes_in(company))
   }
+}
+
+spec fn has_split_in(
+  ledger: Ledger,
+  before: Ledger,
+  companies: [Text],
+  date: Date,
+  ownership: Ownership,
+) -> Bool {
+  ledger.losses.keys() == before.losses.keys()
+    and (every key: (Text, Year) {
+      (companies.has(key.0) and key.1 == date.year)
+        or ledger.profits.get(key) == before.profits.get(key)
+    })
+    and every company: Text {
+      if companies.has(company) {
+        ownership.stakes.get(company) is some(now)
+          and ledger.has_split_year(before, company, date, now)
+      } else {
+        identical(ledger.losses.get(company), before.losses.get(company))
+      }
+    }
 }
 
 fn follow_in(edit ledger: Ledger, companies: [Text], cause: Cause, ownership: Ownership) {

@@ -1,7 +1,7 @@
 // The continuity test: how much of a company has stayed with the same final owners.
 import ./facts { Cause }
 import ./fraction { Fraction, is_less }
-import ./rational
+import ./rational { Rational }
 import ./stakes { Stakes, add_up_to_one, are_alike, value_of }
 
 pub type Continuity {
@@ -11,6 +11,8 @@ pub type Continuity {
   pub readonly kept: Fraction,
   pub readonly broken_by: Cause? = none,
 }
+  claim @threshold.is_at_most_one()
+
   // It's broken exactly when the lowest stakes add up to less than the threshold.
   claim @kept == fraction.sum(@lowest.values())
   claim @kept.value() == fraction.total_value(@lowest.values())
@@ -43,9 +45,23 @@ internal fn Continuity.follow(edit self, cause: Cause, now: Stakes) {
 }
 
 // Whether it would be below the threshold, once it had followed the owners to these stakes.
+pub spec fn Continuity.is_broken_by(self, now: Stakes) -> Bool {
+  opaque
+  rational.total(lowered(@lowest, now)).is_below(@threshold.value())
+}
+
+spec fn lowered(lowest: Stakes, now: Stakes) -> [Rational] {
+  lowest.keys().map(owner => rational.smaller(value_of(lowest, owner), value_of(now, owner)))
+}
+
 internal fn Continuity.would_break(self, now: Stakes) -> Bool {
+  claim result == @is_broken_by(now)
+
   var lowest = @lowest
-  if not lower(edit lowest, now) { return @broken_by is not none }
+  has_fallen = lower(edit lowest, now)
+  proof lowest_values(lowest, @lowest, now)
+  proof fraction.order_of_values(@kept, @threshold)
+  if not has_fallen { return @broken_by is not none }
   fraction.sum(lowest.values()).is_below(@threshold)
 }
 
@@ -97,31 +113,40 @@ fn lower(edit lowest: Stakes, now: Stakes) -> Bool {
   has_fallen
 }
 
-pub proof fn same_stakes_break_nothing(
-  after: Continuity,
-  before: Continuity,
-  then: Stakes,
-  now: Stakes,
-) {
-  require before.broken_by is none, before.is_within(then), are_alike(now, then)
-  require after.threshold == before.threshold, are_lowest(after.lowest, before.lowest, now)
-  claim after.broken_by is none
+proof fn lowest_values(lowest: Stakes, before: Stakes, now: Stakes) {
+  require are_lowest(lowest, before, now)
+  claim lowest.values().map(low => low.value()) == lowered(before, now)
 
-  prove every owner, was in before.lowest { after.lowest[owner].value() == was.value() } by {
-    prove value_of(now, owner) == value_of(then, owner)
+  prove every owner, was in before {
+    lowest[owner].value() == rational.smaller(was.value(), value_of(now, owner))
+  } by {
     fraction.order_of_values(stakes.stake_of(now, owner), was)
+    fraction.order_of_values(was, stakes.stake_of(now, owner))
+    rational.equal_ratios(lowest[owner].top(), lowest[owner].bottom(), 0, 1)
+  }
+}
+
+// The losses that are taken to be at risk before a sale are just those that it goes on to forfeit.
+pub proof fn breaks_as_foreseen(after: Continuity, before: Continuity, cause: Cause, now: Stakes) {
+  require after.has_followed(before, cause, now)
+  claim (after.broken_by is not none) == before.is_broken_by(now)
+
+  lowest_values(after.lowest, before.lowest, now)
+  fraction.order_of_values(after.kept, after.threshold)
+}
+
+pub proof fn same_stakes_break_nothing(continuity: Continuity, then: Stakes, now: Stakes) {
+  require continuity.broken_by is none, continuity.is_within(then), are_alike(now, then)
+  claim not continuity.is_broken_by(now)
+
+  prove every owner, was in continuity.lowest {
+    rational.smaller(was.value(), value_of(now, owner)) == was.value()
+  } by {
+    prove value_of(now, owner) == value_of(then, owner)
     fraction.order_of_values(stakes.stake_of(then, owner), was)
-    rational.equal_ratios(
-      after.lowest[owner].top(),
-      after.lowest[owner].bottom(),
-      was.top(),
-      was.bottom(),
-    )
   }
 
-  prove after.lowest.values().map(low => low.value())
-    == before.lowest.values().map(low => low.value())
+  prove lowered(continuity.lowest, now) == continuity.lowest.values().map(low => low.value())
 
-  fraction.order_of_values(after.kept, after.threshold)
-  fraction.order_of_values(before.kept, before.threshold)
+  fraction.order_of_values(continuity.kept, continuity.threshold)
 }

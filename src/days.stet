@@ -25,13 +25,30 @@ pub Days is Shown {
   }
 }
 
+// The cents of a year's result that accrue in its first `count` days.
+pub spec fn accrued_in(amount: Amount, year: Year, count: Int) -> Int {
+  is_leap = year % 4 == 0 and (year % 100 != 0 or year % 400 == 0)
+  if is_leap { amount.units * count / 366 } else { amount.units * count / 365 }
+}
+
+pub spec fn Days.share_of(self, amount: Amount) -> Int {
+  accrued_in(amount, @first.year, @last.day_of_year())
+    - accrued_in(amount, @first.year, @first.day_of_year() - 1)
+}
+
 // How much of a year's result has accrued before a date in that year.
 pub fn accrued_before(amount: Amount, date: Date) -> Amount {
-  spec year_days = last_day_of(date.year).day_of_year()
-  spec share = amount.units * (date.day_of_year() - 1)
-
-  claim result.units * year_days <= share < (result.units + 1) * year_days
+  claim result.units == accrued_in(amount, date.year, date.day_of_year() - 1)
 
   amount.mul_div(date.day_of_year() - 1, Days.of_year(date.year).count(), :floor)
     else panic("a share of an amount is no more than it")
+}
+
+// The days before a later date in their year.
+pub fn Days.before(self, date: Date) -> Days {
+  require @first.year == date.year, @first < date
+  claim result.first == @first and @first <= result.last < date and result.last.year == date.year
+  claim result.last.day_of_year() == date.day_of_year() - 1
+
+  Days { first: @first, last: date.plus_days(-1) else panic("there's an earlier day") }
 }

@@ -1,11 +1,11 @@
 // Every company's losses and profits.
 import time { Date, Year }
 import ./continuity { Continuity }
-import ./days { accrued_before }
+import ./days { accrued_before, last_day_of }
 import ./facts { Amount, Cause, Company, Dollars, Result }
 import ./fraction { Fraction }
 import ./losses { Losses, Profit, Source, total_used }
-import ./stakes { Stakes }
+import ./stakes { Stakes, add_up_to_one }
 
 pub type Ledger {
   pub readonly losses: Map<Text, Losses>,
@@ -92,9 +92,33 @@ internal fn Ledger.add_profit(edit self, company: Str, year: Year, amount: Amoun
   @profits[(Text(company), year)] = Profit.new(company, year, amount)
 }
 
+pub spec fn Ledger.has_split_year(
+  self,
+  before: Ledger,
+  company: Text,
+  date: Date,
+  now: Stakes,
+) -> Bool {
+  key = (company, date.year)
+  @losses.get(company) is some(losses)
+    and before.losses.get(company) is some(had)
+    and losses.are_ready(@profits.get(key), had, before.profits.get(key), date, now)
+}
+
 // Splits a company's result for the year, just before it follows a sale or a deal to these stakes.
 // The profit so far takes the losses that are at risk, and a loss is cut in two.
 internal fn Ledger.split_year(edit self, company: Str, date: Date, now: Stakes) {
+  proved require add_up_to_one(now)
+  claim @has_split_year(old self, company, date, now)
+  claim @keeps_other_losses(old self, company)
+    and @keeps_other_profits(old self, (company, date.year))
+
+  // Not a cent is deducted from profit that accrues on the day of the sale or after it.
+  claim if @profits.get((company, date.year)) is some(profit) {
+    profit.deducted.units * last_day_of(date.year).day_of_year()
+      <= profit.amount.units * (date.day_of_year() - 1)
+  }
+
   if @profits.get((Text(company), date.year)) is some(profit) {
     limit = accrued_before(profit.amount, date) - profit.deducted
     _ = @deduct(company, company, date.year, limit, :at_risk(date, now))

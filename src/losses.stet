@@ -3,11 +3,11 @@
 part proofs/losses
 
 import time { Date, Year }
-import ./continuity { Continuity }
-import ./days { Days, accrued_before, last_day_of }
+import ./continuity { Continuity, breaks_as_foreseen, same_stakes_break_nothing }
+import ./days { Days, accrued_before, accrued_in, last_day_of }
 import ./facts { Amount, Cause, Dollars }
 import ./fraction { Fraction, is_less }
-import ./stakes { Stakes, add_up_to_one }
+import ./stakes { Stakes, add_up_to_one, are_alike }
 import ./problem { Problem }
 
 // Part of a loss that `company` deducted from its profit of `year`.
@@ -36,7 +36,10 @@ pub type Loss {
   pub readonly uses: List<Use> = [],
   pub readonly continuity: Continuity,  // It's followed until nothing is available.
 }
-  claim @days.first.year == @year and @days.last.year == @year
+  claim @days.first.year == @year and @days.last.year == @year and @days.first <= @days.last
+
+  // It's what had accrued by its end, less what had before it.
+  claim @amount.units == @days.share_of(@whole)
 
   // All that any companies deduct comes to no more than the loss.
   claim @used == @uses.sum(use => use.amount) and @used <= @amount
@@ -60,7 +63,19 @@ pub fn Loss.available(self) -> Amount {
 }
 
 // What can be set against a profit of `year`.
-fn Loss.usable(self, source: Source, year: Year) -> Amount {
+spec fn Loss.usable(self, source: Source, year: Year) -> Amount {
+  claim if result > 0 { @year <= year and @continuity.broken_by is none }
+
+  if @year > year { return 0 }
+  match source {
+    :opened_since(since) => if since <= @days.first { @available() } else { 0 }
+    :at_risk(_, now) => if @continuity.is_broken_by(now) { @available() } else { 0 }
+  }
+}
+
+fn Loss.spendable(self, source: Source, year: Year) -> Amount {
+  claim result == @usable(source, year)
+
   is_allowed = match source {
     :opened_since(since) => since <= @days.first
     :at_risk(_, now) => @is_at_risk(now)
@@ -80,6 +95,7 @@ fn Loss.spend(edit self, use: Use) {
 pub spec fn Loss.has_followed(self, before: Loss, cause: Cause, now: Stakes) -> Bool {
   if before.available() == 0 { return identical(self, before) }
   @days == before.days
+    and @whole == before.whole
     and @amount == before.amount
     and @uses == before.uses
     and @continuity.has_followed(before.continuity, cause, now)
@@ -94,19 +110,50 @@ fn Loss.follow(edit self, cause: Cause, now: Stakes) {
 // Whether a sale or a deal that leaves these stakes would forfeit any of it.
 fn Loss.is_at_risk(self, now: Stakes) -> Bool { @available() > 0 and @continuity.would_break(now) }
 
+spec fn Loss.cents_before(self, date: Date) -> Int {
+  accrued_in(@whole, @year, date.day_of_year() - 1)
+    - accrued_in(@whole, @year, @days.first.day_of_year() - 1)
+}
+
+// Whether this is the part of `loss` up to the day before a date, with the same continuity.
+spec fn Loss.is_start_of(self, loss: Loss, date: Date) -> Bool {
+  @days.first == loss.days.first
+    and @days.last < date
+    and @days.last.day_of_year() == date.day_of_year() - 1
+    and @whole == loss.whole
+    and @amount.units == loss.cents_before(date)
+    and @uses.is_empty()
+    and identical(@continuity, loss.continuity)
+}
+
+// Whether this is the rest of `loss`, and is measured afresh from these stakes.
+spec fn Loss.is_rest_of(self, loss: Loss, date: Date, now: Stakes) -> Bool {
+  @days == Days { first: date, last: loss.days.last }
+    and @whole == loss.whole
+    and @amount.units == loss.amount.units - loss.cents_before(date)
+    and @uses.is_empty()
+    and @continuity.threshold == loss.continuity.threshold
+    and @continuity.broken_by is none
+    and identical(@continuity.opening, now)
+    and identical(@continuity.lowest, now)
+}
+
 // The part that accrued before a date, unless that's nothing.
 fn Loss.part_before(self, date: Date) -> Loss? {
   require @uses.is_empty(), @days.first <= date <= @days.last
+  claim (result is none) == (@cents_before(date) == 0)
+  claim if result is some(part) { part.is_start_of(self, date) }
 
   amount = accrued_before(@whole, date) - accrued_before(@whole, @days.first)
   if amount == 0 { return none }
-  last = date.plus_days(-1) else panic("something accrued before this date")
-  Loss { ..self, days: Days { first: @days.first, last }, amount }
+  Loss { ..self, days: @days.before(date), amount }
 }
 
 // The rest, as a new loss that opens on that date from these stakes.
 fn Loss.part_from(self, date: Date, now: Stakes) -> Loss {
   require @days.last == last_day_of(date.year)
+  proved require add_up_to_one(now)
+  claim result.is_rest_of(self, date, now)
 
   Loss {
     year: @year,
@@ -149,6 +196,13 @@ pub type Losses {
     every earlier in 0..later { @by_year[earlier].days.last < @by_year[later].days.first }
   }
 
+  // A year's parts add up to its loss.
+  claim every loss in @by_year { total_in(loss.year, @by_year) == loss.whole }
+
+spec fn total_in(year: Year, losses: [Loss]) -> Dollars {
+  losses.sum(loss => if loss.year == year { loss.amount } else { 0 })
+}
+
 internal fn Losses.new(company: Str) -> Losses { Losses { company } }
 
 pub fn Losses.amount(self) -> Dollars { @by_year.sum(loss => loss.amount) }
@@ -162,15 +216,16 @@ pub fn Losses.available(self) -> Dollars { @by_year.sum(loss => loss.available()
 pub spec fn total_used(losses: [Loss]) -> Dollars { losses.sum(loss => loss.used) }
 
 pub spec fn Losses.has_loss(self, year: Year, amount: Dollars) -> Bool {
-  any loss in @by_year { loss.year == year and loss.amount == amount }
+  any loss in @by_year { loss.year == year and loss.whole == amount }
 }
 
-// Whether every earlier loss is still there in full, with nothing restored or made unused again.
+// Whether every earlier loss is still there, or a part of it in its place, with nothing restored or
+// made unused again.
 pub spec fn Losses.carry_on_from(self, before: Losses) -> Bool {
   @by_year.size >= before.by_year.size and every at, was in before.by_year {
     loss = @by_year[at]
-    loss.days == was.days
-      and loss.amount == was.amount
+    loss.year == was.year
+      and loss.whole == was.whole
       and loss.used >= was.used
       and (was.forfeited() == 0 or loss.forfeited() == was.forfeited())
   }
@@ -198,6 +253,7 @@ pub spec fn Losses.have_gained(
   added = @by_year[count]
   identical(@by_year[..count], before.by_year)
     and added.days == Days.of_year(year)
+    and added.whole == amount
     and added.amount == amount
     and added.used == 0
     and added.uses.is_empty()
@@ -218,10 +274,31 @@ internal fn Losses.add(edit self, year: Year, amount: Amount, continuity: Contin
   @by_year.push(Loss { year, days: Days.of_year(year), whole: amount, amount, continuity })
 }
 
+// Whether the newest loss was split at the date if it had to be, and nothing else changed.
+pub spec fn Losses.were_split(self, before: Losses, date: Date, now: Stakes) -> Bool {
+  was = before.by_year.last() else return identical(self, before)
+  must_split = was.year == date.year
+    and was.available() > 0
+    and (was.days.first == date or was.continuity.is_broken_by(now))
+  if not must_split { return identical(self, before) }
+
+  at = before.by_year.size - 1
+  has_start = was.cents_before(date) != 0
+  @by_year.size == at + (if has_start { 2 } else { 1 })
+    and was.uses.is_empty()
+    and identical(@by_year[..at], before.by_year[..at])
+    and (not has_start or @by_year[at].is_start_of(was, date))
+    and @by_year[@by_year.size - 1].is_rest_of(was, date, now)
+}
+
 // Splits this year's loss, if a sale or a deal that leaves these stakes is about to forfeit it. A
 // part that opened earlier today has accrued nothing yet, so to split it just opens it afresh, and
 // that's how it comes to open from the stakes after all of the day's sales.
 internal fn Losses.split(edit self, date: Date, now: Stakes) {
+  proved require add_up_to_one(now)
+  claim @were_split(old self, date, now)
+  claim total_used(@by_year) == total_used(old @by_year)
+
   loss = @by_year.last() else return
   if loss.year != date.year or loss.available() == 0 { return }
   if loss.days.first != date and not loss.is_at_risk(now) { return }
@@ -270,6 +347,7 @@ internal spec fn Losses.were_spent_in_order(
   @by_year.size == before.by_year.size and every at, loss in @by_year {
     was = before.by_year[at]
     loss.days == was.days
+      and loss.whole == was.whole
       and loss.amount == was.amount
       and identical(loss.continuity, was.continuity)
       and was.used <= loss.used <= was.used + was.usable(source, year)
@@ -280,6 +358,28 @@ internal spec fn Losses.were_spent_in_order(
         }
       }
   }
+}
+
+// Whether a company's result for the year is split at a sale or a deal. With a profit, the losses
+// at risk have gone against all that they can of what had accrued, and against no more.
+pub spec fn Losses.are_ready(
+  self,
+  profit: Profit?,
+  had: Losses,
+  was: Profit?,
+  date: Date,
+  now: Stakes,
+) -> Bool {
+  opaque
+  before = was else return profit is none and @were_split(had, date, now)
+  after = profit else return false
+  source = Source.at_risk(date, now)
+  accrued = accrued_in(before.amount, date.year, date.day_of_year() - 1)
+  @were_spent_in_order(had, before.company, source, date.year)
+    and after.amount == before.amount
+    and after.deducted.units
+      == min(accrued, (before.deducted + had.usable(source, date.year)).units)
+    and total_used(@by_year) - total_used(had.by_year) == after.deducted - before.deducted
 }
 
 // Whether it lists the same uses as `before`, and then anything more that's used as the taker's.
@@ -317,7 +417,7 @@ internal fn Losses.deduct_from(
     }
 
     edit loss = @by_year[at]
-    amount = min(left, loss.usable(source, profit.year))
+    amount = min(left, loss.spendable(source, profit.year))
     if amount == 0 { continue }
     loss.spend(Use {
       company: profit.company,

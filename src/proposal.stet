@@ -25,6 +25,7 @@ pub fn Effect.destroyed(self) -> Amount {
   spec in_all = total_forfeited(@parts_with_sale) - total_forfeited(@parts_without_sale)
 
   claim result == max(max(by_the_sale, in_all), 0)
+  claim (result > 0) == loses_more(@sale, @parts_with_sale, @parts_without_sale)
 
   itself = blamed_amount(@sale, @parts_without_sale, @parts_with_sale)
   max(max(itself, extra_forfeited(@parts_without_sale, @parts_with_sale)), 0)
@@ -77,11 +78,8 @@ spec fn parts_in(year: Year, losses: [Loss]) -> [Loss] { losses.filter(loss => l
 spec fn total_forfeited(parts: [Loss]) -> Dollars { parts.sum(part => part.forfeited()) }
 
 spec fn forfeited_by(sale: Sale, parts: [Loss]) -> Dollars {
-  parts.sum(part => if part.continuity.broken_by == Cause.sale(sale) {
-    part.forfeited()
-  } else {
-    0
-  })
+  itself = Cause.sale(sale)
+  parts.sum(part => if part.continuity.broken_by == itself { part.forfeited() } else { 0 })
 }
 
 spec fn forfeits_more(
@@ -101,8 +99,15 @@ spec fn is_harmed(sale: Sale, with_sale: [Loss], without_sale: [Loss]) -> Bool {
 }
 
 spec fn loses_more(sale: Sale, with_sale: [Loss], without_sale: [Loss]) -> Bool {
+  opaque
   total_forfeited(with_sale) > total_forfeited(without_sale)
     or forfeited_by(sale, with_sale) > forfeited_by(sale, without_sale)
+}
+
+spec fn shows_harm(effects: [Effect]) -> Bool {
+  any effect in effects {
+    loses_more(effect.sale, effect.parts_with_sale, effect.parts_without_sale)
+  }
 }
 
 fn compare(
@@ -110,11 +115,11 @@ fn compare(
   without_sale: Map<Text, Losses>,
   with_sale: Map<Text, Losses>,
 ) -> List<Effect> {
-  claim destroys_any(result) == forfeits_more(sale, with_sale, without_sale)
+  claim shows_harm(result) == forfeits_more(sale, with_sale, without_sale)
 
   var effects = List<Effect>()
   for company, losses in without_sale {
-    invariant destroys_any(effects) == any done, had in without_sale {
+    invariant shows_harm(effects) == any done, had in without_sale {
       not _rest.has(done)
         and with_sale.get(done) is some(changed)
         and is_harmed(sale, changed.by_year, had.by_year)
@@ -128,11 +133,20 @@ fn compare(
 
 // The results are the same with the sale and without it, so the same years have losses.
 fn effects_on(sale: Sale, company: Str, without_sale: [Loss], with_sale: [Loss]) -> List<Effect> {
-  claim destroys_any(result) == is_harmed(sale, with_sale, without_sale)
+  claim shows_harm(result) == is_harmed(sale, with_sale, without_sale)
 
+  years = without_sale.group_by(loss => loss.year)
   var changed = with_sale.group_by(loss => loss.year)
   var effects = List<Effect>()
-  for year, parts in take without_sale.group_by(loss => loss.year) {
+  for year, parts in years {
+    invariant every other, group in changed { identical(group, parts_in(other, with_sale)) }
+    invariant shows_harm(effects) == any was in without_sale {
+      not _rest.has(was.year)
+        and loses_more(sale, parts_in(was.year, with_sale), parts_in(was.year, without_sale))
+    }
+
+    prove identical(parts, parts_in(year, without_sale))
+    prove parts[0].year == year and without_sale.has(parts[0])
     others = changed.swap_remove(year) else panic("the same years have losses")
     effect = effect_on(sale, company, parts, others)
     differs = effect.with_sale.continuity.kept != effect.without_sale.continuity.kept
@@ -149,6 +163,10 @@ fn effect_on(
   take without_sale: List<Loss>,
   take with_sale: List<Loss>,
 ) -> Effect {
+  claim result.sale == sale and result.company == company
+  claim identical(result.parts_without_sale, without_sale)
+    and identical(result.parts_with_sale, with_sale)
+
   shown = if blamed_amount(sale, without_sale, with_sale) > 0 {
     with_sale.find_where(part => is_blamed(sale, part)) else panic("the sale forfeits a part")
   } else {
@@ -178,4 +196,8 @@ fn extra_forfeited(without_sale: [Loss], with_sale: [Loss]) -> Dollars {
   with_sale.sum(part => part.forfeited()) - without_sale.sum(part => part.forfeited())
 }
 
-pub fn destroys_any(effects: [Effect]) -> Bool { effects.any(effect => effect.destroyed() > 0) }
+pub fn destroys_any(effects: [Effect]) -> Bool {
+  claim result == shows_harm(effects)
+
+  effects.any(effect => effect.destroyed() > 0)
+}

@@ -3,30 +3,106 @@ part of assessment
 
 proof fn every_loss_has_followed(
   ledger: Ledger,
+  ready: Ledger,
   before: Assessment,
   affected: [Text],
-  cause: Cause,
+  transaction: Transaction,
   ownership: Ownership,
 ) {
-  require has_followed_in(ledger, before.ledger, affected, cause, ownership)
+  spec cause = transaction.cause()
+  spec date = transaction.date()
+
+  require identical(ready, before.ledger)
+    or has_split_in(ready, before.ledger, affected, date, ownership)
+  require has_followed_in(ledger, ready, affected, cause, ownership)
   require every company: Text {
     affected.has(company)
       or identical(ownership.stakes.get(company), before.ownership.stakes.get(company))
   }
 
-  claim ledger.has_followed(before.ledger, cause, ownership.stakes)
+  claim ledger.has_followed(ready, cause, ownership.stakes)
   claim ledger.is_up_to_date(before.threshold, ownership.stakes)
 
   prove every company, losses in ledger.losses {
-    before.ledger.losses.get(company) is some(had)
+    ready.losses.get(company) is some(had)
       and ownership.stakes.get(company) is some(now)
       and losses.have_followed(had, cause, now)
       and losses.are_up_to_date(before.threshold, now)
   } by {
-    had = before.ledger.losses[company]
-    then = before.ownership.stakes[company]
-    if not affected.has(company) { nothing_to_follow(had, before.threshold, cause, then) }
-    following_updates(losses, had, before.threshold, cause, then, ownership.stakes[company])
+    (had, now) = (ready.losses[company], ownership.stakes[company])
+    if not affected.has(company) {
+      nothing_to_follow(had, before.threshold, cause, now)
+    } else if not identical(ready, before.ledger) {
+      splitting_carries_on(ready, before.ledger, company, date, now)
+    }
+
+    following_updates(losses, had, before.threshold, cause, now)
+  }
+}
+
+spec fn descends_from(ledger: Ledger, before: Ledger, company: Text) -> Bool {
+  ledger.losses.get(company) is some(losses)
+    and before.losses.get(company) is some(had)
+    and losses.carry_on_from(had)
+    and losses.descend_from(had, company)
+}
+
+proof fn splitting_carries_on(
+  ready: Ledger,
+  before: Ledger,
+  company: Text,
+  date: Date,
+  now: Stakes,
+) {
+  spec key = (company, date.year)
+
+  require ready.has_split_year(before, company, date, now)
+
+  claim descends_from(ready, before, company)
+  claim ready.profits.get(key)?.amount == before.profits.get(key)?.amount
+
+  readying_carries_on(
+    ready.losses[company],
+    ready.profits.get(key),
+    before.losses[company],
+    before.profits.get(key),
+    company,
+    date,
+    now,
+  )
+}
+
+proof fn sales_carry_on(
+  after: Assessment,
+  before: Assessment,
+  transaction: Transaction,
+  company: Text,
+) {
+  require after.has_recorded_sales(before, transaction)
+  claim after.ledger.losses.has(company) == before.ledger.losses.has(company)
+  claim if before.ledger.losses.has(company) { descends_from(after.ledger, before.ledger, company) }
+  claim every year: Year {
+    after.ledger.profits.get((company, year))?.amount
+      == before.ledger.profits.get((company, year))?.amount
+  }
+
+  date = transaction.date()
+  unfold after.has_readied(before, date)
+  if before.ledger.losses.has(company) {
+    now = after.ownership.stakes[company]
+    if after.readied.has_split_year(before.ledger, company, date, now) {
+      splitting_carries_on(after.readied, before.ledger, company, date, now)
+    }
+
+    prove descends_from(after.readied, before.ledger, company)
+    following_carries_on(
+      after.ledger.losses[company],
+      after.readied.losses[company],
+      before.ledger.losses[company],
+      company,
+      transaction.cause(),
+      now,
+    )
   }
 }
 
@@ -36,16 +112,11 @@ proof fn company_carries_on(after: Assessment, before: Assessment, event: Event,
   claim if after.ledger.losses.get(company) is some(losses)
       and before.ledger.losses.get(company) is some(had) {
     gained = if event is :loss(reported) and reported.company == company { 1 } else { 0 }
-    losses.carry_on_from(had) and losses.by_year.size == had.by_year.size + gained
+    losses.carry_on_from(had)
+      and (event is :sales(_) or losses.by_year.size == had.by_year.size + gained)
   }
 
-  if after.ledger.losses.get(company) is some(losses)
-      and before.ledger.losses.get(company) is some(had)
-      and not identical(losses, had) {
-    if event is :sales(transaction) {
-      following_carries_on(losses, had, transaction.cause(), after.ownership.stakes[company])
-    }
-  }
+  if event is :sales(transaction) { sales_carry_on(after, before, transaction, company) }
 }
 
 proof fn every_loss_carries_on(after: Assessment, before: Assessment, event: Event) {
@@ -66,6 +137,7 @@ proof fn every_result_is_kept(after: Assessment, before: Assessment, event: Even
       == (before.ledger.has_result(reported) or event.reports(reported))
   } by {
     company_carries_on(after, before, event, reported.company)
+    if event is :sales(transaction) { sales_carry_on(after, before, transaction, reported.company) }
   }
 }
 
@@ -118,10 +190,19 @@ proof fn losses_stay_in_groups(after: Assessment, before: Assessment, event: Eve
   prove every giver, losses in after.ledger.losses {
     every at, loss in losses.by_year { is_kept_in_group(loss, giver, after.groups, last) }
   } by {
-    new_uses_are_in_group(after, before, event, giver, at)
-    if event is :sales(_) {
+    if event is :sales(transaction) {
+      sales_carry_on(after, before, transaction, giver)
+      had = before.ledger.losses[giver].by_year
+      prove is_kept_in_group(
+        had[min(at, had.size - 1)],
+        giver,
+        before.groups,
+        event.last_closed_year(),
+      )
       period = Period { start: event.date(), ownership: after.ownership }
       closed_years_stay_closed(loss, giver, after.groups, before.groups, period)
+    } else {
+      new_uses_are_in_group(after, before, event, giver, at)
     }
   }
 }
@@ -133,7 +214,7 @@ proof fn new_uses_are_in_group(
   giver: Text,
   at: Int,
 ) {
-  require after.has_applied(before, event)
+  require after.has_applied(before, event), event is not :sales(_)
   require if before.ledger.losses.get(giver) is some(had) and had.by_year.get(at) is some(was) {
     is_kept_in_group(was, giver, before.groups, event.last_closed_year())
   }
@@ -180,16 +261,25 @@ proof fn same_stakes_do_no_harm(after: Assessment, before: Assessment, transacti
   require are_all_alike(after.ownership.stakes, before.ownership.stakes)
   claim after.is_unharmed_since(before)
 
+  date = transaction.date()
+  unfold after.has_readied(before, date)
   prove every company, losses in after.ledger.losses {
-    every at, loss in losses.by_year {
-      loss.forfeited() == before.ledger.losses[company].by_year[at].forfeited()
-    }
+    before.ledger.losses.get(company) is some(had)
+      and losses.by_year.size == had.by_year.size
+      and every at, loss in losses.by_year { loss.forfeited() == had.by_year[at].forfeited() }
   } by {
-    was = before.ledger.losses[company].by_year[at]
-    (then, now) = (before.ownership.stakes[company], after.ownership.stakes[company])
-    if was.available() > 0 {
-      same_stakes_break_nothing(loss.continuity, was.continuity, then, now)
-    }
+    same_stakes_forfeit_nothing(
+      losses,
+      after.readied.losses[company],
+      after.readied.profits.get((company, date.year)),
+      before.ledger.losses[company],
+      before.ledger.profits.get((company, date.year)),
+      before.threshold,
+      date,
+      transaction.cause(),
+      before.ownership.stakes[company],
+      after.ownership.stakes[company],
+    )
   }
 
   groups = before.groups

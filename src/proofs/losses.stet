@@ -6,10 +6,10 @@ pub proof fn following_updates(
   before: Losses,
   threshold: Fraction,
   cause: Cause,
-  then: Stakes,
   now: Stakes,
 ) {
-  require before.are_up_to_date(threshold, then), losses.have_followed(before, cause, now)
+  require every loss in before.by_year { loss.continuity.threshold == threshold }
+  require losses.have_followed(before, cause, now)
   claim losses.are_up_to_date(threshold, now)
 }
 
@@ -36,7 +36,86 @@ pub proof fn spending_stays_up_to_date(
   }
 }
 
-pub proof fn following_carries_on(losses: Losses, before: Losses, cause: Cause, now: Stakes) {
-  require losses.have_followed(before, cause, now)
-  claim losses.carry_on_from(before) and losses.by_year.size == before.by_year.size
+// Whether each loss is one of the earlier ones or a part of it, with the same threshold, and no new
+// use by another company.
+pub spec fn Losses.descend_from(self, before: Losses, company: Text) -> Bool {
+  every at, loss in @by_year {
+    before.by_year.get(min(at, before.by_year.size - 1)) is some(was)
+      and loss.year == was.year
+      and loss.whole == was.whole
+      and loss.continuity.threshold == was.continuity.threshold
+      and every use in loss.uses {
+        use.company == company or (loss.days == was.days and was.uses.has(use))
+      }
+  }
+}
+
+pub proof fn readying_carries_on(
+  losses: Losses,
+  profit: Profit?,
+  had: Losses,
+  was: Profit?,
+  company: Text,
+  date: Date,
+  now: Stakes,
+) {
+  require losses.are_ready(profit, had, was, date, now),
+    if was is some(own) { own.company == company }
+  claim losses.carry_on_from(had)
+  claim losses.descend_from(had, company)
+  claim profit?.amount == was?.amount
+}
+
+pub proof fn following_carries_on(
+  losses: Losses,
+  ready: Losses,
+  had: Losses,
+  company: Text,
+  cause: Cause,
+  now: Stakes,
+) {
+  require ready.carry_on_from(had), ready.descend_from(had, company)
+  require losses.have_followed(ready, cause, now)
+  claim losses.carry_on_from(had) and losses.descend_from(had, company)
+}
+
+pub proof fn same_stakes_forfeit_nothing(
+  losses: Losses,
+  ready: Losses,
+  profit: Profit?,
+  had: Losses,
+  was: Profit?,
+  threshold: Fraction,
+  date: Date,
+  cause: Cause,
+  then: Stakes,
+  now: Stakes,
+) {
+  require had.are_up_to_date(threshold, then), are_alike(now, then)
+  require identical(ready, had) or ready.are_ready(profit, had, was, date, now)
+  require losses.have_followed(ready, cause, now)
+  claim losses.by_year.size == had.by_year.size
+  claim every at, loss in losses.by_year { loss.forfeited() == had.by_year[at].forfeited() }
+
+  prove every loss in had.by_year {
+    loss.available() == 0 or not loss.continuity.is_broken_by(now)
+  } by {
+    if loss.available() > 0 { same_stakes_break_nothing(loss.continuity, then, now) }
+  }
+
+  prove ready.by_year.size == had.by_year.size
+  prove every at, loss in ready.by_year {
+    loss.forfeited() == had.by_year[at].forfeited()
+      and (loss.available() == 0 or not loss.continuity.is_broken_by(now))
+  } by {
+    if loss.continuity.broken_by is none and identical(loss.continuity.lowest, now) {
+      same_stakes_break_nothing(loss.continuity, now, now)
+    }
+  }
+
+  prove every at, loss in losses.by_year { loss.forfeited() == ready.by_year[at].forfeited() } by {
+    if ready.by_year[at].available() > 0 {
+      breaks_as_foreseen(loss.continuity, ready.by_year[at].continuity, cause, now)
+    }
+  }
 }
