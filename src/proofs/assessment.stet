@@ -94,7 +94,6 @@ proof fn sales_carry_on(
       splitting_carries_on(after.readied, before.ledger, company, date, now)
     }
 
-    prove descends_from(after.readied, before.ledger, company)
     following_carries_on(
       after.ledger.losses[company],
       after.readied.losses[company],
@@ -262,7 +261,6 @@ proof fn same_stakes_do_no_harm(after: Assessment, before: Assessment, transacti
   claim after.is_unharmed_since(before)
 
   date = transaction.date()
-  unfold after.has_readied(before, date)
   prove every company, losses in after.ledger.losses {
     before.ledger.losses.get(company) is some(had)
       and losses.by_year.size == had.by_year.size
