@@ -23,7 +23,7 @@ company's figures. `sale` says what a proposed sale would destroy, in every comp
 It knows only the losses in the case, so enter an estimate for a year that isn't over. The exit code
 is 1 if the sale would destroy a loss, 2 for any error, and otherwise 0.
 
-A case is a JSON file, such as [examples/mill.json](examples/mill.json). The last four fields may be
+A case is a JSON file, such as [examples/mill.json](examples/mill.json). The last five fields may be
 left out.
 
 | Field | What it holds |
@@ -35,6 +35,7 @@ left out.
 | `sales` | On a `date`, a `seller` passes `shares` in a `company` to a `buyer`, perhaps as part of a `deal` |
 | `group_transfers` | In a `year`, up to an `amount` of a `giver`'s losses is set against a `taker`'s profit |
 | `group_threshold` | The common ownership that makes two companies a group, if it isn't `threshold` |
+| `split_years` | `true` to split the year in which the owners change. It's `false` if left out |
 
 ### Deals
 
@@ -59,6 +60,28 @@ into their own holding company in four unmarked sales, continuity falls to 62.5%
 a loss. As one deal, it stays at 100%. A proposed sale always stands alone, after its day's sales and
 deals.
 
+### Split years
+
+With `"split_years": true`, a sale or a deal that forfeits a loss splits its year at its date. A
+result is taken to accrue evenly over the year's days, rounded down to a cent. **Interim accounts
+aren't used,** even if you know when the money was really made or lost.
+
+In a year with a loss, only the part accrued before the sale is forfeited. The rest is a new loss,
+measured from the stakes after that day's sales, as in [examples/split.json](examples/split.json):
+
+    Year                            Loss        Used   Forfeited  Available  Continuity
+    2021-01-01 to 2021-06-30  181,000.00        0.00  181,000.00       0.00          0%
+    2021-07-01 to 2021-12-31  184,000.00  100,000.00        0.00  84,000.00        100%
+
+In a year with a profit, the losses that are about to be forfeited are first set against the profit
+accrued before the sale, and `explain` gives the date:
+
+    364,000.00 was used by Mill in 2022, before 2022-12-31.
+
+Group transfers still happen at the year's end. `sale` keeps one row for each company and year, with
+the continuity of the year's last part. But "With the sale" is that of the part which the sale
+forfeits, if there is one.
+
 ## The library
 
 Build a `Case` ([src/facts.stet](src/facts.stet)), and pass it to `assess` or `preview`. Neither
@@ -79,6 +102,12 @@ pub fn is_harmless(case: Case, sale: Sale) -> Bool { not destroys_any(preview(ca
 A forfeited loss's `continuity.broken_by` is a `Cause`: either `:deal(name, date)`, or `:sale(sale)`
 for a sale in no deal. `preview` refuses a sale that names a deal.
 
+Each part of a split year is a `Loss` of its own in `by_year`, so a year may be there several times.
+Its `days.first` and `days.last` say what it covers, and `whole` is the year's loss. A `Use` that was
+made just before a sale or a deal has that date in `before`. A preview's `Effect` is about one year:
+`without_sale` and `with_sale` are the parts whose continuity `sale` shows, and `parts_without_sale`
+and `parts_with_sale` are all of them.
+
 ## What's proved, and what's tested
 
 The proofs are about the answers that `assess` and `preview` give, and about each step that `assess`
@@ -95,9 +124,18 @@ Proved:
   a company. An owner's stake is what they hold directly plus what they hold through each holding
   company, even where companies hold each other or themselves.
 - Each fact in a case is applied once, in order of time. Within a year, that's the sales of 1 January,
-  the losses, the other sales, the profits and then the group transfers. Ties stay as listed.
-- The answer has every loss and profit in the case at its full amount, and no others. A loss starts
-  from its company's stakes as its year opens, and leaves the earlier losses as they were.
+  the results, the other sales, each profit's use of its company's own losses and then the group
+  transfers. Ties stay as listed.
+- The answer has every loss and profit in the case at its full amount, and no others. A year's parts
+  add up to its loss, to the cent. A loss starts from its company's stakes as its year opens, and
+  leaves the earlier losses as they were.
+- With `split_years`, a loss is split exactly when a sale or a deal is about to forfeit it in its own
+  year. Each part is what accrued over its days. The rest opens from the new stakes, and opens afresh
+  if a later sale that day changes them.
+- With `split_years`, the losses that a sale or a deal is about to forfeit, and no others, are first
+  set against their own company's profit, oldest first. They take all that they can of what accrued
+  before its date and isn't yet deducted, and not a cent that accrues from that day on.
+- Without `split_years`, no sale or deal splits a loss or uses any of one.
 - Every sale or whole deal reaches every available loss in every company: each owner's lowest stake
   follows them down, and never up. What's unused of a loss is forfeited exactly when those lowest
   stakes add up to less than the case's threshold, and that sale or deal is the one blamed.
@@ -106,39 +144,45 @@ Proved:
 - Nothing that happens later restores a forfeited loss, and nothing is deducted from one.
 - Two companies count as a group exactly when their common ownership (each final owner's smaller stake
   in the two, added up) met the case's own group threshold at every moment from the opening of the
-  loss's year to the end of the profit's year. Each use of a loss is listed with the company and year
-  that deducted it, and the answer lists none by another company unless the two were such a group.
-- A profit takes all that it can of its company's own losses. A group transfer passes all that the
-  group allows, and no more. Either touches a loss only when the giver's older ones have nothing
-  usable left.
+  loss or part to the end of the profit's year, and for all of that year. Each use of a loss is listed
+  with the company and year that deducted it, and the answer lists none by another company unless the
+  two were such a group.
+- At a year's end, a profit takes all that it can of its company's own losses. A group transfer passes
+  all that the group allows, and no more. Either touches a loss only when the giver's older ones have
+  nothing usable left.
 - No dollar is deducted twice: a loss's uses never exceed it, and all companies' deductions equal
   all the losses used. Each dollar is used, forfeited or available. No deduction exceeds its profit.
-- A preview says that a sale destroys a loss exactly when, once recorded, it would forfeit one itself
-  or leave more of one forfeited in the end. The amount destroyed is the larger of those two. A
-  preview is refused exactly when its sale names a deal, or the case is refused with the sale or
-  without it.
+- A preview says that a sale destroys a loss exactly when, once recorded, it would forfeit some of a
+  year's loss itself or leave more of one forfeited in the end. The amount destroyed is the larger of
+  those two. A preview is refused exactly when its sale names a deal, or the case is refused with the
+  sale or without it.
 
 Checked on every call: that reducing a fraction leaves no remainder.
 
 Only tested, against a slow, separate model:
 - Which reason is given for cutting a group transfer.
-- Which losses a preview lists, and that it shows each one's own figures.
+- Which years a preview lists, that it shows each one's own figures, and which part's continuity it
+  shows.
 - That `assess` lists every ruling, and spends or forfeits nothing outside the steps for the case's
   facts.
 - That a valid case is accepted, and that a circle of companies is refused just when it has no final
   owner at the start, or after a sale or a whole deal.
 
 The model's cases are generated, with three owners, four years, and three companies that may hold
-each other and themselves. They mix deals with single sales. A proposed sale is tried on the first, a
-middle and the last day of each year. The stakes, amounts, groups, continuity and blame that are
-proved above are compared too.
+each other and themselves. They mix deals with single sales, and some split their years. A proposed
+sale is tried on the first, a middle and the last day of each year. The stakes, amounts, days, groups,
+continuity and blame that are proved above are compared too.
 
-Only tested, on such cases: that swapping two sales of a deal changes no figure.
+Only tested, on such cases: that swapping two sales of a deal changes no figure, and that a loss which
+is used just before a sale never goes ahead of an older one that survives the sale. That no loss is
+deducted from profit accrued once its continuity had fallen is proved of each step, and tested of the
+whole answer.
 
 Only tested, by examples: the other refusals, that fractions are in lowest terms, reading a case, and
-printing the reports, their totals and the help.
+printing the reports, their totals, the "Without it" lines and the help.
 
 Time grows with the sales, times the companies and owners that each affects. A case of 100 companies,
 50 owners and 25 years, with 500 sales of the top company, takes about 7 seconds. One of 100,000
-companies, with a sale in each, takes about 2. Very long chains and webs of cross-holdings cost more:
-10 sales in a web of 40 companies take about 3 seconds, and in one of 80, nearly a minute.
+companies, with a sale in each, takes about 2, and a company that's split into 100,000 parts about 1.
+Very long chains and webs of cross-holdings cost more: 10 sales in a web of 40 companies take about 3
+seconds, and in one of 80, nearly a minute.
