@@ -160,7 +160,7 @@ Proved:
 Checked on every call: that reducing a fraction leaves no remainder.
 
 Only tested, against a slow, separate model:
-- Which reason is given for cutting a group transfer.
+- Which reason is given for cutting a group transfer, and the date on a use made just before a sale.
 - Which years a preview lists, that it shows each one's own figures, and which part's continuity it
   shows.
 - That `assess` lists every ruling, and spends or forfeits nothing outside the steps for the case's
