@@ -1,11 +1,11 @@
 # Notes
 
 ## Open questions
-1. With `split_years`, should `sale` list a year if the sale only changes the continuity of an earlier
-   part, which is forfeited in the same amount either way? It doesn't: "today's grounds" are taken to
-   be the row's own figures, and that row would show no change.
-2. Does a sale forfeit a part of 0.00? It's taken not to, since that part isn't listed. The year is
-   still split, no sale is blamed, and "With the sale" is the continuity of the year's last part.
+1. What becomes of a holding that a share split doesn't divide, such as 15 shares consolidated 1 for
+   10? The ticket doesn't say. The holder keeps exactly 1 1/2: rounding would move stakes, against
+   rule 2, and the ticket doesn't list this among its errors. If a company really rounded its holdings
+   or paid cash for the fractions, the case doesn't show it, unless the odd shares are entered as
+   sales before the split.
 
 ## Rules that must always hold
 1. A loss survives only while its final owners' lowest stakes since it arose add up to the threshold.
@@ -27,6 +27,9 @@
 12. No loss is deducted from profit that accrued on or after the day when its continuity fell below
     the threshold.
 13. A case without `split_years` has no year split, and no loss used before a year's end.
+14. Nobody sells more shares than they hold on the day, counting every share split up to then.
+15. A case without `share_splits` gets the same answers as it did before they could be entered.
+16. A share split changes nobody's stake, so it forfeits no loss, splits no year and breaks no group.
 
 ## Other rules
 - The tax year is the calendar year, for every company. Losses never expire with age.
@@ -46,7 +49,8 @@
 - A loss is never carried back, and it's always used as soon as its own company has a profit.
 - A forfeiture leaves the deductions of earlier years alone.
 - A year with no result counts as breaking even.
-- Every share counts equally, and a company's number of shares never changes.
+- Every share counts equally. Only a share split changes a company's number of shares: new issues and
+  cancellations can't be entered.
 - Companies may hold each other, and shares that a company holds in itself count for its other
   holders. A circle of companies with no final owner is refused.
 - A group transfer sets one company's losses against another's profit. Moving shares within a group
@@ -65,6 +69,17 @@
   company and year makes the whole case an error.
 - A company's shares, and its losses in cents, must each add up to less than 2^63.
 
+### With `share_splits`
+Here a "split" is a share split or a consolidation.
+- A split takes effect as its day begins, before that day's sales and deals. One day's splits happen
+  as listed.
+- A sale, recorded or proposed, counts shares as they are on its own date, and is quoted as entered.
+- A fraction of a share counts in its holder's stake, and in later splits, but only whole shares can be
+  sold. The error for selling too many gives the whole shares that the seller holds.
+- A split of an unlisted company, or with two equal numbers, makes the whole case an error. So does one
+  that takes a company to 2^63 shares or more, even if a later one would bring it back.
+- `explain` lists the company's own splits, and not those of its holders.
+
 ### With `split_years`
 Here a "sale" is a lone sale or a whole deal.
 - What has accrued before a date is the year's amount, without its sign, times the days before that
@@ -74,6 +89,8 @@ Here a "sale" is a lone sale or a whole deal.
   on that date, from the stakes after all of that day's sales. Nothing else splits a loss.
 - Each part is what has accrued by its end, less the earlier parts. A part of 0.00 isn't listed, and
   its days aren't added to another part's.
+- A sale doesn't forfeit a part of 0.00. The year is still split, no sale is blamed, and "With the sale"
+  is the continuity of the year's last part.
 - Losses that a sale is about to forfeit are first set, oldest first, against their own company's
   profit accrued before its date, less what's already been deducted from that year's profit. One
   that's used up in this way isn't forfeited, and shows its continuity just before the sale.
@@ -85,6 +102,7 @@ Here a "sale" is a lone sale or a whole deal.
   itself forfeits of that year's loss, and how much more of it is forfeited in all.
 - Both of a row's continuities are those of the year's last part, but "With the sale" is that of the
   part which the sale forfeits, if there is one. A row is listed if something is destroyed, or those
-  two differ, or the year's forfeited amount does.
+  two differ, or the year's forfeited amount does. So a year isn't listed if the sale only changes the
+  continuity of an earlier part, which is forfeited in the same amount either way.
 - In a year with something destroyed, a "Without it" line is given for each part that a sale on a
   later day would otherwise forfeit.
