@@ -21,6 +21,7 @@ pub type Case = facts.Case
 pub type Company = facts.Company
 pub type Result = facts.Result
 pub type Sale = facts.Sale
+pub type ShareSplit = facts.ShareSplit
 pub type GroupTransfer = facts.GroupTransfer
 pub type Dollars = facts.Dollars
 pub type Amount = facts.Amount

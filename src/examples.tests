@@ -1,6 +1,6 @@
 // Short ways for tests to write their facts.
 import time { Date, Year }
-import ./facts { Case, Company, Income, Result, Sale, Shares }
+import ./facts { Case, Company, Income, Result, Sale, ShareSplit, Shares }
 import ./fraction { Fraction }
 import ./stakes { Stakes }
 
@@ -19,6 +19,11 @@ pub fn sale(date: Str, name: Str, seller: Str, buyer: Str, shares: Shares) -> Sa
 }
 
 pub fn deal(name: Str, sales: [Sale]) -> List<Sale> { sales.map(one => Sale { ..one, deal: name }) }
+
+// Its numbers are in the order that they're said, as in "10 for 1".
+pub fn share_split(date: Str, name: Str, new_shares: Shares, old_shares: Shares) -> ShareSplit {
+  ShareSplit { date: day(date), company: name, old_shares, new_shares }
+}
 
 pub fn percent(number: Int) -> Fraction { Fraction.ratio(number, 100) }
 

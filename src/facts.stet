@@ -49,6 +49,17 @@ pub Sale is Shown {
   }
 }
 
+// On `date`, each of the company's holders gets `new_shares` in place of every `old_shares`. It's a
+// consolidation if `new_shares` is the smaller.
+pub data ShareSplit { date: Date, company: Text, old_shares: Shares, new_shares: Shares }
+
+pub ShareSplit is Shown {
+  fn text(self) -> Text {
+    verb = if @new_shares < @old_shares { "consolidated" } else { "split" }
+    "{@company}'s shares were {verb} {@new_shares} for {@old_shares} on {@date}"
+  }
+}
+
 // What a change of ownership is put down to: a whole deal, or a sale that isn't in one.
 pub type Cause = sale(Sale) | deal(name: Text, date: Date)
 

@@ -107,6 +107,15 @@ pub fn Fraction.times(self, other: Fraction) -> Fraction {
   reduced(@numerator.mul(other.numerator), @denominator.mul(other.denominator))
 }
 
+internal fn Fraction.times_whole(self, count: Int) -> Fraction {
+  require count >= 0
+  claim result.value() == @value().times(rational.ratio(count, 1)) by {
+    rational.product_of_ratios(@top(), @bottom(), count, 1)
+  }
+
+  reduced(@numerator.mul(Nat.from_u64(u64(count))), @denominator)
+}
+
 pub fn Fraction.divided_by(self, other: Fraction) -> Fraction {
   require not other.is_zero()
   claim result.equals(@top() * other.bottom(), @bottom() * other.top())
@@ -117,6 +126,20 @@ pub fn Fraction.divided_by(self, other: Fraction) -> Fraction {
   }
 
   reduced(@numerator.mul(other.denominator), @denominator.mul(other.numerator))
+}
+
+// The whole number in this, and what's left over. It's none if that number is too large for an Int.
+internal fn Fraction.whole_and_rest(self) -> (Int, Fraction)? {
+  claim (result is none) == (@top() >= (Int.max_value() + 1) * @bottom())
+  claim if result is some((whole, rest)) {
+    whole >= 0
+      and rest.top() < rest.bottom()
+      and rational.ratio(whole, 1).plus(rest.value()) == @value()
+  }
+
+  division = @numerator.div_rem(@denominator) else panic("a denominator isn't zero")
+  whole = try Int.of(try division.quotient.to_u64())
+  (whole, reduced(division.remainder, @denominator))
 }
 
 // The sum as it's done at school, over the product of all the denominators.

@@ -6,6 +6,8 @@ test "arithmetic agrees with whole numbers" (a: Top, b: Bottom, c: Top, d: Botto
   y = Fraction.ratio(c, d)
   expect x.plus(y) == Fraction.ratio(a * d + c * b, b * d)
   expect x.times(y) == Fraction.ratio(a * c, b * d)
+  expect x.times_whole(c) == Fraction.ratio(a * c, b)
+  expect x.whole_and_rest() == (a / b, Fraction.ratio(a % b, b))
   expect x.is_below(y) == (a * d < c * b)
   expect (x == y) == (a * d == c * b)
   if c > 0 { expect x.divided_by(y) == Fraction.ratio(a * d, b * c) }

@@ -38,7 +38,7 @@ pub spec fn are_others_settled(
     and every company, shares in registers {
       pending.has(company)
         or (is_looked_through(company, registers, stakes)
-          and every holder, _ in shares.holdings { not pending.has(holder) })
+          and every holder in pending { not shares.has_holder(holder) })
     }
 }
 

@@ -48,7 +48,9 @@ internal fn Ownership.new(final_owners: [Text], companies: [Company]) -> Ownersh
 
 spec fn has_every_holding(holdings: Mentions<Text>, registers: Registers) -> Bool {
   every name, shares in registers {
-    every holder, _ in shares.holdings { holdings.has(holder, name) }
+    every holder: Text {
+      if shares.has_holder(holder) { holdings.has(holder, name) }
+    }
   }
 }
 
@@ -56,12 +58,18 @@ fn holdings_in(registers: Registers) -> Mentions<Text> {
   claim has_every_holding(result, registers)
 
   var holdings = Mentions<Text>.new()
-  for name, shares in registers { holdings.add(shares.holdings.keys(), name) }
+  for name, shares in registers {
+    holdings.add(shares.holdings.keys(), name)
+    holdings.add(shares.fractions.keys(), name)
+  }
+
   holdings
 }
 
 spec fn has_opened(company: Company, registers: Registers) -> Bool {
-  registers.get(company.name) is some(shares) and identical(shares.holdings, company.shares)
+  registers.get(company.name) is some(shares)
+    and identical(shares.holdings, company.shares)
+    and shares.fractions.is_empty()
 }
 
 fn distinct_names(listed: [Text]) -> Set<Text> {
@@ -137,7 +145,9 @@ internal fn Ownership.record(edit self, sales: [Sale]) -> Set<Text> {
   note_buyers(edit @holdings, sales)
   exchange(edit @registers, edit sold)
   prove every name, shares in @registers {
-    every holder, _ in shares.holdings { @holdings.has(holder, name) }
+    every holder: Text {
+      if shares.has_holder(holder) { @holdings.has(holder, name) }
+    }
   } by {
     if sold.has(name) {
       new_holders_are_buyers(shares, (old @registers)[name], sales_in(name, sales))
@@ -207,7 +217,7 @@ fn companies_under(tops: [Text], registers: Registers, holdings: Mentions<Text>)
   claim every name in tops { result.has(name) }
   claim every name in result { tops.has(name) or registers.has(name) }
   claim every name, shares in registers {
-    result.has(name) or every holder, _ in shares.holdings { not result.has(holder) }
+    result.has(name) or every holder in result { not shares.has_holder(holder) }
   }
 
   graph.reachable(tops, holder => companies_held_by(holder, registers, holdings))
@@ -217,12 +227,12 @@ fn companies_held_by(holder: Str, registers: Registers, holdings: Mentions<Text>
   proved require has_every_holding(holdings, registers)
   claim every name in result { registers.has(name) }
   claim every name, shares in registers {
-    if shares.holdings.has(holder) { result.has(name) }
+    if shares.has_holder(holder) { result.has(name) }
   }
 
   holdings.of(holder)
     .keys()
-    .filter(name => registers.get(name) is some(shares) and shares.holdings.has(holder))
+    .filter(name => registers.get(name) is some(shares) and shares.has_holder(holder))
 }
 
 proof fn unaffected_are_settled(before: Ownership, registers: Registers, affected: Set<Text>) {
@@ -232,7 +242,7 @@ proof fn unaffected_are_settled(before: Ownership, registers: Registers, affecte
   }
 
   require every name, shares in registers {
-    affected.has(name) or every holder, _ in shares.holdings { not affected.has(holder) }
+    affected.has(name) or every holder in affected { not shares.has_holder(holder) }
   }
 
   claim are_others_settled(affected, registers, before.stakes)

@@ -1,6 +1,6 @@
 // The reasons why a case can't be assessed.
 import time { Date, Year }
-import ./facts { Sale }
+import ./facts { Sale, ShareSplit }
 
 pub type Problem =
   | threshold_too_high
@@ -10,6 +10,7 @@ pub type Problem =
   | unknown_holder(Text)
   | no_shares(company: Text)
   | too_many_shares(company: Text)
+  | split_too_large(ShareSplit)
   | no_final_owner(company: Text)
   | sale_to_self(Sale)
   | oversold(Sale, held: Int)
@@ -29,6 +30,7 @@ pub Problem is Shown {
       :unknown_holder(name) => "{name} isn't a listed final owner or company"
       :no_shares(company) => "{company} has no shares"
       :too_many_shares(company) => "{company} has too many shares to count"
+      :split_too_large(split) => "{split}, which leaves too many shares to count"
       :no_final_owner(company) =>
         "{company} is held only by a circle of companies with no final owner"
       :sale_to_self(sale) if sale.deal is some(deal) =>

@@ -1,18 +1,31 @@
 // Who holds a company's shares directly.
 part proofs/register
 
-import ./facts { Company, Sale, Shares }
-import ./fraction { Fraction }
+import ./facts { Company, Sale, ShareSplit, Shares }
+import ./fraction { Fraction, total_value }
 import ./problem { Problem }
 import ./rational { Rational }
-import ./stakes { Interest }
+import ./stakes { Interest, add_stake, value_of }
 
-pub type Register { pub readonly holdings: Map<Text, Shares>, issued: Int }
-  // A sale never makes or loses a share.
-  claim @issued >= 1 and @issued == @holdings.values().sum()
+pub type Register {
+  pub readonly holdings: Map<Text, Shares>,  // Whole shares, which are all that can be sold.
+
+  // What a holder has besides, if a share split didn't divide their holding.
+  pub readonly fractions: Map<Text, Fraction>,
+  per_share: Fraction,  // The part of the company that one share is.
+}
+  // The shares add up to the whole company, so a sale never makes or loses one.
+  claim @per_share.value().times(share_count(@holdings, @fractions)) == rational.one()
+  claim every _, rest in @fractions { rest.top() < rest.bottom() }
+
+spec fn share_count(holdings: Map<Text, Shares>, fractions: Map<Text, Fraction>) -> Rational {
+  rational.ratio(holdings.values().sum(), 1).plus(total_value(fractions.values()))
+}
 
 internal fn Register.of(company: Company) -> Register {
-  claim if succeeds { identical(result.holdings, company.shares) }
+  claim if succeeds {
+    identical(result.holdings, company.shares) and result.fractions.is_empty()
+  }
 
   var issued = 0
   for shares in company.shares.values() {
@@ -20,25 +33,37 @@ internal fn Register.of(company: Company) -> Register {
   }
 
   if issued == 0 { fail Problem.no_shares(company.name) }
-  Register { holdings: company.shares, issued }
+  Register { holdings: company.shares, fractions: Map(), per_share: Fraction.ratio(1, issued) }
 }
 
+// A holder's whole shares.
 pub fn Register.held_by(self, holder: Str) -> Int {
   claim if @holdings.has(holder) { result == @holdings[holder] } else { result == 0 }
 
   @holdings.get(holder) else 0
 }
 
-// Each holder's part of the company.
+// A holder's shares, with any fraction of one.
+internal spec fn Register.exactly_held_by(self, holder: Text) -> Rational {
+  rational.ratio(@held_by(holder), 1).plus(value_of(@fractions, holder))
+}
+
+internal fn Register.has_holder(self, name: Str) -> Bool {
+  @holdings.has(name) or @fractions.has(name)
+}
+
+// Each holder's part of the company. A fraction of a share has an entry of its own.
 internal fn Register.parts(self) -> List<(Text, Fraction)> {
-  claim every (holder, _) in result { @holdings.has(holder) }
+  claim every (holder, _) in result { @has_holder(holder) }
   claim every interest: Interest { through_parts(interest, result) == @traced(interest) } by {
     unfold @traced(interest)
     prove result.map(part => interest.through_part(part.0, part.1.value()))
       == @traced_by_holder(interest)
   }
 
-  @holdings.map((holder, held) => (Text(holder), Fraction.ratio(held, @issued)))
+  var parts = @holdings.map((holder, held) => (Text(holder), @per_share.times_whole(held)))
+  parts.append(@fractions.map((holder, rest) => (Text(holder), @per_share.times(rest))))
+  parts
 }
 
 pub spec fn through_parts(interest: Interest, parts: [(Text, Fraction)]) -> Rational {
@@ -52,8 +77,11 @@ internal spec fn Register.traced(self, interest: Interest) -> Rational {
 }
 
 spec fn Register.traced_by_holder(self, interest: Interest) -> [Rational] {
+  one = @per_share.value()
   @holdings.entry_list()
-    .map(held => interest.through_part(held.key, rational.ratio(held.value, @issued)))
+      .map(held => interest.through_part(held.key, one.times(rational.ratio(held.value, 1))))
+    + @fractions.entry_list()
+      .map(rest => interest.through_part(rest.key, one.times(rest.value.value())))
 }
 
 pub spec fn sold_by(holder: Text, sales: [Sale]) -> Int {
@@ -66,7 +94,7 @@ pub spec fn bought_by(holder: Text, sales: [Sale]) -> Int {
 
 // Whether each seller already held all that they sold, and just those shares have moved.
 pub spec fn Register.has_recorded(self, before: Register, sales: [Sale]) -> Bool {
-  every holder: Text {
+  identical(@fractions, before.fractions) and every holder: Text {
     unsold = before.held_by(holder) - sold_by(holder, sales)
     unsold >= 0 and @held_by(holder) == unsold + bought_by(holder, sales)
   }
@@ -79,15 +107,17 @@ internal fn Register.after(self, sales: [Sale]) -> Register {
   }
 
   claim if succeeds {
-    result.issued == @issued and result.has_recorded(self, sales)
+    result.per_share == @per_share and result.has_recorded(self, sales)
   }
+
+  spec issued = @holdings.values().sum()
 
   // Every seller goes before any buyer, so that nobody can sell shares that they're only now
   // buying.
   var holdings = copy @holdings
   for at, sale in sales {
     invariant every earlier in sales[..at] { earlier.seller != earlier.buyer }
-    invariant holdings.values().sum() == @issued - sales[..at].sum(earlier => Int(earlier.shares))
+    invariant holdings.values().sum() == issued - sales[..at].sum(earlier => Int(earlier.shares))
     invariant every holder: Text {
       (holdings.get(holder) else 0) == @held_by(holder) - sold_by(holder, sales[..at])
     }
@@ -100,7 +130,7 @@ internal fn Register.after(self, sales: [Sale]) -> Register {
   }
 
   for at, sale in sales {
-    invariant holdings.values().sum() == @issued - sales[at..].sum(later => Int(later.shares))
+    invariant holdings.values().sum() == issued - sales[at..].sum(later => Int(later.shares))
     invariant every holder: Text {
       (holdings.get(holder) else 0)
         == @held_by(holder) - sold_by(holder, sales) + bought_by(holder, sales[..at])
@@ -109,5 +139,41 @@ internal fn Register.after(self, sales: [Sale]) -> Register {
     holdings[sale.buyer] = (holdings.get(sale.buyer) else 0) + sale.shares
   }
 
-  Register { holdings, issued: @issued }
+  Register { holdings, fractions: @fractions, per_share: @per_share }
+}
+
+// Whether each holder has exactly the new shares for every so many old ones, and nobody's part of
+// the company has changed.
+internal spec fn Register.has_split(self, before: Register, split: ShareSplit) -> Bool {
+  ratio = rational.ratio(split.new_shares, split.old_shares)
+  (every holder: Text {
+    @exactly_held_by(holder) == before.exactly_held_by(holder).times(ratio)
+  })
+    and (every holder: Text { before.has_holder(holder) or not @has_holder(holder) })
+    and every interest: Interest { @traced(interest) == before.traced(interest) }
+}
+
+// The register after a share split. Nothing is rounded, since that would move the holders' stakes.
+internal fn Register.after_split(self, split: ShareSplit) -> Register {
+  claim if succeeds { result.has_split(self, split) }
+
+  ratio = Fraction.ratio(split.new_shares, split.old_shares)
+  issued = ratio.divided_by(@per_share)
+  if issued.whole_and_rest() is none { fail Problem.split_too_large(split) }
+
+  var holdings = Map<Text, Shares>(), fractions = Map<Text, Fraction>()
+  for holder, held in @exact_holdings() {
+    (whole, rest) =
+      held.times(ratio).whole_and_rest() else panic("nobody holds more than was issued")
+    if whole > 0 { holdings[holder] = whole }
+    if not rest.is_zero() { fractions[holder] = rest }
+  }
+
+  Register { holdings, fractions, per_share: @per_share.divided_by(ratio) }
+}
+
+fn Register.exact_holdings(self) -> Map<Text, Fraction> {
+  var exact = @fractions
+  for holder, held in @holdings { add_stake(edit exact, holder, Fraction.ratio(held, 1)) }
+  exact
 }
