@@ -4,7 +4,7 @@ part proofs/assessment
 import time { Date, Year }
 import ./continuity { Continuity }
 import ./days { earliest_date, first_day_of }
-import ./facts { Amount, Case, Cause, Company, Dollars, GroupTransfer, Result }
+import ./facts { Amount, Case, Cause, Company, Dollars, GroupTransfer, Result, ShareSplit }
 import ./fraction { Fraction }
 import ./groups { Groups }
 import ./history { Period, same_stakes_keep_a_group }
@@ -15,6 +15,7 @@ import ./losses {
 }
 import ./ownership { Ownership, sales_in }
 import ./problem { Problem }
+import ./rational { Terms }
 import ./register { bought_by, sold_by }
 import ./stakes { Stakes, are_all_alike }
 import ./timeline { Event, dates_never_go_back, has_each_result, is_timeline_of, timeline }
@@ -71,12 +72,13 @@ pub fn assess(case: Case) -> Assessment fails Problem {
 
   claim if succeeds { are_deals_valid(case.sales) }
 
-  // Everyone ends with the shares that they opened with, plus those bought, less those sold.
+  // Everyone ends with the shares that they opened with, plus those bought, less those sold, with
+  // every share split counted in its turn.
   claim if succeeds {
     accounts_for_shares(result.ownership, case.companies, result.applied)
   }
 
-  // Groups are judged on the ownership as it was at the start, and after each sale or whole deal.
+  // Groups are judged on the ownership as it was at the start, and after each change of shares.
   claim if succeeds { result.has_true_history(case.companies) }
 
   // No company deducts another's loss unless the two were a group all the way through.
@@ -125,14 +127,14 @@ pub fn assess(case: Case) -> Assessment fails Problem {
   assessment
 }
 
-// Whether the history has the opening ownership, and then that after each sale or deal, on its
-// date.
+// Whether the history has the opening ownership, and then that after each sale, deal or share
+// split, on its date.
 spec fn Assessment.has_true_history(self, companies: [Company]) -> Bool {
   opaque
-  sold = @applied.filter(event => event is :sales(_))
-  @groups.history.size == sold.size + 1 and every at, period in @groups.history {
-    period.start == (sold.get(at - 1)?.date() else earliest_date)
-      and accounts_for_shares(period.ownership, companies, sold[..at])
+  changes = @applied.filter(event => event.changes_shares())
+  @groups.history.size == changes.size + 1 and every at, period in @groups.history {
+    period.start == (changes.get(at - 1)?.date() else earliest_date)
+      and accounts_for_shares(period.ownership, companies, changes[..at])
   }
 }
 
@@ -158,24 +160,42 @@ spec fn accounts_for_shares(ownership: Ownership, companies: [Company], events: 
   opaque
   every company in companies {
     ownership.registers.get(company.name) is some(shares) and every holder: Text {
-      shares.held_by(holder)
-        == (company.shares.get(holder) else 0)
-          + events.sum(event => shares_gained(event, company.name, holder))
+      due = shares_due(company, holder, events)
+      due.top >= 0 and shares.exactly_held_by(holder) == rational.ratio(due.top, due.bottom)
     }
   }
 }
 
-spec fn shares_gained(event: Event, company: Text, holder: Text) -> Int {
-  :sales(transaction) = event else return 0
-  sales = sales_in(company, transaction.sales())
-  bought_by(holder, sales) - sold_by(holder, sales)
+// A holder's opening shares, with each sale added or taken off and each split multiplied in, in
+// turn.
+spec fn shares_due(company: Company, holder: Text, events: [Event]) -> Terms {
+  claim result.bottom > 0
+
+  last = events.last() else return Terms { top: company.shares.get(holder) else 0, bottom: 1 }
+  had = shares_due(company, holder, events[..events.size - 1])
+  match last {
+    :share_split(split) if split.company == company.name => Terms {
+      top: had.top * split.new_shares,
+      bottom: had.bottom * split.old_shares,
+    }
+    :sales(transaction) => {
+      sales = sales_in(company.name, transaction.sales())
+      gained = bought_by(holder, sales) - sold_by(holder, sales)
+      Terms { top: had.top + gained * had.bottom, bottom: had.bottom }
+    }
+    else => had
+  }
 }
 
-// The rest of a sale is checked later, against the register as it is on the day.
+// The rest of a sale or a share split is checked later, against the register as it is on the day.
 fn check(case: Case, ownership: Ownership) {
   check_threshold(case.threshold)
   if case.group_threshold is some(threshold) { check_threshold(threshold) }
   check_deals(case.sales)
+
+  for split in case.share_splits {
+    if split.new_shares == split.old_shares { fail Problem.one_for_one(split) }
+  }
 
   var reported = Set<(Text, Year)>()
   for result in case.results {
@@ -219,6 +239,7 @@ fn Assessment.apply(edit self, event: Event) {
   }
 
   match event {
+    :share_split(split) => @record_share_split(split)
     :sales(transaction) => @record_sales(transaction)
     :loss(Result { company, year, income }) => @record_loss(company, year, -income)
     :profit(Result { company, year, income }) => @record_profit(company, year, income)
@@ -235,8 +256,9 @@ fn Assessment.apply(edit self, event: Event) {
 spec fn Assessment.has_applied(self, before: Assessment, event: Event) -> Bool {
   @threshold == before.threshold
     and @split_years == before.split_years
-    and (event is :sales(_) or identical(@groups, before.groups))
+    and (event.changes_shares() or identical(@groups, before.groups))
     and match event {
+      :share_split(split) => @has_recorded_share_split(before, split)
       :sales(transaction) => @has_recorded_sales(before, transaction)
       :loss(Result { company, year, income }) => @has_recorded_loss(before, company, year, -income)
       :profit(Result { company, year, income }) =>
@@ -247,16 +269,38 @@ spec fn Assessment.has_applied(self, before: Assessment, event: Event) -> Bool {
     }
 }
 
+// The company's shares are split, and every stake, loss and profit is as it was.
+spec fn Assessment.has_recorded_share_split(self, before: Assessment, split: ShareSplit) -> Bool {
+  @ownership.has_split(before.ownership, split)
+    and identical(@ledger, before.ledger)
+    and @has_new_period(before, split.date)
+}
+
+fn Assessment.record_share_split(edit self, split: ShareSplit) {
+  proved require @groups.has_nothing_after(split.date)
+  claim if succeeds { @has_recorded_share_split(old self, split) }
+
+  // A share split forfeits no loss and breaks no group.
+  claim if succeeds { @is_unharmed_since(old self) }
+
+  @ownership.split_shares(split)
+  @groups.follow(split.date, Set(), @ownership)
+}
+
 // The shares have moved, the year is split if the case asks for that, and then every loss in every
 // company has followed its owners' new stakes.
 spec fn Assessment.has_recorded_sales(self, before: Assessment, transaction: Transaction) -> Bool {
   @ownership.has_recorded(before.ownership, transaction.sales())
     and @has_readied(before, transaction.date())
     and @ledger.has_followed(@readied, transaction.cause(), @ownership.stakes)
-    and @groups.threshold == before.groups.threshold
+    and @has_new_period(before, transaction.date())
+}
+
+spec fn Assessment.has_new_period(self, before: Assessment, start: Date) -> Bool {
+  @groups.threshold == before.groups.threshold
     and identical(
       @groups.history,
-      before.groups.history + [Period { start: transaction.date(), ownership: @ownership }],
+      before.groups.history + [Period { start, ownership: @ownership }],
     )
 }
 

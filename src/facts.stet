@@ -10,8 +10,8 @@ pub type Shares = Int where it >= 1
 // A profit, or if it's negative, a loss.
 pub type Income = Dollars where it.units > Int.min_value(), "is too large a loss"
 
-// The lists may be in any order. But one day's sales, and one year's group transfers, happen in the
-// order that they're listed. A whole deal happens where its first sale is.
+// The lists may be in any order. But one day's share splits, then its sales, and one year's group
+// transfers, happen in the order that they're listed. A whole deal happens where its first sale is.
 pub data Case {
   threshold: Fraction,  // How much of the ownership has to stay the same.
   group_threshold: Fraction? = none,  // The common ownership of a group, if it's different.
@@ -20,18 +20,20 @@ pub data Case {
   companies: List<Company>,
   results: List<Result> = [],
   sales: List<Sale> = [],
+  share_splits: List<ShareSplit> = [],
   group_transfers: List<GroupTransfer> = [],
 }
 
 pub Case is Json
 
-// Each holder is a final owner or a company. `shares` says who held what before the first sale.
+// Each holder is a final owner or a company. `shares` says who held what before any sale or split.
 pub data Company { name: Text, shares: Map<Text, Shares> }
 
 // A company's income for a calendar year, before any losses are deducted.
 pub data Result { company: Text, year: Year, income: Income }
 
-// A transfer of shares in `company`, whether it was paid for or not.
+// A transfer of shares in `company`, whether it was paid for or not. It counts the shares as they
+// are on its own date.
 pub data Sale {
   date: Date,
   company: Text,
@@ -52,6 +54,8 @@ pub Sale is Shown {
 // On `date`, each of the company's holders gets `new_shares` in place of every `old_shares`. It's a
 // consolidation if `new_shares` is the smaller.
 pub data ShareSplit { date: Date, company: Text, old_shares: Shares, new_shares: Shares }
+
+pub ShareSplit is Json
 
 pub ShareSplit is Shown {
   fn text(self) -> Text {

@@ -61,7 +61,8 @@ internal fn Groups.new(
   groups
 }
 
-// Takes note of the ownership just after a sale or a deal that affected these companies.
+// Takes note of the ownership just after a sale, a deal or a share split, which changed the stakes
+// in no companies but those `affected`.
 internal fn Groups.follow(edit self, date: Date, affected: Set<Text>, ownership: Ownership) {
   spec period = Period { start: date, ownership }
 

@@ -7,7 +7,7 @@ import ./ownership { Ownership }
 import ./rational { Rational }
 import ./stakes { Stakes, are_alike, are_all_alike, value_of }
 
-// The ownership from one sale or deal until the next, which may be on the same day.
+// The ownership from one sale, deal or share split until the next, which may be on the same day.
 pub spec data Period { start: Date, ownership: Ownership }
 
 // Whether two companies' common ownership met the threshold at every moment from the opening of the

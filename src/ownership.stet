@@ -1,6 +1,7 @@
-// Every company's share register, and its final owners' stakes, kept in step through each sale.
+// Every company's share register, and its final owners' stakes, kept in step through each sale
+// and share split.
 import graph
-import ./facts { Company, Sale }
+import ./facts { Company, Sale, ShareSplit }
 import ./look_through { Registers, are_others_settled, is_looked_through, update_stakes }
 import ./mentions { Mentions }
 import ./problem { Problem }
@@ -162,6 +163,25 @@ internal fn Ownership.record(edit self, sales: [Sale]) -> Set<Text> {
   }
 
   affected
+}
+
+// Whether the split is in its company's register, and the other registers and every stake are as
+// they were.
+internal spec fn Ownership.has_split(self, before: Ownership, split: ShareSplit) -> Bool {
+  identical(@stakes, before.stakes)
+    and @registers.get(split.company) is some(shares)
+    and before.registers.get(split.company) is some(was)
+    and shares.has_split(was, split)
+    and every company: Text {
+      company == split.company or identical(@registers.get(company), before.registers.get(company))
+    }
+}
+
+internal fn Ownership.split_shares(edit self, split: ShareSplit) {
+  claim if succeeds { @has_split(old self, split) }
+
+  shares = @registers.get(split.company) else fail Problem.unknown_company(split.company)
+  @registers[split.company] = shares.after_split(split)
 }
 
 // The new register of each company whose shares are sold.

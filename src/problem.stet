@@ -10,6 +10,7 @@ pub type Problem =
   | unknown_holder(Text)
   | no_shares(company: Text)
   | too_many_shares(company: Text)
+  | one_for_one(ShareSplit)
   | split_too_large(ShareSplit)
   | no_final_owner(company: Text)
   | sale_to_self(Sale)
@@ -30,6 +31,7 @@ pub Problem is Shown {
       :unknown_holder(name) => "{name} isn't a listed final owner or company"
       :no_shares(company) => "{company} has no shares"
       :too_many_shares(company) => "{company} has too many shares to count"
+      :one_for_one(split) => "{split}, but a split's two numbers must differ"
       :split_too_large(split) => "{split}, which leaves too many shares to count"
       :no_final_owner(company) =>
         "{company} is held only by a circle of companies with no final owner"

@@ -1,12 +1,13 @@
 // Puts the facts of a case in the order that they take effect.
 import time { Date, Year }
 import ./days { first_day_of, last_day_of }
-import ./facts { Case, GroupTransfer, Result }
+import ./facts { Case, GroupTransfer, Result, ShareSplit }
 import ./transactions { Transaction, listed_transactions, transactions }
 
 // A result is entered as its year opens. At the year's end, a profit takes its own company's
 // losses.
 pub type Event =
+  | share_split(ShareSplit)
   | sales(Transaction)
   | loss(Result)
   | profit(Result)
@@ -26,6 +27,7 @@ pub fn timeline(case: Case) -> List<Event> {
   }
 
   for transfer in case.group_transfers { events.push(:group_transfer(transfer)) }
+  for split in case.share_splits { events.push(:share_split(split)) }
   prove events == listed_events(case)
   events.sort_by(event => event.time())
   events
@@ -45,6 +47,7 @@ spec fn listed_events(case: Case) -> [Event] {
       .filter(reported => reported.income >= 0)
       .map(reported => Event.year_end(reported.company, reported.year))
     + case.group_transfers.map(transfer => Event.group_transfer(transfer))
+    + case.share_splits.map(split => Event.share_split(split))
 }
 
 spec fn event_for(reported: Result) -> Event {
@@ -53,10 +56,12 @@ spec fn event_for(reported: Result) -> Event {
 
 pub spec fn Event.reports(self, reported: Result) -> Bool { self == event_for(reported) }
 
+pub spec fn Event.changes_shares(self) -> Bool { self is :share_split(_) | :sales(_) }
+
 pub spec fn Event.has_right_sign(self) -> Bool {
   match self {
     :loss(reported) | :profit(reported) => @reports(reported)
-    :sales(_) | :year_end(_, _) | :group_transfer(_) => true
+    :share_split(_) | :sales(_) | :year_end(_, _) | :group_transfer(_) => true
   }
 }
 
@@ -71,10 +76,11 @@ pub proof fn has_each_result(events: [Event], case: Case) {
 // The date of an event, and its turn on that day.
 fn Event.time(self) -> (Date, Int) {
   match self {
-    :sales(sold) => (sold.date(), 0)
-    :loss(result) | :profit(result) => (first_day_of(result.year), 1)
-    :year_end(_, year) => (last_day_of(year), 1)
-    :group_transfer(transfer) => (last_day_of(transfer.year), 2)
+    :share_split(split) => (split.date, 0)
+    :sales(sold) => (sold.date(), 1)
+    :loss(result) | :profit(result) => (first_day_of(result.year), 2)
+    :year_end(_, year) => (last_day_of(year), 2)
+    :group_transfer(transfer) => (last_day_of(transfer.year), 3)
   }
 }
 
@@ -97,15 +103,21 @@ pub proof fn times_follow_the_rules(first: Event, second: Event) {
   claim (first.time() < second.time()) == comes_before(first, second)
 }
 
-// A sale takes effect as its day begins, so a buyer on 1 January owns the whole year. Companies use
-// their own losses before any pass between them.
+// A sale takes effect as its day begins, so a buyer on 1 January owns the whole year. Only that
+// day's share splits come before it. Companies use their own losses before any pass between them.
 spec fn comes_before(first: Event, second: Event) -> Bool {
   if first.year() != second.year() { return first.year() < second.year() }
   match (first, second) {
+    (:share_split(split), :share_split(other)) => split.date < other.date
+    (:share_split(split), :sales(sold)) => split.date <= sold.date()
+    (:sales(sold), :share_split(split)) => sold.date() < split.date
+    (:share_split(split), :loss(_) | :profit(_)) => split.date.month == 1 and split.date.day == 1
+    (:loss(_) | :profit(_), :share_split(split)) => split.date.month > 1 or split.date.day > 1
     (:sales(sold), :sales(other)) => sold.date() < other.date()
     (:sales(sold), :loss(_) | :profit(_)) => sold.date().month == 1 and sold.date().day == 1
     (:loss(_) | :profit(_), :sales(sold)) => sold.date().month > 1 or sold.date().day > 1
-    (:sales(_) | :loss(_) | :profit(_), :year_end(_, _) | :group_transfer(_)) => true
+    (:share_split(_) | :sales(_) | :loss(_) | :profit(_), :year_end(_, _) | :group_transfer(_)) =>
+      true
     (:year_end(_, _), :group_transfer(_)) => true
     else => false
   }
@@ -113,6 +125,7 @@ spec fn comes_before(first: Event, second: Event) -> Bool {
 
 spec fn Event.year(self) -> Year {
   match self {
+    :share_split(split) => split.date.year
     :sales(sold) => sold.date().year
     :loss(reported) | :profit(reported) => reported.year
     :year_end(_, year) => year

@@ -151,11 +151,13 @@ proof fn shares_stay_accounted_for(
   claim accounts_for_shares(after.ownership, companies, after.applied)
 }
 
-proof fn only_sales_move_shares(events: [Event], company: Text, holder: Text) {
-  claim events
-      .filter(event => event is :sales(_))
-      .sum(event => shares_gained(event, company, holder))
-    == events.sum(event => shares_gained(event, company, holder))
+proof fn only_changes_move_shares(company: Company, holder: Text, events: [Event]) {
+  claim shares_due(company, holder, events.filter(event => event.changes_shares()))
+    == shares_due(company, holder, events)
+
+  if events.size > 0 {
+    only_changes_move_shares(company, holder, events[..events.size - 1])
+  }
 }
 
 proof fn history_stays_true(
@@ -169,15 +171,14 @@ proof fn history_stays_true(
     accounts_for_shares(after.ownership, companies, after.applied)
   claim after.has_true_history(companies)
 
-  sold = after.applied.filter(applied => applied is :sales(_))
-  prove every company: Text, holder: Text {
-    sold.sum(applied => shares_gained(applied, company, holder))
-      == after.applied.sum(applied => shares_gained(applied, company, holder))
+  changes = after.applied.filter(applied => applied.changes_shares())
+  prove every company: Company, holder: Text {
+    shares_due(company, holder, changes) == shares_due(company, holder, after.applied)
   } by {
-    only_sales_move_shares(after.applied, company, holder)
+    only_changes_move_shares(company, holder, after.applied)
   }
 
-  prove accounts_for_shares(after.ownership, companies, sold)
+  prove accounts_for_shares(after.ownership, companies, changes)
   unfold before.has_true_history(companies)
 }
 
@@ -234,7 +235,7 @@ proof fn new_uses_are_in_group(
           prove loss.year <= transfer.year
             and before.groups.were_a_group((giver, transfer.taker), loss.days.first, transfer.year)
         }
-        :sales(_) | :loss(_) | :profit(_) => prove false
+        :share_split(_) | :sales(_) | :loss(_) | :profit(_) => prove false
       }
     }
   }
