@@ -29,6 +29,7 @@ pub type Assessment {
   pub readonly groups: Groups,
   pub readonly ledger: Ledger,
   pub readonly rulings: List<Ruling> = [],
+  pub readonly share_splits: List<ShareSplit> = [],  // In the order that they happened.
   applied: ProofOnly<List<Event>> = proof_only([]),
 
   // The ledger once the latest sale or deal had split its years, and before it forfeited anything.
@@ -285,6 +286,7 @@ fn Assessment.record_share_split(edit self, split: ShareSplit) {
 
   @ownership.split_shares(split)
   @groups.follow(split.date, Set(), @ownership)
+  @share_splits.push(split)
 }
 
 // The shares have moved, the year is split if the case asks for that, and then every loss in every

@@ -1,6 +1,7 @@
 // Uses the library as another program does, by its name and with none of its private modules.
 import tax_losses {
-  Case, Cause, Company, Days, Dollars, Fraction, Result, Sale, assess, destroys_any, preview,
+  Case, Cause, Company, Days, Dollars, Fraction, Result, Sale, ShareSplit, assess, destroys_any,
+  preview,
 }
 import time { Date }
 
@@ -45,4 +46,14 @@ test "another program can split years, and tell a part's days and the date of a 
   rest = assess(case).ledger.losses["Mill"].by_year[1]
   expect rest.days == Days { first: first.date, last: Date { year: 2020, month: 12, day: 31 } }
   expect rest.uses.map(use => use.before) == [back.date]
+}
+
+test "another program can record a share split, and read the shares that it leaves" {
+  split = ShareSplit { date: to_ben(1).date, company: "Mill", old_shares: 8, new_shares: 1 }
+  case = Case { ..mill(), share_splits: [split] }
+  expect is_harmless(case, to_ben(6)) and not is_harmless(case, to_ben(7))
+  expect assess(case).share_splits == [split]
+
+  shares = copy assess(case).ownership.registers["Mill"]
+  expect shares.held_by("Ann") == 12 and shares.fractions["Ann"] == Fraction.ratio(1, 2)
 }

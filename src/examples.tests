@@ -42,3 +42,15 @@ pub fn split_mill(results: [(Year, Income)], sales: [Sale]) -> Case {
     sales,
   }
 }
+
+// Ann starts with all 100 shares in Mill, which loses 100,000 in 2021.
+pub fn mill_after(share_splits: [ShareSplit], sales: [Sale] = []) -> Case {
+  Case {
+    threshold: percent(49),
+    final_owners: ["Ann", "Ben", "Cy"],
+    companies: [company("Mill", [("Ann", 100)])],
+    results: [income("Mill", 2021, -100_000)],
+    sales,
+    share_splits,
+  }
+}

@@ -1,6 +1,6 @@
 // These tests run the real command on a simulated machine.
 import server/scenarios { CommandResult, run_command, write_file }
-import ./examples { company, deal, income, percent, sale, split_mill }
+import ./examples { company, deal, income, mill_after, percent, sale, share_split, split_mill }
 
 const example: Str = embed "../examples/mill.json"
 
@@ -393,6 +393,146 @@ test "a proposed sale is compared with each later sale that forfeits a part" wit
       "sale three.json --company Mill --seller Ben --buyer Cy --shares 30 --date 2021-04-01"
     ) == CommandResult { exit_code: 1, stdout: expected }
   })
+}
+
+// Mill's shares split 3 for 2, and are later consolidated 1 for 5. It lists them the other way
+// round.
+const share_splits: Str = embed "../examples/share_splits.json"
+
+fn with_share_splits(scene: fn()) {
+  scenarios.run(main, autostart: false, files: [("splits.json", share_splits)], scene)
+}
+
+// Runs a command on a case, which it calls case.json.
+fn run_on(case: Case, command: Str) -> CommandResult {
+  write_file("case.json", json.encode(case))
+  run_command(command)
+}
+
+test "the working lists share splits in order of time, and the report doesn't" with scenarios {
+  working = """
+    Final owners of Mill
+    Owner       Stake
+    Ann     1/2 = 50%
+    Ben    3/10 = 30%
+    Cy      1/5 = 20%
+    Mill's shares were split 3 for 2 on 2022-03-01.
+    Mill's shares were consolidated 1 for 5 on 2024-01-01.
+
+    The 2021 loss of 100,000.00
+    Owner       Opening stake  Lowest stake
+    Ann            1/1 = 100%     1/2 = 50%
+    Continuity                    1/2 = 50%
+    100,000.00 is available.
+
+    """
+  report = """
+    Continuity threshold: 49%
+
+    Losses of Mill
+    Year         Loss  Used  Forfeited   Available  Continuity
+    2021   100,000.00  0.00       0.00  100,000.00         50%
+    Total  100,000.00  0.00       0.00  100,000.00
+
+    """
+  with_share_splits(() => {
+    expect run_command("explain splits.json Mill") == CommandResult { stdout: working }
+    expect run_command("report splits.json") == CommandResult { stdout: report }
+  })
+}
+
+test "the working lists only the company's own splits, as they were entered" with scenarios {
+  splits = [
+    share_split("2022-03-01", "Holdings", 5, 1),
+    share_split("2022-03-01", "Holdings", 2000, 4000),
+  ]
+  case = Case {
+    ..mill_after(splits),
+    companies: [
+      company("Mill", [("Holdings", 80), ("Cy", 20)]),
+      company("Holdings", [("Ann", 60)]),
+    ],
+  }
+
+  with_share_splits(() => {
+    expect run_on(case, "explain case.json Holdings").stdout.lines()[3..] == [
+      "Holdings's shares were split 5 for 1 on 2022-03-01.",
+      "Holdings's shares were consolidated 2000 for 4000 on 2022-03-01.",
+    ]
+    expect run_on(case, "explain case.json Mill")
+      == run_on(Case { ..case, share_splits: [] }, "explain case.json Mill")
+  })
+}
+
+test "a sale after a share split is quoted as it was entered" with scenarios {
+  sales = [sale("2022-07-01", "Mill", "Ann", "Ben", 511)]
+  case = mill_after([share_split("2022-03-01", "Mill", 10, 1)], sales)
+  with_share_splits(() => {
+    expect run_on(case, "report case.json").stdout.ends_with(
+      "The 2021 loss was forfeited by Ann's sale of 511 shares in Mill to Ben on 2022-07-01.\n"
+    )
+  })
+}
+
+test "a proposed sale counts the shares as they are on its date" with scenarios {
+  case = mill_after([share_split("2022-03-01", "Mill", 10, 1)])
+  proposal = "sale case.json --company Mill --seller Ann --buyer Ben --shares"
+  with_share_splits(() => {
+    for (sold, row, exit_code) in [
+      ("600 --date 2022-03-01", "Mill 2021 100% 40% 100,000.00", 1),
+      ("60 --date 2022-03-01", "Mill 2021 100% 94% 0.00", 0),
+      ("60 --date 2022-02-28", "Mill 2021 100% 40% 100,000.00", 1),
+    ] {
+      answer = run_on(case, "{proposal} {sold}")
+      expect answer.exit_code == exit_code
+        and answer.stdout.lines()[3].words().list().join(" ") == row
+    }
+
+    expect run_on(case, "{proposal} 600 --date 2022-02-28") == refusal(
+      "Ann's sale of 600 shares in Mill to Ben on 2022-02-28 is more than the 100 that the seller then holds"
+    )
+  })
+}
+
+// Reports on a case with one split, after which Ann sells 11 shares.
+fn report_split(name: Str, new_shares: Shares, old_shares: Shares) -> CommandResult {
+  sales = [sale("2022-07-01", "Mill", "Ann", "Ben", 11)]
+  splits = [share_split("2022-03-01", name, new_shares, old_shares)]
+  run_on(mill_after(splits, sales), "report case.json")
+}
+
+test "a share split that's impossible, or makes a sale so, is refused" with scenarios {
+  with_share_splits(() => {
+    expect report_split("Mill", 1, 10) == refusal(
+      "Ann's sale of 11 shares in Mill to Ben on 2022-07-01 is more than the 10 that the seller then holds"
+    )
+    expect report_split("Shop", 2, 1) == refusal("Shop isn't a listed company")
+    expect report_split("Mill", 2, 2) == refusal(
+      "Mill's shares were split 2 for 2 on 2022-03-01, but a split's two numbers must differ"
+    )
+    expect report_split("Mill", 100_000_000_000_000_000, 1) == refusal(
+      "Mill's shares were split 100000000000000000 for 1 on 2022-03-01, which leaves too many shares to count"
+    )
+
+    write_file("zero.json", share_splits.replace(`"new_shares": 1`, `"new_shares": 0`))
+    expect run_command("report zero.json")
+      == refusal(`"share_splits[0].new_shares": must be at least 1`)
+    write_file("zero.json", share_splits.replace(`"old_shares": 2`, `"old_shares": 0`))
+    expect run_command("report zero.json")
+      == refusal(`"share_splits[1].old_shares": must be at least 1`)
+  })
+}
+
+test "a company's name can't add a line beside its share splits" {
+  name = "Mill\nAnn"
+  case = Case {
+    ..mill_after([share_split("2022-03-01", name, 2, 1)]),
+    results: [],
+    companies: [company(name, [("Ann", 1)])],
+  }
+
+  expect reports.working(assess(case), name).lines()[3..]
+    == ["Mill\u{FFFD}Ann's shares were split 2 for 1 on 2022-03-01."]
 }
 
 test "the help describes every command" with scenarios {

@@ -74,6 +74,10 @@ pub fn working(assessment: Assessment, company: Str) -> Text fails Problem {
   losses = assessment.ledger.losses.get(company) else fail Problem.unknown_company(company)
   var text =
     line("Final owners of {company}") + owner_table(assessment.ownership.stakes_in(company))
+  for split in assessment.share_splits {
+    if split.company == company { text += line("{split}.") }
+  }
+
   for loss in losses.by_year {
     text += section(heading(loss), lowest_table(loss) + fate(loss))
   }
