@@ -1,15 +1,17 @@
 // Compares the library with a slow model that shares none of its code. The model keeps every past
-// state of ownership, looks back over them for each cent, and counts in whole numbers.
+// state of ownership, looks back over them for each cent, and counts in whole numbers. It counts
+// holdings in grains, which never split: a share split changes how many grains make a share.
 import ./assessment { Shortfall, assess }
-import ./examples { company, income, percent, sale }
-import ./facts { Case, Cause, Company, Dollars, GroupTransfer, Sale, Shares }
+import ./examples { company, income, percent, sale, share_split }
+import ./facts { Case, Cause, Company, Dollars, GroupTransfer, Sale, ShareSplit, Shares }
 import ./losses { Loss, Use }
 import ./stakes { Stakes }
 import ./proposal { preview }
 
 // Three people, then three companies. Any of the six may hold any company.
 const names: List<Text> = ["Ann", "Ben", "Cy", "Top", "Mid", "Low"]
-const shares_each = 12
+const grains_each = 24
+const opening_size = 2  // The grains in a share, before any split.
 const days: List<Text> = ["01-01", "06-15", "12-31"]
 const incomes: List<Int> = [-9, -4, -1, 0, 1, 4, 9]  // In cents, so that rounding matters.
 
@@ -17,17 +19,18 @@ type Firm = Int where 0 <= it < 3
 type Period = Int where 0 <= it < 4  // A year from 2020.
 type Day = Int where 0 <= it < 12    // Each year has three days.
 type Small = Int where 0 <= it <= 6
+type ShareSize = Int where 1 <= it <= 4
 type Threshold = none_needed | quarter | half | three_quarters | all_needed
 
-// How many of each company's shares each of the six holds.
+// How many of each company's grains each of the six holds.
 type Holdings = [[Int; 6]; 3]
 
 type Opening = chain | pair | circle
 
 table opening_holdings(opening: Opening) -> Holdings {
-  :chain  => [[8, 4, 0, 0, 0, 0], [0, 0, 1, 11, 0, 0], [1, 0, 0, 2, 9, 0]]
-  :pair   => [[6, 3, 0, 0, 3, 0], [0, 0, 4, 8, 0, 0], [0, 1, 0, 0, 9, 2]]
-  :circle => [[5, 0, 0, 0, 0, 7], [0, 2, 0, 10, 0, 0], [0, 0, 0, 0, 12, 0]]
+  :chain  => [[16, 8, 0, 0, 0, 0], [0, 0, 2, 22, 0, 0], [2, 0, 0, 4, 18, 0]]
+  :pair   => [[12, 6, 0, 0, 6, 0], [0, 0, 8, 16, 0, 0], [0, 2, 0, 0, 18, 4]]
+  :circle => [[10, 0, 0, 0, 0, 14], [0, 4, 0, 20, 0, 0], [0, 0, 0, 0, 24, 0]]
 }
 
 // These numbers choose among the day's holders, so that few sales are impossible.
@@ -37,6 +40,9 @@ data Pick { firm: Firm, seller: Small, buyer: Small, shares: Small }
 data Plan { day: Day, first: Pick, rest_of_deal: List<Pick>? }
 data Offer { year: Period, giver: Firm, taker: Firm, amount: Small }
 
+// From the start of this day, one of the company's shares is `size` grains.
+data Resizing { day: Day, firm: Firm, size: ShareSize }
+
 data World {
   opening: Opening,
   threshold: Threshold,
@@ -45,9 +51,27 @@ data World {
   gains: [[Small; 4]; 3],  // Positions in `incomes`.
   plans: List<Plan>,
   offers: List<Offer>,
+  resizings: List<Resizing>,
 }
 
 fn World.income(self, firm: Int, year: Int) -> Int { incomes[@gains[firm][year]] }
+
+fn World.share_size(self, firm: Int, day: Int) -> Int {
+  earlier = @resizings.filter(change => change.firm == firm and change.day <= day)
+  earlier.sorted_by(change => change.day).last()?.size else opening_size
+}
+
+// The latest day's are listed first.
+fn World.share_splits(self) -> List<ShareSplit> {
+  var sizes = [opening_size; 3], splits = List<(Int, ShareSplit)>()
+  for Resizing { day, firm, size } in @resizings.sorted_by(change => change.day) {
+    if size == sizes[firm] { continue }
+    splits.push((day, share_split(date_of(day), names[3 + firm], sizes[firm], size)))
+    sizes[firm] = size
+  }
+
+  splits.sorted_by(split => -split.0).map(split => split.1)
+}
 
 fn cents(count: Int) -> Dollars { Dollars.units(count) }
 
@@ -58,7 +82,7 @@ fn accrued(amount: Int, day: Int) -> Int {
 }
 
 // The sale that a pick chose. Its seller and buyer are positions in `names`.
-data Trade { firm: Firm, seller: Int, buyer: Int, shares: Shares }
+data Trade { firm: Firm, seller: Int, buyer: Int, shares: Shares, grains: Int }
 
 // The trades of one moment.
 data Step { day: Day, deal: Text? = none, trades: List<Trade> = [] }
@@ -78,9 +102,9 @@ fn Step.as_cause(self) -> Cause {
 
 fn Step.applied_to(self, before: Holdings) -> Holdings {
   var held = before
-  for Trade { firm, seller, buyer, shares } in @trades {
-    held[firm][seller] -= shares
-    held[firm][buyer] += shares
+  for Trade { firm, seller, buyer, grains, .. } in @trades {
+    held[firm][seller] -= grains
+    held[firm][buyer] += grains
   }
 
   held
@@ -88,7 +112,7 @@ fn Step.applied_to(self, before: Holdings) -> Holdings {
 
 fn left_to_sell(before: Holdings, trades: [Trade], firm: Int, seller: Int) -> Int {
   own = trades.filter(trade => trade.firm == firm and trade.seller == seller)
-  before[firm][seller] - own.sum(trade => Int(trade.shares))
+  before[firm][seller] - own.sum(trade => trade.grains)
 }
 
 // The first sale that takes its seller past what they held before the step.
@@ -111,18 +135,19 @@ fn History.first_steps(self, count: Int) -> History {
   History { states: @states[..=count], steps: @steps[..count] }
 }
 
-// Leaves out a pick whose seller has nothing left to sell.
-fn History.choose(self, day: Day, picks: [Pick]) -> Step {
+// Leaves out a pick whose seller has no whole share left to sell.
+fn History.choose(self, world: World, day: Day, picks: [Pick]) -> Step {
   held = @at_end_of(day)
   everyone = List.filled_by(6, at => at)
   var step = Step { day }
   for pick in picks {
-    sellers = everyone.filter(holder => held[pick.firm][holder] > 0)
+    size = world.share_size(pick.firm, day)
+    sellers = everyone.filter(holder => held[pick.firm][holder] >= size)
     seller = sellers[pick.seller % sellers.size]
     buyer = everyone.filter(holder => holder != seller)[pick.buyer % 5]
-    shares = min(pick.shares + 1, left_to_sell(held, step.trades, pick.firm, seller))
+    shares = min(pick.shares + 1, left_to_sell(held, step.trades, pick.firm, seller) / size)
     if shares > 0 {
-      step.trades.push(Trade { firm: pick.firm, seller, buyer, shares })
+      step.trades.push(Trade { firm: pick.firm, seller, buyer, shares, grains: shares * size })
     }
   }
 
@@ -133,7 +158,7 @@ fn History.choose(self, day: Day, picks: [Pick]) -> Step {
 fn history(world: World) -> History {
   var past = History { states: [opening_holdings(world.opening)] }
   for at, plan in world.plans.sorted_by(plan => plan.day) {
-    var step = past.choose(plan.day, [plan.first] + (plan.rest_of_deal else []))
+    var step = past.choose(world, plan.day, [plan.first] + (plan.rest_of_deal else []))
     if plan.rest_of_deal is not none { step.deal = "Deal {at}" }
     held = step.applied_to(past.at_end_of(plan.day))
     if has_closed_circle(held) { continue }
@@ -189,7 +214,7 @@ fn determinant(rows: Matrix) -> Int {
 fn equations(held: Holdings) -> Matrix {
   var rows: Matrix = [[0; 3]; 3]
   for firm in 0..3 {
-    rows[firm][firm] = shares_each
+    rows[firm][firm] = grains_each
     for holder in 0..3 { rows[firm][holder] -= held[firm][3 + holder] }
   }
 
@@ -232,6 +257,7 @@ fn is_group(states: [Holdings], a: Int, b: Int, threshold: Threshold) -> Bool {
 // All that an assessment says, in a form that the model can give too.
 data Outcome {
   owners: Map<Text, Owners> = Map(),
+  shares: Map<(Text, Text), (Int, Text?)> = Map(),  // Each holder's whole shares and fraction.
   losses: Map<(Text, Int), List<Fate>> = Map(),
   taxable: Map<(Text, Int), Dollars> = Map(),
   rulings: List<(Dollars, Shortfall?)> = [],
@@ -420,6 +446,13 @@ fn modeled(world: World, past: History) -> Outcome {
 
   for firm in 0..3 {
     outcome.owners[names[3 + firm]] = owners(lowest_stakes([model.past.at_end_of(11)], firm))
+    size = world.share_size(firm, 11)
+    for holder, grains in past.at_end_of(11)[firm] {
+      rest = Part { top: grains % size, bottom: size }
+      outcome.shares[(names[3 + firm], names[holder])] =
+        (grains / size, if rest.top > 0 { rest.printed() } else { none })
+    }
+
     for year in 0..4 {
       if world.income(firm, year) < 0 { continue }
       outcome.taxable[(names[3 + firm], 2020 + year)] = cents(model.taxable(firm, year))
@@ -431,8 +464,8 @@ fn modeled(world: World, past: History) -> Outcome {
 
 fn as_company(held: Holdings, firm: Int) -> Company {
   var holders = List<(Text, Shares)>()
-  for holder, shares in held[firm] {
-    if shares > 0 { holders.push((names[holder], shares)) }
+  for holder, grains in held[firm] {
+    if grains > 0 { holders.push((names[holder], grains / opening_size)) }
   }
 
   company(names[3 + firm], holders)
@@ -446,6 +479,7 @@ fn as_case(world: World) -> Case {
     final_owners: names[..3],
     companies: [],
     sales: history(world).as_sales(),
+    share_splits: world.share_splits(),
   }
 
   for firm in reverse 0..3 {
@@ -495,6 +529,12 @@ fn assessed(case: Case) -> Outcome {
   var outcome = Outcome {}
   for name, losses in assessment.ledger.losses {
     outcome.owners[name] = as_owners(assessment.ownership.stakes_in(name))
+    shares = assessment.ownership.registers[name]
+    for holder in names {
+      outcome.shares[(name, holder)] =
+        (shares.held_by(holder), shares.fractions.get(holder).map(rest => "{rest}"))
+    }
+
     for loss in losses.by_year {
       outcome.losses.get_or_insert((name, loss.year), []).push(as_fate(loss))
     }
@@ -558,7 +598,7 @@ fn foretold(case: Case, proposed: Sale) -> Map<(Text, Int), Change> {
 
 test "a preview foretells what recording the sale does, on any day" (world: World, pick: Pick) {
   past = history(world)
-  added = past.choose(each(0..12), [pick])
+  added = past.choose(world, each(0..12), [pick])
   proposed = added.as_sales()[0]
   turn = past.steps_through(added.day)
   case = as_case(world)
@@ -593,6 +633,15 @@ test "swapping two sales of one deal changes nothing" (world: World, first: Size
     sales.swap(places[first % places.size], places[second % places.size])
     expect assessed(Case { ..case, sales }) == assessed(case)
   }
+}
+
+test "nobody can sell one share more than they hold, on any day" (world: World, firm: Firm) {
+  (day, seller) = (each(0..12), each(0..6))
+  held = history(world).at_end_of(day)[firm][seller] / world.share_size(firm, day)
+  var case = as_case(world)
+  extra = sale(date_of(day), names[3 + firm], names[seller], names[(seller + 1) % 6], held + 1)
+  case.sales.push(extra)
+  expect assess(case) fails :oversold(extra, held)
 }
 
 // Generated offers seldom fall just after two companies have become a group.
@@ -652,7 +701,7 @@ test "three companies are refused just when a circle of them has no final owner"
   for firm in 0..3 {
     choice = each(1..16)
     holders = [0, 1, 2, 3].filter(bit => (choice >> bit) & 1 == 1).map(bit => [0, 3, 4, 5][bit])
-    for holder in holders { held[firm][holder] = shares_each / holders.size }
+    for holder in holders { held[firm][holder] = grains_each / holders.size }
   }
 
   companies = List.filled_by(3, firm => as_company(held, firm))
