@@ -13,11 +13,11 @@ import ./losses {
   Loss, following_carries_on, following_updates, nothing_to_follow, readying_carries_on,
   same_stakes_forfeit_nothing,
 }
-import ./ownership { Ownership, sales_in }
+import ./ownership { Ownership, has_opened, sales_in }
 import ./problem { Problem }
-import ./rational { Terms }
-import ./register { bought_by, sold_by }
-import ./stakes { Stakes, are_all_alike }
+import ./rational { Rational, Terms }
+import ./register { Register, bought_by, sold_by }
+import ./stakes { Stakes, are_all_alike, value_of }
 import ./timeline { Event, dates_never_go_back, has_each_result, is_timeline_of, timeline }
 import ./transactions { Transaction, are_deals_valid, check_deals }
 
@@ -99,6 +99,7 @@ pub fn assess(case: Case) -> Assessment fails Problem {
   }
 
   events = timeline(case)
+  proof shares_start_accounted_for(assessment.ownership, case.companies)
   proof has_each_result(events, case)
   proof dates_never_go_back(events, case)
   for at, event in events {
@@ -160,11 +161,15 @@ spec fn is_kept_in_group(loss: Loss, giver: Text, groups: Groups, last: Int) -> 
 spec fn accounts_for_shares(ownership: Ownership, companies: [Company], events: [Event]) -> Bool {
   opaque
   every company in companies {
-    ownership.registers.get(company.name) is some(shares) and every holder: Text {
-      due = shares_due(company, holder, events)
-      due.top >= 0 and shares.exactly_held_by(holder) == rational.ratio(due.top, due.bottom)
-    }
+    ownership.registers.get(company.name) is some(shares)
+      and every holder: Text { is_due(shares, holder, shares_due(company, holder, events)) }
   }
+}
+
+spec fn is_due(shares: Register, holder: Text, due: Terms) -> Bool {
+  due.top >= 0
+    and due.bottom > 0
+    and shares.exactly_held_by(holder) == rational.ratio(due.top, due.bottom)
 }
 
 // A holder's opening shares, with each sale added or taken off and each split multiplied in, in

@@ -138,8 +138,16 @@ internal fn Fraction.whole_and_rest(self) -> (Int, Fraction)? {
   }
 
   division = @numerator.div_rem(@denominator) else panic("a denominator isn't zero")
+  spec (times, over) = (division.quotient.value(), division.remainder.value())
+  proof quotient_limit(times, over, @bottom(), Int.max_value() + 1)
+  proof rational.sum_of_ratios(times, 1, over, @bottom())
   whole = try Int.of(try division.quotient.to_u64())
   (whole, reduced(division.remainder, @denominator))
+}
+
+proof fn quotient_limit(quotient: Int, remainder: Int, divisor: Int, limit: Int) {
+  require 0 <= remainder < divisor
+  claim (quotient >= limit) == (quotient * divisor + remainder >= limit * divisor)
 }
 
 // The sum as it's done at school, over the product of all the denominators.

@@ -59,15 +59,11 @@ fn holdings_in(registers: Registers) -> Mentions<Text> {
   claim has_every_holding(result, registers)
 
   var holdings = Mentions<Text>.new()
-  for name, shares in registers {
-    holdings.add(shares.holdings.keys(), name)
-    holdings.add(shares.fractions.keys(), name)
-  }
-
+  for name, shares in registers { holdings.add(shares.holders(), name) }
   holdings
 }
 
-spec fn has_opened(company: Company, registers: Registers) -> Bool {
+pub spec fn has_opened(company: Company, registers: Registers) -> Bool {
   registers.get(company.name) is some(shares)
     and identical(shares.holdings, company.shares)
     and shares.fractions.is_empty()

@@ -206,3 +206,43 @@ pub proof fn total_without(numbers: [Rational], at: Int) {
     plus_swaps(total(numbers[..end].without(at)), numbers[at], numbers[end])
   }
 }
+
+pub proof fn total_of_both(first: [Rational], second: [Rational]) {
+  claim total(first + second) == total(first).plus(total(second))
+
+  zero_and_one(total(first))
+  if second.last() is some(last) {
+    rest = second[..second.size - 1]
+    total_of_both(first, rest)
+    plus_associates(total(first), total(rest), last)
+  }
+}
+
+pub proof fn total_scaled(scaled: [Rational], numbers: [Rational], factor: Rational) {
+  require scaled.size == numbers.size
+  require every at, number in numbers { scaled[at] == factor.times(number) }
+  claim total(scaled) == factor.times(total(numbers))
+
+  zero_and_one(factor)
+  if numbers.last() is some(last) {
+    end = numbers.size - 1
+    total_scaled(scaled[..end], numbers[..end], factor)
+    distributes(factor, total(numbers[..end]), last)
+  }
+}
+
+// Adding a whole number, which may be negative, to a mixed number.
+pub proof fn whole_shift(whole: Int, added: Int, rest: Rational, top: Int, bottom: Int) {
+  require whole >= 0, whole + added >= 0, top >= 0, bottom > 0
+  require ratio(whole, 1).plus(rest) == ratio(top, bottom)
+  claim top + added * bottom >= 0
+  claim ratio(whole + added, 1).plus(rest) == ratio(top + added * bottom, bottom)
+
+  is_a_ratio(rest)
+  sum_of_ratios(whole, 1, rest.top, rest.bottom)
+  sum_of_ratios(whole + added, 1, rest.top, rest.bottom)
+  equal_ratios(whole * rest.bottom + rest.top, rest.bottom, top, bottom)
+  shifted = (whole + added) * rest.bottom + rest.top
+  prove shifted >= 0 and shifted * bottom == (top + added * bottom) * rest.bottom
+  equal_ratios(shifted, rest.bottom, top + added * bottom, bottom)
+}

@@ -5,7 +5,7 @@ import ./facts { Company, Sale, ShareSplit, Shares }
 import ./fraction { Fraction, total_value }
 import ./problem { Problem }
 import ./rational { Rational }
-import ./stakes { Interest, add_stake, value_of }
+import ./stakes { Interest, add_stake, everyone_has_the_total, through_last, value_of }
 
 pub type Register {
   pub readonly holdings: Map<Text, Shares>,  // Whole shares, which are all that can be sold.
@@ -33,6 +33,7 @@ internal fn Register.of(company: Company) -> Register {
   }
 
   if issued == 0 { fail Problem.no_shares(company.name) }
+  proof one_of_so_many(issued)
   Register { holdings: company.shares, fractions: Map(), per_share: Fraction.ratio(1, issued) }
 }
 
@@ -45,11 +46,26 @@ pub fn Register.held_by(self, holder: Str) -> Int {
 
 // A holder's shares, with any fraction of one.
 internal spec fn Register.exactly_held_by(self, holder: Text) -> Rational {
-  rational.ratio(@held_by(holder), 1).plus(value_of(@fractions, holder))
+  shares_of(holder, @holdings, @fractions)
+}
+
+spec fn shares_of(
+  holder: Text,
+  holdings: Map<Text, Shares>,
+  fractions: Map<Text, Fraction>,
+) -> Rational {
+  rational.ratio(holdings.get(holder) else 0, 1).plus(value_of(fractions, holder))
 }
 
 internal fn Register.has_holder(self, name: Str) -> Bool {
   @holdings.has(name) or @fractions.has(name)
+}
+
+// One who has whole shares and a fraction is listed twice.
+internal fn Register.holders(self) -> List<Text> {
+  claim every name: Text { result.has(name) == @has_holder(name) }
+
+  @holdings.keys() + @fractions.keys()
 }
 
 // Each holder's part of the company. A fraction of a share has an entry of its own.
@@ -162,18 +178,92 @@ internal fn Register.after_split(self, split: ShareSplit) -> Register {
   if issued.whole_and_rest() is none { fail Problem.split_too_large(split) }
 
   var holdings = Map<Text, Shares>(), fractions = Map<Text, Fraction>()
-  for holder, held in @exact_holdings() {
+  exact = @exact_holdings()
+  spec entries = exact.entry_list()
+  spec var done = 0
+  proof divides_nothing(holdings, fractions, ratio.value())
+  for holder, held in exact {
+    // The holders that are done have their new shares, and the others have none yet.
+    invariant 0 <= done <= entries.size and _rest.size() == entries.size - done
+    invariant has_divided(holdings, fractions, ratio.value(), entries[..done])
+    invariant every _, rest in fractions { rest.top() < rest.bottom() }
+    invariant every name: Text {
+      if exact.has(name) and not _rest.has(name) {
+        shares_of(name, holdings, fractions) == value_of(exact, name).times(ratio.value())
+      } else {
+        not holdings.has(name) and not fractions.has(name)
+      }
+    }
+
+    spec (had_wholes, had_rests) = (holdings, fractions)
     (whole, rest) =
       held.times(ratio).whole_and_rest() else panic("nobody holds more than was issued")
+    spec left = rest
     if whole > 0 { holdings[holder] = whole }
     if not rest.is_zero() { fractions[holder] = rest }
+    spec done += 1
+    proof divides_one_more(
+      holdings,
+      fractions,
+      had_wholes,
+      had_rests,
+      ratio.value(),
+      entries[..done],
+      whole,
+      left,
+    )
   }
 
-  Register { holdings, fractions, per_share: @per_share.divided_by(ratio) }
+  per_share = @per_share.divided_by(ratio)
+  proof split_keeps_parts(self, exact, ratio.value(), holdings, fractions, per_share.value())
+  after = Register { holdings, fractions, per_share }
+  prove every interest: Interest { after.traced(interest) == @traced(interest) } by {
+    traced_by_shares(after, interest)
+  }
+
+  proof rational.zero_and_one(ratio.value())
+  proof rational.zero_and_one(rational.zero())
+  after
 }
 
 fn Register.exact_holdings(self) -> Map<Text, Fraction> {
+  claim every name: Text {
+    result.has(name) == @has_holder(name) and value_of(result, name) == @exactly_held_by(name)
+  }
+
+  claim every interest: Interest {
+    interest.through(result) == through_shares(interest, @holdings, @fractions)
+  }
+
   var exact = @fractions
-  for holder, held in @holdings { add_stake(edit exact, holder, Fraction.ratio(held, 1)) }
+  spec entries = @holdings.entry_list()
+  spec var done = 0
+  prove every number: Rational {
+    number.plus(rational.zero()) == number and rational.zero().plus(number) == number
+  } by {
+    rational.zero_and_one(number)
+  }
+
+  for holder, held in @holdings {
+    invariant 0 <= done <= entries.size and _rest.size() == entries.size - done
+    invariant every name: Text {
+      if @holdings.has(name) and not _rest.has(name) {
+        exact.has(name) and value_of(exact, name) == @exactly_held_by(name)
+      } else {
+        exact.get(name) == @fractions.get(name)
+      }
+    }
+
+    invariant every interest: Interest {
+      interest.through(exact)
+        == interest.through(@fractions).plus(through_wholes(interest, entries[..done]))
+    }
+
+    add_stake(edit exact, holder, Fraction.ratio(held, 1))
+    spec done += 1
+    proof rational.commutes(value_of(@fractions, holder), rational.ratio(held, 1))
+    proof counts_one_more(@fractions, entries[..done])
+  }
+
   exact
 }

@@ -41,9 +41,9 @@ pub spec fn Interest.through(self, holders: Stakes) -> Rational {
   @through_entries(holders.entry_list())
 }
 
-type Entry = MapEntry<Text, Fraction>
+pub type Entry = MapEntry<Text, Fraction>
 
-spec fn Interest.through_entries(self, entries: [Entry]) -> Rational {
+pub spec fn Interest.through_entries(self, entries: [Entry]) -> Rational {
   total(entries.map(entry => @through_part(entry.key, entry.value.value())))
 }
 

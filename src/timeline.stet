@@ -27,7 +27,8 @@ pub fn timeline(case: Case) -> List<Event> {
   }
 
   for transfer in case.group_transfers { events.push(:group_transfer(transfer)) }
-  for split in case.share_splits { events.push(:share_split(split)) }
+  prove events == listed_events(case)[..listed_events(case).size - case.share_splits.size]
+  events.append(case.share_splits.map(split => Event.share_split(split)))
   prove events == listed_events(case)
   events.sort_by(event => event.time())
   events

@@ -149,6 +149,68 @@ proof fn shares_stay_accounted_for(
   require after.has_applied(before, event), after.applied == before.applied + [event]
   require accounts_for_shares(before.ownership, companies, before.applied)
   claim accounts_for_shares(after.ownership, companies, after.applied)
+
+  unfold accounts_for_shares(before.ownership, companies, before.applied)
+  prove every company in companies {
+    after.ownership.registers.get(company.name) is some(shares) and every holder: Text {
+      is_due(shares, holder, shares_due(company, holder, after.applied))
+    }
+  } by {
+    prove every holder: Text {
+      after.ownership.registers.get(company.name) is some(shares)
+        and is_due(shares, holder, shares_due(company, holder, after.applied))
+    } by {
+      holder_stays_accounted_for(after, before, event, company, holder)
+    }
+  }
+
+  unfold accounts_for_shares(after.ownership, companies, after.applied)
+}
+
+proof fn holder_stays_accounted_for(
+  after: Assessment,
+  before: Assessment,
+  event: Event,
+  company: Company,
+  holder: Text,
+) {
+  spec had = shares_due(company, holder, before.applied)
+
+  require after.has_applied(before, event), after.applied == before.applied + [event]
+  require before.ownership.registers.get(company.name) is some(was) and is_due(was, holder, had)
+
+  claim after.ownership.registers.get(company.name) is some(shares)
+    and is_due(shares, holder, shares_due(company, holder, after.applied))
+
+  prove after.applied[..after.applied.size - 1] == before.applied
+  was = before.ownership.registers[company.name]
+  if event is :share_split(split) and split.company == company.name {
+    rational.product_of_ratios(had.top, had.bottom, split.new_shares, split.old_shares)
+  }
+
+  if event is :sales(transaction) {
+    sales = sales_in(company.name, transaction.sales())
+    gained = bought_by(holder, sales) - sold_by(holder, sales)
+    prove after.ownership.registers[company.name].has_recorded(was, sales)
+    rational.whole_shift(
+      was.held_by(holder),
+      gained,
+      value_of(was.fractions, holder),
+      had.top,
+      had.bottom,
+    )
+  }
+}
+
+proof fn shares_start_accounted_for(ownership: Ownership, companies: [Company]) {
+  require every company in companies { has_opened(company, ownership.registers) }
+  claim accounts_for_shares(ownership, companies, [])
+
+  prove every number: Rational { number.plus(rational.zero()) == number } by {
+    rational.zero_and_one(number)
+  }
+
+  unfold accounts_for_shares(ownership, companies, [])
 }
 
 proof fn only_changes_move_shares(company: Company, holder: Text, events: [Event]) {

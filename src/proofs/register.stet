@@ -2,6 +2,262 @@ part of register
 
 pub proof fn everyone_holds_all(register: Register) {
   claim register.traced(:everyone) == rational.one()
+
+  traced_by_shares(register, :everyone)
+  everyone_has_every_share(register.holdings, register.fractions)
+}
+
+proof fn one_of_so_many(issued: Int) {
+  require issued > 0
+  claim rational.ratio(1, issued).times(rational.ratio(issued, 1).plus(rational.zero()))
+    == rational.one()
+
+  rational.zero_and_one(rational.ratio(issued, 1))
+  rational.product_of_ratios(1, issued, issued, 1)
+  rational.equal_ratios(issued, issued, 1, 1)
+}
+
+type Holding = MapEntry<Text, Shares>
+
+// Each holder's shares times the interest in that holder, added up.
+spec fn through_shares(
+  interest: Interest,
+  holdings: Map<Text, Shares>,
+  fractions: Map<Text, Fraction>,
+) -> Rational {
+  interest.through(fractions).plus(through_wholes(interest, holdings.entry_list()))
+}
+
+spec fn through_wholes(interest: Interest, entries: [Holding]) -> Rational {
+  rational.total(
+    entries.map(held => interest.through_part(held.key, rational.ratio(held.value, 1)))
+  )
+}
+
+proof fn through_last_whole(interest: Interest, entries: [Holding]) {
+  claim through_wholes(interest, entries)
+    == if entries.last() is some(last) {
+      through_wholes(interest, entries[..entries.size - 1])
+        .plus(interest.through_part(last.key, rational.ratio(last.value, 1)))
+    } else {
+      rational.zero()
+    }
+}
+
+proof fn counts_one_more(fractions: Map<Text, Fraction>, entries: [Holding]) {
+  require entries.size > 0
+
+  spec last = entries[entries.size - 1]
+
+  claim every interest: Interest {
+    interest.through(fractions).plus(through_wholes(interest, entries))
+      == interest.through(fractions)
+        .plus(through_wholes(interest, entries[..entries.size - 1]))
+        .plus(interest.through_part(last.key, rational.ratio(last.value, 1)))
+  } by {
+    through_last_whole(interest, entries)
+    rational.plus_associates(
+      interest.through(fractions),
+      through_wholes(interest, entries[..entries.size - 1]),
+      interest.through_part(last.key, rational.ratio(last.value, 1)),
+    )
+  }
+}
+
+proof fn traced_by_shares(register: Register, interest: Interest) {
+  spec one = register.per_share.value()
+
+  claim register.traced(interest)
+    == one.times(through_shares(interest, register.holdings, register.fractions))
+
+  wholes = register.holdings.entry_list()
+    .map(held => interest.through_part(held.key, rational.ratio(held.value, 1)))
+  rests =
+    register.fractions.entry_list().map(rest => interest.through_part(rest.key, rest.value.value()))
+  prove every part: Rational, holder: Text {
+    interest.through_part(holder, one.times(part)) == one.times(interest.through_part(holder, part))
+  } by {
+    rational.times_associates(one, part, interest.in_holder(holder))
+  }
+
+  rational.total_scaled(register.traced_by_holder(interest), wholes + rests, one)
+  rational.total_of_both(wholes, rests)
+  rational.commutes(rational.total(wholes), rational.total(rests))
+  unfold interest.through(register.fractions)
+  unfold register.traced(interest)
+}
+
+proof fn everyone_has_every_share(holdings: Map<Text, Shares>, fractions: Map<Text, Fraction>) {
+  claim through_shares(:everyone, holdings, fractions) == share_count(holdings, fractions)
+
+  first_wholes_add_up(holdings, holdings.size)
+  everyone_has_the_total(fractions)
+  rational.commutes(total_value(fractions.values()), rational.ratio(holdings.values().sum(), 1))
+}
+
+proof fn first_wholes_add_up(holdings: Map<Text, Shares>, count: Int) {
+  require 0 <= count <= holdings.size
+  claim through_wholes(:everyone, holdings.entry_list()[..count])
+    == rational.ratio(holdings.values()[..count].sum(), 1)
+
+  through_last_whole(:everyone, holdings.entry_list()[..count])
+  if count > 0 {
+    first_wholes_add_up(holdings, count - 1)
+    held = holdings.values()[count - 1]
+    rational.zero_and_one(rational.ratio(held, 1))
+    rational.sum_of_ratios(holdings.values()[..count - 1].sum(), 1, held, 1)
+  }
+}
+
+// Whether the whole shares and the fractions together come to `ratio` times these exact holdings.
+spec fn has_divided(
+  holdings: Map<Text, Shares>,
+  fractions: Map<Text, Fraction>,
+  ratio: Rational,
+  entries: [MapEntry<Text, Fraction>],
+) -> Bool {
+  opaque
+  every interest: Interest {
+    through_shares(interest, holdings, fractions) == ratio.times(interest.through_entries(entries))
+  }
+}
+
+proof fn divides_nothing(
+  holdings: Map<Text, Shares>,
+  fractions: Map<Text, Fraction>,
+  ratio: Rational,
+) {
+  require holdings.is_empty(), fractions.is_empty()
+  claim has_divided(holdings, fractions, ratio, [])
+
+  rational.zero_and_one(ratio)
+  rational.zero_and_one(rational.zero())
+  prove every interest: Interest {
+    through_shares(interest, holdings, fractions) == rational.zero()
+  } by {
+    unfold interest.through(fractions)
+  }
+
+  unfold has_divided(holdings, fractions, ratio, [])
+}
+
+proof fn divides_one_more(
+  holdings: Map<Text, Shares>,
+  fractions: Map<Text, Fraction>,
+  had_wholes: Map<Text, Shares>,
+  had_rests: Map<Text, Fraction>,
+  ratio: Rational,
+  entries: [MapEntry<Text, Fraction>],
+  whole: Int,
+  rest: Fraction,
+) {
+  require entries.size > 0, whole >= 0
+  require has_divided(had_wholes, had_rests, ratio, entries[..entries.size - 1])
+
+  spec last = entries[entries.size - 1]
+
+  require rational.ratio(whole, 1).plus(rest.value()) == last.value.value().times(ratio)
+  require if whole == 0 {
+    identical(holdings, had_wholes)
+  } else {
+    holdings.entry_list()
+      == had_wholes.entry_list() + [MapEntry { key: last.key, value: Shares(whole) }]
+  }
+
+  require if rest.value() == rational.zero() {
+    identical(fractions, had_rests)
+  } else {
+    fractions.entry_list() == had_rests.entry_list() + [MapEntry { key: last.key, value: rest }]
+  }
+
+  claim has_divided(holdings, fractions, ratio, entries)
+
+  unfold has_divided(had_wholes, had_rests, ratio, entries[..entries.size - 1])
+  prove every interest: Interest {
+    through_shares(interest, holdings, fractions) == ratio.times(interest.through_entries(entries))
+  } by {
+    weight = interest.in_holder(last.key)
+    (wholes, rests) =
+      (through_wholes(interest, had_wholes.entry_list()), interest.through(had_rests))
+    (of_whole, of_rest) = (rational.ratio(whole, 1).times(weight), rest.value().times(weight))
+    rational.zero_and_one(weight)
+    prove through_wholes(interest, holdings.entry_list()) == wholes.plus(of_whole) by {
+      through_last_whole(interest, holdings.entry_list())
+      rational.zero_and_one(wholes)
+    }
+
+    prove interest.through(fractions) == rests.plus(of_rest) by {
+      unfold interest.through(fractions)
+      unfold interest.through(had_rests)
+      through_last(interest, fractions.entry_list())
+      rational.zero_and_one(rests)
+    }
+
+    regroups(rests, wholes, rational.ratio(whole, 1), rest.value(), weight)
+    through_last(interest, entries)
+    rational.commutes(ratio, last.value.value())
+    rational.times_associates(ratio, last.value.value(), weight)
+    rational.distributes(
+      ratio,
+      interest.through_entries(entries[..entries.size - 1]),
+      last.value.value().times(weight),
+    )
+  }
+
+  unfold has_divided(holdings, fractions, ratio, entries)
+}
+
+proof fn regroups(
+  rests: Rational,
+  wholes: Rational,
+  whole: Rational,
+  rest: Rational,
+  weight: Rational,
+) {
+  spec of_whole = whole.times(weight)
+  spec of_rest = rest.times(weight)
+
+  claim rests.plus(of_rest).plus(wholes.plus(of_whole))
+    == rests.plus(wholes).plus(whole.plus(rest).times(weight))
+
+  rational.distributes(weight, whole, rest)
+  rational.commutes(weight, whole)
+  rational.commutes(weight, rest)
+  rational.commutes(weight, whole.plus(rest))
+  rational.plus_swaps(rests, of_rest, wholes.plus(of_whole))
+  rational.plus_associates(rests, wholes, of_whole)
+  rational.plus_associates(rests.plus(wholes), of_whole, of_rest)
+}
+
+// There are `ratio` times as many shares, and each is that much smaller.
+proof fn split_keeps_parts(
+  before: Register,
+  exact: Map<Text, Fraction>,
+  ratio: Rational,
+  holdings: Map<Text, Shares>,
+  fractions: Map<Text, Fraction>,
+  per_share: Rational,
+) {
+  require has_divided(holdings, fractions, ratio, exact.entry_list())
+  require ratio.times(per_share) == before.per_share.value()
+  require every interest: Interest {
+    interest.through(exact) == through_shares(interest, before.holdings, before.fractions)
+  }
+
+  claim every interest: Interest {
+    per_share.times(through_shares(interest, holdings, fractions)) == before.traced(interest)
+  } by {
+    unfold has_divided(holdings, fractions, ratio, exact.entry_list())
+    unfold interest.through(exact)
+    traced_by_shares(before, interest)
+    rational.commutes(ratio, per_share)
+    rational.times_associates(per_share, ratio, interest.through(exact))
+  }
+
+  claim per_share.times(share_count(holdings, fractions)) == rational.one() by {
+    everyone_holds_all(before)
+    everyone_has_every_share(holdings, fractions)
+  }
 }
 
 pub proof fn only_holders_matter(register: Register, first: Interest, second: Interest) {

@@ -11,7 +11,7 @@ proof fn own_part_cancels(own: Rational, outside: Rational, x: Rational, y: Rati
   rational.times_cancels(outside, y, x)
 }
 
-proof fn through_last(interest: Interest, entries: [Entry]) {
+pub proof fn through_last(interest: Interest, entries: [Entry]) {
   claim interest.through_entries(entries)
     == if entries.last() is some(last) {
       interest.through_entries(entries[..entries.size - 1])
