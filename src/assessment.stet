@@ -103,6 +103,7 @@ pub fn assess(case: Case) -> Assessment fails Problem {
   proof has_each_result(events, case)
   proof dates_never_go_back(events, case)
   for at, event in events {
+    // What's claimed of the answer is true of the events so far.
     invariant assessment.applied == events[..at]
     invariant assessment.groups.threshold == (case.group_threshold else case.threshold)
     invariant if events.get(at) is some(next) { assessment.groups.has_nothing_after(next.date()) }

@@ -223,7 +223,6 @@ pub proof fn total_scaled(scaled: [Rational], numbers: [Rational], factor: Ratio
   require every at, number in numbers { scaled[at] == factor.times(number) }
   claim total(scaled) == factor.times(total(numbers))
 
-  zero_and_one(factor)
   if numbers.last() is some(last) {
     end = numbers.size - 1
     total_scaled(scaled[..end], numbers[..end], factor)
@@ -241,7 +240,6 @@ pub proof fn whole_shift(whole: Int, added: Int, rest: Rational, top: Int, botto
   is_a_ratio(rest)
   sum_of_ratios(whole, 1, rest.top, rest.bottom)
   sum_of_ratios(whole + added, 1, rest.top, rest.bottom)
-  equal_ratios(whole * rest.bottom + rest.top, rest.bottom, top, bottom)
   shifted = (whole + added) * rest.bottom + rest.top
   prove shifted >= 0 and shifted * bottom == (top + added * bottom) * rest.bottom
   equal_ratios(shifted, rest.bottom, top + added * bottom, bottom)

@@ -150,7 +150,6 @@ proof fn shares_stay_accounted_for(
   require accounts_for_shares(before.ownership, companies, before.applied)
   claim accounts_for_shares(after.ownership, companies, after.applied)
 
-  unfold accounts_for_shares(before.ownership, companies, before.applied)
   prove every company in companies {
     after.ownership.registers.get(company.name) is some(shares) and every holder: Text {
       is_due(shares, holder, shares_due(company, holder, after.applied))
@@ -163,8 +162,6 @@ proof fn shares_stay_accounted_for(
       holder_stays_accounted_for(after, before, event, company, holder)
     }
   }
-
-  unfold accounts_for_shares(after.ownership, companies, after.applied)
 }
 
 proof fn holder_stays_accounted_for(
@@ -206,11 +203,7 @@ proof fn shares_start_accounted_for(ownership: Ownership, companies: [Company]) 
   require every company in companies { has_opened(company, ownership.registers) }
   claim accounts_for_shares(ownership, companies, [])
 
-  prove every number: Rational { number.plus(rational.zero()) == number } by {
-    rational.zero_and_one(number)
-  }
-
-  unfold accounts_for_shares(ownership, companies, [])
+  prove every number: Rational { number.plus(rational.zero()) == number }
 }
 
 proof fn only_changes_move_shares(company: Company, holder: Text, events: [Event]) {

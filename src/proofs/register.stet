@@ -82,9 +82,6 @@ proof fn traced_by_shares(register: Register, interest: Interest) {
 
   rational.total_scaled(register.traced_by_holder(interest), wholes + rests, one)
   rational.total_of_both(wholes, rests)
-  rational.commutes(rational.total(wholes), rational.total(rests))
-  unfold interest.through(register.fractions)
-  unfold register.traced(interest)
 }
 
 proof fn everyone_has_every_share(holdings: Map<Text, Shares>, fractions: Map<Text, Fraction>) {
@@ -92,7 +89,6 @@ proof fn everyone_has_every_share(holdings: Map<Text, Shares>, fractions: Map<Te
 
   first_wholes_add_up(holdings, holdings.size)
   everyone_has_the_total(fractions)
-  rational.commutes(total_value(fractions.values()), rational.ratio(holdings.values().sum(), 1))
 }
 
 proof fn first_wholes_add_up(holdings: Map<Text, Shares>, count: Int) {
@@ -129,16 +125,6 @@ proof fn divides_nothing(
 ) {
   require holdings.is_empty(), fractions.is_empty()
   claim has_divided(holdings, fractions, ratio, [])
-
-  rational.zero_and_one(ratio)
-  rational.zero_and_one(rational.zero())
-  prove every interest: Interest {
-    through_shares(interest, holdings, fractions) == rational.zero()
-  } by {
-    unfold interest.through(fractions)
-  }
-
-  unfold has_divided(holdings, fractions, ratio, [])
 }
 
 proof fn divides_one_more(
@@ -172,7 +158,6 @@ proof fn divides_one_more(
 
   claim has_divided(holdings, fractions, ratio, entries)
 
-  unfold has_divided(had_wholes, had_rests, ratio, entries[..entries.size - 1])
   prove every interest: Interest {
     through_shares(interest, holdings, fractions) == ratio.times(interest.through_entries(entries))
   } by {
@@ -187,8 +172,6 @@ proof fn divides_one_more(
     }
 
     prove interest.through(fractions) == rests.plus(of_rest) by {
-      unfold interest.through(fractions)
-      unfold interest.through(had_rests)
       through_last(interest, fractions.entry_list())
       rational.zero_and_one(rests)
     }
@@ -203,8 +186,6 @@ proof fn divides_one_more(
       last.value.value().times(weight),
     )
   }
-
-  unfold has_divided(holdings, fractions, ratio, entries)
 }
 
 proof fn regroups(
@@ -221,9 +202,6 @@ proof fn regroups(
     == rests.plus(wholes).plus(whole.plus(rest).times(weight))
 
   rational.distributes(weight, whole, rest)
-  rational.commutes(weight, whole)
-  rational.commutes(weight, rest)
-  rational.commutes(weight, whole.plus(rest))
   rational.plus_swaps(rests, of_rest, wholes.plus(of_whole))
   rational.plus_associates(rests, wholes, of_whole)
   rational.plus_associates(rests.plus(wholes), of_whole, of_rest)
@@ -247,8 +225,6 @@ proof fn split_keeps_parts(
   claim every interest: Interest {
     per_share.times(through_shares(interest, holdings, fractions)) == before.traced(interest)
   } by {
-    unfold has_divided(holdings, fractions, ratio, exact.entry_list())
-    unfold interest.through(exact)
     traced_by_shares(before, interest)
     rational.commutes(ratio, per_share)
     rational.times_associates(per_share, ratio, interest.through(exact))
