@@ -23,16 +23,17 @@ company's figures. `sale` says what a proposed sale would destroy, in every comp
 It knows only the losses in the case, so enter an estimate for a year that isn't over. The exit code
 is 1 if the sale would destroy a loss, 2 for any error, and otherwise 0.
 
-A case is a JSON file, such as [examples/mill.json](examples/mill.json). The last five fields may be
+A case is a JSON file, such as [examples/mill.json](examples/mill.json). The last six fields may be
 left out.
 
 | Field | What it holds |
 |-|-|
 | `threshold` | How much ownership must stay the same, such as `"49%"` or `"2/3"` |
 | `final_owners` | The names of the holders who aren't looked through |
-| `companies` | Each one's `name`, and the `shares` of each holder before the first sale |
+| `companies` | Each one's `name`, and the `shares` of each holder before any sale or share split |
 | `results` | A `company`'s `income` in a `year`, in dollars and cents. A loss is negative |
 | `sales` | On a `date`, a `seller` passes `shares` in a `company` to a `buyer`, perhaps as part of a `deal` |
+| `share_splits` | On a `date`, each holder in a `company` gets `new_shares` for every `old_shares` |
 | `group_transfers` | In a `year`, up to an `amount` of a `giver`'s losses is set against a `taker`'s profit |
 | `group_threshold` | The common ownership that makes two companies a group, if it isn't `threshold` |
 | `split_years` | `true` to split the year in which the owners change. It's `false` if left out |
@@ -59,6 +60,28 @@ that they sell in it. The reports blame it as a whole:
 into their own holding company in four unmarked sales, continuity falls to 62.5%, which can forfeit
 a loss. As one deal, it stays at 100%. A proposed sale always stands alone, after its day's sales and
 deals.
+
+### Share splits
+
+List a split or a consolidation in `share_splits`, as in
+[examples/share_splits.json](examples/share_splits.json):
+
+```json
+"share_splits": [
+  { "date": "2024-01-01", "company": "Mill", "old_shares": 5, "new_shares": 1 },
+  { "date": "2022-03-01", "company": "Mill", "old_shares": 2, "new_shares": 3 }
+]
+```
+
+Each takes effect as its day begins, before that day's sales and deals. Enter every sale as its papers
+give it, in the shares of its own date. `explain` lists a company's splits under its final owners:
+
+    Mill's shares were split 3 for 2 on 2022-03-01.
+    Mill's shares were consolidated 1 for 5 on 2024-01-01.
+
+**A holding is never rounded,** so a split changes nobody's stake. If 15 shares are consolidated 1 for
+10, their holder has 1 1/2. The half counts in their stake, but only whole shares can be sold. New
+issues and cancellations can't be entered, and nor can a fraction that the company paid out in cash.
 
 ### Split years
 
@@ -108,6 +131,9 @@ made just before a sale or a deal has that date in `before`. A preview's `Effect
 `without_sale` and `with_sale` are the parts whose continuity `sale` shows, and `parts_without_sale`
 and `parts_with_sale` are all of them.
 
+An assessment's `share_splits` are the case's, in order of time. A `Register`'s `holdings` and `held_by`
+count whole shares, and its `fractions` have any part of a share that a split left besides.
+
 ## What's proved, and what's tested
 
 The proofs are about the answers that `assess` and `preview` give, and about each step that `assess`
@@ -116,16 +142,18 @@ takes. They don't show that a valid case gets an answer, or that the program nev
 Proved:
 - Fractions are added, multiplied, divided and compared exactly.
 - A sale or a deal moves just the shares that were sold, and nobody sells more in it than they held
-  just before it. Everyone ends with the shares that the case gave them, plus those that they bought,
-  less those that they sold.
+  just before it, counting every share split up to then. Everyone ends with the shares that the case
+  gave them, with each purchase, sale and share split counted in its turn.
+- A share split gives each of its company's holders exactly the new shares for every so many old ones,
+  and leaves other companies' shares alone. It changes no stake, loss or profit, and breaks no group.
 - A deal is one step, where its first sale is listed, and has every sale with its name. No sale is
   dropped or repeated. A case is refused if a deal has two dates or an empty name.
-- At the start and after every sale or deal, each company's stakes add up to one, and none belongs to
-  a company. An owner's stake is what they hold directly plus what they hold through each holding
-  company, even where companies hold each other or themselves.
+- At the start and after every sale, deal or share split, each company's stakes add up to one, and
+  none belongs to a company. An owner's stake is what they hold directly plus what they hold through
+  each holding company, even where companies hold each other or themselves.
 - Each fact in a case is applied once, in order of time. Within a year, that's the sales of 1 January,
   the results, the other sales, each profit's use of its company's own losses and then the group
-  transfers. Ties stay as listed.
+  transfers. A share split comes before all else on its day. Ties stay as listed.
 - The answer has every loss and profit in the case at its full amount, and no others. A year's parts
   add up to its loss, to the cent. A loss starts from its company's stakes as its year opens, and
   leaves the earlier losses as they were.
@@ -169,20 +197,24 @@ Only tested, against a slow, separate model:
   owner at the start, or after a sale or a whole deal.
 
 The model's cases are generated, with three owners, four years, and three companies that may hold
-each other and themselves. They mix deals with single sales, and some split their years. A proposed
-sale is tried on the first, a middle and the last day of each year. The stakes, amounts, days, groups,
-continuity and blame that are proved above are compared too.
+each other and themselves. They mix deals with single sales and share splits, which may leave
+fractions, and some split their years. A proposed sale is tried on the first, a middle and the last day
+of each year. The shares, stakes, amounts, days, groups, continuity and blame that are proved above are
+compared too.
 
 Only tested, on such cases: that swapping two sales of a deal changes no figure, and that a loss which
 is used just before a sale never goes ahead of an older one that survives the sale. That no loss is
 deducted from profit accrued once its continuity had fallen is proved of each step, and tested of the
 whole answer.
 
-Only tested, by examples: the other refusals, that fractions are in lowest terms, reading a case, and
-printing the reports, their totals, the "Without it" lines and the help.
+Only tested, by examples: the other refusals, including those of share splits, that fractions are in
+lowest terms, reading a case, and printing the reports, their totals, the list of share splits, the
+"Without it" lines and the help.
 
 Time grows with the sales, times the companies and owners that each affects. A case of 100 companies,
 50 owners and 25 years, with 500 sales of the top company, takes about 7 seconds. One of 100,000
 companies, with a sale in each, takes about 2, and a company that's split into 100,000 parts about 1.
 Very long chains and webs of cross-holdings cost more: 10 sales in a web of 40 companies take about 3
-seconds, and in one of 80, nearly a minute.
+seconds, and in one of 80, nearly a minute. 200,000 share splits in 100,000 companies take about 2
+seconds. But splits whose numbers never cancel make ever longer fractions: 1,000 in one company, with
+numbers of 19 digits, take about 16.
