@@ -136,80 +136,100 @@ count whole shares, and its `fractions` have any part of a share that a split le
 
 ## What's proved, and what's tested
 
-The proofs are about the answers that `assess` and `preview` give, and about each step that `assess`
-takes. They don't show that a valid case gets an answer, or that the program never panics.
+The proofs are about the library's `assess` and `preview`. They share these limits:
+- Reading a case and printing a report are only tested.
+- They don't show that a valid case gets an answer, or that the program never panics.
+- `assess` takes a case's facts one at a time, and most rules are proved of each such step. That it
+  spends or forfeits nothing between the steps is only tested.
 
-Proved:
+### Proved
+
+Shares and stakes:
 - Fractions are added, multiplied, divided and compared exactly.
-- A sale or a deal moves just the shares that were sold, and nobody sells more in it than they held
-  just before it, counting every share split up to then. Everyone ends with the shares that the case
-  gave them, with each purchase, sale and share split counted in its turn.
-- A share split gives each of its company's holders exactly the new shares for every so many old ones,
-  and leaves other companies' shares alone. It changes no stake, loss or profit, and breaks no group.
+- A sale or a deal moves just the shares that were sold. Nobody sells more than they held just before
+  it, counting every share split up to then.
+- A share split gives each holder exactly `new_shares` for every `old_shares`, in that company alone.
+  It changes no stake, loss or profit, and breaks no group.
+- Everyone ends with their opening shares, changed by each purchase, sale and share split in turn.
+- An owner's stake is what they hold directly plus what they hold through companies, even where
+  companies hold each other or themselves. Each company's stakes always add up to one, and none belongs
+  to a company.
+
+The order of events:
+- Each fact is applied once, in order of time, and ties stay as listed. A year runs in this order: the
+  sales of 1 January, the results, the other sales, each company's use of its own losses, and the group
+  transfers. A share split comes first on its day.
 - A deal is one step, where its first sale is listed, and has every sale with its name. No sale is
-  dropped or repeated. A case is refused if a deal has two dates or an empty name.
-- At the start and after every sale, deal or share split, each company's stakes add up to one, and
-  none belongs to a company. An owner's stake is what they hold directly plus what they hold through
-  each holding company, even where companies hold each other or themselves.
-- Each fact in a case is applied once, in order of time. Within a year, that's the sales of 1 January,
-  the results, the other sales, each profit's use of its company's own losses and then the group
-  transfers. A share split comes before all else on its day. Ties stay as listed.
-- The answer has every loss and profit in the case at its full amount, and no others. A year's parts
-  add up to its loss, to the cent. A loss starts from its company's stakes as its year opens, and
-  leaves the earlier losses as they were.
-- With `split_years`, a loss is split exactly when a sale or a deal is about to forfeit it in its own
-  year. Each part is what accrued over its days. The rest opens from the new stakes, and opens afresh
-  if a later sale that day changes them.
-- With `split_years`, the losses that a sale or a deal is about to forfeit, and no others, are first
-  set against their own company's profit, oldest first. They take all that they can of what accrued
-  before its date and isn't yet deducted, and not a cent that accrues from that day on.
-- Without `split_years`, no sale or deal splits a loss or uses any of one.
-- Every sale or whole deal reaches every available loss in every company: each owner's lowest stake
-  follows them down, and never up. What's unused of a loss is forfeited exactly when those lowest
-  stakes add up to less than the case's threshold, and that sale or deal is the one blamed.
-- A deal that leaves every final owner's stake in every company as it was forfeits no loss and breaks
-  no group.
-- Nothing that happens later restores a forfeited loss, and nothing is deducted from one.
-- Two companies count as a group exactly when their common ownership (each final owner's smaller stake
-  in the two, added up) met the case's own group threshold at every moment from the opening of the
-  loss or part to the end of the profit's year, and for all of that year. Each use of a loss is listed
-  with the company and year that deducted it, and the answer lists none by another company unless the
-  two were such a group.
+  dropped or repeated. A deal with two dates or an empty name is refused.
+
+Forfeiting a loss:
+- A loss starts from its company's stakes as its year opens, and leaves earlier losses as they were.
+- After each sale or whole deal, every available loss in every company has its owners' lowest stakes
+  brought up to date. They can fall, but never rise.
+- What's unused of a loss is forfeited exactly when those lowest stakes add up to less than the
+  threshold. The sale or deal that took them below it is the one blamed.
+- A deal that changes no final owner's stake in any company forfeits no loss and breaks no group.
+- A forfeited loss is never restored, and nothing more is deducted from it.
+
+Using a loss:
+- The answer has every loss and profit in the case at its full amount, and no others.
 - At a year's end, a profit takes all that it can of its company's own losses. A group transfer passes
-  all that the group allows, and no more. Either touches a loss only when the giver's older ones have
-  nothing usable left.
-- No dollar is deducted twice: a loss's uses never exceed it, and all companies' deductions equal
-  all the losses used. Each dollar is used, forfeited or available. No deduction exceeds its profit.
-- A preview says that a sale destroys a loss exactly when, once recorded, it would forfeit some of a
-  year's loss itself or leave more of one forfeited in the end. The amount destroyed is the larger of
-  those two. A preview is refused exactly when its sale names a deal, or the case is refused with the
-  sale or without it.
+  all that it may, up to the amount asked. Both spend the oldest usable loss first.
+- Each dollar of a loss is used, forfeited or available, and none is deducted twice. All companies'
+  deductions add up to the losses used, and no deduction exceeds its profit.
+- Each use of a loss is listed with the company and year that deducted it.
+- A company deducts another's loss only if the two were a group. They count as one exactly when their
+  common ownership met the group threshold at every moment, both through the profit's whole year and
+  since the loss (or that part of it) opened. Common ownership is each final owner's smaller stake in
+  the two, added up.
 
-Checked on every call: that reducing a fraction leaves no remainder.
+Split years:
+- A loss is split exactly when a sale or a deal is about to forfeit it in its own year. The rest of the
+  year's loss is measured from the stakes after that day's sales.
+- Each part is what accrued over its days, and a year's parts add up to its loss, to the cent.
+- Losses that a sale or a deal is about to forfeit, and no others, are first set against their own
+  company's profit, oldest first. They take all that they can of the profit that accrued before that
+  day and is still taxable, and not a cent that accrues from that day on.
+- Without `split_years`, no sale or deal splits a loss or uses any of one.
 
-Only tested, against a slow, separate model:
-- Which reason is given for cutting a group transfer, and the date on a use made just before a sale.
-- Which years a preview lists, that it shows each one's own figures, and which part's continuity it
-  shows.
-- That `assess` lists every ruling, and spends or forfeits nothing outside the steps for the case's
-  facts.
-- That a valid case is accepted, and that a circle of companies is refused just when it has no final
-  owner at the start, or after a sale or a whole deal.
+A proposed sale:
+- A preview says that a sale destroys a loss exactly when, once recorded, the sale would forfeit some
+  of a loss itself, or more of some year's loss would be forfeited in the end.
+- A row's amount destroyed is the larger of those two amounts. But it's only tested that the right rows
+  are listed, and that each is worked out from its own company's loss for its own year.
+- A preview is refused exactly when its sale names a deal, or the case is refused with the sale or
+  without it.
 
-The model's cases are generated, with three owners, four years, and three companies that may hold
-each other and themselves. They mix deals with single sales and share splits, which may leave
-fractions, and some split their years. A proposed sale is tried on the first, a middle and the last day
-of each year. The shares, stakes, amounts, days, groups, continuity and blame that are proved above are
-compared too.
+### Checked on every call
 
-Only tested, on such cases: that swapping two sales of a deal changes no figure, and that a loss which
-is used just before a sale never goes ahead of an older one that survives the sale. That no loss is
-deducted from profit accrued once its continuity had fallen is proved of each step, and tested of the
-whole answer.
+Reducing a fraction leaves no remainder.
 
-Only tested, by examples: the other refusals, including those of share splits, that fractions are in
-lowest terms, reading a case, and printing the reports, their totals, the list of share splits, the
-"Without it" lines and the help.
+### Only tested
+
+On generated cases, most of them compared with a slow, separate model:
+- A preview's rows: which are listed, their figures, and which part's continuity they show.
+- That every group transfer gets a ruling, and which reason is given for cutting one.
+- The date on a use that's made just before a sale, and that such a use never goes ahead of an older
+  loss that survives the sale.
+- That a valid case is accepted. A circle of companies is refused just when it has no final owner, at
+  the start or after a sale or a whole deal.
+- That swapping two sales of a deal changes no figure.
+- That the final answer, like each step, deducts no loss from profit that accrued once its continuity
+  had fallen below the threshold.
+
+Those cases have three owners, four years, and three companies that may hold each other and themselves.
+They mix deals with single sales and share splits, which may leave fractions, and some split their
+years. A proposed sale is tried on the first, a middle and the last day of each year. The shares,
+stakes, amounts, days, groups, continuity and blame that are proved above are compared too.
+
+By examples alone:
+- The other refusals, including those of share splits.
+- Reading a case, and printing the reports, the list of share splits, the "Without it" lines and the
+  help.
+- A company's totals over all its years, in a report or from the library.
+- That fractions are in lowest terms.
+
+## Speed
 
 Time grows with the sales, times the companies and owners that each affects. A case of 100 companies,
 50 owners and 25 years, with 500 sales of the top company, takes about 7 seconds. One of 100,000
