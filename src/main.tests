@@ -551,3 +551,23 @@ test "the help describes every command" with scenarios {
       == "say whether a share sale would destroy a loss, and exit with 1 if so"
   })
 }
+
+test "a proposed sale's option can't be given twice, even with the same value" with scenarios {
+  case = Case { ..mill_after([]), companies: [company("Mill", [("Ann", 60), ("Ben", 40)])] }
+  proposal = "sale case.json --company Mill --date 2022-07-01 --seller Ann --buyer Cy --shares 60"
+  with_example(() => {
+    alone = run_on(case, proposal)
+    expect alone.exit_code == 1 and alone.stdout.ends_with("40%  100,000.00\n")
+    for (added, option) in [
+      ("--seller Ben --buyer Cy --shares 40", "--seller"),
+      ("--buyer Cy", "--buyer"),
+      ("--shares=60", "--shares"),
+      ("--date 2022-07-01", "--date"),
+      ("--company Mill", "--company"),
+    ] {
+      answer = run_on(case, "{proposal} {added}")
+      expect answer.exit_code == 2 and answer.stdout == ""
+      expect answer.stderr.contains("{option} was given twice")
+    }
+  })
+}
