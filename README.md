@@ -21,7 +21,8 @@ company's figures. `sale` says what a proposed sale would destroy, in every comp
     Mill     2023         76%          48.7%  37,999.50
 
 It knows only the losses in the case, so enter an estimate for a year that isn't over. The exit code
-is 1 if the sale would destroy a loss, 2 for any error, and otherwise 0.
+is 1 if the sale would destroy a loss, 2 for any error, and otherwise 0. It takes one sale at a time,
+so giving an option twice is an error, even with the same value.
 
 A case is a JSON file, such as [examples/mill.json](examples/mill.json). The last six fields may be
 left out.

@@ -46,7 +46,7 @@ fn run(command: Command) -> u8 {
 fn print(text: Str) { io.write_stdout(text) }
 
 fn main() -> u8 {
-  command = cli.read<Command>("losses") catch e { return cli.report(e) }
+  command = cli.read<Command>("losses", reject_repeats: true) catch e { return cli.report(e) }
   run(command) catch e {
     message = match e {
       Problem(problem) => "{problem}"
