@@ -1,6 +1,8 @@
 // These tests run the real command on a simulated machine.
+import time { Year }
 import server/scenarios { CommandResult, run_command, write_file }
 import ./examples { company, deal, income, mill_after, percent, sale, share_split, split_mill }
+import ./facts { Amount, GroupTransfer, Result }
 
 const example: Str = embed "../examples/mill.json"
 
@@ -569,5 +571,67 @@ test "a proposed sale's option can't be given twice, even with the same value" w
       expect answer.exit_code == 2 and answer.stdout == ""
       expect answer.stderr.contains("{option} was given twice")
     }
+  })
+}
+
+// Ann also owns Shop and Farm. Each profit is to be covered in full by a transfer from Mill.
+fn mill_covering(profits: [(Text, Year, Amount)]) -> Case {
+  var case = mill_after([])
+  for (taker, year, amount) in profits {
+    case.companies.push(company(taker, [("Ann", 100)]))
+    case.results.push(income(taker, year, amount))
+    case.group_transfers.push(GroupTransfer { year, giver: "Mill", taker, amount })
+  }
+
+  case
+}
+
+fn sell_to_cy(case: Case, name: Str, shares: Int, date: Str = "2022-07-01") -> CommandResult {
+  run_on(
+    case,
+    "sale case.json --company {name} --seller Ann --buyer Cy --shares {shares} --date {date}",
+  )
+}
+
+test "a proposed sale says which group transfer it would undo" with scenarios {
+  harmless = """
+    Ann's sale of 100 shares in Shop to Cy on 2022-07-01 would destroy none of the losses in this case.
+
+    In 2022, the transfer from Mill to Shop would be allowed 0.00, in place of 100,000.00.
+
+    """
+  harmful = """
+    Ann's sale of 100 shares in Mill to Cy on 2022-07-01 would destroy losses.
+
+    Company  Year  Continuity  With the sale   Destroyed
+    Mill     2021        100%             0%  100,000.00
+
+    In 2022, the transfer from Mill to Shop would be allowed 0.00, in place of 100,000.00.
+
+    """
+  case = mill_covering([("Shop", 2022, 100_000)])
+  with_example(() => {
+    expect sell_to_cy(case, "Shop", 100) == CommandResult { stdout: harmless }
+    expect sell_to_cy(case, "Mill", 100) == CommandResult { exit_code: 1, stdout: harmful }
+    for (shares, date) in [(51, "2022-07-01"), (100, "2023-01-01")] {
+      expect sell_to_cy(case, "Shop", shares, date) == CommandResult {
+        stdout: "Ann's sale of {shares} shares in Shop to Cy on {date} would destroy none of the losses in this case.\n",
+      }
+    }
+  })
+}
+
+test "transfers that would be allowed less or more are listed in the report's order"
+    with scenarios {
+  expected = """
+    Ann's sale of 100 shares in Shop to Cy on 2022-07-01 would destroy none of the losses in this case.
+
+    In 2022, the transfer from Mill to Shop would be allowed 0.00, in place of 70,000.00.
+    In 2023, the transfer from Mill to Farm would be allowed 80,000.00, in place of 30,000.00.
+
+    """
+  case = mill_covering([("Farm", 2023, 80_000), ("Shop", 2022, 70_000)])
+  with_example(() => {
+    expect sell_to_cy(case, "Shop", 100) == CommandResult { stdout: expected }
   })
 }
