@@ -2,7 +2,8 @@
 import time { Year }
 import server/scenarios { CommandResult, run_command, write_file }
 import ./examples { company, deal, income, mill_after, percent, sale, share_split, split_mill }
-import ./facts { Amount, GroupTransfer, Result }
+import ./facts { Amount, GroupTransfer }
+import ./model { Proposal }
 
 const example: Str = embed "../examples/mill.json"
 
@@ -633,5 +634,42 @@ test "transfers that would be allowed less or more are listed in the report's or
   case = mill_covering([("Farm", 2023, 80_000), ("Shop", 2022, 70_000)])
   with_example(() => {
     expect sell_to_cy(case, "Shop", 100) == CommandResult { stdout: expected }
+  })
+}
+
+// The cells of each row in a report's table of group transfers.
+fn transfer_rows(report: Str) -> List<List<Text>> {
+  table = report.cut_text("Allowed\n").1 else panic("the case has group transfers")
+  table.lines()
+    .filter(row => not row.starts_with("In "))
+    .map(row => row.words().map(cell => Text(cell)))
+}
+
+test "what sale says of group transfers is what report shows once it's recorded" (
+  proposal: Proposal,
+) with scenarios {
+  (case, sold) = (proposal.case(), proposal.sale())
+  options = "--company {sold.company} --seller {sold.seller} --buyer {sold.buyer}"
+  with_example(() => {
+    answer = run_on(case, "sale case.json {options} --shares {sold.shares} --date {sold.date}")
+    recorded = run_on(Case { ..case, sales: case.sales + [sold] }, "report case.json")
+    if recorded.exit_code != 0 {
+      expect answer == recorded
+      return
+    }
+
+    var expected = List<Text>()
+    with_sale = transfer_rows(recorded.stdout)
+    for at, row in transfer_rows(run_on(case, "report case.json").stdout) {
+      [year, giver, taker, _, was] = row else panic("a row has five cells")
+      now = with_sale[at][4]
+      if now == was { continue }
+      expected.push(
+        "In {year}, the transfer from {giver} to {taker} would be allowed {now}, in place of {was}."
+      )
+    }
+
+    expect answer.stdout.lines().filter(line => line.starts_with("In ")).map(line => Text(line))
+      == expected
   })
 }

@@ -645,7 +645,7 @@ test "nobody can sell one share more than they hold, on any day" (world: World, 
 }
 
 // Generated offers seldom fall just after two companies have become a group.
-test "it agrees when every company offers every other its losses each year" (world: World) {
+fn World.with_every_offer(self) -> World {
   var offers = List<Offer>()
   for year in 0..4 {
     for giver in 0..3 {
@@ -653,9 +653,20 @@ test "it agrees when every company offers every other its losses each year" (wor
     }
   }
 
-  busy = World { ..world, offers }
+  World { ..self, offers: @offers + offers }
+}
+
+test "it agrees when every company offers every other its losses each year" (world: World) {
+  busy = World { ..world, offers: [] }.with_every_offer()
   expect assessed(as_case(busy)) == modeled(busy, history(busy))
 }
+
+// A case with many group transfers, and a sale that's possible on its day, for the command's tests.
+pub type Proposal { world: World, day: Day, pick: Pick }
+
+pub fn Proposal.case(self) -> Case { as_case(@world.with_every_offer()) }
+
+pub fn Proposal.sale(self) -> Sale { history(@world).choose(@world, @day, [@pick]).as_sales()[0] }
 
 // These two look at the library's answer alone, and not at how the model spends a loss.
 test "no loss is deducted from profit that accrued once its continuity had fallen" (world: World) {
