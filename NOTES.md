@@ -16,7 +16,8 @@
 5. No dollar of a loss is deducted twice, by one company or by two, and none goes missing: each is
    used, forfeited or available.
 6. No company deducts more than its profit.
-7. The answer about a proposed sale is what would happen if the sale were recorded.
+7. The answer about a proposed sale is what would happen if the sale were recorded. What `sale` says
+   of a group transfer is what `report` would then show.
 8. Two companies are a group only if their common ownership (each final owner's smaller stake in the
    two, added up) met the group threshold at every moment from the opening of the loss, or of that
    part of it, to the end of the profit's year, and for the whole of that year.
@@ -28,8 +29,7 @@
     the threshold.
 13. A case without `split_years` has no year split, and no loss used before a year's end.
 14. Nobody sells more shares than they hold on the day, counting every share split up to then.
-15. A case without `share_splits` gets the same answers as it did before they could be entered.
-16. A share split changes nobody's stake, so it forfeits no loss, splits no year and breaks no group.
+15. A share split changes nobody's stake, so it forfeits no loss, splits no year and breaks no group.
 
 ## Other rules
 - The tax year is the calendar year, for every company. Losses never expire with age.
@@ -63,6 +63,8 @@
   all that it forfeits itself, even if a later sale or deal would have. Of any other loss, it destroys
   whatever more is forfeited with it than without it. It's refused if it names a deal, or makes a
   later sale or deal impossible.
+- `sale` has no line for a group transfer whose allowed amount stays the same, even if the reason for
+  cutting it changes.
 - A loss's continuity is shown as it was when the loss was forfeited or used up.
 - Percentages are printed rounded down, with "..." if they aren't exact.
 - Names must match exactly. An unlisted name, an unknown field, or a second result for the same

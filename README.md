@@ -20,7 +20,14 @@ company's figures. `sale` says what a proposed sale would destroy, in every comp
     Company  Year  Continuity  With the sale  Destroyed
     Mill     2023         76%          48.7%  37,999.50
 
-It knows only the losses in the case, so enter an estimate for a year that isn't over. The exit code
+Then it lists each group transfer that would be allowed more or less, in the order of `report`:
+
+    In 2022, the transfer from Mill to Shop would be allowed 0.00, in place of 100,000.00.
+
+**The headline, the rows and the exit code speak only of losses destroyed,** so a sale that undoes a
+transfer can still exit with 0.
+
+`sale` knows only the losses in the case, so enter an estimate for a year that isn't over. The exit code
 is 1 if the sale would destroy a loss, 2 for any error, and otherwise 0. It takes one sale at a time,
 so giving an option twice is an error, even with the same value.
 
@@ -108,8 +115,8 @@ forfeits, if there is one.
 
 ## The library
 
-Build a `Case` ([src/facts.stet](src/facts.stet)), and pass it to `assess` or `preview`. Neither
-touches a file or a clock, and both fail with a `Problem` if the facts make no sense.
+Build a `Case` ([src/facts.stet](src/facts.stet)), and pass it to `assess`, `forecast` or `preview`. None
+touches a file or a clock, and all fail with a `Problem` if the facts make no sense.
 [tax_losses.stet](tax_losses.stet) lists what a caller can use. In another project, run
 `stet add DIR tax/tax_losses`, where DIR is this folder, and then write:
 
@@ -123,8 +130,11 @@ pub fn still_available(case: Case, company: Str) -> Dollars? {
 pub fn is_harmless(case: Case, sale: Sale) -> Bool { not destroys_any(preview(case, sale)) }
 ```
 
+`forecast` gives all that `sale` prints. Its `losses` are what `preview` returns, and each of its
+`transfers` has a group transfer's `Ruling`, both `without_sale` and `with_sale`.
+
 A forfeited loss's `continuity.broken_by` is a `Cause`: either `:deal(name, date)`, or `:sale(sale)`
-for a sale in no deal. `preview` refuses a sale that names a deal.
+for a sale in no deal. A proposed sale is refused if it names a deal.
 
 Each part of a split year is a `Loss` of its own in `by_year`, so a year may be there several times.
 Its `days.first` and `days.last` say what it covers, and `whole` is the year's loss. A `Use` that was

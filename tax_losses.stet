@@ -45,7 +45,9 @@ pub type Ownership = ownership.Ownership
 pub type Register = register.Register
 pub type Stakes = stakes.Stakes
 pub type Groups = groups.Groups
+pub type Forecast = proposal.Forecast
 pub type Effect = proposal.Effect
+pub type TransferEffect = proposal.TransferEffect
 pub type Problem = problem.Problem
 
 // Finds which of a case's losses are used, forfeited and available.
@@ -55,7 +57,14 @@ pub fn assess(case: Case) -> Assessment fails Problem {
   assessment.assess(case)
 }
 
-// Lists the losses, in any company, that a proposed sale would affect.
+// Lists the losses, in any company, and the group transfers that a proposed sale would affect.
+pub fn forecast(case: Case, sale: Sale) -> Forecast fails Problem {
+  claim same as proposal.forecast
+
+  proposal.forecast(case, sale)
+}
+
+// Lists just the losses.
 pub fn preview(case: Case, sale: Sale) -> List<Effect> fails Problem {
   claim same as proposal.preview
 

@@ -1,7 +1,7 @@
 // Uses the library as another program does, by its name and with none of its private modules.
 import tax_losses {
-  Case, Cause, Company, Days, Dollars, Fraction, Result, Sale, ShareSplit, assess, destroys_any,
-  preview,
+  Case, Cause, Company, Days, Dollars, Fraction, GroupTransfer, Result, Sale, ShareSplit, assess,
+  destroys_any, forecast, preview,
 }
 import time { Date }
 
@@ -56,4 +56,16 @@ test "another program can record a share split, and read the shares that it leav
 
   shares = copy assess(case).ownership.registers["Mill"]
   expect shares.held_by("Ann") == 12 and shares.fractions["Ann"] == Fraction.ratio(1, 2)
+}
+
+test "another program can tell which group transfers a sale would change" {
+  transfer = GroupTransfer { year: 2021, giver: "Mill", taker: "Shop", amount: 70 }
+  var case = Case { ..mill(), group_transfers: [transfer] }
+  case.companies.push(Company { name: "Shop", shares: Map.of_pairs([("Ann", 100)]) })
+  case.results.push(Result { company: "Shop", year: 2021, income: 60 })
+  expect forecast(case, to_ben(51)).transfers.is_empty()
+
+  [effect] = forecast(case, to_ben(52)).transfers else panic("the sale ends the group")
+  expect effect.with_sale.transfer == transfer
+  expect (effect.without_sale.allowed, effect.with_sale.allowed) == (60, 0)
 }

@@ -3,7 +3,7 @@ import cli
 import io
 import json
 import system
-import tax_losses { Case, Problem, Sale, Shares, assess, destroys_any, preview }
+import tax_losses { Case, Problem, Sale, Shares, assess, destroys_any, forecast }
 import time { Date }
 import ./reports
 
@@ -34,9 +34,9 @@ fn run(command: Command) -> u8 {
     :explain(file, company) => print(reports.working(assess(read_case(file)), company))
     :sale(file, Proposed { company, seller, buyer, shares, date }) => {
       sale = Sale { date, company, seller, buyer, shares }
-      effects = preview(read_case(file), sale)
+      effects = forecast(read_case(file), sale)
       print(reports.verdict(sale, effects))
-      if destroys_any(effects) { return 1 }
+      if destroys_any(effects.losses) { return 1 }
     }
   }
 

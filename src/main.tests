@@ -673,3 +673,9 @@ test "what sale says of group transfers is what report shows once it's recorded"
       == expected
   })
 }
+
+test "a company's name can't add a line beside a transfer that would change" {
+  name = "Shop\nIn 2022"
+  sold = sale("2022-07-01", name, "Ann", "Cy", 100)
+  expect reports.verdict(sold, forecast(mill_covering([(name, 2022, 1)]), sold)).lines().size == 3
+}

@@ -1,6 +1,6 @@
-// What difference a share sale would make to the losses in a case.
+// What difference a share sale would make to the losses and the group transfers in a case.
 import time { Year }
-import ./assessment { assess }
+import ./assessment { Ruling, assess }
 import ./facts { Amount, Case, Cause, Dollars, Sale }
 import ./losses { Loss, Losses }
 import ./problem { Problem }
@@ -31,10 +31,20 @@ pub fn Effect.destroyed(self) -> Amount {
   max(max(itself, extra_forfeited(@parts_without_sale, @parts_with_sale)), 0)
 }
 
-// Lists each year's loss, in any company, that the sale would destroy, or whose continuity or
-// forfeited amount it would change. The sale may have any date, and comes after the case's own
-// sales and deals of that day.
-pub fn preview(case: Case, sale: Sale) -> List<Effect> fails Problem {
+// The rulings on one group transfer, without the sale and with it.
+pub data TransferEffect { without_sale: Ruling, with_sale: Ruling }
+
+pub data Forecast {
+  // Each year's loss, in any company, that the sale would destroy, or whose continuity or forfeited
+  // amount it would change.
+  losses: List<Effect>,
+
+  // Each group transfer that would be allowed more or less, in the order of the rulings.
+  transfers: List<TransferEffect>,
+}
+
+// The sale may have any date, and comes after the case's own sales and deals of that day.
+pub fn forecast(case: Case, sale: Sale) -> Forecast fails Problem {
   // It succeeds just when the sale names no deal and the case can be assessed both ways. It reports
   // harm just when recording the sale would forfeit more of some year's loss, in all or by that
   // sale.
@@ -43,7 +53,7 @@ pub fn preview(case: Case, sale: Sale) -> List<Effect> fails Problem {
       and assess(case) succeeds
       and assess(after_recording(case, sale)) succeeds)
   claim if succeeds {
-    destroys_any(result) == forfeits_more(
+    destroys_any(result.losses) == forfeits_more(
       sale,
       assess(after_recording(case, sale)).ledger.losses,
       assess(case).ledger.losses,
@@ -51,7 +61,7 @@ pub fn preview(case: Case, sale: Sale) -> List<Effect> fails Problem {
   }
 
   // A sale that's called harmless is never blamed for a forfeiture once it's recorded.
-  claim if succeeds and not destroys_any(result) {
+  claim if succeeds and not destroys_any(result.losses) {
     every company, losses in assess(case).ledger.losses {
       every was in losses.by_year {
         if assess(after_recording(case, sale)).ledger.losses.get(company) is some(changed) {
@@ -62,8 +72,58 @@ pub fn preview(case: Case, sale: Sale) -> List<Effect> fails Problem {
     }
   }
 
+  // It lists just the rulings that would allow another amount once the sale was recorded.
+  claim if succeeds {
+    lists_changes(
+      result.transfers,
+      assess(case).rulings,
+      assess(after_recording(case, sale)).rulings,
+    )
+  }
+
   if sale.deal is some(deal) { fail Problem.proposed_in_deal(deal) }
-  compare(sale, assess(case).ledger.losses, assess(after_recording(case, sale)).ledger.losses)
+  without_sale = assess(case)
+  with_sale = assess(after_recording(case, sale))
+  Forecast {
+    losses: compare(sale, without_sale.ledger.losses, with_sale.ledger.losses),
+    transfers: compare_rulings(without_sale.rulings, with_sale.rulings),
+  }
+}
+
+pub fn preview(case: Case, sale: Sale) -> List<Effect> fails Problem {
+  claim succeeds == (forecast(case, sale) succeeds)
+  claim if succeeds { identical(result, forecast(case, sale).losses) }
+
+  forecast(case, sale).losses
+}
+
+spec fn lists_changes(
+  effects: [TransferEffect],
+  without_sale: [Ruling],
+  with_sale: [Ruling],
+) -> Bool {
+  if with_sale.size != without_sale.size { return false }
+  changed =
+    range_list(0, with_sale.size).filter(at => with_sale[at].allowed != without_sale[at].allowed)
+  effects == changed.map(at => TransferEffect {
+    without_sale: without_sale[at],
+    with_sale: with_sale[at],
+  })
+}
+
+// A sale doesn't change which transfers are asked for, or their order.
+fn compare_rulings(without_sale: [Ruling], with_sale: [Ruling]) -> List<TransferEffect> {
+  require with_sale.size == without_sale.size
+  claim lists_changes(result, without_sale, with_sale)
+
+  var effects = List<TransferEffect>()
+  for at, was in without_sale {
+    if with_sale[at].allowed != was.allowed {
+      effects.push(TransferEffect { without_sale: was, with_sale: with_sale[at] })
+    }
+  }
+
+  effects
 }
 
 fn after_recording(case: Case, sale: Sale) -> Case {

@@ -8,7 +8,7 @@ import ./fraction { Fraction }
 import ./losses { Loss, Losses, Profit }
 import ./stakes { Stakes }
 import ./problem { Problem }
-import ./proposal { Effect, destroys_any }
+import ./proposal { Effect, Forecast, TransferEffect, destroys_any }
 
 // Every company's losses and profits, year by year.
 pub fn summary(assessment: Assessment) -> Text {
@@ -123,8 +123,22 @@ fn fate(loss: Loss) -> Text {
   text
 }
 
+pub fn verdict(sale: Sale, forecast: Forecast) -> Text {
+  losses = loss_verdict(sale, forecast.losses)
+  if forecast.transfers.is_empty() { return losses }
+  "{losses}\n{forecast.transfers.map(transfer_verdict).join("")}"
+}
+
+fn transfer_verdict(effect: TransferEffect) -> Text {
+  Ruling { transfer, allowed, .. } = effect.with_sale
+  named = "In {transfer.year}, the transfer from {transfer.giver} to {transfer.taker}"
+  line(
+    "{named} would be allowed {money(allowed)}, in place of {money(effect.without_sale.allowed)}."
+  )
+}
+
 // Whether a proposed sale would destroy any losses, and how near it would bring the others.
-pub fn verdict(sale: Sale, effects: [Effect]) -> Text {
+fn loss_verdict(sale: Sale, effects: [Effect]) -> Text {
   outcome = if destroys_any(effects) { "losses" } else { "none of the losses in this case" }
   headline = line("{sale} would destroy {outcome}.")
   if effects.is_empty() { return headline }
