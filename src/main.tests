@@ -2,7 +2,7 @@
 import time { Year }
 import server/scenarios { CommandResult, run_command, write_file }
 import ./examples { company, deal, income, mill_after, percent, sale, share_split, split_mill }
-import ./facts { Amount, GroupTransfer }
+import ./facts { Amount, GroupTransfer, ShareSplit }
 import ./model { Proposal }
 
 const example: Str = embed "../examples/mill.json"
@@ -678,4 +678,42 @@ test "a company's name can't add a line beside a transfer that would change" {
   name = "Shop\nIn 2022"
   sold = sale("2022-07-01", name, "Ann", "Cy", 100)
   expect reports.verdict(sold, forecast(mill_covering([(name, 2022, 1)]), sold)).lines().size == 3
+}
+
+// Mill's shares split 10 for 1, and then Ann sells 600, which leaves her 40% if that's all.
+fn ten_for_one_and(others: [ShareSplit]) -> Case {
+  splits = [share_split("2022-01-01", "Mill", 10, 1)] + others
+  var case = mill_after(splits, [sale("2022-07-01", "Mill", "Ann", "Cy", 600)])
+  case.companies.push(company("Shop", [("Ann", 100)]))
+  case
+}
+
+test "every command refuses a share split that's listed twice" with scenarios {
+  again = share_split("2022-01-01", "Mill", 10, 1)
+  between = share_split("2022-01-01", "Mill", 1, 2)
+  proposal = "sale case.json --company Mill --seller Ann --buyer Ben --shares 1 --date 2023-01-01"
+  with_example(() => {
+    for case in [ten_for_one_and([again]), ten_for_one_and([between, again])] {
+      for command in [Text("report case.json"), "explain case.json Mill", proposal] {
+        expect run_on(case, command)
+          == refusal("Mill's shares were split 10 for 1 on 2022-01-01, but that's listed twice")
+      }
+    }
+  })
+}
+
+test "share splits that differ in their date, numbers or company both happen" with scenarios {
+  cases: List<(List<ShareSplit>, Text)> = [
+    ([], "100,000.00 0.00 40%"),
+    ([share_split("2022-01-02", "Mill", 10, 1)], "0.00 100,000.00 94%"),
+    ([share_split("2022-01-01", "Mill", 2, 1)], "0.00 100,000.00 70%"),
+    ([share_split("2022-01-01", "Mill", 10, 2)], "0.00 100,000.00 88%"),
+    ([share_split("2022-01-01", "Shop", 10, 1)], "100,000.00 0.00 40%"),
+  ]
+  with_example(() => {
+    for (others, fate) in cases {
+      report = run_on(ten_for_one_and(others), "report case.json").stdout
+      expect report.lines()[4].words().list().join(" ") == "2021 100,000.00 0.00 {fate}"
+    }
+  })
 }
