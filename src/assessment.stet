@@ -73,6 +73,9 @@ pub fn assess(case: Case) -> Assessment fails Problem {
 
   claim if succeeds { are_deals_valid(case.sales) }
 
+  // No answer counts the same share split twice.
+  claim if succeeds { case.share_splits.all_distinct(split => split) }
+
   // Everyone ends with the shares that they opened with, plus those bought, less those sold, with
   // every share split counted in its turn.
   claim if succeeds {

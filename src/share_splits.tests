@@ -134,3 +134,24 @@ test "a proposed sale may leave holdings that a later consolidation doesn't divi
   expect effect.with_sale.continuity.kept == percent(49) and effect.destroyed() == 0
   expect preview(case, sold("2022-02-28", "Ann", "Cy", 51)) fails :oversold(_, 4)
 }
+
+// Each Bool picks one of two companies, dates, new numbers and old numbers.
+test "a case is refused just when two of its splits are alike in every way" (
+  picks: List<(Bool, Bool, Bool, Bool)>,
+) {
+  splits = picks.map(
+    ((in_shop, is_later, is_larger, is_from_more)) => share_split(
+      if is_later { "2022-03-02" } else { "2022-03-01" },
+      if in_shop { "Shop" } else { "Mill" },
+      if is_larger { 4 } else { 2 },
+      if is_from_more { 6 } else { 3 },
+    )
+  )
+  var case = mill_after(splits)
+  case.companies.push(company("Shop", [("Ann", 100)]))
+  if Set.of(picks).size == picks.size {
+    expect assess(case).share_splits.size == picks.size
+  } else {
+    expect assess(case) fails _
+  }
+}
