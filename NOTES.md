@@ -30,6 +30,8 @@
 13. A case without `split_years` has no year split, and no loss used before a year's end.
 14. Nobody sells more shares than they hold on the day, counting every share split up to then.
 15. A share split changes nobody's stake, so it forfeits no loss, splits no year and breaks no group.
+16. No share split counts twice: two with the same company, date, `old_shares` and `new_shares` make
+    the whole case an error, wherever they're listed.
 
 ## Other rules
 - The tax year is the calendar year, for every company. Losses never expire with age.
@@ -80,6 +82,7 @@ Here a "split" is a share split or a consolidation.
   sold. The error for selling too many gives the whole shares that the seller holds.
 - A split of an unlisted company, or with two equal numbers, makes the whole case an error. So does one
   that takes a company to 2^63 shares or more, even if a later one would bring it back.
+- Splits are compared as they're entered, so 2 for 1 and 4 for 2 on one day both happen.
 - `explain` lists the company's own splits, and not those of its holders.
 
 ### With `split_years`

@@ -87,6 +87,8 @@ give it, in the shares of its own date. `explain` lists a company's splits under
     Mill's shares were split 3 for 2 on 2022-03-01.
     Mill's shares were consolidated 1 for 5 on 2024-01-01.
 
+Two splits with the same company, date and numbers make the case an error.
+
 **A holding is never rounded,** so a split changes nobody's stake. If 15 shares are consolidated 1 for
 10, their holder has 1 1/2. The half counts in their stake, but only whole shares can be sold. New
 issues and cancellations can't be entered, and nor can a fraction that the company paid out in cash.

@@ -202,10 +202,7 @@ fn check(case: Case, ownership: Ownership) {
   check_threshold(case.threshold)
   if case.group_threshold is some(threshold) { check_threshold(threshold) }
   check_deals(case.sales)
-
-  for split in case.share_splits {
-    if split.new_shares == split.old_shares { fail Problem.one_for_one(split) }
-  }
+  check_share_splits(case.share_splits)
 
   var reported = Set<(Text, Year)>()
   for result in case.results {
@@ -219,6 +216,16 @@ fn check(case: Case, ownership: Ownership) {
     if not ownership.has_company(giver) { fail Problem.unknown_company(giver) }
     if not ownership.has_company(taker) { fail Problem.unknown_company(taker) }
     if giver == taker { fail Problem.transfer_to_self(giver, year) }
+  }
+}
+
+fn check_share_splits(splits: [ShareSplit]) {
+  claim if succeeds { splits.all_distinct(split => split) }
+
+  var listed = Set<ShareSplit>()
+  for split in splits {
+    if split.new_shares == split.old_shares { fail Problem.one_for_one(split) }
+    if not listed.add(split) { fail Problem.repeated_split(split) }
   }
 }
 

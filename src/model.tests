@@ -66,7 +66,15 @@ fn World.share_splits(self) -> List<ShareSplit> {
   var sizes = [opening_size; 3], splits = List<(Int, ShareSplit)>()
   for Resizing { day, firm, size } in @resizings.sorted_by(change => change.day) {
     if size == sizes[firm] { continue }
-    splits.push((day, share_split(date_of(day), names[3 + firm], sizes[firm], size)))
+
+    // A split can't be listed twice, so one that recurs on its day is put in larger numbers.
+    var split = share_split(date_of(day), names[3 + firm], sizes[firm], size)
+    while splits.has((day, split)) {
+      split.new_shares += sizes[firm]
+      split.old_shares += size
+    }
+
+    splits.push((day, split))
     sizes[firm] = size
   }
 

@@ -11,6 +11,7 @@ pub type Problem =
   | no_shares(company: Text)
   | too_many_shares(company: Text)
   | one_for_one(ShareSplit)
+  | repeated_split(ShareSplit)
   | split_too_large(ShareSplit)
   | no_final_owner(company: Text)
   | sale_to_self(Sale)
@@ -32,6 +33,7 @@ pub Problem is Shown {
       :no_shares(company) => "{company} has no shares"
       :too_many_shares(company) => "{company} has too many shares to count"
       :one_for_one(split) => "{split}, but a split's two numbers must differ"
+      :repeated_split(split) => "{split}, but that's listed twice"
       :split_too_large(split) => "{split}, which leaves too many shares to count"
       :no_final_owner(company) =>
         "{company} is held only by a circle of companies with no final owner"

@@ -152,6 +152,6 @@ test "a case is refused just when two of its splits are alike in every way" (
   if Set.of(picks).size == picks.size {
     expect assess(case).share_splits.size == picks.size
   } else {
-    expect assess(case) fails _
+    expect assess(case) fails :repeated_split(_)
   }
 }
