@@ -1,11 +1,7 @@
 # Notes
 
 ## Open questions
-1. What becomes of a holding that a share split doesn't divide, such as 15 shares consolidated 1 for
-   10? The ticket doesn't say. The holder keeps exactly 1 1/2: rounding would move stakes, against
-   rule 2, and the ticket doesn't list this among its errors. If a company really rounded its holdings
-   or paid cash for the fractions, the case doesn't show it, unless the odd shares are entered as
-   sales before the split.
+None.
 
 ## Rules that must always hold
 1. A loss survives only while its final owners' lowest stakes since it arose add up to the threshold.
@@ -78,8 +74,9 @@ Here a "split" is a share split or a consolidation.
 - A split takes effect as its day begins, before that day's sales and deals. One day's splits happen
   as listed.
 - A sale, recorded or proposed, counts shares as they are on its own date, and is quoted as entered.
-- A fraction of a share counts in its holder's stake, and in later splits, but only whole shares can be
-  sold. The error for selling too many gives the whole shares that the seller holds.
+- A holding that a split doesn't divide is kept exactly. A fraction of a share counts in its holder's
+  stake, and in later splits, but only whole shares can be sold. The error for selling too many gives
+  the whole shares that the seller holds.
 - A split of an unlisted company, or with two equal numbers, makes the whole case an error. So does one
   that takes a company to 2^63 shares or more, even if a later one would bring it back.
 - Splits are compared as they're entered, so 2 for 1 and 4 for 2 on one day both happen.

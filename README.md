@@ -93,6 +93,23 @@ Two splits with the same company, date and numbers make the case an error.
 10, their holder has 1 1/2. The half counts in their stake, but only whole shares can be sold. New
 issues and cancellations can't be entered, and nor can a fraction that the company paid out in cash.
 
+**Unsold fractions can keep a loss alive.** If Ann has 1 1/2 shares and Ben 1/2, and Cy buys all that
+can be sold, the two halves still make 50%. To sell fractions, enter the opposite split on the day of
+the sale, count that day's sales in those shares, and enter the original split again on the next day,
+as in [examples/fractions.json](examples/fractions.json):
+
+```json
+"share_splits": [
+  { "date": "2022-01-01", "company": "Mill", "old_shares": 10, "new_shares": 1 },
+  { "date": "2022-07-01", "company": "Mill", "old_shares": 1, "new_shares": 10 },
+  { "date": "2022-07-02", "company": "Mill", "old_shares": 10, "new_shares": 1 }
+],
+"sales": [
+  { "deal": "Takeover", "date": "2022-07-01", "company": "Mill", "seller": "Ann", "buyer": "Cy", "shares": 15 },
+  { "deal": "Takeover", "date": "2022-07-01", "company": "Mill", "seller": "Ben", "buyer": "Cy", "shares": 5 }
+]
+```
+
 ### Split years
 
 With `"split_years": true`, a sale or a deal that forfeits a loss splits its year at its date. A

@@ -1,4 +1,5 @@
 // What `share_splits` does to the sales around it, and to the losses.
+import json
 import ./assessment { assess }
 import ./examples { company, deal, income, mill_after, percent, sale, share_split, stakes }
 import ./facts { Case, Cause, Dollars, GroupTransfer, Sale, ShareSplit, Shares }
@@ -154,4 +155,17 @@ test "a case is refused just when two of its splits are alike in every way" (
   } else {
     expect assess(case) fails :repeated_split(_)
   }
+}
+
+// Ann's 15 shares and Ben's 5 are consolidated 1 for 10, and later Cy buys them all.
+const fractions: Str = embed "../examples/fractions.json"
+
+test "unsold fractions keep a loss alive, and undoing the split for a day sells them" {
+  case = json.decode_strict<Case>(fractions)
+  expect fate(case) == (0, "0%", :deal("Takeover", case.sales[0].date))
+  expect assess(case).ownership.registers["Mill"].held_by("Cy") == 2
+
+  whole_share = sold("2022-07-01", "Ann", "Cy", 1)
+  expect fate(Case { ..case, share_splits: case.share_splits[..1], sales: [whole_share] })
+    == (100_000, "50%", none)
 }
