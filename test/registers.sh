@@ -1,0 +1,91 @@
+#!/bin/sh
+# Runs the built program, $PROGRAM, on companies with thousands of holders. Each case takes a second
+# or so if a sale costs only what it changes, and minutes if it visits or adds up every holder.
+set -eu
+
+# Mill's holders are H0, H1 and so on. Hi has 1000 + i shares, and sells some once. Mill and each of
+# its subsidiaries lose 100,000 a year for ten years. The arguments set awk's variables.
+write_case() {
+  kind="$*"
+  awk -v threshold=49 -v subsidiaries=0 "$@" '
+  function item(text) { printf "%s%s\n", (is_first ? "" : ","), text; is_first = 0 }
+  function list(name) { printf "], \"%s\": [\n", name; is_first = 1 }
+  function result(company, year, income) {
+    item(sprintf("{ \"company\": \"%s\", \"year\": %d, \"income\": %d }", company, year, income))
+  }
+  function sale(company, seller, to, shares) {
+    item(sprintf("{ \"date\": \"%d-07-01\", \"company\": \"%s\", \"seller\": \"%s\", ",
+      2015 + int(i * 10 / holders), company, seller))
+    printf "\"buyer\": \"%s\", \"shares\": %d }\n", to, shares
+  }
+  BEGIN {
+    printf "{ \"threshold\": \"%d%%\", \"final_owners\": [\"Ann\"\n", threshold
+    for (i = 0; i < holders; i++) item("\"H" i "\"")
+
+    list("companies")
+    item("{ \"name\": \"Mill\", \"shares\": {")
+    is_first = 1
+    for (i = 0; i < holders; i++) item("\"H" i "\": " 1000 + i)
+    print "} }"
+    for (s = 0; s < subsidiaries; s++) item("{ \"name\": \"S" s "\", \"shares\": { \"Mill\": 100 } }")
+
+    list("results")
+    for (year = 2015; year <= 2024; year++) {
+      result("Mill", year, -100000)
+      for (s = 0; s < subsidiaries; s++) result("S" s, year, -100000)
+    }
+
+    list("sales")
+    for (i = 0; i < holders; i++) {
+      if (buyer) sale("Mill", "H" i, buyer, 100 + i % 97)
+      else sale("Mill", "H" i, "H" (7 * i + 1) % holders, 10)
+    }
+    print "] }"
+  }' > case.json
+}
+
+run() {
+  seconds=$1
+  shift
+  timeout "$seconds" "$PROGRAM" "$@" > out \
+    || { echo "$kind: $1 failed, or took over $seconds s"; exit 1; }
+}
+
+expect_lines() {
+  [ "$(grep -cE -- "$2" out)" = "$1" ] || { echo "$kind: expected $1 like '$2': $(head -20 out)"; exit 1; }
+}
+
+# Each of $1 companies has every loss available, the first at $2...% and the last at $3...%.
+expect_available() {
+  run 10 report case.json
+  expect_lines "$1" '^Total +1,000,000\.00 +0\.00 +0\.00 +1,000,000\.00$'
+  expect_lines "$1" "^2015 .* $2\.\.\.%$"
+  expect_lines "$1" "^2024 .* $3\.\.\.%$"
+}
+
+expect_harmless_sale() {
+  run 20 sale case.json --company Mill --seller H0 --buyer Ann --shares 100 --date 2025-01-01
+  expect_lines "$1" ' 20[12][0-9] .*% +0\.00$'
+}
+
+# Mill buys back shares from each holder.
+write_case -v holders=1000 -v buyer=Mill
+expect_available 1 95.09 98.99
+expect_harmless_sale 10
+
+write_case -v holders=1000 -v buyer=Mill -v threshold=96
+run 10 report case.json
+expect_lines 4 '^201[5-8] .* 100,000\.00 +0\.00 +95\.99\.\.\.%$'
+expect_lines 1 '^2019 .* 100,000\.00 +96\.06\.\.\.%$'
+for blame in 2015:H526 2016:H640 2017:H753 2018:H866; do
+  expect_lines 1 "^The ${blame%:*} loss was forfeited by ${blame#*:}'s sale"
+done
+
+# The holders sell to each other.
+write_case -v holders=10000
+expect_available 1 99.91 99.98
+expect_harmless_sale 10
+
+write_case -v holders=2000 -v subsidiaries=20
+expect_available 21 99.74 99.94
+expect_harmless_sale 210
