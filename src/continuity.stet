@@ -2,7 +2,7 @@
 import ./facts { Cause }
 import ./fraction { Fraction, is_less }
 import ./rational { Rational }
-import ./stakes { Stakes, add_up_to_one, are_alike, value_of }
+import ./stakes { Stakes, add_up_to_one, are_alike, has_less, stake_of, total_of, value_of }
 
 pub type Continuity {
   pub readonly threshold: Fraction,
@@ -14,7 +14,7 @@ pub type Continuity {
   claim @threshold.is_at_most_one()
 
   // It's broken exactly when the lowest stakes add up to less than the threshold.
-  claim @kept == fraction.sum(@lowest.values())
+  claim @kept.equals(fraction.sum_top(@lowest.values()), fraction.sum_bottom(@lowest.values()))
   claim @kept.value() == fraction.total_value(@lowest.values())
   claim (@broken_by is not none) == is_less(@kept, @threshold)
 
@@ -23,7 +23,7 @@ internal fn Continuity.new(threshold: Fraction, opening: Stakes) -> Continuity {
   claim result.threshold == threshold and result.broken_by is none
   claim identical(result.opening, opening) and identical(result.lowest, opening)
 
-  kept = fraction.sum(opening.values())
+  kept = Fraction.ratio(1, 1)
   proof rational.equal_ratios(kept.top(), kept.bottom(), 1, 1)
   Continuity { threshold, opening, lowest: opening, kept }
 }
@@ -39,9 +39,21 @@ internal fn Continuity.follow(edit self, cause: Cause, now: Stakes) {
   claim if old @broken_by is none { @has_followed(old self, cause, now) }
 
   if @broken_by is not none { return }
-  if not lower(edit @lowest, now) { return }
-  @kept = fraction.sum(@lowest.values())
+  owners = @owners_to_lower(now)
+  if owners.is_empty() { return }
+  @kept = @kept_after(owners, now)
+  for owner in owners { @lowest[owner] = stake_of(now, owner) }
   if @kept.is_below(@threshold) { @broken_by = cause }
+}
+
+fn Continuity.owners_to_lower(self, now: Stakes) -> List<Text> {
+  @lowest.keys().filter(owner => has_less(owner, now, @lowest))
+}
+
+// Lowest stakes from different days have different denominators, so it would be slow to add them
+// all up again.
+fn Continuity.kept_after(self, owners: [Text], now: Stakes) -> Fraction {
+  @kept.minus(total_of(@lowest, owners).minus(total_of(now, owners)))
 }
 
 // Whether it would be below the threshold, once it had followed the owners to these stakes.
@@ -57,12 +69,7 @@ spec fn lowered(lowest: Stakes, now: Stakes) -> [Rational] {
 internal fn Continuity.would_break(self, now: Stakes) -> Bool {
   claim result == @is_broken_by(now)
 
-  var lowest = @lowest
-  has_fallen = lower(edit lowest, now)
-  proof lowest_values(lowest, @lowest, now)
-  proof fraction.order_of_values(@kept, @threshold)
-  if not has_fallen { return @broken_by is not none }
-  fraction.sum(lowest.values()).is_below(@threshold)
+  @kept_after(@owners_to_lower(now), now).is_below(@threshold)
 }
 
 // Whether this is `before` with its lowest stakes brought up to date, and any break blamed on
@@ -89,28 +96,6 @@ pub spec fn are_lowest(lowest: Stakes, before: Stakes, now: Stakes) -> Bool {
       none => low.top() == 0
     }
   }
-}
-
-// Returns whether any stake fell. Adding them up is slow, and is needed only then.
-fn lower(edit lowest: Stakes, now: Stakes) -> Bool {
-  claim are_lowest(lowest, old lowest, now)
-  claim result or identical(lowest, old lowest)
-
-  var has_fallen = false
-  for owner, edit low in lowest {
-    match now.get(owner) {
-      some(stake) => if stake != low and stake.is_below(low) {
-        low = stake
-        has_fallen = true
-      }
-      none => if not low.is_zero() {
-        low = Fraction.zero()
-        has_fallen = true
-      }
-    }
-  }
-
-  has_fallen
 }
 
 proof fn lowest_values(lowest: Stakes, before: Stakes, now: Stakes) {

@@ -98,6 +98,19 @@ pub fn Fraction.plus(self, other: Fraction) -> Fraction {
   )
 }
 
+// A gcd of two long numbers is slow. This needs none if either fraction is short, since the
+// difference can only cancel against a factor that the two denominators share.
+internal fn Fraction.minus(self, other: Fraction) -> Fraction {
+  claim result.value().plus(other.value()) == @value()
+
+  shared = @denominator.gcd(other.denominator)
+  (own, others) = (divide_exactly(@denominator, shared), divide_exactly(other.denominator, shared))
+  difference = @numerator.mul(others).checked_sub(other.numerator.mul(own))
+    else panic("a fraction is never taken from a smaller one")
+  Fraction { numerator, denominator } = take reduced(difference, shared)
+  Fraction { numerator, denominator: denominator.mul(own).mul(others) }
+}
+
 pub fn Fraction.times(self, other: Fraction) -> Fraction {
   claim result.equals(@top() * other.top(), @bottom() * other.bottom())
   claim result.value() == @value().times(other.value()) by {
@@ -168,19 +181,26 @@ pub spec fn total_value(fractions: [Fraction]) -> Rational {
   rational.total(fractions.map(fraction => fraction.value()))
 }
 
+// Adds over the least common denominator, and so reduces just once.
 pub fn sum(fractions: [Fraction]) -> Fraction {
   claim result.equals(sum_top(fractions), sum_bottom(fractions))
   claim result.value() == total_value(fractions)
 
-  var total = Fraction.zero()
-  for at, fraction in fractions {
-    invariant total.equals(sum_top(fractions[..at]), sum_bottom(fractions[..at]))
-    invariant total.value() == total_value(fractions[..at])
-
-    total = total.plus(fraction)
+  if fractions is [only] { return only }
+  var top = Nat.from_u64(0), bottom = Nat.from_u64(1)
+  for fraction in fractions {
+    division = bottom.div_rem(fraction.denominator) else panic("a denominator isn't zero")
+    if division.remainder.is_zero() {
+      top = top.add(fraction.numerator.mul(division.quotient))
+    } else {
+      shared = fraction.denominator.gcd(division.remainder)
+      scale = divide_exactly(fraction.denominator, shared)
+      top = top.mul(scale).add(fraction.numerator.mul(divide_exactly(bottom, shared)))
+      bottom = bottom.mul(scale)
+    }
   }
 
-  total
+  reduced(top, bottom)
 }
 
 // Prints "49%" or "12.5%". If two places aren't enough it prints "66.66...%", and never rounds up,

@@ -10,7 +10,20 @@ test "arithmetic agrees with whole numbers" (a: Top, b: Bottom, c: Top, d: Botto
   expect x.whole_and_rest() == (a / b, Fraction.ratio(a % b, b))
   expect x.is_below(y) == (a * d < c * b)
   expect (x == y) == (a * d == c * b)
+  if not x.is_below(y) { expect x.minus(y) == Fraction.ratio(a * d - c * b, b * d) }
   if c > 0 { expect x.divided_by(y) == Fraction.ratio(a * d, b * c) }
+}
+
+test "a long sum comes out the same at once as one at a time, and can be taken apart" (
+  terms: List<(Size, Size)>,
+) {
+  fractions = terms.map(((top, bottom)) => Fraction.ratio(top, bottom + 1))
+  var total = Fraction.zero()
+  for at, fraction in fractions {
+    total = total.plus(fraction)
+    expect sum(fractions[..=at]) == total
+    expect total.minus(fraction) == sum(fractions[..at])
+  }
 }
 
 test "three thirds are exactly one" {

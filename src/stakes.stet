@@ -14,6 +14,18 @@ pub spec fn value_of(stakes: Stakes, owner: Text) -> Rational {
   if stakes.get(owner) is some(stake) { stake.value() } else { rational.zero() }
 }
 
+// What these owners have between them.
+pub fn total_of(stakes: Stakes, owners: [Text]) -> Fraction {
+  fraction.sum(owners.map(owner => stake_of(stakes, owner)))
+}
+
+// Whether an owner has less in `stakes` than in `other`.
+pub fn has_less(owner: Str, stakes: Stakes, other: Stakes) -> Bool {
+  more = other.get(owner) else return false
+  stake = stakes.get(owner) else return not more.is_zero()
+  stake != more and stake.is_below(more)
+}
+
 // Whether every owner has the same stake in both, in whatever order they're listed.
 pub spec fn are_alike(first: Stakes, second: Stakes) -> Bool {
   every owner: Text { value_of(first, owner) == value_of(second, owner) }
