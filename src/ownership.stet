@@ -117,7 +117,7 @@ internal fn Ownership.record(edit self, sales: [Sale]) -> Set<Text> {
   claim if succeeds { @has_recorded(old self, sales) }
   claim if fails {
     identical(@stakes, old @stakes)
-      and every name: Text { identical(@registers.get(name), (old @registers).get(name)) }
+      and every name: Text { @registers.get(name) == (old @registers).get(name) }
   }
 
   claim if succeeds {
@@ -138,9 +138,10 @@ internal fn Ownership.record(edit self, sales: [Sale]) -> Set<Text> {
     }
   }
 
-  var sold = registers_after(sales, @registers)
+  sold = sales.group_by(sale => sale.company)
+  check_sales(sold, @registers)
   note_buyers(edit @holdings, sales)
-  exchange(edit @registers, edit sold)
+  record_in(edit @registers, sold)
   prove every name, shares in @registers {
     every holder: Text {
       if shares.has_holder(holder) { @holdings.has(holder, name) }
@@ -154,7 +155,7 @@ internal fn Ownership.record(edit self, sales: [Sale]) -> Set<Text> {
   affected = companies_under(sold.keys(), @registers, @holdings)
   proof unaffected_are_settled(old self, @registers, affected)
   update_stakes(affected, @registers, edit @stakes) catch problem {
-    exchange(edit @registers, edit sold)
+    record_in(edit @registers, reversed(sold))
     fail problem
   }
 
@@ -180,24 +181,47 @@ internal fn Ownership.split_shares(edit self, split: ShareSplit) {
   @registers[split.company] = shares.after_split(split)
 }
 
-// The new register of each company whose shares are sold.
-fn registers_after(sales: [Sale], registers: Registers) -> Registers {
-  claim if succeeds {
-    every company: Text {
-      result.has(company) == sales.any(sale => sale.company == company)
-    }
-  }
+// Each company's own sales.
+type SalesByCompany = Map<Text, List<Sale>>
 
-  claim if succeeds {
-    every company, shares in result {
-      registers.get(company) is some(was) and shares.has_recorded(was, sales_in(company, sales))
-    }
+spec fn are_allowed(sold: SalesByCompany, registers: Registers) -> Bool {
+  every company, sales in sold {
+    registers.get(company) is some(shares) and shares.allows(sales)
   }
+}
 
-  var sold = Registers()
-  for company, own in sales.group_by(sale => sale.company) {
+fn check_sales(sold: SalesByCompany, registers: Registers) {
+  claim succeeds == are_allowed(sold, registers)
+
+  for company, sales in sold {
     shares = registers.get(company) else fail Problem.unknown_company(company)
-    sold[company] = shares.after(own)
+    shares.check(sales)
+  }
+}
+
+spec fn have_recorded(registers: Registers, before: Registers, sold: SalesByCompany) -> Bool {
+  every company: Text {
+    if sold.get(company) is some(sales) {
+      registers.get(company) is some(shares)
+        and before.get(company) is some(was)
+        and shares.has_recorded(was, sales)
+    } else {
+      identical(registers.get(company), before.get(company))
+    }
+  }
+}
+
+fn record_in(edit registers: Registers, sold: SalesByCompany) {
+  proved require are_allowed(sold, registers)
+  claim have_recorded(registers, old registers, sold)
+
+  for company, sales in sold { registers[company].record(sales) }
+}
+
+// The sales that give every share back.
+fn reversed(take sold: SalesByCompany) -> SalesByCompany {
+  for _, edit sales in sold {
+    sales = sales.map(sale => Sale { ..sale, seller: sale.buyer, buyer: sale.seller })
   }
 
   sold
@@ -210,21 +234,6 @@ fn note_buyers(edit holdings: Mentions<Text>, sales: [Sale]) {
   }
 
   for sale in sales { holdings.add([sale.buyer], sale.company) }
-}
-
-// Swaps each of `others` with its company's register, so that a second call undoes the first.
-fn exchange(edit registers: Registers, edit others: Registers) {
-  claim others.keys() == (old others).keys()
-  claim every name: Text {
-    if others.has(name) {
-      identical(registers.get(name), (old others).get(name))
-        and identical(others.get(name), (old registers).get(name))
-    } else {
-      identical(registers.get(name), (old registers).get(name))
-    }
-  }
-
-  for company, edit other in others { swap(edit registers[company], edit other) }
 }
 
 // Some companies, and all that they hold at any depth.

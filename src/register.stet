@@ -110,52 +110,73 @@ pub spec fn bought_by(holder: Text, sales: [Sale]) -> Int {
 
 // Whether each seller already held all that they sold, and just those shares have moved.
 pub spec fn Register.has_recorded(self, before: Register, sales: [Sale]) -> Bool {
-  identical(@fractions, before.fractions) and every holder: Text {
-    unsold = before.held_by(holder) - sold_by(holder, sales)
-    unsold >= 0 and @held_by(holder) == unsold + bought_by(holder, sales)
+  identical(@fractions, before.fractions)
+    and @per_share == before.per_share
+    and every holder: Text {
+      unsold = before.held_by(holder) - sold_by(holder, sales)
+      unsold >= 0 and @held_by(holder) == unsold + bought_by(holder, sales)
+    }
+}
+
+// Whether some sales can all happen at one moment.
+internal spec fn Register.allows(self, sales: [Sale]) -> Bool {
+  every sale in sales {
+    sale.seller != sale.buyer and sold_by(sale.seller, sales) <= @held_by(sale.seller)
   }
 }
 
-// The register after some sales of its shares that all happen at one moment.
-internal fn Register.after(self, sales: [Sale]) -> Register {
-  claim fails == any sale in sales {
-    sale.seller == sale.buyer or @held_by(sale.seller) < sold_by(sale.seller, sales)
-  }
+// Nobody can sell shares that they're only now buying.
+internal fn Register.check(self, sales: [Sale]) fails Problem {
+  claim succeeds == @allows(sales)
 
-  claim if succeeds {
-    result.per_share == @per_share and result.has_recorded(self, sales)
-  }
-
-  spec issued = @holdings.values().sum()
-
-  // Every seller goes before any buyer, so that nobody can sell shares that they're only now
-  // buying.
-  var holdings = copy @holdings
+  var unsold = Map<Text, Int>()
   for at, sale in sales {
     invariant every earlier in sales[..at] { earlier.seller != earlier.buyer }
-    invariant holdings.values().sum() == issued - sales[..at].sum(earlier => Int(earlier.shares))
     invariant every holder: Text {
-      (holdings.get(holder) else 0) == @held_by(holder) - sold_by(holder, sales[..at])
+      left = unsold.get(holder) else @held_by(holder)
+      left >= 0 and left == @held_by(holder) - sold_by(holder, sales[..at])
     }
 
     prove sold_by(sale.seller, sales[..at]) + sale.shares <= sold_by(sale.seller, sales)
     if sale.seller == sale.buyer { fail Problem.sale_to_self(sale) }
-    unsold = (holdings.get(sale.seller) else 0) - sale.shares
-    if unsold < 0 { fail Problem.oversold(sale, @held_by(sale.seller)) }
-    if unsold == 0 { _ = holdings.swap_remove(sale.seller) } else { holdings[sale.seller] = unsold }
+    edit left = unsold.get_or_insert(sale.seller, @held_by(sale.seller))
+    if left < sale.shares { fail Problem.oversold(sale, @held_by(sale.seller)) }
+    left -= sale.shares
+  }
+}
+
+// Records some sales of its shares that all happen at one moment.
+internal fn Register.record(edit self, sales: [Sale]) {
+  proved require @allows(sales)
+  claim @has_recorded(old self, sales)
+
+  spec issued = @holdings.values().sum()
+
+  // Every seller goes before any buyer, so that no holding overflows on the way.
+  for at, sale in sales {
+    invariant @holdings.values().sum() == issued - sales[..at].sum(earlier => Int(earlier.shares))
+    invariant every holder: Text {
+      (@holdings.get(holder) else 0) == (old self).held_by(holder) - sold_by(holder, sales[..at])
+    }
+
+    prove sold_by(sale.seller, sales[..at]) + sale.shares <= sold_by(sale.seller, sales)
+    unsold = @holdings[sale.seller] - sale.shares
+    if unsold == 0 {
+      _ = @holdings.swap_remove(sale.seller)
+    } else {
+      @holdings[sale.seller] = unsold
+    }
   }
 
   for at, sale in sales {
-    invariant holdings.values().sum() == issued - sales[at..].sum(later => Int(later.shares))
+    invariant @holdings.values().sum() == issued - sales[at..].sum(later => Int(later.shares))
     invariant every holder: Text {
-      (holdings.get(holder) else 0)
-        == @held_by(holder) - sold_by(holder, sales) + bought_by(holder, sales[..at])
+      (@holdings.get(holder) else 0)
+        == (old self).held_by(holder) - sold_by(holder, sales) + bought_by(holder, sales[..at])
     }
 
-    holdings[sale.buyer] = (holdings.get(sale.buyer) else 0) + sale.shares
+    @holdings[sale.buyer] = (@holdings.get(sale.buyer) else 0) + sale.shares
   }
-
-  Register { holdings, fractions: @fractions, per_share: @per_share }
 }
 
 // Whether each holder has exactly the new shares for every so many old ones, and nobody's part of

@@ -4,6 +4,12 @@ fn sold(seller: Str, buyer: Str, shares: Shares) -> Sale {
   sale("2020-05-01", "Mill", seller, buyer, shares)
 }
 
+fn Register.after(take self, sales: [Sale]) -> Register {
+  @check(sales)
+  @record(sales)
+  self
+}
+
 test "a sale moves shares, and a holder who sells out leaves the register" {
   register = Register.of(company("Mill", [("Ann", 2), ("Ben", 1)]))
     .after([sold("Ann", "Cy", 1)])
