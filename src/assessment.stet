@@ -369,7 +369,7 @@ fn Assessment.record_sales(edit self, transaction: Transaction) {
   }
 
   cause = transaction.cause()
-  affected = @ownership.record(transaction.sales())
+  affected = Set.of(@ownership.record(transaction.sales()).former.keys())
   if @split_years {
     split_years_in(edit @ledger, affected.keys(), transaction.date(), @ownership)
   }

@@ -3,10 +3,10 @@ part proofs/look_through
 
 import ./mentions { Mentions }
 import ./rational
-import ./register { Register, everyone_holds_all, only_holders_matter, through_parts }
+import ./register { Register, everyone_holds_all, only_holders_matter }
 import ./stakes {
   Interest, Stakes, add_part_of, add_stake, add_up_to_one, drop_own_shares, everyone_has_the_total,
-  has_replaced, replace_holder, through_final_owners, value_of,
+  has_replaced, renew, replace_holder, stakes_of, through_final_owners, value_of,
 }
 
 pub type Registers = Map<Text, Register>
@@ -27,6 +27,11 @@ pub spec fn is_looked_through(
     }
 }
 
+pub spec fn are_looked_through(registers: Registers, stakes: Map<Text, Stakes>) -> Bool {
+  (every name: Text { stakes.has(name) == registers.has(name) })
+    and every company, _ in registers { is_looked_through(company, registers, stakes) }
+}
+
 // Whether the stakes in every company that isn't `pending` are right, and depend on none that is.
 pub spec fn are_others_settled(
   pending: Set<Text>,
@@ -42,37 +47,78 @@ pub spec fn are_others_settled(
     }
 }
 
-// Works out the stakes in the `pending` companies afresh.
-pub fn update_stakes(pending: Set<Text>, registers: Registers, edit stakes: Map<Text, Stakes>) {
-  proved require are_others_settled(pending, registers, stakes)
+// Works out every final owner's stake in every company.
+pub fn opening_stakes(
+  owners: Set<Text>,
+  registers: Registers,
+  parents: Mentions<Text>,
+) -> Map<Text, Stakes> {
+  claim if succeeds { are_looked_through(registers, result) }
+
+  pending = Set.of(registers.keys())
+  var stakes = Map<Text, Stakes>()
+  for at, row in take solve(pending, owners, registers, parents, stakes) {
+    stakes[pending.key_at(at)] = row
+  }
+
+  stakes
+}
+
+// Works out afresh these owners' stakes in the `pending` companies, and returns those that they
+// had.
+pub fn update_stakes(
+  pending: Set<Text>,
+  owners: Set<Text>,
+  registers: Registers,
+  parents: Mentions<Text>,
+  edit stakes: Map<Text, Stakes>,
+) -> Map<Text, Stakes> {
   claim if fails { identical(stakes, old stakes) }
   claim every name: Text {
     pending.has(name) or identical(stakes.get(name), (old stakes).get(name))
   }
 
-  claim if succeeds {
-    every name: Text { stakes.has(name) == registers.has(name) }
+  claim if succeeds { are_looked_through(registers, stakes) }
+
+  var former = Map<Text, Stakes>()
+  for at, row in take solve(pending, owners, registers, parents, stakes) {
+    company = pending.key_at(at)
+    former[company] = renew(edit stakes[company], owners, row)
   }
 
-  claim if succeeds {
-    every company, _ in registers { is_looked_through(company, registers, stakes) }
-  }
+  former
+}
 
-  companies = pending.keys()
-  var rows = companies.map(company => holders_among(registers[company], pending, stakes))
-  spec start = rows
-  proof rows_start_whole(pending, registers, stakes, start)
+// These owners' stakes in each `pending` company, given their `stakes` in the others. One owner's
+// stakes don't depend on another's, so the rest of the owners can be left out.
+fn solve(
+  pending: Set<Text>,
+  owners: Set<Text>,
+  registers: Registers,
+  parents: Mentions<Text>,
+  stakes: Map<Text, Stakes>,
+) -> List<Stakes> {
+  var rows = pending.map(company => {
+    shares = registers[company]
+    row_for(shares, holders_to_visit(company, shares, owners, parents), pending, owners, stakes)
+  })
+
   eliminate(pending, edit rows)
-  for at, company in companies {
-    invariant every done in 0..at { identical(stakes.get(companies[done]), some(rows[done])) }
-    invariant every name: Text {
-      pending.has(name) or identical(stakes.get(name), (old stakes).get(name))
-    }
+  rows
+}
 
-    stakes[company] = rows[at]
+// Only these owners and companies matter. A long register isn't searched for them.
+fn holders_to_visit(
+  company: Str,
+  shares: Register,
+  owners: Set<Text>,
+  parents: Mentions<Text>,
+) -> List<Text> {
+  if shares.holdings.size + shares.fractions.size <= owners.size + parents.count(company) {
+    return shares.holders()
   }
 
-  proof solution_is_looked_through(pending, registers, old stakes, stakes, start, rows)
+  parents.of(company).union(owners).keys().filter(name => shares.has_holder(name))
 }
 
 // Gauss-Jordan elimination: each company in turn is replaced by its own holders, wherever it's a
@@ -80,7 +126,6 @@ pub fn update_stakes(pending: Set<Text>, registers: Registers, edit stakes: Map<
 fn eliminate(pending: Set<Text>, edit rows: List<Stakes>) {
   spec companies = pending.keys()
 
-  proved require balances(:everyone, companies, rows)
   claim rows.size == companies.size
   claim if succeeds { restates(rows, old rows, companies) }
   claim if succeeds {
@@ -109,9 +154,7 @@ fn index_of(pending: Set<Text>, rows: [Stakes]) -> Mentions<Int> {
 fn eliminate_one(pending: Set<Text>, at: Size, edit rows: List<Stakes>, edit index: Mentions<Int>) {
   spec companies = pending.keys()
 
-  proved require at < companies.size,
-    balances(:everyone, companies, rows),
-    is_index_of(index, pending, rows)
+  proved require at < companies.size, is_index_of(index, pending, rows)
   claim rows.size == companies.size and is_index_of(index, pending, rows)
   claim if succeeds {
     restates(rows, old rows, companies) and not has_holder(rows, companies[at])
@@ -154,31 +197,24 @@ fn replace_everywhere(
   }
 }
 
-// A company's holders, with each holding company that isn't `pending` replaced by its final owners.
-fn holders_among(shares: Register, pending: Set<Text>, stakes: Map<Text, Stakes>) -> Stakes {
-  claim is_row_for(result, shares, pending, stakes) by {
-    unfold is_row_for(result, shares, pending, stakes)
-  }
-
-  var holders = Stakes()
-  parts = shares.parts()
-  for at, (holder, part) in parts {
-    invariant every name: Text {
-      if holders.has(name) { may_hold(name, pending, stakes) }
-    }
-
-    invariant every interest: Interest {
-      if agrees_with_settled(interest, pending, stakes) {
-        interest.through(holders) == through_parts(interest, parts[..at])
-      }
-    }
-
-    if not pending.has(holder) and stakes.get(holder) is some(owners) {
-      add_part_of(edit holders, part, owners)
-    } else {
-      add_stake(edit holders, holder, part)
+// The parts that these owners and the `pending` companies hold, directly or through other
+// companies.
+fn row_for(
+  shares: Register,
+  holders: [Text],
+  pending: Set<Text>,
+  owners: Set<Text>,
+  stakes: Map<Text, Stakes>,
+) -> Stakes {
+  var row = Stakes()
+  for holder in holders {
+    if pending.has(holder) or owners.has(holder) {
+      add_stake(edit row, holder, shares.part_of(holder))
+    } else if stakes.get(holder) is some(all) {
+      theirs = stakes_of(all, owners)
+      if not theirs.is_empty() { add_part_of(edit row, shares.part_of(holder), theirs) }
     }
   }
 
-  holders
+  row
 }

@@ -41,6 +41,8 @@ pub fn Mentions.of(self, name: Str) -> Set<Place> {
   @places.get(name) else Set()
 }
 
+pub fn Mentions.count(self, name: Str) -> Size { @places.get(name)?.size else 0 }
+
 pub fn Mentions.of_any(self, names: [Text]) -> Set<Place> {
   claim every place: Place {
     result.has(place) == any name in names { @has(name, place) }

@@ -2,7 +2,9 @@
 // and share split.
 import graph
 import ./facts { Company, Sale, ShareSplit }
-import ./look_through { Registers, are_others_settled, is_looked_through, update_stakes }
+import ./look_through {
+  Registers, are_others_settled, is_looked_through, opening_stakes, update_stakes,
+}
 import ./mentions { Mentions }
 import ./problem { Problem }
 import ./register { Register, new_holders_are_buyers }
@@ -13,6 +15,7 @@ pub type Ownership {
   pub readonly registers: Registers,
   pub readonly stakes: Map<Text, Stakes>,
   holdings: Mentions<Text>,  // The companies that each holder has ever had shares in.
+  parents: Mentions<Text>,   // The companies that have ever had shares in each company.
 }
   // Every company's stakes agree with the registers as they are now.
   claim every name: Text { @stakes.has(name) == @registers.has(name) }
@@ -37,14 +40,10 @@ internal fn Ownership.new(final_owners: [Text], companies: [Company]) -> Ownersh
     registers[company.name] = Register.of(company)
   }
 
-  var stakes = Map<Text, Stakes>()
-  update_stakes(Set.of(registers.keys()), registers, edit stakes)
-  Ownership {
-    final_owners: Set.of(final_owners),
-    registers,
-    stakes,
-    holdings: holdings_in(registers),
-  }
+  (owners, parents) = (Set.of(final_owners), parents_in(registers))
+  stakes = opening_stakes(owners, registers, parents)
+  holdings = holdings_in(registers)
+  Ownership { final_owners: owners, registers, stakes, holdings, parents }
 }
 
 spec fn has_every_holding(holdings: Mentions<Text>, registers: Registers) -> Bool {
@@ -61,6 +60,17 @@ fn holdings_in(registers: Registers) -> Mentions<Text> {
   var holdings = Mentions<Text>.new()
   for name, shares in registers { holdings.add(shares.holders(), name) }
   holdings
+}
+
+fn parents_in(registers: Registers) -> Mentions<Text> {
+  var parents = Mentions<Text>.new()
+  for name, shares in registers {
+    for holder in shares.holders() {
+      if registers.has(holder) { parents.add([name], holder) }
+    }
+  }
+
+  parents
 }
 
 pub spec fn has_opened(company: Company, registers: Registers) -> Bool {
@@ -111,9 +121,16 @@ pub spec fn sales_in(company: Text, sales: [Sale]) -> [Sale] {
   sales.filter(sale => sale.company == company)
 }
 
-// Records sales that happen at one moment. Returns the companies whose final owners may have
-// changed: those that were sold, and all that they hold at any depth.
-internal fn Ownership.record(edit self, sales: [Sale]) -> Set<Text> {
+// The stakes that a sale or a deal may have changed.
+internal data Change {
+  owners: Set<Text> = Set(),  // The final owners who sold or bought, even through companies.
+
+  // What they had in each company that was sold, and in all that those hold at any depth.
+  former: Map<Text, Stakes> = Map(),
+}
+
+// Records sales that happen at one moment.
+internal fn Ownership.record(edit self, sales: [Sale]) -> Change {
   claim if succeeds { @has_recorded(old self, sales) }
   claim if fails {
     identical(@stakes, old @stakes)
@@ -122,7 +139,7 @@ internal fn Ownership.record(edit self, sales: [Sale]) -> Set<Text> {
 
   claim if succeeds {
     every name: Text {
-      if result.has(name) {
+      if result.former.has(name) {
         @stakes.has(name)
       } else {
         identical(@stakes.get(name), (old @stakes).get(name))
@@ -141,6 +158,7 @@ internal fn Ownership.record(edit self, sales: [Sale]) -> Set<Text> {
   sold = sales.group_by(sale => sale.company)
   check_sales(sold, @registers)
   note_buyers(edit @holdings, sales)
+  note_parents(edit @parents, sales, @registers)
   record_in(edit @registers, sold)
   prove every name, shares in @registers {
     every holder: Text {
@@ -154,12 +172,13 @@ internal fn Ownership.record(edit self, sales: [Sale]) -> Set<Text> {
 
   affected = companies_under(sold.keys(), @registers, @holdings)
   proof unaffected_are_settled(old self, @registers, affected)
-  update_stakes(affected, @registers, edit @stakes) catch problem {
+  owners = owners_behind(sales, @stakes)
+  former = update_stakes(affected, owners, @registers, @parents, edit @stakes) catch problem {
     record_in(edit @registers, reversed(sold))
     fail problem
   }
 
-  affected
+  Change { owners, former }
 }
 
 // Whether the split is in its company's register, and the other registers and every stake are as
@@ -234,6 +253,24 @@ fn note_buyers(edit holdings: Mentions<Text>, sales: [Sale]) {
   }
 
   for sale in sales { holdings.add([sale.buyer], sale.company) }
+}
+
+fn note_parents(edit parents: Mentions<Text>, sales: [Sale], registers: Registers) {
+  for sale in sales {
+    if registers.has(sale.buyer) { parents.add([sale.company], sale.buyer) }
+  }
+}
+
+// The final owners who are a seller or a buyer, or have a stake in one. The sales can't change
+// anyone else's stake in any company.
+fn owners_behind(sales: [Sale], stakes: Map<Text, Stakes>) -> Set<Text> {
+  var parties = Set<Text>(), owners = Set<Text>()
+  for sale in sales { parties.extend([sale.seller, sale.buyer]) }
+  for party in parties {
+    if stakes.get(party) is some(theirs) { owners.extend(theirs.keys()) } else { owners.add(party) }
+  }
+
+  owners
 }
 
 // Some companies, and all that they hold at any depth.

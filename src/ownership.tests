@@ -24,7 +24,7 @@ test "a sale of a holding company reaches all that it holds" {
     company("Mill", [("Holdings", 1), ("Ben", 1)]),
     company("Shop", [("Ann", 1)]),
   ])
-  expect ownership.record([sale("2020-05-01", "Holdings", "Ann", "Cy", 1)]).keys()
+  expect ownership.record([sale("2020-05-01", "Holdings", "Ann", "Cy", 1)]).former.keys()
     == ["Holdings", "Mill"]
   expect shown(ownership, "Mill") == "Ann 3/8, Ben 1/2, Cy 1/8"
 }
@@ -116,4 +116,15 @@ test "a stake in a company is the sum of the stakes through its holders" (
 
 fn direct(ownership: Ownership, name: Str, holder: Str) -> Fraction {
   Fraction.ratio(ownership.registers[name].held_by(holder), 22)
+}
+
+test "a sale changes the stakes of just the owners behind its seller and its buyer" {
+  var ownership = Ownership.new(people, [
+    company("Mill", [("Ann", 1), ("Holdings", 2), ("Cy", 1)]),
+    company("Holdings", [("Ben", 1)]),
+  ])
+  change = ownership.record([sale("2020-05-01", "Mill", "Ann", "Holdings", 1)])
+  expect change.owners == Set.of([Text("Ann"), "Ben"])
+  expect change.former["Mill"] == examples.stakes([("Ann", 25), ("Ben", 50)])
+  expect shown(ownership, "Mill") == "Ben 3/4, Cy 1/4"
 }

@@ -61,29 +61,28 @@ internal fn Register.has_holder(self, name: Str) -> Bool {
   @holdings.has(name) or @fractions.has(name)
 }
 
-// One who has whole shares and a fraction is listed twice.
 internal fn Register.holders(self) -> List<Text> {
   claim every name: Text { result.has(name) == @has_holder(name) }
+  claim result.all_distinct(name => name)
 
-  @holdings.keys() + @fractions.keys()
+  @holdings.keys() + @fractions.keys().filter(name => not @holdings.has(name))
 }
 
-// Each holder's part of the company. A fraction of a share has an entry of its own.
-internal fn Register.parts(self) -> List<(Text, Fraction)> {
-  claim every (holder, _) in result { @has_holder(holder) }
-  claim every interest: Interest { through_parts(interest, result) == @traced(interest) } by {
-    unfold @traced(interest)
-    prove result.map(part => interest.through_part(part.0, part.1.value()))
-      == @traced_by_holder(interest)
-  }
+// A holder's part of the company.
+internal fn Register.part_of(self, holder: Str) -> Fraction {
+  claim result.value() == @part_held_by(holder)
 
-  var parts = @holdings.map((holder, held) => (Text(holder), @per_share.times_whole(held)))
-  parts.append(@fractions.map((holder, rest) => (Text(holder), @per_share.times(rest))))
-  parts
+  whole = @per_share.times_whole(@held_by(holder))
+  if @fractions.get(holder) is some(rest) { whole.plus(@per_share.times(rest)) } else { whole }
 }
 
-pub spec fn through_parts(interest: Interest, parts: [(Text, Fraction)]) -> Rational {
-  rational.total(parts.map(part => interest.through_part(part.0, part.1.value())))
+internal spec fn Register.part_held_by(self, holder: Text) -> Rational {
+  @per_share.value().times(@exactly_held_by(holder))
+}
+
+// Each of these holders' part of the shares, times the interest in that holder, added up.
+internal spec fn Register.traced_through(self, interest: Interest, holders: [Text]) -> Rational {
+  rational.total(holders.map(holder => interest.through_part(holder, @part_held_by(holder))))
 }
 
 // Each holder's part of the shares, times the interest in that holder, added up.

@@ -14,7 +14,7 @@ test "a sale moves shares, and a holder who sells out leaves the register" {
   register = Register.of(company("Mill", [("Ann", 2), ("Ben", 1)]))
     .after([sold("Ann", "Cy", 1)])
     .after([sold("Ben", "Cy", 1)])
-  expect Map.of_pairs(register.parts())
+  expect register.stakes()
     == Map.of_pairs([(Text("Ann"), Fraction.ratio(1, 3)), ("Cy", Fraction.ratio(2, 3))])
 }
 
@@ -55,9 +55,7 @@ fn Register.split(self, new_shares: Shares, old_shares: Shares) -> Register {
 }
 
 fn Register.stakes(self) -> Map<Text, Fraction> {
-  var stakes = Map<Text, Fraction>()
-  for (holder, part) in @parts() { add_stake(edit stakes, holder, part) }
-  stakes
+  Map.of(@holders(), holder => (holder, @part_of(holder)))
 }
 
 test "a split that doesn't divide a holding leaves a fraction, which can't be sold" {

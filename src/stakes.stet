@@ -136,35 +136,75 @@ pub fn drop_own_shares(edit holders: Stakes, company: Str) {
     holders.has(name) == ((old holders).has(name) and name != company)
   }
 
-  claim if succeeds and Interest.everyone.through(old holders) == rational.one() {
+  claim if succeeds {
     every interest: Interest {
       (interest.through(holders) == interest.in_holder(company))
         == (interest.through(old holders) == interest.in_holder(company))
     }
   }
 
-  if holders.swap_remove(company) is none { return }
+  own = holders.swap_remove(company) else return
   spec others = holders
-  outside = fraction.sum(holders.values())
+  outside = Fraction.ratio(1, 1).minus(own)
   if outside.is_zero() { fail Problem.no_final_owner(company) }
   for _, edit stake in holders { stake = stake.divided_by(outside) }
 
   prove every interest: Interest {
-    if Interest.everyone.through(old holders) == rational.one() {
-      (interest.through(holders) == interest.in_holder(company))
-        == (interest.through(old holders) == interest.in_holder(company))
-    }
+    (interest.through(holders) == interest.in_holder(company))
+      == (interest.through(old holders) == interest.in_holder(company))
   } by {
-    through_after_removing(:everyone, old holders, others, company)
     through_after_removing(interest, old holders, others, company)
-    everyone_has_the_total(others)
     through_scaled(interest, others.entry_list(), holders.entry_list(), outside.value())
-    rational.zero_and_one(value_of(old holders, company))
     own_part_cancels(
       value_of(old holders, company),
       outside.value(),
       interest.in_holder(company),
       interest.through(holders),
     )
+  }
+}
+
+// Just these owners' stakes. Either may be far the larger, so it visits the smaller.
+pub fn stakes_of(stakes: Stakes, owners: Set<Text>) -> Stakes {
+  claim every name: Text {
+    result.get(name) == if owners.has(name) { stakes.get(name) } else { none }
+  }
+
+  if stakes.size <= owners.size { return stakes.filter((owner, _) => owners.has(owner)) }
+  var found = Stakes()
+  for owner in owners {
+    if stakes.get(owner) is some(stake) { found[owner] = stake }
+  }
+
+  found
+}
+
+// Puts `fresh` in place of these owners' stakes, and returns those that they had.
+pub fn renew(edit stakes: Stakes, owners: Set<Text>, take fresh: Stakes) -> Stakes {
+  proved require every owner, _ in fresh { owners.has(owner) }
+  claim has_renewed(stakes, old stakes, owners, result)
+  claim every name in owners { stakes.get(name) == (old fresh).get(name) }
+
+  if stakes.size <= owners.size and stakes.all((owner, _) => owners.has(owner)) {
+    return replace(edit stakes, fresh)
+  }
+
+  former = stakes_of(stakes, owners)
+  for owner, _ in former {
+    if not fresh.has(owner) { _ = stakes.swap_remove(owner) }
+  }
+
+  for owner, stake in fresh { stakes[owner] = stake }
+  former
+}
+
+// Whether nobody else's stake has changed, and `former` has just what these owners had.
+pub spec fn has_renewed(now: Stakes, before: Stakes, owners: Set<Text>, former: Stakes) -> Bool {
+  every name: Text {
+    if owners.has(name) {
+      former.get(name) == before.get(name)
+    } else {
+      now.get(name) == before.get(name) and not former.has(name)
+    }
   }
 }
