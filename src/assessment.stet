@@ -13,7 +13,7 @@ import ./losses {
   Loss, following_carries_on, following_updates, nothing_to_follow, readying_carries_on,
   same_stakes_forfeit_nothing,
 }
-import ./ownership { Ownership, has_opened, sales_in }
+import ./ownership { Change, Ownership, has_opened, sales_in }
 import ./problem { Problem }
 import ./rational { Rational, Terms }
 import ./register { Register, bought_by, sold_by }
@@ -369,32 +369,33 @@ fn Assessment.record_sales(edit self, transaction: Transaction) {
   }
 
   cause = transaction.cause()
-  affected = Set.of(@ownership.record(transaction.sales()).former.keys())
+  change = @ownership.record(transaction.sales())
   if @split_years {
-    split_years_in(edit @ledger, affected.keys(), transaction.date(), @ownership)
+    split_years_in(edit @ledger, change, transaction.date(), @ownership)
   }
 
   @readied = proof_only(@ledger)
-  follow_in(edit @ledger, affected.keys(), cause, @ownership)
+  follow_in(edit @ledger, change, cause, @ownership)
   proof every_loss_has_followed(
     @ledger,
     @readied,
     old self,
-    affected.keys(),
+    change.former.keys(),
     transaction,
     @ownership,
   )
-  @groups.follow(transaction.date(), affected, @ownership)
+  @groups.follow(transaction.date(), Set.of(change.former.keys()), @ownership)
 }
 
-fn split_years_in(edit ledger: Ledger, companies: [Text], date: Date, ownership: Ownership) {
-  proved require every later in 0..companies.size { not companies[..later].has(companies[later]) }
-  claim has_split_in(ledger, old ledger, companies, date, ownership)
+fn split_years_in(edit ledger: Ledger, change: Change, date: Date, ownership: Ownership) {
+  claim has_split_in(ledger, old ledger, change.former.keys(), date, ownership)
 
+  companies = change.former.keys()
   for at, company in companies {
     invariant has_split_in(ledger, old ledger, companies[..at], date, ownership)
 
-    ledger.split_year(company, date, ownership.stakes_in(company))
+    now = ownership.stakes_in(company)
+    ledger.split_year(company, date, now, change.fallen_in(company, now))
   }
 }
 
@@ -420,14 +421,15 @@ spec fn has_split_in(
     }
 }
 
-fn follow_in(edit ledger: Ledger, companies: [Text], cause: Cause, ownership: Ownership) {
-  proved require every later in 0..companies.size { not companies[..later].has(companies[later]) }
-  claim has_followed_in(ledger, old ledger, companies, cause, ownership)
+fn follow_in(edit ledger: Ledger, change: Change, cause: Cause, ownership: Ownership) {
+  claim has_followed_in(ledger, old ledger, change.former.keys(), cause, ownership)
 
+  companies = change.former.keys()
   for at, company in companies {
     invariant has_followed_in(ledger, old ledger, companies[..at], cause, ownership)
 
-    ledger.follow(company, cause, ownership.stakes_in(company))
+    now = ownership.stakes_in(company)
+    ledger.follow(company, cause, now, change.fallen_in(company, now))
   }
 }
 

@@ -28,8 +28,9 @@ internal fn Continuity.new(threshold: Fraction, opening: Stakes) -> Continuity {
   Continuity { threshold, opening, lowest: opening, kept }
 }
 
-// Takes note of the final owners' stakes just after a sale or a deal.
-internal fn Continuity.follow(edit self, cause: Cause, now: Stakes) {
+// Takes note of the final owners' stakes just after a sale or a deal, which took down no stakes but
+// those of the `fallen` owners.
+internal fn Continuity.follow(edit self, cause: Cause, now: Stakes, fallen: [Text]) {
   claim @threshold == old @threshold
 
   // No sale mends a break.
@@ -39,15 +40,15 @@ internal fn Continuity.follow(edit self, cause: Cause, now: Stakes) {
   claim if old @broken_by is none { @has_followed(old self, cause, now) }
 
   if @broken_by is not none { return }
-  owners = @owners_to_lower(now)
+  owners = @owners_to_lower(now, fallen)
   if owners.is_empty() { return }
   @kept = @kept_after(owners, now)
   for owner in owners { @lowest[owner] = stake_of(now, owner) }
   if @kept.is_below(@threshold) { @broken_by = cause }
 }
 
-fn Continuity.owners_to_lower(self, now: Stakes) -> List<Text> {
-  @lowest.keys().filter(owner => has_less(owner, now, @lowest))
+fn Continuity.owners_to_lower(self, now: Stakes, fallen: [Text]) -> List<Text> {
+  fallen.filter(owner => has_less(owner, now, @lowest))
 }
 
 // Lowest stakes from different days have different denominators, so it would be slow to add them
@@ -66,10 +67,10 @@ spec fn lowered(lowest: Stakes, now: Stakes) -> [Rational] {
   lowest.keys().map(owner => rational.smaller(value_of(lowest, owner), value_of(now, owner)))
 }
 
-internal fn Continuity.would_break(self, now: Stakes) -> Bool {
+internal fn Continuity.would_break(self, now: Stakes, fallen: [Text]) -> Bool {
   claim result == @is_broken_by(now)
 
-  @kept_after(@owners_to_lower(now), now).is_below(@threshold)
+  @kept_after(@owners_to_lower(now, fallen), now).is_below(@threshold)
 }
 
 // Whether this is `before` with its lowest stakes brought up to date, and any break blamed on

@@ -107,7 +107,7 @@ pub spec fn Ledger.has_split_year(
 
 // Splits a company's result for the year, just before it follows a sale or a deal to these stakes.
 // The profit so far takes the losses that are at risk, and a loss is cut in two.
-internal fn Ledger.split_year(edit self, company: Str, date: Date, now: Stakes) {
+internal fn Ledger.split_year(edit self, company: Str, date: Date, now: Stakes, fallen: [Text]) {
   proved require add_up_to_one(now)
   claim @has_split_year(old self, company, date, now)
   claim @keeps_other_losses(old self, company)
@@ -121,17 +121,17 @@ internal fn Ledger.split_year(edit self, company: Str, date: Date, now: Stakes) 
 
   if @profits.get((Text(company), date.year)) is some(profit) {
     limit = accrued_before(profit.amount, date) - profit.deducted
-    _ = @deduct(company, company, date.year, limit, :at_risk(date, now))
+    _ = @deduct(company, company, date.year, limit, :at_risk(date, now, fallen))
   } else {
-    @losses[company].split(date, now)
+    @losses[company].split(date, now, fallen)
   }
 }
 
-internal fn Ledger.follow(edit self, company: Str, cause: Cause, now: Stakes) {
+internal fn Ledger.follow(edit self, company: Str, cause: Cause, now: Stakes, fallen: [Text]) {
   claim @losses[company].have_followed((old @losses)[company], cause, now)
   claim @keeps_other_losses(old self, company) and identical(@profits, old @profits)
 
-  @losses[company].follow(cause, now)
+  @losses[company].follow(cause, now, fallen)
 }
 
 pub spec fn Ledger.is_up_to_date(self, threshold: Fraction, stakes: Map<Text, Stakes>) -> Bool {

@@ -20,10 +20,10 @@ pub data Use {
 
 // Which of a company's losses a deduction may draw on. At a year's end, it's those that opened from
 // some day on. Just before a sale or a deal, it's those that its new stakes would forfeit.
-internal type Source = opened_since(Date) | at_risk(date: Date, now: Stakes)
+internal type Source = opened_since(Date) | at_risk(date: Date, now: read Stakes, fallen: [Text])
 
 internal fn Source.sale_date(self) -> Date? {
-  if self is :at_risk(date, _) { date } else { none }
+  if self is :at_risk(date, _, _) { date } else { none }
 }
 
 // A year's loss, or if a sale has split the year, one part of it.
@@ -69,7 +69,7 @@ spec fn Loss.usable(self, source: Source, year: Year) -> Amount {
   if @year > year { return 0 }
   match source {
     :opened_since(since) => if since <= @days.first { @available() } else { 0 }
-    :at_risk(_, now) => if @continuity.is_broken_by(now) { @available() } else { 0 }
+    :at_risk(_, now, _) => if @continuity.is_broken_by(now) { @available() } else { 0 }
   }
 }
 
@@ -78,7 +78,7 @@ fn Loss.spendable(self, source: Source, year: Year) -> Amount {
 
   is_allowed = match source {
     :opened_since(since) => since <= @days.first
-    :at_risk(_, now) => @is_at_risk(now)
+    :at_risk(_, now, fallen) => @is_at_risk(now, fallen)
   }
 
   if is_allowed and @year <= year { @available() } else { 0 }
@@ -101,14 +101,16 @@ pub spec fn Loss.has_followed(self, before: Loss, cause: Cause, now: Stakes) -> 
     and @continuity.has_followed(before.continuity, cause, now)
 }
 
-fn Loss.follow(edit self, cause: Cause, now: Stakes) {
+fn Loss.follow(edit self, cause: Cause, now: Stakes, fallen: [Text]) {
   claim @has_followed(old self, cause, now)
 
-  if @available() > 0 { @continuity.follow(cause, now) }
+  if @available() > 0 { @continuity.follow(cause, now, fallen) }
 }
 
 // Whether a sale or a deal that leaves these stakes would forfeit any of it.
-fn Loss.is_at_risk(self, now: Stakes) -> Bool { @available() > 0 and @continuity.would_break(now) }
+fn Loss.is_at_risk(self, now: Stakes, fallen: [Text]) -> Bool {
+  @available() > 0 and @continuity.would_break(now, fallen)
+}
 
 spec fn Loss.cents_before(self, date: Date) -> Int {
   accrued_in(@whole, @year, date.day_of_year() - 1)
@@ -294,14 +296,14 @@ pub spec fn Losses.were_split(self, before: Losses, date: Date, now: Stakes) -> 
 // Splits this year's loss, if a sale or a deal that leaves these stakes is about to forfeit it. A
 // part that opened earlier today has accrued nothing yet, so to split it just opens it afresh, and
 // that's how it comes to open from the stakes after all of the day's sales.
-internal fn Losses.split(edit self, date: Date, now: Stakes) {
+internal fn Losses.split(edit self, date: Date, now: Stakes, fallen: [Text]) {
   proved require add_up_to_one(now)
   claim @were_split(old self, date, now)
   claim total_used(@by_year) == total_used(old @by_year)
 
   loss = @by_year.last() else return
   if loss.year != date.year or loss.available() == 0 { return }
-  if loss.days.first != date and not loss.is_at_risk(now) { return }
+  if loss.days.first != date and not loss.is_at_risk(now, fallen) { return }
 
   (accrued, rest) = (loss.part_before(date), loss.part_from(date, now))
   _ = @by_year.pop()
@@ -315,7 +317,7 @@ pub spec fn Losses.have_followed(self, before: Losses, cause: Cause, now: Stakes
 }
 
 // Takes note of the final owners' stakes in the company just after a sale or a deal.
-internal fn Losses.follow(edit self, cause: Cause, now: Stakes) {
+internal fn Losses.follow(edit self, cause: Cause, now: Stakes, fallen: [Text]) {
   claim total_used(@by_year) == total_used(old @by_year)
 
   // No sale restores a forfeited loss.
@@ -327,7 +329,7 @@ internal fn Losses.follow(edit self, cause: Cause, now: Stakes) {
   // Every loss that's still available follows its owners' stakes down.
   claim @have_followed(old self, cause, now)
 
-  for at in @closed..@by_year.size { @by_year[at].follow(cause, now) }
+  for at in @closed..@by_year.size { @by_year[at].follow(cause, now, fallen) }
   while @closed < @by_year.size and @by_year[@closed].available() == 0 { @closed += 1 }
 }
 
@@ -373,7 +375,7 @@ pub spec fn Losses.are_ready(
   opaque
   before = was else return profit is none and @were_split(had, date, now)
   after = profit else return false
-  source = Source.at_risk(date, now)
+  source = Source.at_risk(date, now, [])
   accrued = accrued_in(before.amount, date.year, date.day_of_year() - 1)
   @were_spent_in_order(had, before.company, source, date.year)
     and after.amount == before.amount

@@ -8,7 +8,7 @@ import ./look_through {
 import ./mentions { Mentions }
 import ./problem { Problem }
 import ./register { Register, new_holders_are_buyers }
-import ./stakes { Stakes, add_up_to_one }
+import ./stakes { Stakes, add_up_to_one, has_less }
 
 pub type Ownership {
   final_owners: Set<Text>,
@@ -127,6 +127,12 @@ internal data Change {
 
   // What they had in each company that was sold, and in all that those hold at any depth.
   former: Map<Text, Stakes> = Map(),
+}
+
+// The owners whose stakes in a company are lower `now` than before the change.
+internal fn Change.fallen_in(self, company: Str, now: Stakes) -> List<Text> {
+  had = @former[company]
+  had.keys().filter(owner => has_less(owner, now, had))
 }
 
 // Records sales that happen at one moment.
