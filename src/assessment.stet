@@ -301,7 +301,7 @@ fn Assessment.record_share_split(edit self, split: ShareSplit) {
   claim if succeeds { @is_unharmed_since(old self) }
 
   @ownership.split_shares(split)
-  @groups.follow(split.date, Set(), @ownership)
+  @groups.follow(split.date, Change {}, @ownership)
   @share_splits.push(split)
 }
 
@@ -384,7 +384,7 @@ fn Assessment.record_sales(edit self, transaction: Transaction) {
     transaction,
     @ownership,
   )
-  @groups.follow(transaction.date(), Set.of(change.former.keys()), @ownership)
+  @groups.follow(transaction.date(), change, @ownership)
 }
 
 fn split_years_in(edit ledger: Ledger, change: Change, date: Date, ownership: Ownership) {

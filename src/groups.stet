@@ -5,8 +5,9 @@ import ./facts { GroupTransfer }
 import ./fraction { Fraction }
 import ./history { Period, common_value, is_group, one_more_period, smaller_stakes, were_a_group }
 import ./mentions { Mentions }
-import ./ownership { Ownership }
-import ./stakes { Stakes, stake_of }
+import ./ownership { Change, Ownership }
+import ./rational
+import ./stakes { Stakes, has_less, stake_of }
 
 // Follows just the pairs of companies that a case's group transfers name.
 pub type Groups {
@@ -14,6 +15,7 @@ pub type Groups {
 
   // The earliest day since whose opening each pair has been a group without a gap.
   since: Map<(Text, Text), Date?>,
+  common: Map<(Text, Text), Fraction>,  // Each pair's common ownership now.
   pairs: Mentions<(Text, Text)>,
   internal readonly history: ProofOnly<List<Period>>,
 }
@@ -48,27 +50,29 @@ internal fn Groups.new(
   var groups = Groups {
     threshold,
     since: Map(),
+    common: Map(),
     pairs: Mentions.new(),
     history: proof_only([opening]),
   }
 
   for transfer in transfers {
     pair = (transfer.giver, transfer.taker)
-    groups.since[pair] = if are_grouped(pair, ownership, threshold) { earliest_date } else { none }
+    common = common_ownership(ownership.stakes_in(pair.0), ownership.stakes_in(pair.1))
+    groups.since[pair] = if common.is_below(threshold) { none } else { earliest_date }
+    groups.common[pair] = common
     groups.pairs.add([transfer.giver, transfer.taker], pair)
   }
 
   groups
 }
 
-// Takes note of the ownership just after a sale, a deal or a share split, which changed the stakes
-// in no companies but those `affected`.
-internal fn Groups.follow(edit self, date: Date, affected: Set<Text>, ownership: Ownership) {
+// Takes note of the ownership just after a sale, a deal or a share split.
+internal fn Groups.follow(edit self, date: Date, change: Change, ownership: Ownership) {
   spec period = Period { start: date, ownership }
 
   proved require @has_nothing_after(date)
   proved require @history.last() is some(before) and every company: Text {
-    affected.has(company)
+    change.former.has(company)
       or identical(ownership.stakes.get(company), before.ownership.stakes.get(company))
   }
 
@@ -83,7 +87,7 @@ internal fn Groups.follow(edit self, date: Date, affected: Set<Text>, ownership:
   }
 
   @history = proof_only(@history + [period])
-  touched = @pairs.of_any(affected.keys())
+  touched = @pairs.of_any(change.former.keys())
   for pair in touched {
     invariant @since.keys() == (old @since).keys()
     invariant every other, day in @since {
@@ -94,12 +98,10 @@ internal fn Groups.follow(edit self, date: Date, affected: Set<Text>, ownership:
       }
     }
 
+    edit common = @common[pair]
+    common = common_after(pair, common, change, ownership)
     edit since = @since[pair]
-    if not are_grouped(pair, ownership, @threshold) {
-      since = none
-    } else if since is none {
-      since = date
-    }
+    if common.is_below(@threshold) { since = none } else if since is none { since = date }
 
     prove is_since((old @since)[pair], old @history, pair, @threshold)
     prove is_since(since, @history, pair, @threshold)
@@ -129,21 +131,39 @@ pub spec fn Groups.is_oldest_opening(self, oldest: Date?, transfer: GroupTransfe
   }
 }
 
-fn are_grouped(pair: (Text, Text), ownership: Ownership, threshold: Fraction) -> Bool {
-  claim result == is_group(pair, ownership.stakes, threshold)
+// A pair's common ownership after a change. Only the changed owners are counted again, unless it's
+// less work to count them all.
+fn common_after(
+  pair: (Text, Text),
+  before: Fraction,
+  change: Change,
+  ownership: Ownership,
+) -> Fraction {
+  (first, second) = (ownership.stakes_in(pair.0), ownership.stakes_in(pair.1))
+  if first.size <= 2 * change.owners.size { return common_ownership(first, second) }
 
-  not common_ownership(ownership.stakes_in(pair.0), ownership.stakes_in(pair.1)).is_below(threshold)
+  owners = change.owners.keys()
+  had = common_among(
+    owners,
+    change.former.get(pair.0) else first,
+    change.former.get(pair.1) else second,
+  )
+  before.minus(had).plus(common_among(owners, first, second))
 }
 
 // Each final owner's smaller stake in the two companies, added up.
 fn common_ownership(first: Stakes, second: Stakes) -> Fraction {
   claim result.value() == common_value(first, second)
 
-  smaller = first.map((owner, stake) => {
-    other = stake_of(second, owner)
-    if other.is_below(stake) { other } else { stake }
-  })
+  common_among(first.keys(), first, second)
+}
 
-  prove smaller.map(stake => stake.value()) == smaller_stakes(first.keys(), first, second)
+fn common_among(owners: [Text], first: Stakes, second: Stakes) -> Fraction {
+  claim result.value() == rational.total(smaller_stakes(owners, first, second))
+
+  smaller = owners.map(
+    owner => stake_of(if has_less(owner, second, first) { second } else { first }, owner)
+  )
+  prove smaller.map(stake => stake.value()) == smaller_stakes(owners, first, second)
   fraction.sum(smaller)
 }
