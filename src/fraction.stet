@@ -49,7 +49,7 @@ pub fn Fraction.ratio(part: Int, whole: Int) -> Fraction {
   reduced(Nat.from_u64(u64(part)), Nat.from_u64(u64(whole)))
 }
 
-fn reduced(numerator: Nat, denominator: Nat) -> Fraction {
+fn reduced(take numerator: Nat, take denominator: Nat) -> Fraction {
   require not denominator.is_zero()
   claim result.equals(numerator.value(), denominator.value())
   claim result.value() == rational.ratio(numerator.value(), denominator.value()) by {
@@ -64,9 +64,10 @@ fn reduced(numerator: Nat, denominator: Nat) -> Fraction {
 }
 
 // The library's gcd isn't proved, so this checks what it returned.
-fn divide_exactly(number: Nat, divisor: Nat) -> Nat {
+fn divide_exactly(take number: Nat, divisor: Nat) -> Nat {
   claim divisor.value() > 0 and result.value() * divisor.value() == number.value()
 
+  if divisor.to_u64() == 1 { return number }
   division = number.div_rem(divisor) else panic("a denominator's divisor isn't zero")
   if not division.remainder.is_zero() { panic("a common divisor leaves no remainder") }
   division.quotient
@@ -92,23 +93,39 @@ pub fn Fraction.plus(self, other: Fraction) -> Fraction {
     rational.sum_of_ratios(@top(), @bottom(), other.top(), other.bottom())
   }
 
-  reduced(
-    @numerator.mul(other.denominator).add(other.numerator.mul(@denominator)),
-    @denominator.mul(other.denominator),
-  )
+  aligned = align(self, other)
+  aligned.over_denominator(aligned.first.add(aligned.second))
 }
 
-// A gcd of two long numbers is slow. This needs none if either fraction is short, since the
-// difference can only cancel against a factor that the two denominators share.
 internal fn Fraction.minus(self, other: Fraction) -> Fraction {
   claim result.value().plus(other.value()) == @value()
 
-  shared = @denominator.gcd(other.denominator)
-  (own, others) = (divide_exactly(@denominator, shared), divide_exactly(other.denominator, shared))
-  difference = @numerator.mul(others).checked_sub(other.numerator.mul(own))
+  aligned = align(self, other)
+  difference = aligned.first.checked_sub(aligned.second)
     else panic("a fraction is never taken from a smaller one")
-  Fraction { numerator, denominator } = take reduced(difference, shared)
-  Fraction { numerator, denominator: denominator.mul(own).mul(others) }
+  aligned.over_denominator(difference)
+}
+
+// The numerators of two fractions over their least common denominator, which is `shared` times
+// `unshared`. Their sum or difference can only cancel against the factor that the two shared. So if
+// either fraction is short, there's no need for a gcd of two long numbers, which is slow.
+data Aligned { first: Nat, second: Nat, shared: Nat, unshared: Nat }
+
+fn align(first: Fraction, second: Fraction) -> Aligned {
+  shared = first.denominator.gcd(second.denominator)
+  (own, other) =
+    (divide_exactly(first.denominator, shared), divide_exactly(second.denominator, shared))
+  Aligned {
+    first: first.numerator.mul(other),
+    second: second.numerator.mul(own),
+    shared,
+    unshared: own.mul(other),
+  }
+}
+
+fn Aligned.over_denominator(self, take top: Nat) -> Fraction {
+  Fraction { numerator, denominator } = take reduced(top, @shared)
+  Fraction { numerator, denominator: denominator.mul(@unshared) }
 }
 
 pub fn Fraction.times(self, other: Fraction) -> Fraction {
@@ -195,7 +212,7 @@ pub fn sum(fractions: [Fraction]) -> Fraction {
     } else {
       shared = fraction.denominator.gcd(division.remainder)
       scale = divide_exactly(fraction.denominator, shared)
-      top = top.mul(scale).add(fraction.numerator.mul(divide_exactly(bottom, shared)))
+      top = top.mul(scale).add(fraction.numerator.mul(divide_exactly(copy bottom, shared)))
       bottom = bottom.mul(scale)
     }
   }
