@@ -1,8 +1,9 @@
 // The continuity test: how much of a company has stayed with the same final owners.
+import ./common { common_after }
 import ./facts { Cause }
 import ./fraction { Fraction, is_less }
 import ./rational { Rational }
-import ./stakes { Stakes, add_up_to_one, are_alike, has_less, stake_of, total_of, value_of }
+import ./stakes { Stakes, add_up_to_one, are_alike, has_less, stake_of, value_of }
 
 pub type Continuity {
   pub readonly threshold: Fraction,
@@ -54,7 +55,7 @@ fn Continuity.owners_to_lower(self, now: Stakes, fallen: [Text]) -> List<Text> {
 // Lowest stakes from different days have different denominators, so it would be slow to add them
 // all up again.
 fn Continuity.kept_after(self, owners: [Text], now: Stakes) -> Fraction {
-  @kept.minus(total_of(@lowest, owners).minus(total_of(now, owners)))
+  common_after(@kept, owners, @lowest, @lowest, @lowest, now)
 }
 
 // Whether it would be below the threshold, once it had followed the owners to these stakes.

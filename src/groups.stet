@@ -1,13 +1,12 @@
 // Which companies are closely enough owned to pass losses to each other, and since when.
 import time { Date, Year }
+import ./common { common_after, common_ownership }
 import ./days { earliest_date, first_day_of }
 import ./facts { GroupTransfer }
 import ./fraction { Fraction }
-import ./history { Period, common_value, is_group, one_more_period, smaller_stakes, were_a_group }
+import ./history { Period, is_group, one_more_period, were_a_group }
 import ./mentions { Mentions }
 import ./ownership { Change, Ownership }
-import ./rational
-import ./stakes { Stakes, has_less, stake_of }
 
 // Follows just the pairs of companies that a case's group transfers name.
 pub type Groups {
@@ -88,6 +87,7 @@ internal fn Groups.follow(edit self, date: Date, change: Change, ownership: Owne
 
   @history = proof_only(@history + [period])
   touched = @pairs.of_any(change.former.keys())
+  owners = change.owners.keys()
   for pair in touched {
     invariant @since.keys() == (old @since).keys()
     invariant every other, day in @since {
@@ -99,7 +99,15 @@ internal fn Groups.follow(edit self, date: Date, change: Change, ownership: Owne
     }
 
     edit common = @common[pair]
-    common = common_after(pair, common, change, ownership)
+    (first, second) = (ownership.stakes_in(pair.0), ownership.stakes_in(pair.1))
+    common = common_after(
+      common,
+      owners,
+      change.former.get(pair.0) else first,
+      change.former.get(pair.1) else second,
+      first,
+      second,
+    )
     edit since = @since[pair]
     if common.is_below(@threshold) { since = none } else if since is none { since = date }
 
@@ -129,41 +137,4 @@ pub spec fn Groups.is_oldest_opening(self, oldest: Date?, transfer: GroupTransfe
         == (all_year and @were_a_group((giver, taker), opening, year))
     }
   }
-}
-
-// A pair's common ownership after a change. Only the changed owners are counted again, unless it's
-// less work to count them all.
-fn common_after(
-  pair: (Text, Text),
-  before: Fraction,
-  change: Change,
-  ownership: Ownership,
-) -> Fraction {
-  (first, second) = (ownership.stakes_in(pair.0), ownership.stakes_in(pair.1))
-  if first.size <= 2 * change.owners.size { return common_ownership(first, second) }
-
-  owners = change.owners.keys()
-  had = common_among(
-    owners,
-    change.former.get(pair.0) else first,
-    change.former.get(pair.1) else second,
-  )
-  before.minus(had).plus(common_among(owners, first, second))
-}
-
-// Each final owner's smaller stake in the two companies, added up.
-fn common_ownership(first: Stakes, second: Stakes) -> Fraction {
-  claim result.value() == common_value(first, second)
-
-  common_among(first.keys(), first, second)
-}
-
-fn common_among(owners: [Text], first: Stakes, second: Stakes) -> Fraction {
-  claim result.value() == rational.total(smaller_stakes(owners, first, second))
-
-  smaller = owners.map(
-    owner => stake_of(if has_less(owner, second, first) { second } else { first }, owner)
-  )
-  prove smaller.map(stake => stake.value()) == smaller_stakes(owners, first, second)
-  fraction.sum(smaller)
 }

@@ -2,9 +2,10 @@
 part proofs/history
 
 import time { Date, Year }
+import ./common { common_value, smaller_stakes }
 import ./fraction { Fraction }
 import ./ownership { Ownership }
-import ./rational { Rational }
+import ./rational
 import ./stakes { Stakes, are_alike, are_all_alike, value_of }
 
 // The ownership from one sale, deal or share split until the next, which may be on the same day.
@@ -30,14 +31,4 @@ pub spec fn is_group(pair: (Text, Text), stakes: Map<Text, Stakes>, threshold: F
   first = stakes.get(pair.0) else return false
   second = stakes.get(pair.1) else return false
   not common_value(first, second).is_below(threshold.value())
-}
-
-// Each final owner's smaller stake in the two companies, added up.
-pub spec fn common_value(first: Stakes, second: Stakes) -> Rational {
-  opaque
-  rational.total(smaller_stakes(first.keys(), first, second))
-}
-
-pub spec fn smaller_stakes(owners: [Text], first: Stakes, second: Stakes) -> [Rational] {
-  owners.map(owner => rational.smaller(value_of(first, owner), value_of(second, owner)))
 }

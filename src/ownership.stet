@@ -132,7 +132,7 @@ internal data Change {
 // The owners whose stakes in a company are lower `now` than before the change.
 internal fn Change.fallen_in(self, company: Str, now: Stakes) -> List<Text> {
   had = @former[company]
-  had.keys().filter(owner => has_less(owner, now, had))
+  had.filter_map((owner, _) => if has_less(owner, now, had) { some(Text(owner)) } else { none })
 }
 
 // Records sales that happen at one moment.

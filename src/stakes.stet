@@ -14,11 +14,6 @@ pub spec fn value_of(stakes: Stakes, owner: Text) -> Rational {
   if stakes.get(owner) is some(stake) { stake.value() } else { rational.zero() }
 }
 
-// What these owners have between them.
-pub fn total_of(stakes: Stakes, owners: [Text]) -> Fraction {
-  fraction.sum(owners.map(owner => stake_of(stakes, owner)))
-}
-
 // Whether an owner has less in `stakes` than in `other`.
 pub fn has_less(owner: Str, stakes: Stakes, other: Stakes) -> Bool {
   more = other.get(owner) else return false
