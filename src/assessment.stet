@@ -11,9 +11,9 @@ import ./history { Period, same_stakes_keep_a_group }
 import ./ledger { Ledger }
 import ./losses {
   Loss, following_carries_on, following_updates, nothing_to_follow, readying_carries_on,
-  same_stakes_forfeit_nothing,
+  ready_can_follow, same_stakes_forfeit_nothing, up_to_date_can_follow,
 }
-import ./ownership { Change, Ownership, has_opened, sales_in }
+import ./ownership { Change, Ownership, fallen_from, has_opened, only_the_former_fall, sales_in }
 import ./problem { Problem }
 import ./rational { Rational, Terms }
 import ./register { Register, bought_by, sold_by }
@@ -370,10 +370,12 @@ fn Assessment.record_sales(edit self, transaction: Transaction) {
 
   cause = transaction.cause()
   change = @ownership.record(transaction.sales())
+  proof every_loss_can_follow(old self, change, @ownership)
   if @split_years {
     split_years_in(edit @ledger, change, transaction.date(), @ownership)
   }
 
+  proof ready_losses_can_follow(@ledger, old @ledger, change, transaction.date(), @ownership)
   @readied = proof_only(@ledger)
   follow_in(edit @ledger, change, cause, @ownership)
   proof every_loss_has_followed(
@@ -387,7 +389,16 @@ fn Assessment.record_sales(edit self, transaction: Transaction) {
   @groups.follow(transaction.date(), change, @ownership)
 }
 
+// Whether each changed company's losses need visit only the owners whose stakes in it fell.
+spec fn can_follow_in(ledger: Ledger, change: Change, ownership: Ownership) -> Bool {
+  every company, had in change.former {
+    ownership.stakes.get(company) is some(now)
+      and ledger.can_follow(company, now, fallen_from(had, now))
+  }
+}
+
 fn split_years_in(edit ledger: Ledger, change: Change, date: Date, ownership: Ownership) {
+  proved require can_follow_in(ledger, change, ownership)
   claim has_split_in(ledger, old ledger, change.former.keys(), date, ownership)
 
   companies = change.former.keys()
@@ -422,6 +433,7 @@ spec fn has_split_in(
 }
 
 fn follow_in(edit ledger: Ledger, change: Change, cause: Cause, ownership: Ownership) {
+  proved require can_follow_in(ledger, change, ownership)
   claim has_followed_in(ledger, old ledger, change.former.keys(), cause, ownership)
 
   companies = change.former.keys()

@@ -4,6 +4,7 @@
 import ./fraction { Fraction }
 import ./rational { Rational }
 import ./stakes { Stakes, has_less, stake_of, value_of }
+import ./totals { are_distinct, changed_terms }
 
 pub spec fn common_value(first: Stakes, second: Stakes) -> Rational {
   opaque
@@ -11,13 +12,15 @@ pub spec fn common_value(first: Stakes, second: Stakes) -> Rational {
 }
 
 pub spec fn smaller_stakes(owners: [Text], first: Stakes, second: Stakes) -> [Rational] {
-  owners.map(owner => rational.smaller(value_of(first, owner), value_of(second, owner)))
+  owners.map(owner => smaller_value(owner, first, second))
 }
 
 pub fn common_ownership(first: Stakes, second: Stakes) -> Fraction {
   claim result.value() == common_value(first, second)
 
-  fraction.sum(first.map((owner, _) => smaller_stake(owner, first, second)))
+  smaller = first.map((owner, _) => smaller_stake(owner, first, second))
+  prove smaller.map(stake => stake.value()) == smaller_stakes(first.keys(), first, second)
+  fraction.sum(smaller)
 }
 
 // The same, given that it was `before` when these owners had their old stakes, and that nobody
@@ -31,21 +34,68 @@ pub fn common_after(
   first: Stakes,
   second: Stakes,
 ) -> Fraction {
+  proved require before.value().plus(rational.total(smaller_stakes(owners, first, second)))
+    == common_value(first, second)
+      .plus(rational.total(smaller_stakes(owners, old_first, old_second)))
   claim result.value() == common_value(first, second)
 
   if first.size <= 2 * owners.size { return common_ownership(first, second) }
-  before.minus(common_among(owners, old_first, old_second))
-    .plus(common_among(owners, first, second))
+  (had, has) = (common_among(owners, old_first, old_second), common_among(owners, first, second))
+  others = before.minus(had)
+  proof rational.plus_swaps(others.value(), had.value(), has.value())
+  proof rational.plus_cancels(
+    others.value().plus(has.value()),
+    common_value(first, second),
+    had.value(),
+  )
+  others.plus(has)
 }
 
 fn common_among(owners: [Text], first: Stakes, second: Stakes) -> Fraction {
   claim result.value() == rational.total(smaller_stakes(owners, first, second))
 
-  fraction.sum(owners.map(owner => smaller_stake(owner, first, second)))
+  smaller = owners.map(owner => smaller_stake(owner, first, second))
+  prove smaller.map(stake => stake.value()) == smaller_stakes(owners, first, second)
+  fraction.sum(smaller)
 }
 
 fn smaller_stake(owner: Str, first: Stakes, second: Stakes) -> Fraction {
-  claim result.value() == rational.smaller(value_of(first, owner), value_of(second, owner))
+  claim result.value() == smaller_value(owner, first, second)
 
   stake_of(if has_less(owner, second, first) { second } else { first }, owner)
+}
+
+pub spec fn smaller_value(owner: Text, first: Stakes, second: Stakes) -> Rational {
+  rational.smaller(value_of(first, owner), value_of(second, owner))
+}
+
+// What two sets of stakes have in common changes just as these owners' smaller stakes do.
+pub proof fn only_owners_change(
+  owners: [Text],
+  old_first: Stakes,
+  old_second: Stakes,
+  first: Stakes,
+  second: Stakes,
+) {
+  require are_distinct(owners)
+  require every name: Text {
+    owners.has(name)
+      or smaller_value(name, first, second) == smaller_value(name, old_first, old_second)
+  }
+
+  claim common_value(old_first, old_second)
+      .plus(rational.total(smaller_stakes(owners, first, second)))
+    == common_value(first, second)
+      .plus(rational.total(smaller_stakes(owners, old_first, old_second)))
+
+  unfold common_value(old_first, old_second)
+  unfold common_value(first, second)
+  rational.none_is_below_zero()
+  changed_terms(
+    old_first.keys(),
+    name => smaller_value(name, old_first, old_second),
+    first.keys(),
+    name => smaller_value(name, first, second),
+    owners,
+  )
 }

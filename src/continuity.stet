@@ -1,9 +1,10 @@
 // The continuity test: how much of a company has stayed with the same final owners.
-import ./common { common_after }
+import ./common { common_after, common_value, only_owners_change, smaller_stakes, smaller_value }
 import ./facts { Cause }
 import ./fraction { Fraction, is_less }
 import ./rational { Rational }
 import ./stakes { Stakes, add_up_to_one, are_alike, has_less, stake_of, value_of }
+import ./totals { are_distinct }
 
 pub type Continuity {
   pub readonly threshold: Fraction,
@@ -26,12 +27,14 @@ internal fn Continuity.new(threshold: Fraction, opening: Stakes) -> Continuity {
 
   kept = Fraction.ratio(1, 1)
   proof rational.equal_ratios(kept.top(), kept.bottom(), 1, 1)
+  proof fraction.is_the_school_sum(kept, opening.values())
   Continuity { threshold, opening, lowest: opening, kept }
 }
 
 // Takes note of the final owners' stakes just after a sale or a deal, which took down no stakes but
 // those of the `fallen` owners.
 internal fn Continuity.follow(edit self, cause: Cause, now: Stakes, fallen: [Text]) {
+  proved require @broken_by is not none or @can_follow(now, fallen)
   claim @threshold == old @threshold
 
   // No sale mends a break.
@@ -42,19 +45,59 @@ internal fn Continuity.follow(edit self, cause: Cause, now: Stakes, fallen: [Tex
 
   if @broken_by is not none { return }
   owners = @owners_to_lower(now, fallen)
-  if owners.is_empty() { return }
+  if owners.is_empty() {
+    proof lowering_is_lowest(@lowest, @lowest, now, owners)
+    return
+  }
+
   @kept = @kept_after(owners, now)
-  for owner in owners { @lowest[owner] = stake_of(now, owner) }
+  for at, owner in owners {
+    invariant has_lowered(@lowest, old @lowest, now, owners[..at])
+
+    @lowest[owner] = stake_of(now, owner)
+  }
+
+  proof lowering_is_lowest(@lowest, old @lowest, now, owners)
+  proof lowest_values(@lowest, old @lowest, now)
+  proof fraction.is_the_school_sum(@kept, @lowest.values())
   if @kept.is_below(@threshold) { @broken_by = cause }
 }
 
+// Whether each owner still holds at least their lowest stake, unless they're among the `fallen`.
+pub spec fn Continuity.can_follow(self, now: Stakes, fallen: [Text]) -> Bool {
+  opaque
+  are_distinct(fallen) and every owner, low in @lowest {
+    fallen.has(owner) or not value_of(now, owner).is_below(low.value())
+  }
+}
+
+spec fn are_below_lowest(owners: [Text], lowest: Stakes, now: Stakes) -> Bool {
+  are_distinct(owners) and every name: Text {
+    owners.has(name) == (lowest.has(name) and value_of(now, name).is_below(value_of(lowest, name)))
+  }
+}
+
 fn Continuity.owners_to_lower(self, now: Stakes, fallen: [Text]) -> List<Text> {
+  proved require @can_follow(now, fallen)
+  claim are_below_lowest(result, @lowest, now)
+
+  proof unfold @can_follow(now, fallen)
+  proof rational.none_is_below_zero()
   fallen.filter(owner => has_less(owner, now, @lowest))
 }
 
 // Lowest stakes from different days have different denominators, so it would be slow to add them
 // all up again.
 fn Continuity.kept_after(self, owners: [Text], now: Stakes) -> Fraction {
+  proved require are_below_lowest(owners, @lowest, now)
+  claim result.value() == rational.total(lowered(@lowest, now))
+
+  proof unfold common_value(@lowest, @lowest)
+  proof unfold common_value(@lowest, now)
+  proof rational.none_is_below_zero()
+  prove smaller_stakes(@lowest.keys(), @lowest, @lowest) == @lowest.values().map(low => low.value())
+  prove smaller_stakes(@lowest.keys(), @lowest, now) == lowered(@lowest, now)
+  proof only_owners_change(owners, @lowest, @lowest, @lowest, now)
   common_after(@kept, owners, @lowest, @lowest, @lowest, now)
 }
 
@@ -69,6 +112,7 @@ spec fn lowered(lowest: Stakes, now: Stakes) -> [Rational] {
 }
 
 internal fn Continuity.would_break(self, now: Stakes, fallen: [Text]) -> Bool {
+  proved require @can_follow(now, fallen)
   claim result == @is_broken_by(now)
 
   @kept_after(@owners_to_lower(now, fallen), now).is_below(@threshold)
@@ -98,6 +142,66 @@ pub spec fn are_lowest(lowest: Stakes, before: Stakes, now: Stakes) -> Bool {
       none => low.top() == 0
     }
   }
+}
+
+spec fn has_lowered(lowest: Stakes, before: Stakes, now: Stakes, owners: [Text]) -> Bool {
+  lowest.keys() == before.keys() and every owner, was in before {
+    lowest.get(owner) is some(low)
+      and if not owners.has(owner) {
+        low == was
+      } else if now.get(owner) is some(stake) {
+        low == stake
+      } else {
+        low.top() == 0
+      }
+  }
+}
+
+proof fn lowering_is_lowest(lowest: Stakes, before: Stakes, now: Stakes, owners: [Text]) {
+  require are_below_lowest(owners, before, now), has_lowered(lowest, before, now, owners)
+  claim are_lowest(lowest, before, now)
+
+  prove every owner, was in before {
+    owners.has(owner)
+      == if now.get(owner) is some(stake) { is_less(stake, was) } else { was.top() != 0 }
+  } by {
+    rational.order_of_ratios(0, 1, was.top(), was.bottom())
+    if now.get(owner) is some(stake) { fraction.order_of_values(stake, was) }
+  }
+}
+
+// An owner can only be below their lowest stake if their stake has just fallen.
+pub proof fn only_the_fallen_are_below(
+  continuity: Continuity,
+  then: Stakes,
+  now: Stakes,
+  fallen: [Text],
+) {
+  require continuity.is_within(then), are_distinct(fallen)
+  require every name: Text {
+    fallen.has(name) or not value_of(now, name).is_below(value_of(then, name))
+  }
+
+  claim continuity.can_follow(now, fallen)
+
+  unfold continuity.can_follow(now, fallen)
+  prove every owner, low in continuity.lowest {
+    fallen.has(owner) or not value_of(now, owner).is_below(low.value())
+  } by {
+    rational.order_of_ratios(0, 1, low.top(), low.bottom())
+    if then.get(owner) is some(stake) { fraction.order_of_values(stake, low) }
+    if not fallen.has(owner) {
+      rational.order_is_transitive(low.value(), value_of(then, owner), value_of(now, owner))
+    }
+  }
+}
+
+pub proof fn fresh_can_follow(continuity: Continuity, now: Stakes, fallen: [Text]) {
+  require identical(continuity.lowest, now), are_distinct(fallen)
+  claim continuity.can_follow(now, fallen)
+
+  unfold continuity.can_follow(now, fallen)
+  prove every number: Rational { not number.is_below(number) } by { unfold number.is_below(number) }
 }
 
 proof fn lowest_values(lowest: Stakes, before: Stakes, now: Stakes) {

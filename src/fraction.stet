@@ -88,12 +88,21 @@ pub fn Fraction.is_below(self, other: Fraction) -> Bool {
 }
 
 pub fn Fraction.plus(self, other: Fraction) -> Fraction {
-  claim result.equals(@top() * other.bottom() + other.top() * @bottom(), @bottom() * other.bottom())
-  claim result.value() == @value().plus(other.value()) by {
+  spec top = @top() * other.bottom() + other.top() * @bottom()
+  spec bottom = @bottom() * other.bottom()
+
+  claim result.value() == @value().plus(other.value())
+  claim result.equals(top, bottom) by {
     rational.sum_of_ratios(@top(), @bottom(), other.top(), other.bottom())
+    rational.equal_ratios(result.top(), result.bottom(), top, bottom)
   }
 
   aligned = align(self, other)
+  proof rational.sum_over_one_bottom(
+    aligned.first.value(),
+    aligned.second.value(),
+    aligned.bottom(),
+  )
   aligned.over_denominator(aligned.first.add(aligned.second))
 }
 
@@ -103,18 +112,33 @@ internal fn Fraction.minus(self, other: Fraction) -> Fraction {
   aligned = align(self, other)
   difference = aligned.first.checked_sub(aligned.second)
     else panic("a fraction is never taken from a smaller one")
+  proof rational.sum_over_one_bottom(difference.value(), aligned.second.value(), aligned.bottom())
   aligned.over_denominator(difference)
 }
 
 // The numerators of two fractions over their least common denominator, which is `shared` times
 // `unshared`. Their sum or difference can only cancel against the factor that the two shared. So if
 // either fraction is short, there's no need for a gcd of two long numbers, which is slow.
-data Aligned { first: Nat, second: Nat, shared: Nat, unshared: Nat }
+type Aligned { first: Nat, second: Nat, shared: Nat, unshared: Nat }
+  claim @shared.value() > 0 and @unshared.value() > 0
+
+spec fn Aligned.bottom(self) -> Int {
+  claim result > 0
+
+  @shared.value() * @unshared.value()
+}
 
 fn align(first: Fraction, second: Fraction) -> Aligned {
+  claim first.value() == rational.ratio(result.first.value(), result.bottom())
+  claim second.value() == rational.ratio(result.second.value(), result.bottom())
+
   shared = first.denominator.gcd(second.denominator)
-  (own, other) =
-    (divide_exactly(first.denominator, shared), divide_exactly(second.denominator, shared))
+  (own, other) = (
+    divide_exactly(copy first.denominator, shared),
+    divide_exactly(copy second.denominator, shared),
+  )
+  proof rational.scaled_ratio(first.top(), first.bottom(), other.value())
+  proof rational.scaled_ratio(second.top(), second.bottom(), own.value())
   Aligned {
     first: first.numerator.mul(other),
     second: second.numerator.mul(own),
@@ -124,6 +148,10 @@ fn align(first: Fraction, second: Fraction) -> Aligned {
 }
 
 fn Aligned.over_denominator(self, take top: Nat) -> Fraction {
+  claim result.value() == rational.ratio((old top).value(), @bottom()) by {
+    rational.equal_ratios(result.top(), result.bottom(), (old top).value(), @bottom())
+  }
+
   Fraction { numerator, denominator } = take reduced(top, @shared)
   Fraction { numerator, denominator: denominator.mul(@unshared) }
 }
@@ -200,24 +228,74 @@ pub spec fn total_value(fractions: [Fraction]) -> Rational {
 
 // Adds over the least common denominator, and so reduces just once.
 pub fn sum(fractions: [Fraction]) -> Fraction {
-  claim result.equals(sum_top(fractions), sum_bottom(fractions))
   claim result.value() == total_value(fractions)
+  claim result.equals(sum_top(fractions), sum_bottom(fractions)) by {
+    is_the_school_sum(result, fractions)
+  }
 
+  proof last_value_adds(fractions)
   if fractions is [only] { return only }
   var top = Nat.from_u64(0), bottom = Nat.from_u64(1)
-  for fraction in fractions {
+  for at, fraction in fractions {
+    invariant bottom.value() > 0
+    invariant rational.ratio(top.value(), bottom.value()) == total_value(fractions[..at])
+
+    proof last_value_adds(fractions[..=at])
     division = bottom.div_rem(fraction.denominator) else panic("a denominator isn't zero")
     if division.remainder.is_zero() {
+      proof adds_scaled(top.value(), bottom.value(), 1, fraction, division.quotient.value())
       top = top.add(fraction.numerator.mul(division.quotient))
     } else {
       shared = fraction.denominator.gcd(division.remainder)
       scale = divide_exactly(fraction.denominator, shared)
-      top = top.mul(scale).add(fraction.numerator.mul(divide_exactly(copy bottom, shared)))
+      times = divide_exactly(copy bottom, shared)
+      proof adds_scaled(top.value(), bottom.value(), scale.value(), fraction, times.value())
+      top = top.mul(scale).add(fraction.numerator.mul(times))
       bottom = bottom.mul(scale)
     }
   }
 
   reduced(top, bottom)
+}
+
+proof fn last_value_adds(fractions: [Fraction]) {
+  claim if fractions.last() is some(last) {
+    total_value(fractions) == total_value(fractions[..fractions.size - 1]).plus(last.value())
+  }
+
+  claim if fractions.size == 1 { total_value(fractions) == fractions[0].value() }
+
+  if fractions.last() is some(last) { rational.zero_and_one(last.value()) }
+}
+
+proof fn adds_scaled(top: Int, bottom: Int, scale: Int, added: Fraction, times: Int) {
+  require top >= 0, bottom > 0, scale > 0, bottom * scale == added.bottom() * times
+  claim rational.ratio(top * scale + added.top() * times, bottom * scale)
+    == rational.ratio(top, bottom).plus(added.value())
+
+  rational.scaled_ratio(top, bottom, scale)
+  rational.scaled_ratio(added.top(), added.bottom(), times)
+  rational.sum_over_one_bottom(top * scale, added.top() * times, bottom * scale)
+}
+
+proof fn school_sum_is_the_total(fractions: [Fraction]) {
+  claim sum_top(fractions) >= 0
+    and total_value(fractions) == rational.ratio(sum_top(fractions), sum_bottom(fractions))
+
+  if fractions.last() is some(last) {
+    rest = fractions[..fractions.size - 1]
+    school_sum_is_the_total(rest)
+    last_value_adds(fractions)
+    rational.sum_of_ratios(sum_top(rest), sum_bottom(rest), last.top(), last.bottom())
+  }
+}
+
+internal proof fn is_the_school_sum(total: Fraction, fractions: [Fraction]) {
+  require total.value() == total_value(fractions)
+  claim total.equals(sum_top(fractions), sum_bottom(fractions))
+
+  school_sum_is_the_total(fractions)
+  rational.equal_ratios(total.top(), total.bottom(), sum_top(fractions), sum_bottom(fractions))
 }
 
 // Prints "49%" or "12.5%". If two places aren't enough it prints "66.66...%", and never rounds up,

@@ -1,12 +1,14 @@
 // Which companies are closely enough owned to pass losses to each other, and since when.
 import time { Date, Year }
-import ./common { common_after, common_ownership }
+import ./common { common_after, common_ownership, common_value, only_owners_change, smaller_stakes }
 import ./days { earliest_date, first_day_of }
 import ./facts { GroupTransfer }
 import ./fraction { Fraction }
 import ./history { Period, is_group, one_more_period, were_a_group }
 import ./mentions { Mentions }
 import ./ownership { Change, Ownership }
+import ./rational
+import ./stakes { Stakes }
 
 // Follows just the pairs of companies that a case's group transfers name.
 pub type Groups {
@@ -20,6 +22,18 @@ pub type Groups {
 }
   claim every pair, since in @since { is_since(since, @history, pair, @threshold) }
   claim every pair, _ in @since { @pairs.has(pair.0, pair) and @pairs.has(pair.1, pair) }
+  claim every pair, _ in @common { @since.has(pair) }
+  claim @history.last() is some(now) and are_common(@common, now.ownership.stakes)
+
+spec fn are_common(commons: Map<(Text, Text), Fraction>, stakes: Map<Text, Stakes>) -> Bool {
+  every pair, common in commons { is_common(common, pair, stakes) }
+}
+
+spec fn is_common(common: Fraction, pair: (Text, Text), stakes: Map<Text, Stakes>) -> Bool {
+  first = stakes.get(pair.0) else return false
+  second = stakes.get(pair.1) else return false
+  common.value() == common_value(first, second)
+}
 
 // Whether `since` is the earliest day from whose opening the pair has been a group until now.
 spec fn is_since(since: Date?, history: [Period], pair: (Text, Text), threshold: Fraction) -> Bool {
@@ -70,11 +84,7 @@ internal fn Groups.follow(edit self, date: Date, change: Change, ownership: Owne
   spec period = Period { start: date, ownership }
 
   proved require @has_nothing_after(date)
-  proved require @history.last() is some(before) and every company: Text {
-    change.former.has(company)
-      or identical(ownership.stakes.get(company), before.ownership.stakes.get(company))
-  }
-
+  proved require @history.last() is some(before) and change.leads_to(ownership, before.ownership)
   claim @threshold == old @threshold and identical(@history, old @history + [period])
 
   prove every pair: (Text, Text), day: Date {
@@ -85,9 +95,15 @@ internal fn Groups.follow(edit self, date: Date, change: Change, ownership: Owne
     one_more_period(@history, period, pair, @threshold, day, 9999)
   }
 
-  @history = proof_only(@history + [period])
   touched = @pairs.of_any(change.former.keys())
-  owners = change.owners.keys()
+  update_common(
+    edit @common,
+    touched,
+    change,
+    ownership,
+    proof_only(@history[@history.size - 1].ownership),
+  )
+  @history = proof_only(@history + [period])
   for pair in touched {
     invariant @since.keys() == (old @since).keys()
     invariant every other, day in @since {
@@ -98,21 +114,49 @@ internal fn Groups.follow(edit self, date: Date, change: Change, ownership: Owne
       }
     }
 
-    edit common = @common[pair]
-    (first, second) = (ownership.stakes_in(pair.0), ownership.stakes_in(pair.1))
-    common = common_after(
-      common,
-      owners,
-      change.former.get(pair.0) else first,
-      change.former.get(pair.1) else second,
-      first,
-      second,
-    )
     edit since = @since[pair]
+    common = @common[pair]
+    prove common.value().is_below(@threshold.value())
+      != is_group(pair, ownership.stakes, @threshold)
     if common.is_below(@threshold) { since = none } else if since is none { since = date }
 
     prove is_since((old @since)[pair], old @history, pair, @threshold)
     prove is_since(since, @history, pair, @threshold)
+  }
+}
+
+fn update_common(
+  edit commons: Map<(Text, Text), Fraction>,
+  touched: Set<(Text, Text)>,
+  change: Change,
+  ownership: Ownership,
+  before: ProofOnly<Ownership>,
+) {
+  proved require change.leads_to(ownership, before), are_common(commons, before.stakes)
+  proved require every pair, _ in commons {
+    touched.has(pair) or not (change.former.has(pair.0) or change.former.has(pair.1))
+  }
+
+  claim commons.keys() == (old commons).keys() and are_common(commons, ownership.stakes)
+
+  owners = change.owners.keys()
+  for pair in touched {
+    invariant commons.keys() == (old commons).keys()
+    invariant every other, common in commons {
+      if _rest.has(other) {
+        common == (old commons)[other]
+      } else {
+        is_common(common, other, ownership.stakes)
+      }
+    }
+
+    edit common = commons[pair]
+    prove is_common(common, pair, before.stakes)
+    (first, second) = (ownership.stakes_in(pair.0), ownership.stakes_in(pair.1))
+    old_first = change.former.get(pair.0) else first
+    old_second = change.former.get(pair.1) else second
+    proof pair_changes(pair, change, ownership, before)
+    common = common_after(common, owners, old_first, old_second, first, second)
   }
 }
 
@@ -137,4 +181,25 @@ pub spec fn Groups.is_oldest_opening(self, oldest: Date?, transfer: GroupTransfe
         == (all_year and @were_a_group((giver, taker), opening, year))
     }
   }
+}
+
+proof fn pair_changes(pair: (Text, Text), change: Change, now: Ownership, before: Ownership) {
+  require change.leads_to(now, before), before.stakes.has(pair.0), before.stakes.has(pair.1)
+  require now.stakes.has(pair.0), now.stakes.has(pair.1)
+
+  spec owners = change.owners.keys()
+  spec first = now.stakes[pair.0]
+  spec second = now.stakes[pair.1]
+  spec had = smaller_stakes(
+    owners,
+    change.former.get(pair.0) else first,
+    change.former.get(pair.1) else second,
+  )
+
+  claim common_value(before.stakes[pair.0], before.stakes[pair.1])
+      .plus(rational.total(smaller_stakes(owners, first, second)))
+    == common_value(first, second).plus(rational.total(had))
+
+  only_owners_change(owners, before.stakes[pair.0], before.stakes[pair.1], first, second)
+  prove had == smaller_stakes(owners, before.stakes[pair.0], before.stakes[pair.1])
 }

@@ -2,11 +2,11 @@
 part proofs/history
 
 import time { Date, Year }
-import ./common { common_value, smaller_stakes }
+import ./common { common_value, only_owners_change }
 import ./fraction { Fraction }
 import ./ownership { Ownership }
 import ./rational
-import ./stakes { Stakes, are_alike, are_all_alike, value_of }
+import ./stakes { Stakes, are_alike, are_all_alike }
 
 // The ownership from one sale, deal or share split until the next, which may be on the same day.
 pub spec data Period { start: Date, ownership: Ownership }

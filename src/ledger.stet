@@ -4,7 +4,7 @@ import ./continuity { Continuity }
 import ./days { accrued_before, last_day_of }
 import ./facts { Amount, Cause, Company, Dollars, Result }
 import ./fraction { Fraction }
-import ./losses { Losses, Profit, Source, total_used }
+import ./losses { Losses, Profit, Source, fallen_dont_matter, total_used }
 import ./stakes { Stakes, add_up_to_one }
 
 pub type Ledger {
@@ -92,6 +92,11 @@ internal fn Ledger.add_profit(edit self, company: Str, year: Year, amount: Amoun
   @profits[(Text(company), year)] = Profit.new(company, year, amount)
 }
 
+pub spec fn Ledger.can_follow(self, company: Text, now: Stakes, fallen: [Text]) -> Bool {
+  losses = @losses.get(company) else return true
+  losses.can_follow(now, fallen)
+}
+
 pub spec fn Ledger.has_split_year(
   self,
   before: Ledger,
@@ -108,7 +113,7 @@ pub spec fn Ledger.has_split_year(
 // Splits a company's result for the year, just before it follows a sale or a deal to these stakes.
 // The profit so far takes the losses that are at risk, and a loss is cut in two.
 internal fn Ledger.split_year(edit self, company: Str, date: Date, now: Stakes, fallen: [Text]) {
-  proved require add_up_to_one(now)
+  proved require add_up_to_one(now), @can_follow(company, now, fallen)
   claim @has_split_year(old self, company, date, now)
   claim @keeps_other_losses(old self, company)
     and @keeps_other_profits(old self, (company, date.year))
@@ -122,12 +127,14 @@ internal fn Ledger.split_year(edit self, company: Str, date: Date, now: Stakes, 
   if @profits.get((Text(company), date.year)) is some(profit) {
     limit = accrued_before(profit.amount, date) - profit.deducted
     _ = @deduct(company, company, date.year, limit, :at_risk(date, now, fallen))
+    proof fallen_dont_matter(@losses[company], (old @losses)[company], company, date, now, fallen)
   } else {
     @losses[company].split(date, now, fallen)
   }
 }
 
 internal fn Ledger.follow(edit self, company: Str, cause: Cause, now: Stakes, fallen: [Text]) {
+  proved require @can_follow(company, now, fallen)
   claim @losses[company].have_followed((old @losses)[company], cause, now)
   claim @keeps_other_losses(old self, company) and identical(@profits, old @profits)
 
@@ -213,6 +220,7 @@ internal fn Ledger.deduct(
   limit: Amount,
   source: Source,
 ) -> Amount {
+  proved require if @losses.get(giver) is some(losses) { losses.can_draw_on(source) }
   claim @has_deducted(old self, giver, taker, year, source, result)
 
   // It deducts all that it may.

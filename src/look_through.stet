@@ -3,11 +3,16 @@ part proofs/look_through
 
 import ./mentions { Mentions }
 import ./rational
-import ./register { Register, everyone_holds_all, only_holders_matter }
+import ./register {
+  Register, everyone_holds_all, only_holders_matter, through_last_holder, traced_through_some,
+  traces_nothing,
+}
 import ./stakes {
   Interest, Stakes, add_part_of, add_stake, add_up_to_one, drop_own_shares, everyone_has_the_total,
-  has_replaced, renew, replace_holder, stakes_of, through_final_owners, value_of,
+  has_replaced, renew, replace_holder, stakes_of, through_final_owners, value_of, has_renewed,
+  among_final_owners, among_themselves, through_is_among, total_among, total_is_kept,
 }
+import ./totals { are_distinct }
 
 pub type Registers = Map<Text, Register>
 
@@ -47,20 +52,98 @@ pub spec fn are_others_settled(
     }
 }
 
+// Whether only these owners' stakes in the `pending` companies can be out of date, and what they
+// have between them is right.
+pub spec fn is_right_but_for(
+  pending: Set<Text>,
+  owners: Set<Text>,
+  registers: Registers,
+  stakes: Map<Text, Stakes>,
+) -> Bool {
+  opaque
+  are_others_settled(pending, registers, stakes)
+    and (every owner in owners { not registers.has(owner) })
+    and every company in pending { are_others_right(company, owners, registers, stakes) }
+}
+
+pub spec fn are_others_right(
+  company: Text,
+  owners: Set<Text>,
+  registers: Registers,
+  stakes: Map<Text, Stakes>,
+) -> Bool {
+  had = stakes.get(company) else return false
+  shares = registers.get(company) else return false
+  add_up_to_one(had)
+    and (every owner, _ in had { not registers.has(owner) })
+    and total_among(had, owners.keys()) == shares.traced(:owners(owners.keys(), stakes))
+    and every owner: Text {
+      registers.has(owner)
+        or owners.has(owner)
+        or value_of(had, owner) == shares.traced(:owner(owner, stakes))
+    }
+}
+
+pub spec fn has_every_parent(parents: Mentions<Text>, registers: Registers) -> Bool {
+  every name, shares in registers {
+    every holder, _ in registers {
+      if shares.has_holder(holder) { parents.has(name, holder) }
+    }
+  }
+}
+
+pub spec fn are_all_listed(owners: Set<Text>, registers: Registers) -> Bool {
+  (every owner in owners { not registers.has(owner) }) and every _, shares in registers {
+    every holder: Text {
+      if shares.has_holder(holder) { owners.has(holder) or registers.has(holder) }
+    }
+  }
+}
+
+// Whether no stakes have changed but those of these owners in the companies in `former`, which has
+// what they had.
+pub spec fn have_renewed(
+  now: Map<Text, Stakes>,
+  before: Map<Text, Stakes>,
+  owners: Set<Text>,
+  former: Map<Text, Stakes>,
+) -> Bool {
+  every company: Text {
+    if former.get(company) is some(had) {
+      now.get(company) is some(stakes)
+        and before.get(company) is some(was)
+        and has_renewed(stakes, was, owners, had)
+    } else {
+      identical(now.get(company), before.get(company))
+    }
+  }
+}
+
 // Works out every final owner's stake in every company.
 pub fn opening_stakes(
   owners: Set<Text>,
   registers: Registers,
   parents: Mentions<Text>,
 ) -> Map<Text, Stakes> {
+  proved require are_all_listed(owners, registers), has_every_parent(parents, registers)
   claim if succeeds { are_looked_through(registers, result) }
 
   pending = Set.of(registers.keys())
   var stakes = Map<Text, Stakes>()
-  for at, row in take solve(pending, owners, registers, parents, stakes) {
+  spec empty = stakes
+  rows = solve(pending, owners, registers, parents, stakes)
+  spec solved = rows
+  for at, row in take rows {
+    invariant every done in 0..at {
+      identical(stakes.get(pending.keys()[done]), some(solved[done]))
+    }
+
+    invariant every name, _ in stakes { pending.has(name) }
+
     stakes[pending.key_at(at)] = row
   }
 
+  proof opening_is_looked_through(solved, pending, owners, registers, empty, stakes)
   stakes
 }
 
@@ -73,19 +156,27 @@ pub fn update_stakes(
   parents: Mentions<Text>,
   edit stakes: Map<Text, Stakes>,
 ) -> Map<Text, Stakes> {
+  proved require is_right_but_for(pending, owners, registers, stakes),
+    has_every_parent(parents, registers)
   claim if fails { identical(stakes, old stakes) }
-  claim every name: Text {
-    pending.has(name) or identical(stakes.get(name), (old stakes).get(name))
-  }
-
+  claim if succeeds { have_renewed(stakes, old stakes, owners, result) }
   claim if succeeds { are_looked_through(registers, stakes) }
 
+  proof unfold is_right_but_for(pending, owners, registers, stakes)
+  spec companies = pending.keys()
+  rows = solve(pending, owners, registers, parents, stakes)
+  spec solved = rows
   var former = Map<Text, Stakes>()
-  for at, row in take solve(pending, owners, registers, parents, stakes) {
+  for at, row in take rows {
+    invariant have_renewed(stakes, old stakes, owners, former)
+    invariant every name: Text { former.has(name) == companies[..at].has(name) }
+    invariant every done in 0..at { has_row(stakes, companies[done], owners, solved[done]) }
+
     company = pending.key_at(at)
     former[company] = renew(edit stakes[company], owners, row)
   }
 
+  proof update_is_looked_through(solved, pending, owners, registers, old stakes, stakes, former)
   former
 }
 
@@ -98,12 +189,30 @@ fn solve(
   parents: Mentions<Text>,
   stakes: Map<Text, Stakes>,
 ) -> List<Stakes> {
-  var rows = pending.map(company => {
-    shares = registers[company]
-    row_for(shares, holders_to_visit(company, shares, owners, parents), pending, owners, stakes)
-  })
+  proved require has_every_parent(parents, registers)
+  proved require every name: Text {
+    registers.has(name) == (pending.has(name) or stakes.has(name))
+  }
 
+  claim if succeeds {
+    has_only(result, pending, owners) and solves(result, pending, owners, registers, stakes)
+  }
+
+  var rows = List<Stakes>()
+  for at, company in pending.keys() {
+    invariant rows.size == at and every done, row in rows {
+      is_row_for(row, registers[pending.keys()[done]], pending, owners, stakes)
+    }
+
+    shares = registers[company]
+    rows.push(
+      row_for(shares, holders_to_visit(company, shares, owners, parents), pending, owners, stakes)
+    )
+  }
+
+  spec start = rows
   eliminate(pending, edit rows)
+  proof elimination_solves(rows, start, pending, owners, registers, stakes)
   rows
 }
 
@@ -114,6 +223,13 @@ fn holders_to_visit(
   owners: Set<Text>,
   parents: Mentions<Text>,
 ) -> List<Text> {
+  claim are_distinct(result) and every name in result { shares.has_holder(name) }
+  claim every name: Text {
+    if shares.has_holder(name) and (owners.has(name) or parents.has(company, name)) {
+      result.has(name)
+    }
+  }
+
   if shares.holdings.size + shares.fractions.size <= owners.size + parents.count(company) {
     return shares.holders()
   }
@@ -126,6 +242,7 @@ fn holders_to_visit(
 fn eliminate(pending: Set<Text>, edit rows: List<Stakes>) {
   spec companies = pending.keys()
 
+  proved require rows.size == companies.size
   claim rows.size == companies.size
   claim if succeeds { restates(rows, old rows, companies) }
   claim if succeeds {
@@ -154,7 +271,7 @@ fn index_of(pending: Set<Text>, rows: [Stakes]) -> Mentions<Int> {
 fn eliminate_one(pending: Set<Text>, at: Size, edit rows: List<Stakes>, edit index: Mentions<Int>) {
   spec companies = pending.keys()
 
-  proved require at < companies.size, is_index_of(index, pending, rows)
+  proved require at < companies.size, rows.size == companies.size, is_index_of(index, pending, rows)
   claim rows.size == companies.size and is_index_of(index, pending, rows)
   claim if succeeds {
     restates(rows, old rows, companies) and not has_holder(rows, companies[at])
@@ -206,14 +323,34 @@ fn row_for(
   owners: Set<Text>,
   stakes: Map<Text, Stakes>,
 ) -> Stakes {
+  proved require are_distinct(holders), every name in holders { shares.has_holder(name) }
+  proved require every name: Text {
+    if shares.has_holder(name) and (pending.has(name) or owners.has(name) or stakes.has(name)) {
+      holders.has(name)
+    }
+  }
+
+  claim is_row_for(result, shares, pending, owners, stakes) by {
+    row_is_complete(result, shares, holders, pending, owners, stakes)
+  }
+
   var row = Stakes()
-  for holder in holders {
+  proof credits_nobody(row, shares, pending, owners, stakes)
+  for at, holder in holders {
+    invariant every name, _ in row { pending.has(name) or owners.has(name) }
+    invariant has_credited(row, shares, holders[..at], pending, owners, stakes)
+
+    spec before = row
+    spec var passed = Stakes()
     if pending.has(holder) or owners.has(holder) {
       add_stake(edit row, holder, shares.part_of(holder))
     } else if stakes.get(holder) is some(all) {
       theirs = stakes_of(all, owners)
+      spec passed = theirs
       if not theirs.is_empty() { add_part_of(edit row, shares.part_of(holder), theirs) }
     }
+
+    proof credits_one_more(row, before, passed, shares, holders[..=at], pending, owners, stakes)
   }
 
   row

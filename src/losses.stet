@@ -3,11 +3,15 @@
 part proofs/losses
 
 import time { Date, Year }
-import ./continuity { Continuity, breaks_as_foreseen, same_stakes_break_nothing }
+import ./continuity {
+  Continuity, breaks_as_foreseen, fresh_can_follow, only_the_fallen_are_below,
+  same_stakes_break_nothing,
+}
 import ./days { Days, accrued_before, accrued_in, last_day_of }
 import ./facts { Amount, Cause, Dollars }
 import ./fraction { Fraction, is_less }
-import ./stakes { Stakes, add_up_to_one, are_alike }
+import ./stakes { Stakes, add_up_to_one, are_alike, value_of }
+import ./totals { are_distinct }
 import ./problem { Problem }
 
 // Part of a loss that `company` deducted from its profit of `year`.
@@ -73,7 +77,13 @@ spec fn Loss.usable(self, source: Source, year: Year) -> Amount {
   }
 }
 
+// Whether just the `fallen` owners need be visited, to follow it to these stakes.
+spec fn Loss.can_follow(self, now: Stakes, fallen: [Text]) -> Bool {
+  @available() == 0 or @continuity.can_follow(now, fallen)
+}
+
 fn Loss.spendable(self, source: Source, year: Year) -> Amount {
+  proved require if source is :at_risk(_, now, fallen) { @can_follow(now, fallen) }
   claim result == @usable(source, year)
 
   is_allowed = match source {
@@ -102,6 +112,7 @@ pub spec fn Loss.has_followed(self, before: Loss, cause: Cause, now: Stakes) -> 
 }
 
 fn Loss.follow(edit self, cause: Cause, now: Stakes, fallen: [Text]) {
+  proved require @can_follow(now, fallen)
   claim @has_followed(old self, cause, now)
 
   if @available() > 0 { @continuity.follow(cause, now, fallen) }
@@ -109,6 +120,8 @@ fn Loss.follow(edit self, cause: Cause, now: Stakes, fallen: [Text]) {
 
 // Whether a sale or a deal that leaves these stakes would forfeit any of it.
 fn Loss.is_at_risk(self, now: Stakes, fallen: [Text]) -> Bool {
+  proved require @can_follow(now, fallen)
+
   @available() > 0 and @continuity.would_break(now, fallen)
 }
 
@@ -242,6 +255,15 @@ pub spec fn Losses.are_up_to_date(self, threshold: Fraction, now: Stakes) -> Boo
   }
 }
 
+pub spec fn Losses.can_follow(self, now: Stakes, fallen: [Text]) -> Bool {
+  are_distinct(fallen) and every loss in @by_year { loss.can_follow(now, fallen) }
+}
+
+internal spec fn Losses.can_draw_on(self, source: Source) -> Bool {
+  :at_risk(_, now, fallen) = source else return true
+  @can_follow(now, fallen)
+}
+
 // Whether the earlier losses are just as they were, and are followed by this one, unused.
 pub spec fn Losses.have_gained(
   self,
@@ -297,7 +319,7 @@ pub spec fn Losses.were_split(self, before: Losses, date: Date, now: Stakes) -> 
 // part that opened earlier today has accrued nothing yet, so to split it just opens it afresh, and
 // that's how it comes to open from the stakes after all of the day's sales.
 internal fn Losses.split(edit self, date: Date, now: Stakes, fallen: [Text]) {
-  proved require add_up_to_one(now)
+  proved require add_up_to_one(now), @can_follow(now, fallen)
   claim @were_split(old self, date, now)
   claim total_used(@by_year) == total_used(old @by_year)
 
@@ -306,6 +328,11 @@ internal fn Losses.split(edit self, date: Date, now: Stakes, fallen: [Text]) {
   if loss.days.first != date and not loss.is_at_risk(now, fallen) { return }
 
   (accrued, rest) = (loss.part_before(date), loss.part_from(date, now))
+  prove every earlier in @by_year[..@by_year.size - 1] {
+    earlier.year < date.year or earlier.whole == loss.whole
+  }
+
+  prove (accrued?.amount else 0) + rest.amount == loss.amount
   _ = @by_year.pop()
   if accrued is some(part) { @by_year.push(part) }
   @by_year.push(rest)
@@ -318,6 +345,7 @@ pub spec fn Losses.have_followed(self, before: Losses, cause: Cause, now: Stakes
 
 // Takes note of the final owners' stakes in the company just after a sale or a deal.
 internal fn Losses.follow(edit self, cause: Cause, now: Stakes, fallen: [Text]) {
+  proved require @can_follow(now, fallen)
   claim total_used(@by_year) == total_used(old @by_year)
 
   // No sale restores a forfeited loss.
@@ -400,6 +428,8 @@ internal fn Losses.deduct_from(
   spec before = old @by_year
   spec year = old profit.year
   spec wanted = min(limit, (old profit).taxable())
+
+  proved require @can_draw_on(source)
 
   // It deducts all that it may, and the losses give up just what the profit gains.
   claim result == min(wanted, (old self).usable(source, year))

@@ -1,14 +1,25 @@
 // Every company's share register, and its final owners' stakes, kept in step through each sale
 // and share split.
+part proofs/ownership
+
 import graph
 import ./facts { Company, Sale, ShareSplit }
 import ./look_through {
-  Registers, are_others_settled, is_looked_through, opening_stakes, update_stakes,
+  Registers, are_all_listed, are_looked_through, are_others_right, are_others_settled,
+  has_every_parent, have_renewed, is_right_but_for, is_looked_through, opening_stakes,
+  update_stakes,
 }
 import ./mentions { Mentions }
 import ./problem { Problem }
-import ./register { Register, new_holders_are_buyers }
-import ./stakes { Stakes, add_up_to_one, has_less }
+import ./rational
+import ./register {
+  Register, bought_by, new_holders_are_buyers, no_sales_change_nothing, sales_keep_traced, sold_by,
+  traced_for_each,
+}
+import ./stakes {
+  Interest, Stakes, add_up_to_one, has_less, total_among, total_among_all, value_of, has_renewed,
+}
+import ./totals { are_distinct }
 
 pub type Ownership {
   final_owners: Set<Text>,
@@ -20,7 +31,7 @@ pub type Ownership {
   // Every company's stakes agree with the registers as they are now.
   claim every name: Text { @stakes.has(name) == @registers.has(name) }
   claim every company, _ in @registers { is_looked_through(company, @registers, @stakes) }
-  claim has_every_holding(@holdings, @registers)
+  claim has_every_holding(@holdings, @registers) and has_every_parent(@parents, @registers)
 
 // Final owners have to be listed, or a misspelled holding company would be taken for one.
 internal fn Ownership.new(final_owners: [Text], companies: [Company]) -> Ownership {
@@ -32,7 +43,14 @@ internal fn Ownership.new(final_owners: [Text], companies: [Company]) -> Ownersh
   names = distinct_names(listed)
 
   var registers = Registers()
-  for company in companies {
+  for at, company in companies {
+    invariant every earlier in companies[..at] { has_opened(earlier, registers) }
+    invariant every name, shares in registers {
+      companies[..at].any(earlier => earlier.name == name) and every holder: Text {
+        if shares.has_holder(holder) { names.has(holder) }
+      }
+    }
+
     for holder, _ in company.shares {
       if not names.has(holder) { fail Problem.unknown_holder(holder) }
     }
@@ -41,6 +59,8 @@ internal fn Ownership.new(final_owners: [Text], companies: [Company]) -> Ownersh
   }
 
   (owners, parents) = (Set.of(final_owners), parents_in(registers))
+  prove every name: Text { names.has(name) == (owners.has(name) or registers.has(name)) }
+  prove every owner in final_owners { not registers.has(owner) }
   stakes = opening_stakes(owners, registers, parents)
   holdings = holdings_in(registers)
   Ownership { final_owners: owners, registers, stakes, holdings, parents }
@@ -63,9 +83,27 @@ fn holdings_in(registers: Registers) -> Mentions<Text> {
 }
 
 fn parents_in(registers: Registers) -> Mentions<Text> {
+  claim has_every_parent(result, registers)
+
   var parents = Mentions<Text>.new()
   for name, shares in registers {
-    for holder in shares.holders() {
+    invariant every done, had in registers {
+      _rest.has(done) or every holder, _ in registers {
+        if had.has_holder(holder) { parents.has(done, holder) }
+      }
+    }
+
+    spec before = parents
+    holders = shares.holders()
+    for at, holder in holders {
+      invariant every company: Text, other: Text {
+        if before.has(company, other) { parents.has(company, other) }
+      }
+
+      invariant every done in holders[..at] {
+        if registers.has(done) { parents.has(name, done) }
+      }
+
       if registers.has(holder) { parents.add([name], holder) }
     }
   }
@@ -84,6 +122,10 @@ fn distinct_names(listed: [Text]) -> Set<Text> {
     every later in 0..listed.size {
       every earlier in 0..later { listed[earlier] != listed[later] }
     }
+  }
+
+  claim if succeeds {
+    every name: Text { result.has(name) == listed.has(name) }
   }
 
   var names = Set<Text>()
@@ -106,13 +148,17 @@ internal fn Ownership.stakes_in(self, company: Str) -> read Stakes {
 
 // Whether the sales are in their companies' registers, and the other registers are as they were.
 pub spec fn Ownership.has_recorded(self, before: Ownership, sales: [Sale]) -> Bool {
+  have_recorded_all(@registers, before.registers, sales)
+}
+
+spec fn have_recorded_all(registers: Registers, before: Registers, sales: [Sale]) -> Bool {
   every company: Text {
     if sales.any(sale => sale.company == company) {
-      @registers.get(company) is some(sold)
-        and before.registers.get(company) is some(was)
+      registers.get(company) is some(sold)
+        and before.get(company) is some(was)
         and sold.has_recorded(was, sales_in(company, sales))
     } else {
-      identical(@registers.get(company), before.registers.get(company))
+      identical(registers.get(company), before.get(company))
     }
   }
 }
@@ -129,10 +175,28 @@ internal data Change {
   former: Map<Text, Stakes> = Map(),
 }
 
+internal spec fn Change.leads_to(self, now: Ownership, before: Ownership) -> Bool {
+  have_renewed(now.stakes, before.stakes, @owners, @former)
+}
+
+internal spec fn fallen_from(had: Stakes, now: Stakes) -> [Text] {
+  had.keys().filter(owner => value_of(now, owner).is_below(value_of(had, owner)))
+}
+
 // The owners whose stakes in a company are lower `now` than before the change.
 internal fn Change.fallen_in(self, company: Str, now: Stakes) -> List<Text> {
+  claim @former.get(company) is some(was) and result == fallen_from(was, now)
+
   had = @former[company]
-  had.filter_map((owner, _) => if has_less(owner, now, had) { some(Text(owner)) } else { none })
+  var fallen = List<Text>()
+  for at in 0..had.size {
+    invariant fallen
+      == had.keys()[..at].filter(owner => value_of(now, owner).is_below(value_of(had, owner)))
+
+    if has_less(had.key_at(at), now, had) { fallen.push(had.key_at(at)) }
+  }
+
+  fallen
 }
 
 // Records sales that happen at one moment.
@@ -143,15 +207,7 @@ internal fn Ownership.record(edit self, sales: [Sale]) -> Change {
       and every name: Text { @registers.get(name) == (old @registers).get(name) }
   }
 
-  claim if succeeds {
-    every name: Text {
-      if result.former.has(name) {
-        @stakes.has(name)
-      } else {
-        identical(@stakes.get(name), (old @stakes).get(name))
-      }
-    }
-  }
+  claim if succeeds { result.leads_to(self, old self) }
 
   for sale in sales {
     for holder in [sale.seller, sale.buyer] {
@@ -162,13 +218,22 @@ internal fn Ownership.record(edit self, sales: [Sale]) -> Change {
   }
 
   sold = sales.group_by(sale => sale.company)
+  prove every company: Text {
+    sold.has(company) == sales.any(sale => sale.company == company)
+  }
+
+  prove every company, own in sold { own == sales_in(company, sales) }
   check_sales(sold, @registers)
   note_buyers(edit @holdings, sales)
   note_parents(edit @parents, sales, @registers)
   record_in(edit @registers, sold)
+  prove have_recorded_all(@registers, old @registers, sales)
+  prove every name: Text { @registers.has(name) == (old @registers).has(name) }
   prove every name, shares in @registers {
     every holder: Text {
-      if shares.has_holder(holder) { @holdings.has(holder, name) }
+      if shares.has_holder(holder) {
+        @holdings.has(holder, name) and (not @registers.has(holder) or @parents.has(name, holder))
+      }
     }
   } by {
     if sold.has(name) {
@@ -179,8 +244,13 @@ internal fn Ownership.record(edit self, sales: [Sale]) -> Change {
   affected = companies_under(sold.keys(), @registers, @holdings)
   proof unaffected_are_settled(old self, @registers, affected)
   owners = owners_behind(sales, @stakes)
+  proof only_owners_are_stale(old self, @registers, sales, affected, owners)
   former = update_stakes(affected, owners, @registers, @parents, edit @stakes) catch problem {
-    record_in(edit @registers, reversed(sold))
+    back = reversed(sold)
+    spec recorded = @registers
+    proof reversal_is_allowed(recorded, old @registers, sold, back)
+    record_in(edit @registers, back)
+    proof reversal_restores(@registers, recorded, old self, sold, back)
     fail problem
   }
 
@@ -240,16 +310,34 @@ fn record_in(edit registers: Registers, sold: SalesByCompany) {
   proved require are_allowed(sold, registers)
   claim have_recorded(registers, old registers, sold)
 
-  for company, sales in sold { registers[company].record(sales) }
+  for company, sales in sold {
+    invariant every name: Text {
+      if sold.get(name) is some(own) and not _rest.has(name) {
+        registers.get(name) is some(shares)
+          and (old registers).get(name) is some(was)
+          and shares.has_recorded(was, own)
+      } else {
+        identical(registers.get(name), (old registers).get(name))
+      }
+    }
+
+    registers[company].record(sales)
+  }
 }
 
 // The sales that give every share back.
-fn reversed(take sold: SalesByCompany) -> SalesByCompany {
-  for _, edit sales in sold {
-    sales = sales.map(sale => Sale { ..sale, seller: sale.buyer, buyer: sale.seller })
-  }
+fn reversed(sold: SalesByCompany) -> SalesByCompany {
+  claim are_reversed(result, sold)
 
-  sold
+  var back = copy sold
+  for _, edit sales in back { sales = reversed_sales(sales) }
+  back
+}
+
+fn reversed_sales(sales: [Sale]) -> List<Sale> {
+  claim is_reverse_of(result, sales) by { unfold is_reverse_of(result, sales) }
+
+  sales.map(sale => Sale { ..sale, seller: sale.buyer, buyer: sale.seller })
 }
 
 fn note_buyers(edit holdings: Mentions<Text>, sales: [Sale]) {
@@ -262,17 +350,46 @@ fn note_buyers(edit holdings: Mentions<Text>, sales: [Sale]) {
 }
 
 fn note_parents(edit parents: Mentions<Text>, sales: [Sale], registers: Registers) {
+  claim every sale in sales {
+    if registers.has(sale.buyer) { parents.has(sale.company, sale.buyer) }
+  }
+
+  claim every company: Text, holder: Text {
+    if (old parents).has(company, holder) { parents.has(company, holder) }
+  }
+
   for sale in sales {
     if registers.has(sale.buyer) { parents.add([sale.company], sale.buyer) }
+  }
+}
+
+spec fn are_behind(owners: Set<Text>, party: Text, stakes: Map<Text, Stakes>) -> Bool {
+  theirs = stakes.get(party) else return owners.has(party)
+  every owner, _ in theirs { owners.has(owner) }
+}
+
+spec fn are_behind_all(owners: Set<Text>, sales: [Sale], stakes: Map<Text, Stakes>) -> Bool {
+  every sale in sales {
+    are_behind(owners, sale.seller, stakes) and are_behind(owners, sale.buyer, stakes)
   }
 }
 
 // The final owners who are a seller or a buyer, or have a stake in one. The sales can't change
 // anyone else's stake in any company.
 fn owners_behind(sales: [Sale], stakes: Map<Text, Stakes>) -> Set<Text> {
+  proved require every _, theirs in stakes {
+    every owner, _ in theirs { not stakes.has(owner) }
+  }
+
+  claim are_behind_all(result, sales, stakes) and every owner in result { not stakes.has(owner) }
+
   var parties = Set<Text>(), owners = Set<Text>()
   for sale in sales { parties.extend([sale.seller, sale.buyer]) }
+  prove every sale in sales { parties.has(sale.seller) and parties.has(sale.buyer) }
   for party in parties {
+    invariant every done in parties { _rest.has(done) or are_behind(owners, done, stakes) }
+    invariant every owner in owners { not stakes.has(owner) }
+
     if stakes.get(party) is some(theirs) { owners.extend(theirs.keys()) } else { owners.add(party) }
   }
 
@@ -301,17 +418,4 @@ fn companies_held_by(holder: Str, registers: Registers, holdings: Mentions<Text>
   holdings.of(holder)
     .keys()
     .filter(name => registers.get(name) is some(shares) and shares.has_holder(holder))
-}
-
-proof fn unaffected_are_settled(before: Ownership, registers: Registers, affected: Set<Text>) {
-  require every name in affected { registers.has(name) and before.registers.has(name) }
-  require every name: Text {
-    affected.has(name) or identical(registers.get(name), before.registers.get(name))
-  }
-
-  require every name, shares in registers {
-    affected.has(name) or every holder in affected { not shares.has_holder(holder) }
-  }
-
-  claim are_others_settled(affected, registers, before.stakes)
 }

@@ -96,6 +96,34 @@ pub proof fn sum_of_ratios(a: Int, b: Int, c: Int, d: Int) {
   equal_ratios(x.top * y.bottom + y.top * x.bottom, x.bottom * y.bottom, a * d + c * b, b * d)
 }
 
+pub proof fn sum_over_one_bottom(a: Int, b: Int, bottom: Int) {
+  require a >= 0, b >= 0, bottom > 0
+  claim ratio(a, bottom).plus(ratio(b, bottom)) == ratio(a + b, bottom)
+
+  sum_of_ratios(a, bottom, b, bottom)
+  equal_ratios(a * bottom + b * bottom, bottom * bottom, a + b, bottom)
+}
+
+pub proof fn scaled_ratio(top: Int, bottom: Int, factor: Int) {
+  require top >= 0, bottom > 0, factor > 0
+  claim ratio(top * factor, bottom * factor) == ratio(top, bottom)
+
+  equal_ratios(top * factor, bottom * factor, top, bottom)
+}
+
+pub proof fn none_is_below_zero() {
+  claim every a: Rational { not a.is_below(zero()) } by { unfold a.is_below(zero()) }
+}
+
+pub proof fn order_is_transitive(a: Rational, b: Rational, c: Rational) {
+  require not b.is_below(a), not c.is_below(b)
+  claim not c.is_below(a)
+
+  unfold b.is_below(a)
+  unfold c.is_below(b)
+  unfold c.is_below(a)
+}
+
 pub proof fn product_of_ratios(a: Int, b: Int, c: Int, d: Int) {
   require a >= 0, b > 0, c >= 0, d > 0
   claim ratio(a, b).times(ratio(c, d)) == ratio(a * c, b * d)
@@ -116,6 +144,14 @@ pub proof fn zero_and_one(a: Rational) {
   sum_of_ratios(a.top, a.bottom, 0, 1)
   product_of_ratios(a.top, a.bottom, 0, 1)
   equal_ratios(0, a.bottom, 0, 1)
+}
+
+pub proof fn zero_and_one_for_all() {
+  claim every a: Rational {
+    a.times(zero()) == zero() and zero().times(a) == zero() and a.times(one()) == a
+  } by {
+    zero_and_one(a)
+  }
 }
 
 pub proof fn commutes(a: Rational, b: Rational) {
@@ -227,6 +263,22 @@ pub proof fn total_scaled(scaled: [Rational], numbers: [Rational], factor: Ratio
     end = numbers.size - 1
     total_scaled(scaled[..end], numbers[..end], factor)
     distributes(factor, total(numbers[..end]), last)
+  }
+}
+
+pub proof fn total_added(sums: [Rational], firsts: [Rational], seconds: [Rational]) {
+  require sums.size == firsts.size, sums.size == seconds.size
+  require every at, both in sums { both == firsts[at].plus(seconds[at]) }
+  claim total(sums) == total(firsts).plus(total(seconds))
+
+  zero_and_one(zero())
+  if sums.size > 0 {
+    end = sums.size - 1
+    (first, second) = (total(firsts[..end]), total(seconds[..end]))
+    total_added(sums[..end], firsts[..end], seconds[..end])
+    plus_associates(first.plus(second), firsts[end], seconds[end])
+    plus_swaps(first, second, firsts[end])
+    plus_associates(first.plus(firsts[end]), second, seconds[end])
   }
 }
 

@@ -6,6 +6,7 @@ import ./fraction { Fraction, total_value }
 import ./problem { Problem }
 import ./rational { Rational }
 import ./stakes { Interest, add_stake, everyone_has_the_total, through_last, value_of }
+import ./totals { are_distinct, same_terms, united }
 
 pub type Register {
   pub readonly holdings: Map<Text, Shares>,  // Whole shares, which are all that can be sold.
@@ -63,25 +64,31 @@ internal fn Register.has_holder(self, name: Str) -> Bool {
 
 internal fn Register.holders(self) -> List<Text> {
   claim every name: Text { result.has(name) == @has_holder(name) }
-  claim result.all_distinct(name => name)
+  claim are_distinct(result)
 
   @holdings.keys() + @fractions.keys().filter(name => not @holdings.has(name))
 }
 
 // A holder's part of the company.
 internal fn Register.part_of(self, holder: Str) -> Fraction {
-  claim result.value() == @part_held_by(holder)
+  claim result.value() == @part_held_by(holder) by {
+    whole = rational.ratio(@held_by(holder), 1)
+    rational.distributes(@per_share.value(), whole, value_of(@fractions, holder))
+    rational.zero_and_one(whole)
+  }
 
   whole = @per_share.times_whole(@held_by(holder))
   if @fractions.get(holder) is some(rest) { whole.plus(@per_share.times(rest)) } else { whole }
 }
 
 internal spec fn Register.part_held_by(self, holder: Text) -> Rational {
+  opaque
   @per_share.value().times(@exactly_held_by(holder))
 }
 
 // Each of these holders' part of the shares, times the interest in that holder, added up.
 internal spec fn Register.traced_through(self, interest: Interest, holders: [Text]) -> Rational {
+  opaque
   rational.total(holders.map(holder => interest.through_part(holder, @part_held_by(holder))))
 }
 

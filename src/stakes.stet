@@ -4,6 +4,7 @@ part proofs/stakes
 import ./fraction { Fraction, total_value }
 import ./problem { Problem }
 import ./rational { Rational, total }
+import ./totals { are_distinct, changed_terms, same_terms }
 
 // Each owner's part of a company. An owner with no part has no entry.
 pub type Stakes = Map<Text, Fraction>
@@ -16,6 +17,10 @@ pub spec fn value_of(stakes: Stakes, owner: Text) -> Rational {
 
 // Whether an owner has less in `stakes` than in `other`.
 pub fn has_less(owner: Str, stakes: Stakes, other: Stakes) -> Bool {
+  claim result == value_of(stakes, owner).is_below(value_of(other, owner)) by {
+    fraction.order_of_values(stake_of(stakes, owner), stake_of(other, owner))
+  }
+
   more = other.get(owner) else return false
   stake = stakes.get(owner) else return not more.is_zero()
   stake != more and stake.is_below(more)
@@ -34,18 +39,37 @@ pub spec fn add_up_to_one(stakes: Stakes) -> Bool { total_value(stakes.values())
 
 // Someone whose interest is traced through a company's holders. A final owner has all of
 // themselves, and their stake in each company. Everyone together has all of every holder.
-pub spec type Interest = everyone | owner(name: Text, stakes: Map<Text, Stakes>)
+pub spec type Interest =
+  | everyone
+  | owner(name: Text, stakes: Map<Text, Stakes>)
+  | owners(names: [Text], stakes: Map<Text, Stakes>)  // Between them.
+
+// What these owners have between them.
+pub spec fn total_among(stakes: Stakes, names: [Text]) -> Rational {
+  opaque
+  total(names.map(name => value_of(stakes, name)))
+}
 
 pub spec fn Interest.in_holder(self, holder: Text) -> Rational {
-  :owner(name, stakes) = self else return rational.one()
-  if stakes.get(holder) is some(owners) { return value_of(owners, name) }
-  if holder == name { rational.one() } else { rational.zero() }
+  match self {
+    :everyone => rational.one()
+    :owner(name, stakes) if stakes.get(holder) is some(theirs) => value_of(theirs, name)
+    :owner(name, _) => if holder == name { rational.one() } else { rational.zero() }
+    :owners(names, stakes) if stakes.get(holder) is some(theirs) => total_among(theirs, names)
+    :owners(names, _) => if names.has(holder) { rational.one() } else { rational.zero() }
+  }
 }
 
 // Each holder's part times the interest in that holder, added up.
 pub spec fn Interest.through(self, holders: Stakes) -> Rational {
   opaque
   @through_entries(holders.entry_list())
+}
+
+// The same, through just some of the holders.
+pub spec fn Interest.among(self, holders: Stakes, names: [Text]) -> Rational {
+  opaque
+  total(names.map(name => @through_part(name, value_of(holders, name))))
 }
 
 pub type Entry = MapEntry<Text, Fraction>
@@ -186,10 +210,28 @@ pub fn renew(edit stakes: Stakes, owners: Set<Text>, take fresh: Stakes) -> Stak
 
   former = stakes_of(stakes, owners)
   for owner, _ in former {
+    invariant every name: Text {
+      stakes.get(name)
+        == if former.has(name) and not _rest.has(name) and not fresh.has(name) {
+          none
+        } else {
+          (old stakes).get(name)
+        }
+    }
+
     if not fresh.has(owner) { _ = stakes.swap_remove(owner) }
   }
 
-  for owner, stake in fresh { stakes[owner] = stake }
+  spec kept = stakes
+  for owner, stake in fresh {
+    invariant every name: Text {
+      stakes.get(name)
+        == if fresh.has(name) and not _rest.has(name) { fresh.get(name) } else { kept.get(name) }
+    }
+
+    stakes[owner] = stake
+  }
+
   former
 }
 

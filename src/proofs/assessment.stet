@@ -346,3 +346,51 @@ proof fn same_stakes_do_no_harm(after: Assessment, before: Assessment, transacti
     same_stakes_keep_a_group(groups.history, period, pair, groups.threshold, first, last)
   }
 }
+
+proof fn every_loss_can_follow(before: Assessment, change: Change, ownership: Ownership) {
+  require change.leads_to(ownership, before.ownership)
+  claim can_follow_in(before.ledger, change, ownership)
+
+  prove every company, had in change.former {
+    ownership.stakes.get(company) is some(now)
+      and before.ledger.can_follow(company, now, fallen_from(had, now))
+  } by {
+    (then, now) = (before.ownership.stakes[company], ownership.stakes[company])
+    only_the_former_fall(now, then, change.owners, had)
+    if before.ledger.losses.get(company) is some(losses) {
+      up_to_date_can_follow(losses, before.threshold, then, now, fallen_from(had, now))
+    }
+  }
+}
+
+proof fn ready_losses_can_follow(
+  ready: Ledger,
+  before: Ledger,
+  change: Change,
+  date: Date,
+  ownership: Ownership,
+) {
+  require can_follow_in(before, change, ownership)
+  require identical(ready, before)
+    or has_split_in(ready, before, change.former.keys(), date, ownership)
+  claim can_follow_in(ready, change, ownership)
+
+  prove every company, had in change.former {
+    ownership.stakes.get(company) is some(now)
+      and ready.can_follow(company, now, fallen_from(had, now))
+  } by {
+    if not identical(ready, before) {
+      (key, now) = ((company, date.year), ownership.stakes[company])
+      prove ready.has_split_year(before, company, date, now)
+      ready_can_follow(
+        ready.losses[company],
+        ready.profits.get(key),
+        before.losses[company],
+        before.profits.get(key),
+        date,
+        now,
+        fallen_from(had, now),
+      )
+    }
+  }
+}

@@ -256,3 +256,284 @@ pub proof fn new_holders_are_buyers(register: Register, before: Register, sales:
     }
   }
 }
+
+spec fn Register.holder_list(self) -> [Text] {
+  opaque
+
+  claim are_distinct(result) and every name: Text { result.has(name) == @has_holder(name) }
+
+  united(@holdings.keys(), @fractions.keys())
+}
+
+// It's enough to count the holders in whom there's any interest.
+pub proof fn traced_through_some(register: Register, interest: Interest, names: [Text]) {
+  require are_distinct(names)
+  require every name: Text {
+    if register.has_holder(name) {
+      names.has(name) or interest.in_holder(name) == rational.zero()
+    }
+  }
+
+  claim register.traced(interest) == register.traced_through(interest, names)
+
+  (holdings, fractions, one) = (register.holdings, register.fractions, register.per_share.value())
+  wholes =
+    names.map(name => interest.through_part(name, rational.ratio(holdings.get(name) else 0, 1)))
+  rests = names.map(name => interest.through_part(name, value_of(fractions, name)))
+  shares = names.map(name => interest.through_part(name, register.exactly_held_by(name)))
+  parts = names.map(name => interest.through_part(name, register.part_held_by(name)))
+  wholes_among(holdings, interest, names)
+  stakes.through_is_among(interest, fractions, fractions, names)
+  unfold interest.among(fractions, names)
+  prove every at, name in names {
+    shares[at] == rests[at].plus(wholes[at]) and parts[at] == one.times(shares[at])
+  } by {
+    splits_a_part(
+      one,
+      rational.ratio(holdings.get(name) else 0, 1),
+      value_of(fractions, name),
+      interest.in_holder(name),
+    )
+  }
+
+  rational.total_added(shares, rests, wholes)
+  rational.total_scaled(parts, shares, one)
+  traced_by_shares(register, interest)
+  unfold register.traced_through(interest, names)
+}
+
+proof fn splits_a_part(one: Rational, whole: Rational, rest: Rational, weight: Rational) {
+  claim whole.plus(rest).times(weight) == rest.times(weight).plus(whole.times(weight))
+  claim one.times(whole.plus(rest)).times(weight) == one.times(whole.plus(rest).times(weight))
+
+  rational.distributes(weight, rest, whole)
+  rational.commutes(weight, rest.plus(whole))
+  rational.commutes(weight, rest)
+  rational.commutes(weight, whole)
+  rational.commutes(whole, rest)
+  rational.times_associates(one, whole.plus(rest), weight)
+}
+
+proof fn wholes_among(holdings: Map<Text, Shares>, interest: Interest, names: [Text]) {
+  require are_distinct(names)
+  require every name, _ in holdings {
+    names.has(name) or interest.in_holder(name) == rational.zero()
+  }
+
+  claim through_wholes(interest, holdings.entry_list()) == rational.total(
+    names.map(name => interest.through_part(name, rational.ratio(holdings.get(name) else 0, 1)))
+  )
+
+  rational.zero_and_one_for_all()
+  prove holdings.entry_list()
+      .map(held => interest.through_part(held.key, rational.ratio(held.value, 1)))
+    == holdings.keys()
+      .map(name => interest.through_part(name, rational.ratio(holdings.get(name) else 0, 1)))
+  same_terms(
+    holdings.keys(),
+    name => interest.through_part(name, rational.ratio(holdings.get(name) else 0, 1)),
+    names,
+    name => interest.through_part(name, rational.ratio(holdings.get(name) else 0, 1)),
+  )
+}
+
+pub proof fn through_last_holder(register: Register, interest: Interest, names: [Text]) {
+  claim register.traced_through(interest, names)
+    == if names.last() is some(last) {
+      register.traced_through(interest, names[..names.size - 1])
+        .plus(interest.through_part(last, register.part_held_by(last)))
+    } else {
+      rational.zero()
+    }
+
+  unfold register.traced_through(interest, names)
+  if names.size > 0 {
+    unfold register.traced_through(interest, names[..names.size - 1])
+    totals.last_term_adds(names, name => interest.through_part(name, register.part_held_by(name)))
+  }
+}
+
+pub proof fn traces_nothing(register: Register, interest: Interest) {
+  require every name: Text {
+    if register.has_holder(name) { interest.in_holder(name) == rational.zero() }
+  }
+
+  claim register.traced(interest) == rational.zero()
+
+  traced_through_some(register, interest, [])
+  through_last_holder(register, interest, [])
+}
+
+// What's traced for some owners between them is what's traced for each, added up.
+pub proof fn traced_for_each(register: Register, names: [Text], all: Map<Text, stakes.Stakes>) {
+  require are_distinct(names)
+  claim register.traced(:owners(names, all))
+    == rational.total(names.map(name => register.traced(:owner(name, all))))
+
+  together = Interest.owners(names, all)
+  if names.last() is some(last) {
+    rest = names[..names.size - 1]
+    traced_for_each(register, rest, all)
+    totals.last_term_adds(names, name => register.traced(:owner(name, all)))
+    (others, own) = (Interest.owners(rest, all), Interest.owner(last, all))
+    prove every holder: Text {
+      together.in_holder(holder) == others.in_holder(holder).plus(own.in_holder(holder))
+    } by {
+      stakes.one_more_owner(names, all, holder)
+    }
+
+    traced_adds(register, together, others, own)
+  } else {
+    prove every holder: Text { together.in_holder(holder) == rational.zero() } by {
+      stakes.one_more_owner(names, all, holder)
+    }
+
+    traces_nothing(register, together)
+  }
+}
+
+spec fn Register.terms(self, interest: Interest, names: [Text]) -> [Rational] {
+  claim result.size == names.size
+  claim every at, name in names {
+    result[at] == interest.through_part(name, @part_held_by(name))
+  }
+
+  names.map(name => interest.through_part(name, @part_held_by(name)))
+}
+
+proof fn traced_adds(register: Register, both: Interest, first: Interest, second: Interest) {
+  require every holder: Text {
+    both.in_holder(holder) == first.in_holder(holder).plus(second.in_holder(holder))
+  }
+
+  claim register.traced(both) == register.traced(first).plus(register.traced(second))
+
+  names = register.holder_list()
+  traced_through_some(register, both, names)
+  traced_through_some(register, first, names)
+  traced_through_some(register, second, names)
+  unfold register.traced_through(both, names)
+  unfold register.traced_through(first, names)
+  unfold register.traced_through(second, names)
+  prove every at, name in names {
+    register.terms(both, names)[at]
+      == register.terms(first, names)[at].plus(register.terms(second, names)[at])
+  } by {
+    rational.distributes(register.part_held_by(name), first.in_holder(name), second.in_holder(name))
+  }
+
+  rational.total_added(
+    register.terms(both, names),
+    register.terms(first, names),
+    register.terms(second, names),
+  )
+}
+
+// Each holder's part in one register times the interest in them, plus that in another times
+// `level`.
+spec fn mixed_terms(
+  first: Register,
+  second: Register,
+  interest: Interest,
+  level: Rational,
+  names: [Text],
+) -> [Rational] {
+  claim result.size == names.size and every at, name in names {
+    result[at] == interest.through_part(name, first.part_held_by(name))
+      .plus(level.times(second.part_held_by(name)))
+  }
+
+  names.map(
+    name => interest.through_part(name, first.part_held_by(name))
+      .plus(level.times(second.part_held_by(name)))
+  )
+}
+
+proof fn mixed_total(
+  first: Register,
+  second: Register,
+  interest: Interest,
+  level: Rational,
+  names: [Text],
+) {
+  require are_distinct(names)
+  require every name: Text {
+    names.has(name) == (first.has_holder(name) or second.has_holder(name))
+  }
+
+  claim rational.total(mixed_terms(first, second, interest, level, names))
+    == first.traced(interest).plus(level)
+
+  traced_through_some(first, interest, names)
+  traced_through_some(second, :everyone, names)
+  unfold first.traced_through(interest, names)
+  unfold second.traced_through(:everyone, names)
+  everyone_holds_all(second)
+  rational.zero_and_one_for_all()
+  levels = names.map(name => level.times(second.part_held_by(name)))
+  rational.total_scaled(levels, second.terms(:everyone, names), level)
+  rational.total_added(
+    mixed_terms(first, second, interest, level, names),
+    first.terms(interest, names),
+    levels,
+  )
+}
+
+// Moving shares among holders in whom the interest is the same leaves it as it was.
+proof fn moves_keep_traced(after: Register, before: Register, interest: Interest, level: Rational) {
+  require every name: Text {
+    after.part_held_by(name) == before.part_held_by(name) or interest.in_holder(name) == level
+  }
+
+  claim after.traced(interest) == before.traced(interest)
+
+  names = united(after.holder_list(), before.holder_list())
+  mixed_total(after, before, interest, level, names)
+  mixed_total(before, after, interest, level, names)
+  (ahead, behind) = (
+    mixed_terms(after, before, interest, level, names),
+    mixed_terms(before, after, interest, level, names),
+  )
+  prove every at, name in names { ahead[at] == behind[at] } by {
+    (has, had) = (after.part_held_by(name), before.part_held_by(name))
+    rational.commutes(level, has)
+    rational.commutes(level, had)
+    rational.commutes(level.times(has), level.times(had))
+  }
+
+  prove ahead == behind
+  rational.plus_cancels(after.traced(interest), before.traced(interest), level)
+}
+
+pub proof fn sales_keep_traced(
+  after: Register,
+  before: Register,
+  sales: [Sale],
+  interest: Interest,
+  level: Rational,
+) {
+  require after.has_recorded(before, sales)
+  require every sale in sales {
+    interest.in_holder(sale.seller) == level and interest.in_holder(sale.buyer) == level
+  }
+
+  claim after.traced(interest) == before.traced(interest)
+
+  prove every name: Text {
+    interest.in_holder(name) == level or (sold_by(name, sales) == 0 and bought_by(name, sales) == 0)
+  }
+
+  moves_keep_traced(after, before, interest, level)
+}
+
+pub proof fn no_sales_change_nothing(after: Register, before: Register) {
+  require after.has_recorded(before, [])
+  claim after == before
+  claim every interest: Interest { after.traced(interest) == before.traced(interest) } by {
+    sales_keep_traced(after, before, [], interest, rational.zero())
+  }
+
+  prove every name: Text { after.holdings.get(name) == before.holdings.get(name) } by {
+    prove after.held_by(name) == before.held_by(name)
+  }
+}

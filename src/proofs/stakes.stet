@@ -195,3 +195,112 @@ proof fn through_first_owners(owners: Stakes, count: Int, name: Text, stakes: Ma
     rational.zero_and_one(rational.zero())
   }
 }
+
+// It's enough to count the holders whose part passes on any of the interest.
+pub proof fn through_is_among(interest: Interest, holders: Stakes, all: Stakes, names: [Text]) {
+  require are_distinct(names)
+  require every name in names { value_of(holders, name) == value_of(all, name) }
+  require every name, _ in holders {
+    names.has(name) or interest.in_holder(name) == rational.zero()
+  }
+
+  claim interest.through(holders) == interest.among(all, names)
+
+  unfold interest.through(holders)
+  unfold interest.among(all, names)
+  rational.zero_and_one_for_all()
+  prove holders.entry_list().map(entry => interest.through_part(entry.key, entry.value.value()))
+    == holders.keys().map(name => interest.through_part(name, value_of(holders, name)))
+  same_terms(
+    holders.keys(),
+    name => interest.through_part(name, value_of(holders, name)),
+    names,
+    name => interest.through_part(name, value_of(all, name)),
+  )
+}
+
+pub proof fn among_final_owners(
+  all: Stakes,
+  names: [Text],
+  owner: Text,
+  stakes: Map<Text, Stakes>,
+) {
+  require are_distinct(names), names.has(owner), every name in names { not stakes.has(name) }
+  claim Interest.owner(owner, stakes).among(all, names) == value_of(all, owner)
+
+  interest = Interest.owner(owner, stakes)
+  unfold interest.among(all, names)
+  rational.zero_and_one_for_all()
+  totals.one_term(names, name => interest.through_part(name, value_of(all, name)), owner)
+}
+
+pub proof fn among_themselves(all: Stakes, names: [Text], stakes: Map<Text, Stakes>) {
+  require every name in names { not stakes.has(name) }
+  claim Interest.owners(names, stakes).among(all, names) == total_among(all, names)
+
+  interest = Interest.owners(names, stakes)
+  unfold interest.among(all, names)
+  unfold total_among(all, names)
+  rational.zero_and_one_for_all()
+  prove names.map(name => interest.through_part(name, value_of(all, name)))
+    == names.map(name => value_of(all, name))
+}
+
+pub proof fn total_among_all(stakes: Stakes, names: [Text]) {
+  require are_distinct(names), every name, _ in stakes { names.has(name) }
+  claim total_among(stakes, names) == total_value(stakes.values())
+
+  unfold total_among(stakes, names)
+  prove stakes.values().map(stake => stake.value())
+    == stakes.keys().map(name => value_of(stakes, name))
+  same_terms(stakes.keys(), name => value_of(stakes, name), names, name => value_of(stakes, name))
+}
+
+pub proof fn one_more_owner(names: [Text], stakes: Map<Text, Stakes>, holder: Text) {
+  require are_distinct(names)
+  claim Interest.owners(names, stakes).in_holder(holder)
+    == if names.last() is some(last) {
+      Interest.owners(names[..names.size - 1], stakes)
+        .in_holder(holder)
+        .plus(Interest.owner(last, stakes).in_holder(holder))
+    } else {
+      rational.zero()
+    }
+
+  rational.zero_and_one(rational.one())
+  rational.zero_and_one(rational.zero())
+  if stakes.get(holder) is some(theirs) {
+    unfold total_among(theirs, names)
+    if names.size > 0 {
+      unfold total_among(theirs, names[..names.size - 1])
+      totals.last_term_adds(names, name => value_of(theirs, name))
+    }
+  }
+}
+
+// If some owners have as much between them as they had, and the rest are as they were, so is the
+// total.
+pub proof fn total_is_kept(now: Stakes, before: Stakes, names: [Text]) {
+  require are_distinct(names), total_among(now, names) == total_among(before, names)
+  require every name: Text { names.has(name) or now.get(name) == before.get(name) }
+  claim total_value(now.values()) == total_value(before.values())
+
+  total_among_all(now, now.keys())
+  total_among_all(before, before.keys())
+  unfold total_among(now, now.keys())
+  unfold total_among(before, before.keys())
+  unfold total_among(now, names)
+  unfold total_among(before, names)
+  changed_terms(
+    before.keys(),
+    name => value_of(before, name),
+    now.keys(),
+    name => value_of(now, name),
+    names,
+  )
+  rational.plus_cancels(
+    total_value(now.values()),
+    total_value(before.values()),
+    total_among(now, names),
+  )
+}
