@@ -217,6 +217,16 @@ proof fn lowest_values(lowest: Stakes, before: Stakes, now: Stakes) {
   }
 }
 
+pub proof fn following_leaves_within(
+  after: Continuity,
+  before: Continuity,
+  cause: Cause,
+  now: Stakes,
+) {
+  require after.has_followed(before, cause, now)
+  claim after.is_within(now)
+}
+
 // The losses that are taken to be at risk before a sale are just those that it goes on to forfeit.
 pub proof fn breaks_as_foreseen(after: Continuity, before: Continuity, cause: Cause, now: Stakes) {
   require after.has_followed(before, cause, now)

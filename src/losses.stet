@@ -4,8 +4,8 @@ part proofs/losses
 
 import time { Date, Year }
 import ./continuity {
-  Continuity, breaks_as_foreseen, fresh_can_follow, only_the_fallen_are_below,
-  same_stakes_break_nothing,
+  Continuity, breaks_as_foreseen, following_leaves_within, fresh_can_follow,
+  only_the_fallen_are_below, same_stakes_break_nothing,
 }
 import ./days { Days, accrued_before, accrued_in, last_day_of }
 import ./facts { Amount, Cause, Dollars }

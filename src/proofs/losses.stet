@@ -11,6 +11,18 @@ pub proof fn following_updates(
   require every loss in before.by_year { loss.continuity.threshold == threshold }
   require losses.have_followed(before, cause, now)
   claim losses.are_up_to_date(threshold, now)
+
+  // Taking one loss at a time keeps the search short.
+  prove every at, loss in losses.by_year {
+    loss.continuity.threshold == threshold
+      and (loss.available() == 0 or loss.continuity.is_within(now))
+  } by {
+    was = before.by_year[at]
+    prove loss.has_followed(was, cause, now)
+    if was.available() > 0 {
+      following_leaves_within(loss.continuity, was.continuity, cause, now)
+    }
+  }
 }
 
 // So a sale can skip the companies whose stakes it leaves alone.
