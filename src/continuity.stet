@@ -26,7 +26,6 @@ internal fn Continuity.new(threshold: Fraction, opening: Stakes) -> Continuity {
   claim identical(result.opening, opening) and identical(result.lowest, opening)
 
   kept = Fraction.ratio(1, 1)
-  proof rational.equal_ratios(kept.top(), kept.bottom(), 1, 1)
   proof fraction.is_the_school_sum(kept, opening.values())
   Continuity { threshold, opening, lowest: opening, kept }
 }
@@ -57,7 +56,6 @@ internal fn Continuity.follow(edit self, cause: Cause, now: Stakes, fallen: [Tex
     @lowest[owner] = stake_of(now, owner)
   }
 
-  proof lowering_is_lowest(@lowest, old @lowest, now, owners)
   proof lowest_values(@lowest, old @lowest, now)
   proof fraction.is_the_school_sum(@kept, @lowest.values())
   if @kept.is_below(@threshold) { @broken_by = cause }
@@ -92,8 +90,6 @@ fn Continuity.kept_after(self, owners: [Text], now: Stakes) -> Fraction {
   proved require are_below_lowest(owners, @lowest, now)
   claim result.value() == rational.total(lowered(@lowest, now))
 
-  proof unfold common_value(@lowest, @lowest)
-  proof unfold common_value(@lowest, now)
   proof rational.none_is_below_zero()
   prove smaller_stakes(@lowest.keys(), @lowest, @lowest) == @lowest.values().map(low => low.value())
   prove smaller_stakes(@lowest.keys(), @lowest, now) == lowered(@lowest, now)
@@ -184,11 +180,9 @@ pub proof fn only_the_fallen_are_below(
 
   claim continuity.can_follow(now, fallen)
 
-  unfold continuity.can_follow(now, fallen)
   prove every owner, low in continuity.lowest {
     fallen.has(owner) or not value_of(now, owner).is_below(low.value())
   } by {
-    rational.order_of_ratios(0, 1, low.top(), low.bottom())
     if then.get(owner) is some(stake) { fraction.order_of_values(stake, low) }
     if not fallen.has(owner) {
       rational.order_is_transitive(low.value(), value_of(then, owner), value_of(now, owner))
@@ -199,9 +193,6 @@ pub proof fn only_the_fallen_are_below(
 pub proof fn fresh_can_follow(continuity: Continuity, now: Stakes, fallen: [Text]) {
   require identical(continuity.lowest, now), are_distinct(fallen)
   claim continuity.can_follow(now, fallen)
-
-  unfold continuity.can_follow(now, fallen)
-  prove every number: Rational { not number.is_below(number) } by { unfold number.is_below(number) }
 }
 
 proof fn lowest_values(lowest: Stakes, before: Stakes, now: Stakes) {

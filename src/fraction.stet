@@ -237,7 +237,6 @@ pub fn sum(fractions: [Fraction]) -> Fraction {
   if fractions is [only] { return only }
   var top = Nat.from_u64(0), bottom = Nat.from_u64(1)
   for at, fraction in fractions {
-    invariant bottom.value() > 0
     invariant rational.ratio(top.value(), bottom.value()) == total_value(fractions[..at])
 
     proof last_value_adds(fractions[..=at])
@@ -264,8 +263,6 @@ proof fn last_value_adds(fractions: [Fraction]) {
   }
 
   claim if fractions.size == 1 { total_value(fractions) == fractions[0].value() }
-
-  if fractions.last() is some(last) { rational.zero_and_one(last.value()) }
 }
 
 proof fn adds_scaled(top: Int, bottom: Int, scale: Int, added: Fraction, times: Int) {
@@ -273,7 +270,6 @@ proof fn adds_scaled(top: Int, bottom: Int, scale: Int, added: Fraction, times: 
   claim rational.ratio(top * scale + added.top() * times, bottom * scale)
     == rational.ratio(top, bottom).plus(added.value())
 
-  rational.scaled_ratio(top, bottom, scale)
   rational.scaled_ratio(added.top(), added.bottom(), times)
   rational.sum_over_one_bottom(top * scale, added.top() * times, bottom * scale)
 }
@@ -285,7 +281,6 @@ proof fn school_sum_is_the_total(fractions: [Fraction]) {
   if fractions.last() is some(last) {
     rest = fractions[..fractions.size - 1]
     school_sum_is_the_total(rest)
-    last_value_adds(fractions)
     rational.sum_of_ratios(sum_top(rest), sum_bottom(rest), last.top(), last.bottom())
   }
 }
@@ -295,7 +290,6 @@ internal proof fn is_the_school_sum(total: Fraction, fractions: [Fraction]) {
   claim total.equals(sum_top(fractions), sum_bottom(fractions))
 
   school_sum_is_the_total(fractions)
-  rational.equal_ratios(total.top(), total.bottom(), sum_top(fractions), sum_bottom(fractions))
 }
 
 // Prints "49%" or "12.5%". If two places aren't enough it prints "66.66...%", and never rounds up,

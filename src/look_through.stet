@@ -138,8 +138,6 @@ pub fn opening_stakes(
       identical(stakes.get(pending.keys()[done]), some(solved[done]))
     }
 
-    invariant every name, _ in stakes { pending.has(name) }
-
     stakes[pending.key_at(at)] = row
   }
 
@@ -337,7 +335,7 @@ fn row_for(
   var row = Stakes()
   proof credits_nobody(row, shares, pending, owners, stakes)
   for at, holder in holders {
-    invariant every name, _ in row { pending.has(name) or owners.has(name) }
+    // The row says what the holders so far do.
     invariant has_credited(row, shares, holders[..at], pending, owners, stakes)
 
     spec before = row

@@ -87,12 +87,6 @@ fn parents_in(registers: Registers) -> Mentions<Text> {
 
   var parents = Mentions<Text>.new()
   for name, shares in registers {
-    invariant every done, had in registers {
-      _rest.has(done) or every holder, _ in registers {
-        if had.has_holder(holder) { parents.has(done, holder) }
-      }
-    }
-
     spec before = parents
     holders = shares.holders()
     for at, holder in holders {
@@ -335,7 +329,7 @@ fn reversed(sold: SalesByCompany) -> SalesByCompany {
 }
 
 fn reversed_sales(sales: [Sale]) -> List<Sale> {
-  claim is_reverse_of(result, sales) by { unfold is_reverse_of(result, sales) }
+  claim is_reverse_of(result, sales)
 
   sales.map(sale => Sale { ..sale, seller: sale.buyer, buyer: sale.seller })
 }

@@ -112,16 +112,12 @@ pub proof fn scaled_ratio(top: Int, bottom: Int, factor: Int) {
 }
 
 pub proof fn none_is_below_zero() {
-  claim every a: Rational { not a.is_below(zero()) } by { unfold a.is_below(zero()) }
+  claim every a: Rational { not a.is_below(zero()) }
 }
 
 pub proof fn order_is_transitive(a: Rational, b: Rational, c: Rational) {
   require not b.is_below(a), not c.is_below(b)
   claim not c.is_below(a)
-
-  unfold b.is_below(a)
-  unfold c.is_below(b)
-  unfold c.is_below(a)
 }
 
 pub proof fn product_of_ratios(a: Int, b: Int, c: Int, d: Int) {
@@ -149,8 +145,6 @@ pub proof fn zero_and_one(a: Rational) {
 pub proof fn zero_and_one_for_all() {
   claim every a: Rational {
     a.times(zero()) == zero() and zero().times(a) == zero() and a.times(one()) == a
-  } by {
-    zero_and_one(a)
   }
 }
 
@@ -271,7 +265,6 @@ pub proof fn total_added(sums: [Rational], firsts: [Rational], seconds: [Rationa
   require every at, both in sums { both == firsts[at].plus(seconds[at]) }
   claim total(sums) == total(firsts).plus(total(seconds))
 
-  zero_and_one(zero())
   if sums.size > 0 {
     end = sums.size - 1
     (first, second) = (total(firsts[..end]), total(seconds[..end]))

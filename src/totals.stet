@@ -116,7 +116,7 @@ proof fn changed_and_rest(names: [Text], term: fn(Text) -> Rational, changed: [T
 
   all = united(changed, names)
   same_terms(names, term, all, term)
-  prove all.map(term) == changed.map(term) + rest.map(term) by { unfold united(changed, names) }
+  prove all.map(term) == changed.map(term) + rest.map(term)
   rational.total_of_both(changed.map(term), rest.map(term))
 }
 
@@ -125,5 +125,4 @@ proof fn regroups(was: Rational, same: Rational, now: Rational) {
 
   rational.plus_swaps(was, same, now)
   rational.plus_swaps(now, same, was)
-  rational.commutes(was, now)
 }

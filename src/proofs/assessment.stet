@@ -381,7 +381,6 @@ proof fn ready_losses_can_follow(
   } by {
     if not identical(ready, before) {
       (key, now) = ((company, date.year), ownership.stakes[company])
-      prove ready.has_split_year(before, company, date, now)
       ready_can_follow(
         ready.losses[company],
         ready.profits.get(key),

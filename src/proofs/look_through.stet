@@ -107,14 +107,6 @@ proof fn credits_nobody(
 ) {
   require row.is_empty()
   claim has_credited(row, shares, [], pending, owners, stakes)
-
-  unfold has_credited(row, shares, [], pending, owners, stakes)
-  prove every interest: Interest {
-    interest.through(row) == shares.traced_through(interest, [])
-  } by {
-    unfold interest.through(row)
-    through_last_holder(shares, interest, [])
-  }
 }
 
 // `passed` is the owners' stakes in the last holder, if that's a company that isn't pending.
@@ -201,14 +193,11 @@ proof fn row_is_complete(
 
   claim is_row_for(row, shares, pending, owners, stakes)
 
-  unfold has_credited(row, shares, holders, pending, owners, stakes)
-  unfold is_row_for(row, shares, pending, owners, stakes)
   prove every interest: Interest {
     if are_all_counted(interest, shares, pending, owners, stakes) {
       interest.through(row) == shares.traced(interest)
     }
   } by {
-    unfold are_all_counted(interest, shares, pending, owners, stakes)
     traced_through_some(shares, interest, holders)
   }
 }
@@ -293,8 +282,6 @@ proof fn elimination_solves(
 
   claim has_only(rows, pending, owners) and solves(rows, pending, owners, registers, stakes)
 
-  unfold restates(rows, start, companies)
-  unfold solves(rows, pending, owners, registers, stakes)
   prove every at, row in start {
     every name, _ in row { pending.has(name) or owners.has(name) }
   } by {
@@ -312,11 +299,7 @@ proof fn elimination_solves(
   } by {
     prove every at, company in companies {
       interest.through(start[at]) == registers[company].traced(interest)
-    } by {
-      unfold is_row_for(start[at], registers[company], pending, owners, stakes)
     }
-
-    prove balances(interest, companies, start) == agrees_with(interest, companies, registers)
   }
 }
 
@@ -403,14 +386,11 @@ proof fn opening_is_looked_through(
     are_all_counted(:everyone, registers[company], pending, owners, empty)
       and registers[company].traced(:everyone) == rational.one()
   } by {
-    unfold are_all_counted(:everyone, registers[company], pending, owners, empty)
     everyone_holds_all(registers[company])
   }
 
   prove balances(:everyone, companies, rows) by {
-    prove is_counted_in_all(:everyone, pending, owners, registers, empty)
     prove agrees_with(:everyone, companies, registers)
-    unfold solves(rows, pending, owners, registers, empty)
   }
 
   prove every _, theirs in stakes {
@@ -542,10 +522,7 @@ proof fn update_is_looked_through(
   require every at, company in pending.keys() { has_row(stakes, company, owners, rows[at]) }
   claim are_looked_through(registers, stakes)
 
-  unfold is_right_but_for(pending, owners, registers, before)
   prove every name: Text { stakes.has(name) == registers.has(name) }
-  prove has_solution(rows, pending, owners, registers, before, stakes)
-  prove keeps_others(stakes, before, owners)
   prove every at, company in pending.keys() { is_looked_through(company, registers, stakes) } by {
     pending_is_looked_through(rows, pending, owners, registers, before, stakes, at)
   }

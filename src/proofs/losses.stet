@@ -18,7 +18,6 @@ pub proof fn following_updates(
       and (loss.available() == 0 or loss.continuity.is_within(now))
   } by {
     was = before.by_year[at]
-    prove loss.has_followed(was, cause, now)
     if was.available() > 0 {
       following_leaves_within(loss.continuity, was.continuity, cause, now)
     }

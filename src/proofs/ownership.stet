@@ -95,12 +95,9 @@ proof fn only_owners_are_stale(
   require every owner in owners { not before.registers.has(owner) }
   claim is_right_but_for(affected, owners, registers, before.stakes)
 
-  unfold is_right_but_for(affected, owners, registers, before.stakes)
-  prove every name: Text { registers.has(name) == before.registers.has(name) }
   prove every company in affected {
     are_others_right(company, owners, registers, before.stakes)
   } by {
-    prove registers.has(company)
     if sales.any(sale => sale.company == company) {
       other_owners_are_right(before, registers, sales_in(company, sales), owners, company)
     } else {
@@ -142,8 +139,6 @@ proof fn reversal_is_allowed(
   } by {
     prove sold.has(company)
     unfold is_reverse_of(returned, sold[company])
-    prove before[company].allows(sold[company])
-      and registers[company].has_recorded(before[company], sold[company])
   }
 }
 

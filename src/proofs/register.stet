@@ -203,7 +203,6 @@ proof fn regroups(
 
   rational.distributes(weight, whole, rest)
   rational.plus_swaps(rests, of_rest, wholes.plus(of_whole))
-  rational.plus_associates(rests, wholes, of_whole)
   rational.plus_associates(rests.plus(wholes), of_whole, of_rest)
 }
 
@@ -284,7 +283,6 @@ pub proof fn traced_through_some(register: Register, interest: Interest, names: 
   parts = names.map(name => interest.through_part(name, register.part_held_by(name)))
   wholes_among(holdings, interest, names)
   stakes.through_is_among(interest, fractions, fractions, names)
-  unfold interest.among(fractions, names)
   prove every at, name in names {
     shares[at] == rests[at].plus(wholes[at]) and parts[at] == one.times(shares[at])
   } by {
@@ -299,7 +297,6 @@ pub proof fn traced_through_some(register: Register, interest: Interest, names: 
   rational.total_added(shares, rests, wholes)
   rational.total_scaled(parts, shares, one)
   traced_by_shares(register, interest)
-  unfold register.traced_through(interest, names)
 }
 
 proof fn splits_a_part(one: Rational, whole: Rational, rest: Rational, weight: Rational) {
@@ -307,10 +304,6 @@ proof fn splits_a_part(one: Rational, whole: Rational, rest: Rational, weight: R
   claim one.times(whole.plus(rest)).times(weight) == one.times(whole.plus(rest).times(weight))
 
   rational.distributes(weight, rest, whole)
-  rational.commutes(weight, rest.plus(whole))
-  rational.commutes(weight, rest)
-  rational.commutes(weight, whole)
-  rational.commutes(whole, rest)
   rational.times_associates(one, whole.plus(rest), weight)
 }
 
@@ -346,9 +339,7 @@ pub proof fn through_last_holder(register: Register, interest: Interest, names: 
       rational.zero()
     }
 
-  unfold register.traced_through(interest, names)
   if names.size > 0 {
-    unfold register.traced_through(interest, names[..names.size - 1])
     totals.last_term_adds(names, name => interest.through_part(name, register.part_held_by(name)))
   }
 }
@@ -361,7 +352,6 @@ pub proof fn traces_nothing(register: Register, interest: Interest) {
   claim register.traced(interest) == rational.zero()
 
   traced_through_some(register, interest, [])
-  through_last_holder(register, interest, [])
 }
 
 // What's traced for some owners between them is what's traced for each, added up.
@@ -374,7 +364,6 @@ pub proof fn traced_for_each(register: Register, names: [Text], all: Map<Text, s
   if names.last() is some(last) {
     rest = names[..names.size - 1]
     traced_for_each(register, rest, all)
-    totals.last_term_adds(names, name => register.traced(:owner(name, all)))
     (others, own) = (Interest.owners(rest, all), Interest.owner(last, all))
     prove every holder: Text {
       together.in_holder(holder) == others.in_holder(holder).plus(own.in_holder(holder))
@@ -384,10 +373,6 @@ pub proof fn traced_for_each(register: Register, names: [Text], all: Map<Text, s
 
     traced_adds(register, together, others, own)
   } else {
-    prove every holder: Text { together.in_holder(holder) == rational.zero() } by {
-      stakes.one_more_owner(names, all, holder)
-    }
-
     traces_nothing(register, together)
   }
 }
@@ -412,9 +397,6 @@ proof fn traced_adds(register: Register, both: Interest, first: Interest, second
   traced_through_some(register, both, names)
   traced_through_some(register, first, names)
   traced_through_some(register, second, names)
-  unfold register.traced_through(both, names)
-  unfold register.traced_through(first, names)
-  unfold register.traced_through(second, names)
   prove every at, name in names {
     register.terms(both, names)[at]
       == register.terms(first, names)[at].plus(register.terms(second, names)[at])
@@ -466,8 +448,6 @@ proof fn mixed_total(
 
   traced_through_some(first, interest, names)
   traced_through_some(second, :everyone, names)
-  unfold first.traced_through(interest, names)
-  unfold second.traced_through(:everyone, names)
   everyone_holds_all(second)
   rational.zero_and_one_for_all()
   levels = names.map(name => level.times(second.part_held_by(name)))
@@ -497,11 +477,8 @@ proof fn moves_keep_traced(after: Register, before: Register, interest: Interest
   prove every at, name in names { ahead[at] == behind[at] } by {
     (has, had) = (after.part_held_by(name), before.part_held_by(name))
     rational.commutes(level, has)
-    rational.commutes(level, had)
-    rational.commutes(level.times(has), level.times(had))
   }
 
-  prove ahead == behind
   rational.plus_cancels(after.traced(interest), before.traced(interest), level)
 }
 
@@ -531,9 +508,5 @@ pub proof fn no_sales_change_nothing(after: Register, before: Register) {
   claim after == before
   claim every interest: Interest { after.traced(interest) == before.traced(interest) } by {
     sales_keep_traced(after, before, [], interest, rational.zero())
-  }
-
-  prove every name: Text { after.holdings.get(name) == before.holdings.get(name) } by {
-    prove after.held_by(name) == before.held_by(name)
   }
 }

@@ -229,7 +229,6 @@ pub proof fn among_final_owners(
   claim Interest.owner(owner, stakes).among(all, names) == value_of(all, owner)
 
   interest = Interest.owner(owner, stakes)
-  unfold interest.among(all, names)
   rational.zero_and_one_for_all()
   totals.one_term(names, name => interest.through_part(name, value_of(all, name)), owner)
 }
@@ -239,8 +238,6 @@ pub proof fn among_themselves(all: Stakes, names: [Text], stakes: Map<Text, Stak
   claim Interest.owners(names, stakes).among(all, names) == total_among(all, names)
 
   interest = Interest.owners(names, stakes)
-  unfold interest.among(all, names)
-  unfold total_among(all, names)
   rational.zero_and_one_for_all()
   prove names.map(name => interest.through_part(name, value_of(all, name)))
     == names.map(name => value_of(all, name))
@@ -250,9 +247,9 @@ pub proof fn total_among_all(stakes: Stakes, names: [Text]) {
   require are_distinct(names), every name, _ in stakes { names.has(name) }
   claim total_among(stakes, names) == total_value(stakes.values())
 
-  unfold total_among(stakes, names)
   prove stakes.values().map(stake => stake.value())
     == stakes.keys().map(name => value_of(stakes, name))
+
   same_terms(stakes.keys(), name => value_of(stakes, name), names, name => value_of(stakes, name))
 }
 
@@ -271,10 +268,7 @@ pub proof fn one_more_owner(names: [Text], stakes: Map<Text, Stakes>, holder: Te
   rational.zero_and_one(rational.zero())
   if stakes.get(holder) is some(theirs) {
     unfold total_among(theirs, names)
-    if names.size > 0 {
-      unfold total_among(theirs, names[..names.size - 1])
-      totals.last_term_adds(names, name => value_of(theirs, name))
-    }
+    if names.size > 0 { unfold total_among(theirs, names[..names.size - 1]) }
   }
 }
 
@@ -287,10 +281,6 @@ pub proof fn total_is_kept(now: Stakes, before: Stakes, names: [Text]) {
 
   total_among_all(now, now.keys())
   total_among_all(before, before.keys())
-  unfold total_among(now, now.keys())
-  unfold total_among(before, before.keys())
-  unfold total_among(now, names)
-  unfold total_among(before, names)
   changed_terms(
     before.keys(),
     name => value_of(before, name),
