@@ -5,8 +5,8 @@ None.
 
 ## Rules that must always hold
 1. A loss survives only while its final owners' lowest stakes since it arose add up to the threshold.
-2. Ownership is exact: no rounding ever saves or forfeits a loss, and the final owners' stakes in a
-   company add up to one.
+2. Ownership is exact: no rounding ever saves or forfeits a loss, or changes which sale is blamed,
+   however large the register. The final owners' stakes in a company add up to one.
 3. Buying shares back never restores a forfeited loss.
 4. The oldest usable loss is spent first.
 5. No dollar of a loss is deducted twice, by one company or by two, and none goes missing: each is

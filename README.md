@@ -166,7 +166,7 @@ count whole shares, and its `fractions` have any part of a share that a split le
 
 ## What's proved, and what's tested
 
-The proofs are about the library's `assess` and `preview`. They share these limits:
+The proofs are about the library's `assess`, `forecast` and `preview`. They share these limits:
 - Reading a case and printing a report are only tested.
 - They don't show that a valid case gets an answer, or that the program never panics.
 - `assess` takes a case's facts one at a time, and most rules are proved of each such step. That it
@@ -175,11 +175,12 @@ The proofs are about the library's `assess` and `preview`. They share these limi
 ### Proved
 
 Shares and stakes:
-- Fractions are added, multiplied, divided and compared exactly.
+- Fractions are added, subtracted, multiplied, divided and compared exactly.
 - A sale or a deal moves just the shares that were sold. Nobody sells more than they held just before
   it, counting every share split up to then.
 - A share split gives each holder exactly `new_shares` for every `old_shares`, in that company alone.
   It changes no stake, loss or profit, and breaks no group.
+- A case that lists the same share split twice gets no answer.
 - Everyone ends with their opening shares, changed by each purchase, sale and share split in turn.
 - An owner's stake is what they hold directly plus what they hold through companies, even where
   companies hold each other or themselves. Each company's stakes always add up to one, and none belongs
@@ -227,12 +228,15 @@ A proposed sale:
   of a loss itself, or more of some year's loss would be forfeited in the end.
 - A row's amount destroyed is the larger of those two amounts. But it's only tested that the right rows
   are listed, and that each is worked out from its own company's loss for its own year.
-- A preview is refused exactly when its sale names a deal, or the case is refused with the sale or
-  without it.
+- A forecast lists, in order, just the rulings on group transfers that allow a different amount once the
+  sale is recorded, each as it is both ways. It pairs them by their place in the report, and it's only
+  tested that a sale leaves each transfer in its place.
+- A preview or a forecast is refused exactly when its sale names a deal, or the case is refused with the
+  sale or without it.
 
 ### Checked on every call
 
-Reducing a fraction leaves no remainder.
+Reducing a fraction leaves no remainder, and no fraction is taken from a smaller one.
 
 ### Only tested
 
@@ -241,8 +245,9 @@ On generated cases, most of them compared with a slow, separate model:
 - That every group transfer gets a ruling, and which reason is given for cutting one.
 - The date on a use that's made just before a sale, and that such a use never goes ahead of an older
   loss that survives the sale.
-- That a valid case is accepted. A circle of companies is refused just when it has no final owner, at
-  the start or after a sale or a whole deal.
+- That the lines which `sale` prints about group transfers agree with `report`, once the sale is recorded.
+- That a valid case is accepted, even with share splits that differ in just one way. A circle of
+  companies is refused just when it has no final owner, at the start or after a sale or a whole deal.
 - That swapping two sales of a deal changes no figure.
 - That the final answer, like each step, deducts no loss from profit that accrued once its continuity
   had fallen below the threshold.
@@ -250,21 +255,48 @@ On generated cases, most of them compared with a slow, separate model:
 Those cases have three owners, four years, and three companies that may hold each other and themselves.
 They mix deals with single sales and share splits, which may leave fractions, and some split their
 years. A proposed sale is tried on the first, a middle and the last day of each year. The shares,
-stakes, amounts, days, groups, continuity and blame that are proved above are compared too.
+stakes, amounts, days, groups, continuity and blame that are proved above are compared too. Other cases
+have twelve owners and thresholds that are met exactly, and are compared with working everything out
+afresh after each sale.
 
 By examples alone:
-- The other refusals, including those of share splits.
+- The other refusals, including that of a repeated option and the rest of those of share splits.
 - Reading a case, and printing the reports, the list of share splits, the "Without it" lines and the
   help.
 - A company's totals over all its years, in a report or from the library.
 - That fractions are in lowest terms.
+- The time that large cases take.
 
-## Speed
+## Time and memory
 
-Time grows with the sales, times the companies and owners that each affects. A case of 100 companies,
-50 owners and 25 years, with 500 sales of the top company, takes about 7 seconds. One of 100,000
-companies, with a sale in each, takes about 2, and a company that's split into 100,000 parts about 1.
-Very long chains and webs of cross-holdings cost more: 10 sales in a web of 40 companies take about 3
-seconds, and in one of 80, nearly a minute. 200,000 share splits in 100,000 companies take about 2
-seconds. But splits whose numbers never cancel make ever longer fractions: 1,000 in one company, with
-numbers of 19 digits, take about 16.
+**Time** grows with the sales, times the companies and owners that each affects, times those companies'
+available losses and group transfers. A sale affects the company that's sold and all that it holds. The
+owners that it affects are its seller and its buyer, or if either is a company, all of that company's
+final owners. The rest of a register costs it nothing, except as the list below says.
+
+**Memory** grows with the companies, times their final owners, times their losses, since each loss keeps
+every owner's opening and lowest stake. That's about 300 bytes for each, even with no sales.
+
+These figures are for `report`. `sale` takes up to four times as long, and up to six times the memory.
+
+| Ten years of losses, and one sale by each holder | Time | Memory |
+|-|-|-|
+| 10,000 holders sell to each other | 0.1 s | 40 MB |
+| 100,000 do | 1 s | 360 MB |
+| 2,000 do, above 20 wholly owned subsidiaries | 0.3 s | 130 MB |
+| 2,000 do, above 200 | 4 s | 1.2 GB |
+| The company buys back from 1,000 holders | 0.4 s | 20 MB |
+| It buys back from 4,000 | 7 s | 20 MB |
+
+100,000 companies with a sale in each take about a second, and so do 200,000 share splits among them,
+or a company whose losses are split into 100,000 parts. These cost more:
+- **Buybacks** change every owner's stake, so twice the holders and twice the sales take four times as long.
+- **Holding companies** are all visited by each sale that affects a company they hold. An owner with a stake
+  through many of them has a long fraction, too. If one buyer takes a stake in each of 800 family
+  companies that hold a company, that takes half a second, but for 4,000 it takes 40.
+- **Chains and webs** make long fractions. 10 sales in a web of 40 companies that all hold each other take
+  about a second, and in one of 80, about 20.
+- **A day that splits a year** opens the new part afresh, for every owner, at each later sale of that day.
+  10,000 holders who sell on one such day take 7 seconds, unless their sales are one deal.
+- **A share split** visits every holder of its company. Splits whose numbers never cancel make ever longer
+  fractions: 1,000 in one company, with numbers of 19 digits, take about 6 seconds.

@@ -16,6 +16,8 @@ pub type Continuity {
   claim @threshold.is_at_most_one()
 
   // It's broken exactly when the lowest stakes add up to less than the threshold.
+  // The sum is stated in whole numbers first, since a test would take hours to run the second form
+  // on generated values.
   claim @kept.equals(fraction.sum_top(@lowest.values()), fraction.sum_bottom(@lowest.values()))
   claim @kept.value() == fraction.total_value(@lowest.values())
   claim (@broken_by is not none) == is_less(@kept, @threshold)
