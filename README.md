@@ -90,8 +90,8 @@ give it, in the shares of its own date. `explain` lists a company's splits under
 Two splits with the same company, date and numbers make the case an error.
 
 **A holding is never rounded,** so a split changes nobody's stake. If 15 shares are consolidated 1 for
-10, their holder has 1 1/2. The half counts in their stake, but only whole shares can be sold. New
-issues and cancellations can't be entered, and nor can a fraction that the company paid out in cash.
+10, their holder has 1 1/2. The half counts in their stake, but only whole shares can be sold. A
+cancellation of shares can't be entered, and nor can a fraction that the company paid out in cash.
 
 **Unsold fractions can keep a loss alive.** If Ann has 1 1/2 shares and Ben 1/2, and Cy buys all that
 can be sold, the two halves still make 50%. To sell fractions, enter the opposite split on the day of
@@ -131,6 +131,17 @@ accrued before the sale, and `explain` gives the date:
 Group transfers still happen at the year's end. `sale` keeps one row for each company and year, with
 the continuity of the year's last part. But "With the sale" is that of the part which the sale
 forfeits, if there is one.
+
+### Limits
+
+- **A new issue** can be entered only as a sale of shares that the company held in itself from the start.
+  Until they're sold, those shares count for its other holders.
+- **A mistyped deal name** makes a separate deal, without warning. Even a space at the end does.
+- **With `split_years`, a profit isn't split for a group transfer,** even if the whole group is sold. So
+  the part of a loss that the sale forfeits can't cover the taker's profit from before the sale, while
+  the part after the sale can.
+- **A circle of companies with no final owner** is refused. The error names one of the companies, but
+  not the sale that made the circle.
 
 ## The library
 
