@@ -18,6 +18,11 @@ pub fn sale(date: Str, name: Str, seller: Str, buyer: Str, shares: Shares) -> Sa
   Sale { date: day(date), company: name, seller, buyer, shares }
 }
 
+// A sale of shares in Mill.
+pub fn sold(date: Str, seller: Str, buyer: Str, shares: Shares) -> Sale {
+  sale(date, "Mill", seller, buyer, shares)
+}
+
 pub fn deal(name: Str, sales: [Sale]) -> List<Sale> { sales.map(one => Sale { ..one, deal: name }) }
 
 // Its numbers are in the order that they're said, as in "10 for 1".
@@ -31,25 +36,21 @@ pub fn stakes(percentages: [(Text, Int)]) -> Stakes {
   Map.of(percentages, ((owner, number)) => (owner, percent(number)))
 }
 
-// A case that splits years, where Ann starts with all 100 shares in Mill.
-pub fn split_mill(results: [(Year, Income)], sales: [Sale]) -> Case {
+// Unless a test says otherwise, Ann starts with all 100 shares in Mill, which loses 100,000 in
+// 2021.
+pub fn mill_case(
+  sales: [Sale] = [],
+  share_splits: [ShareSplit] = [],
+  companies: [Company] = [company("Mill", [("Ann", 100)])],
+  incomes: [(Year, Income)] = [(2021, -100_000)],
+  split_years: Bool = false,
+) -> Case {
   Case {
     threshold: percent(49),
-    split_years: true,
-    final_owners: ["Ann", "Ben", "Cy"],
-    companies: [company("Mill", [("Ann", 100)])],
-    results: results.map(((year, amount)) => income("Mill", year, amount)),
-    sales,
-  }
-}
-
-// Ann starts with all 100 shares in Mill, which loses 100,000 in 2021.
-pub fn mill_after(share_splits: [ShareSplit], sales: [Sale] = []) -> Case {
-  Case {
-    threshold: percent(49),
-    final_owners: ["Ann", "Ben", "Cy"],
-    companies: [company("Mill", [("Ann", 100)])],
-    results: [income("Mill", 2021, -100_000)],
+    split_years,
+    final_owners: ["Ann", "Ben", "Cy", "Di"],
+    companies,
+    results: incomes.map(((year, amount)) => income("Mill", year, amount)),
     sales,
     share_splits,
   }

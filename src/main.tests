@@ -1,7 +1,7 @@
 // These tests run the real command on a simulated machine.
 import time { Year }
 import server/scenarios { CommandResult, run_command, write_file }
-import ./examples { company, deal, income, mill_after, percent, sale, share_split, split_mill }
+import ./examples { company, deal, income, mill_case, percent, sale, share_split }
 import ./facts { Amount, GroupTransfer, ShareSplit }
 import ./model { Proposal }
 
@@ -333,9 +333,10 @@ test "a proposed sale has one row for a year that's split" with scenarios {
     Mill     2021        100%            40%  84,000.00
 
     """
-  case = split_mill(
-    [(2021, -365_000)],
+  case = mill_case(
     [sale("2021-02-01", "Mill", "Ann", "Ben", 40), sale("2021-07-01", "Mill", "Ann", "Ben", 20)],
+    incomes: [(2021, -365_000)],
+    split_years: true,
   )
   to_cy = "--company Mill --buyer Cy"
   with_split(() => {
@@ -348,8 +349,11 @@ test "a proposed sale has one row for a year that's split" with scenarios {
 }
 
 test "the working dates a use that was made just before a sale" with scenarios {
-  case =
-    split_mill([(2021, -400_000), (2022, 365_000)], [sale("2022-12-31", "Mill", "Ann", "Ben", 100)])
+  case = mill_case(
+    [sale("2022-12-31", "Mill", "Ann", "Ben", 100)],
+    incomes: [(2021, -400_000), (2022, 365_000)],
+    split_years: true,
+  )
   with_split(() => {
     write_file("late.json", json.encode(case))
     lines = run_command("explain late.json Mill").stdout.lines().map(line => Text(line))
@@ -369,7 +373,10 @@ test "a proposed sale destroys only what the profit before it doesn't use" with 
   harmless = "Ann's sale of 100 shares in Mill to Ben on 2022-04-11 would destroy none of the losses in this case.\n"
   proposal = "sale kept.json --company Mill --seller Ann --buyer Ben --shares 100 --date"
   with_split(() => {
-    write_file("kept.json", json.encode(split_mill([(2021, -100_000), (2022, 365_000)], [])))
+    write_file(
+      "kept.json",
+      json.encode(mill_case(incomes: [(2021, -100_000), (2022, 365_000)], split_years: true)),
+    )
     expect run_command("{proposal} 2022-04-10") == CommandResult { exit_code: 1, stdout: harmful }
     expect run_command("{proposal} 2022-04-11") == CommandResult { stdout: harmless }
   })
@@ -389,7 +396,11 @@ test "a proposed sale is compared with each later sale that forfeits a part" wit
     sale("2021-02-01", "Mill", "Ann", "Ben", 100),
     sale("2022-01-01", "Mill", "Ben", "Ann", 40),
   ] + deal("Exit", [sale("2021-07-01", "Mill", "Ben", "Ann", 30)])
-  case = Case { ..split_mill([(2021, -365)], sales), threshold: percent(75) }
+  case = Case {
+    ..mill_case(sales, incomes: [(2021, -365)], split_years: true),
+    threshold: percent(75),
+  }
+
   with_split(() => {
     write_file("three.json", json.encode(case))
     expect run_command(
@@ -450,7 +461,7 @@ test "the working lists only the company's own splits, as they were entered" wit
     share_split("2022-03-01", "Holdings", 2000, 4000),
   ]
   case = Case {
-    ..mill_after(splits),
+    ..mill_case(share_splits: splits),
     companies: [
       company("Mill", [("Holdings", 80), ("Cy", 20)]),
       company("Holdings", [("Ann", 60)]),
@@ -469,7 +480,7 @@ test "the working lists only the company's own splits, as they were entered" wit
 
 test "a sale after a share split is quoted as it was entered" with scenarios {
   sales = [sale("2022-07-01", "Mill", "Ann", "Ben", 511)]
-  case = mill_after([share_split("2022-03-01", "Mill", 10, 1)], sales)
+  case = mill_case(sales, [share_split("2022-03-01", "Mill", 10, 1)])
   with_share_splits(() => {
     expect run_on(case, "report case.json").stdout.ends_with(
       "The 2021 loss was forfeited by Ann's sale of 511 shares in Mill to Ben on 2022-07-01.\n"
@@ -478,7 +489,7 @@ test "a sale after a share split is quoted as it was entered" with scenarios {
 }
 
 test "a proposed sale counts the shares as they are on its date" with scenarios {
-  case = mill_after([share_split("2022-03-01", "Mill", 10, 1)])
+  case = mill_case(share_splits: [share_split("2022-03-01", "Mill", 10, 1)])
   proposal = "sale case.json --company Mill --seller Ann --buyer Ben --shares"
   with_share_splits(() => {
     for (sold, row, exit_code) in [
@@ -501,7 +512,7 @@ test "a proposed sale counts the shares as they are on its date" with scenarios 
 fn report_split(name: Str, new_shares: Shares, old_shares: Shares) -> CommandResult {
   sales = [sale("2022-07-01", "Mill", "Ann", "Ben", 11)]
   splits = [share_split("2022-03-01", name, new_shares, old_shares)]
-  run_on(mill_after(splits, sales), "report case.json")
+  run_on(mill_case(sales, splits), "report case.json")
 }
 
 test "a share split that's impossible, or makes a sale so, is refused" with scenarios {
@@ -529,7 +540,7 @@ test "a share split that's impossible, or makes a sale so, is refused" with scen
 test "a company's name can't add a line beside its share splits" {
   name = "Mill\nAnn"
   case = Case {
-    ..mill_after([share_split("2022-03-01", name, 2, 1)]),
+    ..mill_case(share_splits: [share_split("2022-03-01", name, 2, 1)]),
     results: [],
     companies: [company(name, [("Ann", 1)])],
   }
@@ -556,7 +567,7 @@ test "the help describes every command" with scenarios {
 }
 
 test "a proposed sale's option can't be given twice, even with the same value" with scenarios {
-  case = Case { ..mill_after([]), companies: [company("Mill", [("Ann", 60), ("Ben", 40)])] }
+  case = Case { ..mill_case(), companies: [company("Mill", [("Ann", 60), ("Ben", 40)])] }
   proposal = "sale case.json --company Mill --date 2022-07-01 --seller Ann --buyer Cy --shares 60"
   with_example(() => {
     alone = run_on(case, proposal)
@@ -577,7 +588,7 @@ test "a proposed sale's option can't be given twice, even with the same value" w
 
 // Ann also owns Shop and Farm. Each profit is to be covered in full by a transfer from Mill.
 fn mill_covering(profits: [(Text, Year, Amount)]) -> Case {
-  var case = mill_after([])
+  var case = mill_case()
   for (taker, year, amount) in profits {
     case.companies.push(company(taker, [("Ann", 100)]))
     case.results.push(income(taker, year, amount))
@@ -683,7 +694,7 @@ test "a company's name can't add a line beside a transfer that would change" {
 // Mill's shares split 10 for 1, and then Ann sells 600, which leaves her 40% if that's all.
 fn ten_for_one_and(others: [ShareSplit]) -> Case {
   splits = [share_split("2022-01-01", "Mill", 10, 1)] + others
-  var case = mill_after(splits, [sale("2022-07-01", "Mill", "Ann", "Cy", 600)])
+  var case = mill_case([sale("2022-07-01", "Mill", "Ann", "Cy", 600)], splits)
   case.companies.push(company("Shop", [("Ann", 100)]))
   case
 }

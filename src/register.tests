@@ -1,8 +1,6 @@
-import ./examples { company, sale, share_split }
+import ./examples { company, share_split, sold }
 
-fn sold(seller: Str, buyer: Str, shares: Shares) -> Sale {
-  sale("2020-05-01", "Mill", seller, buyer, shares)
-}
+const today: Str = "2020-05-01"
 
 fn Register.after(take self, sales: [Sale]) -> Register {
   @check(sales)
@@ -12,34 +10,41 @@ fn Register.after(take self, sales: [Sale]) -> Register {
 
 test "a sale moves shares, and a holder who sells out leaves the register" {
   register = Register.of(company("Mill", [("Ann", 2), ("Ben", 1)]))
-    .after([sold("Ann", "Cy", 1)])
-    .after([sold("Ben", "Cy", 1)])
+    .after([sold(today, "Ann", "Cy", 1)])
+    .after([sold(today, "Ben", "Cy", 1)])
   expect register.stakes()
     == Map.of_pairs([(Text("Ann"), Fraction.ratio(1, 3)), ("Cy", Fraction.ratio(2, 3))])
 }
 
 test "nobody sells shares that they don't hold, or sells to themselves" {
   register = Register.of(company("Mill", [("Ann", 2)]))
-  expect register.after([sold("Ann", "Ben", 3)]) fails :oversold(_, 2)
-  expect register.after([sold("Ben", "Ann", 1)]) fails :oversold(_, 0)
-  expect register.after([sold("Ann", "Ann", 1)]) fails :sale_to_self(_)
+  expect register.after([sold(today, "Ann", "Ben", 3)]) fails :oversold(_, 2)
+  expect register.after([sold(today, "Ben", "Ann", 1)]) fails :oversold(_, 0)
+  expect register.after([sold(today, "Ann", "Ann", 1)]) fails :sale_to_self(_)
   expect register.held_by("Ann") == 2
 }
 
 test "sales at one moment draw only on what each seller held before it" {
   register = Register.of(company("Mill", [("Ann", 2), ("Ben", 1)]))
-  swapped = register.after([sold("Ann", "Ben", 2), sold("Ben", "Ann", 1)])
+  swapped = register.after([sold(today, "Ann", "Ben", 2), sold(today, "Ben", "Ann", 1)])
   expect (swapped.held_by("Ann"), swapped.held_by("Ben")) == (1, 2)
-  expect register.after([sold("Ann", "Ben", 2), sold("Ben", "Cy", 2)]) fails :oversold(_, 1)
-  expect register.after([sold("Ann", "Ben", 2), sold("Ann", "Cy", 1)]) fails :oversold(_, 2)
+  expect register.after([
+    sold(today, "Ann", "Ben", 2),
+    sold(today, "Ben", "Cy", 2),
+  ]) fails :oversold(_, 1)
+  expect register.after([
+    sold(today, "Ann", "Ben", 2),
+    sold(today, "Ann", "Cy", 1),
+  ]) fails :oversold(_, 2)
 }
 
 test "sales that are too large to add up are refused like any others" {
   most = Int.max_value()
   register = Register.of(company("Mill", [("Ann", most)]))
-  expect register.after([sold("Ann", "Ben", most), sold("Ann", "Cy", most)]) fails :oversold(
-    _, most,
-  )
+  expect register.after([
+    sold(today, "Ann", "Ben", most),
+    sold(today, "Ann", "Cy", most),
+  ]) fails :oversold(_, most)
 }
 
 test "a company has at least one share, and no more than can be counted" {
@@ -51,7 +56,7 @@ test "a company has at least one share, and no more than can be counted" {
 }
 
 fn Register.split(self, new_shares: Shares, old_shares: Shares) -> Register {
-  @after_split(share_split("2020-05-01", "Mill", new_shares, old_shares))
+  @after_split(share_split(today, "Mill", new_shares, old_shares))
 }
 
 fn Register.stakes(self) -> Map<Text, Fraction> {
@@ -63,11 +68,11 @@ test "a split that doesn't divide a holding leaves a fraction, which can't be so
   expect register.holdings == Map.of_pairs([(Text("Ann"), Shares(1)), ("Cy", 1)])
   expect register.fractions
     == Map.of_pairs([(Text("Ann"), Fraction.ratio(1, 2)), ("Ben", Fraction.ratio(2, 5))])
-  expect register.after([sold("Ann", "Cy", 2)]) fails :oversold(_, 1)
-  expect register.after([sold("Ben", "Cy", 1)]) fails :oversold(_, 0)
+  expect register.after([sold(today, "Ann", "Cy", 2)]) fails :oversold(_, 1)
+  expect register.after([sold(today, "Ben", "Cy", 1)]) fails :oversold(_, 0)
 
   // A later split can make it whole again.
-  later = register.after([sold("Ann", "Ben", 1)]).split(10, 1)
+  later = register.after([sold(today, "Ann", "Ben", 1)]).split(10, 1)
   expect later.holdings == Map.of_pairs([(Text("Ann"), Shares(5)), ("Ben", 14), ("Cy", 10)])
   expect later.fractions.is_empty()
 }

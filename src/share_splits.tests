@@ -1,13 +1,9 @@
 // What `share_splits` does to the sales around it, and to the losses.
 import json
 import ./assessment { assess }
-import ./examples { company, deal, income, mill_after, percent, sale, share_split, stakes }
+import ./examples { company, deal, income, mill_case, percent, sale, share_split, sold, stakes }
 import ./facts { Case, Cause, Dollars, GroupTransfer, Sale, ShareSplit, Shares }
 import ./proposal { preview }
-
-fn sold(date: Str, seller: Str, buyer: Str, shares: Shares) -> Sale {
-  sale(date, "Mill", seller, buyer, shares)
-}
 
 fn split(date: Str, new_shares: Shares, old_shares: Shares) -> ShareSplit {
   share_split(date, "Mill", new_shares, old_shares)
@@ -19,7 +15,7 @@ fn fate(case: Case) -> (Dollars, Text, Cause?) {
   (loss.available(), loss.continuity.kept.percent(), loss.continuity.broken_by)
 }
 
-fn ten_for_one(sales: [Sale]) -> Case { mill_after([split("2022-03-01", 10, 1)], sales) }
+fn ten_for_one(sales: [Sale]) -> Case { mill_case(sales, [split("2022-03-01", 10, 1)]) }
 
 test "a sale after a split counts the new shares" {
   expect fate(ten_for_one([sold("2022-07-01", "Ann", "Ben", 510)])) == (100_000, "49%", none)
@@ -36,13 +32,13 @@ test "a split comes before its own day's sales, and after the day before's" {
 }
 
 test "splits happen in order of time, however they're listed" {
-  case = mill_after(
-    [split("2024-01-01", 1, 5), split("2022-03-01", 3, 2)],
+  case = mill_case(
     [
       sold("2022-01-10", "Ann", "Ben", 20),
       sold("2023-05-01", "Ann", "Cy", 30),
       sold("2024-06-01", "Ann", "Ben", 3),
     ],
+    [split("2024-01-01", 1, 5), split("2022-03-01", 3, 2)],
   )
   expect fate(case) == (100_000, "50%", none)
   expect assess(case).ownership.stakes["Mill"] == stakes([("Ann", 50), ("Ben", 30), ("Cy", 20)])
@@ -51,8 +47,9 @@ test "splits happen in order of time, however they're listed" {
 test "one day's splits happen as listed, and each must leave few enough shares" {
   up = split("2022-03-01", 100_000_000_000_000_000, 1)
   down = split("2022-03-01", 1, 100)
-  expect assess(mill_after([down, up])).ownership.registers["Mill"].held_by("Ann") == up.new_shares
-  expect assess(mill_after([up, down])) fails :split_too_large(up)
+  expect assess(mill_case(share_splits: [down, up])).ownership.registers["Mill"].held_by("Ann")
+    == up.new_shares
+  expect assess(mill_case(share_splits: [up, down])) fails :split_too_large(up)
 }
 
 test "a split of a holding company leaves the shares that it holds alone" {
@@ -61,7 +58,7 @@ test "a split of a holding company leaves the shares that it holds alone" {
     sold("2022-07-01", "Holdings", "Cy", 40),
   ]
   case = Case {
-    ..mill_after([share_split("2022-03-01", "Holdings", 5, 1)], deal("Exit", sales)),
+    ..mill_case(deal("Exit", sales), [share_split("2022-03-01", "Holdings", 5, 1)]),
     companies: [
       company("Mill", [("Holdings", 80), ("Cy", 20)]),
       company("Holdings", [("Ann", 60), ("Ben", 40)]),
@@ -73,7 +70,7 @@ test "a split of a holding company leaves the shares that it holds alone" {
 
 test "a share split doesn't split a year, but the sale after it does" {
   case = Case {
-    ..mill_after([split("2021-03-01", 2, 1)], [sold("2021-07-01", "Ann", "Ben", 200)]),
+    ..mill_case([sold("2021-07-01", "Ann", "Ben", 200)], [split("2021-03-01", 2, 1)]),
     split_years: true,
     results: [income("Mill", 2021, -365_000)],
   }
@@ -87,34 +84,36 @@ test "a share split doesn't split a year, but the sale after it does" {
 
 test "nobody sells shares that a consolidation took away, alone or in a deal" {
   splits = [split("2022-03-01", 1, 10)]
-  expect assess(mill_after(splits, [sold("2022-07-01", "Ann", "Ben", 11)])) fails :oversold(_, 10)
+  expect assess(mill_case([sold("2022-07-01", "Ann", "Ben", 11)], splits)) fails :oversold(_, 10)
 
   six = sold("2022-03-01", "Ann", "Ben", 6)
-  expect assess(mill_after(splits, deal("Exit", [six, six]))) fails :oversold(_, 10)
+  expect assess(mill_case(deal("Exit", [six, six]), splits)) fails :oversold(_, 10)
 }
 
 test "a split must be of a listed company, and have two different numbers" {
   name = Text(each("Shop", "Ann"))
-  expect assess(mill_after([share_split("2022-03-01", name, 2, 1)])) fails :unknown_company(name)
-  expect assess(mill_after([split("2022-03-01", 2, 2)])) fails :one_for_one(_)
+  expect assess(mill_case(share_splits: [
+    share_split("2022-03-01", name, 2, 1),
+  ])) fails :unknown_company(name)
+  expect assess(mill_case(share_splits: [split("2022-03-01", 2, 2)])) fails :one_for_one(_)
 }
 
 test "no loss is saved or forfeited by rounding a holding that a split doesn't divide" {
   // Ann is left with 4.9 of the 10 shares, or else with 5.9 or 5.8, of which she sells one.
   tenth = [split("2022-03-01", 1, 10)]
-  expect fate(mill_after(tenth, [sold("2022-01-10", "Ann", "Ben", 51)])) == (100_000, "49%", none)
+  expect fate(mill_case([sold("2022-01-10", "Ann", "Ben", 51)], tenth)) == (100_000, "49%", none)
 
   last = sold("2022-07-01", "Ann", "Ben", 1)
-  expect fate(mill_after(tenth, [sold("2022-01-10", "Ann", "Ben", 41), last]))
+  expect fate(mill_case([sold("2022-01-10", "Ann", "Ben", 41), last], tenth))
     == (100_000, "49%", none)
-  expect fate(mill_after(tenth, [sold("2022-01-10", "Ann", "Ben", 42), last]))
+  expect fate(mill_case([sold("2022-01-10", "Ann", "Ben", 42), last], tenth))
     == (0, "48%", :sale(last))
 }
 
 test "a company that's left with only a fraction of a share is still looked through" {
   exit = sale("2022-07-01", "Holdings", "Ann", "Ben", 1)
   case = Case {
-    ..mill_after([split("2022-03-01", 1, 100)], [exit]),
+    ..mill_case([exit], [split("2022-03-01", 1, 100)]),
     companies: [company("Mill", [("Holdings", 60), ("Cy", 40)]), company("Holdings", [("Ann", 1)])],
   }
 
@@ -122,7 +121,11 @@ test "a company that's left with only a fraction of a share is still looked thro
 }
 
 test "a split in the middle of a year doesn't interrupt a group" {
-  var case = Case { ..mill_after([split("2022-03-01", 1, 7)]), threshold: percent(100) }
+  var case = Case {
+    ..mill_case(share_splits: [split("2022-03-01", 1, 7)]),
+    threshold: percent(100),
+  }
+
   case.companies.push(company("Shop", [("Mill", 1)]))
   case.results.push(income("Shop", 2022, 500))
   case.group_transfers.push(GroupTransfer { year: 2022, giver: "Mill", taker: "Shop", amount: 500 })
@@ -130,7 +133,7 @@ test "a split in the middle of a year doesn't interrupt a group" {
 }
 
 test "a proposed sale may leave holdings that a later consolidation doesn't divide" {
-  case = mill_after([split("2022-03-01", 1, 10)], [sold("2022-07-01", "Ann", "Ben", 5)])
+  case = mill_case([sold("2022-07-01", "Ann", "Ben", 5)], [split("2022-03-01", 1, 10)])
   [effect] = preview(case, sold("2022-02-28", "Ann", "Cy", 1)) else panic("Mill has one loss")
   expect effect.with_sale.continuity.kept == percent(49) and effect.destroyed() == 0
   expect preview(case, sold("2022-02-28", "Ann", "Cy", 51)) fails :oversold(_, 4)
@@ -148,7 +151,7 @@ test "a case is refused just when two of its splits are alike in every way" (
       if is_from_more { 6 } else { 3 },
     )
   )
-  var case = mill_after(splits)
+  var case = mill_case(share_splits: splits)
   case.companies.push(company("Shop", [("Ann", 100)]))
   if Set.of(picks).size == picks.size {
     expect assess(case).share_splits.size == picks.size
