@@ -1,8 +1,21 @@
-// Short ways for tests to write their facts.
+// The cases that tests share, and short ways for them to write their facts.
 import time { Date, Year }
 import ./facts { Case, Company, Income, Result, Sale, ShareSplit, Shares }
 import ./fraction { Fraction }
 import ./stakes { Stakes }
+
+// Mill, Shop and their holding company, with a loss that's forfeited and a group transfer.
+pub const mill_json: Str = embed "../examples/mill.json"
+
+// Ann and Ben each sell all their shares to Di, in one deal.
+pub const takeover_json: Str = embed "../examples/takeover.json"
+
+// Mill loses 365,000 in 2021 and earns 100,000 in 2022. Ann sells all of it to Ben on 2021-07-01.
+pub const split_json: Str = embed "../examples/split.json"
+
+// Mill's shares split 3 for 2, and are later consolidated 1 for 5. It lists them the other way
+// round.
+pub const share_splits_json: Str = embed "../examples/share_splits.json"
 
 pub fn day(text: Str) -> Date { Date.read(text) else panic("a test's dates are valid") }
 
