@@ -1,6 +1,6 @@
 // The errors for a case that makes no sense.
 import server/scenarios { CommandResult }
-import ../examples { deal, mill_case, mill_json, share_split, share_splits_json, sold }
+import ../examples { deal, mill_case, mill_json, percent, share_split, share_splits_json, sold }
 import ../facts { Shares }
 import ../main { refusal, run_on, run_on_text }
 import ./report { ten_for_one_and }
@@ -47,6 +47,26 @@ test "facts that make no sense are refused with the name that's at fault" with s
   expect report_with(`"taker": "Shop"`, `"taker": "Mill"`)
     == refusal("Mill has a group transfer to itself in 2022")
   expect report_with("-100000", "-{most / 100}") == refusal("Mill's losses are too large to add up")
+}
+
+test "several mistakes are named one at a time, in a fixed order" with scenarios {
+  split = share_split("2022-01-01", "Mill", 10, 1)
+  sales = [sold("2020-07-01", "Ann", "Ben", 101)]
+  var case = mill_case(sales, [split, split], incomes: [(2021, -100_000), (2021, -100_000)])
+  case.threshold = percent(101)
+  expect run_on(case, "report case.json") == refusal("a threshold can't be above 100%")
+
+  case.threshold = percent(49)
+  expect run_on(case, "report case.json")
+    == refusal("Mill's shares were split 10 for 1 on 2022-01-01, but that's listed twice")
+
+  case.share_splits = [split]
+  expect run_on(case, "report case.json") == refusal("Mill has two results for 2021")
+
+  case.results.truncate(1)
+  expect run_on(case, "report case.json") == refusal(
+    "Ann's sale of 101 shares in Mill to Ben on 2020-07-01 is more than the 100 that the seller then holds"
+  )
 }
 
 // Reports on a case where Ann holds all of Mill, and in one deal sells 60 to Ben, beside this sale.

@@ -1,9 +1,10 @@
 // What `report` prints.
 import server/scenarios { CommandResult }
 import ../examples {
-  company, mill_case, mill_json, share_split, share_splits_json, sold, split_json, takeover_json,
+  company, deal, mill_case, mill_json, percent, share_split, share_splits_json, sold, split_json,
+  takeover_json,
 }
-import ../facts { Case, ShareSplit }
+import ../facts { Case, ShareSplit, Shares }
 import ../main { run_on, run_on_text }
 
 test "the report lists losses and profits by year" with scenarios {
@@ -35,6 +36,20 @@ test "the report lists losses and profits by year" with scenarios {
   expect run_on_text(mill_json, "report case.json") == CommandResult { stdout: expected }
 }
 
+test "a new issue is a sale of shares that the company held in itself" with scenarios {
+  companies = [company("Mill", [("Ann", 100), ("Mill", 900)])]
+  kept = mill_case([sold("2022-07-01", "Mill", "Ben", 104)], companies: companies)
+  expect run_on(kept, "report case.json").stdout.lines()[4]
+    == "2021   100,000.00  0.00       0.00  100,000.00   49.01...%"
+
+  diluted = mill_case([sold("2022-07-01", "Mill", "Ben", 105)], companies: companies)
+  expect run_on(diluted, "report case.json").stdout.lines()[4..] == [
+    "2021   100,000.00  0.00  100,000.00       0.00   48.78...%",
+    "Total  100,000.00  0.00  100,000.00       0.00",
+    "The 2021 loss was forfeited by Mill's sale of 105 shares in Mill to Ben on 2022-07-01.",
+  ]
+}
+
 test "a whole deal is blamed, with the continuity after it" with scenarios {
   expected = """
     Continuity threshold: 75%
@@ -47,6 +62,23 @@ test "a whole deal is blamed, with the continuity after it" with scenarios {
 
     """
   expect run_on_text(takeover_json, "report case.json") == CommandResult { stdout: expected }
+}
+
+test "a space at the end of a deal's name makes a separate deal" with scenarios {
+  owners = mill_case().final_owners
+  quarters = owners.map(owner => (owner, Shares(25)))
+  sales = deal("Reorg", owners.map(owner => sold("2022-07-01", owner, "Top", 25)))
+  var case = mill_case(sales, companies: [company("Mill", quarters), company("Top", quarters)])
+  case.threshold = percent(85)
+  expect run_on(case, "report case.json").stdout.lines()[4]
+    == "2021   100,000.00  0.00       0.00  100,000.00        100%"
+
+  case.sales[3].deal = "Reorg "
+  expect run_on(case, "report case.json").stdout.lines()[4..] == [
+    "2021   100,000.00  0.00  100,000.00       0.00      81.25%",
+    "Total  100,000.00  0.00  100,000.00       0.00",
+    "The 2021 loss was forfeited by the deal Reorg on 2022-07-01.",
+  ]
 }
 
 test "each part of a split year is shown as a loss, by its days" with scenarios {
