@@ -2,6 +2,7 @@
 # Runs the built program, $PROGRAM, on 200,000 share splits in 100,000 companies. That takes a few
 # seconds if a split visits only its own company's register, and hours if it visits every company.
 set -eu
+. "$(dirname "$0")/helpers.sh"
 
 # Top holds every company, and its own shares are split and consolidated on 100,000 days. Each
 # company's 100 shares are consolidated 1 for 7, and then Top sells 7 of them, which is 49%. The last
@@ -26,20 +27,14 @@ awk -v count=100000 'BEGIN {
   print "] }"
 }' > splits.json
 
-run() { timeout 40 "$PROGRAM" "$@" > out || { echo "$1: failed, or took over 40 s"; exit 1; }; }
-
-expect_lines() {
-  [ "$(grep -cE -- "$2" out)" = "$1" ] || { echo "expected $1 like '$2': $(head out)"; exit 1; }
-}
-
-run report splits.json
+run 40 0 report splits.json
 expect_lines 99999 '^2020 +100\.00 +0\.00 +0\.00 +100\.00 +51%$'
 expect_lines 1 '^2020 +100\.00 +0\.00 +100\.00 +0\.00 +44%$'
 
-run explain splits.json Top
+run 40 0 explain splits.json Top
 expect_lines 50000 "^Top's shares were split 3 for 2 on [0-9]{4}-03-[0-9]{2}\.$"
 expect_lines 50000 "^Top's shares were consolidated 2 for 3 on [0-9]{4}-03-[0-9]{2}\.$"
 
 # Two of the old shares are 2%, which leaves exactly the threshold.
-run sale splits.json --company C1 --seller Top --buyer Ben --shares 2 --date 2021-02-28
+run 40 0 sale splits.json --company C1 --seller Top --buyer Ben --shares 2 --date 2021-02-28
 expect_lines 1 '^C1 +2020 +51% +49% +0\.00$'

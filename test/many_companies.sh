@@ -2,6 +2,7 @@
 # Runs the built program, $PROGRAM, on 100,000 companies. That takes a few seconds if each fact costs
 # only what it touches, and minutes if any of them visits every company.
 set -eu
+. "$(dirname "$0")/helpers.sh"
 
 # $1 holds every company, and sells a share in each. They're in pairs, where the first loses 100 and
 # passes 60 to the second. Then Ann sells Top. The sales before hers are in any deal $2.
@@ -31,9 +32,10 @@ write_case() {
 
 # With $1 as the holder and any $3 as the deal, every loss's totals have to match $2.
 check() {
+  about="$1 ${3-}"
   write_case "$1" "${3-}"
-  timeout 40 "$PROGRAM" report many.json > out || { echo "$1: failed, or took over 40 s"; exit 1; }
-  [ "$(grep -cE "^Total +$2\$" out)" = 50000 ] || { echo "$1: wrong totals: $(head out)"; exit 1; }
+  run 40 0 report many.json
+  expect_lines 50000 "^Total +$2\$"
 }
 
 check Ann '100\.00 +60\.00 +0\.00 +40\.00'

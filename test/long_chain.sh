@@ -1,7 +1,7 @@
 #!/bin/sh
-# Runs the built program, $PROGRAM, on a large case whose answers are known. It starts in an empty
-# folder.
+# Checks that stakes stay exact through a long chain of companies, where one share decides a loss.
 set -eu
+. "$(dirname "$0")/helpers.sh"
 
 # A chain of 200 companies, each holding 999,999 of the next one's 1,000,000 shares, so that the
 # last one's stakes have denominators of over a thousand digits. The last loses 100 a year for 25
@@ -23,18 +23,11 @@ awk 'BEGIN {
   print "] }"
 }' > chain.json
 
-expect_line() {
-  grep -qE -- "$1" out || { echo "expected a line like '$1' in: $(cat out)"; exit 1; }
-}
-
-"$PROGRAM" report chain.json > out
-expect_line '^2000 .* 49\.01\.\.\.%$'
-expect_line '^Total +2,500\.00 +0\.00 +0\.00 +2,500\.00$'
+run 40 0 report chain.json
+expect_lines 1 '^2000 .* 49\.01\.\.\.%$'
+expect_lines 1 '^Total +2,500\.00 +0\.00 +0\.00 +2,500\.00$'
 
 # One share more destroys the oldest loss, and no other.
-code=0
-"$PROGRAM" sale chain.json --company C1 --seller Ann --buyer Ben --shares 1 --date 2025-06-01 \
-  > out || code=$?
-[ "$code" = 1 ] || { echo "expected exit code 1, but got $code"; exit 1; }
-expect_line '^C200 +2000 .* 48\.91\.\.\.% +100\.00$'
-[ "$(grep -c ' 0\.00$' out)" = 24 ] || { echo "expected 24 losses to survive: $(cat out)"; exit 1; }
+run 40 1 sale chain.json --company C1 --seller Ann --buyer Ben --shares 1 --date 2025-06-01
+expect_lines 1 '^C200 +2000 .* 48\.91\.\.\.% +100\.00$'
+expect_lines 24 ' 0\.00$'

@@ -2,6 +2,7 @@
 # Runs the built program, $PROGRAM, on a company that changes hands 224,000 times. That takes a few
 # seconds if a sale visits only the losses that are still available, and minutes if it visits all.
 set -eu
+. "$(dirname "$0")/helpers.sh"
 
 # For 1,000 years, Ann and Ben swap all of Mill on days 2 to 29 of the first eight months, or on days
 # 1 to 28 of February. It loses 1,000 a year, except that it earns as much in every fourth.
@@ -22,11 +23,10 @@ awk 'BEGIN {
   print "] }"
 }' > swaps.json
 
-timeout 40 "$PROGRAM" report swaps.json > out || { echo "failed, or took over 40 s"; exit 1; }
+run 40 0 report swaps.json
 
 # Each year's loss has 225 parts.
-[ "$(grep -cE '^[0-9-]{10} to ' out)" = 168750 ] || { echo "wrong parts: $(head out)"; exit 1; }
+expect_lines 168750 '^[0-9-]{10} to '
 
 # Each profit's 1 January is all that takes a loss: 2.73, in a leap year or not.
-grep -qE '^Total +750,000\.00 +682\.50 +749,317\.50 +0\.00$' out \
-  || { echo "wrong totals: $(grep Total out)"; exit 1; }
+expect_lines 1 '^Total +750,000\.00 +682\.50 +749,317\.50 +0\.00$'

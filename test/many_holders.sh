@@ -2,6 +2,7 @@
 # Runs the built program, $PROGRAM, on companies with thousands of holders. Each case takes a second
 # or so if a sale costs only what it changes, and minutes if it visits or adds up every holder.
 set -eu
+. "$(dirname "$0")/helpers.sh"
 
 # Mill's holders are H0, H1 and so on. Hi has 1000 + i shares, and sells some once. Mill and each of
 # its subsidiaries lose 100,000 a year for ten years. The arguments set awk's variables:
@@ -13,7 +14,7 @@ set -eu
 #   transfers    asks Mill to pass a loss to each subsidiary
 #   split_years  splits years, and has Mill break even from 2020 to 2023
 write_case() {
-  kind="$*"
+  about="$*"
   awk -v threshold=49 -v subsidiaries=0 "$@" '
   function item(text) { printf "%s%s\n", (is_first ? "" : ","), text; is_first = 0 }
   function list(name) { printf "], \"%s\": [\n", name; is_first = 1 }
@@ -64,27 +65,16 @@ write_case() {
   }' > case.json
 }
 
-run() {
-  seconds=$1
-  shift
-  timeout "$seconds" "$PROGRAM" "$@" > out \
-    || { echo "$kind: $1 failed, or took over $seconds s"; exit 1; }
-}
-
-expect_lines() {
-  [ "$(grep -cE -- "$2" out)" = "$1" ] || { echo "$kind: expected $1 like '$2': $(head -20 out)"; exit 1; }
-}
-
 # Each of $1 companies has every loss available, the first at $2...% and the last at $3...%.
 expect_available() {
-  run 10 report case.json
+  run 10 0 report case.json
   expect_lines "$1" '^Total +[0-9,]+\.00 +0\.00 +0\.00 +[0-9,]+\.00$'
   expect_lines "$1" "^2015 .* $2\.\.\.%$"
   expect_lines "$1" "^2024 .* $3\.\.\.%$"
 }
 
 expect_harmless_sale() {
-  run 20 sale case.json --company Mill --seller H0 --buyer Ann --shares 100 --date 2025-01-01
+  run 20 0 sale case.json --company Mill --seller H0 --buyer Ann --shares 100 --date 2025-01-01
   expect_lines "$1" ' 20[12][0-9] .*% +0\.00$'
 }
 
@@ -94,7 +84,7 @@ expect_available 1 95.09 98.99
 expect_harmless_sale 10
 
 write_case -v holders=1000 -v buyer=Mill -v threshold=96
-run 10 report case.json
+run 10 0 report case.json
 expect_lines 4 '^201[5-8] .* 100,000\.00 +0\.00 +95\.99\.\.\.%$'
 expect_lines 1 '^2019 .* 100,000\.00 +96\.06\.\.\.%$'
 for blame in 2015:H526 2016:H640 2017:H753 2018:H866; do
