@@ -14,6 +14,7 @@ import ./src/ownership
 import ./src/problem
 import ./src/proposal
 import ./src/register
+import ./src/rulings
 import ./src/stakes
 
 // What a caller supplies.
@@ -31,8 +32,8 @@ pub type Fraction = fraction.Fraction
 
 // What it gets back.
 pub type Assessment = assessment.Assessment
-pub type Ruling = assessment.Ruling
-pub type Shortfall = assessment.Shortfall
+pub type Ruling = rulings.Ruling
+pub type Shortfall = rulings.Shortfall
 pub type Ledger = ledger.Ledger
 pub type Losses = losses.Losses
 pub type Loss = losses.Loss

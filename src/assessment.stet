@@ -2,6 +2,7 @@
 part proofs/assessment
 
 import time { Date, Year }
+import ./checks { check_case }
 import ./continuity { Continuity }
 import ./days { earliest_date, first_day_of }
 import ./facts { Amount, Case, Cause, Company, Dollars, GroupTransfer, Result, ShareSplit }
@@ -17,9 +18,10 @@ import ./ownership { Change, Ownership, fallen_from, has_opened, only_the_former
 import ./problem { Problem }
 import ./rational { Rational, Terms }
 import ./register { Register, bought_by, sold_by }
+import ./rulings { Ruling, has_passed_losses, pass_losses }
 import ./stakes { Stakes, are_all_alike, value_of }
 import ./timeline { Event, dates_never_go_back, has_each_result, is_timeline_of, timeline }
-import ./transactions { Transaction, are_deals_valid, check_deals }
+import ./transactions { Transaction, are_deals_valid }
 
 // How things stand after everything in a case.
 pub type Assessment {
@@ -41,16 +43,6 @@ pub type Assessment {
   claim @ledger.is_up_to_date(@threshold, @ownership.stakes)
 
   claim @groups.history.last() is some(now) and identical(now.ownership.stakes, @ownership.stakes)
-
-// How much of a group transfer was allowed, and why if that wasn't all of it.
-pub data Ruling { transfer: GroupTransfer, allowed: Amount, shortfall: Shortfall? }
-
-pub table Shortfall | reason: Str {
-  not_a_group       | "they weren't a group all year"
-  no_more_profit    | "the taker has no more profit"
-  no_more_losses    | "the giver has no more losses available"
-  older_losses      | "the giver's other losses are older than the group"
-}
 
 pub fn assess(case: Case) -> Assessment fails Problem {
   // Each fact is applied once, in order of time.
@@ -89,7 +81,7 @@ pub fn assess(case: Case) -> Assessment fails Problem {
   claim if succeeds { result.keeps_losses_in_groups(9999) }
 
   ownership = Ownership.new(case.final_owners, case.companies)
-  check(case, ownership)
+  check_case(case, ownership)
 
   ledger = Ledger.new(case.companies)
   var assessment = Assessment {
@@ -197,44 +189,6 @@ spec fn shares_due(company: Company, holder: Text, events: [Event]) -> Terms {
   }
 }
 
-// The rest of a sale or a share split is checked later, against the register as it is on the day.
-fn check(case: Case, ownership: Ownership) {
-  check_threshold(case.threshold)
-  if case.group_threshold is some(threshold) { check_threshold(threshold) }
-  check_deals(case.sales)
-  check_share_splits(case.share_splits)
-
-  var reported = Set<(Text, Year)>()
-  for result in case.results {
-    if not ownership.has_company(result.company) { fail Problem.unknown_company(result.company) }
-    key = (result.company, result.year)
-    if reported.has(key) { fail Problem.repeated_result(result.company, result.year) }
-    reported.add(key)
-  }
-
-  for GroupTransfer { year, giver, taker, .. } in case.group_transfers {
-    if not ownership.has_company(giver) { fail Problem.unknown_company(giver) }
-    if not ownership.has_company(taker) { fail Problem.unknown_company(taker) }
-    if giver == taker { fail Problem.transfer_to_self(giver, year) }
-  }
-}
-
-fn check_share_splits(splits: [ShareSplit]) {
-  claim if succeeds { splits.all_distinct(split => split) }
-
-  var listed = Set<ShareSplit>()
-  for split in splits {
-    if split.new_shares == split.old_shares { fail Problem.one_for_one(split) }
-    if not listed.add(split) { fail Problem.repeated_split(split) }
-  }
-}
-
-fn check_threshold(threshold: Fraction) {
-  claim succeeds == threshold.is_at_most_one()
-
-  if Fraction.ratio(1, 1).is_below(threshold) { fail Problem.threshold_too_high }
-}
-
 fn Assessment.apply(edit self, event: Event) {
   proved require event.has_right_sign(), @groups.has_nothing_after(event.date())
   claim if succeeds {
@@ -261,10 +215,7 @@ fn Assessment.apply(edit self, event: Event) {
     :loss(Result { company, year, income }) => @record_loss(company, year, -income)
     :profit(Result { company, year, income }) => @record_profit(company, year, income)
     :year_end(company, year) => @use_own_losses(company, year)
-    :group_transfer(transfer) => {
-      ruling = @pass_losses(transfer)
-      @rulings.push(ruling)
-    }
+    :group_transfer(transfer) => @rule_on(transfer)
   }
 
   @applied = proof_only(@applied + [event])
@@ -281,8 +232,7 @@ spec fn Assessment.has_applied(self, before: Assessment, event: Event) -> Bool {
       :profit(Result { company, year, income }) =>
         @has_recorded_profit(before, company, year, income)
       :year_end(company, year) => @has_used_own_losses(before, company, year)
-      :group_transfer(transfer) =>
-        @rulings.last() is some(ruling) and @has_passed_losses(before, transfer, ruling)
+      :group_transfer(transfer) => @has_ruled_on(before, transfer)
     }
 }
 
@@ -536,62 +486,16 @@ fn Assessment.use_own_losses(edit self, company: Str, year: Year) {
   _ = @ledger.deduct(company, company, year, limit, :opened_since(earliest_date))
 }
 
-// The ruling allows all that may pass, and just that has passed. Outside a group, that's nothing.
-spec fn Assessment.has_passed_losses(
-  self,
-  before: Assessment,
-  transfer: GroupTransfer,
-  ruling: Ruling,
-) -> Bool {
-  GroupTransfer { year, giver, taker, amount } = transfer
-  ruling.transfer == transfer
+spec fn Assessment.has_ruled_on(self, before: Assessment, transfer: GroupTransfer) -> Bool {
+  @rulings.last() is some(ruling)
+    and has_passed_losses(@ledger, before.ledger, transfer, before.groups, ruling)
     and identical(@ownership, before.ownership)
-    and (amount == 0
-      or before.groups.is_oldest_opening(before.groups.oldest_opening(transfer), transfer))
-    and if amount > 0 and before.groups.oldest_opening(transfer) is some(since) {
-      ruling.allowed
-          == min(amount, before.ledger.most_deductible(giver, taker, year, :opened_since(since)))
-        and @ledger.has_deducted(
-          before.ledger,
-          giver,
-          taker,
-          year,
-          :opened_since(since),
-          ruling.allowed,
-        )
-    } else {
-      ruling.allowed == 0 and identical(@ledger, before.ledger)
-    }
 }
 
-fn Assessment.pass_losses(edit self, transfer: GroupTransfer) -> Ruling {
+fn Assessment.rule_on(edit self, transfer: GroupTransfer) {
   proved require @groups.has_nothing_after(Event.group_transfer(transfer).date())
-  claim @has_passed_losses(old self, transfer, result)
-  claim (result.shortfall is none) == (result.allowed == transfer.amount)
-  claim (result.shortfall == :not_a_group)
-    == (transfer.amount > 0
-      and not @groups.were_a_group(
-        (transfer.giver, transfer.taker),
-        first_day_of(transfer.year),
-        transfer.year,
-      ))
+  claim @has_ruled_on(old self, transfer)
 
-  if transfer.amount == 0 { return Ruling { transfer, allowed: 0, shortfall: none } }
-  since = @groups.oldest_opening(transfer)
-    else return Ruling { transfer, allowed: 0, shortfall: :not_a_group }
-  allowed = @ledger.deduct(
-    transfer.giver,
-    transfer.taker,
-    transfer.year,
-    transfer.amount,
-    :opened_since(since),
-  )
-  shortfall = if allowed < transfer.amount { some(@what_ran_out(transfer)) } else { none }
-  Ruling { transfer, allowed, shortfall }
-}
-
-fn Assessment.what_ran_out(self, transfer: GroupTransfer) -> Shortfall {
-  profit = @ledger.profits.get((transfer.taker, transfer.year)) else return :no_more_profit
-  if profit.taxable() == 0 { return :no_more_profit }
-  if @ledger.losses[transfer.giver].available() == 0 { :no_more_losses } else { :older_losses }
+  ruling = pass_losses(edit @ledger, transfer, @groups)
+  @rulings.push(ruling)
 }

@@ -1,5 +1,5 @@
 // The continuity test: how much of a company has stayed with the same final owners.
-import ./common { common_after, common_value, only_owners_change, smaller_stakes, smaller_value }
+import ./common { common_after, only_owners_change, smaller_stakes }
 import ./facts { Cause }
 import ./fraction { Fraction, is_less }
 import ./rational { Rational }

@@ -1,7 +1,8 @@
 import time { Year }
-import ./assessment { Shortfall, assess }
+import ./assessment { assess }
 import ./examples { company, income, percent, sale }
 import ./facts { Amount, Case, Result, Sale }
+import ./rulings { Shortfall }
 
 // Ann owns Mill and Shop through Holdings, and Ben owns Farm.
 fn group(results: [Result], transfers: [GroupTransfer], sales: [Sale] = []) -> Case {

@@ -1,12 +1,13 @@
 // Compares the library with a slow model that shares none of its code. The model keeps every past
 // state of ownership, looks back over them for each cent, and counts in whole numbers. It counts
 // holdings in grains, which never split: a share split changes how many grains make a share.
-import ./assessment { Shortfall, assess }
+import ./assessment { assess }
 import ./examples { company, income, percent, sale, share_split }
 import ./facts { Case, Cause, Company, Dollars, GroupTransfer, Sale, ShareSplit, Shares }
 import ./losses { Loss, Use }
 import ./stakes { Stakes }
 import ./proposal { preview }
+import ./rulings { Shortfall }
 
 // Three people, then three companies. Any of the six may hold any company.
 const names: List<Text> = ["Ann", "Ben", "Cy", "Top", "Mid", "Low"]

@@ -5,9 +5,8 @@ part proofs/ownership
 import graph
 import ./facts { Company, Sale, ShareSplit }
 import ./look_through {
-  Registers, are_all_listed, are_looked_through, are_others_right, are_others_settled,
-  has_every_parent, have_renewed, is_right_but_for, is_looked_through, opening_stakes,
-  update_stakes,
+  Registers, are_looked_through, are_others_right, are_others_settled, has_every_parent,
+  have_renewed, is_right_but_for, is_looked_through, opening_stakes, update_stakes,
 }
 import ./mentions { Mentions }
 import ./problem { Problem }

@@ -1,9 +1,10 @@
 // What difference a share sale would make to the losses and the group transfers in a case.
 import time { Year }
-import ./assessment { Ruling, assess }
+import ./assessment { assess }
 import ./facts { Amount, Case, Cause, Dollars, Sale }
 import ./losses { Loss, Losses }
 import ./problem { Problem }
+import ./rulings { Ruling }
 
 // One company's loss of one year as it stands at the end of the case, without the sale and with it.
 // A loss that isn't split is its own only part.

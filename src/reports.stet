@@ -1,14 +1,15 @@
 // An assessment as text for people to read.
 import printf
 import unicode
-import ./assessment { Assessment, Ruling }
+import ./assessment { Assessment }
 import ./days { Days }
 import ./facts { Dollars, Sale }
 import ./fraction { Fraction }
 import ./losses { Loss, Losses, Profit }
-import ./stakes { Stakes }
 import ./problem { Problem }
 import ./proposal { Effect, Forecast, TransferEffect, destroys_any }
+import ./rulings { Ruling }
+import ./stakes { Stakes }
 
 // Every company's losses and profits, year by year.
 pub fn summary(assessment: Assessment) -> Text {

@@ -1,9 +1,10 @@
 // What `split_years` does to the year in which the owners change.
 import time { Year }
-import ./assessment { Shortfall, assess }
+import ./assessment { assess }
 import ./examples { company, deal, income, mill_case, percent, sale, sold, stakes }
 import ./facts { Amount, Case, Cause, Dollars, GroupTransfer, Income, Sale }
 import ./losses { Loss }
+import ./rulings { Shortfall }
 
 fn split_case(incomes: [(Year, Income)], sales: [Sale]) -> Case {
   mill_case(sales, incomes: incomes, split_years: true)
