@@ -5,21 +5,18 @@ import time { Date, Year }
 import ./checks { check_case }
 import ./continuity { Continuity }
 import ./days { earliest_date, first_day_of }
-import ./facts { Amount, Case, Cause, Company, Dollars, GroupTransfer, Result, ShareSplit }
+import ./facts { Amount, Case, Company, Dollars, GroupTransfer, Result, ShareSplit }
 import ./fraction { Fraction }
 import ./groups { Groups }
 import ./history { Period, same_stakes_keep_a_group }
-import ./ledger { Ledger }
-import ./losses {
-  Loss, following_carries_on, following_updates, nothing_to_follow, readying_carries_on,
-  ready_can_follow, same_stakes_forfeit_nothing, up_to_date_can_follow,
-}
-import ./ownership { Change, Ownership, fallen_from, has_opened, only_the_former_fall, sales_in }
+import ./ledger { Ledger, same_stakes_forfeit_nothing, sales_carry_on }
+import ./losses { Loss }
+import ./ownership { Change, Ownership, has_opened, sales_in }
 import ./problem { Problem }
 import ./rational { Rational, Terms }
 import ./register { Register, bought_by, sold_by }
 import ./rulings { Ruling, has_passed_losses, pass_losses }
-import ./stakes { Stakes, are_all_alike, value_of }
+import ./stakes { are_all_alike, value_of }
 import ./timeline { Event, dates_never_go_back, has_each_result, is_timeline_of, timeline }
 import ./transactions { Transaction, are_deals_valid }
 
@@ -33,9 +30,6 @@ pub type Assessment {
   pub readonly rulings: List<Ruling> = [],
   pub readonly share_splits: List<ShareSplit> = [],  // In the order that they happened.
   applied: ProofOnly<List<Event>> = proof_only([]),
-
-  // The ledger once the latest sale or deal had split its years, and before it forfeited anything.
-  readied: ProofOnly<Ledger>,
 }
   claim @threshold.is_at_most_one()
 
@@ -83,14 +77,12 @@ pub fn assess(case: Case) -> Assessment fails Problem {
   ownership = Ownership.new(case.final_owners, case.companies)
   check_case(case, ownership)
 
-  ledger = Ledger.new(case.companies)
   var assessment = Assessment {
     threshold: case.threshold,
     split_years: case.split_years,
     ownership,
     groups: Groups.new(case.group_threshold else case.threshold, case.group_transfers, ownership),
-    readied: proof_only(ledger),
-    ledger,
+    ledger: Ledger.new(case.companies),
   }
 
   events = timeline(case)
@@ -238,7 +230,7 @@ spec fn Assessment.has_applied(self, before: Assessment, event: Event) -> Bool {
 
 // The company's shares are split, and every stake, loss and profit is as it was.
 spec fn Assessment.has_recorded_share_split(self, before: Assessment, split: ShareSplit) -> Bool {
-  @ownership.has_split(before.ownership, split)
+  @ownership.has_split_shares(before.ownership, split)
     and identical(@ledger, before.ledger)
     and @has_new_period(before, split.date)
 }
@@ -258,9 +250,9 @@ fn Assessment.record_share_split(edit self, split: ShareSplit) {
 // The shares have moved, the year is split if the case asks for that, and then every loss in every
 // company has followed its owners' new stakes.
 spec fn Assessment.has_recorded_sales(self, before: Assessment, transaction: Transaction) -> Bool {
+  (cause, then) = (transaction.cause(), before.ownership.stakes)
   @ownership.has_recorded(before.ownership, transaction.sales())
-    and @has_readied(before, transaction.date())
-    and @ledger.has_followed(@readied, transaction.cause(), @ownership.stakes)
+    and @ledger.has_recorded(before.ledger, cause, @ownership.stakes, then, before.split_years)
     and @has_new_period(before, transaction.date())
 }
 
@@ -270,25 +262,6 @@ spec fn Assessment.has_new_period(self, before: Assessment, start: Date) -> Bool
       @groups.history,
       before.groups.history + [Period { start, ownership: @ownership }],
     )
-}
-
-// A company whose stakes are just as they were needn't be visited.
-spec fn Assessment.has_readied(self, before: Assessment, date: Date) -> Bool {
-  opaque
-  if not before.split_years { return identical(@readied, before.ledger) }
-  @readied.losses.keys() == before.ledger.losses.keys()
-    and (every key: (Text, Year) {
-      (before.ledger.losses.has(key.0) and key.1 == date.year)
-        or @readied.profits.get(key) == before.ledger.profits.get(key)
-    })
-    and every company, had in before.ledger.losses {
-      @ownership.stakes.get(company) is some(now)
-        and (@readied.has_split_year(before.ledger, company, date, now)
-          or (identical(before.ownership.stakes.get(company), some(now))
-            and identical(@readied.losses.get(company), some(had))
-            and @readied.profits.get((company, date.year))
-              == before.ledger.profits.get((company, date.year))))
-    }
 }
 
 spec fn Assessment.is_unharmed_since(self, before: Assessment) -> Bool {
@@ -318,102 +291,17 @@ fn Assessment.record_sales(edit self, transaction: Transaction) {
     same_stakes_do_no_harm(self, old self, transaction)
   }
 
-  cause = transaction.cause()
+  spec before = @ownership
   change = @ownership.record(transaction.sales())
-  proof every_loss_can_follow(old self, change, @ownership)
-  if @split_years {
-    split_years_in(edit @ledger, change, transaction.date(), @ownership)
-  }
-
-  proof ready_losses_can_follow(@ledger, old @ledger, change, transaction.date(), @ownership)
-  @readied = proof_only(@ledger)
-  follow_in(edit @ledger, change, cause, @ownership)
-  proof every_loss_has_followed(
-    @ledger,
-    @readied,
-    old self,
-    change.former.keys(),
-    transaction,
+  @ledger.record(
+    transaction.cause(),
+    change,
     @ownership,
+    @split_years,
+    proof_only(before),
+    proof_only(@threshold),
   )
   @groups.follow(transaction.date(), change, @ownership)
-}
-
-// Whether each changed company's losses need visit only the owners whose stakes in it fell.
-spec fn can_follow_in(ledger: Ledger, change: Change, ownership: Ownership) -> Bool {
-  every company, had in change.former {
-    ownership.stakes.get(company) is some(now)
-      and ledger.can_follow(company, now, fallen_from(had, now))
-  }
-}
-
-fn split_years_in(edit ledger: Ledger, change: Change, date: Date, ownership: Ownership) {
-  proved require can_follow_in(ledger, change, ownership)
-  claim has_split_in(ledger, old ledger, change.former.keys(), date, ownership)
-
-  companies = change.former.keys()
-  for at, company in companies {
-    invariant has_split_in(ledger, old ledger, companies[..at], date, ownership)
-
-    now = ownership.stakes_in(company)
-    ledger.split_year(company, date, now, change.fallen_in(company, now))
-  }
-}
-
-spec fn has_split_in(
-  ledger: Ledger,
-  before: Ledger,
-  companies: [Text],
-  date: Date,
-  ownership: Ownership,
-) -> Bool {
-  ledger.losses.keys() == before.losses.keys()
-    and (every key: (Text, Year) {
-      (companies.has(key.0) and key.1 == date.year)
-        or ledger.profits.get(key) == before.profits.get(key)
-    })
-    and every company: Text {
-      if companies.has(company) {
-        ownership.stakes.get(company) is some(now)
-          and ledger.has_split_year(before, company, date, now)
-      } else {
-        identical(ledger.losses.get(company), before.losses.get(company))
-      }
-    }
-}
-
-fn follow_in(edit ledger: Ledger, change: Change, cause: Cause, ownership: Ownership) {
-  proved require can_follow_in(ledger, change, ownership)
-  claim has_followed_in(ledger, old ledger, change.former.keys(), cause, ownership)
-
-  companies = change.former.keys()
-  for at, company in companies {
-    invariant has_followed_in(ledger, old ledger, companies[..at], cause, ownership)
-
-    now = ownership.stakes_in(company)
-    ledger.follow(company, cause, now, change.fallen_in(company, now))
-  }
-}
-
-spec fn has_followed_in(
-  ledger: Ledger,
-  before: Ledger,
-  companies: [Text],
-  cause: Cause,
-  ownership: Ownership,
-) -> Bool {
-  identical(ledger.profits, before.profits)
-    and ledger.losses.keys() == before.losses.keys()
-    and every company: Text {
-      if companies.has(company) {
-        ledger.losses.get(company) is some(losses)
-          and before.losses.get(company) is some(had)
-          and ownership.stakes.get(company) is some(now)
-          and losses.have_followed(had, cause, now)
-      } else {
-        identical(ledger.losses.get(company), before.losses.get(company))
-      }
-    }
 }
 
 // The loss is there in full, and is measured from its company's stakes at this moment.

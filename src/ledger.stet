@@ -1,11 +1,17 @@
 // Every company's losses and profits.
+part proofs/ledger
+
 import time { Date, Year }
 import ./continuity { Continuity }
 import ./days { accrued_before, last_day_of }
 import ./facts { Amount, Cause, Company, Dollars, Result }
 import ./fraction { Fraction }
-import ./losses { Losses, Profit, Source, fallen_dont_matter, total_used }
-import ./stakes { Stakes, add_up_to_one }
+import ./losses {
+  Losses, Profit, Source, fallen_dont_matter, following_carries_on, same_stakes_keep_losses,
+  splitting_and_following_carry_on, total_used,
+}
+import ./ownership { Change, Ownership }
+import ./stakes { Stakes, add_up_to_one, are_all_alike }
 
 pub type Ledger {
   pub readonly losses: Map<Text, Losses>,
@@ -92,58 +98,80 @@ internal fn Ledger.add_profit(edit self, company: Str, year: Year, amount: Amoun
   @profits[(Text(company), year)] = Profit.new(company, year, amount)
 }
 
-pub spec fn Ledger.can_follow(self, company: Text, now: Stakes, fallen: [Text]) -> Bool {
-  losses = @losses.get(company) else return true
-  losses.can_follow(now, fallen)
-}
-
-pub spec fn Ledger.has_split_year(
-  self,
-  before: Ledger,
-  company: Text,
-  date: Date,
-  now: Stakes,
-) -> Bool {
-  key = (company, date.year)
-  @losses.get(company) is some(losses)
-    and before.losses.get(company) is some(had)
-    and losses.are_ready(@profits.get(key), had, before.profits.get(key), date, now)
-}
-
-// Splits a company's result for the year, just before it follows a sale or a deal to these stakes.
-// The profit so far takes the losses that are at risk, and a loss is cut in two.
-internal fn Ledger.split_year(edit self, company: Str, date: Date, now: Stakes, fallen: [Text]) {
-  proved require add_up_to_one(now), @can_follow(company, now, fallen)
-  claim @has_split_year(old self, company, date, now)
-  claim @keeps_other_losses(old self, company)
-    and @keeps_other_profits(old self, (company, date.year))
-
-  // Not a cent is deducted from profit that accrues on the day of the sale or after it.
-  claim if @profits.get((company, date.year)) is some(profit) {
-    profit.deducted.units * last_day_of(date.year).day_of_year()
-      <= profit.amount.units * (date.day_of_year() - 1)
-  }
-
-  if @profits.get((Text(company), date.year)) is some(profit) {
-    limit = accrued_before(profit.amount, date) - profit.deducted
-    _ = @deduct(company, company, date.year, limit, :at_risk(date, now, fallen))
-    proof fallen_dont_matter(@losses[company], (old @losses)[company], company, date, now, fallen)
-  } else {
-    @losses[company].split(date, now, fallen)
-  }
-}
-
-internal fn Ledger.follow(edit self, company: Str, cause: Cause, now: Stakes, fallen: [Text]) {
-  proved require @can_follow(company, now, fallen)
-  claim @losses[company].have_followed((old @losses)[company], cause, now)
-  claim @keeps_other_losses(old self, company) and identical(@profits, old @profits)
-
-  @losses[company].follow(cause, now, fallen)
-}
-
 pub spec fn Ledger.is_up_to_date(self, threshold: Fraction, stakes: Map<Text, Stakes>) -> Bool {
   every company, losses in @losses {
     stakes.get(company) is some(now) and losses.are_up_to_date(threshold, now)
+  }
+}
+
+// Has the losses of every company that a sale or a deal affects follow it, once that company's year
+// is split if the case asks for that.
+internal fn Ledger.record(
+  edit self,
+  cause: Cause,
+  change: Change,
+  ownership: Ownership,
+  split_years: Bool,
+  before: ProofOnly<Ownership>,
+  threshold: ProofOnly<Fraction>,
+) {
+  proved require change.leads_to(ownership, before), @is_up_to_date(threshold, before.stakes)
+  claim @has_recorded(old self, cause, ownership.stakes, before.stakes, split_years)
+  claim @is_up_to_date(threshold, ownership.stakes)
+
+  companies = change.former.keys()
+  for at, company in companies {
+    invariant is_done_for(companies[..at], self, old self, cause, ownership.stakes, split_years)
+
+    now = ownership.stakes_in(company)
+    fallen = change.fallen_in(company, now)
+    if split_years { @split_year(company, cause.date(), now, fallen) }
+    @losses[company].follow(cause, now, fallen)
+  }
+}
+
+// Whether every loss has followed a sale or a deal from the stakes `then` to those `now`, and with
+// `split_years`, each company's year was split first. One whose stakes are just as they were
+// needn't be.
+internal spec fn Ledger.has_recorded(
+  self,
+  before: Ledger,
+  cause: Cause,
+  now: Map<Text, Stakes>,
+  then: Map<Text, Stakes>,
+  split_years: Bool,
+) -> Bool {
+  opaque
+  if not split_years { return @has_followed(before, cause, now) }
+  @losses.keys() == before.losses.keys()
+    and (every key: (Text, Year) {
+      (before.losses.has(key.0) and key.1 == cause.date().year)
+        or @profits.get(key) == before.profits.get(key)
+    })
+    and every company, _ in before.losses {
+      now.get(company) is some(stakes)
+        and (@has_recorded_in(before, company, cause, stakes, true)
+          or (identical(then.get(company), some(stakes))
+            and @has_recorded_in(before, company, cause, stakes, false)))
+    }
+}
+
+// The same, for one company.
+spec fn Ledger.has_recorded_in(
+  self,
+  before: Ledger,
+  company: Text,
+  cause: Cause,
+  now: Stakes,
+  is_split: Bool,
+) -> Bool {
+  losses = @losses.get(company) else return false
+  had = before.losses.get(company) else return false
+  key = (company, cause.date().year)
+  if is_split {
+    losses.have_split_year_and_followed(@profits.get(key), had, before.profits.get(key), cause, now)
+  } else {
+    losses.have_followed(had, cause, now) and @profits.get(key) == before.profits.get(key)
   }
 }
 
@@ -161,6 +189,47 @@ pub spec fn Ledger.has_followed(
         and stakes.get(company) is some(now)
         and losses.have_followed(had, cause, now)
     }
+}
+
+pub spec fn Ledger.can_follow(self, company: Text, now: Stakes, fallen: [Text]) -> Bool {
+  losses = @losses.get(company) else return true
+  losses.can_follow(now, fallen)
+}
+
+// Splits a company's result for the year, just before it follows a sale or a deal to these stakes.
+// The profit so far takes the losses that are at risk, and a loss is cut in two.
+fn Ledger.split_year(edit self, company: Str, date: Date, now: Stakes, fallen: [Text]) {
+  proved require add_up_to_one(now), @can_follow(company, now, fallen)
+  claim @has_split_year(old self, company, date, now)
+  claim @keeps_other_losses(old self, company)
+    and @keeps_other_profits(old self, (company, date.year))
+
+  // Not a cent is deducted from profit that accrues on the day of the sale or after it.
+  claim if @profits.get((company, date.year)) is some(profit) {
+    profit.deducted.units * last_day_of(date.year).day_of_year()
+      <= profit.amount.units * (date.day_of_year() - 1)
+  }
+
+  if @profits.get((Text(company), date.year)) is some(profit) {
+    limit = accrued_before(profit.amount, date) - profit.deducted
+    _ = @deduct(company, company, date.year, limit, :at_risk(date, now, fallen))
+    proof fallen_dont_matter(@losses[company], (old @losses)[company], company, date, now, fallen)
+  } else {
+    @losses[company].cut_newest(date, now, fallen)
+  }
+}
+
+pub spec fn Ledger.has_split_year(
+  self,
+  before: Ledger,
+  company: Text,
+  date: Date,
+  now: Stakes,
+) -> Bool {
+  key = (company, date.year)
+  @losses.get(company) is some(losses)
+    and before.losses.get(company) is some(had)
+    and losses.have_split_year(@profits.get(key), had, before.profits.get(key), date, now)
 }
 
 internal spec fn Ledger.most_deductible(

@@ -1,6 +1,6 @@
 // Losses, and the profits that they're deducted from. The two share a module so that
 // `Losses.deduct_from`, which moves the same amount on both sides, is the only way to spend one.
-part proofs/losses
+part former_names/losses, proofs/losses
 
 import time { Date, Year }
 import ./continuity {
@@ -298,8 +298,8 @@ internal fn Losses.add(edit self, year: Year, amount: Amount, continuity: Contin
   @by_year.push(Loss { year, days: Days.of_year(year), whole: amount, amount, continuity })
 }
 
-// Whether the newest loss was split at the date if it had to be, and nothing else changed.
-pub spec fn Losses.were_split(self, before: Losses, date: Date, now: Stakes) -> Bool {
+// Whether the newest loss was cut in two at the date if it had to be, and nothing else changed.
+internal spec fn Losses.have_cut_newest(self, before: Losses, date: Date, now: Stakes) -> Bool {
   was = before.by_year.last() else return identical(self, before)
   must_split = was.year == date.year
     and was.available() > 0
@@ -315,12 +315,12 @@ pub spec fn Losses.were_split(self, before: Losses, date: Date, now: Stakes) -> 
     and @by_year[@by_year.size - 1].is_rest_of(was, date, now)
 }
 
-// Splits this year's loss, if a sale or a deal that leaves these stakes is about to forfeit it. A
-// part that opened earlier today has accrued nothing yet, so to split it just opens it afresh, and
-// that's how it comes to open from the stakes after all of the day's sales.
-internal fn Losses.split(edit self, date: Date, now: Stakes, fallen: [Text]) {
+// Cuts this year's loss in two, if a sale or a deal that leaves these stakes is about to forfeit
+// it. A part that opened earlier today has accrued nothing yet, so to cut it just opens it afresh,
+// and that's how it comes to open from the stakes after all of the day's sales.
+internal fn Losses.cut_newest(edit self, date: Date, now: Stakes, fallen: [Text]) {
   proved require add_up_to_one(now), @can_follow(now, fallen)
-  claim @were_split(old self, date, now)
+  claim @have_cut_newest(old self, date, now)
   claim total_used(@by_year) == total_used(old @by_year)
 
   loss = @by_year.last() else return
@@ -392,7 +392,7 @@ internal spec fn Losses.were_spent_in_order(
 
 // Whether a company's result for the year is split at a sale or a deal. With a profit, the losses
 // at risk have gone against all that they can of what had accrued, and against no more.
-pub spec fn Losses.are_ready(
+internal spec fn Losses.have_split_year(
   self,
   profit: Profit?,
   had: Losses,
@@ -401,7 +401,7 @@ pub spec fn Losses.are_ready(
   now: Stakes,
 ) -> Bool {
   opaque
-  before = was else return profit is none and @were_split(had, date, now)
+  before = was else return profit is none and @have_cut_newest(had, date, now)
   after = profit else return false
   source = Source.at_risk(date, now, [])
   accrued = accrued_in(before.amount, date.year, date.day_of_year() - 1)
@@ -410,6 +410,21 @@ pub spec fn Losses.are_ready(
     and after.deducted.units
       == min(accrued, (before.deducted + had.usable(source, date.year)).units)
     and total_used(@by_year) - total_used(had.by_year) == after.deducted - before.deducted
+}
+
+// Whether the year was split, and then every loss followed the sale or deal.
+internal spec fn Losses.have_split_year_and_followed(
+  self,
+  profit: Profit?,
+  had: Losses,
+  was: Profit?,
+  cause: Cause,
+  now: Stakes,
+) -> Bool {
+  opaque
+  any split: Losses {
+    split.have_split_year(profit, had, was, cause.date(), now) and @have_followed(split, cause, now)
+  }
 }
 
 // Whether it lists the same uses as `before`, and then anything more that's used as the taker's.

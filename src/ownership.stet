@@ -252,18 +252,18 @@ internal fn Ownership.record(edit self, sales: [Sale]) -> Change {
 
 // Whether the split is in its company's register, and the other registers and every stake are as
 // they were.
-internal spec fn Ownership.has_split(self, before: Ownership, split: ShareSplit) -> Bool {
+internal spec fn Ownership.has_split_shares(self, before: Ownership, split: ShareSplit) -> Bool {
   identical(@stakes, before.stakes)
     and @registers.get(split.company) is some(shares)
     and before.registers.get(split.company) is some(was)
-    and shares.has_split(was, split)
+    and shares.has_split_shares(was, split)
     and every company: Text {
       company == split.company or identical(@registers.get(company), before.registers.get(company))
     }
 }
 
 internal fn Ownership.split_shares(edit self, split: ShareSplit) {
-  claim if succeeds { @has_split(old self, split) }
+  claim if succeeds { @has_split_shares(old self, split) }
 
   shares = @registers.get(split.company) else fail Problem.unknown_company(split.company)
   @registers[split.company] = shares.after_split(split)

@@ -187,7 +187,7 @@ internal fn Register.record(edit self, sales: [Sale]) {
 
 // Whether each holder has exactly the new shares for every so many old ones, and nobody's part of
 // the company has changed.
-internal spec fn Register.has_split(self, before: Register, split: ShareSplit) -> Bool {
+internal spec fn Register.has_split_shares(self, before: Register, split: ShareSplit) -> Bool {
   ratio = rational.ratio(split.new_shares, split.old_shares)
   (every holder: Text {
     @exactly_held_by(holder) == before.exactly_held_by(holder).times(ratio)
@@ -198,7 +198,7 @@ internal spec fn Register.has_split(self, before: Register, split: ShareSplit) -
 
 // The register after a share split. Nothing is rounded, since that would move the holders' stakes.
 internal fn Register.after_split(self, split: ShareSplit) -> Register {
-  claim if succeeds { result.has_split(self, split) }
+  claim if succeeds { result.has_split_shares(self, split) }
 
   ratio = Fraction.ratio(split.new_shares, split.old_shares)
   issued = ratio.divided_by(@per_share)

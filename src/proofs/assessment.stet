@@ -1,108 +1,24 @@
 // What follows from the exact effect of each kind of event.
 part of assessment
 
-proof fn every_loss_has_followed(
-  ledger: Ledger,
-  ready: Ledger,
-  before: Assessment,
-  affected: [Text],
-  transaction: Transaction,
-  ownership: Ownership,
-) {
-  spec cause = transaction.cause()
-  spec date = transaction.date()
-
-  require identical(ready, before.ledger)
-    or has_split_in(ready, before.ledger, affected, date, ownership)
-  require has_followed_in(ledger, ready, affected, cause, ownership)
-  require every company: Text {
-    affected.has(company)
-      or identical(ownership.stakes.get(company), before.ownership.stakes.get(company))
-  }
-
-  claim ledger.has_followed(ready, cause, ownership.stakes)
-  claim ledger.is_up_to_date(before.threshold, ownership.stakes)
-
-  prove every company, losses in ledger.losses {
-    ready.losses.get(company) is some(had)
-      and ownership.stakes.get(company) is some(now)
-      and losses.have_followed(had, cause, now)
-      and losses.are_up_to_date(before.threshold, now)
-  } by {
-    (had, now) = (ready.losses[company], ownership.stakes[company])
-    if not affected.has(company) {
-      nothing_to_follow(had, before.threshold, cause, now)
-    } else if not identical(ready, before.ledger) {
-      splitting_carries_on(ready, before.ledger, company, date, now)
-    }
-
-    following_updates(losses, had, before.threshold, cause, now)
-  }
-}
-
-spec fn descends_from(ledger: Ledger, before: Ledger, company: Text) -> Bool {
-  ledger.losses.get(company) is some(losses)
-    and before.losses.get(company) is some(had)
-    and losses.carry_on_from(had)
-    and losses.descend_from(had, company)
-}
-
-proof fn splitting_carries_on(
-  ready: Ledger,
-  before: Ledger,
-  company: Text,
-  date: Date,
-  now: Stakes,
-) {
-  spec key = (company, date.year)
-
-  require ready.has_split_year(before, company, date, now)
-
-  claim descends_from(ready, before, company)
-  claim ready.profits.get(key)?.amount == before.profits.get(key)?.amount
-
-  readying_carries_on(
-    ready.losses[company],
-    ready.profits.get(key),
-    before.losses[company],
-    before.profits.get(key),
-    company,
-    date,
-    now,
-  )
-}
-
-proof fn sales_carry_on(
+proof fn transaction_carries_on(
   after: Assessment,
   before: Assessment,
   transaction: Transaction,
   company: Text,
 ) {
   require after.has_recorded_sales(before, transaction)
-  claim after.ledger.losses.has(company) == before.ledger.losses.has(company)
-  claim if before.ledger.losses.has(company) { descends_from(after.ledger, before.ledger, company) }
-  claim every year: Year {
-    after.ledger.profits.get((company, year))?.amount
-      == before.ledger.profits.get((company, year))?.amount
-  }
+  claim after.ledger.descends_from(before.ledger, company)
 
-  date = transaction.date()
-  unfold after.has_readied(before, date)
-  if before.ledger.losses.has(company) {
-    now = after.ownership.stakes[company]
-    if after.readied.has_split_year(before.ledger, company, date, now) {
-      splitting_carries_on(after.readied, before.ledger, company, date, now)
-    }
-
-    following_carries_on(
-      after.ledger.losses[company],
-      after.readied.losses[company],
-      before.ledger.losses[company],
-      company,
-      transaction.cause(),
-      now,
-    )
-  }
+  sales_carry_on(
+    after.ledger,
+    before.ledger,
+    transaction.cause(),
+    after.ownership.stakes,
+    before.ownership.stakes,
+    before.split_years,
+    company,
+  )
 }
 
 proof fn company_carries_on(after: Assessment, before: Assessment, event: Event, company: Text) {
@@ -115,7 +31,7 @@ proof fn company_carries_on(after: Assessment, before: Assessment, event: Event,
       and (event is :sales(_) or losses.by_year.size == had.by_year.size + gained)
   }
 
-  if event is :sales(transaction) { sales_carry_on(after, before, transaction, company) }
+  if event is :sales(transaction) { transaction_carries_on(after, before, transaction, company) }
 }
 
 proof fn every_loss_carries_on(after: Assessment, before: Assessment, event: Event) {
@@ -136,7 +52,9 @@ proof fn every_result_is_kept(after: Assessment, before: Assessment, event: Even
       == (before.ledger.has_result(reported) or event.reports(reported))
   } by {
     company_carries_on(after, before, event, reported.company)
-    if event is :sales(transaction) { sales_carry_on(after, before, transaction, reported.company) }
+    if event is :sales(transaction) {
+      transaction_carries_on(after, before, transaction, reported.company)
+    }
   }
 }
 
@@ -246,7 +164,7 @@ proof fn losses_stay_in_groups(after: Assessment, before: Assessment, event: Eve
     every at, loss in losses.by_year { is_kept_in_group(loss, giver, after.groups, last) }
   } by {
     if event is :sales(transaction) {
-      sales_carry_on(after, before, transaction, giver)
+      transaction_carries_on(after, before, transaction, giver)
       had = before.ledger.losses[giver].by_year
       prove is_kept_in_group(
         had[min(at, had.size - 1)],
@@ -316,25 +234,15 @@ proof fn same_stakes_do_no_harm(after: Assessment, before: Assessment, transacti
   require are_all_alike(after.ownership.stakes, before.ownership.stakes)
   claim after.is_unharmed_since(before)
 
-  date = transaction.date()
-  prove every company, losses in after.ledger.losses {
-    before.ledger.losses.get(company) is some(had)
-      and losses.by_year.size == had.by_year.size
-      and every at, loss in losses.by_year { loss.forfeited() == had.by_year[at].forfeited() }
-  } by {
-    same_stakes_forfeit_nothing(
-      losses,
-      after.readied.losses[company],
-      after.readied.profits.get((company, date.year)),
-      before.ledger.losses[company],
-      before.ledger.profits.get((company, date.year)),
-      before.threshold,
-      date,
-      transaction.cause(),
-      before.ownership.stakes[company],
-      after.ownership.stakes[company],
-    )
-  }
+  same_stakes_forfeit_nothing(
+    after.ledger,
+    before.ledger,
+    before.threshold,
+    transaction.cause(),
+    after.ownership.stakes,
+    before.ownership.stakes,
+    before.split_years,
+  )
 
   groups = before.groups
   prove every pair: (Text, Text), first: Date, last: Year {
@@ -344,52 +252,5 @@ proof fn same_stakes_do_no_harm(after: Assessment, before: Assessment, transacti
   } by {
     period = Period { start: transaction.date(), ownership: after.ownership }
     same_stakes_keep_a_group(groups.history, period, pair, groups.threshold, first, last)
-  }
-}
-
-proof fn every_loss_can_follow(before: Assessment, change: Change, ownership: Ownership) {
-  require change.leads_to(ownership, before.ownership)
-  claim can_follow_in(before.ledger, change, ownership)
-
-  prove every company, had in change.former {
-    ownership.stakes.get(company) is some(now)
-      and before.ledger.can_follow(company, now, fallen_from(had, now))
-  } by {
-    (then, now) = (before.ownership.stakes[company], ownership.stakes[company])
-    only_the_former_fall(now, then, change.owners, had)
-    if before.ledger.losses.get(company) is some(losses) {
-      up_to_date_can_follow(losses, before.threshold, then, now, fallen_from(had, now))
-    }
-  }
-}
-
-proof fn ready_losses_can_follow(
-  ready: Ledger,
-  before: Ledger,
-  change: Change,
-  date: Date,
-  ownership: Ownership,
-) {
-  require can_follow_in(before, change, ownership)
-  require identical(ready, before)
-    or has_split_in(ready, before, change.former.keys(), date, ownership)
-  claim can_follow_in(ready, change, ownership)
-
-  prove every company, had in change.former {
-    ownership.stakes.get(company) is some(now)
-      and ready.can_follow(company, now, fallen_from(had, now))
-  } by {
-    if not identical(ready, before) {
-      (key, now) = ((company, date.year), ownership.stakes[company])
-      ready_can_follow(
-        ready.losses[company],
-        ready.profits.get(key),
-        before.losses[company],
-        before.profits.get(key),
-        date,
-        now,
-        fallen_from(had, now),
-      )
-    }
   }
 }

@@ -61,7 +61,7 @@ pub spec fn Losses.descend_from(self, before: Losses, company: Text) -> Bool {
   }
 }
 
-pub proof fn readying_carries_on(
+proof fn splitting_carries_on(
   losses: Losses,
   profit: Profit?,
   had: Losses,
@@ -70,7 +70,7 @@ pub proof fn readying_carries_on(
   date: Date,
   now: Stakes,
 ) {
-  require losses.are_ready(profit, had, was, date, now),
+  require losses.have_split_year(profit, had, was, date, now),
     if was is some(own) { own.company == company }
   claim losses.carry_on_from(had)
   claim losses.descend_from(had, company)
@@ -79,20 +79,89 @@ pub proof fn readying_carries_on(
 
 pub proof fn following_carries_on(
   losses: Losses,
-  ready: Losses,
+  split: Losses,
   had: Losses,
   company: Text,
   cause: Cause,
   now: Stakes,
 ) {
-  require ready.carry_on_from(had), ready.descend_from(had, company)
-  require losses.have_followed(ready, cause, now)
+  require split.carry_on_from(had), split.descend_from(had, company)
+  require losses.have_followed(split, cause, now)
   claim losses.carry_on_from(had) and losses.descend_from(had, company)
 }
 
-pub proof fn same_stakes_forfeit_nothing(
+internal proof fn splitting_and_following_carry_on(
   losses: Losses,
-  ready: Losses,
+  profit: Profit?,
+  had: Losses,
+  was: Profit?,
+  company: Text,
+  cause: Cause,
+  now: Stakes,
+) {
+  require losses.have_split_year_and_followed(profit, had, was, cause, now),
+    if was is some(own) { own.company == company }
+
+  spec carries_on = losses.carry_on_from(had)
+    and losses.descend_from(had, company)
+    and profit?.amount == was?.amount
+
+  claim carries_on
+
+  prove every split: Losses {
+    if split.have_split_year(profit, had, was, cause.date(), now)
+        and losses.have_followed(split, cause, now) {
+      carries_on
+    }
+  } by {
+    splitting_carries_on(split, profit, had, was, company, cause.date(), now)
+    following_carries_on(losses, split, had, company, cause, now)
+  }
+}
+
+internal proof fn same_stakes_keep_losses(
+  losses: Losses,
+  profit: Profit?,
+  had: Losses,
+  was: Profit?,
+  threshold: Fraction,
+  cause: Cause,
+  then: Stakes,
+  now: Stakes,
+) {
+  require had.are_up_to_date(threshold, then), are_alike(now, then)
+  require losses.have_followed(had, cause, now)
+    or losses.have_split_year_and_followed(profit, had, was, cause, now)
+
+  spec are_kept = losses.by_year.size == had.by_year.size
+    and every at, loss in losses.by_year { loss.forfeited() == had.by_year[at].forfeited() }
+
+  claim are_kept
+
+  prove every split: Losses {
+    if (identical(split, had) or split.have_split_year(profit, had, was, cause.date(), now))
+        and losses.have_followed(split, cause, now) {
+      are_kept
+    }
+  } by {
+    same_stakes_keep_split_losses(
+      losses,
+      split,
+      profit,
+      had,
+      was,
+      threshold,
+      cause.date(),
+      cause,
+      then,
+      now,
+    )
+  }
+}
+
+proof fn same_stakes_keep_split_losses(
+  losses: Losses,
+  split: Losses,
   profit: Profit?,
   had: Losses,
   was: Profit?,
@@ -103,8 +172,8 @@ pub proof fn same_stakes_forfeit_nothing(
   now: Stakes,
 ) {
   require had.are_up_to_date(threshold, then), are_alike(now, then)
-  require identical(ready, had) or ready.are_ready(profit, had, was, date, now)
-  require losses.have_followed(ready, cause, now)
+  require identical(split, had) or split.have_split_year(profit, had, was, date, now)
+  require losses.have_followed(split, cause, now)
   claim losses.by_year.size == had.by_year.size
   claim every at, loss in losses.by_year { loss.forfeited() == had.by_year[at].forfeited() }
 
@@ -114,8 +183,8 @@ pub proof fn same_stakes_forfeit_nothing(
     if loss.available() > 0 { same_stakes_break_nothing(loss.continuity, then, now) }
   }
 
-  prove ready.by_year.size == had.by_year.size
-  prove every at, loss in ready.by_year {
+  prove split.by_year.size == had.by_year.size
+  prove every at, loss in split.by_year {
     loss.forfeited() == had.by_year[at].forfeited()
       and (loss.available() == 0 or not loss.continuity.is_broken_by(now))
   } by {
@@ -124,9 +193,9 @@ pub proof fn same_stakes_forfeit_nothing(
     }
   }
 
-  prove every at, loss in losses.by_year { loss.forfeited() == ready.by_year[at].forfeited() } by {
-    if ready.by_year[at].available() > 0 {
-      breaks_as_foreseen(loss.continuity, ready.by_year[at].continuity, cause, now)
+  prove every at, loss in losses.by_year { loss.forfeited() == split.by_year[at].forfeited() } by {
+    if split.by_year[at].available() > 0 {
+      breaks_as_foreseen(loss.continuity, split.by_year[at].continuity, cause, now)
     }
   }
 }
@@ -152,7 +221,7 @@ pub proof fn up_to_date_can_follow(
   }
 }
 
-pub proof fn ready_can_follow(
+internal proof fn splitting_keeps_can_follow(
   losses: Losses,
   profit: Profit?,
   had: Losses,
@@ -161,10 +230,10 @@ pub proof fn ready_can_follow(
   now: Stakes,
   fallen: [Text],
 ) {
-  require losses.are_ready(profit, had, was, date, now), had.can_follow(now, fallen)
+  require losses.have_split_year(profit, had, was, date, now), had.can_follow(now, fallen)
   claim losses.can_follow(now, fallen)
 
-  unfold losses.are_ready(profit, had, was, date, now)
+  unfold losses.have_split_year(profit, had, was, date, now)
   prove every at, loss in losses.by_year { loss.can_follow(now, fallen) } by {
     if identical(loss.continuity.lowest, now) { fresh_can_follow(loss.continuity, now, fallen) }
     if had.by_year.get(at) is some(earlier) { prove earlier.can_follow(now, fallen) }
