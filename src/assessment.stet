@@ -2,6 +2,7 @@
 part proofs/assessment
 
 import time { Date, Year }
+import ./change { Change }
 import ./checks { check_case }
 import ./continuity { Continuity }
 import ./days { earliest_date, first_day_of }
@@ -11,7 +12,7 @@ import ./groups { Groups }
 import ./history { Period, same_stakes_keep_a_group }
 import ./ledger { Ledger, same_stakes_forfeit_nothing, sales_carry_on }
 import ./losses { Loss }
-import ./ownership { Change, Ownership, has_opened, sales_in }
+import ./ownership { Ownership, has_opened, sales_in }
 import ./problem { Problem }
 import ./rational { Rational, Terms }
 import ./register { Register, bought_by, sold_by }
@@ -291,7 +292,7 @@ fn Assessment.record_sales(edit self, transaction: Transaction) {
     same_stakes_do_no_harm(self, old self, transaction)
   }
 
-  spec before = @ownership
+  spec before = @ownership.stakes
   change = @ownership.record(transaction.sales())
   @ledger.record(
     transaction.cause(),

@@ -1,4 +1,7 @@
 // The continuity test: how much of a company has stayed with the same final owners.
+part former_names/continuity
+
+import ./change { Shift }
 import ./common { common_after, only_owners_change, smaller_stakes }
 import ./facts { Cause }
 import ./fraction { Fraction, is_less }
@@ -32,20 +35,19 @@ internal fn Continuity.new(threshold: Fraction, opening: Stakes) -> Continuity {
   Continuity { threshold, opening, lowest: opening, kept }
 }
 
-// Takes note of the final owners' stakes just after a sale or a deal, which took down no stakes but
-// those of the `fallen` owners.
-internal fn Continuity.follow(edit self, cause: Cause, now: Stakes, fallen: [Text]) {
-  proved require @broken_by is not none or @can_follow(now, fallen)
+// Takes note of the final owners' stakes just after a sale or a deal.
+internal fn Continuity.follow(edit self, cause: Cause, shift: Shift) {
+  proved require @broken_by is not none or shift.covers(@lowest)
   claim @threshold == old @threshold
 
   // No sale mends a break.
   claim if old @broken_by is not none { identical(self, old self) }
 
   // Until then, each lowest stake follows its owner down, but never back up. Newcomers don't count.
-  claim if old @broken_by is none { @has_followed(old self, cause, now) }
+  claim if old @broken_by is none { @has_followed(old self, cause, shift.now) }
 
   if @broken_by is not none { return }
-  owners = @owners_to_lower(now, fallen)
+  (now, owners) = (shift.now, @owners_to_lower(shift))
   if owners.is_empty() {
     proof lowering_is_lowest(@lowest, @lowest, now, owners)
     return
@@ -63,27 +65,19 @@ internal fn Continuity.follow(edit self, cause: Cause, now: Stakes, fallen: [Tex
   if @kept.is_below(@threshold) { @broken_by = cause }
 }
 
-// Whether each owner still holds at least their lowest stake, unless they're among the `fallen`.
-pub spec fn Continuity.can_follow(self, now: Stakes, fallen: [Text]) -> Bool {
-  opaque
-  are_distinct(fallen) and every owner, low in @lowest {
-    fallen.has(owner) or not value_of(now, owner).is_below(low.value())
-  }
-}
-
 spec fn are_below_lowest(owners: [Text], lowest: Stakes, now: Stakes) -> Bool {
   are_distinct(owners) and every name: Text {
     owners.has(name) == (lowest.has(name) and value_of(now, name).is_below(value_of(lowest, name)))
   }
 }
 
-fn Continuity.owners_to_lower(self, now: Stakes, fallen: [Text]) -> List<Text> {
-  proved require @can_follow(now, fallen)
-  claim are_below_lowest(result, @lowest, now)
+fn Continuity.owners_to_lower(self, shift: Shift) -> List<Text> {
+  proved require shift.covers(@lowest)
+  claim are_below_lowest(result, @lowest, shift.now)
 
-  proof unfold @can_follow(now, fallen)
+  proof unfold shift.covers(@lowest)
   proof rational.none_is_below_zero()
-  fallen.filter(owner => has_less(owner, now, @lowest))
+  shift.fallen.filter(owner => has_less(owner, shift.now, @lowest))
 }
 
 // Lowest stakes from different days have different denominators, so it would be slow to add them
@@ -109,11 +103,11 @@ spec fn lowered(lowest: Stakes, now: Stakes) -> [Rational] {
   lowest.keys().map(owner => rational.smaller(value_of(lowest, owner), value_of(now, owner)))
 }
 
-internal fn Continuity.would_break(self, now: Stakes, fallen: [Text]) -> Bool {
-  proved require @can_follow(now, fallen)
-  claim result == @is_broken_by(now)
+internal fn Continuity.would_break(self, shift: Shift) -> Bool {
+  proved require shift.covers(@lowest)
+  claim result == @is_broken_by(shift.now)
 
-  @kept_after(@owners_to_lower(now, fallen), now).is_below(@threshold)
+  @kept_after(@owners_to_lower(shift), shift.now).is_below(@threshold)
 }
 
 // Whether this is `before` with its lowest stakes brought up to date, and any break blamed on
@@ -169,32 +163,20 @@ proof fn lowering_is_lowest(lowest: Stakes, before: Stakes, now: Stakes, owners:
 }
 
 // An owner can only be below their lowest stake if their stake has just fallen.
-pub proof fn only_the_fallen_are_below(
-  continuity: Continuity,
-  then: Stakes,
-  now: Stakes,
-  fallen: [Text],
-) {
-  require continuity.is_within(then), are_distinct(fallen)
-  require every name: Text {
-    fallen.has(name) or not value_of(now, name).is_below(value_of(then, name))
-  }
+internal proof fn only_the_fallen_are_below(continuity: Continuity, then: Stakes, shift: Shift) {
+  require continuity.is_within(then), shift.covers(then)
+  claim shift.covers(continuity.lowest)
 
-  claim continuity.can_follow(now, fallen)
-
+  unfold shift.covers(then)
+  rational.none_is_below_zero()
   prove every owner, low in continuity.lowest {
-    fallen.has(owner) or not value_of(now, owner).is_below(low.value())
+    shift.fallen.has(owner) or not value_of(shift.now, owner).is_below(low.value())
   } by {
     if then.get(owner) is some(stake) { fraction.order_of_values(stake, low) }
-    if not fallen.has(owner) {
-      rational.order_is_transitive(low.value(), value_of(then, owner), value_of(now, owner))
+    if not shift.fallen.has(owner) {
+      rational.order_is_transitive(low.value(), value_of(then, owner), value_of(shift.now, owner))
     }
   }
-}
-
-pub proof fn fresh_can_follow(continuity: Continuity, now: Stakes, fallen: [Text]) {
-  require identical(continuity.lowest, now), are_distinct(fallen)
-  claim continuity.can_follow(now, fallen)
 }
 
 proof fn lowest_values(lowest: Stakes, before: Stakes, now: Stakes) {

@@ -1,12 +1,13 @@
 // Which companies are closely enough owned to pass losses to each other, and since when.
 import time { Date, Year }
+import ./change { Change }
 import ./common { common_after, common_ownership, common_value, only_owners_change, smaller_stakes }
 import ./days { earliest_date, first_day_of }
 import ./facts { GroupTransfer }
 import ./fraction { Fraction }
 import ./history { Period, is_group, one_more_period, were_a_group }
 import ./mentions { Mentions }
-import ./ownership { Change, Ownership }
+import ./ownership { Ownership }
 import ./rational
 import ./stakes { Stakes }
 
@@ -84,7 +85,8 @@ internal fn Groups.follow(edit self, date: Date, change: Change, ownership: Owne
   spec period = Period { start: date, ownership }
 
   proved require @has_nothing_after(date)
-  proved require @history.last() is some(before) and change.leads_to(ownership, before.ownership)
+  proved require @history.last() is some(before)
+    and change.leads_to(ownership.stakes, before.ownership.stakes)
   claim @threshold == old @threshold and identical(@history, old @history + [period])
 
   prove every pair: (Text, Text), day: Date {
@@ -95,7 +97,7 @@ internal fn Groups.follow(edit self, date: Date, change: Change, ownership: Owne
     one_more_period(@history, period, pair, @threshold, day, 9999)
   }
 
-  touched = @pairs.of_any(change.former.keys())
+  touched = @pairs.of_any(change.affected_companies())
   update_common(
     edit @common,
     touched,
@@ -132,7 +134,8 @@ fn update_common(
   ownership: Ownership,
   before: ProofOnly<Ownership>,
 ) {
-  proved require change.leads_to(ownership, before), are_common(commons, before.stakes)
+  proved require change.leads_to(ownership.stakes, before.stakes),
+    are_common(commons, before.stakes)
   proved require every pair, _ in commons {
     touched.has(pair) or not (change.former.has(pair.0) or change.former.has(pair.1))
   }
@@ -184,7 +187,9 @@ pub spec fn Groups.is_oldest_opening(self, oldest: Date?, transfer: GroupTransfe
 }
 
 proof fn pair_changes(pair: (Text, Text), change: Change, now: Ownership, before: Ownership) {
-  require change.leads_to(now, before), before.stakes.has(pair.0), before.stakes.has(pair.1)
+  require change.leads_to(now.stakes, before.stakes),
+    before.stakes.has(pair.0),
+    before.stakes.has(pair.1)
   require now.stakes.has(pair.0), now.stakes.has(pair.1)
 
   spec owners = change.owners.keys()

@@ -1,17 +1,18 @@
 // Every company's losses and profits.
-part proofs/ledger
+part former_names/ledger, proofs/ledger
 
 import time { Date, Year }
+import ./change { Change, Shift, covers_what_it_left }
 import ./continuity { Continuity }
 import ./days { accrued_before, last_day_of }
 import ./facts { Amount, Cause, Company, Dollars, Result }
 import ./fraction { Fraction }
 import ./losses {
-  Losses, Profit, Source, fallen_dont_matter, following_carries_on, same_stakes_keep_losses,
-  splitting_and_following_carry_on, total_used,
+  Losses, Profit, Source, following_carries_on, same_stakes_keep_losses,
+  splitting_and_following_carry_on, split_losses_stay_covered, total_used, up_to_date_are_covered,
 }
-import ./ownership { Change, Ownership }
-import ./stakes { Stakes, add_up_to_one, are_all_alike }
+import ./ownership { Ownership }
+import ./stakes { Stakes, are_all_alike }
 
 pub type Ledger {
   pub readonly losses: Map<Text, Losses>,
@@ -112,21 +113,22 @@ internal fn Ledger.record(
   change: Change,
   ownership: Ownership,
   split_years: Bool,
-  before: ProofOnly<Ownership>,
+  before: ProofOnly<Map<Text, Stakes>>,
   threshold: ProofOnly<Fraction>,
 ) {
-  proved require change.leads_to(ownership, before), @is_up_to_date(threshold, before.stakes)
-  claim @has_recorded(old self, cause, ownership.stakes, before.stakes, split_years)
+  proved require change.leads_to(ownership.stakes, before), @is_up_to_date(threshold, before)
+  claim @has_recorded(old self, cause, ownership.stakes, before, split_years)
   claim @is_up_to_date(threshold, ownership.stakes)
 
-  companies = change.former.keys()
+  companies = change.affected_companies()
   for at, company in companies {
     invariant is_done_for(companies[..at], self, old self, cause, ownership.stakes, split_years)
 
-    now = ownership.stakes_in(company)
-    fallen = change.fallen_in(company, now)
-    if split_years { @split_year(company, cause.date(), now, fallen) }
-    @losses[company].follow(cause, now, fallen)
+    shift = Shift.new(change.former[company], ownership.stakes_in(company))
+    proof covers_what_it_left(shift, before[company], change.owners, change.former[company])
+    proof up_to_date_are_covered(@losses[company], threshold, before[company], shift)
+    if split_years { @split_year(company, cause.date(), shift) }
+    @losses[company].follow(cause, shift)
   }
 }
 
@@ -191,16 +193,23 @@ pub spec fn Ledger.has_followed(
     }
 }
 
-pub spec fn Ledger.can_follow(self, company: Text, now: Stakes, fallen: [Text]) -> Bool {
-  losses = @losses.get(company) else return true
-  losses.can_follow(now, fallen)
-}
-
-// Splits a company's result for the year, just before it follows a sale or a deal to these stakes.
+// Splits a company's result for the year, just before it follows a sale or a deal.
 // The profit so far takes the losses that are at risk, and a loss is cut in two.
-fn Ledger.split_year(edit self, company: Str, date: Date, now: Stakes, fallen: [Text]) {
-  proved require add_up_to_one(now), @can_follow(company, now, fallen)
-  claim @has_split_year(old self, company, date, now)
+fn Ledger.split_year(edit self, company: Str, date: Date, shift: Shift) {
+  proved require @losses.get(company) is some(losses) and losses.are_covered_by(shift)
+  claim @has_split_year(old self, company, date, shift.now)
+  claim @losses[company].are_covered_by(shift) by {
+    key = (company, date.year)
+    split_losses_stay_covered(
+      @losses[company],
+      @profits.get(key),
+      (old @losses)[company],
+      (old @profits).get(key),
+      date,
+      shift,
+    )
+  }
+
   claim @keeps_other_losses(old self, company)
     and @keeps_other_profits(old self, (company, date.year))
 
@@ -212,10 +221,9 @@ fn Ledger.split_year(edit self, company: Str, date: Date, now: Stakes, fallen: [
 
   if @profits.get((Text(company), date.year)) is some(profit) {
     limit = accrued_before(profit.amount, date) - profit.deducted
-    _ = @deduct(company, company, date.year, limit, :at_risk(date, now, fallen))
-    proof fallen_dont_matter(@losses[company], (old @losses)[company], company, date, now, fallen)
+    _ = @deduct(company, company, date.year, limit, @losses[company].at_risk(date, shift))
   } else {
-    @losses[company].cut_newest(date, now, fallen)
+    @losses[company].cut_newest(date, shift)
   }
 }
 
@@ -289,7 +297,6 @@ internal fn Ledger.deduct(
   limit: Amount,
   source: Source,
 ) -> Amount {
-  proved require if @losses.get(giver) is some(losses) { losses.can_draw_on(source) }
   claim @has_deducted(old self, giver, taker, year, source, result)
 
   // It deducts all that it may.

@@ -3,14 +3,15 @@
 part former_names/losses, proofs/losses
 
 import time { Date, Year }
+import ./change { Shift, covers_its_own_stakes }
 import ./continuity {
-  Continuity, breaks_as_foreseen, following_leaves_within, fresh_can_follow,
-  only_the_fallen_are_below, same_stakes_break_nothing,
+  Continuity, breaks_as_foreseen, following_leaves_within, only_the_fallen_are_below,
+  same_stakes_break_nothing,
 }
 import ./days { Days, accrued_before, accrued_in, last_day_of }
 import ./facts { Amount, Cause, Dollars }
 import ./fraction { Fraction, is_less }
-import ./stakes { Stakes, add_up_to_one, are_alike, value_of }
+import ./stakes { Stakes, add_up_to_one, are_alike }
 import ./totals { are_distinct }
 import ./problem { Problem }
 
@@ -23,11 +24,12 @@ pub data Use {
 }
 
 // Which of a company's losses a deduction may draw on. At a year's end, it's those that opened from
-// some day on. Just before a sale or a deal, it's those that its new stakes would forfeit.
-internal type Source = opened_since(Date) | at_risk(date: Date, now: read Stakes, fallen: [Text])
+// some day on. Just before a sale or a deal, it's those that it would forfeit, named by their first
+// days.
+internal type Source = opened_since(Date) | at_risk(date: Date, first_days: Set<Date>)
 
 internal fn Source.sale_date(self) -> Date? {
-  if self is :at_risk(date, _, _) { date } else { none }
+  if self is :at_risk(date, _) { date } else { none }
 }
 
 // A year's loss, or if a sale has split the year, one part of it.
@@ -73,22 +75,16 @@ spec fn Loss.usable(self, source: Source, year: Year) -> Amount {
   if @year > year { return 0 }
   match source {
     :opened_since(since) => if since <= @days.first { @available() } else { 0 }
-    :at_risk(_, now, _) => if @continuity.is_broken_by(now) { @available() } else { 0 }
+    :at_risk(_, first_days) => if first_days.has(@days.first) { @available() } else { 0 }
   }
 }
 
-// Whether just the `fallen` owners need be visited, to follow it to these stakes.
-spec fn Loss.can_follow(self, now: Stakes, fallen: [Text]) -> Bool {
-  @available() == 0 or @continuity.can_follow(now, fallen)
-}
-
 fn Loss.spendable(self, source: Source, year: Year) -> Amount {
-  proved require if source is :at_risk(_, now, fallen) { @can_follow(now, fallen) }
   claim result == @usable(source, year)
 
   is_allowed = match source {
     :opened_since(since) => since <= @days.first
-    :at_risk(_, now, fallen) => @is_at_risk(now, fallen)
+    :at_risk(_, first_days) => first_days.has(@days.first)
   }
 
   if is_allowed and @year <= year { @available() } else { 0 }
@@ -111,18 +107,18 @@ pub spec fn Loss.has_followed(self, before: Loss, cause: Cause, now: Stakes) -> 
     and @continuity.has_followed(before.continuity, cause, now)
 }
 
-fn Loss.follow(edit self, cause: Cause, now: Stakes, fallen: [Text]) {
-  proved require @can_follow(now, fallen)
-  claim @has_followed(old self, cause, now)
+fn Loss.follow(edit self, cause: Cause, shift: Shift) {
+  proved require @available() == 0 or shift.covers(@continuity.lowest)
+  claim @has_followed(old self, cause, shift.now)
 
-  if @available() > 0 { @continuity.follow(cause, now, fallen) }
+  if @available() > 0 { @continuity.follow(cause, shift) }
 }
 
-// Whether a sale or a deal that leaves these stakes would forfeit any of it.
-fn Loss.is_at_risk(self, now: Stakes, fallen: [Text]) -> Bool {
-  proved require @can_follow(now, fallen)
+// Whether a sale or a deal would forfeit any of it.
+fn Loss.is_at_risk(self, shift: Shift) -> Bool {
+  proved require @available() == 0 or shift.covers(@continuity.lowest)
 
-  @available() > 0 and @continuity.would_break(now, fallen)
+  @available() > 0 and @continuity.would_break(shift)
 }
 
 spec fn Loss.cents_before(self, date: Date) -> Int {
@@ -255,13 +251,11 @@ pub spec fn Losses.are_up_to_date(self, threshold: Fraction, now: Stakes) -> Boo
   }
 }
 
-pub spec fn Losses.can_follow(self, now: Stakes, fallen: [Text]) -> Bool {
-  are_distinct(fallen) and every loss in @by_year { loss.can_follow(now, fallen) }
-}
-
-internal spec fn Losses.can_draw_on(self, source: Source) -> Bool {
-  :at_risk(_, now, fallen) = source else return true
-  @can_follow(now, fallen)
+// Whether the available losses need visit only the owners whose stakes fell.
+internal spec fn Losses.are_covered_by(self, shift: Shift) -> Bool {
+  every loss in @by_year {
+    loss.available() == 0 or shift.covers(loss.continuity.lowest)
+  }
 }
 
 // Whether the earlier losses are just as they were, and are followed by this one, unused.
@@ -315,19 +309,19 @@ internal spec fn Losses.have_cut_newest(self, before: Losses, date: Date, now: S
     and @by_year[@by_year.size - 1].is_rest_of(was, date, now)
 }
 
-// Cuts this year's loss in two, if a sale or a deal that leaves these stakes is about to forfeit
+// Cuts this year's loss in two, if a sale or a deal is about to forfeit
 // it. A part that opened earlier today has accrued nothing yet, so to cut it just opens it afresh,
 // and that's how it comes to open from the stakes after all of the day's sales.
-internal fn Losses.cut_newest(edit self, date: Date, now: Stakes, fallen: [Text]) {
-  proved require add_up_to_one(now), @can_follow(now, fallen)
-  claim @have_cut_newest(old self, date, now)
+internal fn Losses.cut_newest(edit self, date: Date, shift: Shift) {
+  proved require @are_covered_by(shift)
+  claim @have_cut_newest(old self, date, shift.now)
   claim total_used(@by_year) == total_used(old @by_year)
 
   loss = @by_year.last() else return
   if loss.year != date.year or loss.available() == 0 { return }
-  if loss.days.first != date and not loss.is_at_risk(now, fallen) { return }
+  if loss.days.first != date and not loss.is_at_risk(shift) { return }
 
-  (accrued, rest) = (loss.part_before(date), loss.part_from(date, now))
+  (accrued, rest) = (loss.part_before(date), loss.part_from(date, shift.now))
   prove every earlier in @by_year[..@by_year.size - 1] {
     earlier.year < date.year or earlier.whole == loss.whole
   }
@@ -344,8 +338,8 @@ pub spec fn Losses.have_followed(self, before: Losses, cause: Cause, now: Stakes
 }
 
 // Takes note of the final owners' stakes in the company just after a sale or a deal.
-internal fn Losses.follow(edit self, cause: Cause, now: Stakes, fallen: [Text]) {
-  proved require @can_follow(now, fallen)
+internal fn Losses.follow(edit self, cause: Cause, shift: Shift) {
+  proved require @are_covered_by(shift)
   claim total_used(@by_year) == total_used(old @by_year)
 
   // No sale restores a forfeited loss.
@@ -355,10 +349,36 @@ internal fn Losses.follow(edit self, cause: Cause, now: Stakes, fallen: [Text]) 
   }
 
   // Every loss that's still available follows its owners' stakes down.
-  claim @have_followed(old self, cause, now)
+  claim @have_followed(old self, cause, shift.now)
 
-  for at in @closed..@by_year.size { @by_year[at].follow(cause, now, fallen) }
+  for at in @closed..@by_year.size { @by_year[at].follow(cause, shift) }
   while @closed < @by_year.size and @by_year[@closed].available() == 0 { @closed += 1 }
+}
+
+spec fn first_days_at_risk(losses: [Loss], now: Stakes) -> [Date] {
+  losses
+    .filter(loss => loss.available() > 0 and loss.continuity.is_broken_by(now))
+    .map(loss => loss.days.first)
+}
+
+// The losses that a sale or a deal is about to forfeit.
+internal fn Losses.at_risk(self, date: Date, shift: Shift) -> Source {
+  proved require @are_covered_by(shift)
+  claim identical(result, :at_risk(date, Set.of(first_days_at_risk(@by_year, shift.now))))
+
+  // No two losses have the same first day, so that names no others.
+  claim result is :at_risk(_, named) and every loss in @by_year {
+    named.has(loss.days.first) == (loss.available() > 0 and loss.continuity.is_broken_by(shift.now))
+  }
+
+  var first_days = List<Date>()
+  for at in @closed..@by_year.size {
+    invariant first_days == first_days_at_risk(@by_year[..at], shift.now)
+
+    if @by_year[at].is_at_risk(shift) { first_days.push(@by_year[at].days.first) }
+  }
+
+  :at_risk(date, Set.of(first_days))
 }
 
 internal spec fn Losses.usable(self, source: Source, year: Year) -> Dollars {
@@ -403,7 +423,7 @@ internal spec fn Losses.have_split_year(
   opaque
   before = was else return profit is none and @have_cut_newest(had, date, now)
   after = profit else return false
-  source = Source.at_risk(date, now, [])
+  source = Source.at_risk(date, Set.of(first_days_at_risk(had.by_year, now)))
   accrued = accrued_in(before.amount, date.year, date.day_of_year() - 1)
   @were_spent_in_order(had, before.company, source, date.year)
     and after.amount == before.amount
@@ -443,8 +463,6 @@ internal fn Losses.deduct_from(
   spec before = old @by_year
   spec year = old profit.year
   spec wanted = min(limit, (old profit).taxable())
-
-  proved require @can_draw_on(source)
 
   // It deducts all that it may, and the losses give up just what the profit gains.
   claim result == min(wanted, (old self).usable(source, year))

@@ -44,8 +44,9 @@ test "a break forfeits just what's unused, for good" {
   var losses = mill([(2020, 100), (2021, 50)])
   var profit = Profit.new("Mill", 2022, 500)
   _ = losses.deduct_from(edit profit, 110, any_loss)
-  losses.follow(:sale(sale("2023-05-01", "Mill", "Ann", "Ben", 1)), stakes([("Ben", 100)]), ["Ann"])
-  losses.follow(:sale(sale("2023-05-02", "Mill", "Ben", "Ann", 1)), stakes([("Ann", 100)]), ["Ben"])
+  (ann, ben) = (stakes([("Ann", 100)]), stakes([("Ben", 100)]))
+  losses.follow(:sale(sale("2023-05-01", "Mill", "Ann", "Ben", 1)), Shift.new(ann, ben))
+  losses.follow(:sale(sale("2023-05-02", "Mill", "Ben", "Ann", 1)), Shift.new(ben, ann))
   expect losses.deduct_from(edit profit, 500, any_loss) == 0
   expect (losses.used(), losses.forfeited(), losses.available()) == (110, 40, 0)
   expect losses.by_year[0].continuity.broken_by is none

@@ -3,10 +3,11 @@
 part proofs/ownership
 
 import graph
+import ./change { Change }
 import ./facts { Company, Sale, ShareSplit }
 import ./look_through {
   Registers, are_looked_through, are_others_right, are_others_settled, has_every_parent,
-  have_renewed, is_right_but_for, is_looked_through, opening_stakes, update_stakes,
+  is_right_but_for, is_looked_through, opening_stakes, update_stakes,
 }
 import ./mentions { Mentions }
 import ./problem { Problem }
@@ -15,10 +16,7 @@ import ./register {
   Register, bought_by, new_holders_are_buyers, no_sales_change_nothing, sales_keep_traced, sold_by,
   traced_for_each,
 }
-import ./stakes {
-  Interest, Stakes, add_up_to_one, has_less, total_among, total_among_all, value_of, has_renewed,
-}
-import ./totals { are_distinct }
+import ./stakes { Interest, Stakes, add_up_to_one, total_among, total_among_all, value_of }
 
 pub type Ownership {
   final_owners: Set<Text>,
@@ -160,38 +158,6 @@ pub spec fn sales_in(company: Text, sales: [Sale]) -> [Sale] {
   sales.filter(sale => sale.company == company)
 }
 
-// The stakes that a sale or a deal may have changed.
-internal data Change {
-  owners: Set<Text> = Set(),  // The final owners who sold or bought, even through companies.
-
-  // What they had in each company that was sold, and in all that those hold at any depth.
-  former: Map<Text, Stakes> = Map(),
-}
-
-internal spec fn Change.leads_to(self, now: Ownership, before: Ownership) -> Bool {
-  have_renewed(now.stakes, before.stakes, @owners, @former)
-}
-
-internal spec fn fallen_from(had: Stakes, now: Stakes) -> [Text] {
-  had.keys().filter(owner => value_of(now, owner).is_below(value_of(had, owner)))
-}
-
-// The owners whose stakes in a company are lower `now` than before the change.
-internal fn Change.fallen_in(self, company: Str, now: Stakes) -> List<Text> {
-  claim @former.get(company) is some(was) and result == fallen_from(was, now)
-
-  had = @former[company]
-  var fallen = List<Text>()
-  for at in 0..had.size {
-    invariant fallen
-      == had.keys()[..at].filter(owner => value_of(now, owner).is_below(value_of(had, owner)))
-
-    if has_less(had.key_at(at), now, had) { fallen.push(had.key_at(at)) }
-  }
-
-  fallen
-}
-
 // Records sales that happen at one moment.
 internal fn Ownership.record(edit self, sales: [Sale]) -> Change {
   claim if succeeds { @has_recorded(old self, sales) }
@@ -200,7 +166,7 @@ internal fn Ownership.record(edit self, sales: [Sale]) -> Change {
       and every name: Text { @registers.get(name) == (old @registers).get(name) }
   }
 
-  claim if succeeds { result.leads_to(self, old self) }
+  claim if succeeds { result.leads_to(@stakes, old @stakes) }
 
   for sale in sales {
     for holder in [sale.seller, sale.buyer] {

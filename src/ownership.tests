@@ -24,7 +24,7 @@ test "a sale of a holding company reaches all that it holds" {
     company("Mill", [("Holdings", 1), ("Ben", 1)]),
     company("Shop", [("Ann", 1)]),
   ])
-  expect ownership.record([sale("2020-05-01", "Holdings", "Ann", "Cy", 1)]).former.keys()
+  expect ownership.record([sale("2020-05-01", "Holdings", "Ann", "Cy", 1)]).affected_companies()
     == ["Holdings", "Mill"]
   expect shown(ownership, "Mill") == "Ann 3/8, Ben 1/2, Cy 1/8"
 }

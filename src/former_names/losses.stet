@@ -15,3 +15,9 @@ pub spec fn Losses.are_ready(
 pub spec fn Losses.were_split(self, before: Losses, date: Date, now: Stakes) -> Bool {
   @have_cut_newest(before, date, now)
 }
+
+pub spec fn Losses.can_follow(self, now: Stakes, fallen: [Text]) -> Bool {
+  are_distinct(fallen) and every loss in @by_year {
+    loss.available() == 0 or loss.continuity.can_follow(now, fallen)
+  }
+}

@@ -200,63 +200,33 @@ proof fn same_stakes_keep_split_losses(
   }
 }
 
-pub proof fn up_to_date_can_follow(
+internal proof fn up_to_date_are_covered(
   losses: Losses,
   threshold: Fraction,
   then: Stakes,
-  now: Stakes,
-  fallen: [Text],
+  shift: Shift,
 ) {
-  require losses.are_up_to_date(threshold, then), are_distinct(fallen)
-  require every name: Text {
-    fallen.has(name) or not value_of(now, name).is_below(value_of(then, name))
-  }
+  require losses.are_up_to_date(threshold, then), shift.covers(then)
+  claim losses.are_covered_by(shift)
 
-  claim losses.can_follow(now, fallen)
-
-  prove every loss in losses.by_year { loss.can_follow(now, fallen) } by {
-    if loss.available() > 0 {
-      only_the_fallen_are_below(loss.continuity, then, now, fallen)
-    }
+  prove every loss in losses.by_year {
+    loss.available() == 0 or shift.covers(loss.continuity.lowest)
+  } by {
+    if loss.available() > 0 { only_the_fallen_are_below(loss.continuity, then, shift) }
   }
 }
 
-internal proof fn splitting_keeps_can_follow(
+internal proof fn split_losses_stay_covered(
   losses: Losses,
   profit: Profit?,
   had: Losses,
   was: Profit?,
   date: Date,
-  now: Stakes,
-  fallen: [Text],
+  shift: Shift,
 ) {
-  require losses.have_split_year(profit, had, was, date, now), had.can_follow(now, fallen)
-  claim losses.can_follow(now, fallen)
+  require losses.have_split_year(profit, had, was, date, shift.now), had.are_covered_by(shift)
+  claim losses.are_covered_by(shift)
 
-  unfold losses.have_split_year(profit, had, was, date, now)
-  prove every at, loss in losses.by_year { loss.can_follow(now, fallen) } by {
-    if identical(loss.continuity.lowest, now) { fresh_can_follow(loss.continuity, now, fallen) }
-    if had.by_year.get(at) is some(earlier) { prove earlier.can_follow(now, fallen) }
-  }
-}
-
-// The list of fallen owners only saves time.
-internal proof fn fallen_dont_matter(
-  losses: Losses,
-  had: Losses,
-  taker: Text,
-  date: Date,
-  now: Stakes,
-  fallen: [Text],
-) {
-  spec listed = Source.at_risk(date, now, fallen)
-  spec plain = Source.at_risk(date, now, [])
-
-  claim had.usable(listed, date.year) == had.usable(plain, date.year)
-  claim losses.were_spent_in_order(had, taker, listed, date.year)
-    == losses.were_spent_in_order(had, taker, plain, date.year)
-
-  prove every loss: Loss {
-    loss.usable(listed, date.year) == loss.usable(plain, date.year)
-  }
+  unfold losses.have_split_year(profit, had, was, date, shift.now)
+  covers_its_own_stakes(shift)
 }

@@ -175,16 +175,3 @@ proof fn reversal_restores(
     no_sales_change_nothing(shares, before.registers[name])
   }
 }
-
-internal proof fn only_the_former_fall(now: Stakes, then: Stakes, owners: Set<Text>, had: Stakes) {
-  require has_renewed(now, then, owners, had)
-  claim are_distinct(fallen_from(had, now))
-  claim every name: Text {
-    fallen_from(had, now).has(name) or not value_of(now, name).is_below(value_of(then, name))
-  }
-
-  rational.none_is_below_zero()
-  prove every number: rational.Rational { not number.is_below(number) } by {
-    unfold number.is_below(number)
-  }
-}
