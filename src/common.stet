@@ -18,45 +18,33 @@ pub spec fn smaller_stakes(owners: [Text], first: Stakes, second: Stakes) -> [Ra
 pub fn common_ownership(first: Stakes, second: Stakes) -> Fraction {
   claim result.value() == common_value(first, second)
 
-  smaller = first.map((owner, _) => smaller_stake(owner, first, second))
-  prove smaller.map(stake => stake.value()) == smaller_stakes(first.keys(), first, second)
-  fraction.sum(smaller)
+  common_among(first.keys(), first, second)
 }
 
-// The same, given that it was `before` when these owners had their old stakes, and that nobody
-// else's smaller stake has changed. Only they are counted again, unless it's less work to count
-// all.
-pub fn common_after(
-  before: Fraction,
-  owners: [Text],
-  old_first: Stakes,
-  old_second: Stakes,
-  first: Stakes,
-  second: Stakes,
-) -> Fraction {
-  proved require before.value().plus(rational.total(smaller_stakes(owners, first, second)))
-    == common_value(first, second)
-      .plus(rational.total(smaller_stakes(owners, old_first, old_second)))
-  claim result.value() == common_value(first, second)
-
-  if first.size <= 2 * owners.size { return common_ownership(first, second) }
-  (had, has) = (common_among(owners, old_first, old_second), common_among(owners, first, second))
-  others = before.minus(had)
-  proof rational.plus_swaps(others.value(), had.value(), has.value())
-  proof rational.plus_cancels(
-    others.value().plus(has.value()),
-    common_value(first, second),
-    had.value(),
-  )
-  others.plus(has)
-}
-
-fn common_among(owners: [Text], first: Stakes, second: Stakes) -> Fraction {
+pub fn common_among(owners: [Text], first: Stakes, second: Stakes) -> Fraction {
   claim result.value() == rational.total(smaller_stakes(owners, first, second))
 
   smaller = owners.map(owner => smaller_stake(owner, first, second))
   prove smaller.map(stake => stake.value()) == smaller_stakes(owners, first, second)
   fraction.sum(smaller)
+}
+
+// Counting again just the owners who changed visits each of them twice.
+pub fn is_quicker_to_count_all(stakes: Stakes, changed: [Text]) -> Bool {
+  stakes.size <= 2 * changed.size
+}
+
+// A total, once the owners who `had` so much of it count for what they now `have`.
+pub fn recounted(total: Fraction, had: Fraction, have: Fraction) -> Fraction {
+  claim every exact: Rational {
+    if total.value().plus(have.value()) == exact.plus(had.value()) { result.value() == exact }
+  } by {
+    rational.plus_cancels(result.value(), exact, had.value())
+  }
+
+  others = total.minus(had)
+  proof rational.plus_swaps(others.value(), had.value(), have.value())
+  others.plus(have)
 }
 
 fn smaller_stake(owner: Str, first: Stakes, second: Stakes) -> Fraction {

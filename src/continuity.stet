@@ -1,13 +1,18 @@
 // The continuity test: how much of a company has stayed with the same final owners.
-part former_names/continuity
+part former_names/continuity, proofs/continuity
 
 import ./change { Shift }
-import ./common { common_after, only_owners_change, smaller_stakes }
+import ./common {
+  common_ownership, common_value, is_quicker_to_count_all, only_owners_change, recounted,
+  smaller_stakes,
+}
 import ./facts { Cause }
 import ./fraction { Fraction, is_less }
-import ./rational { Rational }
-import ./stakes { Stakes, add_up_to_one, are_alike, has_less, stake_of, value_of }
+import ./stakes {
+  Stakes, add_up_to_one, are_alike, has_less, held_among, stake_of, total_among, value_of,
+}
 import ./totals { are_distinct }
+import ./rational
 
 pub type Continuity {
   pub readonly threshold: Fraction,
@@ -80,27 +85,21 @@ fn Continuity.owners_to_lower(self, shift: Shift) -> List<Text> {
   shift.fallen.filter(owner => has_less(owner, shift.now, @lowest))
 }
 
-// Lowest stakes from different days have different denominators, so it would be slow to add them
-// all up again.
+// The continuity once these owners are down to their stakes `now`. Lowest stakes from different
+// days have different denominators, so it would be slow to add them all up again.
 fn Continuity.kept_after(self, owners: [Text], now: Stakes) -> Fraction {
   proved require are_below_lowest(owners, @lowest, now)
-  claim result.value() == rational.total(lowered(@lowest, now))
+  claim result.value() == common_value(@lowest, now)
 
-  proof rational.none_is_below_zero()
-  prove smaller_stakes(@lowest.keys(), @lowest, @lowest) == @lowest.values().map(low => low.value())
-  prove smaller_stakes(@lowest.keys(), @lowest, now) == lowered(@lowest, now)
-  proof only_owners_change(owners, @lowest, @lowest, @lowest, now)
-  common_after(@kept, owners, @lowest, @lowest, @lowest, now)
+  if is_quicker_to_count_all(@lowest, owners) { return common_ownership(@lowest, now) }
+  proof only_the_lowered_change(owners, @lowest, now)
+  recounted(@kept, held_among(@lowest, owners), held_among(now, owners))
 }
 
 // Whether it would be below the threshold, once it had followed the owners to these stakes.
 pub spec fn Continuity.is_broken_by(self, now: Stakes) -> Bool {
   opaque
-  rational.total(lowered(@lowest, now)).is_below(@threshold.value())
-}
-
-spec fn lowered(lowest: Stakes, now: Stakes) -> [Rational] {
-  lowest.keys().map(owner => rational.smaller(value_of(lowest, owner), value_of(now, owner)))
+  common_value(@lowest, now).is_below(@threshold.value())
 }
 
 internal fn Continuity.would_break(self, shift: Shift) -> Bool {
@@ -147,82 +146,4 @@ spec fn has_lowered(lowest: Stakes, before: Stakes, now: Stakes, owners: [Text])
         low.top() == 0
       }
   }
-}
-
-proof fn lowering_is_lowest(lowest: Stakes, before: Stakes, now: Stakes, owners: [Text]) {
-  require are_below_lowest(owners, before, now), has_lowered(lowest, before, now, owners)
-  claim are_lowest(lowest, before, now)
-
-  prove every owner, was in before {
-    owners.has(owner)
-      == if now.get(owner) is some(stake) { is_less(stake, was) } else { was.top() != 0 }
-  } by {
-    rational.order_of_ratios(0, 1, was.top(), was.bottom())
-    if now.get(owner) is some(stake) { fraction.order_of_values(stake, was) }
-  }
-}
-
-// An owner can only be below their lowest stake if their stake has just fallen.
-internal proof fn only_the_fallen_are_below(continuity: Continuity, then: Stakes, shift: Shift) {
-  require continuity.is_within(then), shift.covers(then)
-  claim shift.covers(continuity.lowest)
-
-  unfold shift.covers(then)
-  rational.none_is_below_zero()
-  prove every owner, low in continuity.lowest {
-    shift.fallen.has(owner) or not value_of(shift.now, owner).is_below(low.value())
-  } by {
-    if then.get(owner) is some(stake) { fraction.order_of_values(stake, low) }
-    if not shift.fallen.has(owner) {
-      rational.order_is_transitive(low.value(), value_of(then, owner), value_of(shift.now, owner))
-    }
-  }
-}
-
-proof fn lowest_values(lowest: Stakes, before: Stakes, now: Stakes) {
-  require are_lowest(lowest, before, now)
-  claim lowest.values().map(low => low.value()) == lowered(before, now)
-
-  prove every owner, was in before {
-    lowest[owner].value() == rational.smaller(was.value(), value_of(now, owner))
-  } by {
-    fraction.order_of_values(stakes.stake_of(now, owner), was)
-    fraction.order_of_values(was, stakes.stake_of(now, owner))
-    rational.equal_ratios(lowest[owner].top(), lowest[owner].bottom(), 0, 1)
-  }
-}
-
-pub proof fn following_leaves_within(
-  after: Continuity,
-  before: Continuity,
-  cause: Cause,
-  now: Stakes,
-) {
-  require after.has_followed(before, cause, now)
-  claim after.is_within(now)
-}
-
-// The losses that are taken to be at risk before a sale are just those that it goes on to forfeit.
-pub proof fn breaks_as_foreseen(after: Continuity, before: Continuity, cause: Cause, now: Stakes) {
-  require after.has_followed(before, cause, now)
-  claim (after.broken_by is not none) == before.is_broken_by(now)
-
-  lowest_values(after.lowest, before.lowest, now)
-  fraction.order_of_values(after.kept, after.threshold)
-}
-
-pub proof fn same_stakes_break_nothing(continuity: Continuity, then: Stakes, now: Stakes) {
-  require continuity.broken_by is none, continuity.is_within(then), are_alike(now, then)
-  claim not continuity.is_broken_by(now)
-
-  prove every owner, was in continuity.lowest {
-    rational.smaller(was.value(), value_of(now, owner)) == was.value()
-  } by {
-    prove value_of(now, owner) == value_of(then, owner)
-    fraction.order_of_values(stakes.stake_of(then, owner), was)
-  }
-
-  prove lowered(continuity.lowest, now) == continuity.lowest.values().map(low => low.value())
-
-  fraction.order_of_values(continuity.kept, continuity.threshold)
 }

@@ -1,7 +1,10 @@
 // Which companies are closely enough owned to pass losses to each other, and since when.
 import time { Date, Year }
 import ./change { Change }
-import ./common { common_after, common_ownership, common_value, only_owners_change, smaller_stakes }
+import ./common {
+  common_among, common_ownership, common_value, is_quicker_to_count_all, only_owners_change,
+  recounted, smaller_stakes,
+}
 import ./days { earliest_date, first_day_of }
 import ./facts { GroupTransfer }
 import ./fraction { Fraction }
@@ -14,20 +17,23 @@ import ./stakes { Stakes }
 // Follows just the pairs of companies that a case's group transfers name.
 pub type Groups {
   pub readonly threshold: Fraction,
-
-  // The earliest day since whose opening each pair has been a group without a gap.
-  since: Map<(Text, Text), Date?>,
-  common: Map<(Text, Text), Fraction>,  // Each pair's common ownership now.
+  ties: Map<(Text, Text), Tie>,
   pairs: Mentions<(Text, Text)>,
   internal readonly history: ProofOnly<List<Period>>,
 }
-  claim every pair, since in @since { is_since(since, @history, pair, @threshold) }
-  claim every pair, _ in @since { @pairs.has(pair.0, pair) and @pairs.has(pair.1, pair) }
-  claim every pair, _ in @common { @since.has(pair) }
-  claim @history.last() is some(now) and are_common(@common, now.ownership.stakes)
+  claim @history.size > 0 and every pair, tie in @ties { is_tie(tie, pair, @history, @threshold) }
+  claim every pair, _ in @ties { @pairs.has(pair.0, pair) and @pairs.has(pair.1, pair) }
 
-spec fn are_common(commons: Map<(Text, Text), Fraction>, stakes: Map<Text, Stakes>) -> Bool {
-  every pair, common in commons { is_common(common, pair, stakes) }
+// How closely one pair of companies is owned.
+data Tie {
+  common: Fraction,  // Their common ownership now.
+  since: Date?,      // The earliest day since whose opening they've been a group without a gap.
+}
+
+spec fn is_tie(tie: Tie, pair: (Text, Text), history: [Period], threshold: Fraction) -> Bool {
+  now = history.last() else return false
+  is_common(tie.common, pair, now.ownership.stakes)
+    and is_since(tie.since, history, pair, threshold)
 }
 
 spec fn is_common(common: Fraction, pair: (Text, Text), stakes: Map<Text, Stakes>) -> Bool {
@@ -63,8 +69,7 @@ internal fn Groups.new(
 
   var groups = Groups {
     threshold,
-    since: Map(),
-    common: Map(),
+    ties: Map(),
     pairs: Mentions.new(),
     history: proof_only([opening]),
   }
@@ -72,8 +77,8 @@ internal fn Groups.new(
   for transfer in transfers {
     pair = (transfer.giver, transfer.taker)
     common = common_ownership(ownership.stakes_in(pair.0), ownership.stakes_in(pair.1))
-    groups.since[pair] = if common.is_below(threshold) { none } else { earliest_date }
-    groups.common[pair] = common
+    since = if common.is_below(threshold) { none } else { some(earliest_date) }
+    groups.ties[pair] = Tie { common, since }
     groups.pairs.add([transfer.giver, transfer.taker], pair)
   }
 
@@ -97,70 +102,56 @@ internal fn Groups.follow(edit self, date: Date, change: Change, ownership: Owne
     one_more_period(@history, period, pair, @threshold, day, 9999)
   }
 
-  touched = @pairs.of_any(change.affected_companies())
-  update_common(
-    edit @common,
-    touched,
-    change,
-    ownership,
-    proof_only(@history[@history.size - 1].ownership),
-  )
+  spec before = @history[@history.size - 1].ownership.stakes
+  (touched, owners) = (@pairs.of_any(change.affected_companies()), change.owners.keys())
   @history = proof_only(@history + [period])
   for pair in touched {
-    invariant @since.keys() == (old @since).keys()
-    invariant every other, day in @since {
+    invariant @ties.keys() == (old @ties).keys()
+    invariant every other, tie in @ties {
       if _rest.has(other) {
-        day == (old @since)[other]
+        tie == (old @ties)[other]
       } else {
-        is_since(day, @history, other, @threshold)
+        is_tie(tie, other, @history, @threshold)
       }
     }
 
-    edit since = @since[pair]
-    common = @common[pair]
-    prove common.value().is_below(@threshold.value())
+    edit tie = @ties[pair]
+    prove is_tie(tie, pair, old @history, @threshold)
+    tie.common = common_after(tie.common, pair, owners, change, ownership, proof_only(before))
+    prove tie.common.value().is_below(@threshold.value())
       != is_group(pair, ownership.stakes, @threshold)
-    if common.is_below(@threshold) { since = none } else if since is none { since = date }
+    if tie.common.is_below(@threshold) {
+      tie.since = none
+    } else if tie.since is none {
+      tie.since = date
+    }
 
-    prove is_since((old @since)[pair], old @history, pair, @threshold)
-    prove is_since(since, @history, pair, @threshold)
+    prove is_since(tie.since, @history, pair, @threshold)
   }
 }
 
-fn update_common(
-  edit commons: Map<(Text, Text), Fraction>,
-  touched: Set<(Text, Text)>,
+// A pair's common ownership after a change to these owners' stakes, given what it was.
+fn common_after(
+  was: Fraction,
+  pair: (Text, Text),
+  owners: [Text],
   change: Change,
   ownership: Ownership,
-  before: ProofOnly<Ownership>,
-) {
-  proved require change.leads_to(ownership.stakes, before.stakes),
-    are_common(commons, before.stakes)
-  proved require every pair, _ in commons {
-    touched.has(pair) or not (change.former.has(pair.0) or change.former.has(pair.1))
-  }
+  before: ProofOnly<Map<Text, Stakes>>,
+) -> Fraction {
+  proved require change.leads_to(ownership.stakes, before), owners == change.owners.keys()
+  proved require is_common(was, pair, before)
+  claim is_common(result, pair, ownership.stakes)
 
-  claim commons.keys() == (old commons).keys() and are_common(commons, ownership.stakes)
-
-  owners = change.owners.keys()
-  for pair in touched {
-    invariant commons.keys() == (old commons).keys()
-    invariant every other, common in commons {
-      if _rest.has(other) {
-        common == (old commons)[other]
-      } else {
-        is_common(common, other, ownership.stakes)
-      }
-    }
-
-    edit common = commons[pair]
-    prove is_common(common, pair, before.stakes)
-    (first, second) = (ownership.stakes_in(pair.0), ownership.stakes_in(pair.1))
-    old_first = change.former.get(pair.0) else first
-    old_second = change.former.get(pair.1) else second
-    proof pair_changes(pair, change, ownership, before)
-    common = common_after(common, owners, old_first, old_second, first, second)
-  }
+  (first, second) = (ownership.stakes_in(pair.0), ownership.stakes_in(pair.1))
+  if is_quicker_to_count_all(first, owners) { return common_ownership(first, second) }
+  had = common_among(
+    owners,
+    change.former.get(pair.0) else first,
+    change.former.get(pair.1) else second,
+  )
+  proof pair_changes(pair, change, ownership.stakes, before)
+  recounted(was, had, common_among(owners, first, second))
 }
 
 // The earliest that a loss may have opened for a transfer to pass it, asked at the year's end.
@@ -170,7 +161,7 @@ internal fn Groups.oldest_opening(self, transfer: GroupTransfer) -> Date? {
     @is_oldest_opening(result, transfer)
   }
 
-  since = try @since[(transfer.giver, transfer.taker)]
+  since = try @ties[(transfer.giver, transfer.taker)].since
   if since <= first_day_of(transfer.year) { since } else { none }
 }
 
@@ -186,25 +177,28 @@ pub spec fn Groups.is_oldest_opening(self, oldest: Date?, transfer: GroupTransfe
   }
 }
 
-proof fn pair_changes(pair: (Text, Text), change: Change, now: Ownership, before: Ownership) {
-  require change.leads_to(now.stakes, before.stakes),
-    before.stakes.has(pair.0),
-    before.stakes.has(pair.1)
-  require now.stakes.has(pair.0), now.stakes.has(pair.1)
+proof fn pair_changes(
+  pair: (Text, Text),
+  change: Change,
+  now: Map<Text, Stakes>,
+  before: Map<Text, Stakes>,
+) {
+  require change.leads_to(now, before), before.has(pair.0), before.has(pair.1)
+  require now.has(pair.0), now.has(pair.1)
 
   spec owners = change.owners.keys()
-  spec first = now.stakes[pair.0]
-  spec second = now.stakes[pair.1]
+  spec first = now[pair.0]
+  spec second = now[pair.1]
   spec had = smaller_stakes(
     owners,
     change.former.get(pair.0) else first,
     change.former.get(pair.1) else second,
   )
 
-  claim common_value(before.stakes[pair.0], before.stakes[pair.1])
+  claim common_value(before[pair.0], before[pair.1])
       .plus(rational.total(smaller_stakes(owners, first, second)))
     == common_value(first, second).plus(rational.total(had))
 
-  only_owners_change(owners, before.stakes[pair.0], before.stakes[pair.1], first, second)
-  prove had == smaller_stakes(owners, before.stakes[pair.0], before.stakes[pair.1])
+  only_owners_change(owners, before[pair.0], before[pair.1], first, second)
+  prove had == smaller_stakes(owners, before[pair.0], before[pair.1])
 }

@@ -50,6 +50,14 @@ pub spec fn total_among(stakes: Stakes, names: [Text]) -> Rational {
   total(names.map(name => value_of(stakes, name)))
 }
 
+pub fn held_among(stakes: Stakes, owners: [Text]) -> Fraction {
+  claim result.value() == total_among(stakes, owners)
+
+  held = owners.map(owner => stake_of(stakes, owner))
+  prove held.map(stake => stake.value()) == owners.map(owner => value_of(stakes, owner))
+  fraction.sum(held)
+}
+
 pub spec fn Interest.in_holder(self, holder: Text) -> Rational {
   match self {
     :everyone => rational.one()
