@@ -2,14 +2,13 @@
 // and share split.
 part proofs/ownership
 
-import graph
 import ./change { Change }
 import ./facts { Company, Sale, ShareSplit }
+import ./links { Links }
 import ./look_through {
-  Registers, are_looked_through, are_others_right, are_others_settled, has_every_parent,
-  is_right_but_for, is_looked_through, opening_stakes, update_stakes,
+  Registers, are_looked_through, are_others_right, are_others_settled, is_right_but_for,
+  is_looked_through, opening_stakes, update_stakes,
 }
-import ./mentions { Mentions }
 import ./problem { Problem }
 import ./rational
 import ./register {
@@ -22,13 +21,12 @@ pub type Ownership {
   final_owners: Set<Text>,
   pub readonly registers: Registers,
   pub readonly stakes: Map<Text, Stakes>,
-  holdings: Mentions<Text>,  // The companies that each holder has ever had shares in.
-  parents: Mentions<Text>,   // The companies that have ever had shares in each company.
+  links: Links,
 }
   // Every company's stakes agree with the registers as they are now.
   claim every name: Text { @stakes.has(name) == @registers.has(name) }
   claim every company, _ in @registers { is_looked_through(company, @registers, @stakes) }
-  claim has_every_holding(@holdings, @registers) and has_every_parent(@parents, @registers)
+  claim @links.cover(@registers)
 
 // Final owners have to be listed, or a misspelled holding company would be taken for one.
 internal fn Ownership.new(final_owners: [Text], companies: [Company]) -> Ownership {
@@ -55,51 +53,11 @@ internal fn Ownership.new(final_owners: [Text], companies: [Company]) -> Ownersh
     registers[company.name] = Register.of(company)
   }
 
-  (owners, parents) = (Set.of(final_owners), parents_in(registers))
+  (owners, links) = (Set.of(final_owners), Links.of(registers))
   prove every name: Text { names.has(name) == (owners.has(name) or registers.has(name)) }
   prove every owner in final_owners { not registers.has(owner) }
-  stakes = opening_stakes(owners, registers, parents)
-  holdings = holdings_in(registers)
-  Ownership { final_owners: owners, registers, stakes, holdings, parents }
-}
-
-spec fn has_every_holding(holdings: Mentions<Text>, registers: Registers) -> Bool {
-  every name, shares in registers {
-    every holder: Text {
-      if shares.has_holder(holder) { holdings.has(holder, name) }
-    }
-  }
-}
-
-fn holdings_in(registers: Registers) -> Mentions<Text> {
-  claim has_every_holding(result, registers)
-
-  var holdings = Mentions<Text>.new()
-  for name, shares in registers { holdings.add(shares.holders(), name) }
-  holdings
-}
-
-fn parents_in(registers: Registers) -> Mentions<Text> {
-  claim has_every_parent(result, registers)
-
-  var parents = Mentions<Text>.new()
-  for name, shares in registers {
-    spec before = parents
-    holders = shares.holders()
-    for at, holder in holders {
-      invariant every company: Text, other: Text {
-        if before.has(company, other) { parents.has(company, other) }
-      }
-
-      invariant every done in holders[..at] {
-        if registers.has(done) { parents.has(name, done) }
-      }
-
-      if registers.has(holder) { parents.add([name], holder) }
-    }
-  }
-
-  parents
+  stakes = opening_stakes(owners, registers, links.parents)
+  Ownership { final_owners: owners, registers, stakes, links }
 }
 
 pub spec fn has_opened(company: Company, registers: Registers) -> Bool {
@@ -183,28 +141,17 @@ internal fn Ownership.record(edit self, sales: [Sale]) -> Change {
 
   prove every company, own in sold { own == sales_in(company, sales) }
   check_sales(sold, @registers)
-  note_buyers(edit @holdings, sales)
-  note_parents(edit @parents, sales, @registers)
+  @links.add_buyers(sales, @registers)
   record_in(edit @registers, sold)
   prove have_recorded_all(@registers, old @registers, sales)
   prove every name: Text { @registers.has(name) == (old @registers).has(name) }
-  prove every name, shares in @registers {
-    every holder: Text {
-      if shares.has_holder(holder) {
-        @holdings.has(holder, name) and (not @registers.has(holder) or @parents.has(name, holder))
-      }
-    }
-  } by {
-    if sold.has(name) {
-      new_holders_are_buyers(shares, (old @registers)[name], sales_in(name, sales))
-    }
-  }
+  proof buyers_are_linked(@links, @registers, old self, sales)
 
-  affected = companies_under(sold.keys(), @registers, @holdings)
+  affected = @links.companies_under(sold.keys(), @registers)
   proof unaffected_are_settled(old self, @registers, affected)
   owners = owners_behind(sales, @stakes)
   proof only_owners_are_stale(old self, @registers, sales, affected, owners)
-  former = update_stakes(affected, owners, @registers, @parents, edit @stakes) catch problem {
+  former = update_stakes(affected, owners, @registers, @links.parents, edit @stakes) catch problem {
     back = reversed(sold)
     spec recorded = @registers
     proof reversal_is_allowed(recorded, old @registers, sold, back)
@@ -299,29 +246,6 @@ fn reversed_sales(sales: [Sale]) -> List<Sale> {
   sales.map(sale => Sale { ..sale, seller: sale.buyer, buyer: sale.seller })
 }
 
-fn note_buyers(edit holdings: Mentions<Text>, sales: [Sale]) {
-  claim every sale in sales { holdings.has(sale.buyer, sale.company) }
-  claim every holder: Text, company: Text {
-    if (old holdings).has(holder, company) { holdings.has(holder, company) }
-  }
-
-  for sale in sales { holdings.add([sale.buyer], sale.company) }
-}
-
-fn note_parents(edit parents: Mentions<Text>, sales: [Sale], registers: Registers) {
-  claim every sale in sales {
-    if registers.has(sale.buyer) { parents.has(sale.company, sale.buyer) }
-  }
-
-  claim every company: Text, holder: Text {
-    if (old parents).has(company, holder) { parents.has(company, holder) }
-  }
-
-  for sale in sales {
-    if registers.has(sale.buyer) { parents.add([sale.company], sale.buyer) }
-  }
-}
-
 spec fn are_behind(owners: Set<Text>, party: Text, stakes: Map<Text, Stakes>) -> Bool {
   theirs = stakes.get(party) else return owners.has(party)
   every owner, _ in theirs { owners.has(owner) }
@@ -353,28 +277,4 @@ fn owners_behind(sales: [Sale], stakes: Map<Text, Stakes>) -> Set<Text> {
   }
 
   owners
-}
-
-// Some companies, and all that they hold at any depth.
-fn companies_under(tops: [Text], registers: Registers, holdings: Mentions<Text>) -> Set<Text> {
-  proved require has_every_holding(holdings, registers)
-  claim every name in tops { result.has(name) }
-  claim every name in result { tops.has(name) or registers.has(name) }
-  claim every name, shares in registers {
-    result.has(name) or every holder in result { not shares.has_holder(holder) }
-  }
-
-  graph.reachable(tops, holder => companies_held_by(holder, registers, holdings))
-}
-
-fn companies_held_by(holder: Str, registers: Registers, holdings: Mentions<Text>) -> List<Text> {
-  proved require has_every_holding(holdings, registers)
-  claim every name in result { registers.has(name) }
-  claim every name, shares in registers {
-    if shares.has_holder(holder) { result.has(name) }
-  }
-
-  holdings.of(holder)
-    .keys()
-    .filter(name => registers.get(name) is some(shares) and shares.has_holder(holder))
 }

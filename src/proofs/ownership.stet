@@ -1,6 +1,23 @@
 // Why a sale leaves most stakes right, and why reversing it leaves them all right.
 part of ownership
 
+proof fn buyers_are_linked(links: Links, registers: Registers, before: Ownership, sales: [Sale]) {
+  require have_recorded_all(registers, before.registers, sales), links.include(before.links)
+  require every sale in sales { links.has(sale.buyer, sale.company, before.registers) }
+  claim links.cover(registers)
+
+  prove every name: Text { registers.has(name) == before.registers.has(name) }
+  prove every name, shares in registers {
+    every holder: Text {
+      if shares.has_holder(holder) { links.has(holder, name, registers) }
+    }
+  } by {
+    if sales.any(sale => sale.company == name) {
+      new_holders_are_buyers(shares, before.registers[name], sales_in(name, sales))
+    }
+  }
+}
+
 proof fn unaffected_are_settled(before: Ownership, registers: Registers, affected: Set<Text>) {
   require every name in affected { registers.has(name) and before.registers.has(name) }
   require every name: Text {
