@@ -12,10 +12,11 @@ import ./groups { Groups }
 import ./history { Period, same_stakes_keep_a_group }
 import ./ledger { Ledger, same_stakes_forfeit_nothing, sales_carry_on }
 import ./losses { Loss }
-import ./ownership { Ownership, has_opened, sales_in }
+import ./ownership { Ownership, has_opened }
 import ./problem { Problem }
 import ./rational { Rational, Terms }
 import ./register { Register, bought_by, sold_by }
+import ./registers { sales_in }
 import ./rulings { Ruling, has_passed_losses, pass_losses }
 import ./stakes { are_all_alike, value_of }
 import ./timeline { Event, dates_never_go_back, has_each_result, is_timeline_of, timeline }

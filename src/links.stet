@@ -1,8 +1,8 @@
 // Who has held shares in which company, so that a sale needn't search every register.
 import graph
 import ./facts { Sale }
-import ./look_through { Registers }
 import ./mentions { Mentions }
+import ./registers { Registers }
 
 // A link stays when its holder sells out.
 pub type Links {

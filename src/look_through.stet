@@ -7,14 +7,13 @@ import ./register {
   Register, everyone_holds_all, only_holders_matter, through_last_holder, traced_through_some,
   traces_nothing,
 }
+import ./registers { Registers }
 import ./stakes {
   Interest, Stakes, add_part_of, add_stake, add_up_to_one, drop_own_shares, everyone_has_the_total,
   has_replaced, renew, replace_holder, stakes_of, through_final_owners, value_of, has_renewed,
   among_final_owners, among_themselves, through_is_among, total_among, total_is_kept,
 }
 import ./totals { are_distinct }
-
-pub type Registers = Map<Text, Register>
 
 // A company's stakes add up to one, and none belongs to a company. Each owner's is what they hold
 // directly, plus their stake in each holding company times that company's part of the shares.

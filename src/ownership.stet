@@ -6,15 +6,15 @@ import ./change { Change }
 import ./facts { Company, Sale, ShareSplit }
 import ./links { Links }
 import ./look_through {
-  Registers, are_looked_through, are_others_right, are_others_settled, is_right_but_for,
-  is_looked_through, opening_stakes, update_stakes,
+  are_looked_through, are_others_right, are_others_settled, is_right_but_for, is_looked_through,
+  opening_stakes, update_stakes,
 }
 import ./problem { Problem }
 import ./rational
 import ./register {
-  Register, bought_by, new_holders_are_buyers, no_sales_change_nothing, sales_keep_traced, sold_by,
-  traced_for_each,
+  Register, new_holders_are_buyers, no_sales_change_nothing, sales_keep_traced, traced_for_each,
 }
+import ./registers { Registers, are_restored, have_recorded, record_sales, sales_in, undo_sales }
 import ./stakes { Interest, Stakes, add_up_to_one, total_among, total_among_all, value_of }
 
 pub type Ownership {
@@ -95,25 +95,8 @@ internal fn Ownership.stakes_in(self, company: Str) -> read Stakes {
   @stakes.get(company) else panic("the caller has checked the company's name")
 }
 
-// Whether the sales are in their companies' registers, and the other registers are as they were.
 pub spec fn Ownership.has_recorded(self, before: Ownership, sales: [Sale]) -> Bool {
-  have_recorded_all(@registers, before.registers, sales)
-}
-
-spec fn have_recorded_all(registers: Registers, before: Registers, sales: [Sale]) -> Bool {
-  every company: Text {
-    if sales.any(sale => sale.company == company) {
-      registers.get(company) is some(sold)
-        and before.get(company) is some(was)
-        and sold.has_recorded(was, sales_in(company, sales))
-    } else {
-      identical(registers.get(company), before.get(company))
-    }
-  }
-}
-
-pub spec fn sales_in(company: Text, sales: [Sale]) -> [Sale] {
-  sales.filter(sale => sale.company == company)
+  have_recorded(@registers, before.registers, sales)
 }
 
 // Records sales that happen at one moment.
@@ -126,6 +109,26 @@ internal fn Ownership.record(edit self, sales: [Sale]) -> Change {
 
   claim if succeeds { result.leads_to(@stakes, old @stakes) }
 
+  @check_parties(sales)
+  sold = record_sales(edit @registers, sales)
+  @links.add_buyers(sales, @registers)
+  proof buyers_are_linked(@links, @registers, old self, sales)
+
+  affected = @links.companies_under(sold, @registers)
+  owners = owners_behind(sales, @stakes)
+  proof only_owners_are_stale(old self, @registers, sales, affected, owners)
+  former = update_stakes(affected, owners, @registers, @links.parents, edit @stakes) catch problem {
+    // A circle with no final owner shows only once the shares have moved. The stakes are still the
+    // old ones, so the registers have to go back to match them.
+    undo_sales(edit @registers, sales, proof_only(old @registers))
+    proof restored_are_as_before(@registers, old self)
+    fail problem
+  }
+
+  Change { owners, former }
+}
+
+fn Ownership.check_parties(self, sales: [Sale]) {
   for sale in sales {
     for holder in [sale.seller, sale.buyer] {
       if not @final_owners.has(holder) and not @has_company(holder) {
@@ -133,34 +136,6 @@ internal fn Ownership.record(edit self, sales: [Sale]) -> Change {
       }
     }
   }
-
-  sold = sales.group_by(sale => sale.company)
-  prove every company: Text {
-    sold.has(company) == sales.any(sale => sale.company == company)
-  }
-
-  prove every company, own in sold { own == sales_in(company, sales) }
-  check_sales(sold, @registers)
-  @links.add_buyers(sales, @registers)
-  record_in(edit @registers, sold)
-  prove have_recorded_all(@registers, old @registers, sales)
-  prove every name: Text { @registers.has(name) == (old @registers).has(name) }
-  proof buyers_are_linked(@links, @registers, old self, sales)
-
-  affected = @links.companies_under(sold.keys(), @registers)
-  proof unaffected_are_settled(old self, @registers, affected)
-  owners = owners_behind(sales, @stakes)
-  proof only_owners_are_stale(old self, @registers, sales, affected, owners)
-  former = update_stakes(affected, owners, @registers, @links.parents, edit @stakes) catch problem {
-    back = reversed(sold)
-    spec recorded = @registers
-    proof reversal_is_allowed(recorded, old @registers, sold, back)
-    record_in(edit @registers, back)
-    proof reversal_restores(@registers, recorded, old self, sold, back)
-    fail problem
-  }
-
-  Change { owners, former }
 }
 
 // Whether the split is in its company's register, and the other registers and every stake are as
@@ -180,70 +155,6 @@ internal fn Ownership.split_shares(edit self, split: ShareSplit) {
 
   shares = @registers.get(split.company) else fail Problem.unknown_company(split.company)
   @registers[split.company] = shares.after_split(split)
-}
-
-// Each company's own sales.
-type SalesByCompany = Map<Text, List<Sale>>
-
-spec fn are_allowed(sold: SalesByCompany, registers: Registers) -> Bool {
-  every company, sales in sold {
-    registers.get(company) is some(shares) and shares.allows(sales)
-  }
-}
-
-fn check_sales(sold: SalesByCompany, registers: Registers) {
-  claim succeeds == are_allowed(sold, registers)
-
-  for company, sales in sold {
-    shares = registers.get(company) else fail Problem.unknown_company(company)
-    shares.check(sales)
-  }
-}
-
-spec fn have_recorded(registers: Registers, before: Registers, sold: SalesByCompany) -> Bool {
-  every company: Text {
-    if sold.get(company) is some(sales) {
-      registers.get(company) is some(shares)
-        and before.get(company) is some(was)
-        and shares.has_recorded(was, sales)
-    } else {
-      identical(registers.get(company), before.get(company))
-    }
-  }
-}
-
-fn record_in(edit registers: Registers, sold: SalesByCompany) {
-  proved require are_allowed(sold, registers)
-  claim have_recorded(registers, old registers, sold)
-
-  for company, sales in sold {
-    invariant every name: Text {
-      if sold.get(name) is some(own) and not _rest.has(name) {
-        registers.get(name) is some(shares)
-          and (old registers).get(name) is some(was)
-          and shares.has_recorded(was, own)
-      } else {
-        identical(registers.get(name), (old registers).get(name))
-      }
-    }
-
-    registers[company].record(sales)
-  }
-}
-
-// The sales that give every share back.
-fn reversed(sold: SalesByCompany) -> SalesByCompany {
-  claim are_reversed(result, sold)
-
-  var back = copy sold
-  for _, edit sales in back { sales = reversed_sales(sales) }
-  back
-}
-
-fn reversed_sales(sales: [Sale]) -> List<Sale> {
-  claim is_reverse_of(result, sales)
-
-  sales.map(sale => Sale { ..sale, seller: sale.buyer, buyer: sale.seller })
 }
 
 spec fn are_behind(owners: Set<Text>, party: Text, stakes: Map<Text, Stakes>) -> Bool {

@@ -1,9 +1,9 @@
-// Why a sale leaves most stakes right, and why reversing it leaves them all right.
+// Why a sale leaves most stakes right, and why undoing it leaves them all right.
 part of ownership
 
 proof fn buyers_are_linked(links: Links, registers: Registers, before: Ownership, sales: [Sale]) {
-  require have_recorded_all(registers, before.registers, sales), links.include(before.links)
-  require every sale in sales { links.has(sale.buyer, sale.company, before.registers) }
+  require have_recorded(registers, before.registers, sales), links.include(before.links)
+  require every sale in sales { links.has(sale.buyer, sale.company, registers) }
   claim links.cover(registers)
 
   prove every name: Text { registers.has(name) == before.registers.has(name) }
@@ -106,12 +106,18 @@ proof fn only_owners_are_stale(
   affected: Set<Text>,
   owners: Set<Text>,
 ) {
-  require have_recorded_all(registers, before.registers, sales)
-  require are_others_settled(affected, registers, before.stakes)
+  require have_recorded(registers, before.registers, sales)
+  require every name in affected { registers.has(name) }
+  require every sale in sales { affected.has(sale.company) }
+  require every name, shares in registers {
+    affected.has(name) or every holder in affected { not shares.has_holder(holder) }
+  }
+
   require are_behind_all(owners, sales, before.stakes)
   require every owner in owners { not before.registers.has(owner) }
   claim is_right_but_for(affected, owners, registers, before.stakes)
 
+  unaffected_are_settled(before, registers, affected)
   prove every company in affected {
     are_others_right(company, owners, registers, before.stakes)
   } by {
@@ -123,65 +129,13 @@ proof fn only_owners_are_stale(
   }
 }
 
-spec fn is_reverse_of(back: [Sale], sales: [Sale]) -> Bool {
-  opaque
-  (every sale in back {
-    any other in sales { sale.seller == other.buyer and sale.buyer == other.seller }
-  })
-    and every holder: Text {
-      sold_by(holder, back) == bought_by(holder, sales)
-        and bought_by(holder, back) == sold_by(holder, sales)
-    }
-}
-
-spec fn are_reversed(back: SalesByCompany, sold: SalesByCompany) -> Bool {
-  back.keys() == sold.keys() and every company, sales in sold {
-    back.get(company) is some(returned) and is_reverse_of(returned, sales)
-  }
-}
-
-proof fn reversal_is_allowed(
-  registers: Registers,
-  before: Registers,
-  sold: SalesByCompany,
-  back: SalesByCompany,
-) {
-  require are_allowed(sold, before),
-    have_recorded(registers, before, sold),
-    are_reversed(back, sold)
-  claim are_allowed(back, registers)
-
-  prove every company, returned in back {
-    registers.get(company) is some(shares) and shares.allows(returned)
-  } by {
-    prove sold.has(company)
-    unfold is_reverse_of(returned, sold[company])
-  }
-}
-
-proof fn reversal_restores(
-  restored: Registers,
-  registers: Registers,
-  before: Ownership,
-  sold: SalesByCompany,
-  back: SalesByCompany,
-) {
-  require have_recorded(registers, before.registers, sold), have_recorded(restored, registers, back)
-  require are_reversed(back, sold)
+proof fn restored_are_as_before(restored: Registers, before: Ownership) {
+  require are_restored(restored, before.registers)
   claim every name: Text { restored.get(name) == before.registers.get(name) }
   claim are_looked_through(restored, before.stakes)
   claim every name, shares in restored {
     every holder: Text {
       if shares.has_holder(holder) { before.registers[name].has_holder(holder) }
-    }
-  }
-
-  prove every name: Text { restored.has(name) == before.registers.has(name) }
-  prove every name, shares in restored { shares.has_recorded(before.registers[name], []) } by {
-    if sold.has(name) {
-      unfold is_reverse_of(back[name], sold[name])
-      prove shares.has_recorded(registers[name], back[name])
-        and registers[name].has_recorded(before.registers[name], sold[name])
     }
   }
 
