@@ -1,5 +1,5 @@
 // Works through a case in order of time, to find which losses are used, forfeited and available.
-part proofs/assessment
+part specs/answer, specs/events, proofs/assessment
 
 import time { Date, Year }
 import ./change { Change }
@@ -119,70 +119,6 @@ pub fn assess(case: Case) -> Assessment fails Problem {
   assessment
 }
 
-// Whether the history has the opening ownership, and then that after each sale, deal or share
-// split, on its date.
-spec fn Assessment.has_true_history(self, companies: [Company]) -> Bool {
-  opaque
-  changes = @applied.filter(event => event.changes_shares())
-  @groups.history.size == changes.size + 1 and every at, period in @groups.history {
-    period.start == (changes.get(at - 1)?.date() else earliest_date)
-      and accounts_for_shares(period.ownership, companies, changes[..at])
-  }
-}
-
-spec fn Assessment.keeps_losses_in_groups(self, last: Int) -> Bool {
-  opaque
-  every giver, losses in @ledger.losses {
-    every loss in losses.by_year { is_kept_in_group(loss, giver, @groups, last) }
-  }
-}
-
-// Whether each other company that used the loss did so in a year up to `last`, and was a group with
-// the giver for all of that year, and from the opening of the loss to the end of it.
-spec fn is_kept_in_group(loss: Loss, giver: Text, groups: Groups, last: Int) -> Bool {
-  every use in loss.uses {
-    use.company == giver
-      or (loss.year <= use.year <= last
-        and groups.were_a_group((giver, use.company), loss.days.first, use.year)
-        and groups.were_a_group((giver, use.company), first_day_of(use.year), use.year))
-  }
-}
-
-spec fn accounts_for_shares(ownership: Ownership, companies: [Company], events: [Event]) -> Bool {
-  opaque
-  every company in companies {
-    ownership.registers.get(company.name) is some(shares)
-      and every holder: Text { is_due(shares, holder, shares_due(company, holder, events)) }
-  }
-}
-
-spec fn is_due(shares: Register, holder: Text, due: Terms) -> Bool {
-  due.top >= 0
-    and due.bottom > 0
-    and shares.exactly_held_by(holder) == rational.ratio(due.top, due.bottom)
-}
-
-// A holder's opening shares, with each sale added or taken off and each split multiplied in, in
-// turn.
-spec fn shares_due(company: Company, holder: Text, events: [Event]) -> Terms {
-  claim result.bottom > 0
-
-  last = events.last() else return Terms { top: company.shares.get(holder) else 0, bottom: 1 }
-  had = shares_due(company, holder, events[..events.size - 1])
-  match last {
-    :share_split(split) if split.company == company.name => Terms {
-      top: had.top * split.new_shares,
-      bottom: had.bottom * split.old_shares,
-    }
-    :sales(transaction) => {
-      sales = sales_in(company.name, transaction.sales())
-      gained = bought_by(holder, sales) - sold_by(holder, sales)
-      Terms { top: had.top + gained * had.bottom, bottom: had.bottom }
-    }
-    else => had
-  }
-}
-
 fn Assessment.apply(edit self, event: Event) {
   proved require event.has_right_sign(), @groups.has_nothing_after(event.date())
   claim if succeeds {
@@ -215,28 +151,6 @@ fn Assessment.apply(edit self, event: Event) {
   @applied = proof_only(@applied + [event])
 }
 
-spec fn Assessment.has_applied(self, before: Assessment, event: Event) -> Bool {
-  @threshold == before.threshold
-    and @split_years == before.split_years
-    and (event.changes_shares() or identical(@groups, before.groups))
-    and match event {
-      :share_split(split) => @has_recorded_share_split(before, split)
-      :sales(transaction) => @has_recorded_sales(before, transaction)
-      :loss(Result { company, year, income }) => @has_recorded_loss(before, company, year, -income)
-      :profit(Result { company, year, income }) =>
-        @has_recorded_profit(before, company, year, income)
-      :year_end(company, year) => @has_used_own_losses(before, company, year)
-      :group_transfer(transfer) => @has_ruled_on(before, transfer)
-    }
-}
-
-// The company's shares are split, and every stake, loss and profit is as it was.
-spec fn Assessment.has_recorded_share_split(self, before: Assessment, split: ShareSplit) -> Bool {
-  @ownership.has_split_shares(before.ownership, split)
-    and identical(@ledger, before.ledger)
-    and @has_new_period(before, split.date)
-}
-
 fn Assessment.record_share_split(edit self, split: ShareSplit) {
   proved require @groups.has_nothing_after(split.date)
   claim if succeeds { @has_recorded_share_split(old self, split) }
@@ -247,39 +161,6 @@ fn Assessment.record_share_split(edit self, split: ShareSplit) {
   @ownership.split_shares(split)
   @groups.follow(split.date, Change {}, @ownership)
   @share_splits.push(split)
-}
-
-// The shares have moved, the year is split if the case asks for that, and then every loss in every
-// company has followed its owners' new stakes.
-spec fn Assessment.has_recorded_sales(self, before: Assessment, transaction: Transaction) -> Bool {
-  (cause, then) = (transaction.cause(), before.ownership.stakes)
-  @ownership.has_recorded(before.ownership, transaction.sales())
-    and @ledger.has_recorded(before.ledger, cause, @ownership.stakes, then, before.split_years)
-    and @has_new_period(before, transaction.date())
-}
-
-spec fn Assessment.has_new_period(self, before: Assessment, start: Date) -> Bool {
-  @groups.threshold == before.groups.threshold
-    and identical(
-      @groups.history,
-      before.groups.history + [Period { start, ownership: @ownership }],
-    )
-}
-
-spec fn Assessment.is_unharmed_since(self, before: Assessment) -> Bool {
-  opaque
-  (every company, losses in @ledger.losses {
-    every at, loss in losses.by_year {
-      before.ledger.losses.get(company) is some(had)
-        and had.by_year.get(at) is some(was)
-        and loss.forfeited() == was.forfeited()
-    }
-  })
-    and every pair: (Text, Text), first: Date, last: Year {
-      if first.year <= last and before.groups.were_a_group(pair, first, last) {
-        @groups.were_a_group(pair, first, last)
-      }
-    }
 }
 
 fn Assessment.record_sales(edit self, transaction: Transaction) {
@@ -306,49 +187,11 @@ fn Assessment.record_sales(edit self, transaction: Transaction) {
   @groups.follow(transaction.date(), change, @ownership)
 }
 
-// The loss is there in full, and is measured from its company's stakes at this moment.
-spec fn Assessment.has_recorded_loss(
-  self,
-  before: Assessment,
-  company: Text,
-  year: Year,
-  amount: Dollars,
-) -> Bool {
-  had = before.ledger.losses.get(company) else return false
-  losses = @ledger.losses.get(company) else return false
-  now = @ownership.stakes.get(company) else return false
-  added = losses.by_year.last() else return false
-  losses.have_gained(had, year, amount, added.continuity)
-    and added.available() == amount
-    and identical(added.continuity.opening, now)
-    and identical(added.continuity.lowest, now)
-    and @ledger.keeps_other_losses(before.ledger, company)
-    and identical(@ledger.profits, before.ledger.profits)
-    and identical(@ownership, before.ownership)
-}
-
 fn Assessment.record_loss(edit self, company: Str, year: Year, amount: Amount) {
   claim if succeeds { @has_recorded_loss(old self, company, year, amount) }
 
   continuity = Continuity.new(@threshold, @ownership.stakes_in(company))
   @ledger.add_loss(company, year, amount, continuity)
-}
-
-// The profit is there in full, with nothing deducted yet.
-spec fn Assessment.has_recorded_profit(
-  self,
-  before: Assessment,
-  company: Text,
-  year: Year,
-  amount: Dollars,
-) -> Bool {
-  profit = @ledger.profits.get((company, year)) else return false
-  not before.ledger.profits.has((company, year))
-    and profit.amount == amount
-    and profit.deducted == 0
-    and identical(@ledger.losses, before.ledger.losses)
-    and @ledger.keeps_other_profits(before.ledger, (company, year))
-    and identical(@ownership, before.ownership)
 }
 
 fn Assessment.record_profit(edit self, company: Str, year: Year, amount: Amount) {
@@ -357,29 +200,11 @@ fn Assessment.record_profit(edit self, company: Str, year: Year, amount: Amount)
   @ledger.add_profit(company, year, amount)
 }
 
-// What was left of the profit has taken all that it can of its company's own losses.
-spec fn Assessment.has_used_own_losses(
-  self,
-  before: Assessment,
-  company: Text,
-  year: Year,
-) -> Bool {
-  amount = before.ledger.most_deductible(company, company, year, :opened_since(earliest_date))
-  @ledger.has_deducted(before.ledger, company, company, year, :opened_since(earliest_date), amount)
-    and identical(@ownership, before.ownership)
-}
-
 fn Assessment.use_own_losses(edit self, company: Str, year: Year) {
   claim @has_used_own_losses(old self, company, year)
 
   limit = @ledger.profits[(Text(company), year)].taxable()
   _ = @ledger.deduct(company, company, year, limit, :opened_since(earliest_date))
-}
-
-spec fn Assessment.has_ruled_on(self, before: Assessment, transfer: GroupTransfer) -> Bool {
-  @rulings.last() is some(ruling)
-    and has_passed_losses(@ledger, before.ledger, transfer, before.groups, ruling)
-    and identical(@ownership, before.ownership)
 }
 
 fn Assessment.rule_on(edit self, transfer: GroupTransfer) {
