@@ -9,6 +9,7 @@ import ./src/facts
 import ./src/fraction
 import ./src/groups
 import ./src/ledger
+import ./src/loss_effects
 import ./src/losses
 import ./src/ownership
 import ./src/problem
@@ -16,6 +17,7 @@ import ./src/proposal
 import ./src/register
 import ./src/rulings
 import ./src/stakes
+import ./src/transfer_effects
 
 // What a caller supplies.
 pub type Case = facts.Case
@@ -47,8 +49,8 @@ pub type Register = register.Register
 pub type Stakes = stakes.Stakes
 pub type Groups = groups.Groups
 pub type Forecast = proposal.Forecast
-pub type Effect = proposal.Effect
-pub type TransferEffect = proposal.TransferEffect
+pub type Effect = loss_effects.Effect
+pub type TransferEffect = transfer_effects.TransferEffect
 pub type Problem = problem.Problem
 
 // Finds which of a case's losses are used, forfeited and available.
@@ -73,7 +75,7 @@ pub fn preview(case: Case, sale: Sale) -> List<Effect> fails Problem {
 }
 
 pub fn destroys_any(effects: [Effect]) -> Bool {
-  claim same as proposal.destroys_any
+  claim same as loss_effects.destroys_any
 
-  proposal.destroys_any(effects)
+  loss_effects.destroys_any(effects)
 }

@@ -34,9 +34,9 @@ fn run(command: Command) -> u8 {
     :explain(file, company) => print(reports.working(assess(read_case(file)), company))
     :sale(file, Proposed { company, seller, buyer, shares, date }) => {
       sale = Sale { date, company, seller, buyer, shares }
-      effects = forecast(read_case(file), sale)
-      print(reports.verdict(sale, effects))
-      if destroys_any(effects.losses) { return 1 }
+      sale_forecast = forecast(read_case(file), sale)
+      print(reports.verdict(sale, sale_forecast))
+      if destroys_any(sale_forecast.losses) { return 1 }
     }
   }
 

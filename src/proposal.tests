@@ -1,5 +1,5 @@
 import ./examples { company, deal, income, percent, sale }
-import ./facts { GroupTransfer }
+import ./facts { Amount, GroupTransfer }
 
 // Mill's 2020 loss has 60% continuity left, and its 2022 loss has all of it.
 fn mill() -> Case {

@@ -5,11 +5,13 @@ import ./assessment { Assessment }
 import ./days { Days }
 import ./facts { Dollars, Sale }
 import ./fraction { Fraction }
+import ./loss_effects { Effect, destroys_any }
 import ./losses { Loss, Losses, Profit }
 import ./problem { Problem }
-import ./proposal { Effect, Forecast, TransferEffect, destroys_any }
+import ./proposal { Forecast }
 import ./rulings { Ruling }
 import ./stakes { Stakes }
+import ./transfer_effects { TransferEffect }
 
 // Every company's losses and profits, year by year.
 pub fn summary(assessment: Assessment) -> Text {
