@@ -3,7 +3,7 @@
 // and the stakes now.
 import ./fraction { Fraction }
 import ./rational { Rational }
-import ./stakes { Stakes, has_less, stake_of, value_of }
+import ./stakes { Stakes, stake_of, value_of }
 import ./totals { are_distinct, changed_terms }
 
 pub spec fn common_value(first: Stakes, second: Stakes) -> Rational {
@@ -48,9 +48,14 @@ pub fn recounted(total: Fraction, had: Fraction, have: Fraction) -> Fraction {
 }
 
 fn smaller_stake(owner: Str, first: Stakes, second: Stakes) -> Fraction {
-  claim result.value() == smaller_value(owner, first, second)
+  claim result.value() == smaller_value(owner, first, second) by {
+    fraction.order_of_values(stake_of(second, owner), stake_of(first, owner))
+    rational.none_is_below_zero()
+  }
 
-  stake_of(if has_less(owner, second, first) { second } else { first }, owner)
+  one = first.get(owner) else return Fraction.zero()
+  other = second.get(owner) else return Fraction.zero()
+  if other != one and other.is_below(one) { other } else { one }
 }
 
 pub spec fn smaller_value(owner: Text, first: Stakes, second: Stakes) -> Rational {
