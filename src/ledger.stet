@@ -9,10 +9,11 @@ import ./facts { Amount, Cause, Company, Dollars, Result }
 import ./fraction { Fraction }
 import ./losses {
   Losses, Profit, Source, following_carries_on, same_stakes_keep_losses,
-  splitting_and_following_carry_on, split_losses_stay_covered, total_used, up_to_date_are_covered,
+  splitting_and_following_carry_on, split_losses_stay_covered, total_used, following_updates,
+  nothing_to_follow, splitting_and_following_update, up_to_date_are_covered,
 }
 import ./ownership { Ownership }
-import ./stakes { Stakes, are_all_alike }
+import ./stakes { Stakes, has_renewed, value_of, are_all_alike }
 
 pub type Ledger {
   pub readonly losses: Map<Text, Losses>,
@@ -125,11 +126,31 @@ internal fn Ledger.record(
     invariant is_done_for(companies[..at], self, old self, cause, ownership.stakes, split_years)
 
     shift = Shift.new(change.former[company], ownership.stakes_in(company))
-    proof covers_what_it_left(shift, before[company], change.owners, change.former[company])
-    proof up_to_date_are_covered(@losses[company], threshold, before[company], shift)
-    if split_years { @split_year(company, cause.date(), shift) }
-    @losses[company].follow(cause, shift)
+    proof losses_are_covered(old self, company, threshold, before[company], change, shift)
+    @record_in(company, cause, shift, split_years)
   }
+
+  proof every_company_is_done(
+    self,
+    old self,
+    companies,
+    cause,
+    ownership.stakes,
+    before,
+    split_years,
+    threshold,
+  )
+}
+
+fn Ledger.record_in(edit self, company: Str, cause: Cause, shift: Shift, split_years: Bool) {
+  proved require if @losses.get(company) is some(losses) { losses.are_covered_by(shift) }
+  claim @has_recorded_in(old self, company, cause, shift.now, split_years)
+  claim @keeps_other_losses(old self, company)
+    and @keeps_other_profits(old self, (company, cause.date().year))
+  claim split_years or identical(@profits, old @profits)
+
+  if split_years { @split_year(company, cause.date(), shift) }
+  @losses[company].follow(cause, shift)
 }
 
 // Whether every loss has followed a sale or a deal from the stakes `then` to those `now`, and with
@@ -196,7 +217,7 @@ pub spec fn Ledger.has_followed(
 // Splits a company's result for the year, just before it follows a sale or a deal.
 // The profit so far takes the losses that are at risk, and a loss is cut in two.
 fn Ledger.split_year(edit self, company: Str, date: Date, shift: Shift) {
-  proved require @losses.get(company) is some(losses) and losses.are_covered_by(shift)
+  proved require if @losses.get(company) is some(losses) { losses.are_covered_by(shift) }
   claim @has_split_year(old self, company, date, shift.now)
   claim @losses[company].are_covered_by(shift) by {
     key = (company, date.year)

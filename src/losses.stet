@@ -369,6 +369,8 @@ internal fn Losses.at_risk(self, date: Date, shift: Shift) -> Source {
   // No two losses have the same first day, so that names no others.
   claim result is :at_risk(_, named) and every loss in @by_year {
     named.has(loss.days.first) == (loss.available() > 0 and loss.continuity.is_broken_by(shift.now))
+  } by {
+    first_days_name_no_others(self, shift.now)
   }
 
   var first_days = List<Date>()

@@ -26,6 +26,79 @@ spec fn is_done_for(
     }
 }
 
+proof fn losses_are_covered(
+  ledger: Ledger,
+  company: Text,
+  threshold: Fraction,
+  then: Stakes,
+  change: Change,
+  shift: Shift,
+) {
+  require change.former.get(company) is some(former)
+    and has_renewed(shift.now, then, change.owners, former)
+    and every owner: Text {
+      shift.fallen.has(owner) == value_of(shift.now, owner).is_below(value_of(former, owner))
+    }
+
+  require if ledger.losses.get(company) is some(losses) { losses.are_up_to_date(threshold, then) }
+  claim if ledger.losses.get(company) is some(losses) { losses.are_covered_by(shift) }
+
+  covers_what_it_left(shift, then, change.owners, change.former[company])
+  if ledger.losses.get(company) is some(losses) {
+    up_to_date_are_covered(losses, threshold, then, shift)
+  }
+}
+
+proof fn every_company_is_done(
+  ledger: Ledger,
+  before: Ledger,
+  affected: [Text],
+  cause: Cause,
+  now: Map<Text, Stakes>,
+  then: Map<Text, Stakes>,
+  split_years: Bool,
+  threshold: Fraction,
+) {
+  require is_done_for(affected, ledger, before, cause, now, split_years),
+    before.is_up_to_date(threshold, then)
+  require every company: Text {
+    affected.has(company) or identical(now.get(company), then.get(company))
+  }
+
+  claim ledger.has_recorded(before, cause, now, then, split_years)
+  claim ledger.is_up_to_date(threshold, now)
+
+  prove every company, had in before.losses {
+    now.get(company) is some(stakes)
+      and ledger.has_recorded_in(
+        before,
+        company,
+        cause,
+        stakes,
+        split_years and affected.has(company),
+      )
+      and ledger.losses[company].are_up_to_date(threshold, stakes)
+  } by {
+    (losses, key) = (ledger.losses[company], (company, cause.date().year))
+    if not affected.has(company) {
+      nothing_to_follow(had, threshold, cause, now[company])
+    } else if split_years {
+      splitting_and_following_update(
+        losses,
+        ledger.profits.get(key),
+        had,
+        before.profits.get(key),
+        company,
+        threshold,
+        cause,
+        now[company],
+      )
+    } else {
+      following_updates(losses, had, threshold, cause, now[company])
+    }
+  }
+}
+
 // Whether a company has the same results, and each of its losses is an earlier one or a part of it.
 internal spec fn Ledger.descends_from(self, before: Ledger, company: Text) -> Bool {
   @losses.has(company) == before.losses.has(company)

@@ -119,6 +119,32 @@ internal proof fn splitting_and_following_carry_on(
   }
 }
 
+internal proof fn splitting_and_following_update(
+  losses: Losses,
+  profit: Profit?,
+  had: Losses,
+  was: Profit?,
+  company: Text,
+  threshold: Fraction,
+  cause: Cause,
+  now: Stakes,
+) {
+  require losses.have_split_year_and_followed(profit, had, was, cause, now),
+    if was is some(own) { own.company == company }
+  require every loss in had.by_year { loss.continuity.threshold == threshold }
+  claim losses.are_up_to_date(threshold, now)
+
+  prove every split: Losses {
+    if split.have_split_year(profit, had, was, cause.date(), now)
+        and losses.have_followed(split, cause, now) {
+      losses.are_up_to_date(threshold, now)
+    }
+  } by {
+    splitting_carries_on(split, profit, had, was, company, cause.date(), now)
+    following_updates(losses, split, threshold, cause, now)
+  }
+}
+
 internal proof fn same_stakes_keep_losses(
   losses: Losses,
   profit: Profit?,
@@ -229,4 +255,18 @@ internal proof fn split_losses_stay_covered(
 
   unfold losses.have_split_year(profit, had, was, date, shift.now)
   covers_its_own_stakes(shift)
+}
+
+proof fn first_days_name_no_others(losses: Losses, now: Stakes) {
+  spec named = first_days_at_risk(losses.by_year, now)
+
+  claim every loss in losses.by_year {
+    named.has(loss.days.first) == (loss.available() > 0 and loss.continuity.is_broken_by(now))
+  }
+
+  prove every at, loss in losses.by_year {
+    every other_at, other in losses.by_year {
+      other_at == at or other.days.first != loss.days.first
+    }
+  }
 }
