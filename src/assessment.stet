@@ -92,12 +92,12 @@ pub fn assess(case: Case) -> Assessment fails Problem {
   proof has_each_result(events, case)
   proof dates_never_go_back(events, case)
   for at, event in events {
-    // What's claimed of the answer is true of the events so far.
     invariant assessment.applied == events[..at]
-    invariant assessment.groups.threshold == (case.group_threshold else case.threshold)
     invariant if events.get(at) is some(next) { assessment.groups.has_nothing_after(next.date()) }
+
+    // What's claimed of the answer is true of the events so far.
     invariant accounts_for_shares(assessment.ownership, case.companies, assessment.applied)
-    invariant assessment.has_true_history(case.companies)
+      and assessment.has_true_history(case.companies)
     invariant assessment.keeps_losses_in_groups(events.get(at)?.last_closed_year() else 9999)
     invariant every reported: Result {
       assessment.ledger.has_result(reported)

@@ -2,7 +2,7 @@
 // the groups visit just that, and get the same figures as if they'd visited every owner.
 import ./look_through { have_renewed }
 import ./rational
-import ./stakes { Stakes, add_up_to_one, has_less, has_renewed, value_of }
+import ./stakes { Stakes, add_up_to_one, has_less, value_of }
 import ./totals { are_distinct }
 
 // The stakes that a sale or a deal may have changed.
@@ -49,24 +49,6 @@ internal spec fn Shift.covers(self, stakes: Stakes) -> Bool {
   opaque
   every owner, stake in stakes {
     @fallen.has(owner) or not value_of(@now, owner).is_below(stake.value())
-  }
-}
-
-internal proof fn covers_what_it_left(
-  shift: Shift,
-  then: Stakes,
-  owners: Set<Text>,
-  former: Stakes,
-) {
-  require has_renewed(shift.now, then, owners, former)
-  require every owner: Text {
-    shift.fallen.has(owner) == value_of(shift.now, owner).is_below(value_of(former, owner))
-  }
-
-  claim shift.covers(then)
-
-  prove every number: rational.Rational { not number.is_below(number) } by {
-    unfold number.is_below(number)
   }
 }
 

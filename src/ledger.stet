@@ -2,7 +2,7 @@
 part former_names/ledger, proofs/ledger
 
 import time { Date, Year }
-import ./change { Change, Shift, covers_what_it_left }
+import ./change { Change, Shift }
 import ./continuity { Continuity }
 import ./days { accrued_before, last_day_of }
 import ./facts { Amount, Cause, Company, Dollars, Result }

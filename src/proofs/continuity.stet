@@ -6,11 +6,10 @@ proof fn only_the_lowered_change(owners: [Text], lowest: Stakes, now: Stakes) {
   claim fraction.total_value(lowest.values()).plus(total_among(now, owners))
     == common_value(lowest, now).plus(total_among(lowest, owners))
 
-  rational.none_is_below_zero()
   prove smaller_stakes(lowest.keys(), lowest, lowest) == lowest.values().map(low => low.value())
   prove smaller_stakes(owners, lowest, lowest) == owners.map(owner => value_of(lowest, owner))
   prove smaller_stakes(owners, lowest, now) == owners.map(owner => value_of(now, owner))
-  unfold common_value(lowest, lowest)
+
   only_owners_change(owners, lowest, lowest, lowest, now)
 }
 
@@ -32,7 +31,6 @@ internal proof fn only_the_fallen_are_below(continuity: Continuity, then: Stakes
   require continuity.is_within(then), shift.covers(then)
   claim shift.covers(continuity.lowest)
 
-  unfold shift.covers(then)
   rational.none_is_below_zero()
   prove every owner, low in continuity.lowest {
     shift.fallen.has(owner) or not value_of(shift.now, owner).is_below(low.value())

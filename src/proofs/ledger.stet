@@ -43,7 +43,6 @@ proof fn losses_are_covered(
   require if ledger.losses.get(company) is some(losses) { losses.are_up_to_date(threshold, then) }
   claim if ledger.losses.get(company) is some(losses) { losses.are_covered_by(shift) }
 
-  covers_what_it_left(shift, then, change.owners, change.former[company])
   if ledger.losses.get(company) is some(losses) {
     up_to_date_are_covered(losses, threshold, then, shift)
   }
@@ -122,7 +121,6 @@ internal proof fn sales_carry_on(
   require ledger.has_recorded(before, cause, now, then, split_years)
   claim ledger.descends_from(before, company)
 
-  unfold ledger.has_recorded(before, cause, now, then, split_years)
   if before.losses.get(company) is some(had) {
     (losses, key) = (ledger.losses[company], (company, cause.date().year))
     if ledger.has_recorded_in(before, company, cause, now[company], true) {
@@ -157,7 +155,6 @@ internal proof fn same_stakes_forfeit_nothing(
       and losses.by_year.size == had.by_year.size
       and every at, loss in losses.by_year { loss.forfeited() == had.by_year[at].forfeited() }
   } by {
-    unfold ledger.has_recorded(before, cause, now, then, split_years)
     key = (company, cause.date().year)
     same_stakes_keep_losses(
       losses,

@@ -115,7 +115,6 @@ internal proof fn splitting_and_following_carry_on(
     }
   } by {
     splitting_carries_on(split, profit, had, was, company, cause.date(), now)
-    following_carries_on(losses, split, had, company, cause, now)
   }
 }
 

@@ -142,7 +142,6 @@ proof fn restored_are_as_before(restored: Registers, before: Ownership) {
   prove every name, shares in restored {
     shares == before.registers[name] and is_looked_through(name, restored, before.stakes)
   } by {
-    prove is_looked_through(name, before.registers, before.stakes)
     no_sales_change_nothing(shares, before.registers[name])
   }
 }

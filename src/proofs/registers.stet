@@ -29,8 +29,6 @@ proof fn swapping_reverses(back: [Sale], sales: [Sale]) {
 
   prove every company: Text {
     is_reverse_of(sales_in(company, back), sales_in(company, sales))
-  } by {
-    prove sales_in(company, back) == swapped(sales_in(company, sales))
   }
 }
 
@@ -59,7 +57,6 @@ proof fn reversal_restores(
   require are_reversed(back, sales)
   claim are_restored(restored, before)
 
-  prove every name: Text { restored.has(name) == before.has(name) }
   prove every name, shares in restored { shares.has_recorded(before[name], []) } by {
     if sales.any(sale => sale.company == name) {
       unfold is_reverse_of(sales_in(name, back), sales_in(name, sales))
