@@ -1,4 +1,6 @@
 // Which companies are closely enough owned to pass losses to each other, and since when.
+part proofs/groups
+
 import time { Date, Year }
 import ./change { Change }
 import ./common {
@@ -31,6 +33,7 @@ data Tie {
 }
 
 spec fn is_tie(tie: Tie, pair: (Text, Text), history: [Period], threshold: Fraction) -> Bool {
+  opaque
   now = history.last() else return false
   is_common(tie.common, pair, now.ownership.stakes)
     and is_since(tie.since, history, pair, threshold)
@@ -94,16 +97,14 @@ internal fn Groups.follow(edit self, date: Date, change: Change, ownership: Owne
     and change.leads_to(ownership.stakes, before.ownership.stakes)
   claim @threshold == old @threshold and identical(@history, old @history + [period])
 
-  prove every pair: (Text, Text), day: Date {
-    were_a_group(@history + [period], pair, @threshold, day, 9999)
-      == (is_group(pair, ownership.stakes, @threshold)
-        and (@were_a_group(pair, day, 9999) or date <= day))
-  } by {
-    one_more_period(@history, period, pair, @threshold, day, 9999)
-  }
-
   spec before = @history[@history.size - 1].ownership.stakes
   (touched, owners) = (@pairs.of_any(change.affected_companies()), change.owners.keys())
+  prove every pair, tie in @ties {
+    touched.has(pair) or is_tie(tie, pair, @history + [period], @threshold)
+  } by {
+    if not touched.has(pair) { tie_follows(tie, tie, pair, @history, period, @threshold) }
+  }
+
   @history = proof_only(@history + [period])
   for pair in touched {
     invariant @ties.keys() == (old @ties).keys()
@@ -118,15 +119,13 @@ internal fn Groups.follow(edit self, date: Date, change: Change, ownership: Owne
     edit tie = @ties[pair]
     prove is_tie(tie, pair, old @history, @threshold)
     tie.common = common_after(tie.common, pair, owners, change, ownership, proof_only(before))
-    prove tie.common.value().is_below(@threshold.value())
-      != is_group(pair, ownership.stakes, @threshold)
     if tie.common.is_below(@threshold) {
       tie.since = none
     } else if tie.since is none {
       tie.since = date
     }
 
-    prove is_since(tie.since, @history, pair, @threshold)
+    proof tie_follows(tie, (old @ties)[pair], pair, old @history, period, @threshold)
   }
 }
 
@@ -175,30 +174,4 @@ pub spec fn Groups.is_oldest_opening(self, oldest: Date?, transfer: GroupTransfe
         == (all_year and @were_a_group((giver, taker), opening, year))
     }
   }
-}
-
-proof fn pair_changes(
-  pair: (Text, Text),
-  change: Change,
-  now: Map<Text, Stakes>,
-  before: Map<Text, Stakes>,
-) {
-  require change.leads_to(now, before), before.has(pair.0), before.has(pair.1)
-  require now.has(pair.0), now.has(pair.1)
-
-  spec owners = change.owners.keys()
-  spec first = now[pair.0]
-  spec second = now[pair.1]
-  spec had = smaller_stakes(
-    owners,
-    change.former.get(pair.0) else first,
-    change.former.get(pair.1) else second,
-  )
-
-  claim common_value(before[pair.0], before[pair.1])
-      .plus(rational.total(smaller_stakes(owners, first, second)))
-    == common_value(first, second).plus(rational.total(had))
-
-  only_owners_change(owners, before[pair.0], before[pair.1], first, second)
-  prove had == smaller_stakes(owners, before[pair.0], before[pair.1])
 }
