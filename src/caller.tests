@@ -1,7 +1,7 @@
 // Uses the library as another program does, by its name and with none of its private modules.
 import tax_losses {
-  Case, Cause, Company, Days, Dollars, Fraction, GroupTransfer, Result, Sale, ShareSplit, assess,
-  destroys_any, forecast, preview,
+  Case, Cause, Company, Days, Dollars, Fraction, GroupTransfer, Ledger, Losses, Result, Sale,
+  ShareSplit, Stakes, assess, destroys_any, forecast, preview,
 }
 import time { Date }
 
@@ -68,4 +68,13 @@ test "another program can tell which group transfers a sale would change" {
   [effect] = forecast(case, to_ben(52)).transfers else panic("the sale ends the group")
   expect effect.with_sale.transfer == transfer
   expect (effect.without_sale.allowed, effect.with_sale.allowed) == (60, 0)
+}
+
+// The library's own claims no longer use these names, so only this keeps them compiling.
+pub spec fn uses_former_names(ledger: Ledger, losses: Losses, now: Stakes, date: Date) -> Bool {
+  ledger.can_follow("Mill", now, [])
+    and losses.can_follow(now, [])
+    and losses.by_year.all(loss => loss.continuity.can_follow(now, []))
+    and losses.are_ready(none, losses, none, date, now)
+    and losses.were_split(losses, date, now)
 }
