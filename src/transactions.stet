@@ -23,6 +23,8 @@ pub fn Transaction.sales(self) -> List<Sale> {
 }
 
 pub fn Transaction.cause(self) -> Cause {
+  claim result.date() == @date()
+
   match self {
     :sale(sale) => :sale(sale)
     :deal(name, date, _) => :deal(name, date)
