@@ -1,38 +1,80 @@
 # Losses Carried Through Ownership
 
-A library, and a command that drives it, for deciding whether a company may still deduct its tax
-losses. It looks through holding companies to the final owners, and follows each owner's lowest
-stake since each loss arose. Once those stakes add up to less than the continuity threshold, what's
-left of the loss is forfeited. [NOTES.md](NOTES.md) has the finer rules.
+This program tells a tax officer whether a company may still deduct its losses from earlier years, once
+its shares have changed hands. It's a library, and a small command that drives it.
 
-## The command
+It looks through holding companies to the final owners, and follows each owner's lowest stake since each
+loss arose. Those lowest stakes add up to the loss's *continuity*. Once that's less than the threshold
+that you give, what's left of the loss is forfeited for good.
 
-    stet build    # writes tmp/main
-    tmp/main report examples/mill.json
-    tmp/main explain examples/mill.json Mill
-    tmp/main sale examples/mill.json --company Holdings --seller Ann --buyer Cy --shares 91 --date 2026-02-01
+## A first case
 
-`report` lists the losses used, forfeited and available, and `explain` shows the stakes behind one
-company's figures. `sale` says what a proposed sale would destroy, in every company that it touches:
+A case is a JSON file. In [examples/first.json](examples/first.json), Ann and Ben own Mill, which has two
+years of losses and one of profit. In 2023, Ann sells all her shares to Cy.
 
-    Ann's sale of 91 shares in Holdings to Cy on 2026-02-01 would destroy losses.
+```json
+{
+  "threshold": "49%",
+  "final_owners": ["Ann", "Ben", "Cy"],
+  "companies": [{ "name": "Mill", "shares": { "Ann": 60, "Ben": 40 } }],
+  "results": [
+    { "company": "Mill", "year": 2021, "income": -100000 },
+    { "company": "Mill", "year": 2022, "income": 30000 },
+    { "company": "Mill", "year": 2024, "income": -20000 }
+  ],
+  "sales": [
+    { "date": "2023-07-01", "company": "Mill", "seller": "Ann", "buyer": "Cy", "shares": 60 }
+  ]
+}
+```
 
-    Company  Year  Continuity  With the sale  Destroyed
-    Mill     2023         76%          48.7%  37,999.50
+Run `stet build` in this folder, which writes the command to tmp/main. Then `report` lists the losses that
+are used, forfeited and available:
 
-Then it lists each group transfer that would be allowed more or less, in the order of `report`:
+```console
+$ tmp/main report examples/first.json
+Continuity threshold: 49%
 
-    In 2022, the transfer from Mill to Shop would be allowed 0.00, in place of 100,000.00.
+Losses of Mill
+Year         Loss       Used  Forfeited  Available  Continuity
+2021   100,000.00  30,000.00  70,000.00       0.00         40%
+2024    20,000.00       0.00       0.00  20,000.00        100%
+Total  120,000.00  30,000.00  70,000.00  20,000.00
+The 2021 loss was forfeited by Ann's sale of 60 shares in Mill to Cy on 2023-07-01.
 
-**The headline, the rows and the exit code speak only of losses destroyed,** so a sale that undoes a
-transfer can still exit with 0.
+Profits of Mill
+Year     Profit   Deducted  Taxable
+2022  30,000.00  30,000.00     0.00
+```
 
-`sale` knows only the losses in the case, so enter an estimate for a year that isn't over. The exit code
-is 1 if the sale would destroy a loss, 2 for any error, and otherwise 0. It takes one sale at a time,
-so giving an option twice is an error, even with the same value.
+The profit of 2022 used 30,000 of the 2021 loss. After Ann's sale, only Ben's 40% had stayed in the same
+hands, so the other 70,000 was forfeited. The 2024 loss arose under Ben and Cy, and is still available.
+To see each owner's opening and lowest stakes, run `tmp/main explain examples/first.json Mill`.
 
-A case is a JSON file, such as [examples/mill.json](examples/mill.json). The last six fields may be
-left out.
+## Would a sale destroy a loss?
+
+`sale` says what a proposed sale would destroy, in every company that it touches:
+
+```console
+$ tmp/main sale examples/first.json --company Mill --seller Cy --buyer Ann --shares 52 --date 2025-02-01
+Cy's sale of 52 shares in Mill to Ann on 2025-02-01 would destroy losses.
+
+Company  Year  Continuity  With the sale  Destroyed
+Mill     2024        100%            48%  20,000.00
+```
+
+The exit code is 1 if the sale would destroy a loss, and 0 if it wouldn't. Every command exits with 2 for
+an error.
+
+The sale may have any date. It destroys all that it forfeits itself, even if a later sale would have, and
+it's refused if it would make a later sale impossible. `sale` knows only the losses in the case, so enter
+an estimate for a year that isn't over. It takes one sale at a time, so giving an option twice is an
+error, even with the same value.
+
+## Writing a case
+
+A case has these fields, and the last six may be left out. [examples/mill.json](examples/mill.json) is a
+larger one, with a holding company and a group transfer.
 
 | Field | What it holds |
 |-|-|
@@ -45,6 +87,32 @@ left out.
 | `group_transfers` | In a `year`, up to an `amount` of a `giver`'s losses is set against a `taker`'s profit |
 | `group_threshold` | The common ownership that makes two companies a group, if it isn't `threshold` |
 | `split_years` | `true` to split the year in which the owners change. It's `false` if left out |
+
+A holder of shares is a final owner or a listed company. Companies may hold each other, and shares that a
+company holds in itself count for its other holders.
+
+## Finer points
+
+[NOTES.md](NOTES.md) has the rules that this page leaves out.
+
+### Group transfers
+
+One company may pass its losses to another if the two are a group. Their *common ownership* is each
+final owner's smaller stake in the two, added up, and they're a group while it meets the group threshold.
+A transfer that asks too much is allowed in part, and `report` gives the reason.
+
+`sale` ends by listing each transfer that would be allowed more or less, in the order of `report`. It
+leaves out one whose amount would stay the same, even if the reason would change. In
+[examples/group.json](examples/group.json), Ann owns Mill and Shop, and Mill's loss covers Shop's profit:
+
+```console
+$ tmp/main sale examples/group.json --company Shop --seller Ann --buyer Cy --shares 100 --date 2022-07-01
+Ann's sale of 100 shares in Shop to Cy on 2022-07-01 would destroy none of the losses in this case.
+
+In 2022, the transfer from Mill to Shop would be allowed 0.00, in place of 100,000.00.
+```
+
+**The headline, the rows and the exit code speak only of losses destroyed,** so this sale exits with 0.
 
 ### Deals
 
@@ -62,7 +130,16 @@ A deal may span companies. It happens at one moment, where its first sale is lis
 judged partway through it. Its sales must have one date, and each seller must hold beforehand all
 that they sell in it. The reports blame it as a whole:
 
-    The 2021 loss was forfeited by the deal Takeover on 2022-07-01.
+```console
+$ tmp/main report examples/takeover.json
+Continuity threshold: 75%
+
+Losses of Mill
+Year         Loss  Used   Forfeited  Available  Continuity
+2021   100,000.00  0.00  100,000.00       0.00         40%
+Total  100,000.00  0.00  100,000.00       0.00
+The 2021 loss was forfeited by the deal Takeover on 2022-07-01.
+```
 
 **Sales with no `deal` count one at a time, even on one day.** If four equal owners move their shares
 into their own holding company in four unmarked sales, continuity falls to 62.5%, which can forfeit
@@ -84,8 +161,22 @@ List a split or a consolidation in `share_splits`, as in
 Each takes effect as its day begins, before that day's sales and deals. Enter every sale as its papers
 give it, in the shares of its own date. `explain` lists a company's splits under its final owners:
 
-    Mill's shares were split 3 for 2 on 2022-03-01.
-    Mill's shares were consolidated 1 for 5 on 2024-01-01.
+```console
+$ tmp/main explain examples/share_splits.json Mill
+Final owners of Mill
+Owner       Stake
+Ann     1/2 = 50%
+Ben    3/10 = 30%
+Cy      1/5 = 20%
+Mill's shares were split 3 for 2 on 2022-03-01.
+Mill's shares were consolidated 1 for 5 on 2024-01-01.
+
+The 2021 loss of 100,000.00
+Owner       Opening stake  Lowest stake
+Ann            1/1 = 100%     1/2 = 50%
+Continuity                    1/2 = 50%
+100,000.00 is available.
+```
 
 Two splits with the same company, date and numbers make the case an error.
 
@@ -116,17 +207,45 @@ With `"split_years": true`, a sale or a deal that forfeits a loss splits its yea
 result is taken to accrue evenly over the year's days, rounded down to a cent. **Interim accounts
 aren't used,** even if you know when the money was really made or lost.
 
-In a year with a loss, only the part accrued before the sale is forfeited. The rest is a new loss,
-measured from the stakes after that day's sales, as in [examples/split.json](examples/split.json):
+Without `split_years`, a loss must survive to the last day of the year whose profit it's set against, and
+a change of owners during the loss's own year can forfeit all of it.
 
-    Year                            Loss        Used   Forfeited  Available  Continuity
-    2021-01-01 to 2021-06-30  181,000.00        0.00  181,000.00       0.00          0%
-    2021-07-01 to 2021-12-31  184,000.00  100,000.00        0.00  84,000.00        100%
+With it, in a year with a loss, only the part accrued before the sale is forfeited. The rest is a new
+loss, measured from the stakes after that day's sales, as in [examples/split.json](examples/split.json):
+
+```console
+$ tmp/main report examples/split.json
+Continuity threshold: 49%
+
+Losses of Mill
+Year                            Loss        Used   Forfeited  Available  Continuity
+2021-01-01 to 2021-06-30  181,000.00        0.00  181,000.00       0.00          0%
+2021-07-01 to 2021-12-31  184,000.00  100,000.00        0.00  84,000.00        100%
+Total                     365,000.00  100,000.00  181,000.00  84,000.00
+The 2021-01-01 to 2021-06-30 loss was forfeited by Ann's sale of 100 shares in Mill to Ben on 2021-07-01.
+
+Profits of Mill
+Year      Profit    Deducted  Taxable
+2022  100,000.00  100,000.00     0.00
+```
 
 In a year with a profit, the losses that are about to be forfeited are first set against the profit
-accrued before the sale, and `explain` gives the date:
+accrued before the sale. `explain` gives the date, as for
+[examples/split_profit.json](examples/split_profit.json):
 
-    364,000.00 was used by Mill in 2022, before 2022-12-31.
+```console
+$ tmp/main explain examples/split_profit.json Mill
+Final owners of Mill
+Owner       Stake
+Ben    1/1 = 100%
+
+The 2021 loss of 400,000.00
+Owner       Opening stake  Lowest stake
+Ann            1/1 = 100%      0/1 = 0%
+Continuity                     0/1 = 0%
+364,000.00 was used by Mill in 2022, before 2022-12-31.
+36,000.00 was forfeited by Ann's sale of 100 shares in Mill to Ben on 2022-12-31.
+```
 
 Group transfers still happen at the year's end. `sale` keeps one row for each company and year, with
 the continuity of the year's last part. But "With the sale" is that of the part which the sale
@@ -135,11 +254,10 @@ forfeits, if there is one.
 ### Limits
 
 - **A new issue** can be entered only as a sale of shares that the company held in itself from the start.
-  Until they're sold, those shares count for its other holders.
 - **A mistyped deal name** makes a separate deal, without warning. Even a space at the end does.
 - **With `split_years`, a profit isn't split for a group transfer,** even if the whole group is sold. So
-  the part of a loss that the sale forfeits can't cover the taker's profit from before the sale, while
-  the part after the sale can.
+  the taker's profit from before the sale can't use the part of a loss that the sale forfeits, but can
+  use the part that opens after it.
 - **A circle of companies with no final owner** is refused. The error names one of the companies, but
   not the sale that made the circle.
 
@@ -177,15 +295,18 @@ count whole shares, and its `fractions` have any part of a share that a split le
 
 ## What's proved, and what's tested
 
-The proofs are about the library's `assess`, `forecast` and `preview`. They share these limits:
-- Reading a case and printing a report are only tested.
+The arithmetic, the stakes, when a loss is forfeited and how it's spent are proved for every case. Reading
+a case and printing the answer are only tested. `stet prove` checks the proofs, and `stet test --scripts`
+runs the tests.
+
+The proofs are about the library's `assess`, `forecast` and `preview`, and have two more limits:
 - They don't show that a valid case gets an answer, or that the program never panics.
 - `assess` takes a case's facts one at a time, and most rules are proved of each such step. That it
   spends or forfeits nothing between the steps is only tested.
 
 ### Proved
 
-Shares and stakes:
+#### Shares and stakes
 - Fractions are added, subtracted, multiplied, divided and compared exactly.
 - A sale or a deal moves just the shares that were sold. Nobody sells more than they held just before
   it, counting every share split up to then.
@@ -197,14 +318,14 @@ Shares and stakes:
   companies hold each other or themselves. Each company's stakes always add up to one, and none belongs
   to a company.
 
-The order of events:
+#### The order of events
 - Each fact is applied once, in order of time, and ties stay as listed. A year runs in this order: the
   sales of 1 January, the results, the other sales, each company's use of its own losses, and the group
   transfers. A share split comes first on its day.
 - A deal is one step, where its first sale is listed, and has every sale with its name. No sale is
   dropped or repeated. A deal with two dates or an empty name is refused.
 
-Forfeiting a loss:
+#### Forfeiting a loss
 - A loss starts from its company's stakes as its year opens, and leaves earlier losses as they were.
 - After each sale or whole deal, every available loss in every company has its owners' lowest stakes
   brought up to date. They can fall, but never rise.
@@ -213,7 +334,7 @@ Forfeiting a loss:
 - A deal that changes no final owner's stake in any company forfeits no loss and breaks no group.
 - A forfeited loss is never restored, and nothing more is deducted from it.
 
-Using a loss:
+#### Using a loss
 - The answer has every loss and profit in the case at its full amount, and no others.
 - At a year's end, a profit takes all that it can of its company's own losses. A group transfer passes
   all that it may, up to the amount asked. Both spend the oldest usable loss first.
@@ -225,7 +346,7 @@ Using a loss:
   since the loss (or that part of it) opened. Common ownership is each final owner's smaller stake in
   the two, added up.
 
-Split years:
+#### Years that are split
 - A loss is split exactly when a sale or a deal is about to forfeit it in its own year. The rest of the
   year's loss is measured from the stakes after that day's sales.
 - Each part is what accrued over its days, and a year's parts add up to its loss, to the cent.
@@ -234,7 +355,7 @@ Split years:
   day and is still taxable, and not a cent that accrues from that day on.
 - Without `split_years`, no sale or deal splits a loss or uses any of one.
 
-A proposed sale:
+#### A proposed sale
 - A preview says that a sale destroys a loss exactly when, once recorded, the sale would forfeit some
   of a loss itself, or more of some year's loss would be forfeited in the end.
 - A row's amount destroyed is the larger of those two amounts. But it's only tested that the right rows
@@ -251,7 +372,7 @@ Reducing a fraction leaves no remainder, and no fraction is taken from a smaller
 
 ### Only tested
 
-On generated cases, most of them compared with a slow, separate model:
+These are tested on generated cases, most of which are compared with a slow, separate model:
 - A preview's rows: which are listed, their figures, and which part's continuity they show.
 - That every group transfer gets a ruling, and which reason is given for cutting one.
 - The date on a use that's made just before a sale, and that such a use never goes ahead of an older
@@ -270,13 +391,13 @@ stakes, amounts, days, groups, continuity and blame that are proved above are co
 have twelve owners and thresholds that are met exactly, and are compared with working everything out
 afresh after each sale.
 
-By examples alone:
+These are tested by examples alone:
 - The other refusals, including that of a repeated option and the rest of those of share splits.
 - Reading a case, and printing the reports, the list of share splits, the "Without it" lines and the
   help.
 - A company's totals over all its years, in a report or from the library.
 - That fractions are in lowest terms.
-- The time that large cases take.
+- The time that large cases take, and that the commands on this page print what it shows.
 
 ## Time and memory
 
