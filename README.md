@@ -295,9 +295,9 @@ count whole shares, and its `fractions` have any part of a share that a split le
 
 ## What's proved, and what's tested
 
-The arithmetic, the stakes, when a loss is forfeited and how it's spent are proved for every case. Reading
-a case and printing the answer are only tested. `stet prove` checks the proofs, and `stet test --scripts`
-runs the tests.
+The arithmetic, the stakes, when a loss is forfeited and how it's spent are proved, as listed below.
+Reading a case and printing the answer are only tested. `stet prove` checks the proofs, and
+`stet test --scripts` runs the tests.
 
 The proofs are about the library's `assess`, `forecast` and `preview`, and have two more limits:
 - They don't show that a valid case gets an answer, or that the program never panics.
