@@ -20,6 +20,8 @@ proof fn tie_follows(
 
   claim is_tie(tie, pair, history + [added], threshold)
 
+  // They have been a group since a day if they are now, and either were before or became one by
+  // then.
   prove every day: Date {
     were_a_group(history + [added], pair, threshold, day, 9999)
       == (is_group(pair, added.ownership.stakes, threshold)
